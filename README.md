@@ -1,0 +1,3 @@
+# embargo
+
+Releases and withdraws stories that several titles share.

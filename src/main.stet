@@ -1,0 +1,34 @@
+// embargo --site FOLDER COMMAND
+import cli
+import io
+import ./names { Name }
+import ./site as sites { Site }
+
+// Releases and withdraws stories that several titles share.
+data Options {
+  site: cli.File,  // the folder that holds private/ and public/
+  command: Command,
+}
+
+type Command =
+  | init(titles: Titles)  // make the site, or add titles to it
+
+type Titles = List<Name> where it.size > 0
+
+Options is cli.Cli { site as "--site FOLDER", command as "COMMAND" }
+
+fn run(path: Path, command: Command) -> u8 {
+  match command {
+    :init(titles) => {
+      sites.create(path, titles)
+      Console.print("titles: {Site.open(path).titles().join(", ")}")
+    }
+  }
+
+  0
+}
+
+pub fn main() -> u8 {
+  options = cli.read<Options>("embargo") catch e { return cli.report(e) }
+  run(options.site.path(), options.command) catch e { io.report(1, "embargo: {e}") }
+}
