@@ -1,0 +1,32 @@
+// A story's plan: its files, and the terms on which each title may show them.
+import json { Json }
+import time
+import ./names { Name }
+
+pub data Plan is Json {
+  story: Name,
+  files: List<Name>,  // These are public for as long as the story is.
+  pictures: Map<Name, License> = Map(),
+  titles: Map<Name, Terms>,
+  head_start: HeadStart? = none,
+}
+  where not files.is_empty(), "a story needs at least one file",
+    not titles.is_empty(), "a story needs at least one title",
+    Set.of(files).size == files.size, "a file is listed twice",
+    files.all(file => not pictures.has(file)), "a picture can't also be among the files",
+    if head_start is some(lead) { titles.has(lead.title) }, "the head start's title isn't listed"
+
+// Here and in a License, a period includes its start and not its end.
+pub data Terms { embargo: Moment, expires: Moment? = none }
+  where if expires is some(end) { embargo < end }, "a story has to expire after its embargo"
+
+pub data License { from: Moment, until: Moment }
+  where from < until, "a license has to end after it begins"
+
+pub data HeadStart { title: Name, length: time.NanoDuration }
+  where length.duration() > 0s, "a head start has to be longer than 0s"
+
+// An unknown field is refused, since a misspelled "expires" would leave a story up for good.
+pub fn parse(source: [u8]) -> Plan { json.decode_strict<Plan>(source) }
+
+pub fn Plan.all_files(self) -> List<Name> { @files + @pictures.keys() }
