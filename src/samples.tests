@@ -1,0 +1,23 @@
+// The story that most tests use. A test's clock starts at 09:00 on its day.
+import time
+
+pub const budget_plan = """
+  \{
+    "story": "budget",
+    "files": ["index.html", "table.csv"],
+    "pictures": \{
+      "early.jpg": \{"from": "2027-03-01T08:00:00Z", "until": "2027-03-01T13:00:00Z"},
+      "late.jpg": \{"from": "2027-03-01T14:00:00Z", "until": "9999-12-31T00:00:00Z"}
+    },
+    "titles": \{
+      "post": \{"embargo": "2027-03-01T10:30:00Z", "expires": "2027-03-01T18:00:00Z"},
+      "herald": \{"embargo": "2027-03-01T10:00:00Z", "expires": "2027-03-01T17:00:00Z"}
+    },
+    "head_start": \{"title": "herald", "length": "1h"}
+  }
+  """
+
+// Takes a time such as "10:30".
+pub fn at(time_of_day: Str) -> Moment {
+  time.parse("2027-03-01T{time_of_day}:00Z") else panic("{time_of_day} isn't a time")
+}

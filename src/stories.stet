@@ -1,0 +1,129 @@
+// The rules: what a title may show of a story at a given time. They depend only on the saved record
+// and the time, so catching up after downtime is the same as any other look at a story, and no
+// missed event is ever replayed.
+import json { Json }
+import ./names { Name }
+import ./plans { Plan }
+
+pub type Story {
+  pub readonly plan: Plan,
+  pub readonly revision: Int = 1,  // Each submission's files are kept under its own number.
+  pub readonly publications: Map<Name, Publication> = Map(),
+}
+
+pub Story is Json { is_saved = true }
+
+// A title's first publication of a story, and the terms that applied then.
+pub data Publication {
+  at: Moment,  // This is read after the story is public, so it's never too early.
+  embargo: Moment,
+  head_start_end: Moment?,
+  // The time wasn't saved, as after a crash, so `at` is when the story was found to be public.
+  is_estimate: Bool,
+}
+
+pub type Verdict =
+  | allowed
+  | not_planned
+  | expired(at: Moment)
+  | embargoed(until: Moment)
+  | waiting_for(lead: Name)  // The head start hasn't begun.
+  | behind(lead: Name, until: Moment)
+
+pub fn Story.new(take plan: Plan) -> Story {
+  claim result.publications.is_empty()
+
+  Story { plan }
+}
+
+pub fn Story.verdict(self, title: Name, now: Moment) -> Verdict {
+  claim (result is :allowed) == may_show(self, title, now)
+
+  terms = @plan.titles.get(title) else return :not_planned
+  if terms.expires is some(end) and now >= end { return :expired(end) }
+  if now < terms.embargo { return :embargoed(terms.embargo) }
+  if @plan.head_start is some(lead) and lead.title != title {
+    first = @publications.get(lead.title) else return :waiting_for(lead.title)
+    length = lead.length.duration()
+    if now - first.at < length { return :behind(lead.title, first.at + length) }
+  }
+
+  :allowed
+}
+
+// Returns none if there's no head start, or if it hasn't begun.
+fn Story.head_start_end(self) -> Moment? {
+  lead = try @plan.head_start
+  first = try @publications.get(lead.title)
+  first.at + lead.length.duration()
+}
+
+// Returns what the story's folder in this title should hold.
+pub fn Story.visible_files(self, title: Name, now: Moment) -> List<Name> {
+  claim result.is_empty() == not may_show(self, title, now)
+  claim every file: Name {
+    result.has(file) == (may_show(self, title, now) and may_include(@plan, file, now))
+  }
+
+  if @verdict(title, now) is not :allowed { return [] }
+  var files = copy @plan.files
+  for picture, license in @plan.pictures {
+    if license.from <= now < license.until { files.push(picture) }
+  }
+
+  files
+}
+
+// Notes that the title is showing the story. Only the first time counts.
+pub fn Story.note_public(edit self, title: Name, now: Moment, is_estimate: Bool) {
+  require @plan.titles.has(title)
+  claim @publications.get(title)?.at == ((old @publications).get(title)?.at else now)
+  claim every other: Name {
+    other == title or @publications.get(other) == (old @publications).get(other)
+  }
+
+  if @publications.has(title) { return }
+  @publications[title] = Publication {
+    at: now,
+    embargo: @plan.titles[title].embargo,
+    head_start_end: @head_start_end(),
+    is_estimate,
+  }
+}
+
+// The rules in the spec's words, for claims. They call none of the code above.
+pub spec fn may_show(story: Story, title: Name, now: Moment) -> Bool {
+  story.plan.titles.get(title) is some(terms)
+    and terms.embargo <= now
+    and (if terms.expires is some(end) { now < end })
+    and keeps_head_start(story, title, now)
+}
+
+spec fn keeps_head_start(story: Story, title: Name, now: Moment) -> Bool {
+  lead = story.plan.head_start else return true
+  title == lead.title
+    or (story.publications.get(lead.title) is some(first)
+      and now - first.at >= lead.length.duration())
+}
+
+pub spec fn may_include(plan: Plan, file: Name, now: Moment) -> Bool {
+  plan.files.has(file)
+    or (plan.pictures.get(file) is some(license) and license.from <= now < license.until)
+}
+
+// No picture gets around its license, as it could by being listed as an ordinary file too.
+pub proof fn no_unlicensed_picture(story: Story, title: Name, picture: Name, now: Moment) {
+  claim if story.plan.pictures.get(picture) is some(license) {
+    if story.visible_files(title, now).has(picture) { license.from <= now < license.until }
+  }
+}
+
+// However late the lead is, no other title has the story before it does, or at the same moment.
+pub proof fn lead_is_never_scooped(story: Story, title: Name, now: Moment) {
+  claim if story.plan.head_start is some(lead) and title != lead.title {
+    story.visible_files(title, now).is_empty()
+      or (story.publications.get(lead.title) is some(first)
+        and first.at < now
+        and first.at + lead.length.duration() <= now)
+  }
+}

@@ -1,0 +1,40 @@
+import ./samples { at, budget_plan }
+
+fn budget() -> Story { Story.new(plans.parse(budget_plan)) }
+
+fn led_at(time_of_day: Str) -> Story {
+  var story = budget()
+  story.note_public("herald", at(time_of_day), is_estimate: false)
+  story
+}
+
+test "a story is allowed from its embargo until it expires" {
+  story = budget()
+  expect story.verdict("herald", at("10:00") - 1us) == :embargoed(at("10:00"))
+  expect story.verdict("herald", at("10:00")) == :allowed
+  expect story.verdict("herald", at("17:00") - 1us) == :allowed
+  expect story.verdict("herald", at("17:00")) == :expired(at("17:00"))
+  expect story.verdict("sun", at("12:00")) == :not_planned
+}
+
+test "a head start counts from the first publication, however late that is" {
+  expect budget().verdict("post", at("15:00")) == :waiting_for("herald")
+  var story = led_at("15:00")
+  story.note_public("herald", at("15:30"), is_estimate: false)
+  expect story.verdict("post", at("16:00") - 1us) == :behind("herald", at("16:00"))
+  expect story.verdict("post", at("16:00")) == :allowed
+}
+
+test "the end of a head start doesn't lift another title's embargo" {
+  var story = Story.new(plans.parse(budget_plan.replace(`"1h"`, `"1m"`)))
+  story.note_public("herald", at("10:00"), is_estimate: false)
+  expect story.verdict("post", at("10:29")) == :embargoed(at("10:30"))
+}
+
+test "a picture is visible during its license, and only with its story" {
+  story = budget()
+  expect story.visible_files("herald", at("09:00")).is_empty()
+  expect story.visible_files("herald", at("13:00") - 1us).has("early.jpg")
+  expect story.visible_files("herald", at("13:00")) == ["index.html", "table.csv"]
+  expect story.visible_files("herald", at("14:00")) == ["index.html", "table.csv", "late.jpg"]
+}
