@@ -1,6 +1,7 @@
 // embargo --site FOLDER COMMAND
 import cli
 import io
+import ./desk
 import ./names { Name }
 import ./site as sites { Site }
 
@@ -11,7 +12,8 @@ data Options {
 }
 
 type Command =
-  | init(titles: Titles)  // make the site, or add titles to it
+  | init(titles: Titles)      // make the site, or add titles to it
+  | submit(folder: cli.File)  // copy in a story, from a folder with its plan.json and files
 
 type Titles = List<Name> where it.size > 0
 
@@ -23,6 +25,7 @@ fn run(path: Path, command: Command) -> u8 {
       sites.create(path, titles)
       Console.print("titles: {Site.open(path).titles().join(", ")}")
     }
+    :submit(folder) => desk.submit(Site.open(path), folder.path())
   }
 
   0

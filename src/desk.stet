@@ -1,0 +1,44 @@
+// What an editor can do to a story. None of it needs the publisher to be running.
+import error
+import io
+import ./plans { Plan }
+import ./site as sites { Site }
+import ./stories { Story }
+
+const plan_file = "plan.json"
+
+// Takes a private copy of a story. Nothing counts until its record is saved.
+pub fn submit(site: Site, folder: Path) {
+  source = io.Folder.open_to_read(folder)
+  text = source.read(plan_file)
+  plan = plans.parse(text) catch e { fail error.other("{source.name_of(plan_file)}: {e}") }
+  name = plan.story
+  check_titles(site, plan)
+
+  _turn = site.lock_revisions(name)
+  if site.load(name) is not none { fail error.other("{name} was submitted already") }
+  check_name_is_free(site, plan)
+  site.store_revision(name, 1, source, plan.all_files())
+
+  _lock = site.lock_story(name, forever)
+  story = Story.new(plan)
+  site.save(story)
+  Console.print("{name}: submitted revision {story.revision}")
+}
+
+fn check_titles(site: Site, plan: Plan) {
+  known = site.titles()
+  for title, _ in plan.titles {
+    if not known.has(title) { fail error.other("the site has no title {title}") }
+  }
+}
+
+// The publisher removes what doesn't belong under a story's name, in every title. So a new story
+// can't have the name of something that's already there, such as a title's css folder.
+fn check_name_is_free(site: Site, plan: Plan) {
+  for title in site.titles() {
+    if site.is_public(plan.story, title) {
+      fail error.other("{title} already has something named {plan.story}")
+    }
+  }
+}

@@ -1,0 +1,38 @@
+import server/scenarios { read_file, remove_file, run_command, write_file }
+import ./newsroom { refusal, succeed, with_site }
+import ./samples { budget_plan }
+
+with scenarios
+
+test "submit copies just the files that the plan lists" {
+  with_site(() => {
+    expect succeed("submit draft") == "budget: submitted revision 1\n"
+    expect read_file("site/private/stories/budget/revisions/1/late.jpg") == "first late.jpg"
+    expect read_file("site/private/stories/budget/revisions/1/notes.txt") is none
+  })
+}
+
+test "submit refuses a missing file, a wrong plan or an unknown title, and saves no record" {
+  with_site(() => {
+    remove_file("draft/late.jpg")
+    expect refusal("submit draft").contains("late.jpg")
+    write_file("draft/plan.json", budget_plan.replace("1h", "0s"))
+    expect refusal("submit draft").contains("a head start has to be longer than 0s")
+    write_file("draft/plan.json", budget_plan.replace("post", "psot"))
+    expect refusal("submit draft").contains("the site has no title psot")
+    expect read_file("site/private/records/budget.json") is none
+  })
+}
+
+test "a story can't take the name of a title's own folder" {
+  with_site(() => {
+    write_file("site/public/post/budget/index.html", "the Post's own page")
+    expect refusal("submit draft").contains(`"post" already has something named budget`)
+  })
+}
+
+test "a folder that isn't a site is refused" {
+  with_site(() => {
+    expect run_command("--site draft submit draft").stderr.contains("run init first")
+  })
+}
