@@ -3,6 +3,7 @@ import cli
 import io
 import ./desk
 import ./names { Name }
+import ./publisher
 import ./site as sites { Site }
 
 // Releases and withdraws stories that several titles share.
@@ -14,6 +15,7 @@ data Options {
 type Command =
   | init(titles: Titles)      // make the site, or add titles to it
   | submit(folder: cli.File)  // copy in a story, from a folder with its plan.json and files
+  | catch_up                  // bring the public folders up to date once
 
 type Titles = List<Name> where it.size > 0
 
@@ -26,6 +28,7 @@ fn run(path: Path, command: Command) -> u8 {
       Console.print("titles: {Site.open(path).titles().join(", ")}")
     }
     :submit(folder) => desk.submit(Site.open(path), folder.path())
+    :catch_up => if not publisher.catch_up(Site.open(path)) { return 1 }
   }
 
   0

@@ -1,7 +1,10 @@
 // Helpers for tests that run the real main on a simulated machine.
-import server/scenarios { CommandResult, run_command, write_file }
+import io
+import server/scenarios {
+  CommandResult, checkpoint, move_clock, main_host, run_command, write_file,
+}
 import ./main
-import ./samples { budget_plan }
+import ./samples { at, budget_plan }
 
 // Runs a scene on a site with two titles, and with the sample story's files in draft/.
 pub fn with_site(scene: fn()) {
@@ -36,3 +39,24 @@ pub fn submit_plan(plan: Str = budget_plan) {
   write_file("draft/plan.json", plan)
   _ = succeed("submit draft")
 }
+
+pub fn set_clock(time_of_day: Str) {
+  move_clock(at(time_of_day) - Moment.from_ms(checkpoint().at))
+}
+
+pub fn catch_up_at(time_of_day: Str) -> List<Text> {
+  set_clock(time_of_day)
+  succeed("catch-up").lines().map(line => copy line)
+}
+
+// Returns everything in a title's public folder, even what's hidden, as in "a a/index.html".
+pub fn shown_in(title: Str) -> Text {
+  main_host().run_function(() => {
+    entries = io.walk("site/public/{title}", _ => true) catch e { panic("{e}") }
+    entries.map(entry => copy entry.name).join(" ")
+  })
+}
+
+pub const no_picture = "budget budget/index.html budget/table.csv"
+pub const early_picture = "budget budget/early.jpg budget/index.html budget/table.csv"
+pub const late_picture = "budget budget/index.html budget/late.jpg budget/table.csv"

@@ -6,6 +6,7 @@
 //     private/stories/STORY/revisions/N/     its files, as they were submitted
 //     private/stories/STORY/staging/         where a public folder is put together
 import error
+import file_details
 import io
 import json
 import ./names { Name }
@@ -37,6 +38,13 @@ pub fn Site.titles(self) -> List<Name> {
   folders = @top.list("public").filter(entry => entry.stat.kind is :folder)
   folders.filter_map(entry => Name.of(entry.name))
 }
+
+pub fn Site.story_names(self) -> List<Name> {
+  @top.list_names("private/records").filter_map(file => story_of_record(file))
+}
+
+// Returns none for any other file, such as a save's temporary one.
+pub fn story_of_record(file: Str) -> Name? { Name.of(try file.strip_suffix(".json")) }
 
 // Returns none if there's no such story.
 pub fn Site.load(self, name: Name) -> Story? {
@@ -95,3 +103,57 @@ pub fn Site.is_public(self, name: Name, title: Name) -> Bool {
 }
 
 fn public_path(name: Name, title: Name) -> Text { "public/{title}/{name}" }
+
+// Returns the files of the story's latest revision that a title is showing. A public file is a hard
+// link to the submitted one, so the disk itself says which version is out, even after a crash.
+pub fn Site.current_files(self, story: Story, title: Name) -> Set<Name> {
+  name = story.plan.story
+  var current = Set<Name>()
+  if @top.stat(public_path(name, title))?.kind != :folder { return current }
+  for file in story.plan.all_files() {
+    shown = @top.stat("{public_path(name, title)}/{file}") else continue
+    if @top.stat(original_path(story, file)) is some(original) and original.is_same_file(shown) {
+      current.add(file)
+    }
+  }
+
+  current
+}
+
+fn original_path(story: Story, file: Name) -> Text {
+  "{revisions_path(story.plan.story)}/{story.revision}/{file}"
+}
+
+// Puts a folder with just these files together, in private.
+pub fn Site.stage(self, story: Story, files: [Name]) {
+  // Whoever saved the record may have been killed before syncing it, and a power cut mustn't leave
+  // a story public with no record.
+  @top.sync("private/records")
+
+  staging = staging_path(story.plan.story)
+  @clear_staging(story.plan.story)
+  @top.make_folders(staging, durable: false)
+  for file in files {
+    file_details.make_hard_link_in(@top, original_path(story, file), "{staging}/{file}")
+  }
+
+  @top.sync(staging)
+}
+
+// Makes the staged folder public in one step, in place of any that's there. It doesn't sync, so no
+// slow disk comes between the caller's look at the clock and the move. Call sync_title next.
+pub fn Site.expose(self, name: Name, title: Name) {
+  (staging, target) = (staging_path(name), public_path(name, title))
+  if not @top.exists(target) {
+    @top.rename_new(staging, target, durable: false)
+  } else if not @top.swap(staging, target, durable: false) {
+    fail @top.error(target, :unsupported)
+  }
+}
+
+pub fn Site.sync_title(self, title: Name) { @top.sync("public/{title}") }
+
+// Removes the folder that `expose` replaced, if any.
+pub fn Site.clear_staging(self, name: Name) { @top.remove_tree(staging_path(name), durable: false) }
+
+fn staging_path(name: Name) -> Text { "private/stories/{name}/staging" }

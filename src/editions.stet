@@ -1,0 +1,62 @@
+// Brings a story's editions, which are its folders in each title, in line with the rules.
+import error
+import io
+import system
+import ./names { Name }
+import ./report
+import ./site as sites { Site }
+import ./stories { Story }
+
+// Puts up whatever is allowed and isn't public yet. The caller holds the story's lock.
+pub fn publish(site: Site, edit story: Story) {
+  for_each_title(story.plan.titles.keys(), title => put_up(site, edit story, title))
+}
+
+fn put_up(site: Site, edit story: Story, title: Name) {
+  name = copy story.plan.story
+  added = complete_edition(site, story, title)
+  if added.is_empty() { return }
+
+  now = Clock.now()
+  is_first = not story.publications.has(title)
+  story.note_public(title, now, is_estimate: false)
+  event = if is_first {
+    report.published(story.publications[title])
+  } else {
+    report.added(story.plan, added, now)
+  }
+
+  report.print(now, name, title, event)
+
+  // A head start mustn't count from a publication that a power cut could still undo.
+  site.sync_title(title)
+  if is_first { site.save(story) }
+  site.clear_staging(name)
+}
+
+// Replaces the title's edition if it lacks anything, and returns the files that it lacked.
+fn complete_edition(site: Site, story: Story, title: Name) -> List<Name> {
+  shown = site.current_files(story, title)
+  loop {
+    files = story.visible_files(title, Clock.now())
+    lacking = files.filter(file => not shown.has(file))
+    if lacking.is_empty() { return lacking }
+    site.stage(story, files)
+
+    // Staging takes time, in which a license may end or the clock may be set back.
+    if story.visible_files(title, Clock.now()) == files {
+      site.expose(story.plan.story, title)
+      return lacking
+    }
+  }
+}
+
+// Trouble in one title doesn't keep the others from their turns.
+fn for_each_title(titles: [Name], work: fn(Name) fails io.Error) {
+  var problems = List<Text>()
+  for title in titles {
+    work(title) catch e { problems.push("{e}") }
+  }
+
+  if not problems.is_empty() { fail error.other(system.unquoted_line(problems.join("; "))) }
+}
