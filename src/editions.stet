@@ -1,4 +1,5 @@
-// Brings a story's editions, which are its folders in each title, in line with the rules.
+// Brings a story's editions, which are its folders in each title, in line with the rules. The
+// caller holds the story's lock.
 import error
 import io
 import system
@@ -7,7 +8,41 @@ import ./report
 import ./site as sites { Site }
 import ./stories { Story }
 
-// Puts up whatever is allowed and isn't public yet. The caller holds the story's lock.
+// Removes whatever is public and isn't allowed. That covers titles that the plan doesn't name.
+pub fn take_down(site: Site, story: Story) {
+  var titles = site.titles()
+  for title, _ in story.plan.titles { titles.push_unique(title) }
+  for_each_title(titles, title => trim_edition(site, story, title))
+}
+
+fn trim_edition(site: Site, story: Story, title: Name) {
+  name = story.plan.story
+  if not site.is_public(name, title) { return }
+
+  now = Clock.now()
+  kept = site.current_files(story, title).intersection(Set.of(story.visible_files(title, now)))
+  if kept.is_empty() {
+    site.remove_edition(name, title)
+    report.print(now, name, title, report.taken_down(story.verdict(title, now), now))
+    return
+  }
+
+  for file in site.public_names(name, title) {
+    if Name.of(file) is some(known) and kept.has(known) { continue }
+    site.remove_from_edition(name, title, file)
+    report.print(now, name, title, report.removed(story.plan, file, now))
+  }
+}
+
+// For a story whose record can't be read. Nothing then says that it's still allowed.
+pub fn take_down_everywhere(site: Site, name: Name) {
+  for_each_title(site.titles(), title => if site.is_public(name, title) {
+    site.remove_edition(name, title)
+    report.print(Clock.now(), name, title, "taken down, as its record can't be read")
+  })
+}
+
+// Puts up whatever is allowed and isn't public yet.
 pub fn publish(site: Site, edit story: Story) {
   for_each_title(story.plan.titles.keys(), title => put_up(site, edit story, title))
 }

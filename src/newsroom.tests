@@ -57,6 +57,15 @@ pub fn shown_in(title: Str) -> Text {
   })
 }
 
+// A scene's own read_file and remove_file see a hard-linked file under only one of its names.
+pub fn contents(path: Path) -> Text {
+  main_host().run_function(() => io.read_text(path) catch e { panic("{e}") })
+}
+
+pub fn delete(path: Path) {
+  main_host().run_function(() => io.remove_tree(path) catch e { panic("{e}") })
+}
+
 pub const no_picture = "budget budget/index.html budget/table.csv"
 pub const early_picture = "budget budget/early.jpg budget/index.html budget/table.csv"
 pub const late_picture = "budget budget/index.html budget/late.jpg budget/table.csv"

@@ -1,8 +1,9 @@
 // The wording of what the publisher did, and of how late it was.
+import printf
 import time
 import ./names { Name }
 import ./plans { Plan }
-import ./stories { Publication }
+import ./stories { Publication, Verdict }
 
 pub fn print(now: Moment, name: Name, title: Name, event: Str) {
   Console.print("{moment(now)} {title}/{name}: {event}")
@@ -26,6 +27,26 @@ pub fn added(plan: Plan, files: [Name], now: Moment) -> Text {
   })
 
   "put up {parts.join(", ")}"
+}
+
+pub fn taken_down(verdict: Verdict, now: Moment) -> Text {
+  match verdict {
+    :allowed => "taken down, as it wasn't the latest revision"
+    :not_planned => "taken down, as the plan doesn't name this title"
+    :expired(at) => "taken down {length(now - at)} after it expired"
+    :embargoed(until) => "taken down, as it's embargoed until {moment(until)}"
+    :waiting_for(lead) | :behind(lead, _) => "taken down, as {lead} has a head start"
+  }
+}
+
+pub fn removed(plan: Plan, file: Str, now: Moment) -> Text {
+  if Name.of(file) is some(picture)
+      and plan.pictures.get(picture) is some(license)
+      and now >= license.until {
+    return "took down {file} {length(now - license.until)} after its license ended"
+  }
+
+  "took down {printf.replace_control_chars(file)}, which the plan doesn't allow"
 }
 
 fn moment(at: Moment) -> Text { time.Timestamp.of(at.round_down(1s)).text() }

@@ -124,6 +124,19 @@ fn original_path(story: Story, file: Name) -> Text {
   "{revisions_path(story.plan.story)}/{story.revision}/{file}"
 }
 
+pub fn Site.public_names(self, name: Name, title: Name) -> List<Text> {
+  @top.list_names(public_path(name, title))
+}
+
+// These two need no free space, so they work on a full disk.
+pub fn Site.remove_edition(self, name: Name, title: Name) {
+  @top.remove_tree(public_path(name, title))
+}
+
+pub fn Site.remove_from_edition(self, name: Name, title: Name, file: Str) {
+  @top.remove_tree("{public_path(name, title)}/{file}")
+}
+
 // Puts a folder with just these files together, in private.
 pub fn Site.stage(self, story: Story, files: [Name]) {
   // Whoever saved the record may have been killed before syncing it, and a power cut mustn't leave
@@ -134,7 +147,9 @@ pub fn Site.stage(self, story: Story, files: [Name]) {
   @clear_staging(story.plan.story)
   @top.make_folders(staging, durable: false)
   for file in files {
-    file_details.make_hard_link_in(@top, original_path(story, file), "{staging}/{file}")
+    original = original_path(story, file)
+    if not @top.exists(original) { fail @top.error(original, :missing) }
+    file_details.make_hard_link_in(@top, original, "{staging}/{file}")
   }
 
   @top.sync(staging)
