@@ -1,6 +1,8 @@
 // What an editor can do to a story. None of it needs the publisher to be running.
 import error
 import io
+import ./editions
+import ./names { Name }
 import ./plans { Plan }
 import ./site as sites { Site }
 import ./stories { Story }
@@ -41,4 +43,23 @@ fn check_name_is_free(site: Site, plan: Plan) {
       fail error.other("{title} already has something named {plan.story}")
     }
   }
+}
+
+// The withdrawal is saved first, so that if this is interrupted, the publisher finishes it.
+pub fn withdraw(site: Site, name: Name, only: Name?) {
+  _ = load_existing(site, name)  // Locking would leave a folder behind for a mistyped name.
+  _lock = site.lock_story(name, forever)
+  var story = load_existing(site, name)
+  if only is some(title) and not story.plan.titles.has(title) {
+    fail error.other("the plan of {name} has no title {title}")
+  }
+
+  story.withdraw(only, Clock.now())
+  site.save(story)
+  Console.print("{name}: withdrawn from {only else "every title"}")
+  editions.take_down(site, story)
+}
+
+fn load_existing(site: Site, name: Name) -> Story {
+  site.load(name) else fail error.other("there's no story {name}")
 }

@@ -1,5 +1,5 @@
 import server/scenarios { read_file, remove_file, run_command, write_file }
-import ./newsroom { refusal, succeed, with_site }
+import ./newsroom { catch_up_at, early_picture, refusal, shown_in, submit_plan, succeed, with_site }
 import ./samples { budget_plan }
 
 with scenarios
@@ -34,5 +34,33 @@ test "a story can't take the name of a title's own folder" {
 test "a folder that isn't a site is refused" {
   with_site(() => {
     expect run_command("--site draft submit draft").stderr.contains("run init first")
+  })
+}
+
+test "a story withdrawn during downtime doesn't appear in catch-up" {
+  with_site(() => {
+    submit_plan()
+    expect succeed("withdraw budget") == "budget: withdrawn from every title\n"
+    expect catch_up_at("12:00").is_empty() and shown_in("herald") == ""
+  })
+}
+
+test "withdraw takes a story down at once, from one title or from all" {
+  with_site(() => {
+    submit_plan()
+    for time in ["10:00", "11:01"] { _ = catch_up_at(time) }
+    expect succeed("withdraw budget --title post").contains("post/budget: taken down")
+    expect catch_up_at("11:02").is_empty()
+    expect shown_in("post") == "" and shown_in("herald") == early_picture
+    _ = succeed("withdraw budget")
+    expect shown_in("herald") == ""
+  })
+}
+
+test "a mistyped withdrawal is refused" {
+  with_site(() => {
+    submit_plan()
+    expect refusal("withdraw bugdet").contains("there's no story bugdet")
+    expect refusal("withdraw budget --title psot").contains("has no title psot")
   })
 }

@@ -13,13 +13,19 @@ data Options {
 }
 
 type Command =
-  | init(titles: Titles)      // make the site, or add titles to it
-  | submit(folder: cli.File)  // copy in a story, from a folder with its plan.json and files
-  | catch_up                  // bring the public folders up to date once
+  | init(titles: Titles)             // make the site, or add titles to it
+  | submit(folder: cli.File)         // copy in a story, from a folder with its plan.json and files
+  | withdraw(story: Name, Withdraw)  // take a story down for good
+  | catch_up                         // bring the public folders up to date once
+
+data Withdraw {
+  title: Name?,  // only from this title
+}
 
 type Titles = List<Name> where it.size > 0
 
 Options is cli.Cli { site as "--site FOLDER", command as "COMMAND" }
+Withdraw is cli.Cli { title as "--title TITLE" }
 
 fn run(path: Path, command: Command) -> u8 {
   match command {
@@ -28,6 +34,7 @@ fn run(path: Path, command: Command) -> u8 {
       Console.print("titles: {Site.open(path).titles().join(", ")}")
     }
     :submit(folder) => desk.submit(Site.open(path), folder.path())
+    :withdraw(story, from) => desk.withdraw(Site.open(path), story, from.title)
     :catch_up => if not publisher.catch_up(Site.open(path)) { return 1 }
   }
 

@@ -33,6 +33,7 @@ pub fn taken_down(verdict: Verdict, now: Moment) -> Text {
   match verdict {
     :allowed => "taken down, as it wasn't the latest revision"
     :not_planned => "taken down, as the plan doesn't name this title"
+    :withdrawn(at) => "taken down {length(now - at)} after it was withdrawn"
     :expired(at) => "taken down {length(now - at)} after it expired"
     :embargoed(until) => "taken down, as it's embargoed until {moment(until)}"
     :waiting_for(lead) | :behind(lead, _) => "taken down, as {lead} has a head start"

@@ -9,7 +9,15 @@ pub type Story {
   pub readonly plan: Plan,
   pub readonly revision: Int = 1,  // Each submission's files are kept under its own number.
   pub readonly publications: Map<Name, Publication> = Map(),
+  pub readonly withdrawn: Moment? = none,  // from every title, even one that a later plan adds
+  withdrawn_from: Map<Name, Moment> = Map(),
 }
+  // Nothing undoes a withdrawal.
+  claim every method {
+    every title: Name {
+      if is_withdrawn(old self, title) { is_withdrawn(self, title) }
+    }
+  }
 
 pub Story is Json { is_saved = true }
 
@@ -25,6 +33,7 @@ pub data Publication {
 pub type Verdict =
   | allowed
   | not_planned
+  | withdrawn(at: Moment)
   | expired(at: Moment)
   | embargoed(until: Moment)
   | waiting_for(lead: Name)  // The head start hasn't begun.
@@ -40,6 +49,7 @@ pub fn Story.verdict(self, title: Name, now: Moment) -> Verdict {
   claim (result is :allowed) == may_show(self, title, now)
 
   terms = @plan.titles.get(title) else return :not_planned
+  if (@withdrawn_from.get(title) else @withdrawn) is some(at) { return :withdrawn(at) }
   if terms.expires is some(end) and now >= end { return :expired(end) }
   if now < terms.embargo { return :embargoed(terms.embargo) }
   if @plan.head_start is some(lead) and lead.title != title {
@@ -91,12 +101,30 @@ pub fn Story.note_public(edit self, title: Name, now: Moment, is_estimate: Bool)
   }
 }
 
+// Withdraws the story from one title, or from all if that's none.
+pub fn Story.withdraw(edit self, only: Name?, now: Moment) {
+  claim every title: Name {
+    is_withdrawn(self, title) == (only is none or only == title or is_withdrawn(old self, title))
+  }
+
+  if only is some(title) {
+    if not @withdrawn_from.has(title) { @withdrawn_from[title] = now }
+  } else if @withdrawn is none {
+    @withdrawn = now
+  }
+}
+
 // The rules in the spec's words, for claims. They call none of the code above.
 pub spec fn may_show(story: Story, title: Name, now: Moment) -> Bool {
   story.plan.titles.get(title) is some(terms)
+    and not is_withdrawn(story, title)
     and terms.embargo <= now
     and (if terms.expires is some(end) { now < end })
     and keeps_head_start(story, title, now)
+}
+
+spec fn is_withdrawn(story: Story, title: Name) -> Bool {
+  story.withdrawn is not none or story.withdrawn_from.has(title)
 }
 
 spec fn keeps_head_start(story: Story, title: Name, now: Moment) -> Bool {
