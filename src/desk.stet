@@ -57,7 +57,7 @@ pub fn withdraw(site: Site, name: Name, only: Name?) {
   story.withdraw(only, Clock.now())
   site.save(story)
   Console.print("{name}: withdrawn from {only else "every title"}")
-  editions.take_down(site, story)
+  editions.take_down(site, edit story)
 }
 
 fn load_existing(site: Site, name: Name) -> Story {

@@ -9,10 +9,41 @@ import ./site as sites { Site }
 import ./stories { Story }
 
 // Removes whatever is public and isn't allowed. That covers titles that the plan doesn't name.
-pub fn take_down(site: Site, story: Story) {
+pub fn take_down(site: Site, edit story: Story) {
   var titles = site.titles()
   for title, _ in story.plan.titles { titles.push_unique(title) }
-  for_each_title(titles, title => trim_edition(site, story, title))
+  for_each_title(titles, title => {
+    // This comes first, since trimming may remove the evidence. But a full disk mustn't keep
+    // anything public.
+    recover_publication(site, edit story, title) catch e {
+      trim_edition(site, story, title)
+      fail e
+    }
+
+    trim_edition(site, story, title)
+  })
+}
+
+// A crash can come between publishing a story and saving the time. The present is then the earliest
+// time that's sure not to shorten a head start.
+fn recover_publication(site: Site, edit story: Story, title: Name) {
+  if story.publications.has(title) { return }
+  terms = story.plan.titles.get(title) else return
+  if site.current_files(story, title).is_empty() { return }
+
+  now = Clock.now()
+  if now < terms.embargo { return }  // The clock was set back, so it will be published afresh.
+  record_publication(site, edit story, title, now, is_estimate: true)
+}
+
+fn record_publication(site: Site, edit story: Story, title: Name, now: Moment, is_estimate: Bool) {
+  // A head start mustn't count from a publication that a power cut could still undo.
+  site.sync_title(title)
+  story.note_public(title, now, is_estimate)
+
+  // In this order, a crash may repeat the report, but can't lose it.
+  report.print(now, story.plan.story, title, report.published(story.publications[title]))
+  site.save(story)
 }
 
 fn trim_edition(site: Site, story: Story, title: Name) {
@@ -53,19 +84,13 @@ fn put_up(site: Site, edit story: Story, title: Name) {
   if added.is_empty() { return }
 
   now = Clock.now()
-  is_first = not story.publications.has(title)
-  story.note_public(title, now, is_estimate: false)
-  event = if is_first {
-    report.published(story.publications[title])
+  if story.publications.has(title) {
+    report.print(now, name, title, report.added(story.plan, added, now))
+    site.sync_title(title)
   } else {
-    report.added(story.plan, added, now)
+    record_publication(site, edit story, title, now, is_estimate: false)
   }
 
-  report.print(now, name, title, event)
-
-  // A head start mustn't count from a publication that a power cut could still undo.
-  site.sync_title(title)
-  if is_first { site.save(story) }
   site.clear_staging(name)
 }
 

@@ -33,8 +33,8 @@ fn take_down(site: Site, name: Name) {
     fail e
   }
 
-  story = record else return
-  editions.take_down(site, story)
+  var story = record else return
+  editions.take_down(site, edit story)
 }
 
 fn publish(site: Site, name: Name) {

@@ -12,7 +12,8 @@ pub fn print(now: Moment, name: Name, title: Name, event: Str) {
 
 pub fn published(publication: Publication) -> Text {
   delay = publication.at - publication.embargo
-  var text = "published {length(delay)} after its embargo"
+  event = if publication.is_estimate { "found published, at most" } else { "published" }
+  var text = "{event} {length(delay)} after its embargo"
   if publication.head_start_end is some(end) and end > publication.embargo {
     text += ", {length(end - publication.embargo)} of that for the head start"
   }

@@ -1,0 +1,105 @@
+// Kills, power cuts and failing disks in the middle of a command.
+import sim
+import server/scenarios { kill, power_loss, set_disk_fault }
+import ./newsroom {
+  catch_up_at, contents, early_picture, embargo, no_picture, set_clock, shown_in, submit_plan,
+  with_site,
+}
+
+with scenarios
+
+const most_operations = 110
+
+test "a kill at any point shows no part of a story, and loses neither head start nor report" {
+  with_site(() => {
+    submit_plan()
+    set_clock("11:00")
+    operation = each(1..=most_operations)
+    (killed, seen) = sim.pause_at_file_operation(
+      operation,
+      1m,
+      () => embargo("catch-up"),
+      _ => {
+        kill()
+        true
+      },
+    )
+    if operation == most_operations { expect seen is none }  // So no operation was left out.
+    expect shown_in("herald") == "" or shown_in("herald") == early_picture
+    expect shown_in("post") == ""
+
+    recovery = catch_up_at("11:30")
+    expect shown_in("herald") == early_picture
+    _ = catch_up_at("11:59")
+    expect shown_in("post") == ""
+
+    // The head start counts from the recovery, unless the first run had saved its time.
+    _ = catch_up_at("12:29")
+    if recovery.is_empty() {
+      expect killed.stdout.contains("published 1h0m0s after") and shown_in("post") == early_picture
+    } else {
+      expect recovery[0].ends_with("1h30m0s after its embargo") and shown_in("post") == ""
+    }
+
+    _ = catch_up_at("12:31")
+    expect shown_in("post") == early_picture
+  })
+}
+
+// A date that jumps is left out, since no program can tell that from an embargo that has ended.
+test "whatever fails in a late publication, the head start is kept and the story comes out" {
+  with_site(() => {
+    submit_plan()
+    set_clock("11:00")
+    _ = simulate(except: [:clock_jump], () => embargo("catch-up"))
+    power_loss()
+    was_published = shown_in("herald") != ""
+    if was_published { expect shown_in("herald") == early_picture }
+
+    for time in ["11:30", if was_published { "11:59" } else { "12:29" }] {
+      _ = catch_up_at(time)
+      expect shown_in("herald") == early_picture and shown_in("post") == ""
+    }
+
+    _ = catch_up_at("12:31")
+    expect contents("site/public/post/budget/index.html") == "first index.html"
+  })
+}
+
+test "whatever fails, a submission is published whole or not at all" {
+  with_site(() => {
+    outcome = simulate(() => embargo("submit draft"))
+    power_loss()
+    expect shown_in("herald") == ""
+    _ = catch_up_at("10:00")
+    if outcome.exit_code == 0 or shown_in("herald") != "" {
+      expect shown_in("herald") == early_picture
+      expect contents("site/public/herald/budget/table.csv") == "first table.csv"
+    }
+  })
+}
+
+test "whatever fails, a withdrawal that was confirmed is carried out" {
+  with_site(() => {
+    submit_plan()
+    _ = catch_up_at("10:00")
+    outcome = simulate(() => embargo("withdraw budget"))
+    power_loss()
+    if outcome.exit_code == 0 { expect shown_in("herald") == "" }
+    has_begun = outcome.stdout.contains("withdrawn") or shown_in("herald") != early_picture
+    _ = catch_up_at("12:00")
+    if has_begun { expect shown_in("herald") == "" }
+    expect shown_in("post") == shown_in("herald")
+  })
+}
+
+test "a picture comes down on a full disk" {
+  with_site(() => {
+    submit_plan()
+    _ = catch_up_at("10:00")
+    set_disk_fault(:full)
+    set_clock("13:00")
+    expect embargo("catch-up").exit_code == 1  // The Post's publication can't be saved.
+    expect shown_in("herald") == no_picture
+  })
+}
