@@ -9,7 +9,7 @@ import ./stories { Story }
 
 const plan_file = "plan.json"
 
-// Takes a private copy of a story. Nothing counts until its record is saved.
+// Takes a private copy of a story, or of a new revision. Nothing counts until its record is saved.
 pub fn submit(site: Site, folder: Path) {
   source = io.Folder.open_to_read(folder)
   text = source.read(plan_file)
@@ -18,14 +18,28 @@ pub fn submit(site: Site, folder: Path) {
   check_titles(site, plan)
 
   _turn = site.lock_revisions(name)
-  if site.load(name) is not none { fail error.other("{name} was submitted already") }
-  check_name_is_free(site, plan)
-  site.store_revision(name, 1, source, plan.all_files())
+  revision = next_record(site, plan).revision
+  site.store_revision(name, revision, source, plan.all_files())
 
+  // The story may have been published or withdrawn during the copy, so it's loaded again.
   _lock = site.lock_story(name, forever)
-  story = Story.new(plan)
+  var story = next_record(site, plan)
   site.save(story)
   Console.print("{name}: submitted revision {story.revision}")
+  editions.correct(site, edit story)
+  site.remove_other_revisions(story)
+}
+
+// Returns the record that submitting this plan would leave.
+fn next_record(site: Site, plan: Plan) -> Story {
+  var story = site.load(plan.story) else {
+    check_name_is_free(site, plan)
+    return Story.new(plan)
+  }
+
+  if story.withdrawn is not none { fail error.other("{plan.story} has been withdrawn for good") }
+  story.revise(plan, Clock.now())
+  story
 }
 
 fn check_titles(site: Site, plan: Plan) {

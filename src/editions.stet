@@ -78,6 +78,19 @@ pub fn publish(site: Site, edit story: Story) {
   for_each_title(story.plan.titles.keys(), title => put_up(site, edit story, title))
 }
 
+// Swaps a new revision in for the editions that are public, so that readers see no gap. Whatever is
+// left of the old one comes down even if that fails, since its terms are no longer known.
+pub fn correct(site: Site, edit story: Story) {
+  for_each_title(story.plan.titles.keys(), title => {
+    if site.is_public(story.plan.story, title) { put_up(site, edit story, title) }
+  }) catch e {
+    take_down(site, edit story)
+    fail e
+  }
+
+  take_down(site, edit story)
+}
+
 fn put_up(site: Site, edit story: Story, title: Name) {
   name = copy story.plan.story
   added = complete_edition(site, story, title)

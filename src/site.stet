@@ -96,6 +96,13 @@ pub fn Site.store_revision(self, name: Name, revision: Int, source: io.Folder, f
   }
 }
 
+pub fn Site.remove_other_revisions(self, story: Story) {
+  folder = revisions_path(story.plan.story)
+  for revision in @top.list_names(folder) {
+    if revision != "{story.revision}" { @top.remove_tree("{folder}/{revision}", durable: false) }
+  }
+}
+
 fn revisions_path(name: Name) -> Text { "private/stories/{name}/revisions" }
 
 pub fn Site.is_public(self, name: Name, title: Name) -> Bool {

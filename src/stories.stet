@@ -101,6 +101,23 @@ pub fn Story.note_public(edit self, title: Name, now: Moment, is_estimate: Bool)
   }
 }
 
+// Replaces the plan. A title that's dropped or embargoed again starts afresh, or else a postponed
+// lead would find its head start used up.
+pub fn Story.revise(edit self, take plan: Plan, now: Moment) {
+  claim identical(@plan, old plan)
+  claim every title: Name {
+    if @plan.titles.get(title) is some(terms) and terms.embargo <= now {
+      @publications.get(title) == (old @publications).get(title)
+    } else {
+      not @publications.has(title)
+    }
+  }
+
+  @publications.retain((title, _) => plan.titles.get(title) is some(terms) and terms.embargo <= now)
+  @plan = plan
+  @revision += 1
+}
+
 // Withdraws the story from one title, or from all if that's none.
 pub fn Story.withdraw(edit self, only: Name?, now: Moment) {
   claim every title: Name {

@@ -1,0 +1,99 @@
+// Submitting a story again.
+import sim
+import server/scenarios { power_loss, read_file, write_file }
+import ./newsroom {
+  catch_up_at, contents, early_picture, embargo, no_picture, refusal, shown_in, submit_plan,
+  succeed, with_site,
+}
+import ./samples { budget_plan }
+
+with scenarios
+
+// Publishes the story in the Herald, and then rewrites its draft.
+fn with_correction(scene: fn()) {
+  with_site(() => {
+    submit_plan()
+    _ = catch_up_at("10:00")
+    for file in ["index.html", "table.csv"] { write_file("draft/{file}", "second {file}") }
+    scene()
+  })
+}
+
+fn herald_shows(version: Str) -> Bool {
+  contents("site/public/herald/budget/index.html") == "{version} index.html"
+    and contents("site/public/herald/budget/table.csv") == "{version} table.csv"
+}
+
+test "a correction replaces what's public, and doesn't restart the head start" {
+  with_correction(() => {
+    expect succeed("submit draft").starts_with("budget: submitted revision 2\n")
+    expect herald_shows("second") and shown_in("post") == ""
+    expect read_file("site/private/stories/budget/revisions/1/late.jpg") is none
+    _ = catch_up_at("11:01")
+    expect contents("site/public/post/budget/index.html") == "second index.html"
+  })
+}
+
+test "readers see one whole version at every point of a correction" {
+  with_correction(() => {
+    most_operations = 300
+    operation = each(1..=most_operations)
+    (_, seen) = sim.pause_at_file_operation(
+      operation,
+      1m,
+      () => embargo("submit draft"),
+      _ => {
+        shown_in("herald") == early_picture and (herald_shows("first") or herald_shows("second"))
+      },
+    )
+    expect seen != false
+    if operation == most_operations { expect seen is none }  // So no operation was left out.
+  })
+}
+
+test "whatever fails in a correction, catch-up leaves one whole version" {
+  with_correction(() => {
+    outcome = simulate(() => embargo("submit draft"))
+    power_loss()
+    _ = catch_up_at("10:30")
+    expect shown_in("herald") == early_picture
+    expect herald_shows("second") or (outcome.exit_code != 0 and herald_shows("first"))
+  })
+}
+
+test "a lead that's embargoed again comes down, and later gets its full head start" {
+  with_correction(() => {
+    submit_plan(budget_plan.replace("T10:00", "T12:00"))
+    expect shown_in("herald") == "" and catch_up_at("11:30").is_empty()
+    for time in ["12:00", "12:59"] { _ = catch_up_at(time) }
+    expect shown_in("herald") == early_picture and shown_in("post") == ""
+  })
+}
+
+test "a license can be cut short or renewed" {
+  with_correction(() => {
+    submit_plan(budget_plan.replace("T13:00", "T09:00"))
+    expect shown_in("herald") == no_picture
+    submit_plan()
+    expect shown_in("herald") == early_picture
+  })
+}
+
+test "a title that's dropped from the plan loses the story" {
+  with_correction(() => {
+    _ = succeed("init sun")
+    submit_plan(budget_plan.replace("herald", "sun"))
+    expect shown_in("herald") == ""
+  })
+}
+
+test "submitting again doesn't undo a withdrawal" {
+  with_correction(() => {
+    _ = succeed("withdraw budget --title herald")
+    submit_plan()
+    _ = catch_up_at("10:30")
+    expect shown_in("herald") == ""
+    _ = succeed("withdraw budget")
+    expect refusal("submit draft").contains("has been withdrawn for good")
+  })
+}
