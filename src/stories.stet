@@ -84,6 +84,57 @@ pub fn Story.visible_files(self, title: Name, now: Moment) -> List<Name> {
   files
 }
 
+// Returns the next time at which any title's files may have to change.
+pub fn Story.next_change(self, now: Moment) -> Moment? {
+  claim if result is some(next) { next > now }
+
+  // A publisher that sleeps until then misses nothing.
+  claim every later: Moment {
+    if now <= later and (if result is some(next) { later < next }) {
+      every title: Name { may_show(self, title, later) == may_show(self, title, now) }
+        and every file: Name {
+          may_include(@plan, file, later) == may_include(@plan, file, now)
+        }
+    }
+  }
+
+  var soonest = sooner(none, @head_start_end(), now)
+  for _, terms in @plan.titles {
+    invariant wakes_for(soonest, @head_start_end(), now)
+    invariant every title, done in @plan.titles {
+      _rest.has(title)
+        or (wakes_for(soonest, done.embargo, now) and wakes_for(soonest, done.expires, now))
+    }
+
+    soonest = sooner(sooner(soonest, terms.embargo, now), terms.expires, now)
+  }
+
+  for _, license in @plan.pictures {
+    invariant wakes_for(soonest, @head_start_end(), now)
+    invariant every _, done in @plan.titles {
+      wakes_for(soonest, done.embargo, now) and wakes_for(soonest, done.expires, now)
+    }
+
+    invariant every picture, done in @plan.pictures {
+      _rest.has(picture)
+        or (wakes_for(soonest, done.from, now) and wakes_for(soonest, done.until, now))
+    }
+
+    soonest = sooner(sooner(soonest, license.from, now), license.until, now)
+  }
+
+  soonest
+}
+
+// Returns the earlier of two times, but ignores a candidate that has come already.
+fn sooner(best: Moment?, candidate: Moment?, now: Moment) -> Moment? {
+  if candidate is some(at) and at > now { min(at, best else at) } else { best }
+}
+
+spec fn wakes_for(alarm: Moment?, event: Moment?, now: Moment) -> Bool {
+  if event is some(at) and at > now { alarm is some(rings) and rings <= at } else { true }
+}
+
 // Notes that the title is showing the story. Only the first time counts.
 pub fn Story.note_public(edit self, title: Name, now: Moment, is_estimate: Bool) {
   require @plan.titles.has(title)

@@ -38,3 +38,12 @@ test "a picture is visible during its license, and only with its story" {
   expect story.visible_files("herald", at("13:00")) == ["index.html", "table.csv"]
   expect story.visible_files("herald", at("14:00")) == ["index.html", "table.csv", "late.jpg"]
 }
+
+test "each embargo, expiry, license and head start is a time to look again" {
+  story = led_at("10:15")
+  var now = at("09:00")
+  for time in ["10:00", "10:30", "11:15", "13:00", "14:00", "17:00", "18:00"] {
+    expect story.next_change(now) == at(time)
+    now = at(time)
+  }
+}

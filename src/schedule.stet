@@ -1,0 +1,60 @@
+// Which stories need a look, and when. None of this is saved, since a restart looks at them all.
+import ./names { Name }
+
+pub type Schedule {
+  settled: Map<Name, Period> = Map(),
+  to_publish: Deque<Name> = Deque(),
+  queued: Set<Name> = Set(),  // the names in to_publish
+}
+
+// A story's public folders stay right for this long. It has a start since a clock can be set back.
+type Period { from: Moment, until: Moment? }
+
+fn Period.has(self, now: Moment) -> Bool {
+  @from <= now and not (@until is some(end) and end <= now)
+}
+
+pub fn Schedule.new() -> Schedule { Schedule {} }
+
+pub fn Schedule.mark_changed(edit self, name: Name) {
+  @settled[name] = Period { from: Moment.epoch(), until: Moment.epoch() }
+}
+
+pub fn Schedule.mark_settled(edit self, name: Name, now: Moment) {
+  @settled[name] = Period { from: now, until: none }
+}
+
+// Asks for another look at `until` at the latest, or if the clock goes back to before `now`.
+pub fn Schedule.narrow(edit self, name: Name, now: Moment, until: Moment?) {
+  edit period = @settled[name]
+  period.from = max(period.from, now)
+  if until is some(end) { period.until = min(end, period.until else end) }
+}
+
+pub fn Schedule.due(self, now: Moment) -> List<Name> {
+  @settled.filter_map((name, period) => if period.has(now) { none } else { some(copy name) })
+}
+
+// Returns how long there's nothing to do, or `longest` if that's less.
+pub fn Schedule.idle_time(self, now: Moment, longest: Duration) -> Duration {
+  if not @to_publish.is_empty() { return 0s }
+  var idle = longest
+  for _, period in @settled {
+    if not period.has(now) { return 0s }
+    if period.until is some(end) { idle = min(idle, end - now) }
+  }
+
+  idle
+}
+
+pub fn Schedule.queue_to_publish(edit self, name: Name) {
+  if @queued.add(name) { @to_publish.push_back(name) }
+}
+
+pub fn Schedule.next_to_publish(edit self) -> Name? {
+  name = try @to_publish.pop_front()
+  @queued.swap_remove(name)
+  name
+}
+
+pub fn Schedule.has_backlog(self) -> Bool { not @to_publish.is_empty() }
