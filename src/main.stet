@@ -1,6 +1,7 @@
 // embargo --site FOLDER COMMAND
 import cli
 import io
+import sockets
 import ./desk
 import ./names { Name }
 import ./publisher
@@ -17,6 +18,7 @@ type Command =
   | submit(folder: cli.File)         // copy in a story, from a folder with its plan.json and files
   | withdraw(story: Name, Withdraw)  // take a story down for good
   | catch_up                         // bring the public folders up to date once
+  | run                              // catch up, and then keep them up to date
 
 data Withdraw {
   title: Name?,  // only from this title
@@ -27,7 +29,7 @@ type Titles = List<Name> where it.size > 0
 Options is cli.Cli { site as "--site FOLDER", command as "COMMAND" }
 Withdraw is cli.Cli { title as "--title TITLE" }
 
-fn run(path: Path, command: Command) -> u8 {
+fn execute(path: Path, command: Command) -> u8 {
   match command {
     :init(titles) => {
       sites.create(path, titles)
@@ -35,7 +37,10 @@ fn run(path: Path, command: Command) -> u8 {
     }
     :submit(folder) => desk.submit(Site.open(path), folder.path())
     :withdraw(story, from) => desk.withdraw(Site.open(path), story, from.title)
-    :catch_up => if not publisher.catch_up(Site.open(path)) { return 1 }
+    :catch_up => if not publisher.catch_up(path) { return 1 }
+    :run => {
+      _ = sockets.until_signal([:int, :term, :hup], 30s, () => publisher.run(path))
+    }
   }
 
   0
@@ -43,5 +48,5 @@ fn run(path: Path, command: Command) -> u8 {
 
 pub fn main() -> u8 {
   options = cli.read<Options>("embargo") catch e { return cli.report(e) }
-  run(options.site.path(), options.command) catch e { io.report(1, "embargo: {e}") }
+  execute(options.site.path(), options.command) catch e { io.report(1, "embargo: {e}") }
 }

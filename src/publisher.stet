@@ -1,44 +1,125 @@
-// Decides which story to look at next.
+// The publisher works in rounds. Each takes down all that's due, and only then publishes.
 import system
+import tasks
+import unix
 import ./editions
 import ./names { Name }
+import ./schedule { Schedule }
 import ./site as sites { Site }
 
-type Publisher { site: Site, has_problems: Bool = false }
+// A round publishes for this long at most, so that a backlog can't hold up a takedown.
+const publishing_slice = 250ms
+
+// A sleep doesn't notice the clock being set or the machine being suspended, so none is longer.
+const longest_sleep = 1s
+
+table Mode | lock_wait: Duration | retry_after: Duration? {
+  once     | 10s                 | none
+  running  | 250ms               | 2s
+}
+
+type Publisher {
+  site: Site,
+  mode: Mode,
+  schedule: Schedule,
+  problems: Map<(Name, Step), Text> = Map(),
+}
+
+type Step = take_down | publish
 
 // Returns false if any story had a problem.
-pub fn catch_up(take site: Site) -> Bool {
-  all_names = site.story_names()
-  var publisher = Publisher { site }
-  for name in all_names {
-    take_down(publisher.site, name) catch e { publisher.note_problem(name, "{e}") }
+pub fn catch_up(path: Path) -> Bool {
+  var publisher = Publisher.new(Site.open(path), :once)
+  loop {
+    publisher.run_round()
+    if not publisher.schedule.has_backlog() { return publisher.problems.is_empty() }
   }
-
-  for name in all_names {
-    publish(publisher.site, name) catch e { publisher.note_problem(name, "{e}") }
-  }
-
-  not publisher.has_problems
 }
 
-fn Publisher.note_problem(edit self, name: Name, problem: Str) {
-  Log.line("embargo: {name}: {system.unquoted_line(problem)}")
-  @has_problems = true
+// Catches up, and then follows the clock and the records until the task is canceled.
+pub fn run(path: Path) {
+  site = Site.open(path)
+  _lock = site.lock_publisher()
+
+  // The watch begins before the records are listed, so that no change can slip between the two.
+  var records = sites.watch_records(path)
+  var publisher = Publisher.new(site, :running)
+  while not tasks.is_canceled() {
+    tasks.uncanceled(forever, () => publisher.run_round())
+
+    // A wait with no time at all wouldn't read the changes.
+    idle = max(publisher.schedule.idle_time(Clock.now(), longest_sleep), 1ms)
+    changes = tasks.limit_waits(idle, () => records.next()) else continue
+    for change in changes { publisher.notice(change) }
+  }
 }
 
-fn take_down(site: Site, name: Name) {
-  _lock = site.lock_story(name, forever)
-  record = site.load(name) catch e {
-    editions.take_down_everywhere(site, name)
+fn Publisher.new(take site: Site, mode: Mode) -> Publisher {
+  var publisher = Publisher { site, mode, schedule: Schedule.new() }
+  publisher.mark_all_changed()
+  publisher
+}
+
+fn Publisher.mark_all_changed(edit self) {
+  for name in @site.story_names() { @schedule.mark_changed(name) }
+}
+
+fn Publisher.notice(edit self, change: unix.Change) {
+  if change.kind is :events_lost { return @mark_all_changed() }
+  if sites.story_of_record(system.decode_file_name(change.name)) is some(name) {
+    @schedule.mark_changed(name)
+  }
+}
+
+fn Publisher.run_round(edit self) {
+  for name in @schedule.due(Clock.now()) {
+    @schedule.mark_settled(name, Clock.now())
+    @attempt(name, :take_down)
+  }
+
+  deadline = Clock.monotonic() + publishing_slice
+  while @schedule.next_to_publish() is some(name) {
+    @attempt(name, :publish)
+    if Clock.monotonic() >= deadline { break }
+  }
+}
+
+// One story's problem doesn't stop the others. It's logged once, however often it's retried.
+fn Publisher.attempt(edit self, name: Name, step: Step) {
+  @perform(name, step) catch e {
+    problem = "{e}"
+    if @problems.get((name, step)) != problem {
+      Log.line("embargo: {name}: {system.unquoted_line(problem)}")
+      @problems[(name, step)] = problem
+    }
+
+    now = Clock.now()
+    @schedule.narrow(name, now, @mode.retry_after.map(pause => now + pause))
+    return
+  }
+
+  @problems.swap_remove((name, step))
+}
+
+// Each step loads the record under its lock, so it sees every withdrawal that has been confirmed.
+fn Publisher.perform(edit self, name: Name, step: Step) {
+  _lock = @site.lock_story(name, @mode.lock_wait)
+  record = @site.load(name) catch e {
+    editions.take_down_everywhere(@site, name)
     fail e
   }
 
   var story = record else return
-  editions.take_down(site, edit story)
-}
+  began = Clock.now()
+  @schedule.narrow(name, began, story.next_change(began))
+  match step {
+    :take_down => {
+      @schedule.queue_to_publish(name)
+      editions.take_down(@site, edit story)
+    }
+    :publish => editions.publish(@site, edit story)
+  }
 
-fn publish(site: Site, name: Name) {
-  _lock = site.lock_story(name, forever)
-  var story = site.load(name) else return
-  editions.publish(site, edit story)
+  // The step may have begun a head start, which may even be over by now.
+  @schedule.narrow(name, Clock.now(), story.next_change(began))
 }

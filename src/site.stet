@@ -7,6 +7,7 @@
 //     private/stories/STORY/staging/         where a public folder is put together
 import error
 import file_details
+import file_watch
 import io
 import json
 import ./names { Name }
@@ -31,6 +32,17 @@ pub fn Site.open(path: Path) -> Site {
   }
 
   Site { top }
+}
+
+// The system releases this however the process ends, so it's never stale.
+pub fn Site.lock_publisher(self) -> io.Lock {
+  @top.subfolder("private").lock(0s) catch io.Error { reason: :busy, .. } {
+    fail error.other("another publisher is running on {@top.name}")
+  }
+}
+
+pub fn watch_records(path: Path) -> file_watch.TreeWatch {
+  file_watch.watch_tree("{path}/private/records", [])
 }
 
 // Each folder in public/ is a title.
