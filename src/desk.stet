@@ -4,6 +4,7 @@ import io
 import ./editions
 import ./names { Name }
 import ./plans { Plan }
+import ./report
 import ./site as sites { Site }
 import ./stories { Story }
 
@@ -72,6 +73,28 @@ pub fn withdraw(site: Site, name: Name, only: Name?) {
   site.save(story)
   Console.print("{name}: withdrawn from {only else "every title"}")
   editions.take_down(site, edit story)
+}
+
+// Prints a line for each title of each story. Returns false if any story couldn't be read.
+pub fn print_status(site: Site, only: Name?) -> Bool {
+  chosen: List<Name> = if only is some(name) { [name] } else { site.story_names() }
+  var is_complete = true
+  for name in chosen {
+    print_story(site, load_existing(site, name)) catch e {
+      Log.line("embargo: {e}")
+      is_complete = false
+    }
+  }
+
+  is_complete
+}
+
+fn print_story(site: Site, story: Story) {
+  for title, _ in story.plan.titles {
+    is_public = site.is_public(story.plan.story, title)
+    shown = site.current_files(story, title)
+    Console.print(report.status(story, title, Clock.now(), is_public, shown))
+  }
 }
 
 fn load_existing(site: Site, name: Name) -> Story {

@@ -75,7 +75,31 @@ pub fn take_down_everywhere(site: Site, name: Name) {
 
 // Puts up whatever is allowed and isn't public yet.
 pub fn publish(site: Site, edit story: Story) {
-  for_each_title(story.plan.titles.keys(), title => put_up(site, edit story, title))
+  for_each_title(story.plan.titles.keys(), title => {
+    put_up(site, edit story, title)
+    report_absence(site, edit story, title)
+  })
+}
+
+// An edition that will never come out is the longest delay of all, so it mustn't go unmentioned.
+fn report_absence(site: Site, edit story: Story, title: Name) {
+  now = Clock.now()
+  is_newly_missed = story.verdict(title, now) is :expired(_)
+    and not story.publications.has(title)
+    and not story.missed.has(title)
+  if is_newly_missed or story.is_stranded(title, now) {
+    report.print(
+      now,
+      story.plan.story,
+      title,
+      "not published: {report.standing(story, title, now)}",
+    )
+  }
+
+  if is_newly_missed {
+    story.note_missed(title)
+    site.save(story)
+  }
 }
 
 // Swaps a new revision in for the editions that are public, so that readers see no gap. Whatever is

@@ -19,6 +19,7 @@ type Command =
   | withdraw(story: Name, Withdraw)  // take a story down for good
   | catch_up                         // bring the public folders up to date once
   | run                              // catch up, and then keep them up to date
+  | status(story: Name?)             // say where each story stands, and how late it was
 
 data Withdraw {
   title: Name?,  // only from this title
@@ -38,6 +39,7 @@ fn execute(path: Path, command: Command) -> u8 {
     :submit(folder) => desk.submit(Site.open(path), folder.path())
     :withdraw(story, from) => desk.withdraw(Site.open(path), story, from.title)
     :catch_up => if not publisher.catch_up(path) { return 1 }
+    :status(story) => if not desk.print_status(Site.open(path), story) { return 1 }
     :run => {
       _ = sockets.until_signal([:int, :term, :hup], 30s, () => publisher.run(path))
     }

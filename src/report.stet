@@ -3,7 +3,7 @@ import printf
 import time
 import ./names { Name }
 import ./plans { Plan }
-import ./stories { Publication, Verdict }
+import ./stories { Publication, Story, Verdict }
 
 pub fn print(now: Moment, name: Name, title: Name, event: Str) {
   Console.print("{moment(now)} {title}/{name}: {event}")
@@ -49,6 +49,38 @@ pub fn removed(plan: Plan, file: Str, now: Moment) -> Text {
   }
 
   "took down {printf.replace_control_chars(file)}, which the plan doesn't allow"
+}
+
+pub fn standing(story: Story, title: Name, now: Moment) -> Text {
+  match story.verdict(title, now) {
+    :allowed => "released"
+    :not_planned => "not in the plan"
+    :withdrawn(at) => "withdrawn at {moment(at)}"
+    :expired(at) => "expired at {moment(at)}"
+    :embargoed(until) => "embargoed until {moment(until)}"
+    :waiting_for(lead) if story.is_stranded(title, now) => {
+      "needs a new plan, as {lead} can no longer use its head start"
+    }
+    :waiting_for(lead) => "waiting for {lead} to publish"
+    :behind(lead, until) => "behind {lead} until {moment(until)}"
+  }
+}
+
+// Sets what the rules say beside what's on the disk.
+pub fn status(story: Story, title: Name, now: Moment, is_public: Bool, shown: Set<Name>) -> Text {
+  var text = "{title}/{story.plan.story}: {standing(story, title, now)}"
+  wanted = Set.of(story.visible_files(title, now))
+  if (is_public and shown.is_empty()) or not wanted.has_all(shown) {
+    text += ", OVERDUE for a takedown"
+  } else if shown != wanted {
+    text += ", OVERDUE for publishing"
+  }
+
+  if story.publications.get(title) is some(first) {
+    text += "; at {moment(first.at)} {published(first)}"
+  }
+
+  text
 }
 
 fn moment(at: Moment) -> Text { time.Timestamp.of(at.round_down(1s)).text() }

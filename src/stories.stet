@@ -9,6 +9,7 @@ pub type Story {
   pub readonly plan: Plan,
   pub readonly revision: Int = 1,  // Each submission's files are kept under its own number.
   pub readonly publications: Map<Name, Publication> = Map(),
+  pub readonly missed: Set<Name> = Set(),  // titles reported to have expired without publishing
   pub readonly withdrawn: Moment? = none,  // from every title, even one that a later plan adds
   withdrawn_from: Map<Name, Moment> = Map(),
 }
@@ -59,6 +60,11 @@ pub fn Story.verdict(self, title: Name, now: Moment) -> Verdict {
   }
 
   :allowed
+}
+
+// Returns true if the title is waiting for a lead that can no longer publish.
+pub fn Story.is_stranded(self, title: Name, now: Moment) -> Bool {
+  @verdict(title, now) is :waiting_for(lead) and @verdict(lead, now) is :withdrawn(_) | :expired(_)
 }
 
 // Returns none if there's no head start, or if it hasn't begun.
@@ -152,6 +158,8 @@ pub fn Story.note_public(edit self, title: Name, now: Moment, is_estimate: Bool)
   }
 }
 
+pub fn Story.note_missed(edit self, title: Name) { @missed.add(title) }
+
 // Replaces the plan. A title that's dropped or embargoed again starts afresh, or else a postponed
 // lead would find its head start used up.
 pub fn Story.revise(edit self, take plan: Plan, now: Moment) {
@@ -167,6 +175,7 @@ pub fn Story.revise(edit self, take plan: Plan, now: Moment) {
   @publications.retain((title, _) => plan.titles.get(title) is some(terms) and terms.embargo <= now)
   @plan = plan
   @revision += 1
+  @missed.clear()
 }
 
 // Withdraws the story from one title, or from all if that's none.

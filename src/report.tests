@@ -1,0 +1,51 @@
+import server/scenarios
+import ./newsroom {
+  catch_up_at, late_picture, refusal, set_clock, shown_in, submit_plan, succeed, with_site,
+}
+import ./samples { budget_plan }
+
+with scenarios
+
+test "status says where each title stands, what's overdue and how late it was" {
+  with_site(() => {
+    submit_plan()
+    set_clock("10:15")
+    expect succeed("status").lines() == [
+      "post/budget: embargoed until 2027-03-01T10:30:00Z",
+      "herald/budget: released, OVERDUE for publishing",
+    ]
+    _ = catch_up_at("12:30")
+    set_clock("13:00")
+    expect succeed("status budget").lines() == [
+      "post/budget: behind herald until 2027-03-01T13:30:00Z",
+      "herald/budget: released, OVERDUE for a takedown; "
+        + "at 2027-03-01T12:30:00Z published 2h30m0s after its embargo",
+    ]
+    expect refusal("status arts").contains("there's no story arts")
+  })
+}
+
+test "a story that expired during downtime never appears, and is reported once" {
+  with_site(() => {
+    submit_plan()
+    expect catch_up_at("19:00") == [
+      "2027-03-01T19:00:00Z post/budget: not published: expired at 2027-03-01T18:00:00Z",
+      "2027-03-01T19:00:00Z herald/budget: not published: expired at 2027-03-01T17:00:00Z",
+    ]
+    expect catch_up_at("19:01").is_empty() and shown_in("herald") == ""
+  })
+}
+
+test "a title whose lead can't publish is reported, and a new plan frees it" {
+  with_site(() => {
+    submit_plan()
+    _ = succeed("withdraw budget --title herald")
+    expect catch_up_at("15:00") == [
+      "2027-03-01T15:00:00Z post/budget: not published: "
+        + "needs a new plan, as herald can no longer use its head start",
+    ]
+    submit_plan(budget_plan.replace(`{"title": "herald", "length": "1h"}`, "null"))
+    _ = catch_up_at("15:01")
+    expect shown_in("post") == late_picture and shown_in("herald") == ""
+  })
+}
