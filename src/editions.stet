@@ -133,6 +133,19 @@ fn put_up(site: Site, edit story: Story, title: Name) {
 
 // Replaces the title's edition if it lacks anything, and returns the files that it lacked.
 fn complete_edition(site: Site, story: Story, title: Name) -> List<Name> {
+  // What goes public is what was just staged, and the rules allow all of it by the latest reading
+  // of the clock.
+  claim before Site.expose(_, name, target) {
+    name == story.plan.story
+      and last Clock.now returned now
+      and stories.may_show(story, target, now)
+      and last Site.stage(_, staged, files) returned _
+      and identical(staged, story)
+      and every file: Name {
+        files.has(file) == stories.may_include(story.plan, file, now)
+      }
+  }
+
   shown = site.current_files(story, title)
   loop {
     files = story.visible_files(title, Clock.now())

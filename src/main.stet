@@ -3,9 +3,13 @@ import cli
 import io
 import sockets
 import ./desk
+import ./editions
 import ./names { Name }
 import ./publisher
 import ./site as sites { Site }
+
+// There's one way into a public folder, and complete_edition's claim says when it's taken.
+claim never uses Site.expose except [editions.complete_edition]
 
 // Releases and withdraws stories that several titles share.
 data Options {
