@@ -47,6 +47,9 @@ fn check_titles(site: Site, plan: Plan) {
   known = site.titles()
   for title, _ in plan.titles {
     if not known.has(title) { fail error.other("the site has no title {title}") }
+    if not site.can_move_to(title) {
+      fail error.other("the title {title} isn't on the same file system as private/")
+    }
   }
 }
 

@@ -1,4 +1,4 @@
-import server/scenarios { read_file, remove_file, run_command, write_file }
+import server/scenarios { main_host, read_file, remove_file, run_command, write_file }
 import ./newsroom { catch_up_at, early_picture, refusal, shown_in, submit_plan, succeed, with_site }
 import ./samples { budget_plan }
 
@@ -62,5 +62,12 @@ test "a mistyped withdrawal is refused" {
     submit_plan()
     expect refusal("withdraw bugdet").contains("there's no story bugdet")
     expect refusal("withdraw budget --title psot").contains("has no title psot")
+  })
+}
+
+test "a title on another file system is refused at once, and not at the embargo" {
+  with_site(() => {
+    main_host().edit_disk(disk => disk.mount("site/public/post"))
+    expect refusal("submit draft").contains("isn't on the same file system")
   })
 }

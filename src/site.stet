@@ -51,6 +51,11 @@ pub fn Site.titles(self) -> List<Name> {
   folders.filter_map(entry => Name.of(entry.name))
 }
 
+// A move to another file system would need a copy, with a temporary file in the public folder.
+pub fn Site.can_move_to(self, title: Name) -> Bool {
+  @top.stat("public/{title}")?.device == @top.stat("private/stories")?.device
+}
+
 pub fn Site.story_names(self) -> List<Name> {
   @top.list_names("private/records").filter_map(file => story_of_record(file))
 }
