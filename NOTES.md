@@ -13,3 +13,17 @@
 4. A picture is only put up during its license, and comes down when that ends.
 5. After downtime, what has expired comes down before anything goes up.
 6. Whatever may be public does get published, whole, and its delay is reported.
+
+## Other rules
+- A period includes its start and not its end. A time needs its zone.
+- If a crash loses the time of a publication, it counts from when the story is next found public. A head start can then be longer, but never shorter.
+- A delay is counted from the title's embargo, even if the story was submitted after that. `status` keeps the delay of each first publication. A takedown's is only printed.
+- A crash may repeat the report of a publication.
+- An edition that expired without being published is reported once. One whose lead can no longer publish is reported at each look, until it has a new plan.
+- The latest plan decides. What it no longer allows comes down at once, as when it adds a head start or moves an embargo into the future. A lead that's embargoed again gets a new head start.
+- A correction replaces a public folder in one step. If it's interrupted, catch-up takes the old version down before it puts the new one up.
+- If the clock is set back, the public folders follow it: a story comes down until its embargo, and what had expired returns.
+- A story's files are regular files directly in its folder. No name has a slash, a control character or a leading dot.
+- A story's name is reserved in every title, and anything else under that name is removed. So a new story can't take a name that's in use. A title's other files are left alone.
+- A story whose record can't be read comes down everywhere until it can. One whose record is deleted is no longer managed, so withdraw it first.
+- Expired files come down on a full disk. A withdrawal has to be saved, so there it fails and says so.

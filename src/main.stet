@@ -8,7 +8,7 @@ import ./names { Name }
 import ./publisher
 import ./site as sites { Site }
 
-// There's one way into a public folder, and complete_edition's claim says when it's taken.
+// Only complete_edition moves a staged folder into public, and its claim says when it may.
 claim never uses Site.expose except [editions.complete_edition]
 
 // Releases and withdraws stories that several titles share.
