@@ -1,24 +1,24 @@
 #!/usr/bin/env python3
-# Kills the built publisher again and again across real embargoes, while inotify shows every name
-# that enters a public folder. A slow machine can only make things late, which this allows.
-import ctypes
+# Kills the built publisher again and again across real embargoes, while inotify shows the names
+# that enter a title's folder or a story's. A slow machine can only make things late, which this
+# allows.
+import collections
 import datetime
 import json
 import os
 import pathlib
 import random
-import struct
 import subprocess
-import threading
 import time
+
+from witness import Witness
 
 COMMAND = [os.environ["PROGRAM"], "--site", "site"]
 TITLES = ["herald", "post"]
-STORIES = [f"story-{n}" for n in range(40)]
+GALLERIES = [f"gallery-{n}" for n in range(10)]  # These gain a picture after they're published.
+STORIES = [f"story-{n}" for n in range(40)] + GALLERIES
 HEAD_START = 2
-IN_MOVED_TO, IN_CREATE = 0x80, 0x100
-
-arrivals = []  # (title, name, time)
+LATE_PICTURE = 6
 
 
 def embargo(*arguments):
@@ -30,35 +30,22 @@ def stamp(seconds):
 
 
 def submit(story, release):
+    licenses = {
+        "photo.jpg": (0, release + 3),
+        "ended.jpg": (0, release),
+        "late.jpg": (release + (LATE_PICTURE if story in GALLERIES else 86400), release + 99999),
+    }
     plan = {
         "story": story,
         "files": ["index.html"],
-        "pictures": {"photo.jpg": {"from": stamp(0), "until": stamp(release + 3)}},
+        "pictures": {file: {"from": stamp(a), "until": stamp(b)} for file, (a, b) in licenses.items()},
         "titles": {title: {"embargo": stamp(release)} for title in TITLES},
         "head_start": {"title": "herald", "length": f"{HEAD_START}s"},
     }
-    for file, text in [("plan.json", json.dumps(plan)), ("index.html", story), ("photo.jpg", "")]:
-        pathlib.Path("draft", file).write_text(text)
+    pathlib.Path("draft/plan.json").write_text(json.dumps(plan))
+    for file in ["index.html", "notes.txt", *licenses]:
+        pathlib.Path("draft", file).write_text(story)
     embargo("submit", "draft")
-
-
-def start_watching():
-    libc = ctypes.CDLL(None)
-    watcher = libc.inotify_init()
-    titles = {}
-    for title in TITLES:
-        path = f"site/public/{title}".encode()
-        titles[libc.inotify_add_watch(watcher, path, IN_MOVED_TO | IN_CREATE)] = title
-
-    def watch():
-        while events := os.read(watcher, 65536):
-            while events:
-                watch_id, _, _, size = struct.unpack_from("iIII", events)
-                name = events[16 : 16 + size].rstrip(b"\0").decode()
-                arrivals.append((titles[watch_id], name, time.time()))
-                events = events[16 + size :]
-
-    threading.Thread(target=watch, daemon=True).start()
 
 
 def run_until(is_done):
@@ -77,9 +64,14 @@ def editions():
     return [pathlib.Path("site/public", title, story) for title in TITLES for story in STORIES]
 
 
+def is_final(folder):
+    expected = {"index.html", "late.jpg"} if folder.name in GALLERIES else {"index.html"}
+    return folder.exists() and set(os.listdir(folder)) == expected
+
+
 os.mkdir("draft")
 embargo("init", *TITLES)
-start_watching()
+witness = Witness(TITLES)
 release = time.time() + 4
 for story in STORIES + ["withdrawn"]:
     submit(story, release)
@@ -99,12 +91,28 @@ for _ in range(60):
     for folder in editions():
         assert not folder.exists() or (folder / "index.html").read_text() == folder.name
 
-run_until(
-    lambda: len(arrivals) >= len(editions())
-    and all(folder.exists() and os.listdir(folder) == ["index.html"] for folder in editions())
-)
-assert len(arrivals) == len(editions()), arrivals
-for title, name, when in arrivals:
+run_until(lambda: all(is_final(folder) for folder in editions()))
+witness.catch_up()
+
+# A gallery's folder is replaced once for its late picture, unless it had that from the start.
+arrivals = collections.Counter((title, name) for title, name, _ in witness.arrivals)
+for folder in editions():
+    count = arrivals[folder.parent.name, folder.name]
+    assert count == 1 or (count == 2 and folder.name in GALLERIES), (folder, count)
+for title, name, when in witness.arrivals:
     assert name in STORIES and when >= release, (title, name, when)
     assert title == "herald" or when >= last_absent[name] + HEAD_START, (name, when)
+for title, name, file, when in witness.files:
+    is_late_picture = file == "late.jpg" and name in GALLERIES and when >= release + LATE_PICTURE
+    assert file in ["index.html", "photo.jpg"] or is_late_picture, (title, name, file, when)
+assert not witness.changes, witness.changes
 assert "OVERDUE" not in embargo("status")
+
+# The witness has looked into every edition, and it does see a file that's there for an instant.
+seen = {(title, name) for title, name, file, _ in witness.files if file == "index.html"}
+assert seen == set(arrivals)
+for folder in editions():
+    (folder / ".planted").touch()
+    (folder / ".planted").unlink()
+witness.catch_up()
+assert {(title, name) for title, name, file, _ in witness.changes if file == ".planted"} == seen
