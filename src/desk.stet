@@ -4,8 +4,9 @@ import io
 import ./editions
 import ./names { Name }
 import ./plans { Plan }
+import ./records { Record }
 import ./report
-import ./site as sites { Site }
+import ./site as sites { Site, StoryLock }
 import ./stories { Story }
 
 const plan_file = "plan.json"
@@ -19,28 +20,37 @@ pub fn submit(site: Site, folder: Path) {
   check_titles(site, plan)
 
   _turn = site.lock_revisions(name)
-  revision = next_record(site, plan).revision
-  site.store_revision(name, revision, source, plan.all_files())
+  earlier = site.load(name)
+  if earlier is some(story) { check_not_withdrawn(story) } else { check_name_is_free(site, plan) }
+  site.store_revision(name, (earlier?.revision else 0) + 1, source, plan.all_files())
 
   // The story may have been published or withdrawn during the copy, so it's loaded again.
-  _lock = site.lock_story(name, forever)
-  var story = next_record(site, plan)
-  site.save(story)
-  Console.print("{name}: submitted revision {story.revision}")
-  editions.correct(site, edit story)
-  site.remove_other_revisions(story)
+  lock = site.lock_story(name, forever)
+  var record = next_record(site, lock, plan)
+  record.save(site)
+  Console.print("{name}: submitted revision {record.story.revision}")
+  editions.correct(site, edit record)
+  site.remove_other_revisions(record.story)
 }
 
 // Returns the record that submitting this plan would leave.
-fn next_record(site: Site, plan: Plan) -> Story {
-  var story = site.load(plan.story) else {
+fn next_record(site: Site, lock: StoryLock, plan: Plan) -> Record {
+  from lock
+
+  var record = Record.load(site, lock) else {
     check_name_is_free(site, plan)
-    return Story.new(plan)
+    return Record.create(lock, plan)
   }
 
-  if story.withdrawn is not none { fail error.other("{plan.story} has been withdrawn for good") }
-  story.revise(plan, Clock.now())
-  story
+  check_not_withdrawn(record.story)
+  record.revise(plan, Clock.now())
+  record
+}
+
+fn check_not_withdrawn(story: Story) {
+  if story.withdrawn is not none {
+    fail error.other("{story.plan.story} has been withdrawn for good")
+  }
 }
 
 fn check_titles(site: Site, plan: Plan) {
@@ -65,17 +75,26 @@ fn check_name_is_free(site: Site, plan: Plan) {
 
 // The withdrawal is saved first, so that if this is interrupted, the publisher finishes it.
 pub fn withdraw(site: Site, name: Name, only: Name?) {
+  claim before Site.save(_, story) {
+    story.plan.story == name and every title: Name {
+      if only is none or only == title { stories.is_withdrawn(story, title) }
+    }
+  }
+
+  claim before editions.take_down(_, _) { Site.save returned _ }
+  claim if succeeds { editions.take_down returned _ }
+
   _ = load_existing(site, name)  // Locking would leave a folder behind for a mistyped name.
-  _lock = site.lock_story(name, forever)
-  var story = load_existing(site, name)
-  if only is some(title) and not story.plan.titles.has(title) {
+  lock = site.lock_story(name, forever)
+  var record = Record.load(site, lock) else fail no_such_story(name)
+  if only is some(title) and not record.story.plan.titles.has(title) {
     fail error.other("the plan of {name} has no title {title}")
   }
 
-  story.withdraw(only, Clock.now())
-  site.save(story)
+  record.withdraw(only, Clock.now())
+  record.save(site)
   Console.print("{name}: withdrawn from {only else "every title"}")
-  editions.take_down(site, edit story)
+  editions.take_down(site, edit record)
 }
 
 // Prints a line for each title of each story. Returns false if any story couldn't be read.
@@ -100,6 +119,6 @@ fn print_story(site: Site, story: Story) {
   }
 }
 
-fn load_existing(site: Site, name: Name) -> Story {
-  site.load(name) else fail error.other("there's no story {name}")
-}
+fn load_existing(site: Site, name: Name) -> Story { site.load(name) else fail no_such_story(name) }
+
+fn no_such_story(name: Name) -> error.Error { error.other("there's no story {name}") }

@@ -6,10 +6,15 @@ import ./desk
 import ./editions
 import ./names { Name }
 import ./publisher
+import ./records { Record }
 import ./site as sites { Site }
 
 // Only complete_edition moves a staged folder into public, and its claim says when it may.
 claim never uses Site.expose except [editions.complete_edition]
+
+// A record is only saved under its lock, and a new one never replaces one that's there.
+claim never uses Site.save except [Record.save]
+claim before Record.create(lock, _) { last Site.load(_, name) returned none and name == lock.name }
 
 // Releases and withdraws stories that several titles share.
 data Options {

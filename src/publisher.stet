@@ -4,6 +4,7 @@ import tasks
 import unix
 import ./editions
 import ./names { Name }
+import ./records { Record }
 import ./schedule { Schedule }
 import ./site as sites { Site }
 
@@ -42,14 +43,14 @@ pub fn run(path: Path) {
   _lock = site.lock_publisher()
 
   // The watch begins before the records are listed, so that no change can slip between the two.
-  var records = sites.watch_records(path)
+  var watch = sites.watch_records(path)
   var publisher = Publisher.new(site, :running)
   while not tasks.is_canceled() {
     tasks.uncanceled(forever, () => publisher.run_round())
 
     // A wait with no time at all wouldn't read the changes.
     idle = max(publisher.schedule.idle_time(Clock.now(), longest_sleep), 1ms)
-    changes = tasks.limit_waits(idle, () => records.next()) else continue
+    changes = tasks.limit_waits(idle, () => watch.next()) else continue
     for change in changes { publisher.notice(change) }
   }
 }
@@ -103,23 +104,23 @@ fn Publisher.attempt(edit self, name: Name, step: Step) {
 
 // Each step loads the record under its lock, so it sees every withdrawal that has been confirmed.
 fn Publisher.perform(edit self, name: Name, step: Step) {
-  _lock = @site.lock_story(name, @mode.lock_wait)
-  record = @site.load(name) catch e {
-    editions.take_down_everywhere(@site, name)
+  lock = @site.lock_story(name, @mode.lock_wait)
+  loaded = Record.load(@site, lock) catch e {
+    editions.take_down_everywhere(@site, lock)
     fail e
   }
 
-  var story = record else return
+  var record = loaded else return
   began = Clock.now()
-  @schedule.narrow(name, began, story.next_change(began))
+  @schedule.narrow(name, began, record.story.next_change(began))
   match step {
     :take_down => {
       @schedule.queue_to_publish(name)
-      editions.take_down(@site, edit story)
+      editions.take_down(@site, edit record)
     }
-    :publish => editions.publish(@site, edit story)
+    :publish => editions.publish(@site, edit record)
   }
 
   // The step may have begun a head start, which may even be over by now.
-  @schedule.narrow(name, Clock.now(), story.next_change(began))
+  @schedule.narrow(name, Clock.now(), record.story.next_change(began))
 }

@@ -63,7 +63,7 @@ pub fn Site.story_names(self) -> List<Name> {
 // Returns none for any other file, such as a save's temporary one.
 pub fn story_of_record(file: Str) -> Name? { Name.of(try file.strip_suffix(".json")) }
 
-// Returns none if there's no such story.
+// Returns none if there's no such story. To act on a record, use Record.load.
 pub fn Site.load(self, name: Name) -> Story? {
   path = record_path(name)
   saved = @top.read(path) catch io.Error { reason: :missing, .. } { return none }
@@ -84,12 +84,20 @@ pub fn Site.save(self, story: Story) {
 
 fn record_path(name: Name) -> Text { "private/records/{name}.json" }
 
-// Hold this from loading a record until you've saved it or acted on it. Each story has its own
-// lock, so that a command that's stuck can't hold up the other stories.
-pub fn Site.lock_story(self, name: Name, wait: Duration) -> io.Lock {
+// A story is locked until this is dropped.
+pub type StoryLock { pub readonly name: Name, lock: io.Lock }
+
+// Each story has its own lock, so that a command that's stuck can't hold up the other stories.
+pub fn Site.lock_story(self, name: Name, wait: Duration) -> StoryLock {
+  claim before io.Folder.lock(_, _, shared) {
+    not shared and last io.Folder.subfolder(_, path) returned _ and path == "private/stories/{name}"
+  }
+
+  claim if succeeds { result.name == name and io.Folder.lock returned _ }
+
   folder = "private/stories/{name}"
   @top.make_folders(folder, durable: false)
-  @top.subfolder(folder).lock(wait)
+  StoryLock { name, lock: @top.subfolder(folder).lock(wait) }
 }
 
 // Submissions of one story take turns by this lock, so they needn't hold the story's own while they

@@ -200,7 +200,7 @@ pub spec fn may_show(story: Story, title: Name, now: Moment) -> Bool {
     and keeps_head_start(story, title, now)
 }
 
-spec fn is_withdrawn(story: Story, title: Name) -> Bool {
+pub spec fn is_withdrawn(story: Story, title: Name) -> Bool {
   story.withdrawn is not none or story.withdrawn_from.has(title)
 }
 

@@ -1,0 +1,58 @@
+// A story's record, as it was loaded under the story's lock. Only this module can make a Record,
+// and each borrows the lock, so none outlasts it.
+import ./names { Name }
+import ./plans { Plan }
+import ./site as sites { Site, StoryLock }
+import ./stories { Story }
+
+pub type Record { lock: read StoryLock, pub readonly story: Story }
+  // It's the locked story's record, and not another's.
+  claim @story.plan.story == @lock.name
+
+  claim every method {
+    every title: Name {
+      if stories.is_withdrawn((old self).story, title) { stories.is_withdrawn(@story, title) }
+    }
+  }
+
+// Returns none if there's no such story.
+pub fn Record.load(site: Site, lock: StoryLock) -> Record? {
+  from lock
+  claim if succeeds {
+    last Site.load(_, name) returned saved
+      and name == lock.name
+      and if result is some(record) { identical(saved, some(record.story)) } else { saved is none }
+  }
+
+  Record { lock, story: try site.load(lock.name) }
+}
+
+// For a story that has no record yet.
+pub fn Record.create(lock: StoryLock, take plan: Plan) -> Record {
+  require plan.story == lock.name
+
+  Record { lock, story: Story.new(plan) }
+}
+
+pub fn Record.name(self) -> Name { @story.plan.story }
+
+pub fn Record.save(self, site: Site) {
+  claim before Site.save(_, story) { identical(story, @story) }
+  claim if succeeds { Site.save returned _ }
+
+  site.save(@story)
+}
+
+pub fn Record.note_public(edit self, title: Name, now: Moment, is_estimate: Bool) {
+  @story.note_public(title, now, is_estimate)
+}
+
+pub fn Record.note_missed(edit self, title: Name) { @story.note_missed(title) }
+
+pub fn Record.revise(edit self, take plan: Plan, now: Moment) {
+  require plan.story == @story.plan.story
+
+  @story.revise(plan, now)
+}
+
+pub fn Record.withdraw(edit self, only: Name?, now: Moment) { @story.withdraw(only, now) }
