@@ -3,6 +3,7 @@ import error
 import io
 import ./editions
 import ./names { Name }
+import ./output
 import ./plans { Plan }
 import ./records { Record }
 import ./report
@@ -28,7 +29,7 @@ pub fn submit(site: Site, folder: Path) {
   lock = site.lock_story(name, forever)
   var record = next_record(site, lock, plan)
   record.save(site)
-  Console.print("{name}: submitted revision {record.story.revision}")
+  _ = output.print("{name}: submitted revision {record.story.revision}")
   editions.correct(site, edit record)
   site.remove_other_revisions(record.story)
 }
@@ -93,7 +94,7 @@ pub fn withdraw(site: Site, name: Name, only: Name?) {
 
   record.withdraw(only, Clock.now())
   record.save(site)
-  Console.print("{name}: withdrawn from {only else "every title"}")
+  _ = output.print("{name}: withdrawn from {only else "every title"}")
   editions.take_down(site, edit record)
 }
 

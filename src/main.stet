@@ -5,6 +5,7 @@ import sockets
 import ./desk
 import ./editions
 import ./names { Name }
+import ./output { Outbox }
 import ./publisher
 import ./records { Record }
 import ./site as sites { Site }
@@ -39,12 +40,17 @@ type Titles = List<Name> where it.size > 0
 Options is cli.Cli { site as "--site FOLDER", command as "COMMAND" }
 Withdraw is cli.Cli { title as "--title TITLE" }
 
+fn init(path: Path, titles: Titles) {
+  sites.create(path, titles)
+  Console.print("titles: {Site.open(path).titles().join(", ")}")
+}
+
 fn execute(path: Path, command: Command) -> u8 {
+  // An ordinary print waits for its reader, and ends the program if there's none.
+  claim never uses Stdout except [output.print, init, desk.print_status]
+
   match command {
-    :init(titles) => {
-      sites.create(path, titles)
-      Console.print("titles: {Site.open(path).titles().join(", ")}")
-    }
+    :init(titles) => init(path, titles)
     :submit(folder) => desk.submit(Site.open(path), folder.path())
     :withdraw(story, from) => desk.withdraw(Site.open(path), story, from.title)
     :catch_up => if not publisher.catch_up(path) { return 1 }
@@ -59,5 +65,11 @@ fn execute(path: Path, command: Command) -> u8 {
 
 pub fn main() -> u8 {
   options = cli.read<Options>("embargo") catch e { return cli.report(e) }
-  execute(options.site.path(), options.command) catch e { io.report(1, "embargo: {e}") }
+  with Outbox = output.Streams.open(), Log = output.Problems {} {
+    code = execute(options.site.path(), options.command) catch e { io.report(1, "embargo: {e}") }
+
+    // The work is done and no lock is held. But a publisher that was told to stop mustn't linger.
+    patience = if options.command is :run { 2s } else { forever }
+    if output.finish(patience) { code } else { 1 }
+  }
 }

@@ -4,6 +4,7 @@ import tasks
 import unix
 import ./editions
 import ./names { Name }
+import ./output
 import ./records { Record }
 import ./schedule { Schedule }
 import ./site as sites { Site }
@@ -83,6 +84,8 @@ fn Publisher.run_round(edit self) {
     @attempt(name, :publish)
     if Clock.monotonic() >= deadline { break }
   }
+
+  output.flush()
 }
 
 // One story's problem doesn't stop the others. It's logged once, however often it's retried.

@@ -2,12 +2,12 @@
 import printf
 import time
 import ./names { Name }
+import ./output
 import ./plans { Plan }
 import ./stories { Publication, Story, Verdict }
 
 pub fn print(now: Moment, name: Name, title: Name, event: Str) {
-  Console.print("{moment(now)} {title}/{name}: {event}")
-  _ = Stdout.flush()  // A kill would lose what's buffered.
+  _ = output.print("{moment(now)} {title}/{name}: {event}")
 }
 
 pub fn published(publication: Publication) -> Text {
