@@ -3,6 +3,7 @@ import error
 import io
 import system
 import ./names { Name }
+import ./output
 import ./records { Record }
 import ./report
 import ./site as sites { Site, StoryLock }
@@ -47,8 +48,24 @@ fn record_publication(
   site.sync_title(title)
   record.note_public(title, now, is_estimate)
 
-  // In this order, a crash may repeat the report, but can't lose it.
-  report.print(now, record.name(), title, report.published(record.story.publications[title]))
+  report_and_save(site, edit record, title, now, report.published(record.story.publications[title]))
+}
+
+// Reports an event that the saved record will keep from being noticed again. In this order, a crash
+// or a stuck reader may repeat the report, but can't lose it.
+fn report_and_save(site: Site, edit record: Record, title: Name, now: Moment, event: Str) {
+  line = report.line(now, record.name(), title, event)
+  if not output.print(line) { record.note_unreported(line) }
+  record.save(site)
+}
+
+fn repeat_reports(site: Site, edit record: Record) {
+  if record.story.unreported.is_empty() or not output.is_keeping_up() { return }
+  for line in record.story.unreported {
+    if not output.print(line) { return }
+  }
+
+  record.note_reported()
   record.save(site)
 }
 
@@ -87,6 +104,8 @@ pub fn publish(site: Site, edit record: Record) {
     put_up(site, edit record, title)
     report_absence(site, edit record, title)
   })
+
+  repeat_reports(site, edit record)
 }
 
 // An edition that will never come out is the longest delay of all, so it mustn't go unmentioned.
@@ -95,18 +114,14 @@ fn report_absence(site: Site, edit record: Record, title: Name) {
   is_newly_missed = record.story.verdict(title, now) is :expired(_)
     and not record.story.publications.has(title)
     and not record.story.missed.has(title)
-  if is_newly_missed or record.story.is_stranded(title, now) {
-    report.print(
-      now,
-      record.name(),
-      title,
-      "not published: {report.standing(record.story, title, now)}",
-    )
-  }
+  if not is_newly_missed and not record.story.is_stranded(title, now) { return }
 
+  event = "not published: {report.standing(record.story, title, now)}"
   if is_newly_missed {
     record.note_missed(title)
-    record.save(site)
+    report_and_save(site, edit record, title, now, event)
+  } else {
+    report.print(now, record.name(), title, event)
   }
 }
 

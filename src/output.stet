@@ -70,6 +70,9 @@ pub fn print(line: Str) -> Bool {
   true
 }
 
+// Returns false while earlier lines are waiting for the reader.
+pub fn is_keeping_up() -> Bool { Outbox.is_empty(:reports) }
+
 // Sends the log by way of the outbox. That includes std's line about a long wait for a lock.
 pub data Problems {}
 

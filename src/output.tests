@@ -50,3 +50,20 @@ test "with its output closed, the publisher carries on, and says so once" {
     expect_complaint(process)
   })
 }
+
+test "a delay that couldn't be reported is kept for the next catch-up, even past a new plan" {
+  with_site(() => {
+    submit_plan()
+    (time, expected) = each(
+      ("10:20", "2027-03-01T10:20:00Z herald/budget: published 20m0s after its embargo"),
+      (
+        "17:30",
+        "2027-03-01T17:30:00Z herald/budget: not published: expired at 2027-03-01T17:00:00Z",
+      ),
+    )
+    set_clock(time)
+    expect_complaint(start_unheard("catch-up"))
+    submit_plan(budget_plan.replace("03-01T1", "03-02T1"))
+    expect catch_up_at("20:00") == [expected] and catch_up_at("20:01").is_empty()
+  })
+}

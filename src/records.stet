@@ -48,6 +48,8 @@ pub fn Record.note_public(edit self, title: Name, now: Moment, is_estimate: Bool
 }
 
 pub fn Record.note_missed(edit self, title: Name) { @story.note_missed(title) }
+pub fn Record.note_unreported(edit self, line: Str) { @story.note_unreported(line) }
+pub fn Record.note_reported(edit self) { @story.note_reported() }
 
 pub fn Record.revise(edit self, take plan: Plan, now: Moment) {
   require plan.story == @story.plan.story

@@ -7,7 +7,11 @@ import ./plans { Plan }
 import ./stories { Publication, Story, Verdict }
 
 pub fn print(now: Moment, name: Name, title: Name, event: Str) {
-  _ = output.print("{moment(now)} {title}/{name}: {event}")
+  _ = output.print(line(now, name, title, event))
+}
+
+pub fn line(now: Moment, name: Name, title: Name, event: Str) -> Text {
+  "{moment(now)} {title}/{name}: {event}"
 }
 
 pub fn published(publication: Publication) -> Text {

@@ -9,8 +9,9 @@ pub type Story {
   pub readonly plan: Plan,
   pub readonly revision: Int = 1,  // Each submission's files are kept under its own number.
   pub readonly publications: Map<Name, Publication> = Map(),
-  pub readonly missed: Set<Name> = Set(),  // titles reported to have expired without publishing
-  pub readonly withdrawn: Moment? = none,  // from every title, even one that a later plan adds
+  pub readonly missed: Set<Name> = Set(),    // titles reported to have expired without publishing
+  pub readonly unreported: List<Text> = [],  // reports of delays that may not have been delivered
+  pub readonly withdrawn: Moment? = none,    // from every title, even one that a later plan adds
   withdrawn_from: Map<Name, Moment> = Map(),
 }
   // Nothing undoes a withdrawal.
@@ -159,6 +160,9 @@ pub fn Story.note_public(edit self, title: Name, now: Moment, is_estimate: Bool)
 }
 
 pub fn Story.note_missed(edit self, title: Name) { @missed.add(title) }
+
+pub fn Story.note_unreported(edit self, line: Str) { @unreported.push(line) }
+pub fn Story.note_reported(edit self) { @unreported.clear() }
 
 // Replaces the plan. A title that's dropped or embargoed again starts afresh, or else a postponed
 // lead would find its head start used up.

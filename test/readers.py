@@ -6,6 +6,7 @@ import datetime
 import json
 import os
 import pathlib
+import select
 import socket
 import subprocess
 import time
@@ -139,7 +140,30 @@ def catch_up_takes_everything_down(site, reader, writer):
             assert sum("is damaged" in line for line in lines) == 1, lines
 
 
-CASES = [publisher_follows_the_clock, withdrawal_is_carried_out, catch_up_takes_everything_down]
+def delays_are_reported_after_a_kill(site, reader, writer):
+    site.submit("budget")
+    with site.start(writer, "run"):
+        wait_until(lambda: site.run("status").count("after its embargo") == 2)
+    assert site.run("catch-up").count("budget: published") == 2
+    assert site.run("catch-up") == ""
+
+
+def reader_that_returns_hears_the_publisher(site, reader, writer):
+    site.submit("budget")
+    with site.start(writer, "run"):
+        wait_until(lambda: len(site.editions()) == 2)
+        heard = b""
+        while b"post/budget: published" not in heard:
+            assert select.select([reader], [], [], PATIENCE)[0], heard.strip()
+            heard += os.read(reader, 65536)
+
+
+CASES = [
+    publisher_follows_the_clock,
+    withdrawal_is_carried_out,
+    catch_up_takes_everything_down,
+    delays_are_reported_after_a_kill,
+]
 OUTPUTS = [full_pipe, full_socket, closed_pipe, full_disk]
 
 
@@ -151,5 +175,7 @@ def try_case(case, output):
 
 
 with concurrent.futures.ThreadPoolExecutor(len(OUTPUTS)) as pool:
-    for attempt in [pool.submit(try_case, case, output) for case in CASES for output in OUTPUTS]:
+    attempts = [pool.submit(try_case, case, output) for case in CASES for output in OUTPUTS]
+    attempts.append(pool.submit(try_case, reader_that_returns_hears_the_publisher, full_pipe))
+    for attempt in attempts:
         attempt.result()
