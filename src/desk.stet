@@ -44,6 +44,7 @@ fn next_record(site: Site, lock: StoryLock, plan: Plan) -> Record {
   }
 
   check_not_withdrawn(record.story)
+  editions.inspect_all(site, edit record)
   record.revise(plan, Clock.now())
   record
 }
@@ -112,7 +113,11 @@ pub fn print_status(site: Site, only: Name?) -> Bool {
   is_complete
 }
 
-fn print_story(site: Site, story: Story) {
+fn print_story(site: Site, take story: Story) {
+  if story.unserved_lead() is some(lead) {
+    story.note_seen(lead, story.plan.is_whole(site.current_files(story, lead)), Clock.now())
+  }
+
   for title, _ in story.plan.titles {
     is_public = site.is_public(story.plan.story, title)
     shown = site.current_files(story, title)

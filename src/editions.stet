@@ -11,6 +11,18 @@ import ./stories
 
 // Removes whatever is public and isn't allowed. That covers titles that the plan doesn't name.
 pub fn take_down(site: Site, edit record: Record) {
+  served = inspect_lead(site, edit record) catch e {
+    trim_editions(site, edit record)
+    fail e
+  }
+
+  trim_editions(site, edit record)
+
+  // Saving slows the takedowns, so it's left to `publish` unless the evidence has just come down.
+  if served is some(lead) and not site.is_public(record.name(), lead) { record.save(site) }
+}
+
+fn trim_editions(site: Site, edit record: Record) {
   var titles = site.titles()
   for title, _ in record.story.plan.titles { titles.push_unique(title) }
   for_each_title(titles, title => {
@@ -25,12 +37,43 @@ pub fn take_down(site: Site, edit record: Record) {
   })
 }
 
-// A crash can come between publishing a story and saving the time. The present is then the earliest
+// Notes whether the title still has the whole story, and returns the files that it has. Only the
+// disk can say, since a takedown may not have been saved, as when the record was damaged.
+fn inspect(site: Site, edit record: Record, title: Name) -> Set<Name> {
+  now = Clock.now()
+  shown = site.current_files(record.story, title) catch e {
+    record.note_seen(title, is_whole: false, now)
+    fail e
+  }
+
+  record.note_seen(title, record.story.plan.is_whole(shown), now)
+  shown
+}
+
+// What the other titles may show depends on this. Returns the lead if it's now found to have had
+// all of its head start.
+fn inspect_lead(site: Site, edit record: Record) -> Name? {
+  lead = try record.story.unserved_lead()
+  _ = inspect(site, edit record, lead)
+  if record.story.unserved_lead() is none { lead } else { none }
+}
+
+// Call this before a new plan, since after it no edition is of the latest revision. One that can't
+// be inspected counts as down, and `correct` reports the trouble.
+pub fn inspect_all(site: Site, edit record: Record) {
+  for title in record.story.publications.keys() {
+    _ = inspect(site, edit record, title) catch _ { continue }
+  }
+}
+
+// A crash can come between putting a story up and saving the time. The present is then the earliest
 // time that's sure not to shorten a head start.
 fn recover_publication(site: Site, edit record: Record, title: Name) {
-  if record.story.publications.has(title) { return }
+  if record.story.is_up(title) { return }
   terms = record.story.plan.titles.get(title) else return
-  if site.current_files(record.story, title).is_empty() { return }
+  shown = site.current_files(record.story, title)
+  if shown.is_empty() { return }
+  if record.story.is_down(title) and not record.story.plan.is_whole(shown) { return }
 
   now = Clock.now()
   if now < terms.embargo { return }  // The clock was set back, so it will be published afresh.
@@ -46,8 +89,9 @@ fn record_publication(
 ) {
   // A head start mustn't count from a publication that a power cut could still undo.
   site.sync_title(title)
+  is_return = record.story.publications.has(title)
   record.note_public(title, now, is_estimate)
-
+  if is_return { return record.save(site) }
   report_and_save(site, edit record, title, now, report.published(record.story.publications[title]))
 }
 
@@ -100,12 +144,22 @@ pub fn take_down_everywhere(site: Site, lock: StoryLock) {
 
 // Puts up whatever is allowed and isn't public yet.
 pub fn publish(site: Site, edit record: Record) {
+  served = inspect_lead(site, edit record) catch e {
+    put_up_editions(site, edit record)
+    fail e
+  }
+
+  put_up_editions(site, edit record)
+  if served is not none and record.has_news { record.save(site) }
+  repeat_reports(site, edit record)
+}
+
+fn put_up_editions(site: Site, edit record: Record) {
   for_each_title(record.story.plan.titles.keys(), title => {
-    put_up(site, edit record, title)
+    shown = inspect(site, edit record, title)
+    put_up(site, edit record, title, shown)
     report_absence(site, edit record, title)
   })
-
-  repeat_reports(site, edit record)
 }
 
 // An edition that will never come out is the longest delay of all, so it mustn't go unmentioned.
@@ -129,7 +183,7 @@ fn report_absence(site: Site, edit record: Record, title: Name) {
 // left of the old one comes down even if that fails, since its terms are no longer known.
 pub fn correct(site: Site, edit record: Record) {
   for_each_title(record.story.plan.titles.keys(), title => {
-    if site.is_public(record.name(), title) { put_up(site, edit record, title) }
+    if site.is_public(record.name(), title) { put_up(site, edit record, title, shown: Set()) }
   }) catch e {
     take_down(site, edit record)
     fail e
@@ -138,14 +192,17 @@ pub fn correct(site: Site, edit record: Record) {
   take_down(site, edit record)
 }
 
-fn put_up(site: Site, edit record: Record, title: Name) {
+fn put_up(site: Site, edit record: Record, title: Name, shown: Set<Name>) {
   name = record.name()
-  added = complete_edition(site, record, title)
+  added = complete_edition(site, edit record, title, shown)
   if added.is_empty() { return }
 
   now = Clock.now()
   if record.story.publications.has(title) {
     report.print(now, name, title, report.added(record.story.plan, added, now))
+  }
+
+  if record.story.is_up(title) {
     site.sync_title(title)
   } else {
     record_publication(site, edit record, title, now, is_estimate: false)
@@ -155,25 +212,27 @@ fn put_up(site: Site, edit record: Record, title: Name) {
 }
 
 // Replaces the title's edition if it lacks anything, and returns the files that it lacked.
-fn complete_edition(site: Site, record: Record, title: Name) -> List<Name> {
+fn complete_edition(site: Site, edit record: Record, title: Name, shown: Set<Name>) -> List<Name> {
   // What goes public is what was just staged, and the rules allow all of it by the latest reading
   // of the clock.
   claim before Site.expose(_, name, target) {
-    name == record.story.plan.story
+    name == (old record).story.plan.story
       and last Clock.now returned now
-      and stories.may_show(record.story, target, now)
+      and stories.may_show((old record).story, target, now)
       and last Site.stage(_, staged, files) returned _
-      and identical(staged, record.story)
+      and identical(staged, (old record).story)
       and every file: Name {
-        files.has(file) == stories.may_include(record.story.plan, file, now)
+        files.has(file) == stories.may_include((old record).story.plan, file, now)
       }
   }
 
-  shown = site.current_files(record.story, title)
   loop {
     files = record.story.visible_files(title, Clock.now())
     lacking = files.filter(file => not shown.has(file))
     if lacking.is_empty() { return lacking }
+
+    // Once the story is back, only the saved record could show that it was down.
+    if record.has_news and record.story.is_down(title) { record.save(site) }
     site.stage(record.story, files)
 
     // Staging takes time, in which a license may end or the clock may be set back.

@@ -3,7 +3,8 @@ import tasks
 import time
 import server/scenarios { checkpoint, move_clock, power_loss, start_command, wait, write_file }
 import ./newsroom {
-  contents, early_picture, embargo, set_clock, shown_in, submit_plan, succeed, with_site,
+  catch_up_with_damaged_record, contents, early_picture, embargo, set_clock, shown_in, submit_plan,
+  succeed, with_site,
 }
 import ./samples { at, budget_plan }
 
@@ -14,7 +15,7 @@ type Hour = Int where 0 <= it <= 3
 type Title = herald | post | sun
 data Window { begins: Hour, extra: Hour }
 data Draft { herald: Window, post: Window, sun: Window, license: Window, lead: Title?, ahead: Hour }
-type Step = an_hour_up | an_hour_down | catch_up | submit(Draft) | withdraw(Title)
+type Step = an_hour_up | an_hour_down | catch_up | submit(Draft) | withdraw(Title) | damage
 
 fn Window.ends(self) -> Int { @begins + 1 + @extra * 2 }
 fn Window.has(self, hour: Int) -> Bool { @begins <= hour < @ends() }
@@ -45,29 +46,64 @@ fn Draft.json(self) -> Text {
   (plan + "}").replace("'", `"`)
 }
 
+// A title's latest time with the story, and the most hours that it was seen to have had as the
+// lead.
+data Showing { since: Int, is_up: Bool = true, hours_led: Int = 0 }
+
 data Model {
   draft: Draft,
   hour: Int = 0,
-  first_shown: Map<Title, Int> = Map(),
+  showings: Map<Title, Showing> = Map(),
   withdrawn: Set<Title> = Set(),
 }
 
-fn Model.folder(self, title: Title) -> Text {
-  if @withdrawn.has(title) or not @draft.window(title).has(@hour) { return "" }
-  if @draft.lead is some(lead) and lead != title {
-    first = @first_shown.get(lead) else return ""
-    if @hour <= first + @draft.ahead { return "" }
-  }
+fn Model.is_up(self, title: Title) -> Bool { @showings.get(title)?.is_up == true }
 
+fn Model.is_over(self, title: Title) -> Bool {
+  @withdrawn.has(title) or @hour >= @draft.window(title).ends()
+}
+
+fn Model.may_show(self, title: Title) -> Bool {
+  if @withdrawn.has(title) or not @draft.window(title).has(@hour) { return false }
+  lead = @draft.lead else return true
+  if lead == title { return true }
+  led = @showings.get(lead) else return false
+  led.hours_led > @draft.ahead
+    or (@hour > led.since + @draft.ahead and (led.is_up or @is_over(lead)))
+}
+
+fn Model.folder(self, title: Title) -> Text {
+  if not @may_show(title) { return "" }
   "budget budget/index.html{if @draft.license.has(@hour) { " budget/late.jpg" } else { "" }}"
+}
+
+fn Model.look_at_lead(edit self) {
+  lead = @draft.lead else return
+  edit led = @showings.get(lead) else return
+  if led.is_up and led.hours_led <= @draft.ahead < @hour - led.since {
+    led.hours_led = @hour - led.since
+  }
+}
+
+// Every command takes down what isn't allowed, though only a catch-up publishes.
+fn Model.check_takedowns(edit self) {
+  for title in Title.all {
+    if not @may_show(title) and edit @showings.get(title) is some(showing) { showing.is_up = false }
+    expect (shown_in(title.name) != "") == @is_up(title)
+  }
 }
 
 fn Model.check_catch_up(edit self) {
   _ = succeed("catch-up")
+  @look_at_lead()
   for title in Title.all {
     expect shown_in(title.name) == @folder(title)
-    if @folder(title) != "" and not @first_shown.has(title) { @first_shown[title] = @hour }
+    if @may_show(title) and not @is_up(title) {
+      @showings[title] = Showing { since: @hour, hours_led: @showings.get(title)?.hours_led else 0 }
+    }
   }
+
+  @check_takedowns()
 }
 
 fn Model.set_hour(edit self, hour: Int) {
@@ -75,39 +111,69 @@ fn Model.set_hour(edit self, hour: Int) {
   move_clock(moment_of(hour) - Moment.from_ms(checkpoint().at))
 }
 
-test "the public folders match a plain model" (draft: Draft, steps: [Step; 10]) {
-  set_time_limit(120s)
+fn Model.take_step(edit self, step: Step) {
+  match step {
+    :an_hour_up => {
+      @set_hour(@hour + 1)
+      @check_catch_up()
+    }
+    :an_hour_down => {
+      power_loss()
+      @set_hour(@hour + 1)
+    }
+    :catch_up => @check_catch_up()
+    :submit(next) => {
+      submit_plan(next.json())
+      @look_at_lead()
+      @draft = next
+      hour = @hour
+      @showings.retain((title, _) => next.window(title).begins <= hour)
+      @check_takedowns()
+    }
+    :withdraw(title) => {
+      _ = succeed("withdraw budget --title {title.name}")
+      @withdrawn.add(title)
+      if @draft.lead is some(lead) and @is_over(lead) { @look_at_lead() }
+      @check_takedowns()
+    }
+    :damage => {
+      catch_up_with_damaged_record()
+      for _, edit showing in @showings { showing.is_up = false }
+      @check_takedowns()
+    }
+  }
+}
+
+fn compare_with_model(draft: Draft, steps: [Step]) {
   with_site(() => {
     _ = succeed("init sun")
     var model = Model { draft }
     model.set_hour(0)
     submit_plan(draft.json())
-    for step in steps {
-      match step {
-        :an_hour_up => {
-          model.set_hour(model.hour + 1)
-          model.check_catch_up()
-        }
-        :an_hour_down => {
-          power_loss()
-          model.set_hour(model.hour + 1)
-        }
-        :catch_up => model.check_catch_up()
-        :submit(next) => {
-          submit_plan(next.json())
-          model.draft = next
-          hour = model.hour
-          model.first_shown.retain((title, _) => next.window(title).begins <= hour)
-        }
-        :withdraw(title) => {
-          _ = succeed("withdraw budget --title {title.name}")
-          model.withdrawn.add(title)
-        }
-      }
-    }
-
+    for step in steps { model.take_step(step) }
     model.check_catch_up()
   })
+}
+
+test "the public folders match a plain model" (draft: Draft, steps: [Step; 10]) {
+  set_time_limit(120s)
+  compare_with_model(draft, steps)
+}
+
+// Generated plans seldom let a lead publish and then return, so here every title has seven hours.
+fn long_draft(lead: Title?, ahead: Hour) -> Draft {
+  window = Window { begins: 0, extra: 3 }
+  Draft { herald: window, post: window, sun: window, license: window, lead, ahead }
+}
+
+test "head starts that are broken off match the model" (steps: [Step; 10]) {
+  set_time_limit(120s)
+  long_steps = steps.map(step => match step {
+    :submit(draft) => Step.submit(long_draft(draft.lead, draft.ahead))
+    else => step
+  })
+
+  compare_with_model(long_draft(:herald, 0), [Step.catch_up] + long_steps)
 }
 
 test "a withdrawal holds against a publisher and a correction at the same moment" {

@@ -49,6 +49,14 @@ pub fn catch_up_at(time_of_day: Str) -> List<Text> {
   succeed("catch-up").lines().map(line => copy line)
 }
 
+// The record is restored afterward.
+pub fn catch_up_with_damaged_record() {
+  saved = contents("site/private/records/budget.json")
+  write_file("site/private/records/budget.json", "")
+  expect refusal("catch-up").contains("is damaged")
+  write_file("site/private/records/budget.json", saved)
+}
+
 // Returns everything in a title's public folder, even what's hidden, as in "a a/index.html".
 pub fn shown_in(title: Str) -> Text {
   main_host().run_function(() => {

@@ -29,4 +29,7 @@ pub data HeadStart { title: Name, length: time.NanoDuration }
 // An unknown field is refused, since a misspelled "expires" would leave a story up for good.
 pub fn parse(source: [u8]) -> Plan { json.decode_strict<Plan>(source) }
 
+// A picture may be missing from a whole story, since its license decides that.
+pub fn Plan.is_whole(self, shown: Set<Name>) -> Bool { @files.all(file => shown.has(file)) }
+
 pub fn Plan.all_files(self) -> List<Name> { @files + @pictures.keys() }

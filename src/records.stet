@@ -5,7 +5,12 @@ import ./plans { Plan }
 import ./site as sites { Site, StoryLock }
 import ./stories { Story }
 
-pub type Record { lock: read StoryLock, pub readonly story: Story }
+pub type Record {
+  lock: read StoryLock,
+  pub readonly story: Story,
+  // A break or the end of a head start has been noted since the last save.
+  pub readonly has_news: Bool = false,
+}
   // It's the locked story's record, and not another's.
   claim @story.plan.story == @lock.name
 
@@ -36,15 +41,22 @@ pub fn Record.create(lock: StoryLock, take plan: Plan) -> Record {
 
 pub fn Record.name(self) -> Name { @story.plan.story }
 
-pub fn Record.save(self, site: Site) {
-  claim before Site.save(_, story) { identical(story, @story) }
+pub fn Record.save(edit self, site: Site) {
+  claim before Site.save(_, story) { identical(story, (old self).story) }
   claim if succeeds { Site.save returned _ }
 
   site.save(@story)
+  @has_news = false
 }
 
 pub fn Record.note_public(edit self, title: Name, now: Moment, is_estimate: Bool) {
   @story.note_public(title, now, is_estimate)
+}
+
+pub fn Record.note_seen(edit self, title: Name, is_whole: Bool, now: Moment) {
+  earlier = (@story.is_down(title), @story.unserved_lead())
+  @story.note_seen(title, is_whole, now)
+  if (@story.is_down(title), @story.unserved_lead()) != earlier { @has_news = true }
 }
 
 pub fn Record.note_missed(edit self, title: Name) { @story.note_missed(title) }

@@ -23,13 +23,32 @@ pub type Story {
 
 pub Story is Json { is_saved = true }
 
-// A title's first publication of a story, and the terms that applied then.
+// A title's first publication of a story, the terms that applied then, and any break since.
 pub data Publication {
   at: Moment,  // This is read after the story is public, so it's never too early.
   embargo: Moment,
   head_start_end: Moment?,
   // The time wasn't saved, as after a crash, so `at` is when the story was found to be public.
   is_estimate: Bool,
+  is_down: Bool = false,     // It was found without the whole story, and isn't known to be back.
+  returned: Moment? = none,  // when it last came back, which is read as `at` is
+  served: Stretch? = none,   // This is noted once it has had all of a head start.
+}
+
+// The title showed the story for all of this time, without a break.
+pub data Stretch { from: Moment, until: Moment }
+
+fn Publication.unbroken_since(self) -> Moment { max(@at, @returned else @at) }
+
+// Returns when a head start of this length began, if the title is known to have had all of it.
+fn Publication.served_from(self, length: Duration) -> Moment? {
+  stretch = try @served
+  if stretch.until - stretch.from >= length { max(@at, stretch.from) } else { none }
+}
+
+// A head start that was broken off begins again.
+fn Publication.head_start_from(self, length: Duration) -> Moment {
+  @served_from(length) else @unbroken_since()
 }
 
 pub type Verdict =
@@ -38,7 +57,7 @@ pub type Verdict =
   | withdrawn(at: Moment)
   | expired(at: Moment)
   | embargoed(until: Moment)
-  | waiting_for(lead: Name)  // The head start hasn't begun.
+  | waiting_for(lead: Name)  // The head start hasn't begun, or has to begin again.
   | behind(lead: Name, until: Moment)
 
 pub fn Story.new(take plan: Plan) -> Story {
@@ -57,23 +76,48 @@ pub fn Story.verdict(self, title: Name, now: Moment) -> Verdict {
   if @plan.head_start is some(lead) and lead.title != title {
     first = @publications.get(lead.title) else return :waiting_for(lead.title)
     length = lead.length.duration()
-    if now - first.at < length { return :behind(lead.title, first.at + length) }
+    if first.is_down and first.served_from(length) is none and not @is_over(lead.title, now) {
+      return :waiting_for(lead.title)
+    }
+
+    began = first.head_start_from(length)
+    if now - began < length { return :behind(lead.title, began + length) }
   }
 
   :allowed
 }
 
+// Returns true if the story has been withdrawn from the title, or has expired there.
+fn Story.is_over(self, title: Name, now: Moment) -> Bool {
+  @withdrawn is not none
+    or @withdrawn_from.has(title)
+    or (@plan.titles.get(title)?.expires is some(end) and now >= end)
+}
+
 // Returns true if the title is waiting for a lead that can no longer publish.
 pub fn Story.is_stranded(self, title: Name, now: Moment) -> Bool {
-  @verdict(title, now) is :waiting_for(lead) and @verdict(lead, now) is :withdrawn(_) | :expired(_)
+  @verdict(title, now) is :waiting_for(lead) and @is_over(lead, now)
 }
 
 // Returns none if there's no head start, or if it hasn't begun.
 fn Story.head_start_end(self) -> Moment? {
   lead = try @plan.head_start
   first = try @publications.get(lead.title)
-  first.at + lead.length.duration()
+  length = lead.length.duration()
+  first.head_start_from(length) + length
 }
+
+// Returns the lead if it has published, but isn't known to have had all of its head start.
+pub fn Story.unserved_lead(self) -> Name? {
+  lead = try @plan.head_start
+  first = try @publications.get(lead.title)
+  if first.served_from(lead.length.duration()) is none { lead.title } else { none }
+}
+
+// Returns true if the title has published the story, and it hasn't been found down since.
+pub fn Story.is_up(self, title: Name) -> Bool { @publications.get(title)?.is_down == false }
+
+pub fn Story.is_down(self, title: Name) -> Bool { @publications.get(title)?.is_down == true }
 
 // Returns what the story's folder in this title should hold.
 pub fn Story.visible_files(self, title: Name, now: Moment) -> List<Name> {
@@ -142,7 +186,7 @@ spec fn wakes_for(alarm: Moment?, event: Moment?, now: Moment) -> Bool {
   if event is some(at) and at > now { alarm is some(rings) and rings <= at } else { true }
 }
 
-// Notes that the title is showing the story. Only the first time counts.
+// Notes that the title has begun to show the story, for the first time or after a break.
 pub fn Story.note_public(edit self, title: Name, now: Moment, is_estimate: Bool) {
   require @plan.titles.has(title)
   claim @publications.get(title)?.at == ((old @publications).get(title)?.at else now)
@@ -150,12 +194,30 @@ pub fn Story.note_public(edit self, title: Name, now: Moment, is_estimate: Bool)
     other == title or @publications.get(other) == (old @publications).get(other)
   }
 
-  if @publications.has(title) { return }
+  if edit @publications.get(title) is some(first) {
+    if first.is_down { first.returned = now }
+    first.is_down = false
+    return
+  }
+
   @publications[title] = Publication {
     at: now,
     embargo: @plan.titles[title].embargo,
     head_start_end: @head_start_end(),
     is_estimate,
+  }
+}
+
+// Notes whether a title that has published the story still has all of it.
+pub fn Story.note_seen(edit self, title: Name, is_whole: Bool, now: Moment) {
+  edit first = @publications.get(title) else return
+  if not is_whole { first.is_down = true }
+  if first.is_down { return }
+
+  lead = @plan.head_start else return
+  (since, length) = (first.unbroken_since(), lead.length.duration())
+  if lead.title == title and first.served_from(length) is none and now - since >= length {
+    first.served = Stretch { from: since, until: now }
   }
 }
 
@@ -210,9 +272,21 @@ pub spec fn is_withdrawn(story: Story, title: Name) -> Bool {
 
 spec fn keeps_head_start(story: Story, title: Name, now: Moment) -> Bool {
   lead = story.plan.head_start else return true
+  length = lead.length.duration()
   title == lead.title
     or (story.publications.get(lead.title) is some(first)
-      and now - first.at >= lead.length.duration())
+      and now - first.at >= length
+      and if first.served is some(seen) and seen.until - seen.from >= length {
+        now - seen.from >= length
+      } else {
+        (not first.is_down or has_ended(story, lead.title, now))
+          and if first.returned is some(back) { now - back >= length }
+      })
+}
+
+spec fn has_ended(story: Story, title: Name, now: Moment) -> Bool {
+  is_withdrawn(story, title)
+    or (story.plan.titles.get(title) is some(terms) and terms.expires is some(end) and end <= now)
 }
 
 pub spec fn may_include(plan: Plan, file: Name, now: Moment) -> Bool {
