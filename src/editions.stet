@@ -7,7 +7,7 @@ import ./output
 import ./records { Record }
 import ./report
 import ./site as sites { Site, StoryLock }
-import ./stories
+import ./stories { Story }
 
 // Removes whatever is public and isn't allowed. That covers titles that the plan doesn't name.
 pub fn take_down(site: Site, edit record: Record) {
@@ -69,6 +69,15 @@ pub fn inspect_all(site: Site, edit record: Record) {
 // A crash can come between putting a story up and saving the time. The present is then the earliest
 // time that's sure not to shorten a head start.
 fn recover_publication(site: Site, edit record: Record, title: Name) {
+  claim before Story.note_public(_, noted, at, _) {
+    noted == title
+      and last Site.current_files(_, _, title) returned shown
+      and not shown.is_empty()
+      and last Clock.now returned now
+      and at == now
+      and after Site.current_files(_, _, _) returned _ { is_timed_and_synced(title) }
+  }
+
   if record.story.is_up(title) { return }
   terms = record.story.plan.titles.get(title) else return
   shown = site.current_files(record.story, title)
@@ -78,6 +87,10 @@ fn recover_publication(site: Site, edit record: Record, title: Name) {
   now = Clock.now()
   if now < terms.embargo { return }  // The clock was set back, so it will be published afresh.
   record_publication(site, edit record, title, now, is_estimate: true)
+}
+
+spec fn is_timed_and_synced(title: Name) -> Bool {
+  Clock.now called and Site.sync_title(title: title) returned _
 }
 
 fn record_publication(
@@ -193,6 +206,18 @@ pub fn correct(site: Site, edit record: Record) {
 }
 
 fn put_up(site: Site, edit record: Record, title: Name, shown: Set<Name>) {
+  // The time that's noted is read after the move into public.
+  claim before Story.note_public(_, noted, at, _) {
+    noted == title
+      and Site.expose(title: title) returned _
+      and last Clock.now returned now
+      and at == now
+      and after Site.expose(_, _, _) returned _ { is_timed_and_synced(title) }
+  }
+
+  // A title that's put up after a break is noted as back.
+  claim if succeeds and Site.expose called { record.story.is_up(title) }
+
   name = record.name()
   added = complete_edition(site, edit record, title, shown)
   if added.is_empty() { return }
@@ -226,12 +251,17 @@ fn complete_edition(site: Site, edit record: Record, title: Name, shown: Set<Nam
       }
   }
 
+  // Once the story is back, only the saved record could show that it was down.
+  claim before Site.expose(_, _, target) {
+    if (old record).has_news and (old record).story.is_down(target) {
+      any Site.save(_, saved) returned _ { identical(saved, (old record).story) }
+    }
+  }
+
   loop {
     files = record.story.visible_files(title, Clock.now())
     lacking = files.filter(file => not shown.has(file))
     if lacking.is_empty() { return lacking }
-
-    // Once the story is back, only the saved record could show that it was down.
     if record.has_news and record.story.is_down(title) { record.save(site) }
     site.stage(record.story, files)
 

@@ -9,9 +9,13 @@ import ./output { Outbox }
 import ./publisher
 import ./records { Record }
 import ./site as sites { Site }
+import ./stories { Story }
 
 // Only complete_edition moves a staged folder into public, and its claim says when it may.
 claim never uses Site.expose except [editions.complete_edition]
+
+// These two have claims on the time that they note, which is what a head start counts from.
+claim never uses Story.note_public except [editions.put_up, editions.recover_publication]
 
 // A record is only saved under its lock, and a new one never replaces one that's there.
 claim never uses Site.save except [Record.save]

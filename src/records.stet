@@ -54,6 +54,10 @@ pub fn Record.note_public(edit self, title: Name, now: Moment, is_estimate: Bool
 }
 
 pub fn Record.note_seen(edit self, title: Name, is_whole: Bool, now: Moment) {
+  claim if (old self).has_news or @story.is_down(title) != (old self).story.is_down(title) {
+    @has_news
+  }
+
   earlier = (@story.is_down(title), @story.unserved_lead())
   @story.note_seen(title, is_whole, now)
   if (@story.is_down(title), @story.unserved_lead()) != earlier { @has_news = true }

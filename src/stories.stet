@@ -3,7 +3,7 @@
 // missed event is ever replayed.
 import json { Json }
 import ./names { Name }
-import ./plans { Plan }
+import ./plans { HeadStart, Plan }
 
 pub type Story {
   pub readonly plan: Plan,
@@ -194,6 +194,13 @@ pub fn Story.note_public(edit self, title: Name, now: Moment, is_estimate: Bool)
     other == title or @publications.get(other) == (old @publications).get(other)
   }
 
+  claim if (old @publications).get(title) is some(was) {
+    @publications.get(title)
+      == some(if was.is_down { Publication { ..was, is_down: false, returned: now } } else { was })
+  } else {
+    @publications.get(title) is some(first) and not first.is_down and first.served is none
+  }
+
   if edit @publications.get(title) is some(first) {
     if first.is_down { first.returned = now }
     first.is_down = false
@@ -210,6 +217,25 @@ pub fn Story.note_public(edit self, title: Name, now: Moment, is_estimate: Bool)
 
 // Notes whether a title that has published the story still has all of it.
 pub fn Story.note_seen(edit self, title: Name, is_whole: Bool, now: Moment) {
+  claim every other: Name {
+    other == title or @publications.get(other) == (old @publications).get(other)
+  }
+
+  claim if (old @publications).get(title) is some(was) {
+    @publications.get(title) is some(first)
+      and first.at == was.at
+      and first.returned == was.returned
+      and first.is_down == (was.is_down or not is_whole)
+      and (first.served == was.served
+        or (not first.is_down
+          and first.served is some(seen)
+          and seen.until == now
+          and seen.from >= was.at
+          and if was.returned is some(back) { seen.from >= back }))
+  } else {
+    not @publications.has(title)
+  }
+
   edit first = @publications.get(title) else return
   if not is_whole { first.is_down = true }
   if first.is_down { return }
@@ -309,4 +335,41 @@ pub proof fn lead_is_never_scooped(story: Story, title: Name, now: Moment) {
         and first.at < now
         and first.at + lead.length.duration() <= now)
   }
+}
+
+// A lead that's found down before it has had its head start holds the others back, however much
+// time passes.
+pub proof fn break_holds_others(
+  story: Story,
+  lead: HeadStart,
+  title: Name,
+  at: Moment,
+  now: Moment,
+) {
+  require is_yet_to_serve(story, lead) and title != lead.title
+  claim has_ended(story, lead.title, now)
+    or not may_show(after_break(story, lead.title, at), title, now)
+}
+
+// Once it's back, they wait for the whole length again.
+pub proof fn return_restarts(story: Story, lead: HeadStart, title: Name, at: Moment, now: Moment) {
+  require is_yet_to_serve(story, lead) and title != lead.title and story.is_down(lead.title)
+  claim now - at >= lead.length.duration()
+    or not may_show(after_return(story, lead.title, at), title, now)
+}
+
+spec fn is_yet_to_serve(story: Story, lead: HeadStart) -> Bool {
+  story.plan.head_start == lead
+    and story.publications.get(lead.title) is some(first)
+    and not (first.served is some(seen) and seen.until - seen.from >= lead.length.duration())
+}
+
+fn after_break(take story: Story, title: Name, now: Moment) -> Story {
+  story.note_seen(title, is_whole: false, now)
+  story
+}
+
+fn after_return(take story: Story, title: Name, now: Moment) -> Story {
+  story.note_public(title, now, is_estimate: false)
+  story
 }
