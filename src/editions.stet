@@ -126,13 +126,22 @@ fn repeat_reports(site: Site, edit record: Record) {
   record.save(site)
 }
 
+// Leaves only the files that are allowed, and of the latest revision.
 fn trim_edition(site: Site, record: Record, title: Name) {
-  name = record.name()
-  if not site.is_public(name, title) { return }
+  if not site.is_public(record.name(), title) { return }
 
   now = Clock.now()
-  kept = site.current_files(record.story, title)
-    .intersection(Set.of(record.story.visible_files(title, now)))
+  allowed = Set.of(record.story.visible_files(title, now))
+  current = site.current_files(record.story, title) catch e {
+    keep_only(site, record, title, allowed, now)  // What has expired comes down all the same.
+    fail e
+  }
+
+  keep_only(site, record, title, current.intersection(allowed), now)
+}
+
+fn keep_only(site: Site, record: Record, title: Name, kept: Set<Name>, now: Moment) {
+  name = record.name()
   if kept.is_empty() {
     site.remove_edition(name, title)
     report.print(now, name, title, report.taken_down(record.story.verdict(title, now), now))

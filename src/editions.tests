@@ -1,7 +1,8 @@
-import server/scenarios { write_file }
+import file_details
+import server/scenarios { main_host, write_file }
 import ./newsroom {
-  catch_up_at, contents, delete, early_picture, late_picture, no_picture, refusal, shown_in,
-  submit_plan, with_site,
+  catch_up_at, contents, delete, early_picture, late_picture, no_picture, refusal, set_clock,
+  shown_in, submit_plan, with_site,
 }
 import ./samples { budget_plan }
 
@@ -81,6 +82,23 @@ test "a story's folder is repaired, and a title's own files are left alone" {
     _ = catch_up_at("10:01")
     expect shown_in("herald") == "{early_picture} style.css"
     expect contents("site/public/herald/budget/index.html") == "first index.html"
+  })
+}
+
+test "what has expired comes down even if the private copies can't be examined" {
+  with_site(() => {
+    submit_plan()
+    for time in ["10:00", "11:01"] { _ = catch_up_at(time) }
+    delete("site/private/stories/budget/revisions")
+    main_host().run_function(() => {
+      file_details.make_symlink("revisions", "site/private/stories/budget/revisions") catch e {
+        panic("{e}")
+      }
+    })
+
+    set_clock("17:00")
+    _ = refusal("catch-up")
+    expect shown_in("herald") == "" and shown_in("post") == no_picture
   })
 }
 
