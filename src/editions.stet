@@ -11,6 +11,9 @@ import ./stories { Story }
 
 // Removes whatever is public and isn't allowed. That covers titles that the plan doesn't name.
 pub fn take_down(site: Site, edit record: Record) {
+  claim never uses Site.expose
+  claim trim_editions called and if succeeds { trim_editions returned _ }
+
   served = inspect_lead(site, edit record) catch e {
     trim_editions(site, edit record)
     fail e
@@ -23,18 +26,26 @@ pub fn take_down(site: Site, edit record: Record) {
 }
 
 fn trim_editions(site: Site, edit record: Record) {
-  var titles = site.titles()
+  // Trouble in one title doesn't cost another its turn.
+  claim Site.titles failed
+    or (last Site.titles returned listed
+      and every title in listed { trim_edition(title: title) called })
+
+  claim if succeeds { Site.titles returned _ and trim_edition never failed }
+
+  var titles = site.titles(), problems = List<Text>()
   for title, _ in record.story.plan.titles { titles.push_unique(title) }
-  for_each_title(titles, title => {
+  for at, title in titles {
+    invariant every done in titles[..at] { trim_edition(title: done) called }
+    invariant if problems.is_empty() { trim_edition never failed }
+
     // This comes first, since trimming may remove the evidence. But a full disk mustn't keep
     // anything public.
-    recover_publication(site, edit record, title) catch e {
-      trim_edition(site, record, title)
-      fail e
-    }
+    recover_publication(site, edit record, title) catch e { problems.push("{e}") }
+    trim_edition(site, record, title) catch e { problems.push("{e}") }
+  }
 
-    trim_edition(site, record, title)
-  })
+  fail_for(problems)
 }
 
 // Notes whether the title still has the whole story, and returns the files that it has. Only the
@@ -128,6 +139,33 @@ fn repeat_reports(site: Site, edit record: Record) {
 
 // Leaves only the files that are allowed, and of the latest revision.
 fn trim_edition(site: Site, record: Record, title: Name) {
+  claim if succeeds {
+    Site.is_public(name: record.story.plan.story, title: title) returned false
+      or Site.remove_edition(name: record.story.plan.story, title: title) returned _
+      or (last Clock.now returned now
+        and stories.may_show(record.story, title, now)
+        and last Site.public_names(_, record.story.plan.story, title) returned files
+        and every file in files {
+          Site.remove_from_edition(_, record.story.plan.story, title, file) returned _
+            or is_allowed(record.story, title, file, now)
+        })
+  }
+
+  // Nor does anything come down that's allowed and current.
+  claim before Site.remove_edition(_, name, target) {
+    name == record.story.plan.story
+      and target == title
+      and last Clock.now returned now
+      and every file: Name { not is_due_to_stay(record.story, title, file, now) }
+  }
+
+  claim before Site.remove_from_edition(_, name, target, file) {
+    name == record.story.plan.story
+      and target == title
+      and last Clock.now returned now
+      and not (Name.of(file) is some(known) and is_due_to_stay(record.story, title, known, now))
+  }
+
   if not site.is_public(record.name(), title) { return }
 
   now = Clock.now()
@@ -140,7 +178,27 @@ fn trim_edition(site: Site, record: Record, title: Name) {
   keep_only(site, record, title, current.intersection(allowed), now)
 }
 
+spec fn is_allowed(story: Story, title: Name, file: Str, now: Moment) -> Bool {
+  Name.of(file) is some(known)
+    and stories.may_show(story, title, now)
+    and stories.may_include(story.plan, known, now)
+}
+
+spec fn is_due_to_stay(story: Story, title: Name, file: Name, now: Moment) -> Bool {
+  stories.may_show(story, title, now)
+    and stories.may_include(story.plan, file, now)
+    and every Site.current_files(_, _, _) returned current { current.has(file) }
+}
+
 fn keep_only(site: Site, record: Record, title: Name, kept: Set<Name>, now: Moment) {
+  claim if succeeds and not kept.is_empty() {
+    last Site.public_names(_, record.story.plan.story, title) returned files
+      and every file in files {
+        Site.remove_from_edition(_, record.story.plan.story, title, file) returned _
+          or (Name.of(file) is some(known) and kept.has(known))
+      }
+  }
+
   name = record.name()
   if kept.is_empty() {
     site.remove_edition(name, title)
@@ -289,5 +347,9 @@ fn for_each_title(titles: [Name], work: fn(Name) fails io.Error) {
     work(title) catch e { problems.push("{e}") }
   }
 
+  fail_for(problems)
+}
+
+fn fail_for(problems: [Text]) {
   if not problems.is_empty() { fail error.other(system.unquoted_line(problems.join("; "))) }
 }

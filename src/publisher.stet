@@ -74,6 +74,16 @@ fn Publisher.notice(edit self, change: unix.Change) {
 }
 
 fn Publisher.run_round(edit self) {
+  // Every story that's due has had its takedown step before anything goes up.
+  claim before editions.publish(_, _) {
+    last Schedule.due returned names
+      and every name in names { Publisher.perform(name: name, step: :take_down) called }
+  }
+
+  claim before editions.take_down(_, _) { editions.publish never called }
+  claim last Schedule.due returned names
+    and every name in names { Publisher.perform(name: name, step: :take_down) called }
+
   for name in @schedule.due(Clock.now()) {
     @schedule.mark_settled(name, Clock.now())
     @attempt(name, :take_down)
@@ -107,6 +117,17 @@ fn Publisher.attempt(edit self, name: Name, step: Step) {
 
 // Each step loads the record under its lock, so it sees every withdrawal that has been confirmed.
 fn Publisher.perform(edit self, name: Name, step: Step) {
+  claim before editions.take_down(_, record) {
+    step is :take_down and record.story.plan.story == name
+  }
+
+  claim before editions.publish(_, record) { step is :publish and record.story.plan.story == name }
+  claim if succeeds and step is :take_down {
+    editions.take_down returned _ or Site.load returned none
+  }
+
+  claim after Site.load(_, _) failed { editions.take_down_everywhere called }
+
   lock = @site.lock_story(name, @mode.lock_wait)
   loaded = Record.load(@site, lock) catch e {
     editions.take_down_everywhere(@site, lock)

@@ -16,7 +16,10 @@ fn Period.has(self, now: Moment) -> Bool {
 
 pub fn Schedule.new() -> Schedule { Schedule {} }
 
+// The story is then due whatever the time is.
 pub fn Schedule.mark_changed(edit self, name: Name) {
+  claim every now: Moment { is_due(self, name, now) }
+
   @settled[name] = Period { from: Moment.epoch(), until: Moment.epoch() }
 }
 
@@ -26,13 +29,30 @@ pub fn Schedule.mark_settled(edit self, name: Name, now: Moment) {
 
 // Asks for another look at `until` at the latest, or if the clock goes back to before `now`.
 pub fn Schedule.narrow(edit self, name: Name, now: Moment, until: Moment?) {
+  claim every later: Moment {
+    if later < now or (until is some(end) and end <= later) { is_due(self, name, later) }
+  }
+
+  claim every other: Name {
+    every later: Moment {
+      if is_due(old self, other, later) { is_due(self, other, later) }
+    }
+  }
+
   edit period = @settled[name]
   period.from = max(period.from, now)
   if until is some(end) { period.until = min(end, period.until else end) }
 }
 
 pub fn Schedule.due(self, now: Moment) -> List<Name> {
+  claim every name: Name { result.has(name) == is_due(self, name, now) }
+
   @settled.filter_map((name, period) => if period.has(now) { none } else { some(copy name) })
+}
+
+spec fn is_due(schedule: Schedule, name: Name, now: Moment) -> Bool {
+  schedule.settled.get(name) is some(period)
+    and (now < period.from or (period.until is some(end) and end <= now))
 }
 
 // Returns how long there's nothing to do, or `longest` if that's less.
