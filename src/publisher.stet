@@ -6,7 +6,7 @@ import ./editions
 import ./names { Name }
 import ./output
 import ./records { Record }
-import ./schedule { Schedule }
+import ./schedule as schedules { Schedule }
 import ./site as sites { Site }
 
 // A round publishes for this long at most, so that a backlog can't hold up a takedown.
@@ -31,8 +31,12 @@ type Step = take_down | publish
 
 // Returns false if any story had a problem.
 pub fn catch_up(path: Path) -> Bool {
+  claim before editions.publish(_, _) { has_looked_at_every_story() }
+
   var publisher = Publisher.new(Site.open(path), :once)
   loop {
+    invariant has_looked_at_every_story() or is_all_due(publisher.schedule)
+
     publisher.run_round()
     if not publisher.schedule.has_backlog() { return publisher.problems.is_empty() }
   }
@@ -40,6 +44,8 @@ pub fn catch_up(path: Path) -> Bool {
 
 // Catches up, and then follows the clock and the records until the task is canceled.
 pub fn run(path: Path) {
+  claim before editions.publish(_, _) { has_looked_at_every_story() }
+
   site = Site.open(path)
   _lock = site.lock_publisher()
 
@@ -47,6 +53,8 @@ pub fn run(path: Path) {
   var watch = sites.watch_records(path)
   var publisher = Publisher.new(site, :running)
   while not tasks.is_canceled() {
+    invariant has_looked_at_every_story() or is_all_due(publisher.schedule)
+
     tasks.uncanceled(forever, () => publisher.run_round())
 
     // A wait with no time at all wouldn't read the changes.
@@ -56,6 +64,18 @@ pub fn run(path: Path) {
   }
 }
 
+// Every story that was there at the start has had its takedown step.
+spec fn has_looked_at_every_story() -> Bool {
+  any Site.story_names(_) returned names {
+    every name in names { Publisher.perform(name: name, step: :take_down) called }
+  }
+}
+
+spec fn is_all_due(schedule: Schedule) -> Bool {
+  last Site.story_names returned names
+    and every name in names { schedules.is_changed(schedule, name) }
+}
+
 fn Publisher.new(take site: Site, mode: Mode) -> Publisher {
   var publisher = Publisher { site, mode, schedule: Schedule.new() }
   publisher.mark_all_changed()
@@ -63,6 +83,8 @@ fn Publisher.new(take site: Site, mode: Mode) -> Publisher {
 }
 
 fn Publisher.mark_all_changed(edit self) {
+  claim if succeeds { is_all_due(@schedule) }
+
   for name in @site.story_names() { @schedule.mark_changed(name) }
 }
 
@@ -75,14 +97,9 @@ fn Publisher.notice(edit self, change: unix.Change) {
 
 fn Publisher.run_round(edit self) {
   // Every story that's due has had its takedown step before anything goes up.
-  claim before editions.publish(_, _) {
-    last Schedule.due returned names
-      and every name in names { Publisher.perform(name: name, step: :take_down) called }
-  }
-
+  claim before editions.publish(_, _) { has_looked_at_due(old @schedule) }
   claim before editions.take_down(_, _) { editions.publish never called }
-  claim last Schedule.due returned names
-    and every name in names { Publisher.perform(name: name, step: :take_down) called }
+  claim has_looked_at_due(old @schedule)
 
   for name in @schedule.due(Clock.now()) {
     @schedule.mark_settled(name, Clock.now())
@@ -96,6 +113,14 @@ fn Publisher.run_round(edit self) {
   }
 
   output.flush()
+}
+
+spec fn has_looked_at_due(schedule: Schedule) -> Bool {
+  last Schedule.due returned names
+    and (every name in names { Publisher.perform(name: name, step: :take_down) called })
+    and every name: Name {
+      if schedules.is_changed(schedule, name) { names.has(name) }
+    }
 }
 
 // One story's problem doesn't stop the others. It's logged once, however often it's retried.

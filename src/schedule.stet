@@ -16,9 +16,11 @@ fn Period.has(self, now: Moment) -> Bool {
 
 pub fn Schedule.new() -> Schedule { Schedule {} }
 
-// The story is then due whatever the time is.
 pub fn Schedule.mark_changed(edit self, name: Name) {
-  claim every now: Moment { is_due(self, name, now) }
+  claim is_changed(self, name)
+  claim every other: Name {
+    if is_changed(old self, other) { is_changed(self, other) }
+  }
 
   @settled[name] = Period { from: Moment.epoch(), until: Moment.epoch() }
 }
@@ -46,8 +48,16 @@ pub fn Schedule.narrow(edit self, name: Name, now: Moment, until: Moment?) {
 
 pub fn Schedule.due(self, now: Moment) -> List<Name> {
   claim every name: Name { result.has(name) == is_due(self, name, now) }
+  claim every name: Name {
+    if is_changed(self, name) { result.has(name) }
+  }
 
   @settled.filter_map((name, period) => if period.has(now) { none } else { some(copy name) })
+}
+
+// The story is due whatever the time is.
+pub spec fn is_changed(schedule: Schedule, name: Name) -> Bool {
+  schedule.settled.get(name) is some(period) and period.until == period.from
 }
 
 spec fn is_due(schedule: Schedule, name: Name, now: Moment) -> Bool {

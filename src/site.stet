@@ -171,6 +171,23 @@ pub fn Site.remove_from_edition(self, name: Name, title: Name, file: Str) {
 
 // Puts a folder with just these files together, in private.
 pub fn Site.stage(self, story: Story, files: [Name]) {
+  // It starts from nothing, and links each of the files, of the latest revision, and no other.
+  claim before io.Folder.make_folders(_, path, _, _) {
+    path == staging_path(story.plan.story) and Site.clear_staging(name: story.plan.story) returned _
+  }
+
+  claim before file_details.make_hard_link_in(_, original, link) {
+    any file in files {
+      original == original_path(story, file) and link == staged_path(story, file)
+    }
+  }
+
+  claim if succeeds {
+    every file in files {
+      file_details.make_hard_link_in(at: staged_path(story, file)) returned _
+    }
+  }
+
   // Whoever saved the record may have been killed before syncing it, and a power cut mustn't leave
   // a story public with no record.
   @top.sync("private/records")
@@ -181,7 +198,7 @@ pub fn Site.stage(self, story: Story, files: [Name]) {
   for file in files {
     original = original_path(story, file)
     if not @top.exists(original) { fail @top.error(original, :missing) }
-    file_details.make_hard_link_in(@top, original, "{staging}/{file}")
+    file_details.make_hard_link_in(@top, original, staged_path(story, file))
   }
 
   @top.sync(staging)
@@ -204,3 +221,4 @@ pub fn Site.sync_title(self, title: Name) { @top.sync("public/{title}") }
 pub fn Site.clear_staging(self, name: Name) { @top.remove_tree(staging_path(name), durable: false) }
 
 fn staging_path(name: Name) -> Text { "private/stories/{name}/staging" }
+fn staged_path(story: Story, file: Name) -> Text { "{staging_path(story.plan.story)}/{file}" }
