@@ -1,8 +1,7 @@
-import file_details
-import server/scenarios { main_host, write_file }
+import server/scenarios { write_file }
 import ./newsroom {
-  catch_up_at, contents, delete, early_picture, late_picture, no_picture, refusal, set_clock,
-  shown_in, submit_plan, with_site,
+  catch_up_at, contents, delete, early_picture, late_picture, no_picture, put_link, refusal,
+  set_clock, shown_in, submit_plan, with_site,
 }
 import ./samples { budget_plan }
 
@@ -90,12 +89,7 @@ test "what has expired comes down even if the private copies can't be examined" 
     submit_plan()
     for time in ["10:00", "11:01"] { _ = catch_up_at(time) }
     delete("site/private/stories/budget/revisions")
-    main_host().run_function(() => {
-      file_details.make_symlink("revisions", "site/private/stories/budget/revisions") catch e {
-        panic("{e}")
-      }
-    })
-
+    put_link("site/private/stories/budget/revisions")
     set_clock("17:00")
     _ = refusal("catch-up")
     expect shown_in("herald") == "" and shown_in("post") == no_picture

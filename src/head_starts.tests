@@ -2,8 +2,8 @@
 import sim
 import server/scenarios { becomes_true, consistently, kill, start_command }
 import ./newsroom {
-  catch_up_at, catch_up_with_damaged_record, delete, early_picture, embargo, set_clock, shown_in,
-  submit_plan, succeed, with_site,
+  catch_up_at, catch_up_with_damaged_record, contents, delete, put_link, refusal, early_picture,
+  embargo, set_clock, shown_in, submit_plan, succeed, with_site,
 }
 import ./samples { budget_plan }
 
@@ -78,6 +78,8 @@ test "time that a title spent down doesn't count toward a head start that it's g
 test "a lead that lost one of its own files gets its head start again" {
   with_lead_out(scene: () => {
     delete("site/public/herald/budget/table.csv")
+    set_clock("11:30")
+    if each(false, true) { submit_plan() }  // A correction mends the folder too.
     expect_post_to_wait(["11:30", "12:29", "12:31"])
   })
 }
@@ -93,6 +95,28 @@ test "the others wait for as long as the lead can't be put back" {
     set_clock("12:29")
     expect consistently(60s, () => shown_in("post") == "")
     expect becomes_true(20s, () => shown_in("post") == early_picture)
+  })
+}
+
+test "the others wait while the lead's folder can't be examined" {
+  with_lead_out(scene: () => {
+    delete("site/public/herald")
+    put_link("site/public/herald")
+    set_clock("11:30")
+    _ = refusal("catch-up")
+    expect shown_in("post") == ""
+  })
+}
+
+// Each save wakes the publisher, so one at every look would keep it busy for good.
+test "a break that can't be mended is only saved once" {
+  with_lead_out(scene: () => {
+    delete("site/private/stories/budget/revisions/1/table.csv")
+    _ = refusal("catch-up")
+    saved = contents("site/private/records/budget.json")
+    set_clock("11:30")
+    _ = refusal("catch-up")
+    expect contents("site/private/records/budget.json") == saved and shown_in("post") == ""
   })
 }
 

@@ -1,4 +1,5 @@
 // Helpers for tests that run the real main on a simulated machine.
+import file_details
 import io
 import server/scenarios {
   CommandResult, checkpoint, move_clock, main_host, run_command, write_file,
@@ -72,6 +73,12 @@ pub fn contents(path: Path) -> Text {
 
 pub fn delete(path: Path) {
   main_host().run_function(() => io.remove_tree(path) catch e { panic("{e}") })
+}
+
+// The program follows no link, so whatever is below this path can't be examined.
+pub fn put_link(path: Path) {
+  main_host()
+    .run_function(() => file_details.make_symlink("nowhere", path) catch e { panic("{e}") })
 }
 
 pub const no_picture = "budget budget/index.html budget/table.csv"
