@@ -75,6 +75,14 @@ test "time that a title spent down doesn't count toward a head start that it's g
   })
 }
 
+test "a lead that came down because the clock was set back gets its head start again" {
+  with_lead_out(scene: () => {
+    _ = catch_up_at("09:50")
+    expect shown_in("herald") == ""
+    expect_post_to_wait(["11:30", "12:29", "12:31"])
+  })
+}
+
 test "a lead that lost one of its own files gets its head start again" {
   with_lead_out(scene: () => {
     delete("site/public/herald/budget/table.csv")
