@@ -5,6 +5,7 @@
 - **Does a story run without a picture that isn't licensed?** It does. Only the picture is held back or taken down, and the story's text isn't rewritten.
 - **Can a withdrawal be undone?** No, not even by submitting the story again. To run it after all, submit it under a new name.
 - **Does downtime count toward a head start that has begun?** It does, since the story stays in its public folder meanwhile.
+- **What if the lead comes down during its head start,** as for a damaged record, another plan, an interrupted correction or a missing file? It gets the whole length again from its return, and the others wait meanwhile. Its earlier time isn't credited, since nothing may have recorded when it came down. If it's withdrawn or expires there instead, the head start runs out by the clock.
 
 ## Rules that must always hold
 1. Nothing of a story enters a title's public folder before that title's embargo, not even a temporary file.
@@ -13,13 +14,15 @@
 4. A picture is only put up during its license, and comes down when that ends.
 5. After downtime, what has expired comes down before anything goes up.
 6. Whatever may be public does get published, whole, and its delay is reported.
+7. No takedown or publication depends on anyone reading the reports.
 
 ## Other rules
 - A period includes its start and not its end. A time needs its zone.
 - If a crash loses the time of a publication, it counts from when the story is next found public. A head start can then be longer, but never shorter.
 - A delay is counted from the title's embargo, even if the story was submitted after that. `status` keeps the delay of each first publication. A takedown's is only printed.
-- A crash may repeat the report of a publication.
-- An edition that expired without being published is reported once. One whose lead can no longer publish is reported at each look, until it has a new plan.
+- A head start that a command saw run in full isn't given again after a later break. One that ended unseen, during downtime, is given again if the lead comes down for a damaged record first.
+- The report of a first publication, or of an edition that expired unpublished, stays in the story's record if it can't be written at once, and a later look prints it. So a crash or a reader that falls behind may repeat one, but can't lose it. Other reports can be lost.
+- An edition that expired without being published is reported once, apart from such repeats. One whose lead can no longer publish is reported at each look, until it has a new plan.
 - The latest plan decides. What it no longer allows comes down at once, as when it adds a head start or moves an embargo into the future. A lead that's embargoed again gets a new head start.
 - A correction replaces a public folder in one step. If it's interrupted, catch-up takes the old version down before it puts the new one up.
 - If the clock is set back, the public folders follow it: a story comes down until its embargo, and what had expired returns.

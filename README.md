@@ -49,6 +49,8 @@ In a plan, `pictures`, `expires` and `head_start` are optional. Only the files t
 
 Reports go to standard output, and problems to standard error. A command exits with 1 after a problem, and with 2 for a wrong command line. `run` logs a story's problem, carries on with the others, and retries every 2 s.
 
+No takedown or publication waits for whoever reads the reports. Up to 4 MB of them are kept for a slow reader, and a command only waits for it once the work is done (`run`, when it's stopped, for 2 s). If any are lost, as to a closed pipe, the command finishes its work, says so and exits with 1.
+
 ## Running it for real
 - Serve each title from site/public/TITLE. Nothing comes down while no publisher runs, so at boot, run `catch-up` before the web servers start, and have a service manager keep `run` going.
 - It trusts the system's clock, so start it after that's been set (`After=time-sync.target` in systemd).
@@ -56,21 +58,39 @@ Reports go to standard output, and problems to standard error. A command exits w
 - Keep the site on one local mount. A story's folder is put together in private, from hard links, and moved into public by one rename.
 
 ## What's proved
-- The publisher only moves a story's folder into a title if, by the story's record and its last look at the clock, the title's embargo has passed, the story hasn't expired or been withdrawn there, and any other title's head start has run in full from its recorded publication.
-- The files that it chooses for that folder are exactly the story's own and the pictures that are licensed at that moment.
-- No publication, correction or later withdrawal undoes a withdrawal in a story's record. A recorded publication keeps its time through later publications and corrections, unless the new plan drops the title or embargoes it again.
-- What a story may show doesn't change before the time that's worked out for its next look.
+The proofs are about which calls the program makes, and in what order. They trust the clock and the system's locks, renames and syncs.
+
+**Publishing**
+- A story's folder is only moved into a title if, by the story's record and the last look at the clock, the title's embargo has passed, the story hasn't expired or been withdrawn there, and any other title's head start has run in full.
+- The files that are chosen for that folder are exactly the story's own and the pictures that are licensed at that moment. The private folder is cleared, and then just those are linked into it. That it's this folder that moves, and to the right place, is only tested.
+
+**Records and withdrawals**
+- The record that's published from, trimmed by or saved was loaded under that story's lock, which is still held. A new story's is only made if none was found.
+- `withdraw` saves the withdrawal before it takes the story down, and only succeeds if it has done both. No publication, correction or later withdrawal undoes one in a record.
+
+**Head starts**
+- The time that's noted for a publication, or for a return after a break, is read after the move into public, or after the folder was found there. It's only noted once the title's folder has been synced.
+- A recorded publication keeps its time through later publications and corrections, unless the new plan drops the title or embargoes it again.
+- If the lead is noted as down before it has had its head start, no other title may show the story until the lead has been back for the whole length, unless it's withdrawn or has expired there. A break that has been noted is saved before the story returns. Noticing the break is only tested.
+
+**Takedowns**
+- A story's takedown step tries every title that the site lists, whatever fails in the others. If it succeeds, it has removed each folder and each listed file that the rules didn't allow when it looked. What it removes after a failure, or for a damaged record, is only tested.
+- Unless the record can't be read, nothing is removed that's allowed and was found to be of the latest revision.
+- `catch-up` and `run` try that step for every story that they list at the start before they publish anything, and each later round does so for every story that's due. A step that fails, as for a locked story, doesn't hold up the publications.
+- What a story's record allows doesn't change before the time that's worked out for its next look. That the publisher wakes then is only tested.
 
 ## What's only tested
-Everything on the disk is only tested: that records are saved and reloaded under a lock, that the recorded time isn't before the real publication, that the chosen files and nothing else reach a public folder, that takedowns happen and come first, that the publisher wakes and publishes on time, and the reports. Plans and records are checked as they're read.
+Besides what's named above: that what may be public does get published, reading what a folder holds, that a record reads back as it was saved, what the reports say, and that the rules hold when nobody reads them. Plans and records are checked as they're read.
 
-The tests run the whole program on a simulated machine, with kills, power cuts, failing disks and commands at the same time, and compare it with a plain model. The scripts in test/ use a real disk, clock and SIGKILL.
+The tests run the whole program on a simulated machine, with kills, power cuts, failing disks and commands at the same time, and compare it with a plain model. The scripts in test/ use a real disk, clock and SIGKILL, with inotify watching what enters each title's and each story's folder, and they send the reports to full and closed pipes.
 
 ## The code
 | In src/ | What it has |
 |-|-|
 | plans.stet, stories.stet | A story's terms and record, and the rules |
 | site.stet | The folders, the locks and every write |
+| records.stet | A record that was loaded under its story's lock |
 | editions.stet | Taking down and publishing one story |
 | publisher.stet, schedule.stet | Catch-up, the event loop, and which story is next |
 | desk.stet, report.stet | The editors' commands, and the wording of reports |
+| output.stet, backlog.stet | Writing reports and problems without waiting |
