@@ -20,7 +20,7 @@
 - A period includes its start and not its end. A time needs its zone.
 - If a crash loses the time of a publication, it counts from when the story is next found public. A head start can then be longer, but never shorter.
 - A delay is counted from the title's embargo, even if the story was submitted after that. `status` keeps the delay of each first publication. A takedown's is only printed.
-- A head start that a command saw run in full isn't given again after a later break. One that ended unseen, during downtime, is given again if the lead comes down for a damaged record first.
+- A head start that `run` or `catch-up` saw run in full isn't given again after a later break. One that ended unseen, during downtime, is given again if the lead comes down for a damaged record first.
 - The report of a first publication, or of an edition that expired unpublished, stays in the story's record if it can't be written at once, and a later look prints it. So a crash or a reader that falls behind may repeat one, but can't lose it. Other reports can be lost.
 - An edition that expired without being published is reported once, apart from such repeats. One whose lead can no longer publish is reported at each look, until it has a new plan.
 - The latest plan decides. What it no longer allows comes down at once, as when it adds a head start or moves an embargo into the future. A lead that's embargoed again gets a new head start.

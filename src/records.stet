@@ -20,6 +20,11 @@ pub type Record {
     }
   }
 
+  // News stays news until it has been saved.
+  claim every method {
+    if (old self).has_news and not @has_news { Site.save returned _ }
+  }
+
 // Returns none if there's no such story.
 pub fn Record.load(site: Site, lock: StoryLock) -> Record? {
   from lock

@@ -182,6 +182,8 @@ pub fn Site.stage(self, story: Story, files: [Name]) {
     }
   }
 
+  claim before file_details.make_hard_link_in(_, _, _) { Site.clear_staging returned _ }
+  claim before Site.clear_staging(_, _) { file_details.make_hard_link_in never called }
   claim if succeeds {
     every file in files {
       file_details.make_hard_link_in(at: staged_path(story, file)) returned _
