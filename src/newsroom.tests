@@ -81,6 +81,16 @@ pub fn put_link(path: Path) {
     .run_function(() => file_details.make_symlink("nowhere", path) catch e { panic("{e}") })
 }
 
+pub fn set_mode(path: Path, mode: Int) {
+  main_host().run_function(() => file_details.chmod(path, mode) catch e { panic("{e}") })
+}
+
+// Leaves a folder that the program can't remove, as a web server's cache might be.
+pub fn put_unremovable(path: Path) {
+  main_host().run_function(() => io.make_folders("{path}/kept") catch e { panic("{e}") })
+  set_mode(path, 0o555)
+}
+
 pub const no_picture = "budget budget/index.html budget/table.csv"
 pub const early_picture = "budget budget/early.jpg budget/index.html budget/table.csv"
 pub const late_picture = "budget budget/index.html budget/late.jpg budget/table.csv"
