@@ -31,6 +31,7 @@ fn trim_editions(site: Site, edit record: Record) {
     or (last Site.titles returned listed
       and every title in listed { trim_edition(title: title) called })
 
+  claim every title, _ in (old record).story.plan.titles { trim_edition(title: title) called }
   claim if succeeds { Site.titles returned _ and trim_edition never failed }
 
   var titles = site.titles(), problems = List<Text>()
@@ -151,7 +152,16 @@ fn trim_edition(site: Site, record: Record, title: Name) {
         })
   }
 
-  // Nor does anything come down that's allowed and current.
+  // Whatever fails, it tries to remove each file that it finds and that isn't allowed.
+  claim Site.public_names never returned _
+    or (last Clock.now returned now
+      and last Site.public_names(_, record.story.plan.story, title) returned files
+      and every file in files {
+        Site.remove_from_edition(_, record.story.plan.story, title, file) called
+          or is_allowed(record.story, title, file, now)
+      })
+
+  // Nothing comes down that's allowed and current.
   claim before Site.remove_edition(_, name, target) {
     name == record.story.plan.story
       and target == title

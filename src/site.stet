@@ -47,6 +47,9 @@ pub fn watch_records(path: Path) -> file_watch.TreeWatch {
 
 // Each folder in public/ is a title.
 pub fn Site.titles(self) -> List<Name> {
+  // Trouble with one of them doesn't hide the others.
+  claim if fails { io.Folder.list_names failed }
+
   folders = @top.list("public").filter(entry => entry.stat.kind is :folder)
   folders.filter_map(entry => Name.of(entry.name))
 }
