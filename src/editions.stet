@@ -34,8 +34,13 @@ fn trim_editions(site: Site, edit record: Record) {
   claim every title, _ in (old record).story.plan.titles { trim_edition(title: title) called }
   claim if succeeds { Site.titles returned _ and trim_edition never failed }
 
-  var titles = site.titles(), problems = List<Text>()
-  for title, _ in record.story.plan.titles { titles.push_unique(title) }
+  var problems = List<Text>()
+  listed = site.titles() catch e {
+    problems.push("{e}")
+    []
+  }
+
+  titles = listed + record.story.plan.titles.keys().filter(title => not listed.has(title))
   for at, title in titles {
     invariant every done in titles[..at] { trim_edition(title: done) called }
     invariant if problems.is_empty() { trim_edition never failed }
@@ -201,11 +206,18 @@ spec fn is_due_to_stay(story: Story, title: Name, file: Name, now: Moment) -> Bo
 }
 
 fn keep_only(site: Site, record: Record, title: Name, kept: Set<Name>, now: Moment) {
+  claim Site.public_names never returned _
+    or (last Site.public_names(_, record.story.plan.story, title) returned files
+      and every file in files {
+        Site.remove_from_edition(_, record.story.plan.story, title, file) called
+          or is_among(kept, file)
+      })
+
   claim if succeeds and not kept.is_empty() {
     last Site.public_names(_, record.story.plan.story, title) returned files
       and every file in files {
         Site.remove_from_edition(_, record.story.plan.story, title, file) returned _
-          or (Name.of(file) is some(known) and kept.has(known))
+          or is_among(kept, file)
       }
   }
 
@@ -216,11 +228,33 @@ fn keep_only(site: Site, record: Record, title: Name, kept: Set<Name>, now: Mome
     return
   }
 
-  for file in site.public_names(name, title) {
+  found = site.public_names(name, title)
+  var problems = List<Text>()
+  for at, file in found {
+    invariant every done in found[..at] {
+      Site.remove_from_edition(_, name, title, done) called or is_among(kept, done)
+    }
+
+    invariant if problems.is_empty() {
+      every done in found[..at] {
+        Site.remove_from_edition(_, name, title, done) returned _ or is_among(kept, done)
+      }
+    }
+
     if Name.of(file) is some(known) and kept.has(known) { continue }
-    site.remove_from_edition(name, title, file)
+    site.remove_from_edition(name, title, file) catch e {
+      problems.push("{e}")
+      continue
+    }
+
     report.print(now, name, title, report.removed(record.story.plan, file, now))
   }
+
+  fail_for(problems)
+}
+
+spec fn is_among(names: Set<Name>, file: Str) -> Bool {
+  Name.of(file) is some(known) and names.has(known)
 }
 
 // For a story whose record can't be read. Nothing then says that it's still allowed.

@@ -1,7 +1,8 @@
 // Trouble in one place, which mustn't keep the rules from holding everywhere else.
 import server/scenarios { main_host }
 import ./newsroom {
-  catch_up_at, put_unremovable, refusal, set_clock, shown_in, submit_plan, succeed, with_site,
+  catch_up_at, put_unremovable, refusal, set_clock, set_mode, shown_in, submit_plan, succeed,
+  with_site,
 }
 
 with scenarios
@@ -31,6 +32,15 @@ test "a title that can't be examined doesn't keep a withdrawn story in the other
   with_story_out(() => {
     deny("site/public/globe")
     expect refusal("withdraw budget").contains("globe")
+    expect shown_in("herald") == "" and shown_in("post") == ""
+  })
+}
+
+test "an expired story comes down even if the titles can't be listed" {
+  with_story_out(() => {
+    set_mode("site/public", 0o311)
+    set_clock("18:00")
+    _ = refusal("catch-up")
     expect shown_in("herald") == "" and shown_in("post") == ""
   })
 }

@@ -45,13 +45,14 @@ pub fn watch_records(path: Path) -> file_watch.TreeWatch {
   file_watch.watch_tree("{path}/private/records", [])
 }
 
-// Each folder in public/ is a title.
+// Each folder in public/ is a title. A name that can't be examined counts as one, so that whoever
+// uses it reports the trouble.
 pub fn Site.titles(self) -> List<Name> {
   // Trouble with one of them doesn't hide the others.
   claim if fails { io.Folder.list_names failed }
 
-  folders = @top.list("public").filter(entry => entry.stat.kind is :folder)
-  folders.filter_map(entry => Name.of(entry.name))
+  names = @top.list_names("public").filter_map(name => Name.of(name))
+  names.filter(name => (@top.stat("public/{name}")?.kind == :folder) catch _ { true })
 }
 
 // A move to another file system would need a copy, with a temporary file in the public folder.
