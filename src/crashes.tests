@@ -2,8 +2,8 @@
 import sim
 import server/scenarios { kill, power_loss, set_disk_fault }
 import ./newsroom {
-  catch_up_at, contents, early_picture, embargo, no_picture, set_clock, shown_in, submit_plan,
-  with_site,
+  catch_up_at, contents, early_picture, embargo, kill_at_each_point, no_picture, set_clock,
+  shown_in, submit_plan, succeed, with_site,
 }
 
 with scenarios
@@ -101,5 +101,29 @@ test "a picture comes down on a full disk" {
     set_clock("13:00")
     expect embargo("catch-up").exit_code == 1  // The Post's publication can't be saved.
     expect shown_in("herald") == no_picture
+  })
+}
+
+test "a killed withdrawal that catch-up has finished isn't undone by a power cut" {
+  with_site(() => {
+    submit_plan()
+    _ = catch_up_at("10:00")
+    kill_at_each_point("withdraw budget", 120)
+    _ = catch_up_at("10:01")
+    was_down = shown_in("herald") == ""
+    power_loss()
+    _ = catch_up_at("12:00")
+    if was_down { expect shown_in("herald") == "" and shown_in("post") == "" }
+  })
+}
+
+test "a killed withdrawal that was run again isn't undone by a power cut" {
+  with_site(() => {
+    submit_plan()
+    _ = catch_up_at("10:00")
+    kill_at_each_point("withdraw budget", 120)
+    _ = succeed("withdraw budget")
+    power_loss()
+    expect shown_in("herald") == ""
   })
 }

@@ -1,8 +1,9 @@
 // Helpers for tests that run the real main on a simulated machine.
 import file_details
 import io
+import sim
 import server/scenarios {
-  CommandResult, checkpoint, move_clock, main_host, run_command, write_file,
+  CommandResult, checkpoint, kill, move_clock, main_host, run_command, write_file,
 }
 import ./main
 import ./samples { at, budget_plan }
@@ -34,6 +35,21 @@ pub fn refusal(arguments: Str) -> Text {
   outcome = embargo(arguments)
   expect outcome.exit_code == 1
   outcome.stderr
+}
+
+// Kills the command before one of its file operations. The test is run again for each of them.
+pub fn kill_at_each_point(arguments: Str, most_operations: Int) {
+  operation = each(1..=most_operations)
+  (_, seen) = sim.pause_at_file_operation(
+    operation,
+    1m,
+    () => embargo(arguments),
+    _ => {
+      kill()
+      true
+    },
+  )
+  if operation == most_operations { expect seen is none }  // So no operation was left out.
 }
 
 pub fn submit_plan(plan: Str = budget_plan) {
