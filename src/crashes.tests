@@ -1,10 +1,11 @@
 // Kills, power cuts and failing disks in the middle of a command.
 import sim
-import server/scenarios { kill, power_loss, set_disk_fault }
+import server/scenarios { kill, power_loss, set_disk_fault, write_file }
 import ./newsroom {
   catch_up_at, contents, early_picture, embargo, kill_at_each_point, no_picture, set_clock,
   shown_in, submit_plan, succeed, with_site,
 }
+import ./samples { budget_plan }
 
 with scenarios
 
@@ -125,5 +126,23 @@ test "a killed withdrawal that was run again isn't undone by a power cut" {
     _ = succeed("withdraw budget")
     power_loss()
     expect shown_in("herald") == ""
+  })
+}
+
+test "whatever finishes a killed change of terms, a power cut doesn't undo it" {
+  set_time_limit(120s)
+  with_site(() => {
+    submit_plan()
+    _ = catch_up_at("10:00")
+    write_file("draft/plan.json", budget_plan.replace("T10:00", "T12:00"))
+    (command, length) = each(("withdraw budget --title herald", 120), ("submit draft", 260))
+    kill_at_each_point(command, length)
+    finisher = each(command, "catch-up")
+    _ = succeed(finisher)
+    settled = shown_in("herald")
+    power_loss()
+    if finisher == command { expect shown_in("herald") == "" }
+    _ = catch_up_at("10:10")
+    expect shown_in("herald") == settled
   })
 }
