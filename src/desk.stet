@@ -31,6 +31,7 @@ pub fn submit(site: Site, folder: Path) {
   record.save(site)
   _ = output.print("{name}: submitted revision {record.story.revision}")
   editions.correct(site, edit record)
+  if record.story.revision > 1 { site.sync_titles() }
   site.remove_other_revisions(record.story)
 }
 
@@ -97,6 +98,7 @@ pub fn withdraw(site: Site, name: Name, only: Name?) {
   record.save(site)
   _ = output.print("{name}: withdrawn from {only else "every title"}")
   editions.take_down(site, edit record)
+  site.sync_titles()
 }
 
 // Prints a line for each title of each story. Returns false if any story couldn't be read.

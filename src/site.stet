@@ -168,14 +168,27 @@ pub fn Site.public_names(self, name: Name, title: Name) -> List<Text> {
 pub fn Site.remove_edition(self, name: Name, title: Name) {
   claim before io.Folder.remove_tree(_, _, _) { io.Folder.sync(path: "private/records") called }
 
-  @top.remove_tree(public_path(name, title))
+  @remove_public(public_path(name, title))
 }
 
 pub fn Site.remove_from_edition(self, name: Name, title: Name, file: Str) {
   claim before io.Folder.remove_tree(_, _, _) { io.Folder.sync(path: "private/records") called }
 
-  @top.remove_tree("{public_path(name, title)}/{file}")
+  @remove_public("{public_path(name, title)}/{file}")
 }
+
+fn Site.remove_public(self, path: Str) {
+  @sync_records() catch e {
+    @top.remove_tree(path)  // It comes down all the same.
+    fail e
+  }
+
+  @top.remove_tree(path)
+}
+
+// Whoever saved a record may have been killed before syncing it. A power cut mustn't undo one that
+// has been acted on, or a story could be public with no record, or return after its withdrawal.
+fn Site.sync_records(self) { @top.sync("private/records") }
 
 // Puts a folder with just these files together, in private.
 pub fn Site.stage(self, story: Story, files: [Name]) {
@@ -198,10 +211,7 @@ pub fn Site.stage(self, story: Story, files: [Name]) {
     }
   }
 
-  // Whoever saved the record may have been killed before syncing it, and a power cut mustn't leave
-  // a story public with no record.
-  @top.sync("private/records")
-
+  @sync_records()
   staging = staging_path(story.plan.story)
   @clear_staging(story.plan.story)
   @top.make_folders(staging, durable: false)
@@ -226,6 +236,12 @@ pub fn Site.expose(self, name: Name, title: Name) {
 }
 
 pub fn Site.sync_title(self, title: Name) { @top.sync("public/{title}") }
+
+// A story that's found to be gone may have been removed by a command that was killed before its
+// sync. So call this before confirming a takedown.
+pub fn Site.sync_titles(self) {
+  for title in @titles() { @sync_title(title) }
+}
 
 // Removes the folder that `expose` replaced, if any.
 pub fn Site.clear_staging(self, name: Name) { @top.remove_tree(staging_path(name), durable: false) }
