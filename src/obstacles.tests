@@ -1,9 +1,12 @@
 // Trouble in one place, which mustn't keep the rules from holding everywhere else.
-import server/scenarios { main_host }
+import io
+import tasks
+import server/scenarios { becomes_true, main_host, start_command, wait }
 import ./newsroom {
-  catch_up_at, put_unremovable, refusal, set_clock, set_mode, shown_in, submit_plan, succeed,
-  with_site,
+  catch_up_at, delete, early_picture, no_picture, put_link, put_unremovable, refusal, set_clock,
+  set_mode, shown_in, submit_plan, succeed, with_site,
 }
+import ./samples { budget_plan }
 
 with scenarios
 
@@ -42,5 +45,55 @@ test "an expired story comes down even if the titles can't be listed" {
     set_clock("18:00")
     _ = refusal("catch-up")
     expect shown_in("herald") == "" and shown_in("post") == ""
+  })
+}
+
+// Holds the stories' locks for 20 s, as commands that are stuck would.
+fn while_locked(stories: [Text], scene: concurrent fn()) {
+  _ = tasks.all(
+    () => tasks.map(stories, story => main_host().run_function(() => {
+      _lock = io.lock("site/private/stories/{story}/") catch e { panic("{e}") }
+      tasks.sleep(20s)
+    })),
+    () => {
+      wait(1s)
+      scene()
+    },
+  )
+}
+
+test "a picture and a story expire on time while a stuck command has their lock" {
+  with_story_out(() => while_locked(["budget"], () => {
+    process = start_command("--site site run")
+    set_clock("13:00")
+    expect becomes_true(3s, () => shown_in("herald") == no_picture)
+    set_clock("17:00")
+    expect becomes_true(3s, () => shown_in("herald") == "")
+    expect shown_in("post") == no_picture and process.stderr().lines().size == 1
+  }))
+}
+
+test "an expired story comes down even if its lock can't be made" {
+  with_story_out(() => {
+    delete("site/private/stories/budget")
+    put_link("site/private/stories/budget")
+    set_clock("18:00")
+    _ = refusal("catch-up")
+    expect shown_in("herald") == "" and shown_in("post") == ""
+  })
+}
+
+test "many stuck commands delay the other stories no longer than one does" {
+  with_site(() => {
+    stuck = List.filled_by(8, number => "arts-{number}")
+    for story in stuck { submit_plan(budget_plan.replace("budget", story)) }
+    submit_plan()
+    set_clock("10:00")
+    while_locked(stuck, () => {
+      _ = start_command("--site site run")
+      expect becomes_true(1s, () => shown_in("herald") == early_picture)
+    })
+
+    expect becomes_true(5s, () => stuck.all(story => shown_in("herald").contains(story)))
   })
 }
