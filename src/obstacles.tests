@@ -1,10 +1,11 @@
 // Trouble in one place, which mustn't keep the rules from holding everywhere else.
 import io
+import sim
 import tasks
 import server/scenarios { becomes_true, main_host, start_command, wait }
 import ./newsroom {
-  catch_up_at, delete, early_picture, no_picture, put_link, put_unremovable, refusal, set_clock,
-  set_mode, shown_in, submit_plan, succeed, with_site,
+  catch_up_at, delete, early_picture, embargo, no_picture, put_link, put_unremovable, refusal,
+  set_clock, set_mode, shown_in, submit_plan, succeed, with_site,
 }
 import ./samples { budget_plan }
 
@@ -95,5 +96,28 @@ test "many stuck commands delay the other stories no longer than one does" {
     })
 
     expect becomes_true(5s, () => stuck.all(story => shown_in("herald").contains(story)))
+  })
+}
+
+test "wherever a command is stuck, what has expired comes down and the rest stays" {
+  set_time_limit(120s)
+  with_story_out(() => {
+    most_operations = 400
+    command = each("submit draft", "withdraw budget --title post", "catch-up")
+    operation = each(1..=most_operations)
+    (_, seen) = sim.pause_at_file_operation(
+      operation,
+      5m,
+      () => embargo(command),
+      _ => {
+        ["12:00", "13:00", "17:00"].map(time => {
+          set_clock(time)
+          _ = embargo("catch-up")
+          shown_in("herald")
+        })
+      },
+    )
+    if operation == most_operations { expect seen is none }  // So no operation was left out.
+    if seen is some(shown) { expect shown == [early_picture, no_picture, ""] }
   })
 }

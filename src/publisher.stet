@@ -151,6 +151,8 @@ fn Publisher.perform(edit self, name: Name, step: Step) {
     editions.take_down returned _ or Site.load returned none
   }
 
+  // Nothing keeps a takedown step from looking at what the record allows.
+  claim if step is :take_down { Site.load(name: name) called }
   claim after Site.load(_, _) failed { editions.take_down_everywhere called }
 
   lock = @site.lock_story(name, @mode.lock_wait)
