@@ -6,7 +6,7 @@ import ./names { Name }
 import ./output
 import ./records { Record }
 import ./report
-import ./site as sites { Site, StoryLock }
+import ./site as sites { Site }
 import ./stories { Story }
 
 // Removes whatever is public and isn't allowed. That covers titles that the plan doesn't name.
@@ -186,11 +186,11 @@ fn trim_edition(site: Site, record: Record, title: Name) {
   now = Clock.now()
   allowed = Set.of(record.story.visible_files(title, now))
   current = site.current_files(record.story, title) catch e {
-    keep_only(site, record, title, allowed, now)  // What has expired comes down all the same.
+    keep_only(site, record.story, title, allowed, now)  // What has expired comes down all the same.
     fail e
   }
 
-  keep_only(site, record, title, current.intersection(allowed), now)
+  keep_only(site, record.story, title, current.intersection(allowed), now)
 }
 
 spec fn is_allowed(story: Story, title: Name, file: Str, now: Moment) -> Bool {
@@ -205,26 +205,22 @@ spec fn is_due_to_stay(story: Story, title: Name, file: Name, now: Moment) -> Bo
     and every Site.current_files(_, _, _) returned current { current.has(file) }
 }
 
-fn keep_only(site: Site, record: Record, title: Name, kept: Set<Name>, now: Moment) {
+fn keep_only(site: Site, story: Story, title: Name, kept: Set<Name>, now: Moment) {
   claim Site.public_names never returned _
-    or (last Site.public_names(_, record.story.plan.story, title) returned files
-      and every file in files {
-        Site.remove_from_edition(_, record.story.plan.story, title, file) called
-          or is_among(kept, file)
-      })
+    or (last Site.public_names(_, story.plan.story, title) returned files and every file in files {
+      Site.remove_from_edition(_, story.plan.story, title, file) called or is_among(kept, file)
+    })
 
   claim if succeeds and not kept.is_empty() {
-    last Site.public_names(_, record.story.plan.story, title) returned files
-      and every file in files {
-        Site.remove_from_edition(_, record.story.plan.story, title, file) returned _
-          or is_among(kept, file)
-      }
+    last Site.public_names(_, story.plan.story, title) returned files and every file in files {
+      Site.remove_from_edition(_, story.plan.story, title, file) returned _ or is_among(kept, file)
+    }
   }
 
-  name = record.name()
+  name = story.plan.story
   if kept.is_empty() {
     site.remove_edition(name, title)
-    report.print(now, name, title, report.taken_down(record.story.verdict(title, now), now))
+    report.print(now, name, title, report.taken_down(story.verdict(title, now), now))
     return
   }
 
@@ -247,7 +243,7 @@ fn keep_only(site: Site, record: Record, title: Name, kept: Set<Name>, now: Mome
       continue
     }
 
-    report.print(now, name, title, report.removed(record.story.plan, file, now))
+    report.print(now, name, title, report.removed(story.plan, file, now))
   }
 
   fail_for(problems)
@@ -257,9 +253,53 @@ spec fn is_among(names: Set<Name>, file: Str) -> Bool {
   Name.of(file) is some(known) and names.has(known)
 }
 
+// For a story whose lock can't be had. A record is replaced in one step, so it's safe to read.
+pub fn take_down_unlocked(site: Site, name: Name) {
+  saved = site.load(name) catch e {
+    take_down_everywhere(site, name)
+    fail e
+  }
+
+  story = saved else return
+  for_each_title(site.titles(), title => remove_forbidden(site, story, title))
+}
+
+// Unlike a trim, this leaves an older revision. The lock's holder may be about to replace that, and
+// wouldn't know that a lead had been down meanwhile.
+fn remove_forbidden(site: Site, story: Story, title: Name) {
+  claim if succeeds {
+    Site.is_public(name: story.plan.story, title: title) returned false
+      or Site.remove_edition(name: story.plan.story, title: title) returned _
+      or (last Clock.now returned now and stories.may_show(story, title, now))
+  }
+
+  claim before Site.remove_edition(_, name, target) {
+    name == story.plan.story
+      and last Clock.now returned now
+      and not stories.may_show(story, target, now)
+  }
+
+  claim before Site.remove_from_edition(_, name, target, file) {
+    name == story.plan.story
+      and last Clock.now returned now
+      and not is_allowed(story, target, file, now)
+  }
+
+  name = story.plan.story
+  if not site.is_public(name, title) { return }
+
+  now = Clock.now()
+  var kept = Set.of(story.visible_files(title, now))
+  if not kept.is_empty() {
+    found = site.public_names(name, title).filter_map(file => Name.of(file))
+    kept.extend(found.filter(file => not story.plan.pictures.has(file)))
+  }
+
+  keep_only(site, story, title, kept, now)
+}
+
 // For a story whose record can't be read. Nothing then says that it's still allowed.
-pub fn take_down_everywhere(site: Site, lock: StoryLock) {
-  name = lock.name
+pub fn take_down_everywhere(site: Site, name: Name) {
   for_each_title(site.titles(), title => if site.is_public(name, title) {
     site.remove_edition(name, title)
     report.print(Clock.now(), name, title, "taken down, as its record can't be read")
@@ -385,7 +425,7 @@ fn complete_edition(site: Site, edit record: Record, title: Name, shown: Set<Nam
 }
 
 // Trouble in one title doesn't keep the others from their turns.
-fn for_each_title(titles: [Name], work: fn(Name) fails io.Error) {
+fn for_each_title(titles: [Name], work: fn(Name) fails io.Error | error.Error) {
   var problems = List<Text>()
   for title in titles {
     work(title) catch e { problems.push("{e}") }

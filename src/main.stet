@@ -14,9 +14,15 @@ import ./stories { Story }
 // Only complete_edition moves a staged folder into public, and its claim says when it may.
 claim never uses Site.expose except [editions.complete_edition]
 
-// Likewise, a trim's claims say what may come down, unless the story's record can't be read.
-claim never uses Site.remove_edition except [editions.trim_edition, editions.take_down_everywhere]
-claim never uses Site.remove_from_edition except [editions.trim_edition]
+// Likewise, these functions' claims say what may come down, unless the story's record can't be
+// read.
+claim never uses Site.remove_edition except [
+  editions.trim_edition,
+  editions.remove_forbidden,
+  editions.take_down_everywhere,
+]
+
+claim never uses Site.remove_from_edition except [editions.trim_edition, editions.remove_forbidden]
 
 // These two have claims on the time that they note, which is what a head start counts from.
 claim never uses Story.note_public except [editions.put_up, editions.recover_publication]

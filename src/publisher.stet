@@ -25,6 +25,7 @@ type Publisher {
   mode: Mode,
   schedule: Schedule,
   problems: Map<(Name, Step), Text> = Map(),
+  has_met_stuck_lock: Bool = false,  // The rest of the round then waits for no lock.
 }
 
 type Step = take_down | publish
@@ -101,6 +102,7 @@ fn Publisher.run_round(edit self) {
   claim before editions.take_down(_, _) { editions.publish never called }
   claim has_looked_at_due(old @schedule)
 
+  @has_met_stuck_lock = false
   for name in @schedule.due(Clock.now()) {
     @schedule.mark_settled(name, Clock.now())
     @attempt(name, :take_down)
@@ -155,9 +157,14 @@ fn Publisher.perform(edit self, name: Name, step: Step) {
   claim if step is :take_down { Site.load(name: name) called }
   claim after Site.load(_, _) failed { editions.take_down_everywhere called }
 
-  lock = @site.lock_story(name, @mode.lock_wait)
+  lock = @site.lock_story(name, if @has_met_stuck_lock { 0s } else { @mode.lock_wait }) catch e {
+    if e.reason is :busy { @has_met_stuck_lock = true }
+    if step is :take_down { editions.take_down_unlocked(@site, name) }
+    fail e
+  }
+
   loaded = Record.load(@site, lock) catch e {
-    editions.take_down_everywhere(@site, lock)
+    editions.take_down_everywhere(@site, name)
     fail e
   }
 
