@@ -121,3 +121,12 @@ test "wherever a command is stuck, what has expired comes down and the rest stay
     if seen is some(shown) { expect shown == [early_picture, no_picture, ""] }
   })
 }
+
+test "a publisher that can't watch for changes catches up before it gives up" {
+  with_story_out(() => {
+    main_host().edit_disk(disk => { disk.max_watches = 0 })
+    set_clock("18:00")
+    expect refusal("run").contains("private/records")
+    expect shown_in("herald") == "" and shown_in("post") == ""
+  })
+}
