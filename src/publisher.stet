@@ -47,6 +47,11 @@ pub fn catch_up(path: Path) -> Bool {
 pub fn run(path: Path) {
   claim before editions.publish(_, _) { has_looked_at_every_story() }
 
+  // Once it's the site's publisher, it doesn't give up without having tried the takedowns.
+  claim if fails {
+    Site.lock_publisher never returned _ or Site.story_names failed or has_looked_at_every_story()
+  }
+
   site = Site.open(path)
   _lock = site.lock_publisher()
 
