@@ -67,7 +67,7 @@ fn execute(path: Path, command: Command) -> u8 {
     :init(titles) => init(path, titles)
     :submit(folder) => desk.submit(Site.open(path), folder.path())
     :withdraw(story, from) => desk.withdraw(Site.open(path), story, from.title)
-    :catch_up => if not publisher.catch_up(path) { return 1 }
+    :catch_up => if not publisher.catch_up(Site.open(path)) { return 1 }
     :status(story) => if not desk.print_status(Site.open(path), story) { return 1 }
     :run => {
       _ = sockets.until_signal([:int, :term, :hup], 30s, () => publisher.run(path))

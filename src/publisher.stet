@@ -31,10 +31,10 @@ type Publisher {
 type Step = take_down | publish
 
 // Returns false if any story had a problem.
-pub fn catch_up(path: Path) -> Bool {
+pub fn catch_up(take site: Site) -> Bool {
   claim before editions.publish(_, _) { has_looked_at_every_story() }
 
-  var publisher = Publisher.new(Site.open(path), :once)
+  var publisher = Publisher.new(site, :once)
   loop {
     invariant has_looked_at_every_story() or is_all_due(publisher.schedule)
 
@@ -56,7 +56,11 @@ pub fn run(path: Path) {
   _lock = site.lock_publisher()
 
   // The watch begins before the records are listed, so that no change can slip between the two.
-  var watch = sites.watch_records(path)
+  var watch = sites.watch_records(path) catch e {
+    _ = catch_up(site)
+    fail e
+  }
+
   var publisher = Publisher.new(site, :running)
   while not tasks.is_canceled() {
     invariant has_looked_at_every_story() or is_all_due(publisher.schedule)
