@@ -1,0 +1,48 @@
+// A story that went up just before a crash, so that its record doesn't say so.
+import sim
+import server/scenarios { write_file }
+import ./newsroom {
+  catch_up_at, contents, embargo, set_clock, shown_in, submit_plan, succeed, with_site,
+}
+import ./samples { budget_plan }
+
+with scenarios
+
+// Leaves what a catch-up does if it's killed between putting the story up and saving the time.
+fn publish_unrecorded() {
+  saved = contents("site/private/records/budget.json")
+  if embargo("catch-up").exit_code == 0 { write_file("site/private/records/budget.json", saved) }
+}
+
+test "a correction doesn't lose a publication whose time wasn't saved" {
+  with_site(() => {
+    submit_plan()
+    set_clock("10:00")
+    publish_unrecorded()
+    set_clock("17:30")
+    expect succeed("submit draft").contains("herald/budget: found published, at most 7h30m")
+    _ = catch_up_at("17:31")
+    expect succeed("status").starts_with("post/budget: behind herald until 2027-03-01T18:30")
+  })
+}
+
+test "a catch-up notices a publication by another that was killed meanwhile" {
+  with_site(() => {
+    submit_plan()
+    set_clock("10:00")
+    most_operations = 130
+    operation = each(1..=most_operations)
+    (_, seen) = sim.pause_at_file_operation(
+      operation,
+      1m,
+      () => embargo("catch-up"),
+      _ => {
+        publish_unrecorded()
+        true
+      },
+    )
+    if operation == most_operations { expect seen is none }  // So no operation was left out.
+    _ = catch_up_at("11:01")
+    expect shown_in("post") != ""
+  })
+}
