@@ -39,6 +39,13 @@ pub fn submit(site: Site, folder: Path) {
 fn next_record(site: Site, lock: StoryLock, plan: Plan) -> Record {
   from lock
 
+  // A new revision hides any publication that a crash left unrecorded.
+  claim before Record.revise(earlier, _, _) {
+    every title, _ in earlier.story.plan.titles {
+      editions.recover_publication(title: title) called
+    }
+  }
+
   var record = Record.load(site, lock) else {
     check_name_is_free(site, plan)
     return Record.create(lock, plan)

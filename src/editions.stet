@@ -308,6 +308,9 @@ pub fn take_down_everywhere(site: Site, name: Name) {
 
 // Puts up whatever is allowed and isn't public yet.
 pub fn publish(site: Site, edit record: Record) {
+  // The lock was free after the takedown step, so another command may have published and crashed.
+  claim before put_up(_, _, title, _) { recover_publication(title: title) returned _ }
+
   served = inspect_lead(site, edit record) catch e {
     put_up_editions(site, edit record)
     fail e

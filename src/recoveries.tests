@@ -4,7 +4,6 @@ import server/scenarios { write_file }
 import ./newsroom {
   catch_up_at, contents, embargo, set_clock, shown_in, submit_plan, succeed, with_site,
 }
-import ./samples { budget_plan }
 
 with scenarios
 
