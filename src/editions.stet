@@ -78,7 +78,8 @@ fn inspect_lead(site: Site, edit record: Record) -> Name? {
 // Call this before a new plan, since after it no edition is of the latest revision. One that can't
 // be inspected counts as down, and `correct` reports the trouble.
 pub fn inspect_all(site: Site, edit record: Record) {
-  for title in record.story.publications.keys() {
+  for title in record.story.plan.titles.keys() {
+    recover_publication(site, edit record, title) catch _ {}
     _ = inspect(site, edit record, title) catch _ { continue }
   }
 }
@@ -323,6 +324,7 @@ pub fn publish(site: Site, edit record: Record) {
 
 fn put_up_editions(site: Site, edit record: Record) {
   for_each_title(record.story.plan.titles.keys(), title => {
+    recover_publication(site, edit record, title)
     shown = inspect(site, edit record, title)
     put_up(site, edit record, title, shown)
     report_absence(site, edit record, title)
