@@ -4,8 +4,8 @@ import sim
 import tasks
 import server/scenarios { becomes_true, main_host, start_command, wait }
 import ./newsroom {
-  catch_up_at, delete, early_picture, embargo, no_picture, put_link, put_unremovable, refusal,
-  set_clock, set_mode, shown_in, submit_plan, succeed, with_site,
+  catch_up_at, delete, early_picture, embargo, late_picture, no_picture, put_link, put_unremovable,
+  refusal, set_clock, set_mode, shown_in, submit_plan, succeed, with_site,
 }
 import ./samples { budget_plan }
 
@@ -128,5 +128,15 @@ test "a publisher that can't watch for changes catches up before it gives up" {
     set_clock("18:00")
     expect refusal("run").contains("private/records")
     expect shown_in("herald") == "" and shown_in("post") == ""
+  })
+}
+
+test "an old edition that can't be deleted doesn't block the story in every title" {
+  with_story_out(() => {
+    put_unremovable("site/public/post/budget/.cache")
+    expect embargo("submit draft").stderr.contains("access is denied")
+    expect shown_in("herald") == early_picture and shown_in("post") == early_picture
+    _ = catch_up_at("14:00")
+    expect shown_in("herald") == late_picture and shown_in("post") == late_picture
   })
 }
