@@ -4,8 +4,9 @@ import sim
 import tasks
 import server/scenarios { becomes_true, main_host, start_command, wait }
 import ./newsroom {
-  catch_up_at, delete, early_picture, embargo, late_picture, no_picture, put_link, put_unremovable,
-  refusal, set_clock, set_mode, shown_in, submit_plan, succeed, with_site,
+  catch_up_at, delete, early_picture, embargo, kill_at_each_point, late_picture, no_picture,
+  put_link, put_unremovable, refusal, set_clock, set_mode, shown_in, submit_plan, succeed,
+  with_site,
 }
 import ./samples { budget_plan }
 
@@ -138,5 +139,17 @@ test "an old edition that can't be deleted doesn't block the story in every titl
     expect shown_in("herald") == early_picture and shown_in("post") == early_picture
     _ = catch_up_at("14:00")
     expect shown_in("herald") == late_picture and shown_in("post") == late_picture
+  })
+}
+
+test "wherever its replacement is killed, an undeletable edition doesn't block the story" {
+  set_time_limit(120s)
+  with_story_out(() => {
+    put_unremovable("site/public/post/budget/.cache")
+    set_clock("14:00")
+    kill_at_each_point(each("submit draft", "catch-up"), 500)
+    _ = embargo("catch-up")  // It may still have the folder to complain of.
+    expect shown_in("herald") == late_picture and shown_in("post") == late_picture
+    expect catch_up_at("14:01").is_empty()
   })
 }
