@@ -243,8 +243,17 @@ pub fn Site.sync_titles(self) {
   for title in @titles() { @sync_title(title) }
 }
 
-// Removes the folder that `expose` replaced, if any.
-pub fn Site.clear_staging(self, name: Name) { @top.remove_tree(staging_path(name), durable: false) }
+// Removes the folder that `expose` replaced, if any. That was public, so others may have put things
+// in it that can't be removed. It's then set aside, or it would block every later edition.
+pub fn Site.clear_staging(self, name: Name) {
+  staging = staging_path(name)
+  @top.remove_tree(staging, durable: false) catch e {
+    left = @top.stat(staging) else fail e
+    aside = "private/stories/{name}/leftover-{left.inode}"
+    @top.rename_new(staging, aside, durable: false)
+    Log.line("embargo: {e}, so what's left is now {@top.name_of(aside)}")
+  }
+}
 
 fn staging_path(name: Name) -> Text { "private/stories/{name}/staging" }
 fn staged_path(story: Story, file: Name) -> Text { "{staging_path(story.plan.story)}/{file}" }
