@@ -7,6 +7,11 @@ umask 022
 test "$(stat -c %a site/private)" = 700
 test "$(stat -c %a site/public/herald)" = 755
 
+# The private folder is closed even if the operator had made it already.
+mkdir -p prepared/private
+"$PROGRAM" --site prepared init herald
+test "$(stat -c %a prepared/private)" = 700
+
 mkdir draft
 echo first > draft/index.html
 head -c 100000000 /dev/urandom > draft/film.mp4
