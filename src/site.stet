@@ -21,6 +21,7 @@ pub fn create(path: Path, titles: [Name]) {
   top.make_folders("public")
   for title in titles { top.make_folders("public/{title}") }
   top.make_folders("private", mode: 0o700)
+  file_details.set_metadata(top, "private", mode: 0o700)  // It may have been there already.
   top.make_folders("private/stories")
   top.make_folders("private/records")  // This comes last, since it marks a finished site.
 }
