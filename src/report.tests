@@ -1,4 +1,4 @@
-import server/scenarios
+import server/scenarios { write_file }
 import ./newsroom {
   catch_up_at, late_picture, refusal, set_clock, shown_in, submit_plan, succeed, with_site,
 }
@@ -47,5 +47,22 @@ test "a title whose lead can't publish is reported, and a new plan frees it" {
     submit_plan(budget_plan.replace(`{"title": "herald", "length": "1h"}`, "null"))
     _ = catch_up_at("15:01")
     expect shown_in("post") == late_picture and shown_in("herald") == ""
+  })
+}
+
+test "status names a title that has the story though its plan doesn't" {
+  with_site(() => {
+    submit_plan()
+    write_file("site/public/sun/budget/index.html", "")
+    expect succeed("status").ends_with("sun/budget: not in the plan, OVERDUE for a takedown\n")
+  })
+}
+
+test "status notices an unlicensed picture that isn't the submitted copy" {
+  with_site(() => {
+    submit_plan()
+    _ = catch_up_at("10:00")
+    write_file("site/public/herald/budget/late.jpg", "")
+    expect succeed("status").contains("herald/budget: released, OVERDUE for a takedown")
   })
 }
