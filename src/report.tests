@@ -1,6 +1,6 @@
 import server/scenarios { write_file }
 import ./newsroom {
-  catch_up_at, late_picture, refusal, set_clock, shown_in, submit_plan, succeed, with_site,
+  catch_up_at, delete, late_picture, refusal, set_clock, shown_in, submit_plan, succeed, with_site,
 }
 import ./samples { budget_plan }
 
@@ -64,5 +64,41 @@ test "status notices an unlicensed picture that isn't the submitted copy" {
     _ = catch_up_at("10:00")
     write_file("site/public/herald/budget/late.jpg", "")
     expect succeed("status").contains("herald/budget: released, OVERDUE for a takedown")
+  })
+}
+
+type Title = herald | post | sun
+
+table File | file: Str {
+  own      | "index.html"
+  early    | "early.jpg"
+  late     | "late.jpg"
+  unlisted | ".draft"
+}
+
+type Hour = Int where 10 <= it <= 18
+
+test "status calls a takedown overdue just where catch-up makes one" (
+  planted: (Title, File)?,
+  hour: Hour,
+) {
+  with_site(() => {
+    submit_plan()
+    _ = catch_up_at("10:00")
+    if planted is some((title, file)) {
+      delete("site/public/{title.name}/budget/{file.file}")
+      write_file("site/public/{title.name}/budget/{file.file}", "by hand")
+    }
+
+    set_clock("{hour}:30")
+    status = succeed("status")
+    reports = catch_up_at("{hour}:31")
+    for title in Title.all {
+      edition = "{title.name}/budget: "
+      expect status.lines().any(line => line.starts_with(edition) and line.contains("takedown"))
+        == reports.any(
+          line => line.contains("{edition}took down") or line.contains("{edition}taken down")
+        )
+    }
   })
 }
