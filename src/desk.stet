@@ -127,11 +127,20 @@ fn print_story(site: Site, take story: Story) {
     story.note_seen(lead, story.plan.is_whole(site.current_files(story, lead)), Clock.now())
   }
 
-  for title, _ in story.plan.titles {
-    is_public = site.is_public(story.plan.story, title)
-    shown = site.current_files(story, title)
-    Console.print(report.status(story, title, Clock.now(), is_public, shown))
+  for title, _ in story.plan.titles { print_edition(site, story, title) }
+  for title in site.titles() {
+    if not story.plan.titles.has(title) and site.is_public(story.plan.story, title) {
+      print_edition(site, story, title)
+    }
   }
+}
+
+fn print_edition(site: Site, story: Story, title: Name) {
+  name = story.plan.story
+  is_public = site.is_public(name, title)
+  shown = site.current_files(story, title)
+  has_strays = is_public and (shown.is_empty() or site.public_names(name, title).size > shown.size)
+  Console.print(report.status(story, title, Clock.now(), shown, has_strays))
 }
 
 fn load_existing(site: Site, name: Name) -> Story { site.load(name) else fail no_such_story(name) }

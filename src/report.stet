@@ -70,11 +70,12 @@ pub fn standing(story: Story, title: Name, now: Moment) -> Text {
   }
 }
 
-// Sets what the rules say beside what's on the disk.
-pub fn status(story: Story, title: Name, now: Moment, is_public: Bool, shown: Set<Name>) -> Text {
+// Sets what the rules say beside what's on the disk. A stray is anything under the story's name
+// that isn't a file of its latest revision.
+pub fn status(story: Story, title: Name, now: Moment, shown: Set<Name>, has_strays: Bool) -> Text {
   var text = "{title}/{story.plan.story}: {standing(story, title, now)}"
   wanted = Set.of(story.visible_files(title, now))
-  if (is_public and shown.is_empty()) or not wanted.has_all(shown) {
+  if has_strays or not wanted.has_all(shown) {
     text += ", OVERDUE for a takedown"
   } else if shown != wanted {
     text += ", OVERDUE for publishing"

@@ -161,8 +161,9 @@ fn original_path(story: Story, file: Name) -> Text {
   "{revisions_path(story.plan.story)}/{story.revision}/{file}"
 }
 
+// For a caller without the story's lock, the folder may have just been removed.
 pub fn Site.public_names(self, name: Name, title: Name) -> List<Text> {
-  @top.list_names(public_path(name, title))
+  @top.list_names(public_path(name, title)) catch io.Error { reason: :missing, .. } { [] }
 }
 
 // These two need no free space, so they work on a full disk.
