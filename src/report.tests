@@ -102,3 +102,13 @@ test "status calls a takedown overdue just where catch-up makes one" (
     }
   })
 }
+
+test "a correction doesn't report a missed edition again, unless it gave it a new chance" {
+  with_site(() => {
+    submit_plan()
+    _ = catch_up_at("19:00")
+    submit_plan(budget_plan.replace("T17:00", "T20:00"))
+    expect catch_up_at("21:00")
+      == ["2027-03-01T21:00:00Z herald/budget: not published: expired at 2027-03-01T20:00:00Z"]
+  })
+}
