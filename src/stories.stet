@@ -264,6 +264,11 @@ pub fn Story.revise(edit self, take plan: Plan, now: Moment) {
     }
   }
 
+  // A missed edition is only forgotten if it's dropped or has a new chance.
+  claim every title, terms in @plan.titles {
+    @missed.has(title) == ((old @missed).has(title) and terms.expires is some(end) and end <= now)
+  }
+
   @publications.retain((title, _) => plan.titles.get(title) is some(terms) and terms.embargo <= now)
   @plan = plan
   @revision += 1
