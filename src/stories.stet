@@ -270,9 +270,9 @@ pub fn Story.revise(edit self, take plan: Plan, now: Moment) {
   }
 
   @publications.retain((title, _) => plan.titles.get(title) is some(terms) and terms.embargo <= now)
+  @missed.retain(title => plan.titles.get(title)?.expires is some(end) and end <= now)
   @plan = plan
   @revision += 1
-  @missed.clear()
 }
 
 // Withdraws the story from one title, or from all if that's none.
