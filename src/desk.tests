@@ -71,3 +71,14 @@ test "a title on another file system is refused at once, and not at the embargo"
     expect refusal("submit draft").contains("isn't on the same file system")
   })
 }
+
+test "a story that's too large for the disk doesn't leave it too full for a withdrawal" {
+  with_site(() => {
+    submit_plan()
+    write_file("draft/plan.json", budget_plan.replace("budget", "arts"))
+    write_file("draft/index.html", "x".repeat(9_900))
+    main_host().edit_disk(disk => { disk.free_bytes = 10_000 })
+    _ = refusal("submit draft")
+    _ = succeed("withdraw budget")
+  })
+}
