@@ -1,5 +1,7 @@
 import server/scenarios { main_host, read_file, remove_file, run_command, write_file }
-import ./newsroom { catch_up_at, early_picture, refusal, shown_in, submit_plan, succeed, with_site }
+import ./newsroom {
+  catch_up_at, early_picture, embargo, refusal, shown_in, submit_plan, succeed, with_site,
+}
 import ./samples { budget_plan }
 
 with scenarios
@@ -80,5 +82,16 @@ test "a story that's too large for the disk doesn't leave it too full for a with
     main_host().edit_disk(disk => { disk.free_bytes = 10_000 })
     _ = refusal("submit draft")
     _ = succeed("withdraw budget")
+  })
+}
+
+test "wherever the disk fills up, a submission that isn't saved takes no space" {
+  with_site(() => {
+    if each(false, true) { submit_plan() }
+    room = each(0..100) * 10
+    main_host().edit_disk(disk => { disk.free_bytes = room })
+    if embargo("submit draft").exit_code != 0 {
+      expect room < 990 and main_host().edit_disk(disk => disk.free_bytes) == room
+    }
   })
 }
