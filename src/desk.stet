@@ -23,7 +23,16 @@ pub fn submit(site: Site, folder: Path) {
   _turn = site.lock_revisions(name)
   earlier = site.load(name)
   if earlier is some(story) { check_not_withdrawn(story) } else { check_name_is_free(site, plan) }
-  site.store_revision(name, (earlier?.revision else 0) + 1, source, plan.all_files())
+  revision = (earlier?.revision else 0) + 1
+  add_revision(site, source, plan, revision) catch e {
+    discard_if_unsaved(site, name, revision) catch _ {}  // The first problem is the one to report.
+    fail e
+  }
+}
+
+fn add_revision(site: Site, source: io.Folder, plan: Plan, revision: Int) {
+  name = plan.story
+  site.store_revision(name, revision, source, plan.all_files())
 
   // The story may have been published or withdrawn during the copy, so it's loaded again.
   lock = site.lock_story(name, forever)
@@ -33,6 +42,12 @@ pub fn submit(site: Site, folder: Path) {
   editions.correct(site, edit record)
   if record.story.revision > 1 { site.sync_titles() }
   site.remove_other_revisions(record.story)
+}
+
+// A copy that's left behind could keep the disk too full to save a withdrawal. But a save that
+// failed may still have taken effect, so the record decides.
+fn discard_if_unsaved(site: Site, name: Name, revision: Int) {
+  if site.load(name)?.revision != revision { site.remove_revision(name, revision) }
 }
 
 // Returns the record that submitting this plan would leave.

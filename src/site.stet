@@ -116,7 +116,7 @@ pub fn Site.lock_revisions(self, name: Name) -> io.Lock {
 // Copies files in, durably, in place of any that an interrupted submission left.
 pub fn Site.store_revision(self, name: Name, revision: Int, source: io.Folder, files: [Name]) {
   folder = "{revisions_path(name)}/{revision}"
-  @top.remove_tree(folder, durable: false)
+  @remove_revision(name, revision)
   @top.make_folders(folder)
   for file in files {
     original = source.open(file)
@@ -124,6 +124,10 @@ pub fn Site.store_revision(self, name: Name, revision: Int, source: io.Folder, f
       original.fail_if_changed(() => original.read_with(chunk => add(chunk)))
     })
   }
+}
+
+pub fn Site.remove_revision(self, name: Name, revision: Int) {
+  @top.remove_tree("{revisions_path(name)}/{revision}", durable: false)
 }
 
 pub fn Site.remove_other_revisions(self, story: Story) {
