@@ -59,6 +59,7 @@ pub fn Record.note_public(edit self, title: Name, now: Moment, is_estimate: Bool
 }
 
 pub fn Record.note_seen(edit self, title: Name, is_whole: Bool, now: Moment) {
+  claim if not is_whole and (old self).story.publications.has(title) { @story.is_down(title) }
   claim if (old self).has_news or @story.is_down(title) != (old self).story.is_down(title) {
     @has_news
   }
