@@ -6,6 +6,10 @@
 - **Can a withdrawal be undone?** No, not even by submitting the story again. To run it after all, submit it under a new name.
 - **Does downtime count toward a head start that has begun?** It does, since the story stays in its public folder meanwhile.
 - **What if the lead comes down during its head start,** as for a damaged record, another plan, an interrupted correction or a missing file? It gets the whole length again from its return, and the others wait meanwhile. Its earlier time isn't credited, since nothing may have recorded when it came down. If it's withdrawn or expires there instead, the head start runs out by the clock.
+- **What if a withdrawal can't be saved?** On a full disk, for a damaged record or if the story's lock can't be made, `withdraw` fails and changes nothing, so the story stays up or still comes out. Behind a stuck command it waits. The alternative is a second mark of withdrawal that needs no space, record or lock.
+- **May a story remove a title's own page?** A story's name is reserved in every title for good, even after its withdrawal, and anything else under that name is deleted. That includes a page of a title that joins the site later. The alternative is to touch only titles that one of its plans has named.
+- **What if the clock was wrong?** It's trusted. Set back, it takes a story down until its embargo, and brings back what had expired. If it was ahead when the lead published, the others wait out the head start from that wrong time. The alternative is to make an expiry final, and to count from the lead's return.
+- **Does deleting a record end a withdrawal?** It does. The story is no longer managed, whatever is public stays, and the name can be submitted again. So withdraw a story before you delete its record.
 
 ## Rules that must always hold
 1. Nothing of a story enters a title's public folder before that title's embargo, not even a temporary file.
@@ -25,8 +29,11 @@
 - An edition that expired without being published is reported once, apart from such repeats. One whose lead can no longer publish is reported at each look, until it has a new plan.
 - The latest plan decides. What it no longer allows comes down at once, as when it adds a head start or moves an embargo into the future. A lead that's embargoed again gets a new head start.
 - A correction replaces a public folder in one step. If it's interrupted, catch-up takes the old version down before it puts the new one up.
-- If the clock is set back, the public folders follow it: a story comes down until its embargo, and what had expired returns.
-- A story's files are regular files directly in its folder. No name has a slash, a control character or a leading dot.
-- A story's name is reserved in every title, and anything else under that name is removed. So a new story can't take a name that's in use. A title's other files are left alone.
-- A story whose record can't be read comes down everywhere until it can. One whose record is deleted is no longer managed, so withdraw it first.
-- Expired files come down on a full disk. A withdrawal has to be saved, so there it fails and says so.
+- A story's files are regular files directly in its folder. No name has a slash, an ASCII control character or a leading dot.
+- A new story can't take a name that's in use in any title. A title's other files are left alone.
+- A story whose record can't be read comes down everywhere until it can.
+- While a story's lock is stuck or can't be made, nothing of it goes up. It still comes down where its saved record forbids it, as do its unlicensed pictures, within about 3 s under `run`, or after a 10 s wait in `catch-up`. The rest of a stuck correction's old version stays until that command goes on or is killed.
+- A command that's frozen between its last look at the clock and the move can put up what has expired meanwhile. The next look takes it down.
+- Expired files come down on a full disk. A publication that can't be saved is reported again at each retry, and its head start doesn't begin until it's saved.
+- A submission that fails before it's saved gives its space back. One that's killed leaves its copy until the story is next submitted.
+- A replaced edition that can't be deleted is logged, and kept as private/stories/STORY/leftover-N for you to remove.

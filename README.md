@@ -52,7 +52,7 @@ Reports go to standard output, and problems to standard error. A command exits w
 No takedown or publication waits for whoever reads the reports. Up to 4 MB of them are kept for a slow reader, and a command only waits for it once the work is done (`run`, when it's stopped, for 2 s). If any are lost, as to a closed pipe, the command finishes its work, says so and exits with 1.
 
 ## Running it for real
-- Serve each title from site/public/TITLE. Nothing comes down while no publisher runs, so at boot, run `catch-up` before the web servers start, and have a service manager keep `run` going.
+- Serve each title from site/public/TITLE. Nothing comes down while no publisher runs, so at boot, run `catch-up` before the web servers start, and have a service manager keep `run` going. If it can't watch site/private/records, as when inotify's limits are used up, it catches up once and exits with 1.
 - It trusts the system's clock, so start it after that's been set (`After=time-sync.target` in systemd).
 - Run every command as one user, whose umask lets the web servers read. `init` makes site/private closed to everyone else.
 - Keep the site on one local mount. A story's folder is put together in private, from hard links, and moved into public by one rename.
@@ -65,24 +65,27 @@ The proofs are about which calls the program makes, and in what order. They trus
 - The files that are chosen for that folder are exactly the story's own and the pictures that are licensed at that moment. The private folder is cleared, and then just those are linked into it. That it's this folder that moves, and to the right place, is only tested.
 
 **Records and withdrawals**
-- The record that's published from, trimmed by or saved was loaded under that story's lock, which is still held. A new story's is only made if none was found.
+- The record that's published from, trimmed by or saved was loaded under that story's lock, which is still held. A new story's is only made if none was found. If the lock can't be had, the record is only used to take down what it forbids.
 - `withdraw` saves the withdrawal before it takes the story down, and only succeeds if it has done both. No publication, correction or later withdrawal undoes one in a record.
+- A sync of the records is tried before anything comes down. That a takedown then survives a power cut is only tested.
 
 **Head starts**
 - The time that's noted for a publication, or for a return after a break, is read after the move into public, or after the folder was found there. It's only noted once the title's folder has been synced.
+- A publication that a crash left unrecorded is looked for before a new plan replaces the old, and before `catch-up` or `run` puts anything in that title. Finding it is only tested.
 - A recorded publication keeps its time through later publications and corrections, unless the new plan drops the title or embargoes it again.
 - If the lead is noted as down before it has had its head start, no other title may show the story until the lead has been back for the whole length, unless it's withdrawn or has expired there. A break that has been noted is saved before the story returns. Noticing the break is only tested.
 
 **Takedowns**
-- A story's takedown step tries every title that the site lists, whatever fails in the others. If it succeeds, it has removed each folder and each listed file that the rules didn't allow when it looked. What it removes after a failure, or for a damaged record, is only tested.
+- A story's takedown step tries every title that the site lists or its plan names, whatever fails in the others. If it succeeds, it has removed each folder and each listed file that the rules didn't allow when it looked. Once it has listed a folder, it tries to remove each such file, whatever fails. The rest of what it removes after a failure, or for a damaged record, is only tested.
+- If the step can't get the story's lock, it still reads the record, and removes nothing that this allows. That expired stories and pictures then come down is only tested.
 - Unless the record can't be read, nothing is removed that's allowed and was found to be of the latest revision.
-- `catch-up` and `run` try that step for every story that they list at the start before they publish anything, and each later round does so for every story that's due. A step that fails, as for a locked story, doesn't hold up the publications.
+- `catch-up` and `run` try that step for every story that they list at the start before they publish anything, and each later round does so for every story that's due. A step that fails, as for a locked story, doesn't hold up the publications. Once `run` is the site's publisher, it doesn't fail before those steps unless it can't list the stories.
 - What a story's record allows doesn't change before the time that's worked out for its next look. That the publisher wakes then is only tested.
 
 ## What's only tested
 Besides what's named above: that what may be public does get published, reading what a folder holds, that a record reads back as it was saved, what the reports say, and that the rules hold when nobody reads them. Plans and records are checked as they're read.
 
-The tests run the whole program on a simulated machine, with kills, power cuts, failing disks and commands at the same time, and compare it with a plain model. The scripts in test/ use a real disk, clock and SIGKILL, with inotify watching what enters each title's and each story's folder, and they send the reports to full and closed pipes.
+The tests run the whole program on a simulated machine, with kills, power cuts, failing disks, stuck commands and commands at the same time, and compare it with a plain model. The scripts in test/ use a real disk, clock and SIGKILL, with inotify watching what enters each title's and each story's folder, and they send the reports to full and closed pipes.
 
 ## The code
 | In src/ | What it has |
