@@ -1,15 +1,7 @@
 # Notes
 
 ## Open questions
-- **What if the title with the head start never publishes,** because the story was withdrawn there or expired first? The others keep waiting, since an early release can't be undone. The publisher reports it, and a new plan without the head start frees them.
-- **Does a story run without a picture that isn't licensed?** It does. Only the picture is held back or taken down, and the story's text isn't rewritten.
-- **Can a withdrawal be undone?** No, not even by submitting the story again. To run it after all, submit it under a new name.
-- **Does downtime count toward a head start that has begun?** It does, since the story stays in its public folder meanwhile.
-- **What if the lead comes down during its head start,** as for a damaged record, another plan, an interrupted correction or a missing file? It gets the whole length again from its return, and the others wait meanwhile. Its earlier time isn't credited, since nothing may have recorded when it came down. If it's withdrawn or expires there instead, the head start runs out by the clock.
-- **What if a withdrawal can't be saved?** On a full disk, for a damaged record or if the story's lock can't be made, `withdraw` fails and changes nothing, so the story stays up or still comes out. Behind a stuck command it waits. The alternative is a second mark of withdrawal that needs no space, record or lock.
-- **May a story remove a title's own page?** A story's name is reserved in every title for good, even after its withdrawal, and anything else under that name is deleted. That includes a page of a title that joins the site later. The alternative is to touch only titles that one of its plans has named.
-- **What if the clock was wrong?** It's trusted. Set back, it takes a story down until its embargo, and brings back what had expired. If it was ahead when the lead published, the others wait out the head start from that wrong time. The alternative is to make an expiry final, and to count from the lead's return.
-- **Does deleting a record end a withdrawal?** It does. The story is no longer managed, whatever is public stays, and the name can be submitted again. So withdraw a story before you delete its record.
+None.
 
 ## Rules that must always hold
 1. Nothing of a story enters a title's public folder before that title's embargo, not even a temporary file.
@@ -21,6 +13,12 @@
 7. No takedown or publication depends on anyone reading the reports.
 
 ## Other rules
+- A withdrawal is final. To run the story after all, submit it under a new name.
+- A story runs without a picture that isn't licensed. Only the picture is held back or taken down, and the story's text isn't rewritten.
+- If the title with the head start never publishes, because the story was withdrawn there or expired first, the others keep waiting. The publisher reports it, and a new plan without the head start frees them.
+- Downtime counts toward a head start that has begun, since the story stays in its public folder meanwhile.
+- A lead that comes down during its head start, as for a damaged record, another plan, an interrupted correction or a missing file, gets the whole length again from its return, and the others wait meanwhile. If it's withdrawn or expires there instead, the head start runs out by the clock.
+- The clock is trusted. Set back, it takes a story down until its embargo, and brings back what had expired. If it was ahead when the lead published, the others wait out the head start from that wrong time.
 - A period includes its start and not its end. A time needs its zone.
 - If a crash loses the time of a publication, it counts from when the story is next found public. A head start can then be longer, but never shorter.
 - A delay is counted from the title's embargo, even if the story was submitted after that. `status` keeps the delay of each first publication. A takedown's is only printed.
