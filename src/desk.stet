@@ -61,6 +61,13 @@ fn next_record(site: Site, lock: StoryLock, plan: Plan) -> Record {
     }
   }
 
+  // A title is only named for the first time if it was found to have nothing of this name.
+  claim before Record.revise(earlier, next, _) {
+    every title, _ in next.titles {
+      stories.was_named(earlier.story, title) or Site.is_public(_, next.story, title) returned false
+    }
+  }
+
   var record = Record.load(site, lock) else {
     check_name_is_free(site, plan)
     return Record.create(lock, plan)

@@ -9,7 +9,7 @@ import ./output { Outbox }
 import ./publisher
 import ./records { Record }
 import ./site as sites { Site }
-import ./stories { Story }
+import ./stories { Story, was_named }
 
 // Only complete_edition moves a staged folder into public, and its claim says when it may.
 claim never uses Site.expose except [editions.complete_edition]
@@ -23,6 +23,11 @@ claim never uses Site.remove_edition except [
 ]
 
 claim never uses Site.remove_from_edition except [editions.trim_edition, editions.remove_forbidden]
+
+// They keep to the titles that the story's plans have named.
+claim before editions.trim_edition(_, record, title) { was_named(record.story, title) }
+claim before editions.remove_forbidden(_, story, title) { was_named(story, title) }
+claim before editions.take_down_everywhere(_, name) { Site.load(name: name) failed }
 
 // These two have claims on the time that they note, which is what a head start counts from.
 claim never uses Story.note_public except [editions.put_up, editions.recover_publication]

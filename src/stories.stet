@@ -13,7 +13,15 @@ pub type Story {
   pub readonly unreported: List<Text> = [],  // reports of delays that may not have been delivered
   pub readonly withdrawn: Moment? = none,    // from every title, even one that a later plan adds
   withdrawn_from: Map<Name, Moment> = Map(),
+  earlier_titles: Set<Name> = Set(),  // those that the plans before this one named
 }
+  // A title comes to be named only by a plan, and then stays so.
+  claim every method {
+    every title: Name {
+      was_named(self, title) == (was_named(old self, title) or @plan.titles.has(title))
+    }
+  }
+
   // Nothing undoes a withdrawal.
   claim every method {
     every title: Name {
@@ -61,7 +69,7 @@ pub type Verdict =
   | behind(lead: Name, until: Moment)
 
 pub fn Story.new(take plan: Plan) -> Story {
-  claim result.publications.is_empty()
+  claim result.publications.is_empty() and result.earlier_titles.is_empty()
 
   Story { plan }
 }
@@ -299,6 +307,10 @@ pub spec fn may_show(story: Story, title: Name, now: Moment) -> Bool {
 
 pub spec fn is_withdrawn(story: Story, title: Name) -> Bool {
   story.withdrawn is not none or story.withdrawn_from.has(title)
+}
+
+pub spec fn was_named(story: Story, title: Name) -> Bool {
+  story.plan.titles.has(title) or story.earlier_titles.has(title)
 }
 
 spec fn keeps_head_start(story: Story, title: Name, now: Moment) -> Bool {
