@@ -11,6 +11,7 @@ None.
 5. After downtime, what has expired comes down before anything goes up.
 6. Whatever may be public does get published, whole, and its delay is reported.
 7. No takedown or publication depends on anyone reading the reports.
+8. While a story's record can be read, nothing is removed or replaced for it in a title that none of its plans has named.
 
 ## Other rules
 - A withdrawal is final. To run the story after all, submit it under a new name.
@@ -28,7 +29,8 @@ None.
 - The latest plan decides. What it no longer allows comes down at once, as when it adds a head start or moves an embargo into the future. A lead that's embargoed again gets a new head start.
 - A correction replaces a public folder in one step. If it's interrupted, catch-up takes the old version down before it puts the new one up.
 - A story's files are regular files directly in its folder. No name has a slash, an ASCII control character or a leading dot.
-- A new story can't take a name that's in use in any title. A title's other files are left alone.
+- A new story can't take a name that's in use in any title. A later plan is refused in the same words, changing nothing, if it names a title for the first time and that has something of the name. A title's other files are left alone.
+- Nothing under a story's name is reported in a title that none of its plans has named. A title that a plan drops still counts as named. A record from before this was kept starts from its present plan.
 - A story whose record can't be read comes down everywhere until it can.
 - While a story's lock is stuck or can't be made, nothing of it goes up. It still comes down where its saved record forbids it, as do its unlicensed pictures, within about 3 s under `run`, or after a 10 s wait in `catch-up`. The rest of a stuck correction's old version stays until that command goes on or is killed.
 - A command that's frozen between its last look at the clock and the move can put up what has expired meanwhile. The next look takes it down.

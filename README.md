@@ -47,6 +47,8 @@ In a plan, `pictures`, `expires` and `head_start` are optional. Only the files t
 | `catch-up` | Catches up once, and exits |
 | `status [STORY]` | Says where each title stands, how late it published, and what's overdue |
 
+A story only touches the titles that one of its plans has named, so any other title may have its own page of that name. There's one exception: a story whose record can't be read may still come down in every title, and such a page goes with it.
+
 Reports go to standard output, and problems to standard error. A command exits with 1 after a problem, and with 2 for a wrong command line. `run` logs a story's problem, carries on with the others, and retries every 2 s.
 
 No takedown or publication waits for whoever reads the reports. Up to 4 MB of them are kept for a slow reader, and a command only waits for it once the work is done (`run`, when it's stopped, for 2 s). If any are lost, as to a closed pipe, the command finishes its work, says so and exits with 1.

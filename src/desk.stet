@@ -22,7 +22,8 @@ pub fn submit(site: Site, folder: Path) {
 
   _turn = site.lock_revisions(name)
   earlier = site.load(name)
-  if earlier is some(story) { check_not_withdrawn(story) } else { check_name_is_free(site, plan) }
+  if earlier is some(story) { check_not_withdrawn(story) }
+  check_name_is_free(site, plan, earlier)
   revision = (earlier?.revision else 0) + 1
   add_revision(site, source, plan, revision) catch e {
     discard_if_unsaved(site, name, revision) catch _ {}  // The first problem is the one to report.
@@ -40,7 +41,7 @@ fn add_revision(site: Site, source: io.Folder, plan: Plan, revision: Int) {
   record.save(site)
   _ = output.print("{name}: submitted revision {record.story.revision}")
   editions.correct(site, edit record)
-  if record.story.revision > 1 { site.sync_titles() }
+  if record.story.revision > 1 { site.sync_titles(site.titles_of(record.story)) }
   site.remove_other_revisions(record.story)
 }
 
@@ -69,11 +70,12 @@ fn next_record(site: Site, lock: StoryLock, plan: Plan) -> Record {
   }
 
   var record = Record.load(site, lock) else {
-    check_name_is_free(site, plan)
+    check_name_is_free(site, plan, earlier: none)
     return Record.create(lock, plan)
   }
 
   check_not_withdrawn(record.story)
+  check_name_is_free(site, plan, record.story)
   editions.inspect_all(site, edit record)
   record.revise(plan, Clock.now())
   record
@@ -95,10 +97,16 @@ fn check_titles(site: Site, plan: Plan) {
   }
 }
 
-// The publisher removes what doesn't belong under a story's name, in every title. So a new story
-// can't have the name of something that's already there, such as a title's css folder.
-fn check_name_is_free(site: Site, plan: Plan) {
-  for title in site.titles() {
+// The publisher removes what doesn't belong under a story's name. So a plan can't add a title that
+// has something of that name, such as its css folder, and a new story's has to be free everywhere.
+fn check_name_is_free(site: Site, plan: Plan, earlier: Story?) {
+  titles = if earlier is some(story) {
+    plan.titles.keys().filter(title => not story.has_named(title))
+  } else {
+    site.titles()
+  }
+
+  for title in titles {
     if site.is_public(plan.story, title) {
       fail error.other("{title} already has something named {plan.story}")
     }
@@ -127,7 +135,7 @@ pub fn withdraw(site: Site, name: Name, only: Name?) {
   record.save(site)
   _ = output.print("{name}: withdrawn from {only else "every title"}")
   editions.take_down(site, edit record)
-  site.sync_titles()
+  site.sync_titles(site.titles_of(record.story))
 }
 
 // Prints a line for each title of each story. Returns false if any story couldn't be read.
@@ -150,7 +158,7 @@ fn print_story(site: Site, take story: Story) {
   }
 
   for title, _ in story.plan.titles { print_edition(site, story, title) }
-  for title in site.titles() {
+  for title in site.titles_of(story) {
     if not story.plan.titles.has(title) and site.is_public(story.plan.story, title) {
       print_edition(site, story, title)
     }

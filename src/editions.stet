@@ -9,7 +9,7 @@ import ./report
 import ./site as sites { Site }
 import ./stories { Story }
 
-// Removes whatever is public and isn't allowed. That covers titles that the plan doesn't name.
+// Removes whatever is public and isn't allowed. That covers titles that the plan has dropped.
 pub fn take_down(site: Site, edit record: Record) {
   claim never uses Site.expose
   claim trim_editions called and if succeeds { trim_editions returned _ }
@@ -28,14 +28,15 @@ pub fn take_down(site: Site, edit record: Record) {
 fn trim_editions(site: Site, edit record: Record) {
   // Trouble in one title doesn't cost another its turn.
   claim Site.titles failed
-    or (last Site.titles returned listed
-      and every title in listed { trim_edition(title: title) called })
+    or (last Site.titles returned listed and every title in listed {
+      if stories.was_named((old record).story, title) { trim_edition(title: title) called }
+    })
 
   claim every title, _ in (old record).story.plan.titles { trim_edition(title: title) called }
   claim if succeeds { Site.titles returned _ and trim_edition never failed }
 
   var problems = List<Text>()
-  listed = site.titles() catch e {
+  listed = site.titles_of(record.story) catch e {
     problems.push("{e}")
     []
   }
@@ -262,7 +263,7 @@ pub fn take_down_unlocked(site: Site, name: Name) {
   }
 
   story = saved else return
-  for_each_title(site.titles(), title => remove_forbidden(site, story, title))
+  for_each_title(site.titles_of(story), title => remove_forbidden(site, story, title))
 }
 
 // Unlike a trim, this leaves an older revision. The lock's holder may be about to replace that, and

@@ -3,8 +3,8 @@ import tasks
 import time
 import server/scenarios { checkpoint, move_clock, power_loss, start_command, wait, write_file }
 import ./newsroom {
-  catch_up_with_damaged_record, contents, early_picture, embargo, set_clock, shown_in, submit_plan,
-  succeed, with_site,
+  catch_up_with_damaged_record, contents, early_picture, embargo, refusal, set_clock, shown_in,
+  submit_plan, succeed, with_site,
 }
 import ./samples { at, budget_plan }
 
@@ -14,8 +14,25 @@ with scenarios
 type Hour = Int where 0 <= it <= 3
 type Title = herald | post | sun
 data Window { begins: Hour, extra: Hour }
-data Draft { herald: Window, post: Window, sun: Window, license: Window, lead: Title?, ahead: Hour }
-type Step = an_hour_up | an_hour_down | catch_up | submit(Draft) | withdraw(Title) | damage
+
+data Draft {
+  herald: Window,
+  post: Window,
+  sun: Window,
+  license: Window,
+  lead: Title?,
+  ahead: Hour,
+  skips_sun: Bool = false,
+}
+
+type Step =
+  | an_hour_up
+  | an_hour_down
+  | catch_up
+  | submit(Draft)
+  | withdraw(Title)
+  | damage
+  | own_page
 
 fn Window.ends(self) -> Int { @begins + 1 + @extra * 2 }
 fn Window.has(self, hour: Int) -> Bool { @begins <= hour < @ends() }
@@ -28,6 +45,10 @@ fn Draft.window(self, title: Title) -> Window {
   }
 }
 
+fn Draft.titles(self) -> List<Title> {
+  Title.all.filter(title => title != :sun or not @skips_sun or @lead == :sun)
+}
+
 fn moment_of(hour: Int) -> Moment { at("10:00") + 1h * hour }
 
 fn Window.json(self, start: Str, end: Str) -> Text {
@@ -36,7 +57,7 @@ fn Window.json(self, start: Str, end: Str) -> Text {
 
 // A head start is half an hour over `ahead`, so the time that a command takes doesn't matter.
 fn Draft.json(self) -> Text {
-  titles = Title.all.map(title => "'{title.name}': {@window(title).json("embargo", "expires")}")
+  titles = @titles().map(title => "'{title.name}': {@window(title).json("embargo", "expires")}")
   var plan = "\{'story': 'budget', 'files': ['index.html'], 'titles': \{{titles.join(", ")}}"
   plan += ", 'pictures': \{'late.jpg': {@license.json("from", "until")}}"
   if @lead is some(lead) {
@@ -52,6 +73,8 @@ data Showing { since: Int, is_up: Bool = true, hours_led: Int = 0 }
 
 data Model {
   draft: Draft,
+  named: Set<Title>,
+  has_own_page: Bool = false,  // The Sun has one, of the story's name.
   hour: Int = 0,
   showings: Map<Title, Showing> = Map(),
   withdrawn: Set<Title> = Set(),
@@ -64,6 +87,7 @@ fn Model.is_over(self, title: Title) -> Bool {
 }
 
 fn Model.may_show(self, title: Title) -> Bool {
+  if not @draft.titles().has(title) { return false }
   if @withdrawn.has(title) or not @draft.window(title).has(@hour) { return false }
   lead = @draft.lead else return true
   if lead == title { return true }
@@ -73,6 +97,7 @@ fn Model.may_show(self, title: Title) -> Bool {
 }
 
 fn Model.folder(self, title: Title) -> Text {
+  if title == :sun and @has_own_page { return "budget budget/own.html" }
   if not @may_show(title) { return "" }
   "budget budget/index.html{if @draft.license.has(@hour) { " budget/late.jpg" } else { "" }}"
 }
@@ -89,7 +114,7 @@ fn Model.look_at_lead(edit self) {
 fn Model.check_takedowns(edit self) {
   for title in Title.all {
     if not @may_show(title) and edit @showings.get(title) is some(showing) { showing.is_up = false }
-    expect (shown_in(title.name) != "") == @is_up(title)
+    expect (shown_in(title.name) != "") == (@is_up(title) or (title == :sun and @has_own_page))
   }
 }
 
@@ -122,13 +147,25 @@ fn Model.take_step(edit self, step: Step) {
       @set_hour(@hour + 1)
     }
     :catch_up => @check_catch_up()
+    :own_page => if not @named.has(:sun) {
+      write_file("site/public/sun/budget/own.html", "")
+      @has_own_page = true
+    }
+    :submit(next) if @has_own_page and next.titles().has(:sun) => {
+      write_file("draft/plan.json", next.json())
+      expect refusal("submit draft").contains("already has something named")
+    }
     :submit(next) => {
       submit_plan(next.json())
       @look_at_lead()
       @draft = next
+      @named.extend(next.titles())
       hour = @hour
-      @showings.retain((title, _) => next.window(title).begins <= hour)
+      @showings.retain((title, _) => next.titles().has(title) and next.window(title).begins <= hour)
       @check_takedowns()
+    }
+    :withdraw(title) if not @draft.titles().has(title) => {
+      expect refusal("withdraw budget --title {title.name}").contains("has no title")
     }
     :withdraw(title) => {
       _ = succeed("withdraw budget --title {title.name}")
@@ -138,6 +175,7 @@ fn Model.take_step(edit self, step: Step) {
     }
     :damage => {
       catch_up_with_damaged_record()
+      @has_own_page = false
       for _, edit showing in @showings { showing.is_up = false }
       @check_takedowns()
     }
@@ -147,7 +185,7 @@ fn Model.take_step(edit self, step: Step) {
 fn compare_with_model(draft: Draft, steps: [Step]) {
   with_site(() => {
     _ = succeed("init sun")
-    var model = Model { draft }
+    var model = Model { draft, named: Set.of(draft.titles()) }
     model.set_hour(0)
     submit_plan(draft.json())
     for step in steps { model.take_step(step) }

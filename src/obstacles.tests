@@ -12,10 +12,11 @@ import ./samples { budget_plan }
 
 with scenarios
 
-// The story is in the Herald and the Post. Its plan doesn't name the Globe.
+// The story is in the Herald and the Post. Only an earlier plan named the Globe.
 fn with_story_out(scene: fn()) {
   with_site(() => {
     _ = succeed("init globe")
+    submit_plan(budget_plan.replace("post", "globe"))
     submit_plan()
     for time in ["10:00", "11:01"] { _ = catch_up_at(time) }
     scene()

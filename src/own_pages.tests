@@ -1,6 +1,9 @@
 // A title that no plan of a story has named, and that has a page of the same name.
 import server/scenarios { read_file, write_file }
-import ./newsroom { catch_up_at, contents, refusal, submit_plan, succeed, with_site }
+import ./newsroom {
+  catch_up_at, contents, delete, early_picture, embargo, kill_at_each_point, put_link, refusal,
+  shown_in, submit_plan, succeed, with_site,
+}
 import ./samples { budget_plan }
 
 with scenarios
@@ -31,5 +34,33 @@ test "a correction can't add a title that has a page of the story's name" {
     expect refusal("submit draft").contains(`"sun" already has something named budget`)
     expect contents("site/private/records/budget.json") == record
     expect read_file("site/private/stories/budget/revisions/2/index.html") is none
+  })
+}
+
+test "a takedown without the lock spares it too" {
+  with_own_page(() => {
+    delete("site/private/stories/budget")
+    put_link("site/private/stories/budget")
+    expect not embargo(each("catch-up", "withdraw budget")).stdout.contains("sun")
+  })
+}
+
+test "a new story's name has to be free even in a title that it doesn't name" {
+  with_site(() => {
+    write_file(own_page, "the Sun's own")
+    expect refusal("submit draft").contains(`"sun" already has something named budget`)
+  })
+}
+
+test "wherever a correction is killed, a title that it drops doesn't keep the story" {
+  set_time_limit(120s)
+  with_site(() => {
+    _ = succeed("init sun")
+    submit_plan()
+    _ = catch_up_at("10:00")
+    write_file("draft/plan.json", budget_plan.replace("herald", "sun"))
+    kill_at_each_point("submit draft", 300)
+    _ = catch_up_at("10:01")
+    expect [shown_in("herald"), shown_in("sun")].sorted() == ["", early_picture]
   })
 }

@@ -50,8 +50,10 @@ test "a title whose lead can't publish is reported, and a new plan frees it" {
   })
 }
 
-test "status names a title that has the story though its plan doesn't" {
+test "status names a title that has the story though its plan has dropped it" {
   with_site(() => {
+    _ = succeed("init sun")
+    submit_plan(budget_plan.replace("post", "sun"))
     submit_plan()
     write_file("site/public/sun/budget/index.html", "")
     expect succeed("status").ends_with("sun/budget: not in the plan, OVERDUE for a takedown\n")

@@ -56,6 +56,11 @@ pub fn Site.titles(self) -> List<Name> {
   names.filter(name => (@top.stat("public/{name}")?.kind == :folder) catch _ { true })
 }
 
+// Returns the site's titles that the story may touch.
+pub fn Site.titles_of(self, story: Story) -> List<Name> {
+  @titles().filter(title => story.has_named(title))
+}
+
 // A move to another file system would need a copy, with a temporary file in the public folder.
 pub fn Site.can_move_to(self, title: Name) -> Bool {
   @top.stat("public/{title}")?.device == @top.stat("private/stories")?.device
@@ -245,8 +250,8 @@ pub fn Site.sync_title(self, title: Name) { @top.sync("public/{title}") }
 
 // A story that's found to be gone may have been removed by a command that was killed before its
 // sync. So call this before confirming a takedown.
-pub fn Site.sync_titles(self) {
-  for title in @titles() { @sync_title(title) }
+pub fn Site.sync_titles(self, titles: [Name]) {
+  for title in titles { @sync_title(title) }
 }
 
 // Removes the folder that `expose` replaced, if any. That was public, so others may have put things

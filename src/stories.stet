@@ -74,6 +74,11 @@ pub fn Story.new(take plan: Plan) -> Story {
   Story { plan }
 }
 
+// In any other title, whatever has the story's name is the title's own.
+pub fn Story.has_named(self, title: Name) -> Bool {
+  @plan.titles.has(title) or @earlier_titles.has(title)
+}
+
 pub fn Story.verdict(self, title: Name, now: Moment) -> Verdict {
   claim (result is :allowed) == may_show(self, title, now)
 
@@ -279,6 +284,7 @@ pub fn Story.revise(edit self, take plan: Plan, now: Moment) {
 
   @publications.retain((title, _) => plan.titles.get(title) is some(terms) and terms.embargo <= now)
   @missed.retain(title => plan.titles.get(title)?.expires is some(end) and end <= now)
+  @earlier_titles.extend(@plan.titles.keys())
   @plan = plan
   @revision += 1
 }
