@@ -1,7 +1,7 @@
 // A withdrawal holds, whatever happens to the story's record.
-import server/scenarios { write_file }
+import server/scenarios { move_clock, power_loss, write_file }
 import ./newsroom {
-  catch_up_at, contents, delete, refusal, shown_in, submit_plan, succeed, with_site,
+  catch_up_at, contents, delete, embargo, refusal, shown_in, submit_plan, succeed, with_site,
 }
 
 with scenarios
@@ -29,5 +29,78 @@ test "a withdrawn story can't be submitted once its record is deleted or damaged
     _ = succeed("withdraw budget")
     if each(true, false) { delete_record() } else { write_file(record, "") }
     expect refusal("submit draft").contains("has been withdrawn for good")
+  })
+}
+
+type Title = herald | post
+type Hours = Int where 0 <= it <= 2
+
+type Step =
+  | withdraw(Title?)
+  | catch_up(after: Hours)
+  | submit
+  | restore_record(version: u8)
+  | damage_record
+  | delete_record
+  | cut_power
+
+type RecordState = readable | damaged | deleted
+
+data History {
+  state: RecordState = :readable,
+  versions: List<Text> = [],
+  confirmed: List<Title?> = [],  // None stands for every title.
+}
+
+fn History.take_step(edit self, step: Step) {
+  if @state is :readable { @versions.push(saved_record()) }
+  match step {
+    :withdraw(only) => {
+      option = only.map(title => "--title {title.name}") else ""
+      is_confirmed = embargo("withdraw budget {option}").exit_code == 0
+      expect is_confirmed == (@state is :readable)
+      if is_confirmed { @confirmed.push(only) }
+    }
+    :catch_up(hours) => {
+      move_clock(1h * hours)
+      _ = embargo("catch-up")  // It fails for a damaged record, or one whose files are gone.
+    }
+    :submit if @confirmed.has(none) => expect refusal("submit draft").contains("withdrawn for good")
+    :submit => if embargo("submit draft").exit_code == 0 { @state = :readable }
+    :restore_record(version) => {
+      write_file(record, @versions[Int(version) % @versions.size])
+      @state = :readable
+    }
+    :damage_record => {
+      write_file(record, "")
+      @state = :damaged
+    }
+    :delete_record => {
+      delete_record()
+      @state = :deleted
+    }
+    :cut_power => power_loss()
+  }
+}
+
+fn History.check_withdrawals(self) {
+  for title in Title.all {
+    if not @confirmed.has(none) and not @confirmed.has(title) { continue }
+    expect shown_in(title.name) == ""
+    if @state is :readable {
+      expect succeed("status").contains("{title.name}/budget: withdrawn")
+    }
+  }
+}
+
+test "whatever happens to its record, a confirmed withdrawal holds" (steps: [Step; 12]) {
+  set_time_limit(120s)
+  with_site(() => {
+    submit_plan()
+    var history = History {}
+    for step in steps {
+      history.take_step(step)
+      history.check_withdrawals()
+    }
   })
 }
