@@ -5,7 +5,7 @@ None.
 
 ## Rules that must always hold
 1. Nothing of a story enters a title's public folder before that title's embargo, not even a temporary file.
-2. A withdrawn story never appears again, even if it was withdrawn while the publisher was down.
+2. A withdrawn story never appears again, even if it was withdrawn while the publisher was down. Once `withdraw` has exited with 0, that holds whatever happens to the story's record.
 3. The title with the head start gets all of it, counted from when it really published.
 4. A picture is only put up during its license, and comes down when that ends.
 5. After downtime, what has expired comes down before anything goes up.
@@ -15,6 +15,8 @@ None.
 
 ## Other rules
 - A withdrawal is final. To run the story after all, submit it under a new name.
+- A withdrawal outlasts its record's damage, replacement or deletion, and `status` shows it whenever the record can be read. After a `withdraw` with no `--title`, `submit` refuses the story as withdrawn for good, whatever its record's state. A withdrawal that an earlier release saved gets this protection from the next catch-up.
+- A story whose record is deleted is no longer managed: whatever is public stays, and `withdraw` doesn't know it.
 - A story runs without a picture that isn't licensed. Only the picture is held back or taken down, and the story's text isn't rewritten.
 - If the title with the head start never publishes, because the story was withdrawn there or expired first, the others keep waiting. The publisher reports it, and a new plan without the head start frees them.
 - Downtime counts toward a head start that has begun, since the story stays in its public folder meanwhile.

@@ -2,13 +2,14 @@
 import error
 import io
 import ./editions
+import ./marks
 import ./names { Name }
 import ./output
 import ./plans { Plan }
 import ./records { Record }
 import ./report
 import ./site as sites { Site, StoryLock }
-import ./stories { Story }
+import ./stories { Story, Withdrawal }
 
 const plan_file = "plan.json"
 
@@ -18,6 +19,7 @@ pub fn submit(site: Site, folder: Path) {
   text = source.read(plan_file)
   plan = plans.parse(text) catch e { fail error.other("{source.name_of(plan_file)}: {e}") }
   name = plan.story
+  if site.find_mark(name, only: none) is not none { fail withdrawn_for_good(name) }
   check_titles(site, plan)
 
   _turn = site.lock_revisions(name)
@@ -74,6 +76,7 @@ fn next_record(site: Site, lock: StoryLock, plan: Plan) -> Record {
     return Record.create(lock, plan)
   }
 
+  record.read_marks(site)
   check_not_withdrawn(record.story)
   check_name_is_free(site, plan, record.story)
   editions.inspect_all(site, edit record)
@@ -82,9 +85,11 @@ fn next_record(site: Site, lock: StoryLock, plan: Plan) -> Record {
 }
 
 fn check_not_withdrawn(story: Story) {
-  if story.withdrawn is not none {
-    fail error.other("{story.plan.story} has been withdrawn for good")
-  }
+  if story.withdrawn is not none { fail withdrawn_for_good(story.plan.story) }
+}
+
+fn withdrawn_for_good(name: Name) -> error.Error {
+  error.other("{name} has been withdrawn for good")
 }
 
 fn check_titles(site: Site, plan: Plan) {
@@ -131,6 +136,7 @@ pub fn withdraw(site: Site, name: Name, only: Name?) {
     fail error.other("the plan of {name} has no title {title}")
   }
 
+  site.save_mark(name, Withdrawal { only, at: Clock.now() })
   record.withdraw(only, Clock.now())
   record.save(site)
   _ = output.print("{name}: withdrawn from {only else "every title"}")
@@ -153,6 +159,7 @@ pub fn print_status(site: Site, only: Name?) -> Bool {
 }
 
 fn print_story(site: Site, take story: Story) {
+  marks.read(site, edit story, story.named_titles())
   if story.unserved_lead() is some(lead) {
     story.note_seen(lead, story.plan.is_whole(site.current_files(story, lead)), Clock.now())
   }

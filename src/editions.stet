@@ -2,6 +2,7 @@
 import error
 import io
 import system
+import ./marks
 import ./names { Name }
 import ./output
 import ./records { Record }
@@ -14,6 +15,15 @@ pub fn take_down(site: Site, edit record: Record) {
   claim never uses Site.expose
   claim trim_editions called and if succeeds { trim_editions returned _ }
 
+  record.reconcile_marks(site) catch e {
+    inspect_and_trim(site, edit record)
+    fail e
+  }
+
+  inspect_and_trim(site, edit record)
+}
+
+fn inspect_and_trim(site: Site, edit record: Record) {
   served = inspect_lead(site, edit record) catch e {
     trim_editions(site, edit record)
     fail e
@@ -262,8 +272,14 @@ pub fn take_down_unlocked(site: Site, name: Name) {
     fail e
   }
 
-  story = saved else return
-  for_each_title(site.titles_of(story), title => remove_forbidden(site, story, title))
+  var story = saved else return
+  var problems = List<Text>()
+  marks.reconcile(site, edit story) catch e { problems.push("{e}") }
+  for title in site.titles_of(story) {
+    remove_forbidden(site, story, title) catch e { problems.push("{e}") }
+  }
+
+  fail_for(problems)
 }
 
 // Unlike a trim, this leaves an older revision. The lock's holder may be about to replace that, and
@@ -313,6 +329,7 @@ pub fn publish(site: Site, edit record: Record) {
   // The lock was free after the takedown step, so another command may have published and crashed.
   claim before put_up(_, _, title, _) { recover_publication(title: title) returned _ }
 
+  record.read_marks(site)
   served = inspect_lead(site, edit record) catch e {
     put_up_editions(site, edit record)
     fail e

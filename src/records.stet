@@ -1,5 +1,6 @@
 // A story's record, as it was loaded under the story's lock. Only this module can make a Record,
 // and each borrows the lock, so none outlasts it.
+import ./marks
 import ./names { Name }
 import ./plans { Plan }
 import ./site as sites { Site, StoryLock }
@@ -80,3 +81,9 @@ pub fn Record.revise(edit self, take plan: Plan, now: Moment) {
 }
 
 pub fn Record.withdraw(edit self, only: Name?, now: Moment) { @story.withdraw(only, now) }
+
+pub fn Record.read_marks(edit self, site: Site) {
+  marks.read(site, edit @story, @story.named_titles())
+}
+
+pub fn Record.reconcile_marks(edit self, site: Site) { marks.reconcile(site, edit @story) }

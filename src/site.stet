@@ -5,13 +5,17 @@
 //     private/records/STORY.json             the story's plan, and what has happened to it
 //     private/stories/STORY/revisions/N/     its files, as they were submitted
 //     private/stories/STORY/staging/         where a public folder is put together
+//     private/withdrawn.STORY.DIGEST         the mark of a withdrawal, which is an empty file
+import codec
 import error
 import file_details
 import file_watch
 import io
 import json
+import sha256
+import system
 import ./names { Name }
-import ./stories { Story }
+import ./stories { Story, Withdrawal }
 
 pub type Site { top: io.Folder }
 
@@ -93,6 +97,32 @@ pub fn Site.save(self, story: Story) {
 }
 
 fn record_path(name: Name) -> Text { "private/records/{name}.json" }
+
+// Returns the time of the withdrawal from this title, or from all if that's none.
+pub fn Site.find_mark(self, name: Name, only: Name?) -> Moment? {
+  @top.stat(mark_path(name, only)).map(mark => mark.modified.moment())
+}
+
+// A mark that's there already keeps its time, and is only synced.
+pub fn Site.save_mark(self, name: Name, withdrawal: Withdrawal) {
+  path = mark_path(name, withdrawal.only)
+  if not @top.exists(path) {
+    mark = @top.open_to_write(path, durable: false)
+    file_details.set_metadata(mark, modified: system.FileTime.of(withdrawal.at))
+  }
+
+  @top.sync(path)
+  @top.sync("private")
+}
+
+// Marks have no folder of their own, since a full disk has no room to make one. Two names may not
+// fit in a file's, so the digest stands for them.
+fn mark_path(name: Name, only: Name?) -> Text {
+  digest = sha256.sha256("{name}/{only else ""}")
+  "private/{mark_stem(name)}.{codec.hex(digest[..16])}"
+}
+
+fn mark_stem(name: Name) -> Text { "withdrawn.{name.first_bytes(200)}" }
 
 // A story is locked until this is dropped.
 pub type StoryLock { pub readonly name: Name, lock: io.Lock }

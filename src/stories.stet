@@ -31,6 +31,9 @@ pub type Story {
 
 pub Story is Json { is_saved = true }
 
+// It's from one title, or from all if that's none.
+pub data Withdrawal { only: Name?, at: Moment }
+
 // A title's first publication of a story, the terms that applied then, and any break since.
 pub data Publication {
   at: Moment,  // This is read after the story is public, so it's never too early.
@@ -77,6 +80,16 @@ pub fn Story.new(take plan: Plan) -> Story {
 // In any other title, whatever has the story's name is the title's own.
 pub fn Story.has_named(self, title: Name) -> Bool {
   @plan.titles.has(title) or @earlier_titles.has(title)
+}
+
+pub fn Story.named_titles(self) -> List<Name> {
+  Set.of(@plan.titles.keys()).union(@earlier_titles).keys()
+}
+
+pub fn Story.withdrawals(self) -> List<Withdrawal> {
+  var all = @withdrawn_from.map((title, at) => Withdrawal { only: title, at })
+  if @withdrawn is some(at) { all.push(Withdrawal { only: none, at }) }
+  all
 }
 
 pub fn Story.verdict(self, title: Name, now: Moment) -> Verdict {

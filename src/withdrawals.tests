@@ -1,7 +1,9 @@
 // A withdrawal holds, whatever happens to the story's record.
-import server/scenarios { move_clock, power_loss, write_file }
+import io
+import server/scenarios { main_host, move_clock, power_loss, write_file }
 import ./newsroom {
-  catch_up_at, contents, delete, embargo, refusal, shown_in, submit_plan, succeed, with_site,
+  catch_up_at, contents, delete, embargo, put_link, refusal, shown_in, submit_plan, succeed,
+  with_site,
 }
 
 with scenarios
@@ -29,6 +31,31 @@ test "a withdrawn story can't be submitted once its record is deleted or damaged
     _ = succeed("withdraw budget")
     if each(true, false) { delete_record() } else { write_file(record, "") }
     expect refusal("submit draft").contains("has been withdrawn for good")
+  })
+}
+
+// Leaves the site as an earlier release would have, with its withdrawals only in the records.
+fn delete_marks() {
+  names = main_host().run_function(() => io.list_names("site/private") catch e { panic("{e}") })
+  for name in names.filter(name => name.starts_with("withdrawn.")) { delete("site/private/{name}") }
+}
+
+test "a catch-up protects a withdrawal that's only in the record, even without the lock" {
+  with_site(() => {
+    submit_plan()
+    older = saved_record()
+    _ = succeed(each("withdraw budget", "withdraw budget --title herald"))
+    delete_marks()
+    if each(false, true) {
+      delete("site/private/stories/budget")
+      put_link("site/private/stories/budget")
+    }
+
+    move_clock(3h)
+    _ = embargo("catch-up")
+    power_loss()
+    write_file(record, older)
+    expect succeed("status").contains("herald/budget: withdrawn at 2027-03-01T09:00:00Z")
   })
 }
 
