@@ -54,7 +54,7 @@ Reports go to standard output, and problems to standard error. A command exits w
 No takedown or publication waits for whoever reads the reports. Up to 4 MB of them are kept for a slow reader, and a command only waits for it once the work is done (`run`, when it's stopped, for 2 s). If any are lost, as to a closed pipe, the command finishes its work, says so and exits with 1.
 
 ## Running it for real
-- Serve each title from site/public/TITLE. Nothing comes down while no publisher runs, so at boot, run `catch-up` before the web servers start, and have a service manager keep `run` going. If it can't watch site/private/records, as when inotify's limits are used up, it catches up once and exits with 1.
+- Serve each title from site/public/TITLE. Nothing comes down while no publisher runs, so at boot, run `catch-up` before the web servers start, and have a service manager keep `run` going. If it can't watch site/private and its records, as when inotify's limits are used up, it catches up once and exits with 1.
 - It trusts the system's clock, so start it after that's been set (`After=time-sync.target` in systemd).
 - Run every command as one user, whose umask lets the web servers read. `init` makes site/private closed to everyone else.
 - Keep the site on one local mount. A story's folder is put together in private, from hard links, and moved into public by one rename.

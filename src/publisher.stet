@@ -56,7 +56,7 @@ pub fn run(path: Path) {
   _lock = site.lock_publisher()
 
   // The watch begins before the records are listed, so that no change can slip between the two.
-  var watch = sites.watch_records(path) catch e {
+  var watch = sites.watch_private(path) catch e {
     _ = catch_up(site)
     fail e
   }
@@ -69,8 +69,8 @@ pub fn run(path: Path) {
 
     // A wait with no time at all wouldn't read the changes.
     idle = max(publisher.schedule.idle_time(Clock.now(), longest_sleep), 1ms)
-    changes = tasks.limit_waits(idle, () => watch.next()) else continue
-    for change in changes { publisher.notice(change) }
+    changes = tasks.limit_waits(idle, () => watch.next_skipping(sites.is_unwatched)) else continue
+    publisher.notice(changes)
   }
 }
 
@@ -98,10 +98,22 @@ fn Publisher.mark_all_changed(edit self) {
   for name in @site.story_names() { @schedule.mark_changed(name) }
 }
 
-fn Publisher.notice(edit self, change: unix.Change) {
-  if change.kind is :events_lost { return @mark_all_changed() }
-  if sites.story_of_record(system.decode_file_name(change.name)) is some(name) {
-    @schedule.mark_changed(name)
+fn Publisher.notice(edit self, changes: [unix.Change]) {
+  var stems = Set<Text>()
+  for change in changes {
+    path = system.decode_file_name(change.name)
+    if change.kind is :events_lost or path == "records" { return @mark_all_changed() }
+    if path.strip_prefix("records/") is some(file) {
+      if sites.story_of_record(file) is some(name) { @schedule.mark_changed(name) }
+    } else {
+      stems.add(path.cut_last('.').0)
+    }
+  }
+
+  // A withdrawal that's interrupted may have left only its mark.
+  if stems.is_empty() { return }
+  for name in @schedule.names() {
+    if stems.has(sites.mark_stem(name)) { @schedule.mark_changed(name) }
   }
 }
 

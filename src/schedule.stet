@@ -16,6 +16,8 @@ fn Period.has(self, now: Moment) -> Bool {
 
 pub fn Schedule.new() -> Schedule { Schedule {} }
 
+pub fn Schedule.names(self) -> List<Name> { @settled.keys() }
+
 pub fn Schedule.mark_changed(edit self, name: Name) {
   claim is_changed(self, name)
   claim every other: Name {

@@ -46,9 +46,14 @@ pub fn Site.lock_publisher(self) -> io.Lock {
   }
 }
 
-pub fn watch_records(path: Path) -> file_watch.TreeWatch {
-  file_watch.watch_tree("{path}/private/records", [])
+// Watches the records and the marks. A change is named by its path in private/.
+pub fn watch_private(path: Path) -> file_watch.TreeWatch {
+  file_watch.watch_tree_filtered("{path}/private", [], is_unwatched) catch e {
+    fail error.other("can't watch private and private/records: {e}")
+  }
 }
+
+pub fn is_unwatched(path: [u8], is_folder: Bool) -> Bool { is_folder and path != "records" }
 
 // Each folder in public/ is a title. A name that can't be examined counts as one, so that whoever
 // uses it reports the trouble.
@@ -122,7 +127,8 @@ fn mark_path(name: Name, only: Name?) -> Text {
   "private/{mark_stem(name)}.{codec.hex(digest[..16])}"
 }
 
-fn mark_stem(name: Name) -> Text { "withdrawn.{name.first_bytes(200)}" }
+// Returns the name of the story's marks, up to the last dot. Stories with long names may share it.
+pub fn mark_stem(name: Name) -> Text { "withdrawn.{name.first_bytes(200)}" }
 
 // A story is locked until this is dropped.
 pub type StoryLock { pub readonly name: Name, lock: io.Lock }

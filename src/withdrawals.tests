@@ -1,10 +1,15 @@
 // A withdrawal holds, whatever happens to the story's record.
 import io
-import server/scenarios { main_host, move_clock, power_loss, write_file }
-import ./newsroom {
-  catch_up_at, contents, delete, embargo, put_link, refusal, shown_in, submit_plan, succeed,
-  with_site,
+import server/scenarios {
+  becomes_true, main_host, move_clock, power_loss, start_command, wait, write_file,
 }
+import ./newsroom {
+  catch_up_at, contents, delete, early_picture, embargo, put_link, refusal, shown_in, submit_plan,
+  succeed, with_site,
+}
+import ./samples { at }
+import ./site { Site }
+import ./stories { Withdrawal }
 
 with scenarios
 
@@ -56,6 +61,22 @@ test "a catch-up protects a withdrawal that's only in the record, even without t
     power_loss()
     write_file(record, older)
     expect succeed("status").contains("herald/budget: withdrawn at 2027-03-01T09:00:00Z")
+  })
+}
+
+test "a running publisher finishes a withdrawal that left only its mark" {
+  with_site(() => {
+    submit_plan()
+    move_clock(1h)
+    _ = start_command("--site site run")
+    wait(5s)
+    expect shown_in("herald") == early_picture
+    main_host().run_function(() => {
+      withdrawal = Withdrawal { only: none, at: at("10:00") }
+      Site.open("site").save_mark("budget", withdrawal) catch e { panic("{e}") }
+    })
+
+    expect becomes_true(2s, () => shown_in("herald") == "")
   })
 }
 
