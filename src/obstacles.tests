@@ -2,11 +2,13 @@
 import io
 import sim
 import tasks
-import server/scenarios { becomes_true, main_host, start_command, wait }
+import server/scenarios {
+  becomes_true, checkpoint, main_host, power_loss, set_disk_fault, start_command, wait, write_file,
+}
 import ./newsroom {
-  catch_up_at, delete, early_picture, embargo, kill_at_each_point, late_picture, no_picture,
-  put_link, put_unremovable, refusal, set_clock, set_mode, shown_in, submit_plan, succeed,
-  with_site,
+  catch_up_at, contents, delete, early_picture, embargo, kill_at_each_point, late_picture,
+  no_picture, put_link, put_unremovable, refusal, set_clock, set_mode, shown_in, submit_plan,
+  succeed, with_site,
 }
 import ./samples { budget_plan }
 
@@ -152,5 +154,77 @@ test "wherever its replacement is killed, an undeletable edition doesn't block t
     _ = embargo("catch-up")  // It may still have the folder to complain of.
     expect shown_in("herald") == late_picture and shown_in("post") == late_picture
     expect catch_up_at("14:01").is_empty()
+  })
+}
+
+table Scope  | command: Str                     | line: Str                            | left_in_post: Str {
+  everywhere | "withdraw budget"                | "budget: withdrawn from every title" | ""
+  herald     | "withdraw budget --title herald" | "budget: withdrawn from herald"      | early_picture
+}
+
+fn withdraw_in_time(scope: Scope) {
+  began = checkpoint().since
+  outcome = embargo(scope.command)
+  expect checkpoint().since - began < 15_000
+  expect outcome.exit_code == 0 and outcome.stdout.starts_with("{scope.line}\n")
+  expect shown_in("herald") == ""
+}
+
+fn expect_to_last(scope: Scope) {
+  power_loss()
+  expect shown_in("herald") == ""
+  _ = catch_up_at("12:00")
+  expect shown_in("herald") == "" and shown_in("post") == scope.left_in_post
+  expect succeed("status").contains("herald/budget: withdrawn at 2027-03-01T11:01")
+}
+
+fn move(from: Path, to: Path) {
+  main_host().run_function(() => io.rename(from, to) catch e { panic("{e}") })
+}
+
+test "a story is withdrawn though its record is damaged" {
+  with_story_out(() => {
+    scope = each(Scope.all)
+    saved = contents("site/private/records/budget.json")
+    write_file("site/private/records/budget.json", "")
+    withdraw_in_time(scope)
+    expect shown_in("post") == scope.left_in_post
+    write_file("site/private/records/budget.json", saved)
+    expect_to_last(scope)
+  })
+}
+
+test "a story is withdrawn though the disk is full" {
+  with_story_out(() => {
+    scope = each(Scope.all)
+    set_disk_fault(:full)
+    withdraw_in_time(scope)
+    set_disk_fault(:ok)
+    expect_to_last(scope)
+  })
+}
+
+test "a story is withdrawn though its lock is stuck" {
+  with_story_out(() => {
+    scope = each(Scope.all)
+    while_locked(["budget"], () => withdraw_in_time(scope))
+    expect_to_last(scope)
+  })
+}
+
+test "a story is withdrawn though its lock can't be made" {
+  with_story_out(() => {
+    scope = each(Scope.all)
+    move("site/private/stories/budget", "site/aside")
+    if each(true, false) {
+      put_link("site/private/stories/budget")
+    } else {
+      write_file("site/private/stories/budget", "")
+    }
+
+    withdraw_in_time(scope)
+    delete("site/private/stories/budget")
+    move("site/aside", "site/private/stories/budget")
+    expect_to_last(scope)
   })
 }
