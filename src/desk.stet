@@ -126,6 +126,7 @@ pub fn withdraw(site: Site, name: Name, only: Name?) {
     }
   }
 
+  claim before Site.lock_story(_, _, wait) { wait <= 10s and Site.save_mark called }
   claim before editions.take_down(_, _) { Site.save returned _ }
   claim if succeeds { editions.take_down returned _ }
 

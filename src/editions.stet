@@ -425,6 +425,14 @@ fn complete_edition(site: Site, edit record: Record, title: Name, shown: Set<Nam
       }
   }
 
+  // No mark was found once the folder had been staged. A later withdrawal removes that folder.
+  claim before Site.expose(_, name, target) {
+    last Site.is_marked(_, marked, from) returned false
+      and marked == name
+      and from == target
+      and after Site.stage(_, _, _) returned _ { Site.is_marked called }
+  }
+
   // Once the story is back, only the saved record could show that it was down.
   claim before Site.expose(_, _, target) {
     if (old record).has_news and (old record).story.is_down(target) {

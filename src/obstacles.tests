@@ -228,3 +228,43 @@ test "a story is withdrawn though its lock can't be made" {
     expect_to_last(scope)
   })
 }
+
+// Each of these would put the story up in the Herald at 14:00.
+table Work    | command: Str   | is_out: Bool | most_operations: Int {
+  publication | "catch-up"     | false        | 160
+  new_picture | "catch-up"     | true         | 300
+  correction  | "submit draft" | true         | 320
+}
+
+test "wherever a command is stuck, a withdrawal succeeds, and holds when the command goes on" {
+  set_time_limit(120s)
+  with_site(() => {
+    (work, scope) = (each(Work.all), each(Scope.all))
+    submit_plan()
+    if work.is_out { _ = catch_up_at("13:30") }
+    set_clock("14:00")
+    operation = each(1..=work.most_operations)
+    (_, seen) = sim.pause_at_file_operation(
+      operation,
+      1m,
+      () => embargo(work.command),
+      _ => {
+        withdraw_in_time(scope)
+        wait(1s)
+        last_change_in("herald")
+      },
+    )
+    if operation == work.most_operations { expect seen is none }  // So no operation was left out.
+    if seen is some(time) {
+      expect shown_in("herald") == "" and last_change_in("herald") == time
+    }
+  })
+}
+
+// This shows even a story that was there for an instant.
+fn last_change_in(title: Str) -> Text {
+  main_host().run_function(() => {
+    found = io.stat("site/public/{title}") catch e { panic("{e}") }
+    "{found?.modified else panic("there's no such title")}"
+  })
+}

@@ -108,6 +108,15 @@ pub fn Site.find_mark(self, name: Name, only: Name?) -> Moment? {
   @top.stat(mark_path(name, only)).map(mark => mark.modified.moment())
 }
 
+pub fn Site.is_marked(self, name: Name, title: Name) -> Bool {
+  claim if succeeds and not result {
+    Site.find_mark(_, name, none) returned none
+      and Site.find_mark(_, name, some(title)) returned none
+  }
+
+  (@find_mark(name, only: none) else @find_mark(name, title)) is not none
+}
+
 // A mark that's there already keeps its time, and is only synced.
 pub fn Site.save_mark(self, name: Name, withdrawal: Withdrawal) {
   path = mark_path(name, withdrawal.only)

@@ -106,7 +106,7 @@ fn History.take_step(edit self, step: Step) {
     :withdraw(only) => {
       option = only.map(title => "--title {title.name}") else ""
       is_confirmed = embargo("withdraw budget {option}").exit_code == 0
-      expect is_confirmed == (@state is :readable)
+      expect is_confirmed == (@state is not :deleted)
       if is_confirmed { @confirmed.push(only) }
     }
     :catch_up(hours) => {
