@@ -12,10 +12,14 @@ None.
 6. Whatever may be public does get published, whole, and its delay is reported.
 7. No takedown or publication depends on anyone reading the reports.
 8. While a story's record can be read, nothing is removed or replaced for it in a title that none of its plans has named.
+9. No damaged record, stuck command or full disk keeps `withdraw` from taking a story down.
 
 ## Other rules
 - A withdrawal is final. To run the story after all, submit it under a new name.
 - A withdrawal outlasts its record's damage, replacement or deletion, and `status` shows it whenever the record can be read. After a `withdraw` with no `--title`, `submit` refuses the story as withdrawn for good, whatever its record's state. A withdrawal that an earlier release saved gets this protection from the next catch-up.
+- With a damaged record, a disk with no room for data, or a lock that's stuck or can't be made, `withdraw` takes the story down within 15 s, prints its usual line and exits with 0. It names the trouble on standard error. A stuck command that goes on doesn't put the story up, and finishes its work in the other titles.
+- `--title` takes a title of the plan, or a dropped one that still has the story. If the record is damaged it takes any title of the site, and leaves the others alone.
+- If not even an empty file can be stored in private/, `withdraw` takes down what it can, says that the withdrawal isn't saved in place of its usual line, and exits with 1. It does so even if the record could be saved, since that alone might not last.
 - A story whose record is deleted is no longer managed: whatever is public stays, and `withdraw` doesn't know it.
 - A story runs without a picture that isn't licensed. Only the picture is held back or taken down, and the story's text isn't rewritten.
 - If the title with the head start never publishes, because the story was withdrawn there or expired first, the others keep waiting. The publisher reports it, and a new plan without the head start frees them.

@@ -87,10 +87,12 @@ test "whatever fails, a withdrawal that was confirmed is carried out" {
     outcome = simulate(() => embargo("withdraw budget"))
     power_loss()
     if outcome.exit_code == 0 { expect shown_in("herald") == "" }
-    has_begun = outcome.stdout.contains("withdrawn") or shown_in("herald") != early_picture
+    came_down = shown_in("herald") != early_picture
+    has_begun = outcome.stdout.contains("withdrawn from")
+      or (came_down and not outcome.stderr.contains("isn't saved"))
     _ = catch_up_at("12:00")
     if has_begun { expect shown_in("herald") == "" }
-    expect shown_in("post") == shown_in("herald")
+    expect shown_in("post") == if came_down { "" } else { shown_in("herald") }
   })
 }
 

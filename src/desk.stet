@@ -13,6 +13,9 @@ import ./stories { Story, Withdrawal }
 
 const plan_file = "plan.json"
 
+// A withdrawal has 15 s in all, and may wait twice.
+const withdrawal_lock_wait = 3s
+
 // Takes a private copy of a story, or of a new revision. Nothing counts until its record is saved.
 pub fn submit(site: Site, folder: Path) {
   source = io.Folder.open_to_read(folder)
@@ -95,7 +98,7 @@ fn withdrawn_for_good(name: Name) -> error.Error {
 fn check_titles(site: Site, plan: Plan) {
   known = site.titles()
   for title, _ in plan.titles {
-    if not known.has(title) { fail error.other("the site has no title {title}") }
+    if not known.has(title) { fail no_such_title(title) }
     if not site.can_move_to(title) {
       fail error.other("the title {title} isn't on the same file system as private/")
     }
@@ -128,21 +131,82 @@ pub fn withdraw(site: Site, name: Name, only: Name?) {
 
   claim before Site.lock_story(_, _, wait) { wait <= 10s and Site.save_mark called }
   claim before editions.take_down(_, _) { Site.save returned _ }
-  claim if succeeds { editions.take_down returned _ }
-
-  _ = load_existing(site, name)  // Locking would leave a folder behind for a mistyped name.
-  lock = site.lock_story(name, forever)
-  var record = Record.load(site, lock) else fail no_such_story(name)
-  if only is some(title) and not record.story.plan.titles.has(title) {
-    fail error.other("the plan of {name} has no title {title}")
+  claim if succeeds {
+    any Site.save_mark(_, marked, saved) returned _ { marked == name and saved.only == only }
   }
 
-  site.save_mark(name, Withdrawal { only, at: Clock.now() })
-  record.withdraw(only, Clock.now())
-  record.save(site)
+  claim if succeeds {
+    after save_withdrawal(_, _, _) returned _ {
+      editions.take_down returned _ or editions.take_down_withdrawn returned _
+    }
+  }
+
+  claim before editions.take_down_withdrawn(_, story, what) { story == name and what.only == only }
+
+  // Unless the story or the title is refused, nothing keeps it from trying the takedown.
+  claim check_withdrawal failed or editions.take_down called or editions.take_down_withdrawn called
+
+  check_withdrawal(site, name, only)
+  withdrawal = Withdrawal { only, at: Clock.now() }
+  save_withdrawal(site, name, withdrawal)
   _ = output.print("{name}: withdrawn from {only else "every title"}")
+  carry_out(site, name, withdrawal)
+}
+
+fn save_withdrawal(site: Site, name: Name, withdrawal: Withdrawal) {
+  site.save_mark(name, withdrawal) catch first {
+    Log.line("embargo: the withdrawal isn't saved yet: {first}")
+
+    // It comes down all the same, which may even make room for the mark's name.
+    carry_out(site, name, withdrawal) catch e { Log.line("embargo: {e}") }
+    site.save_mark(name, withdrawal) catch e {
+      fail error.other("the withdrawal isn't saved, so {name} may come back: {e}")
+    }
+  }
+}
+
+// Refuses a mistyped story or title.
+fn check_withdrawal(site: Site, name: Name, only: Name?) {
+  saved = site.load(name) catch e {
+    if not site.story_names().has(name) { fail e }
+    if only is some(title) and not site.titles().has(title) { fail no_such_title(title) }
+    return
+  }
+
+  story = saved else fail no_such_story(name)
+  title = only else return
+  if not story.plan.titles.has(title) and not is_left_behind(site, story, title) {
+    fail error.other("the plan of {name} has no title {title}")
+  }
+}
+
+// A correction that dropped the title may have been stopped before it took the story down.
+fn is_left_behind(site: Site, story: Story, title: Name) -> Bool {
+  story.has_named(title) and site.is_public(story.plan.story, title)
+}
+
+fn carry_out(site: Site, name: Name, withdrawal: Withdrawal) {
+  lock = site.lock_story(name, withdrawal_lock_wait) catch e {
+    Log.line("embargo: going on without the story's lock: {e}")
+    return editions.take_down_withdrawn(site, name, withdrawal)
+  }
+
+  var record = record_withdrawal(site, lock, withdrawal) catch e {
+    Log.line("embargo: going on without the story's record: {e}")
+    return editions.take_down_withdrawn(site, name, withdrawal)
+  }
+
   editions.take_down(site, edit record)
   site.sync_titles(site.titles_of(record.story))
+}
+
+fn record_withdrawal(site: Site, lock: StoryLock, withdrawal: Withdrawal) -> Record {
+  from lock
+
+  var record = Record.load(site, lock) else fail no_such_story(lock.name)
+  record.withdraw(withdrawal.only, withdrawal.at)
+  record.save(site)
+  record
 }
 
 // Prints a line for each title of each story. Returns false if any story couldn't be read.
@@ -160,15 +224,18 @@ pub fn print_status(site: Site, only: Name?) -> Bool {
 }
 
 fn print_story(site: Site, take story: Story) {
+  name = story.plan.story
   marks.read(site, edit story, story.named_titles())
   if story.unserved_lead() is some(lead) {
     story.note_seen(lead, story.plan.is_whole(site.current_files(story, lead)), Clock.now())
   }
 
   for title, _ in story.plan.titles { print_edition(site, story, title) }
-  for title in site.titles_of(story) {
-    if not story.plan.titles.has(title) and site.is_public(story.plan.story, title) {
+  for title in site.titles().filter(title => not story.plan.titles.has(title)) {
+    if is_left_behind(site, story, title) {
       print_edition(site, story, title)
+    } else if not story.has_named(title) and site.find_mark(name, title) is some(at) {
+      Console.print("{title}/{name}: {report.withdrawn(at)}")
     }
   }
 }
@@ -184,3 +251,4 @@ fn print_edition(site: Site, story: Story, title: Name) {
 fn load_existing(site: Site, name: Name) -> Story { site.load(name) else fail no_such_story(name) }
 
 fn no_such_story(name: Name) -> error.Error { error.other("there's no story {name}") }
+fn no_such_title(title: Name) -> error.Error { error.other("the site has no title {title}") }

@@ -8,7 +8,7 @@ import ./output
 import ./records { Record }
 import ./report
 import ./site as sites { Site }
-import ./stories { Story }
+import ./stories { Story, Withdrawal }
 
 // Removes whatever is public and isn't allowed. That covers titles that the plan has dropped.
 pub fn take_down(site: Site, edit record: Record) {
@@ -324,6 +324,64 @@ pub fn take_down_everywhere(site: Site, name: Name) {
   })
 }
 
+// For a withdrawal that can't be saved in the story's record. This needs no lock and no space.
+pub fn take_down_withdrawn(site: Site, name: Name, withdrawal: Withdrawal) {
+  // It only removes the story where it's withdrawn, and keeps to a readable record's titles.
+  claim before Site.remove_edition(_, removed, title) {
+    removed == name
+      and (withdrawal.only is none or withdrawal.only == title)
+      and (Site.load(name: name) failed
+        or (last Site.load(_, name) returned some(story) and stories.was_named(story, title)))
+  }
+
+  // In this order, whatever a stuck command has staged is either never moved, or is found.
+  claim before Site.is_public(_, _, title) { Site.cancel_staging(_, name, title) called }
+  claim if succeeds {
+    last possible_titles returned titles and every title in titles {
+      if withdrawal.only is none or withdrawal.only == title { is_cleared(name, title) }
+    }
+  }
+
+  titles = possible_titles(site, name)
+  var problems = List<Text>()
+  for at, title in titles {
+    invariant if problems.is_empty() {
+      every done in titles[..at] {
+        if withdrawal.covers(done) { is_cleared(name, done) }
+      }
+    }
+
+    if not withdrawal.covers(title) { continue }
+    site.cancel_staging(name, title) catch e { problems.push("{e}") }
+    remove_withdrawn(site, name, title, withdrawal.at) catch e { problems.push("{e}") }
+  }
+
+  fail_for(problems)
+}
+
+spec fn is_cleared(name: Name, title: Name) -> Bool {
+  Site.cancel_staging(_, name, title) returned _
+    and (Site.is_public(_, name, title) returned false
+      or Site.remove_edition(_, name, title) returned _)
+}
+
+// Returns the titles that the story may be in.
+fn possible_titles(site: Site, name: Name) -> List<Name> {
+  saved = site.load(name) catch _ { return site.titles() }
+  story = saved else fail error.other("the record of {name} has just been deleted")
+  site.titles_of(story) catch _ { story.named_titles() }
+}
+
+fn remove_withdrawn(site: Site, name: Name, title: Name, at: Moment) {
+  if site.is_public(name, title) {
+    site.remove_edition(name, title)
+    now = Clock.now()
+    report.print(now, name, title, report.taken_down(:withdrawn(at), now))
+  }
+
+  site.sync_title(title)
+}
+
 // Puts up whatever is allowed and isn't public yet.
 pub fn publish(site: Site, edit record: Record) {
   // The lock was free after the takedown step, so another command may have published and crashed.
@@ -390,10 +448,14 @@ fn put_up(site: Site, edit record: Record, title: Name, shown: Set<Name>) {
   }
 
   // A title that's put up after a break is noted as back.
-  claim if succeeds and Site.expose called { record.story.is_up(title) }
+  claim if succeeds and Site.expose returned _ { record.story.is_up(title) }
 
   name = record.name()
-  added = complete_edition(site, edit record, title, shown)
+  added = complete_edition(site, edit record, title, shown) catch e {
+    if not site.is_marked(name, title) { fail e }
+    return site.clear_staging(name)  // A withdrawal has overtaken it, so there's nothing to put up.
+  }
+
   if added.is_empty() { return }
 
   now = Clock.now()
@@ -418,7 +480,8 @@ fn complete_edition(site: Site, edit record: Record, title: Name, shown: Set<Nam
     name == (old record).story.plan.story
       and last Clock.now returned now
       and stories.may_show((old record).story, target, now)
-      and last Site.stage(_, staged, files) returned _
+      and last Site.stage(_, staged, staged_for, files) returned _
+      and staged_for == target
       and identical(staged, (old record).story)
       and every file: Name {
         files.has(file) == stories.may_include((old record).story.plan, file, now)
@@ -430,7 +493,7 @@ fn complete_edition(site: Site, edit record: Record, title: Name, shown: Set<Nam
     last Site.is_marked(_, marked, from) returned false
       and marked == name
       and from == target
-      and after Site.stage(_, _, _) returned _ { Site.is_marked called }
+      and after Site.stage(_, _, _, _) returned _ { Site.is_marked called }
   }
 
   // Once the story is back, only the saved record could show that it was down.
@@ -445,7 +508,10 @@ fn complete_edition(site: Site, edit record: Record, title: Name, shown: Set<Nam
     lacking = files.filter(file => not shown.has(file))
     if lacking.is_empty() { return lacking }
     if record.has_news and record.story.is_down(title) { record.save(site) }
-    site.stage(record.story, files)
+    site.stage(record.story, title, files)
+
+    // A withdrawal doesn't wait long for the lock, so there may have been one since the load.
+    if site.is_marked(record.name(), title) { fail error.other("it has just been withdrawn") }
 
     // Staging takes time, in which a license may end or the clock may be set back.
     if record.story.visible_files(title, Clock.now()) == files {

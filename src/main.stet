@@ -19,6 +19,7 @@ claim never uses Site.expose except [editions.complete_edition]
 claim never uses Site.remove_edition except [
   editions.trim_edition,
   editions.remove_forbidden,
+  editions.remove_withdrawn,
   editions.take_down_everywhere,
 ]
 
@@ -28,6 +29,7 @@ claim never uses Site.remove_from_edition except [editions.trim_edition, edition
 claim before editions.trim_edition(_, record, title) { was_named(record.story, title) }
 claim before editions.remove_forbidden(_, story, title) { was_named(story, title) }
 claim before editions.take_down_everywhere(_, name) { Site.load(name: name) failed }
+claim never uses editions.remove_withdrawn except [editions.take_down_withdrawn]
 
 // These two have claims on the time that they note, which is what a head start counts from.
 claim never uses Story.note_public except [editions.put_up, editions.recover_publication]

@@ -229,6 +229,41 @@ test "a story is withdrawn though its lock can't be made" {
   })
 }
 
+test "with a damaged record, any title of the site is accepted, and no other" {
+  with_story_out(() => {
+    _ = succeed("init sun")
+    saved = contents("site/private/records/budget.json")
+    write_file("site/private/records/budget.json", "")
+    expect refusal("withdraw budget --title psot").contains("the site has no title psot")
+    expect embargo("withdraw budget --title sun").exit_code == 0
+    write_file("site/private/records/budget.json", saved)
+    expect succeed("status").ends_with("sun/budget: withdrawn at 2027-03-01T11:01:00Z\n")
+    submit_plan(budget_plan.replace("post", "sun"))
+    _ = catch_up_at("12:00")
+    expect shown_in("sun") == "" and shown_in("herald") == early_picture
+  })
+}
+
+test "if nothing can be stored, the story comes down and withdraw says that it isn't saved" {
+  with_story_out(() => {
+    set_mode("site/private/records", 0o500)
+    set_mode("site/private", 0o500)
+    outcome = embargo("withdraw budget")
+    expect outcome.exit_code == 1 and outcome.stderr.contains("the withdrawal isn't saved, so")
+    expect not outcome.stdout.contains("withdrawn from")
+    expect shown_in("herald") == "" and shown_in("post") == ""
+  })
+}
+
+test "a story can be withdrawn from a dropped title that still has it" {
+  with_story_out(() => {
+    expect refusal("withdraw budget --title globe").contains("has no title")
+    write_file("site/public/globe/budget/index.html", "")
+    _ = succeed("withdraw budget --title globe")
+    expect shown_in("globe") == ""
+  })
+}
+
 // Each of these would put the story up in the Herald at 14:00.
 table Work    | command: Str   | is_out: Bool | most_operations: Int {
   publication | "catch-up"     | false        | 160
@@ -244,7 +279,7 @@ test "wherever a command is stuck, a withdrawal succeeds, and holds when the com
     if work.is_out { _ = catch_up_at("13:30") }
     set_clock("14:00")
     operation = each(1..=work.most_operations)
-    (_, seen) = sim.pause_at_file_operation(
+    (stuck, seen) = sim.pause_at_file_operation(
       operation,
       1m,
       () => embargo(work.command),
@@ -255,9 +290,31 @@ test "wherever a command is stuck, a withdrawal succeeds, and holds when the com
       },
     )
     if operation == work.most_operations { expect seen is none }  // So no operation was left out.
+    expect stuck.exit_code == 0 or stuck.stderr.ends_with("has been withdrawn for good\n")
     if seen is some(time) {
       expect shown_in("herald") == "" and last_change_in("herald") == time
     }
+  })
+}
+
+test "a withdrawal from one title doesn't spoil a stuck correction in another" {
+  set_time_limit(120s)
+  with_story_out(() => {
+    write_file("draft/index.html", "second")
+    most_operations = 400
+    operation = each(1..=most_operations)
+    (_, seen) = sim.pause_at_file_operation(
+      operation,
+      1m,
+      () => succeed("submit draft"),
+      _ => {
+        withdraw_in_time(:herald)
+        shown_in("post")
+      },
+    )
+    if operation == most_operations { expect seen is none }  // So no operation was left out.
+    expect (seen else early_picture) == early_picture and shown_in("post") == early_picture
+    expect contents("site/public/post/budget/index.html") == "second"
   })
 }
 

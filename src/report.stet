@@ -59,7 +59,7 @@ pub fn standing(story: Story, title: Name, now: Moment) -> Text {
   match story.verdict(title, now) {
     :allowed => "released"
     :not_planned => "not in the plan"
-    :withdrawn(at) => "withdrawn at {moment(at)}"
+    :withdrawn(at) => withdrawn(at)
     :expired(at) => "expired at {moment(at)}"
     :embargoed(until) => "embargoed until {moment(until)}"
     :waiting_for(lead) if story.is_stranded(title, now) => {
@@ -69,6 +69,8 @@ pub fn standing(story: Story, title: Name, now: Moment) -> Text {
     :behind(lead, until) => "behind {lead} until {moment(until)}"
   }
 }
+
+pub fn withdrawn(at: Moment) -> Text { "withdrawn at {moment(at)}" }
 
 // Sets what the rules say beside what's on the disk. A stray is anything under the story's name
 // that isn't a file of its latest revision.

@@ -4,7 +4,7 @@
 //     public/TITLE/STORY/FILE                what a title's web server shows
 //     private/records/STORY.json             the story's plan, and what has happened to it
 //     private/stories/STORY/revisions/N/     its files, as they were submitted
-//     private/stories/STORY/staging/         where a public folder is put together
+//     private/stories/STORY/staging/TITLE/   where a public folder is put together
 //     private/withdrawn.STORY.DIGEST         the mark of a withdrawal, which is an empty file
 import codec
 import error
@@ -247,15 +247,16 @@ fn Site.remove_public(self, path: Str) {
 fn Site.sync_records(self) { @top.sync("private/records") }
 
 // Puts a folder with just these files together, in private.
-pub fn Site.stage(self, story: Story, files: [Name]) {
+pub fn Site.stage(self, story: Story, title: Name, files: [Name]) {
   // It starts from nothing, and links each of the files, of the latest revision, and no other.
   claim before io.Folder.make_folders(_, path, _, _) {
-    path == staging_path(story.plan.story) and Site.clear_staging(name: story.plan.story) returned _
+    path == staged_folder(story.plan.story, title)
+      and Site.clear_staging(name: story.plan.story) returned _
   }
 
   claim before file_details.make_hard_link_in(_, original, link) {
     any file in files {
-      original == original_path(story, file) and link == staged_path(story, file)
+      original == original_path(story, file) and link == staged_path(story, title, file)
     }
   }
 
@@ -263,18 +264,18 @@ pub fn Site.stage(self, story: Story, files: [Name]) {
   claim before Site.clear_staging(_, _) { file_details.make_hard_link_in never called }
   claim if succeeds {
     every file in files {
-      file_details.make_hard_link_in(at: staged_path(story, file)) returned _
+      file_details.make_hard_link_in(at: staged_path(story, title, file)) returned _
     }
   }
 
   @sync_records()
-  staging = staging_path(story.plan.story)
+  staging = staged_folder(story.plan.story, title)
   @clear_staging(story.plan.story)
   @top.make_folders(staging, durable: false)
   for file in files {
     original = original_path(story, file)
     if not @top.exists(original) { fail @top.error(original, :missing) }
-    file_details.make_hard_link_in(@top, original, staged_path(story, file))
+    file_details.make_hard_link_in(@top, original, staged_path(story, title, file))
   }
 
   @top.sync(staging)
@@ -283,7 +284,7 @@ pub fn Site.stage(self, story: Story, files: [Name]) {
 // Makes the staged folder public in one step, in place of any that's there. It doesn't sync, so no
 // slow disk comes between the caller's look at the clock and the move. Call sync_title next.
 pub fn Site.expose(self, name: Name, title: Name) {
-  (staging, target) = (staging_path(name), public_path(name, title))
+  (staging, target) = (staged_folder(name, title), public_path(name, title))
   if not @top.exists(target) {
     @top.rename_new(staging, target, durable: false)
   } else if not @top.swap(staging, target, durable: false) {
@@ -299,10 +300,21 @@ pub fn Site.sync_titles(self, titles: [Name]) {
   for title in titles { @sync_title(title) }
 }
 
-// Removes the folder that `expose` replaced, if any. That was public, so others may have put things
-// in it that can't be removed. It's then set aside, or it would block every later edition.
-pub fn Site.clear_staging(self, name: Name) {
-  staging = staging_path(name)
+// Removes the folder that `expose` replaced, if any.
+pub fn Site.clear_staging(self, name: Name) { @discard_staged(name, staging_path(name)) }
+
+// Leaves a command that's about to put the story in this title with nothing to move.
+pub fn Site.cancel_staging(self, name: Name, title: Name) {
+  staging = staged_folder(name, title)
+
+  // That command couldn't follow a path that this one can't.
+  is_staged = @top.exists(staging) catch io.Error { reason: :link | :denied, .. } { false }
+  if is_staged { @discard_staged(name, staging) }
+}
+
+// The folder may have been public, so others may have put things in it that can't be removed. It's
+// then set aside, or it would block every later edition.
+fn Site.discard_staged(self, name: Name, staging: Str) {
   @top.remove_tree(staging, durable: false) catch e {
     left = @top.stat(staging) else fail e
     aside = "private/stories/{name}/leftover-{left.inode}"
@@ -312,4 +324,8 @@ pub fn Site.clear_staging(self, name: Name) {
 }
 
 fn staging_path(name: Name) -> Text { "private/stories/{name}/staging" }
-fn staged_path(story: Story, file: Name) -> Text { "{staging_path(story.plan.story)}/{file}" }
+fn staged_folder(name: Name, title: Name) -> Text { "{staging_path(name)}/{title}" }
+
+fn staged_path(story: Story, title: Name, file: Name) -> Text {
+  "{staged_folder(story.plan.story, title)}/{file}"
+}

@@ -34,6 +34,8 @@ pub Story is Json { is_saved = true }
 // It's from one title, or from all if that's none.
 pub data Withdrawal { only: Name?, at: Moment }
 
+pub fn Withdrawal.covers(self, title: Name) -> Bool { @only is none or @only == title }
+
 // A title's first publication of a story, the terms that applied then, and any break since.
 pub data Publication {
   at: Moment,  // This is read after the story is public, so it's never too early.
