@@ -2,8 +2,8 @@
 import sim
 import server/scenarios { power_loss, read_file, write_file }
 import ./newsroom {
-  catch_up_at, contents, early_picture, embargo, no_picture, refusal, shown_in, submit_plan,
-  succeed, with_site,
+  catch_up_at, contents, early_picture, embargo, no_picture, refusal, set_mode, shown_in,
+  submit_plan, succeed, with_site,
 }
 import ./samples { budget_plan }
 
@@ -58,6 +58,17 @@ test "whatever fails in a correction, catch-up leaves one whole version" {
     _ = catch_up_at("10:30")
     expect shown_in("herald") == early_picture
     expect herald_shows("second") or (outcome.exit_code != 0 and herald_shows("first"))
+  })
+}
+
+test "a correction that's saved keeps its files, though its swap into a title fails" {
+  with_correction(() => {
+    set_mode("site/public/herald", 0o555)
+    outcome = embargo("submit draft")
+    expect outcome.exit_code == 1 and outcome.stdout.starts_with("budget: submitted revision 2\n")
+    set_mode("site/public/herald", 0o755)
+    _ = catch_up_at("10:30")
+    expect shown_in("herald") == early_picture and herald_shows("second")
   })
 }
 

@@ -50,9 +50,13 @@ fn add_revision(site: Site, source: io.Folder, plan: Plan, revision: Int) {
   site.remove_other_revisions(record.story)
 }
 
-// A copy that's left behind could keep the disk too full to save a withdrawal. But a save that
+// A copy that's left behind could keep the disk too full to save a record. But a save that
 // failed may still have taken effect, so the record decides.
 fn discard_if_unsaved(site: Site, name: Name, revision: Int) {
+  claim before Site.remove_revision(_, story, removed) {
+    last Site.load(_, story) returned saved and if saved is some(found) { found.revision != removed }
+  }
+
   if site.load(name)?.revision != revision { site.remove_revision(name, revision) }
 }
 
