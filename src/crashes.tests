@@ -2,7 +2,7 @@
 import sim
 import server/scenarios { kill, power_loss, set_disk_fault, write_file }
 import ./newsroom {
-  catch_up_at, contents, early_picture, embargo, kill_at_each_point, no_picture, set_clock,
+  catch_up_at, contents, early_picture, embargo, kill_at_each_point, no_picture, refusal, set_clock,
   shown_in, submit_plan, succeed, with_site,
 }
 import ./samples { budget_plan }
@@ -104,6 +104,18 @@ test "a picture comes down on a full disk" {
     set_clock("13:00")
     expect embargo("catch-up").exit_code == 1  // The Post's publication can't be saved.
     expect shown_in("herald") == no_picture
+  })
+}
+
+test "what has expired comes down though every sync fails" {
+  with_site(() => {
+    submit_plan()
+    _ = catch_up_at("10:00")
+    set_disk_fault(:error)
+    (time, left) = each(("13:00", no_picture), ("17:00", ""))
+    set_clock(time)
+    expect refusal("catch-up").contains("private/records")
+    expect shown_in("herald") == left
   })
 }
 

@@ -223,12 +223,14 @@ pub fn Site.public_names(self, name: Name, title: Name) -> List<Text> {
 // These two need no free space, so they work on a full disk.
 pub fn Site.remove_edition(self, name: Name, title: Name) {
   claim before io.Folder.remove_tree(_, _, _) { io.Folder.sync(path: "private/records") called }
+  claim io.Folder.remove_tree(path: public_path(name, title)) called
 
   @remove_public(public_path(name, title))
 }
 
 pub fn Site.remove_from_edition(self, name: Name, title: Name, file: Str) {
   claim before io.Folder.remove_tree(_, _, _) { io.Folder.sync(path: "private/records") called }
+  claim io.Folder.remove_tree(path: "{public_path(name, title)}/{file}") called
 
   @remove_public("{public_path(name, title)}/{file}")
 }
