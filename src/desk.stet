@@ -54,7 +54,8 @@ fn add_revision(site: Site, source: io.Folder, plan: Plan, revision: Int) {
 // failed may still have taken effect, so the record decides.
 fn discard_if_unsaved(site: Site, name: Name, revision: Int) {
   claim before Site.remove_revision(_, story, removed) {
-    last Site.load(_, story) returned saved and if saved is some(found) { found.revision != removed }
+    last Site.load(_, story) returned saved
+      and if saved is some(found) { found.revision != removed }
   }
 
   if site.load(name)?.revision != revision { site.remove_revision(name, revision) }

@@ -1,4 +1,5 @@
 import server/scenarios { main_host, read_file, remove_file, run_command, write_file }
+import ./main
 import ./newsroom {
   catch_up_at, early_picture, embargo, refusal, shown_in, submit_plan, succeed, with_site,
 }
@@ -93,5 +94,37 @@ test "wherever the disk fills up, a submission that isn't saved takes no space" 
     if embargo("submit draft").exit_code != 0 {
       expect room < 990 and main_host().edit_disk(disk => disk.free_bytes) == room
     }
+  })
+}
+
+fn write_draft(folder: Str, story: Str, titles: [Str]) {
+  terms = titles.map(title => "'{title}': \{'embargo': '2099-01-01T00:00:00Z'}").join(", ")
+  plan = "\{'story': '{story}', 'files': ['index.html'], 'titles': \{{terms}}}"
+  write_file("{folder}/plan.json", plan.replace("'", `"`))
+  write_file("{folder}/index.html", story)
+}
+
+test "a story that isn't out yet can't be widened over a title's own page" {
+  scenarios.run(main.main, autostart: false, () => {
+    write_draft("about", "about", ["herald"])
+    write_draft("wider", "about", ["herald", "post"])
+    expect succeed("init herald") == "titles: herald\n"
+    expect succeed("submit about") == "about: submitted revision 1\n"
+    write_file("site/public/post/about/index.html", "About the Post\n")
+    expect succeed("catch-up") == ""
+    refused = embargo("submit wider")
+    expect refused.exit_code == 1 and refused.stdout == "" and refused.stderr.contains("already")
+    expect succeed("status about") == "herald/about: embargoed until 2099-01-01T00:00:00Z\n"
+  })
+}
+
+test "a story that isn't out yet is withdrawn for good, though its record is damaged" {
+  with_site(() => {
+    write_draft("trial", "trial", ["herald"])
+    expect succeed("submit trial") == "trial: submitted revision 1\n"
+    write_file("site/private/records/trial.json", "\{")
+    outcome = embargo("withdraw trial")
+    expect outcome.exit_code == 0 and outcome.stdout == "trial: withdrawn from every title\n"
+    expect refusal("submit trial").contains("withdrawn")
   })
 }

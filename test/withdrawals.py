@@ -1,0 +1,53 @@
+#!/usr/bin/env python3
+# Withdraws stories on a real disk while no byte can be written, or while their lock is held.
+import fcntl
+import json
+import os
+import pathlib
+import resource
+import subprocess
+
+COMMAND = [os.environ["PROGRAM"], "--site", "site"]
+
+# These are as long as names can be, and differ only at their ends.
+TITLES = ["t" * 254 + end for end in "ab"]
+ON_FULL_DISK, LOCKED, KEPT = ["s" + "é" * 124 + end for end in "abc"]
+
+
+def embargo(*arguments, **options):
+    return subprocess.check_output(COMMAND + list(arguments), encoding="utf-8", **options)
+
+
+def forbid_writes():
+    resource.setrlimit(resource.RLIMIT_FSIZE, (0, 0))
+
+
+def shown():
+    return [set(os.listdir(f"site/public/{title}")) for title in TITLES]
+
+
+embargo("init", *TITLES)
+os.mkdir("draft")
+pathlib.Path("draft/index.html").write_text("news")
+for story in [ON_FULL_DISK, LOCKED, KEPT]:
+    terms = dict.fromkeys(TITLES, {"embargo": "2020-01-01T00:00:00Z"})
+    plan = {"story": story, "files": ["index.html"], "titles": terms}
+    pathlib.Path("draft/plan.json").write_text(json.dumps(plan))
+    embargo("submit", "draft")
+embargo("catch-up")
+backup = {record: record.read_bytes() for record in pathlib.Path("site/private/records").iterdir()}
+
+printed = embargo("withdraw", ON_FULL_DISK, "--title", TITLES[0], preexec_fn=forbid_writes)
+assert printed.startswith(f"{ON_FULL_DISK}: withdrawn from {TITLES[0]}\n")
+
+lock = os.open(f"site/private/stories/{LOCKED}", os.O_RDONLY)
+fcntl.flock(lock, fcntl.LOCK_EX)
+assert embargo("withdraw", LOCKED, timeout=15).startswith(f"{LOCKED}: withdrawn from every title\n")
+os.close(lock)
+
+expected = [{KEPT}, {KEPT, ON_FULL_DISK}]
+assert shown() == expected
+for record, saved in backup.items():
+    record.write_bytes(saved)
+assert embargo("catch-up") == "" and shown() == expected
+assert embargo("status").count(": withdrawn at ") == 3
