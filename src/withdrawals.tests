@@ -7,7 +7,7 @@ import ./newsroom {
   catch_up_at, contents, delete, early_picture, embargo, put_link, refusal, shown_in, submit_plan,
   succeed, with_site,
 }
-import ./samples { at }
+import ./samples { at, budget_plan }
 import ./site { Site }
 import ./stories { Withdrawal }
 
@@ -36,6 +36,27 @@ test "a withdrawn story can't be submitted once its record is deleted or damaged
     _ = succeed("withdraw budget")
     if each(true, false) { delete_record() } else { write_file(record, "") }
     expect refusal("submit draft").contains("has been withdrawn for good")
+  })
+}
+
+// The next submission of the draft names the Post for the first time.
+fn submit_without_post() {
+  _ = succeed("init sun")
+  submit_plan(budget_plan.replace("post", "sun"))
+  write_file("draft/plan.json", budget_plan)
+}
+
+test "a record from before a title was added doesn't leave the story up there" {
+  with_site(() => {
+    submit_without_post()
+    older = saved_record()
+    submit_plan()
+    for time in ["10:00", "11:01"] { _ = catch_up_at(time) }
+    write_file("site/public/globe/budget/index.html", "first index.html")  // This is its own.
+    write_file(record, older)
+    expect succeed("status").ends_with("post/budget: not in the plan, OVERDUE for a takedown\n")
+    _ = embargo(each("withdraw budget", "withdraw budget --title post", "catch-up"))
+    expect shown_in("post") == "" and shown_in("globe") == "budget budget/index.html"
   })
 }
 
@@ -105,8 +126,14 @@ fn History.take_step(edit self, step: Step) {
   match step {
     :withdraw(only) => {
       option = only.map(title => "--title {title.name}") else ""
+      is_known = match @state {
+        :readable => only != :post or saved_record().contains("post") or shown_in("post") != ""
+        :damaged => true
+        :deleted => false
+      }
+
       is_confirmed = embargo("withdraw budget {option}").exit_code == 0
-      expect is_confirmed == (@state is not :deleted)
+      expect is_confirmed == is_known
       if is_confirmed { @confirmed.push(only) }
     }
     :catch_up(hours) => {
@@ -135,17 +162,25 @@ fn History.check_withdrawals(self) {
   for title in Title.all {
     if not @confirmed.has(none) and not @confirmed.has(title) { continue }
     expect shown_in(title.name) == ""
-    if @state is :readable {
+    if @state is :readable and (saved_record().contains(title.name) or @confirmed.has(title)) {
       expect succeed("status").contains("{title.name}/budget: withdrawn")
     }
   }
 }
 
-test "whatever happens to its record, a confirmed withdrawal holds" (steps: [Step; 12]) {
+test "whatever happens to its record, a confirmed withdrawal holds" (
+  is_out: Bool,
+  steps: [Step; 12],
+) {
   set_time_limit(120s)
   with_site(() => {
+    submit_without_post()
+    var history = History { versions: [saved_record()] }
     submit_plan()
-    var history = History {}
+    if is_out {
+      for time in ["10:00", "11:01"] { _ = catch_up_at(time) }
+    }
+
     for step in steps {
       history.take_step(step)
       history.check_withdrawals()
