@@ -1,7 +1,7 @@
 # Notes
 
 ## Open questions
-None.
+- **Should the titles that a story has named outlast its record too?** Only their files say so today. If a record from before a title was added is restored, and the story is submitted again without that title before any catch-up, that title's edition is no longer known: it stays up, even after `withdraw`. The alternative is a mark for each title that a correction adds.
 
 ## Rules that must always hold
 1. Nothing of a story enters a title's public folder before that title's embargo, not even a temporary file.
@@ -37,6 +37,7 @@ None.
 - A story's files are regular files directly in its folder. No name has a slash, an ASCII control character or a leading dot.
 - A new story can't take a name that's in use in any title. A later plan is refused in the same words, changing nothing, if it names a title for the first time and that has something of the name. A title's other files are left alone.
 - Nothing under a story's name is reported in a title that none of its plans has named. A title that a plan drops still counts as named. A record from before this was kept starts from its present plan.
+- If a record is replaced by an older copy, a title that was added since counts as a dropped one, for as long as it shows the very files of a later submission.
 - A story whose record can't be read comes down everywhere until it can.
 - While a story's lock is stuck or can't be made, nothing of it goes up. It still comes down where its saved record forbids it, as do its unlicensed pictures, within about 3 s under `run`, or after a 10 s wait in `catch-up`. The rest of a stuck correction's old version stays until that command goes on or is killed.
 - A command that's frozen between its last look at the clock and the move can put up what has expired meanwhile. The next look takes it down.

@@ -187,7 +187,7 @@ fn check_withdrawal(site: Site, name: Name, only: Name?) {
 
 // A correction that dropped the title may have been stopped before it took the story down.
 fn is_left_behind(site: Site, story: Story, title: Name) -> Bool {
-  story.has_named(title) and site.is_public(story.plan.story, title)
+  site.may_touch(story, title) and site.is_public(story.plan.story, title)
 }
 
 fn carry_out(site: Site, name: Name, withdrawal: Withdrawal) {

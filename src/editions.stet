@@ -331,11 +331,11 @@ pub fn take_down_withdrawn(site: Site, name: Name, withdrawal: Withdrawal) {
     removed == name
       and (withdrawal.only is none or withdrawal.only == title)
       and (Site.load(name: name) failed
-        or (last Site.load(_, name) returned some(story) and stories.was_named(story, title)))
+        or (last Site.load(_, name) returned some(story) and sites.is_known_title(story, title)))
   }
 
   // In this order, whatever a stuck command has staged is either never moved, or is found.
-  claim before Site.is_public(_, _, title) { Site.cancel_staging(_, name, title) called }
+  claim before remove_withdrawn(_, _, title, _) { Site.cancel_staging(_, name, title) called }
   claim if succeeds {
     last possible_titles returned titles and every title in titles {
       if withdrawal.only is none or withdrawal.only == title { is_cleared(name, title) }

@@ -8,8 +8,8 @@ import ./names { Name }
 import ./output { Outbox }
 import ./publisher
 import ./records { Record }
-import ./site as sites { Site }
-import ./stories { Story, was_named }
+import ./site as sites { Site, is_known_title }
+import ./stories { Story }
 
 // Only complete_edition moves a staged folder into public, and its claim says when it may.
 claim never uses Site.expose except [editions.complete_edition]
@@ -26,8 +26,8 @@ claim never uses Site.remove_edition except [
 claim never uses Site.remove_from_edition except [editions.trim_edition, editions.remove_forbidden]
 
 // They keep to the titles that the story's plans have named.
-claim before editions.trim_edition(_, record, title) { was_named(record.story, title) }
-claim before editions.remove_forbidden(_, story, title) { was_named(story, title) }
+claim before editions.trim_edition(_, record, title) { is_known_title(record.story, title) }
+claim before editions.remove_forbidden(_, story, title) { is_known_title(story, title) }
 claim before editions.take_down_everywhere(_, name) { Site.load(name: name) failed }
 claim never uses editions.remove_withdrawn except [editions.take_down_withdrawn]
 

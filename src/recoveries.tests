@@ -1,6 +1,6 @@
 // A story that went up just before a crash, so that its record doesn't say so.
 import sim
-import server/scenarios { write_file }
+import server/scenarios { main_host, write_file }
 import ./newsroom {
   catch_up_at, contents, embargo, set_clock, shown_in, submit_plan, succeed, with_site,
 }
@@ -43,5 +43,18 @@ test "a catch-up notices a publication by another that was killed meanwhile" {
     if operation == most_operations { expect seen is none }  // So no operation was left out.
     _ = catch_up_at("11:01")
     expect shown_in("post") != ""
+  })
+}
+
+test "a withdrawal succeeds wherever the disk fills up, though it finds a publication to save" {
+  with_site(() => {
+    submit_plan()
+    set_clock("10:00")
+    publish_unrecorded()
+    room = each(0..60) * 25
+    main_host().edit_disk(disk => { disk.free_bytes = room })
+    outcome = embargo("withdraw budget")
+    expect outcome.exit_code == 0 and shown_in("herald") == ""
+    expect room < 1475 or outcome.stderr == ""  // So every point was tried.
   })
 }

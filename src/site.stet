@@ -67,7 +67,53 @@ pub fn Site.titles(self) -> List<Name> {
 
 // Returns the site's titles that the story may touch.
 pub fn Site.titles_of(self, story: Story) -> List<Name> {
-  @titles().filter(title => story.has_named(title))
+  claim if succeeds {
+    every title in result { is_known_title(story, title) }
+  }
+
+  claim if succeeds {
+    last Site.titles returned all and every title in all {
+      if stories.was_named(story, title) { result.has(title) }
+    }
+  }
+
+  listed = @titles()
+  var known = List<Name>()
+  for at, title in listed {
+    invariant every kept in known { is_known_title(story, kept) }
+    invariant every done in listed[..at] {
+      if stories.was_named(story, done) { known.has(done) }
+    }
+
+    if @may_touch(story, title) { known.push(title) }
+  }
+
+  known
+}
+
+// Returns true if one of the story's plans is known to have named the title.
+pub fn Site.may_touch(self, story: Story, title: Name) -> Bool {
+  story.has_named(title) or (@shows_later_revision(story, title) catch _ { false })
+}
+
+// A record that's been replaced by an older copy doesn't know the titles that were added since. But
+// only a plan that named this one could have linked the story's private files into it.
+fn Site.shows_later_revision(self, story: Story, title: Name) -> Bool {
+  name = story.plan.story
+  if not @is_public(name, title) { return false }
+  for revision in @top.list_names(revisions_path(name)) {
+    if not (revision.to_int() is some(number) and number > story.revision) { continue }
+    for original in @top.list("{revisions_path(name)}/{revision}") {
+      shown = @top.stat("{public_path(name, title)}/{original.name}") else continue
+      if shown.is_same_file(original.stat) { return true }
+    }
+  }
+
+  false
+}
+
+pub spec fn is_known_title(story: Story, title: Name) -> Bool {
+  stories.was_named(story, title) or Site.shows_later_revision(title: title) returned true
 }
 
 // A move to another file system would need a copy, with a temporary file in the public folder.
