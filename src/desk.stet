@@ -192,17 +192,25 @@ fn is_left_behind(site: Site, story: Story, title: Name) -> Bool {
 
 fn carry_out(site: Site, name: Name, withdrawal: Withdrawal) {
   lock = site.lock_story(name, withdrawal_lock_wait) catch e {
-    Log.line("embargo: going on without the story's lock: {e}")
-    return editions.take_down_withdrawn(site, name, withdrawal)
+    return go_on_without_record(site, name, withdrawal, "its lock can't be had: {e}")
   }
 
   var record = record_withdrawal(site, lock, withdrawal) catch e {
-    Log.line("embargo: going on without the story's record: {e}")
-    return editions.take_down_withdrawn(site, name, withdrawal)
+    return go_on_without_record(site, name, withdrawal, "{e}")
   }
 
-  editions.take_down(site, edit record)
+  editions.take_down(site, edit record) catch e {
+    // A takedown may have more to save, so the trouble may just be that the disk has now filled up.
+    record.save(site) catch _ { return go_on_without_record(site, name, withdrawal, "{e}") }
+    fail e
+  }
+
   site.sync_titles(site.titles_of(record.story))
+}
+
+fn go_on_without_record(site: Site, name: Name, withdrawal: Withdrawal, reason: LogLine) {
+  Log.line("embargo: going on without the story's record: {reason}")
+  editions.take_down_withdrawn(site, name, withdrawal)
 }
 
 fn record_withdrawal(site: Site, lock: StoryLock, withdrawal: Withdrawal) -> Record {
