@@ -16,7 +16,7 @@
 
 ## Other rules
 - A withdrawal is final. To run the story after all, submit it under a new name.
-- A withdrawal outlasts its record's damage, replacement or deletion, and `status` shows it whenever the record can be read. After a `withdraw` with no `--title`, `submit` refuses the story as withdrawn for good, whatever its record's state. A withdrawal that an earlier release saved gets this protection from the next catch-up.
+- A withdrawal outlasts its record's damage, replacement or deletion, and `status` shows it whenever the record can be read, except that a dropped title only has a line while it has the story. After a `withdraw` with no `--title`, `submit` refuses the story as withdrawn for good, whatever its record's state. A withdrawal that an earlier release saved gets this protection from the next catch-up.
 - With a damaged record, a disk with no room for data, or a lock that's stuck or can't be made, `withdraw` takes the story down within 15 s, prints its usual line and exits with 0. It names the trouble on standard error. A stuck command that goes on doesn't put the story up, and finishes its work in the other titles.
 - `--title` takes a title of the plan, or a dropped one that still has the story. If the record is damaged it takes any title of the site, and leaves the others alone.
 - If not even an empty file can be stored in private/, `withdraw` takes down what it can, says that the withdrawal isn't saved in place of its usual line, and exits with 1. It does so even if the record could be saved, since that alone might not last.
@@ -38,7 +38,7 @@
 - A new story can't take a name that's in use in any title. A later plan is refused in the same words, changing nothing, if it names a title for the first time and that has something of the name. A title's other files are left alone.
 - Nothing under a story's name is reported in a title that none of its plans has named. A title that a plan drops still counts as named. A record from before this was kept starts from its present plan.
 - If a record is replaced by an older copy, a title that was added since counts as a dropped one, for as long as it shows the very files of a later submission.
-- A story whose record can't be read comes down everywhere until it can.
+- A story whose record can't be read comes down everywhere until it can, even in a title that it never named.
 - While a story's lock is stuck or can't be made, nothing of it goes up. It still comes down where its saved record forbids it, as do its unlicensed pictures, within about 3 s under `run`, or after a 10 s wait in `catch-up`. The rest of a stuck correction's old version stays until that command goes on or is killed.
 - A command that's frozen between its last look at the clock and the move can put up what has expired meanwhile. The next look takes it down.
 - Expired files come down on a full disk. A publication that can't be saved is reported again at each retry, and its head start doesn't begin until it's saved.

@@ -42,14 +42,14 @@ In a plan, `pictures`, `expires` and `head_start` are optional. Only the files t
 |-|-|
 | `init TITLE...` | Makes the site, or adds titles to it |
 | `submit FOLDER` | Takes a private copy of a story. Submit it again to correct it or change its terms |
-| `withdraw STORY [--title TITLE]` | Takes it down at once and for good, whether or not the publisher is running |
+| `withdraw STORY [--title TITLE]` | Takes it down at once and for good, whether or not the publisher is running, and despite a damaged record, a full disk or a stuck command |
 | `run` | The publisher. It catches up, and then follows the clock and new submissions until it's stopped |
 | `catch-up` | Catches up once, and exits |
 | `status [STORY]` | Says where each title stands, how late it published, and what's overdue |
 
 A story only touches the titles that one of its plans has named, so any other title may have its own page of that name. There's one exception: a story whose record can't be read may still come down in every title, and such a page goes with it.
 
-Reports go to standard output, and problems to standard error. A command exits with 1 after a problem, and with 2 for a wrong command line. `run` logs a story's problem, carries on with the others, and retries every 2 s.
+Reports go to standard output, and problems to standard error. A command exits with 1 after a problem, and with 2 for a wrong command line. But `withdraw` exits with 0 if it only had to go on without the story's record or lock. If it can't store even an empty file, it takes down what it can, says that the withdrawal isn't saved and exits with 1, so run it again after the repair. `run` logs a story's problem, carries on with the others, and retries every 2 s.
 
 No takedown or publication waits for whoever reads the reports. Up to 4 MB of them are kept for a slow reader, and a command only waits for it once the work is done (`run`, when it's stopped, for 2 s). If any are lost, as to a closed pipe, the command finishes its work, says so and exits with 1.
 
@@ -58,18 +58,28 @@ No takedown or publication waits for whoever reads the reports. Up to 4 MB of th
 - It trusts the system's clock, so start it after that's been set (`After=time-sync.target` in systemd).
 - Run every command as one user, whose umask lets the web servers read. `init` makes site/private closed to everyone else.
 - Keep the site on one local mount. A story's folder is put together in private, from hard links, and moved into public by one rename.
+- Each withdrawal has a mark, which is an empty file named site/private/withdrawn.STORY.DIGEST. It holds whatever happens to the story's record. So back the marks up, and never delete one, even when you restore a backup.
+- To upgrade from a release that had no marks, stop all of its commands, and then run `catch-up`, which marks its withdrawals. Don't go back: that release ignores marks, and takes newer records for damaged ones.
 
 ## What's proved
 The proofs are about which calls the program makes, and in what order. They trust the clock and the system's locks, renames and syncs.
 
 **Publishing**
 - A story's folder is only moved into a title if, by the story's record and the last look at the clock, the title's embargo has passed, the story hasn't expired or been withdrawn there, and any other title's head start has run in full.
+- Nor is it moved unless a look for the withdrawal's marks, made after the folder was put together, found none.
 - The files that are chosen for that folder are exactly the story's own and the pictures that are licensed at that moment. The private folder is cleared, and then just those are linked into it. That it's this folder that moves, and to the right place, is only tested.
 
 **Records and withdrawals**
 - The record that's published from, trimmed by or saved was loaded under that story's lock, which is still held. A new story's is only made if none was found. If the lock can't be had, the record is only used to take down what it forbids.
-- `withdraw` saves the withdrawal before it takes the story down, and only succeeds if it has done both. No publication, correction or later withdrawal undoes one in a record.
-- A sync of the records is tried before anything comes down. That a takedown then survives a power cut is only tested.
+- `withdraw` only succeeds if the step that saves its mark has succeeded, and then a takedown. It tries the mark before it waits for the lock, and never waits for that without a limit. Once it has accepted the story and the title, it tries the takedown whatever fails. That it does succeed within 15 s, and that the mark lasts and is read back, are only tested.
+- Without the record or the lock, it removes the story only where it's withdrawn. If it succeeds, it has done so in each such title that it found, after canceling what was staged for that title. That a stuck command then can't put the story up is only tested.
+- No publication, correction or later withdrawal undoes a withdrawal in a record.
+- A sync of the records is tried before anything comes down, and the removal is tried even if that fails. That a takedown then survives a power cut is only tested.
+- A submission that fails only has its copy discarded if the record, read again, isn't of that revision.
+
+**A title's own pages**
+- A record keeps each title that its plans have named, and gains no other. Unless a read of it has failed, nothing is removed in any other title, except one that was found to show a later revision, as after an older record is restored. Telling that from a title's own page is only tested.
+- A correction only names a title for the first time if nothing of the story's name was found there.
 
 **Head starts**
 - The time that's noted for a publication, or for a return after a break, is read after the move into public, or after the folder was found there. It's only noted once the title's folder has been synced.
@@ -78,7 +88,7 @@ The proofs are about which calls the program makes, and in what order. They trus
 - If the lead is noted as down before it has had its head start, no other title may show the story until the lead has been back for the whole length, unless it's withdrawn or has expired there. A break that has been noted is saved before the story returns. Noticing the break is only tested.
 
 **Takedowns**
-- A story's takedown step tries every title that the site lists or its plan names, whatever fails in the others. If it succeeds, it has removed each folder and each listed file that the rules didn't allow when it looked. Once it has listed a folder, it tries to remove each such file, whatever fails. The rest of what it removes after a failure, or for a damaged record, is only tested.
+- A story's takedown step tries every title of its plan, and each of the site's that an earlier plan named, whatever fails in the others. If it succeeds, it has removed each folder and each listed file that the rules didn't allow when it looked. Once it has listed a folder, it tries to remove each such file, whatever fails. The rest of what it removes after a failure, or for a damaged record, is only tested.
 - If the step can't get the story's lock, it still reads the record, and removes nothing that this allows. That expired stories and pictures then come down is only tested.
 - Unless the record can't be read, nothing is removed that's allowed and was found to be of the latest revision.
 - `catch-up` and `run` try that step for every story that they list at the start before they publish anything, and each later round does so for every story that's due. A step that fails, as for a locked story, doesn't hold up the publications. Once `run` is the site's publisher, it doesn't fail before those steps unless it can't list the stories.
@@ -87,7 +97,7 @@ The proofs are about which calls the program makes, and in what order. They trus
 ## What's only tested
 Besides what's named above: that what may be public does get published, reading what a folder holds, that a record reads back as it was saved, what the reports say, and that the rules hold when nobody reads them. Plans and records are checked as they're read.
 
-The tests run the whole program on a simulated machine, with kills, power cuts, failing disks, stuck commands and commands at the same time, and compare it with a plain model. The scripts in test/ use a real disk, clock and SIGKILL, with inotify watching what enters each title's and each story's folder, and they send the reports to full and closed pipes.
+The tests run the whole program on a simulated machine, with kills, power cuts, failing disks, damaged, restored and deleted records, stuck commands and commands at the same time, and compare it with a plain model. The scripts in test/ use a real disk, clock and SIGKILL, with inotify watching what enters each title's and each story's folder, and they send the reports to full and closed pipes, and withdraw stories while a lock is held or no byte can be written.
 
 ## The code
 | In src/ | What it has |
@@ -95,6 +105,7 @@ The tests run the whole program on a simulated machine, with kills, power cuts, 
 | plans.stet, stories.stet | A story's terms and record, and the rules |
 | site.stet | The folders, the locks and every write |
 | records.stet | A record that was loaded under its story's lock |
+| marks.stet | Keeping a record's withdrawals and their marks in step |
 | editions.stet | Taking down and publishing one story |
 | publisher.stet, schedule.stet | Catch-up, the event loop, and which story is next |
 | desk.stet, report.stet | The editors' commands, and the wording of reports |

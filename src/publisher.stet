@@ -163,7 +163,7 @@ fn Publisher.attempt(edit self, name: Name, step: Step) {
   @problems.swap_remove((name, step))
 }
 
-// Each step loads the record under its lock, so it sees every withdrawal that has been confirmed.
+// Each step reads the record and its marks afresh, so it sees every withdrawal confirmed by then.
 fn Publisher.perform(edit self, name: Name, step: Step) {
   claim before editions.take_down(_, record) {
     step is :take_down and record.story.plan.story == name
