@@ -224,7 +224,10 @@ test "a withdrawal holds against a publisher and a correction at the same moment
         () => embargo("submit draft"),
         () => embargo("catch-up"),
         () => {
-          _ = succeed("withdraw budget")
+          // The simulator may hold the lock's holder back for longer than a withdrawal waits.
+          outcome = embargo("withdraw budget")
+          expect outcome.exit_code == 0
+          expect outcome.stderr.lines().all(line => line.ends_with(`stories/budget": it's busy`))
           expect shown_in("herald") == ""
         },
       )
