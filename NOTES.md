@@ -1,7 +1,8 @@
 # Notes
 
 ## Open questions
-- **Should the titles that a story has named outlast its record too?** Only their files say so today. If a record from before a title was added is restored, and the story is submitted again without that title before any catch-up, that title's edition is no longer known: it stays up, even after `withdraw`. The alternative is a mark for each title that a correction adds.
+- **Should a title that only ever had the update say `; updated at TIME`?** It doesn't today: the update was its first publication, so its line gives just that.
+- **Should a current version that expires at its update's embargo be swapped for it?** Today it comes down first, as all that has expired does, so the title is without the story for a moment. To have no gap, let the current version expire later.
 
 ## Rules that must always hold
 1. Nothing of a story enters a title's public folder before that title's embargo, not even a temporary file.
@@ -13,12 +14,16 @@
 7. No takedown or publication depends on anyone reading the reports.
 8. While a story's record can be read, nothing is removed or replaced for it in a title that none of its plans has named.
 9. No damaged record, stuck command or full disk keeps `withdraw` from taking a story down.
+10. Nothing of an update enters a title's public folder before the update's embargo there, not even a temporary file.
+11. The head starts of the current version and of the update are both given in full, however late the lead was.
+12. Waiting for an update never takes the current version down.
+13. A switch replaces the folder in one step, and the title never goes back, even after a crash.
 
 ## Other rules
 - A withdrawal is final. To run the story after all, submit it under a new name.
 - A withdrawal outlasts its record's damage, replacement or deletion, and `status` shows it whenever the record can be read, except that a dropped title only has a line while it has the story. After a `withdraw` with no `--title`, `submit` refuses the story as withdrawn for good, whatever its record's state. A withdrawal that an earlier release saved gets this protection from the next catch-up.
 - With a damaged record, a disk with no room for data, or a lock that's stuck or can't be made, `withdraw` takes the story down within 15 s, prints its usual line and exits with 0. It names the trouble on standard error. A stuck command that goes on doesn't put the story up, and finishes its work in the other titles.
-- `--title` takes a title of the plan, or a dropped one that still has the story. If the record is damaged it takes any title of the site, and leaves the others alone.
+- `--title` takes a title of the plan or of its update, or a dropped one that still has the story. If the record is damaged it takes any title of the site, and leaves the others alone.
 - If not even an empty file can be stored in private/, `withdraw` takes down what it can, says that the withdrawal isn't saved in place of its usual line, and exits with 1. It does so even if the record could be saved, since that alone might not last.
 - A story whose record is deleted is no longer managed: whatever is public stays, and `withdraw` doesn't know it.
 - A story runs without a picture that isn't licensed. Only the picture is held back or taken down, and the story's text isn't rewritten.
@@ -36,11 +41,22 @@
 - A correction replaces a public folder in one step. If it's interrupted, catch-up takes the old version down before it puts the new one up.
 - A story's files are regular files directly in its folder. No name has a slash, an ASCII control character or a leading dot.
 - A new story can't take a name that's in use in any title. A later plan is refused in the same words, changing nothing, if it names a title for the first time and that has something of the name. A title's other files are left alone.
-- Nothing under a story's name is reported in a title that none of its plans has named. A title that a plan drops still counts as named. A record from before this was kept starts from its present plan.
-- If a record is replaced by an older copy, a title that was added since counts as a dropped one, for as long as it shows the very files of a later submission.
+- Nothing under a story's name is reported in a title that none of its plans has named. A title that a plan drops still counts as named, and so does one that only a canceled update named. A record from before this was kept starts from its present plan.
+- The titles that a story has named outlast its record. If that's replaced by an older copy, or deleted and made again, a title that it lacks counts as a dropped one.
 - A story whose record can't be read comes down everywhere until it can, even in a title that it never named.
 - While a story's lock is stuck or can't be made, nothing of it goes up. It still comes down where its saved record forbids it, as do its unlicensed pictures, within about 3 s under `run`, or after a 10 s wait in `catch-up`. The rest of a stuck correction's old version stays until that command goes on or is killed.
 - A command that's frozen between its last look at the clock and the move can put up what has expired meanwhile. The next look takes it down.
 - Expired files come down on a full disk. A publication that can't be saved is reported again at each retry, and its head start doesn't begin until it's saved.
 - A submission that fails before it's saved gives its space back. One that's killed leaves its copy until the story is next submitted.
 - A replaced edition that can't be deleted is logged, and kept as private/stories/STORY/leftover-N for you to remove.
+
+### Updates
+- A revision's number isn't used again after its update is canceled or replaced.
+- `cancel` stays refused if the only title that showed the update has since been dropped from it. If that title is added again, it waits like any added title.
+- `schedule` never switches a title, even if that's due. If a switch fails, the title gets what the current plan allows meanwhile.
+- A title that has switched is no longer held back by the current plan's embargo or head start, even if `submit` changes them.
+- A lead whose current version expires during its head start doesn't get it again by switching later, since it runs out by the clock. One that has run out that way isn't given again by `schedule` or `cancel`.
+- A lead that can still show the update hasn't lost the current head start, so the others just wait. If each plan's lead can only wait for the other's, that's reported as needing a new plan.
+- A current version that expired unpublished is reported, even if the title then gets the update.
+- An update is the current plan from the moment that its last title switches, expires or is withdrawn, even if no publisher is running. Its head start still counts from when its lead showed the update.
+- A switch whose time wasn't saved is known by the files in the title's folder. So it's forgotten if those come down while the record can't be read or saved, or if an older record is restored after they have.
