@@ -29,6 +29,12 @@ pub fn submit(site: Site, folder: Path) {
   earlier = site.load(name)
   if earlier is some(story) { check_not_withdrawn(story) }
   check_name_is_free(site, plan, earlier)
+
+  // The copy may replace a later revision, whose files are all that's known of a title.
+  if earlier is some(story) {
+    site.mark_titles(name, site.titles_of(story).filter(title => not story.has_named(title)))
+  }
+
   revision = (earlier?.revision else 0) + 1
   add_revision(site, source, plan, revision) catch e {
     discard_if_unsaved(site, name, revision) catch _ {}  // The first problem is the one to report.
@@ -75,7 +81,9 @@ fn next_record(site: Site, lock: StoryLock, plan: Plan) -> Record {
   // A title is only named for the first time if it was found to have nothing of this name.
   claim before Record.revise(earlier, next, _) {
     every title, _ in next.titles {
-      stories.was_named(earlier.story, title) or Site.is_public(_, next.story, title) returned false
+      stories.was_named(earlier.story, title)
+        or Site.has_title_mark(_, next.story, title) returned true
+        or Site.is_public(_, next.story, title) returned false
     }
   }
 
@@ -120,6 +128,7 @@ fn check_name_is_free(site: Site, plan: Plan, earlier: Story?) {
   }
 
   for title in titles {
+    if earlier is not none and site.has_title_mark(plan.story, title) { continue }
     if site.is_public(plan.story, title) {
       fail error.other("{title} already has something named {plan.story}")
     }

@@ -508,6 +508,7 @@ fn complete_edition(site: Site, edit record: Record, title: Name, shown: Set<Nam
     lacking = files.filter(file => not shown.has(file))
     if lacking.is_empty() { return lacking }
     if record.has_news and record.story.is_down(title) { record.save(site) }
+    site.mark_titles(record.name(), [title])  // The takedown step may have failed to.
     site.stage(record.story, title, files)
 
     // A withdrawal doesn't wait long for the lock, so there may have been one since the load.

@@ -1,5 +1,5 @@
 // Each withdrawal has a mark, which is kept apart from the story's record so as to outlast it. A
-// story is withdrawn if either says so.
+// story is withdrawn if either says so. The same goes for each title that it has named.
 import ./names { Name }
 import ./site as sites { Site }
 import ./stories { Story, Withdrawal, is_withdrawn }
@@ -14,7 +14,7 @@ fn read_one(site: Site, edit story: Story, only: Name?) {
   if site.find_mark(story.plan.story, only) is some(at) { story.withdraw(only, at) }
 }
 
-// Gives the story the withdrawals that only have marks, and marks those that only its record has.
+// Gives the story the withdrawals that only have marks, and marks whatever only its record has.
 pub fn reconcile(site: Site, edit story: Story) {
   name = story.plan.story
   recorded = story.withdrawals()
@@ -25,4 +25,6 @@ pub fn reconcile(site: Site, edit story: Story) {
       site.save_mark(name, withdrawal)
     }
   }
+
+  site.mark_titles(name, story.named_titles())
 }

@@ -64,3 +64,16 @@ test "wherever a correction is killed, a title that it drops doesn't keep the st
     expect [shown_in("herald"), shown_in("sun")].sorted() == ["", early_picture]
   })
 }
+
+test "a correction that isn't saved doesn't name its titles" {
+  with_site(() => {
+    _ = succeed("init sun")
+    submit_plan()
+    write_file("draft/plan.json", budget_plan.replace("herald", "sun"))
+    kill_at_each_point("submit draft", 300)
+    if contents("site/private/records/budget.json").contains("sun") { return }
+    write_file(own_page, "the Sun's own")
+    _ = succeed("withdraw budget")
+    expect read_file(own_page) == "the Sun's own"
+  })
+}

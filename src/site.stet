@@ -6,6 +6,7 @@
 //     private/stories/STORY/revisions/N/     its files, as they were submitted
 //     private/stories/STORY/staging/TITLE/   where a public folder is put together
 //     private/withdrawn.STORY.DIGEST         the mark of a withdrawal, which is an empty file
+//     private/named.STORY.DIGEST             the mark of a title that a plan has named, likewise
 import codec
 import error
 import file_details
@@ -93,11 +94,13 @@ pub fn Site.titles_of(self, story: Story) -> List<Name> {
 
 // Returns true if one of the story's plans is known to have named the title.
 pub fn Site.may_touch(self, story: Story, title: Name) -> Bool {
-  story.has_named(title) or (@shows_later_revision(story, title) catch _ { false })
+  story.has_named(title)
+    or (@has_title_mark(story.plan.story, title) catch _ { false })
+    or (@shows_later_revision(story, title) catch _ { false })
 }
 
-// A record that's been replaced by an older copy doesn't know the titles that were added since. But
-// only a plan that named this one could have linked the story's private files into it.
+// An earlier release didn't mark the titles that it added. But only a plan that named this one
+// could have linked the story's private files into it.
 fn Site.shows_later_revision(self, story: Story, title: Name) -> Bool {
   name = story.plan.story
   if not @is_public(name, title) { return false }
@@ -113,7 +116,9 @@ fn Site.shows_later_revision(self, story: Story, title: Name) -> Bool {
 }
 
 pub spec fn is_known_title(story: Story, title: Name) -> Bool {
-  stories.was_named(story, title) or Site.shows_later_revision(title: title) returned true
+  stories.was_named(story, title)
+    or Site.has_title_mark(_, story.plan.story, title) returned true
+    or Site.shows_later_revision(title: title) returned true
 }
 
 // A move to another file system would need a copy, with a temporary file in the public folder.
@@ -175,11 +180,34 @@ pub fn Site.save_mark(self, name: Name, withdrawal: Withdrawal) {
   @top.sync("private")
 }
 
-// Marks have no folder of their own, since a full disk has no room to make one. Two names may not
-// fit in a file's, so the digest stands for them.
-fn mark_path(name: Name, only: Name?) -> Text {
-  digest = sha256.sha256("{name}/{only else ""}")
-  "private/{mark_stem(name)}.{codec.hex(digest[..16])}"
+pub fn Site.has_title_mark(self, name: Name, title: Name) -> Bool {
+  @top.exists(title_mark_path(name, title))
+}
+
+// A record that's replaced by an older copy doesn't know the titles that were added since, so each
+// has a mark too. Only pass titles that a saved plan has named, or a title could lose its own page.
+pub fn Site.mark_titles(self, name: Name, titles: [Name]) {
+  unmarked = titles.filter(title => not @has_title_mark(name, title))
+  if unmarked.is_empty() { return }
+
+  @sync_records()
+  for title in unmarked {
+    _ = @top.open_to_write(title_mark_path(name, title), durable: false)
+  }
+
+  @top.sync("private")
+}
+
+// Marks have no folder of their own, since a full disk has no room to make one.
+fn mark_path(name: Name, only: Name?) -> Text { "private/{mark_stem(name)}.{digest(name, only)}" }
+
+fn title_mark_path(name: Name, title: Name) -> Text {
+  "private/named.{name.first_bytes(200)}.{digest(name, title)}"
+}
+
+// Two names may not fit in a file's, so this stands for them.
+fn digest(name: Name, title: Name?) -> Text {
+  codec.hex(sha256.sha256("{name}/{title else ""}")[..16])
 }
 
 // Returns the name of the story's marks, up to the last dot. Stories with long names may share it.

@@ -4,8 +4,8 @@ import server/scenarios {
   becomes_true, main_host, move_clock, power_loss, start_command, wait, write_file,
 }
 import ./newsroom {
-  catch_up_at, contents, delete, early_picture, embargo, put_link, refusal, shown_in, submit_plan,
-  succeed, with_site,
+  catch_up_at, contents, delete, early_picture, embargo, kill_at_each_point, put_link, refusal,
+  shown_in, submit_plan, succeed, with_site,
 }
 import ./samples { at, budget_plan }
 import ./site { Site }
@@ -60,10 +60,56 @@ test "a record from before a title was added doesn't leave the story up there" {
   })
 }
 
-// Leaves the site as an earlier release would have, with its withdrawals only in the records.
+// The Post is showing the story, and its record is from before the Post was added.
+fn restore_record_without_post(has_marks: Bool) {
+  submit_without_post()
+  older = saved_record()
+  submit_plan()
+  for time in ["10:00", "11:01"] { _ = catch_up_at(time) }
+  if not has_marks { delete_marks() }
+  power_loss()
+  write_file(record, older)
+}
+
+test "nor does submitting it again without that title, wherever that's killed" {
+  set_time_limit(120s)
+  with_site(() => {
+    restore_record_without_post(has_marks: each(true, false))
+    write_file("site/public/globe/budget/index.html", "first index.html")  // This is its own.
+    write_file("draft/plan.json", budget_plan.replace("post", "sun"))
+    kill_at_each_point("submit draft", 400)
+    _ = succeed("withdraw budget")
+    expect shown_in("post") == "" and shown_in("globe") == "budget budget/index.html"
+  })
+}
+
+test "a title that an older record lacks can be named again" {
+  with_site(() => {
+    restore_record_without_post(has_marks: true)
+    submit_plan()
+    expect succeed("status").contains("post/budget: ")
+  })
+}
+
+test "a catch-up marks the titles that only the record has" {
+  with_site(() => {
+    submit_without_post()
+    older = saved_record()
+    submit_plan()
+    delete_marks()
+    _ = succeed("catch-up")
+    write_file(record, older)
+    write_file("site/public/post/budget/index.html", "")
+    _ = succeed("withdraw budget --title post")
+    expect shown_in("post") == ""
+  })
+}
+
+// Leaves the site as an earlier release would have, with withdrawals and titles only in the
+// records.
 fn delete_marks() {
   names = main_host().run_function(() => io.list_names("site/private") catch e { panic("{e}") })
-  for name in names.filter(name => name.starts_with("withdrawn.")) { delete("site/private/{name}") }
+  for name in names.filter(name => name.contains(".budget.")) { delete("site/private/{name}") }
 }
 
 test "a catch-up protects a withdrawal that's only in the record, even without the lock" {
