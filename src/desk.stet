@@ -35,7 +35,7 @@ pub fn submit(site: Site, folder: Path) {
     site.mark_titles(name, site.titles_of(story).filter(title => not story.has_named(title)))
   }
 
-  revision = (earlier?.revision else 0) + 1
+  revision = (earlier?.current.revision else 0) + 1
   add_revision(site, source, plan, revision) catch e {
     discard_if_unsaved(site, name, revision) catch _ {}  // The first problem is the one to report.
     fail e
@@ -50,9 +50,9 @@ fn add_revision(site: Site, source: io.Folder, plan: Plan, revision: Int) {
   lock = site.lock_story(name, forever)
   var record = next_record(site, lock, plan)
   record.save(site)
-  _ = output.print("{name}: submitted revision {record.story.revision}")
+  _ = output.print("{name}: submitted revision {record.story.current.revision}")
   editions.correct(site, edit record)
-  if record.story.revision > 1 { site.sync_titles(site.titles_of(record.story)) }
+  if record.story.current.revision > 1 { site.sync_titles(site.titles_of(record.story)) }
   site.remove_other_revisions(record.story)
 }
 
@@ -61,10 +61,10 @@ fn add_revision(site: Site, source: io.Folder, plan: Plan, revision: Int) {
 fn discard_if_unsaved(site: Site, name: Name, revision: Int) {
   claim before Site.remove_revision(_, story, removed) {
     last Site.load(_, story) returned saved
-      and if saved is some(found) { found.revision != removed }
+      and if saved is some(found) { found.current.revision != removed }
   }
 
-  if site.load(name)?.revision != revision { site.remove_revision(name, revision) }
+  if site.load(name)?.current.revision != revision { site.remove_revision(name, revision) }
 }
 
 // Returns the record that submitting this plan would leave.
@@ -73,7 +73,7 @@ fn next_record(site: Site, lock: StoryLock, plan: Plan) -> Record {
 
   // A new revision hides any publication that a crash left unrecorded.
   claim before Record.revise(earlier, _, _) {
-    every title, _ in earlier.story.plan.titles {
+    every title, _ in earlier.story.current.plan.titles {
       editions.recover_publication(title: title) called
     }
   }
@@ -101,7 +101,7 @@ fn next_record(site: Site, lock: StoryLock, plan: Plan) -> Record {
 }
 
 fn check_not_withdrawn(story: Story) {
-  if story.withdrawn is not none { fail withdrawn_for_good(story.plan.story) }
+  if story.withdrawn is not none { fail withdrawn_for_good(story.name()) }
 }
 
 fn withdrawn_for_good(name: Name) -> error.Error {
@@ -138,7 +138,7 @@ fn check_name_is_free(site: Site, plan: Plan, earlier: Story?) {
 // The withdrawal is saved first, so that if this is interrupted, the publisher finishes it.
 pub fn withdraw(site: Site, name: Name, only: Name?) {
   claim before Site.save(_, story) {
-    story.plan.story == name and every title: Name {
+    story.name() == name and every title: Name {
       if only is none or only == title { stories.is_withdrawn(story, title) }
     }
   }
@@ -189,14 +189,14 @@ fn check_withdrawal(site: Site, name: Name, only: Name?) {
 
   story = saved else fail no_such_story(name)
   title = only else return
-  if not story.plan.titles.has(title) and not is_left_behind(site, story, title) {
+  if not story.current.plan.titles.has(title) and not is_left_behind(site, story, title) {
     fail error.other("the plan of {name} has no title {title}")
   }
 }
 
 // A correction that dropped the title may have been stopped before it took the story down.
 fn is_left_behind(site: Site, story: Story, title: Name) -> Bool {
-  site.may_touch(story, title) and site.is_public(story.plan.story, title)
+  site.may_touch(story, title) and site.is_public(story.name(), title)
 }
 
 fn carry_out(site: Site, name: Name, withdrawal: Withdrawal) {
@@ -246,14 +246,14 @@ pub fn print_status(site: Site, only: Name?) -> Bool {
 }
 
 fn print_story(site: Site, take story: Story) {
-  name = story.plan.story
+  name = story.name()
   marks.read(site, edit story, story.named_titles())
-  if story.unserved_lead() is some(lead) {
-    story.note_seen(lead, story.plan.is_whole(site.current_files(story, lead)), Clock.now())
+  if story.current.unserved_lead() is some(lead) {
+    story.note_seen(lead, story.current.plan.is_whole(site.current_files(story, lead)), Clock.now())
   }
 
-  for title, _ in story.plan.titles { print_edition(site, story, title) }
-  for title in site.titles().filter(title => not story.plan.titles.has(title)) {
+  for title, _ in story.current.plan.titles { print_edition(site, story, title) }
+  for title in site.titles().filter(title => not story.current.plan.titles.has(title)) {
     if is_left_behind(site, story, title) {
       print_edition(site, story, title)
     } else if not story.has_named(title) and site.find_mark(name, title) is some(at) {
@@ -263,7 +263,7 @@ fn print_story(site: Site, take story: Story) {
 }
 
 fn print_edition(site: Site, story: Story, title: Name) {
-  name = story.plan.story
+  name = story.name()
   is_public = site.is_public(name, title)
   shown = site.current_files(story, title)
   has_strays = is_public and (shown.is_empty() or site.public_names(name, title).size > shown.size)

@@ -89,10 +89,10 @@ test "a story that's too large for the disk doesn't leave it too full for a with
 test "wherever the disk fills up, a submission that isn't saved takes no space" {
   with_site(() => {
     if each(false, true) { submit_plan() }
-    room = each(0..100) * 10
+    room = each(0..140) * 10
     main_host().edit_disk(disk => { disk.free_bytes = room })
     if embargo("submit draft").exit_code != 0 {
-      expect room < 990 and main_host().edit_disk(disk => disk.free_bytes) == room
+      expect room < 1390 and main_host().edit_disk(disk => disk.free_bytes) == room
     }
   })
 }

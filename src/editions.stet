@@ -9,6 +9,7 @@ import ./records { Record }
 import ./report
 import ./site as sites { Site }
 import ./stories { Story, Withdrawal }
+import ./versions
 
 // Removes whatever is public and isn't allowed. That covers titles that the plan has dropped.
 pub fn take_down(site: Site, edit record: Record) {
@@ -42,7 +43,10 @@ fn trim_editions(site: Site, edit record: Record) {
       if stories.was_named((old record).story, title) { trim_edition(title: title) called }
     })
 
-  claim every title, _ in (old record).story.plan.titles { trim_edition(title: title) called }
+  claim every title, _ in (old record).story.current.plan.titles {
+    trim_edition(title: title) called
+  }
+
   claim if succeeds { Site.titles returned _ and trim_edition never failed }
 
   var problems = List<Text>()
@@ -51,7 +55,7 @@ fn trim_editions(site: Site, edit record: Record) {
     []
   }
 
-  titles = listed + record.story.plan.titles.keys().filter(title => not listed.has(title))
+  titles = listed + record.story.current.plan.titles.keys().filter(title => not listed.has(title))
   for at, title in titles {
     invariant every done in titles[..at] { trim_edition(title: done) called }
     invariant if problems.is_empty() { trim_edition never failed }
@@ -74,22 +78,22 @@ fn inspect(site: Site, edit record: Record, title: Name) -> Set<Name> {
     fail e
   }
 
-  record.note_seen(title, record.story.plan.is_whole(shown), now)
+  record.note_seen(title, record.story.current.plan.is_whole(shown), now)
   shown
 }
 
 // What the other titles may show depends on this. Returns the lead if it's now found to have had
 // all of its head start.
 fn inspect_lead(site: Site, edit record: Record) -> Name? {
-  lead = try record.story.unserved_lead()
+  lead = try record.story.current.unserved_lead()
   _ = inspect(site, edit record, lead)
-  if record.story.unserved_lead() is none { lead } else { none }
+  if record.story.current.unserved_lead() is none { lead } else { none }
 }
 
 // Call this before a new plan, since after it no edition is of the latest revision. One that can't
 // be inspected counts as down, and `correct` reports the trouble.
 pub fn inspect_all(site: Site, edit record: Record) {
-  for title in record.story.plan.titles.keys() {
+  for title in record.story.current.plan.titles.keys() {
     recover_publication(site, edit record, title) catch _ {}
     _ = inspect(site, edit record, title) catch _ { continue }
   }
@@ -107,11 +111,13 @@ fn recover_publication(site: Site, edit record: Record, title: Name) {
       and after Site.current_files(_, _, _) returned _ { is_timed_and_synced(title) }
   }
 
-  if record.story.is_up(title) { return }
-  terms = record.story.plan.titles.get(title) else return
+  if record.story.current.is_up(title) { return }
+  terms = record.story.current.plan.titles.get(title) else return
   shown = site.current_files(record.story, title)
   if shown.is_empty() { return }
-  if record.story.is_down(title) and not record.story.plan.is_whole(shown) { return }
+  if record.story.current.is_down(title) and not record.story.current.plan.is_whole(shown) {
+    return
+  }
 
   now = Clock.now()
   if now < terms.embargo { return }  // The clock was set back, so it will be published afresh.
@@ -131,10 +137,16 @@ fn record_publication(
 ) {
   // A head start mustn't count from a publication that a power cut could still undo.
   site.sync_title(title)
-  is_return = record.story.publications.has(title)
+  is_return = record.story.current.publications.has(title)
   record.note_public(title, now, is_estimate)
   if is_return { return record.save(site) }
-  report_and_save(site, edit record, title, now, report.published(record.story.publications[title]))
+  report_and_save(
+    site,
+    edit record,
+    title,
+    now,
+    report.published(record.story.current.publications[title]),
+  )
 }
 
 // Reports an event that the saved record will keep from being noticed again. In this order, a crash
@@ -158,13 +170,13 @@ fn repeat_reports(site: Site, edit record: Record) {
 // Leaves only the files that are allowed, and of the latest revision.
 fn trim_edition(site: Site, record: Record, title: Name) {
   claim if succeeds {
-    Site.is_public(name: record.story.plan.story, title: title) returned false
-      or Site.remove_edition(name: record.story.plan.story, title: title) returned _
+    Site.is_public(name: record.story.name(), title: title) returned false
+      or Site.remove_edition(name: record.story.name(), title: title) returned _
       or (last Clock.now returned now
         and stories.may_show(record.story, title, now)
-        and last Site.public_names(_, record.story.plan.story, title) returned files
+        and last Site.public_names(_, record.story.name(), title) returned files
         and every file in files {
-          Site.remove_from_edition(_, record.story.plan.story, title, file) returned _
+          Site.remove_from_edition(_, record.story.name(), title, file) returned _
             or is_allowed(record.story, title, file, now)
         })
   }
@@ -172,22 +184,22 @@ fn trim_edition(site: Site, record: Record, title: Name) {
   // Whatever fails, it tries to remove each file that it finds and that isn't allowed.
   claim Site.public_names never returned _
     or (last Clock.now returned now
-      and last Site.public_names(_, record.story.plan.story, title) returned files
+      and last Site.public_names(_, record.story.name(), title) returned files
       and every file in files {
-        Site.remove_from_edition(_, record.story.plan.story, title, file) called
+        Site.remove_from_edition(_, record.story.name(), title, file) called
           or is_allowed(record.story, title, file, now)
       })
 
   // Nothing comes down that's allowed and current.
   claim before Site.remove_edition(_, name, target) {
-    name == record.story.plan.story
+    name == record.story.name()
       and target == title
       and last Clock.now returned now
       and every file: Name { not is_due_to_stay(record.story, title, file, now) }
   }
 
   claim before Site.remove_from_edition(_, name, target, file) {
-    name == record.story.plan.story
+    name == record.story.name()
       and target == title
       and last Clock.now returned now
       and not (Name.of(file) is some(known) and is_due_to_stay(record.story, title, known, now))
@@ -208,28 +220,28 @@ fn trim_edition(site: Site, record: Record, title: Name) {
 spec fn is_allowed(story: Story, title: Name, file: Str, now: Moment) -> Bool {
   Name.of(file) is some(known)
     and stories.may_show(story, title, now)
-    and stories.may_include(story.plan, known, now)
+    and versions.may_include(story.current.plan, known, now)
 }
 
 spec fn is_due_to_stay(story: Story, title: Name, file: Name, now: Moment) -> Bool {
   stories.may_show(story, title, now)
-    and stories.may_include(story.plan, file, now)
+    and versions.may_include(story.current.plan, file, now)
     and every Site.current_files(_, _, _) returned current { current.has(file) }
 }
 
 fn keep_only(site: Site, story: Story, title: Name, kept: Set<Name>, now: Moment) {
   claim Site.public_names never returned _
-    or (last Site.public_names(_, story.plan.story, title) returned files and every file in files {
-      Site.remove_from_edition(_, story.plan.story, title, file) called or is_among(kept, file)
+    or (last Site.public_names(_, story.name(), title) returned files and every file in files {
+      Site.remove_from_edition(_, story.name(), title, file) called or is_among(kept, file)
     })
 
   claim if succeeds and not kept.is_empty() {
-    last Site.public_names(_, story.plan.story, title) returned files and every file in files {
-      Site.remove_from_edition(_, story.plan.story, title, file) returned _ or is_among(kept, file)
+    last Site.public_names(_, story.name(), title) returned files and every file in files {
+      Site.remove_from_edition(_, story.name(), title, file) returned _ or is_among(kept, file)
     }
   }
 
-  name = story.plan.story
+  name = story.name()
   if kept.is_empty() {
     site.remove_edition(name, title)
     report.print(now, name, title, report.taken_down(story.verdict(title, now), now))
@@ -255,7 +267,7 @@ fn keep_only(site: Site, story: Story, title: Name, kept: Set<Name>, now: Moment
       continue
     }
 
-    report.print(now, name, title, report.removed(story.plan, file, now))
+    report.print(now, name, title, report.removed(story.current.plan, file, now))
   }
 
   fail_for(problems)
@@ -286,31 +298,31 @@ pub fn take_down_unlocked(site: Site, name: Name) {
 // wouldn't know that a lead had been down meanwhile.
 fn remove_forbidden(site: Site, story: Story, title: Name) {
   claim if succeeds {
-    Site.is_public(name: story.plan.story, title: title) returned false
-      or Site.remove_edition(name: story.plan.story, title: title) returned _
+    Site.is_public(name: story.name(), title: title) returned false
+      or Site.remove_edition(name: story.name(), title: title) returned _
       or (last Clock.now returned now and stories.may_show(story, title, now))
   }
 
   claim before Site.remove_edition(_, name, target) {
-    name == story.plan.story
+    name == story.name()
       and last Clock.now returned now
       and not stories.may_show(story, target, now)
   }
 
   claim before Site.remove_from_edition(_, name, target, file) {
-    name == story.plan.story
+    name == story.name()
       and last Clock.now returned now
       and not is_allowed(story, target, file, now)
   }
 
-  name = story.plan.story
+  name = story.name()
   if not site.is_public(name, title) { return }
 
   now = Clock.now()
   var kept = Set.of(story.visible_files(title, now))
   if not kept.is_empty() {
     found = site.public_names(name, title).filter_map(file => Name.of(file))
-    kept.extend(found.filter(file => not story.plan.pictures.has(file)))
+    kept.extend(found.filter(file => not story.current.plan.pictures.has(file)))
   }
 
   keep_only(site, story, title, kept, now)
@@ -399,7 +411,7 @@ pub fn publish(site: Site, edit record: Record) {
 }
 
 fn put_up_editions(site: Site, edit record: Record) {
-  for_each_title(record.story.plan.titles.keys(), title => {
+  for_each_title(record.story.current.plan.titles.keys(), title => {
     recover_publication(site, edit record, title)
     shown = inspect(site, edit record, title)
     put_up(site, edit record, title, shown)
@@ -411,8 +423,8 @@ fn put_up_editions(site: Site, edit record: Record) {
 fn report_absence(site: Site, edit record: Record, title: Name) {
   now = Clock.now()
   is_newly_missed = record.story.verdict(title, now) is :expired(_)
-    and not record.story.publications.has(title)
-    and not record.story.missed.has(title)
+    and not record.story.current.publications.has(title)
+    and not record.story.current.missed.has(title)
   if not is_newly_missed and not record.story.is_stranded(title, now) { return }
 
   event = "not published: {report.standing(record.story, title, now)}"
@@ -427,7 +439,7 @@ fn report_absence(site: Site, edit record: Record, title: Name) {
 // Swaps a new revision in for the editions that are public, so that readers see no gap. Whatever is
 // left of the old one comes down even if that fails, since its terms are no longer known.
 pub fn correct(site: Site, edit record: Record) {
-  for_each_title(record.story.plan.titles.keys(), title => {
+  for_each_title(record.story.current.plan.titles.keys(), title => {
     if site.is_public(record.name(), title) { put_up(site, edit record, title, shown: Set()) }
   }) catch e {
     take_down(site, edit record)
@@ -448,7 +460,7 @@ fn put_up(site: Site, edit record: Record, title: Name, shown: Set<Name>) {
   }
 
   // A title that's put up after a break is noted as back.
-  claim if succeeds and Site.expose returned _ { record.story.is_up(title) }
+  claim if succeeds and Site.expose returned _ { record.story.current.is_up(title) }
 
   name = record.name()
   added = complete_edition(site, edit record, title, shown) catch e {
@@ -459,11 +471,11 @@ fn put_up(site: Site, edit record: Record, title: Name, shown: Set<Name>) {
   if added.is_empty() { return }
 
   now = Clock.now()
-  if record.story.publications.has(title) {
-    report.print(now, name, title, report.added(record.story.plan, added, now))
+  if record.story.current.publications.has(title) {
+    report.print(now, name, title, report.added(record.story.current.plan, added, now))
   }
 
-  if record.story.is_up(title) {
+  if record.story.current.is_up(title) {
     site.sync_title(title)
   } else {
     record_publication(site, edit record, title, now, is_estimate: false)
@@ -477,14 +489,14 @@ fn complete_edition(site: Site, edit record: Record, title: Name, shown: Set<Nam
   // What goes public is what was just staged, and the rules allow all of it by the latest reading
   // of the clock.
   claim before Site.expose(_, name, target) {
-    name == (old record).story.plan.story
+    name == (old record).story.name()
       and last Clock.now returned now
       and stories.may_show((old record).story, target, now)
       and last Site.stage(_, staged, staged_for, files) returned _
       and staged_for == target
       and identical(staged, (old record).story)
       and every file: Name {
-        files.has(file) == stories.may_include((old record).story.plan, file, now)
+        files.has(file) == versions.may_include((old record).story.current.plan, file, now)
       }
   }
 
@@ -498,7 +510,7 @@ fn complete_edition(site: Site, edit record: Record, title: Name, shown: Set<Nam
 
   // Once the story is back, only the saved record could show that it was down.
   claim before Site.expose(_, _, target) {
-    if (old record).has_news and (old record).story.is_down(target) {
+    if (old record).has_news and (old record).story.current.is_down(target) {
       any Site.save(_, saved) returned _ { identical(saved, (old record).story) }
     }
   }
@@ -507,7 +519,7 @@ fn complete_edition(site: Site, edit record: Record, title: Name, shown: Set<Nam
     files = record.story.visible_files(title, Clock.now())
     lacking = files.filter(file => not shown.has(file))
     if lacking.is_empty() { return lacking }
-    if record.has_news and record.story.is_down(title) { record.save(site) }
+    if record.has_news and record.story.current.is_down(title) { record.save(site) }
     site.mark_titles(record.name(), [title])  // The takedown step may have failed to.
     site.stage(record.story, title, files)
 

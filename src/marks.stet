@@ -11,12 +11,12 @@ pub fn read(site: Site, edit story: Story, titles: [Name]) {
 }
 
 fn read_one(site: Site, edit story: Story, only: Name?) {
-  if site.find_mark(story.plan.story, only) is some(at) { story.withdraw(only, at) }
+  if site.find_mark(story.name(), only) is some(at) { story.withdraw(only, at) }
 }
 
 // Gives the story the withdrawals that only have marks, and marks whatever only its record has.
 pub fn reconcile(site: Site, edit story: Story) {
-  name = story.plan.story
+  name = story.name()
   recorded = story.withdrawals()
   read(site, edit story, story.named_titles())
   for withdrawal in story.withdrawals() {

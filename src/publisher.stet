@@ -165,11 +165,9 @@ fn Publisher.attempt(edit self, name: Name, step: Step) {
 
 // Each step reads the record and its marks afresh, so it sees every withdrawal confirmed by then.
 fn Publisher.perform(edit self, name: Name, step: Step) {
-  claim before editions.take_down(_, record) {
-    step is :take_down and record.story.plan.story == name
-  }
+  claim before editions.take_down(_, record) { step is :take_down and record.story.name() == name }
 
-  claim before editions.publish(_, record) { step is :publish and record.story.plan.story == name }
+  claim before editions.publish(_, record) { step is :publish and record.story.name() == name }
   claim if succeeds and step is :take_down {
     editions.take_down returned _ or Site.load returned none
   }

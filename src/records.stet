@@ -13,7 +13,7 @@ pub type Record {
   pub readonly has_news: Bool = false,
 }
   // It's the locked story's record, and not another's.
-  claim @story.plan.story == @lock.name
+  claim @story.name() == @lock.name
 
   claim every method {
     every title: Name {
@@ -45,7 +45,7 @@ pub fn Record.create(lock: StoryLock, take plan: Plan) -> Record {
   Record { lock, story: Story.new(plan) }
 }
 
-pub fn Record.name(self) -> Name { @story.plan.story }
+pub fn Record.name(self) -> Name { @story.name() }
 
 pub fn Record.save(edit self, site: Site) {
   claim before Site.save(_, story) { identical(story, (old self).story) }
@@ -60,14 +60,18 @@ pub fn Record.note_public(edit self, title: Name, now: Moment, is_estimate: Bool
 }
 
 pub fn Record.note_seen(edit self, title: Name, is_whole: Bool, now: Moment) {
-  claim if not is_whole and (old self).story.publications.has(title) { @story.is_down(title) }
-  claim if (old self).has_news or @story.is_down(title) != (old self).story.is_down(title) {
+  claim if not is_whole and (old self).story.current.publications.has(title) {
+    @story.current.is_down(title)
+  }
+
+  claim if (old self).has_news
+      or @story.current.is_down(title) != (old self).story.current.is_down(title) {
     @has_news
   }
 
-  earlier = (@story.is_down(title), @story.unserved_lead())
+  earlier = (@story.current.is_down(title), @story.current.unserved_lead())
   @story.note_seen(title, is_whole, now)
-  if (@story.is_down(title), @story.unserved_lead()) != earlier { @has_news = true }
+  if (@story.current.is_down(title), @story.current.unserved_lead()) != earlier { @has_news = true }
 }
 
 pub fn Record.note_missed(edit self, title: Name) { @story.note_missed(title) }
@@ -75,7 +79,7 @@ pub fn Record.note_unreported(edit self, line: Str) { @story.note_unreported(lin
 pub fn Record.note_reported(edit self) { @story.note_reported() }
 
 pub fn Record.revise(edit self, take plan: Plan, now: Moment) {
-  require plan.story == @story.plan.story
+  require plan.story == @story.name()
 
   @story.revise(plan, now)
 }

@@ -4,7 +4,8 @@ import time
 import ./names { Name }
 import ./output
 import ./plans { Plan }
-import ./stories { Publication, Story, Verdict }
+import ./stories { Story }
+import ./versions { Publication, Verdict }
 
 pub fn print(now: Moment, name: Name, title: Name, event: Str) {
   _ = output.print(line(now, name, title, event))
@@ -75,7 +76,7 @@ pub fn withdrawn(at: Moment) -> Text { "withdrawn at {moment(at)}" }
 // Sets what the rules say beside what's on the disk. A stray is anything under the story's name
 // that isn't a file of its latest revision.
 pub fn status(story: Story, title: Name, now: Moment, shown: Set<Name>, has_strays: Bool) -> Text {
-  var text = "{title}/{story.plan.story}: {standing(story, title, now)}"
+  var text = "{title}/{story.name()}: {standing(story, title, now)}"
   wanted = Set.of(story.visible_files(title, now))
   if has_strays or not wanted.has_all(shown) {
     text += ", OVERDUE for a takedown"
@@ -83,7 +84,7 @@ pub fn status(story: Story, title: Name, now: Moment, shown: Set<Name>, has_stra
     text += ", OVERDUE for publishing"
   }
 
-  if story.publications.get(title) is some(first) {
+  if story.current.publications.get(title) is some(first) {
     text += "; at {moment(first.at)} {published(first)}"
   }
 

@@ -95,17 +95,17 @@ pub fn Site.titles_of(self, story: Story) -> List<Name> {
 // Returns true if one of the story's plans is known to have named the title.
 pub fn Site.may_touch(self, story: Story, title: Name) -> Bool {
   story.has_named(title)
-    or (@has_title_mark(story.plan.story, title) catch _ { false })
+    or (@has_title_mark(story.name(), title) catch _ { false })
     or (@shows_later_revision(story, title) catch _ { false })
 }
 
 // An earlier release didn't mark the titles that it added. But only a plan that named this one
 // could have linked the story's private files into it.
 fn Site.shows_later_revision(self, story: Story, title: Name) -> Bool {
-  name = story.plan.story
+  name = story.name()
   if not @is_public(name, title) { return false }
   for revision in @top.list_names(revisions_path(name)) {
-    if not (revision.to_int() is some(number) and number > story.revision) { continue }
+    if not (revision.to_int() is some(number) and number > story.current.revision) { continue }
     for original in @top.list("{revisions_path(name)}/{revision}") {
       shown = @top.stat("{public_path(name, title)}/{original.name}") else continue
       if shown.is_same_file(original.stat) { return true }
@@ -117,7 +117,7 @@ fn Site.shows_later_revision(self, story: Story, title: Name) -> Bool {
 
 pub spec fn is_known_title(story: Story, title: Name) -> Bool {
   stories.was_named(story, title)
-    or Site.has_title_mark(_, story.plan.story, title) returned true
+    or Site.has_title_mark(_, story.name(), title) returned true
     or Site.shows_later_revision(title: title) returned true
 }
 
@@ -141,7 +141,7 @@ pub fn Site.load(self, name: Name) -> Story? {
     fail error.other("{@top.name_of(path)} is damaged: {e}")
   }
 
-  if story.plan.story != name {
+  if story.name() != name {
     fail error.other("{@top.name_of(path)} is another story's record")
   }
 
@@ -149,7 +149,7 @@ pub fn Site.load(self, name: Name) -> Story? {
 }
 
 pub fn Site.save(self, story: Story) {
-  @top.save(record_path(story.plan.story), json.pretty(json.encode(story)) + "\n")
+  @top.save(record_path(story.name()), json.pretty(json.encode(story)) + "\n")
 }
 
 fn record_path(name: Name) -> Text { "private/records/{name}.json" }
@@ -255,9 +255,11 @@ pub fn Site.remove_revision(self, name: Name, revision: Int) {
 }
 
 pub fn Site.remove_other_revisions(self, story: Story) {
-  folder = revisions_path(story.plan.story)
+  folder = revisions_path(story.name())
   for revision in @top.list_names(folder) {
-    if revision != "{story.revision}" { @top.remove_tree("{folder}/{revision}", durable: false) }
+    if revision != "{story.current.revision}" {
+      @top.remove_tree("{folder}/{revision}", durable: false)
+    }
   }
 }
 
@@ -272,10 +274,10 @@ fn public_path(name: Name, title: Name) -> Text { "public/{title}/{name}" }
 // Returns the files of the story's latest revision that a title is showing. A public file is a hard
 // link to the submitted one, so the disk itself says which version is out, even after a crash.
 pub fn Site.current_files(self, story: Story, title: Name) -> Set<Name> {
-  name = story.plan.story
+  name = story.name()
   var current = Set<Name>()
   if @top.stat(public_path(name, title))?.kind != :folder { return current }
-  for file in story.plan.all_files() {
+  for file in story.current.plan.all_files() {
     shown = @top.stat("{public_path(name, title)}/{file}") else continue
     if @top.stat(original_path(story, file)) is some(original) and original.is_same_file(shown) {
       current.add(file)
@@ -286,7 +288,7 @@ pub fn Site.current_files(self, story: Story, title: Name) -> Set<Name> {
 }
 
 fn original_path(story: Story, file: Name) -> Text {
-  "{revisions_path(story.plan.story)}/{story.revision}/{file}"
+  "{revisions_path(story.name())}/{story.current.revision}/{file}"
 }
 
 // For a caller without the story's lock, the folder may have just been removed.
@@ -326,8 +328,7 @@ fn Site.sync_records(self) { @top.sync("private/records") }
 pub fn Site.stage(self, story: Story, title: Name, files: [Name]) {
   // It starts from nothing, and links each of the files, of the latest revision, and no other.
   claim before io.Folder.make_folders(_, path, _, _) {
-    path == staged_folder(story.plan.story, title)
-      and Site.clear_staging(name: story.plan.story) returned _
+    path == staged_folder(story.name(), title) and Site.clear_staging(name: story.name()) returned _
   }
 
   claim before file_details.make_hard_link_in(_, original, link) {
@@ -345,8 +346,8 @@ pub fn Site.stage(self, story: Story, title: Name, files: [Name]) {
   }
 
   @sync_records()
-  staging = staged_folder(story.plan.story, title)
-  @clear_staging(story.plan.story)
+  staging = staged_folder(story.name(), title)
+  @clear_staging(story.name())
   @top.make_folders(staging, durable: false)
   for file in files {
     original = original_path(story, file)
@@ -403,5 +404,5 @@ fn staging_path(name: Name) -> Text { "private/stories/{name}/staging" }
 fn staged_folder(name: Name, title: Name) -> Text { "{staging_path(name)}/{title}" }
 
 fn staged_path(story: Story, title: Name, file: Name) -> Text {
-  "{staged_folder(story.plan.story, title)}/{file}"
+  "{staged_folder(story.name(), title)}/{file}"
 }

@@ -47,3 +47,23 @@ test "each embargo, expiry, license and head start is a time to look again" {
     now = at(time)
   }
 }
+
+test "a record in its first format still opens" {
+  story = json.decode_saved<Story>("""
+    \{
+      "plan": {budget_plan},
+      "revision": 2,
+      "publications": \{
+        "herald": \{"at": "2027-03-01T10:15:00Z", "embargo": "2027-03-01T10:00:00Z", "is_estimate": false}
+      },
+      "missed": ["post"],
+      "unreported": ["a report"],
+      "withdrawn_from": \{"herald": "2027-03-01T10:20:00Z"},
+      "earlier_titles": ["sun"]
+    }
+    """)
+  expect story.verdict("post", at("11:00")) == :behind("herald", at("11:15"))
+  expect story.verdict("herald", at("11:00")) == :withdrawn(at("10:20"))
+  expect story.current.revision == 2 and story.current.missed.has("post")
+  expect story.unreported == ["a report"] and story.has_named("sun")
+}

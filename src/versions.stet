@@ -1,0 +1,291 @@
+// One version of a story: its plan, and when each title showed it.
+import json { Json }
+import ./names { Name }
+import ./plans { Plan }
+
+pub type Version {
+  pub readonly plan: Plan,
+  pub readonly revision: Int = 1,  // Each submission's files are kept under its own number.
+  pub readonly publications: Map<Name, Publication> = Map(),
+  pub readonly missed: Set<Name> = Set(),  // titles reported to have expired without publishing
+}
+
+pub Version is Json
+
+// A title's first publication of a story, the terms that applied then, and any break since.
+pub data Publication {
+  at: Moment,  // This is read after the story is public, so it's never too early.
+  embargo: Moment,
+  head_start_end: Moment?,
+  // The time wasn't saved, as after a crash, so `at` is when the story was found to be public.
+  is_estimate: Bool,
+  is_down: Bool = false,     // It was found without the whole story, and isn't known to be back.
+  returned: Moment? = none,  // when it last came back, which is read as `at` is
+  served: Stretch? = none,   // This is noted once it has had all of a head start.
+}
+
+// The title showed the story for all of this time, without a break.
+pub data Stretch { from: Moment, until: Moment }
+
+fn Publication.unbroken_since(self) -> Moment { max(@at, @returned else @at) }
+
+// Returns when a head start of this length began, if the title is known to have had all of it.
+fn Publication.served_from(self, length: Duration) -> Moment? {
+  stretch = try @served
+  if stretch.until - stretch.from >= length { max(@at, stretch.from) } else { none }
+}
+
+// A head start that was broken off begins again.
+fn Publication.head_start_from(self, length: Duration) -> Moment {
+  @served_from(length) else @unbroken_since()
+}
+
+pub type Verdict =
+  | allowed
+  | not_planned
+  | withdrawn(at: Moment)
+  | expired(at: Moment)
+  | embargoed(until: Moment)
+  | waiting_for(lead: Name)  // The head start hasn't begun, or has to begin again.
+  | behind(lead: Name, until: Moment)
+
+pub fn Version.new(take plan: Plan, revision: Int) -> Version { Version { plan, revision } }
+
+// For a record in its first format.
+pub fn Version.restore(
+  take plan: Plan,
+  revision: Int,
+  take publications: Map<Name, Publication>,
+  take missed: Set<Name>,
+) -> Version {
+  Version { plan, revision, publications, missed }
+}
+
+// Returns when it expired in the title, if it has.
+pub fn Version.expiry(self, title: Name, now: Moment) -> Moment? {
+  end = try @plan.titles.get(title)?.expires
+  if end <= now { end } else { none }
+}
+
+// Says whether the head start holds the title back. Once the story is over in the lead, a head
+// start that has begun runs out by the clock.
+pub fn Version.head_start_verdict(self, title: Name, now: Moment, is_lead_over: Bool) -> Verdict {
+  claim (result is :allowed) == keeps_head_start(self, title, now, is_lead_over)
+
+  lead = @plan.head_start else return :allowed
+  if lead.title == title { return :allowed }
+  first = @publications.get(lead.title) else return :waiting_for(lead.title)
+  length = lead.length.duration()
+  if first.is_down and first.served_from(length) is none and not is_lead_over {
+    return :waiting_for(lead.title)
+  }
+
+  began = first.head_start_from(length)
+  if now - began < length { :behind(lead.title, began + length) } else { :allowed }
+}
+
+// Returns none if there's no head start, or if it hasn't begun.
+pub fn Version.head_start_end(self) -> Moment? {
+  lead = try @plan.head_start
+  first = try @publications.get(lead.title)
+  length = lead.length.duration()
+  first.head_start_from(length) + length
+}
+
+// Returns the lead if it has published, but isn't known to have had all of its head start.
+pub fn Version.unserved_lead(self) -> Name? {
+  lead = try @plan.head_start
+  first = try @publications.get(lead.title)
+  if first.served_from(lead.length.duration()) is none { lead.title } else { none }
+}
+
+// Returns true if the title has published the story, and it hasn't been found down since.
+pub fn Version.is_up(self, title: Name) -> Bool { @publications.get(title)?.is_down == false }
+
+pub fn Version.is_down(self, title: Name) -> Bool { @publications.get(title)?.is_down == true }
+
+// Returns what a title that may show it should have.
+pub fn Version.files_at(self, now: Moment) -> List<Name> {
+  claim not result.is_empty()
+  claim every file: Name { result.has(file) == may_include(@plan, file, now) }
+
+  var files = copy @plan.files
+  for picture, license in @plan.pictures {
+    if license.from <= now < license.until { files.push(picture) }
+  }
+
+  files
+}
+
+// Returns the next time at which any title's files may have to change.
+pub fn Version.next_change(self, now: Moment) -> Moment? {
+  claim if result is some(next) { next > now }
+
+  claim every later: Moment {
+    if now <= later and (if result is some(next) { later < next }) { is_steady(self, now, later) }
+  }
+
+  var soonest = sooner(none, @head_start_end(), now)
+  for _, terms in @plan.titles {
+    invariant wakes_for(soonest, @head_start_end(), now)
+    invariant every title, done in @plan.titles {
+      _rest.has(title)
+        or (wakes_for(soonest, done.embargo, now) and wakes_for(soonest, done.expires, now))
+    }
+
+    soonest = sooner(sooner(soonest, terms.embargo, now), terms.expires, now)
+  }
+
+  for _, license in @plan.pictures {
+    invariant wakes_for(soonest, @head_start_end(), now)
+    invariant every _, done in @plan.titles {
+      wakes_for(soonest, done.embargo, now) and wakes_for(soonest, done.expires, now)
+    }
+
+    invariant every picture, done in @plan.pictures {
+      _rest.has(picture)
+        or (wakes_for(soonest, done.from, now) and wakes_for(soonest, done.until, now))
+    }
+
+    soonest = sooner(sooner(soonest, license.from, now), license.until, now)
+  }
+
+  soonest
+}
+
+// Returns the earlier of two times, but ignores a candidate that has come already.
+pub fn sooner(best: Moment?, candidate: Moment?, now: Moment) -> Moment? {
+  if candidate is some(at) and at > now { min(at, best else at) } else { best }
+}
+
+spec fn wakes_for(alarm: Moment?, event: Moment?, now: Moment) -> Bool {
+  if event is some(at) and at > now { alarm is some(rings) and rings <= at } else { true }
+}
+
+// Notes that the title has begun to show it, for the first time or after a break.
+pub fn Version.note_public(edit self, title: Name, latest: Publication) {
+  claim every other: Name {
+    other == title or @publications.get(other) == (old @publications).get(other)
+  }
+
+  claim if (old @publications).get(title) is some(was) {
+    @publications.get(title) == some(
+      if was.is_down { Publication { ..was, is_down: false, returned: latest.at } } else { was }
+    )
+  } else {
+    @publications.get(title) == latest
+  }
+
+  if edit @publications.get(title) is some(first) {
+    if first.is_down { first.returned = latest.at }
+    first.is_down = false
+    return
+  }
+
+  @publications[title] = latest
+}
+
+// Notes whether a title that has published the story still has all of it.
+pub fn Version.note_seen(edit self, title: Name, is_whole: Bool, now: Moment) {
+  claim every other: Name {
+    other == title or @publications.get(other) == (old @publications).get(other)
+  }
+
+  claim if (old @publications).get(title) is some(was) {
+    @publications.get(title) is some(first)
+      and first.at == was.at
+      and first.returned == was.returned
+      and first.is_down == (was.is_down or not is_whole)
+      and (first.served == was.served
+        or (not first.is_down
+          and first.served is some(seen)
+          and seen.until == now
+          and seen.from >= was.at
+          and if was.returned is some(back) { seen.from >= back }))
+  } else {
+    not @publications.has(title)
+  }
+
+  edit first = @publications.get(title) else return
+  if not is_whole { first.is_down = true }
+  if first.is_down { return }
+
+  lead = @plan.head_start else return
+  (since, length) = (first.unbroken_since(), lead.length.duration())
+  if lead.title == title and first.served_from(length) is none and now - since >= length {
+    first.served = Stretch { from: since, until: now }
+  }
+}
+
+pub fn Version.note_missed(edit self, title: Name) { @missed.add(title) }
+
+// Replaces the plan. A title that's dropped or embargoed again starts afresh, or else a postponed
+// lead would find its head start used up.
+pub fn Version.revise(edit self, take plan: Plan, revision: Int, now: Moment) {
+  claim identical(@plan, old plan) and @revision == revision
+  claim every title: Name {
+    if @plan.titles.get(title) is some(terms) and terms.embargo <= now {
+      @publications.get(title) == (old @publications).get(title)
+    } else {
+      not @publications.has(title)
+    }
+  }
+
+  // A missed edition is only forgotten if it's dropped or has a new chance.
+  claim every title, terms in @plan.titles {
+    @missed.has(title) == ((old @missed).has(title) and terms.expires is some(end) and end <= now)
+  }
+
+  @publications.retain((title, _) => plan.titles.get(title) is some(terms) and terms.embargo <= now)
+  @missed.retain(title => plan.titles.get(title)?.expires is some(end) and end <= now)
+  @plan = plan
+  @revision = revision
+}
+
+// The rules in the spec's words, for claims. They call none of the code above.
+pub spec fn has_begun(version: Version, title: Name, now: Moment) -> Bool {
+  version.plan.titles.get(title) is some(terms) and terms.embargo <= now
+}
+
+pub spec fn has_expired(version: Version, title: Name, now: Moment) -> Bool {
+  version.plan.titles.get(title) is some(terms) and terms.expires is some(end) and end <= now
+}
+
+pub spec fn keeps_head_start(
+  version: Version,
+  title: Name,
+  now: Moment,
+  is_lead_over: Bool,
+) -> Bool {
+  lead = version.plan.head_start else return true
+  length = lead.length.duration()
+  title == lead.title
+    or (version.publications.get(lead.title) is some(first)
+      and now - first.at >= length
+      and if first.served is some(seen) and seen.until - seen.from >= length {
+        now - seen.from >= length
+      } else {
+        (not first.is_down or is_lead_over)
+          and if first.returned is some(back) { now - back >= length }
+      })
+}
+
+pub spec fn may_include(plan: Plan, file: Name, now: Moment) -> Bool {
+  plan.files.has(file)
+    or (plan.pictures.get(file) is some(license) and license.from <= now < license.until)
+}
+
+// The version's terms say the same at both times.
+pub spec fn is_steady(version: Version, now: Moment, later: Moment) -> Bool {
+  (every title: Name {
+    has_begun(version, title, later) == has_begun(version, title, now)
+      and has_expired(version, title, later) == has_expired(version, title, now)
+      and keeps_head_start(version, title, later, true)
+        == keeps_head_start(version, title, now, true)
+      and keeps_head_start(version, title, later, false)
+        == keeps_head_start(version, title, now, false)
+  })
+    and every file: Name {
+      may_include(version.plan, file, later) == may_include(version.plan, file, now)
+    }
+}
