@@ -9,25 +9,27 @@ import ./plans { Plan }
 import ./records { Record }
 import ./report
 import ./site as sites { Site, StoryLock }
-import ./stories { Story, Withdrawal }
+import ./stories { Role, Story, Withdrawal }
 
 const plan_file = "plan.json"
 
 // A withdrawal has 15 s in all, and may wait twice.
 const withdrawal_lock_wait = 3s
 
-// Takes a private copy of a story, or of a new revision. Nothing counts until its record is saved.
-pub fn submit(site: Site, folder: Path) {
+// Takes a private copy of a story, a correction or an update. Nothing counts until its record is
+// saved.
+pub fn submit(site: Site, folder: Path, role: Role) {
   source = io.Folder.open_to_read(folder)
   text = source.read(plan_file)
   plan = plans.parse(text) catch e { fail error.other("{source.name_of(plan_file)}: {e}") }
   name = plan.story
   if site.find_mark(name, only: none) is not none { fail withdrawn_for_good(name) }
   check_titles(site, plan)
+  if role is :update { _ = load_existing(site, name) }  // The lock would leave a folder behind.
 
   _turn = site.lock_revisions(name)
   earlier = site.load(name)
-  if earlier is some(story) { check_not_withdrawn(story) }
+  if earlier is some(story) { check_revision(story, role, plan) }
   check_name_is_free(site, plan, earlier)
 
   // The copy may replace a later revision, whose files are all that's known of a title.
@@ -35,24 +37,30 @@ pub fn submit(site: Site, folder: Path) {
     site.mark_titles(name, site.titles_of(story).filter(title => not story.has_named(title)))
   }
 
-  revision = (earlier?.current.revision else 0) + 1
-  add_revision(site, source, plan, revision) catch e {
+  revision = earlier?.next_revision() else 1
+  add_revision(site, source, role, plan, revision) catch e {
     discard_if_unsaved(site, name, revision) catch _ {}  // The first problem is the one to report.
     fail e
   }
 }
 
-fn add_revision(site: Site, source: io.Folder, plan: Plan, revision: Int) {
+fn add_revision(site: Site, source: io.Folder, role: Role, plan: Plan, revision: Int) {
   name = plan.story
   site.store_revision(name, revision, source, plan.all_files())
 
   // The story may have been published or withdrawn during the copy, so it's loaded again.
   lock = site.lock_story(name, forever)
-  var record = next_record(site, lock, plan)
+  var record = next_record(site, lock, role, plan)
   record.save(site)
-  _ = output.print("{name}: submitted revision {record.story.current.revision}")
-  editions.correct(site, edit record)
-  if record.story.current.revision > 1 { site.sync_titles(site.titles_of(record.story)) }
+  if role is :update {
+    _ = output.print("{name}: scheduled revision {revision}")
+  } else {
+    _ = output.print("{name}: submitted revision {revision}")
+    if record.story.update is not none { _ = output.print("{name}: its update is unchanged") }
+  }
+
+  editions.correct(site, edit record, role)
+  if revision > 1 { site.sync_titles(site.titles_of(record.story)) }
   site.remove_other_revisions(record.story)
 }
 
@@ -61,25 +69,28 @@ fn add_revision(site: Site, source: io.Folder, plan: Plan, revision: Int) {
 fn discard_if_unsaved(site: Site, name: Name, revision: Int) {
   claim before Site.remove_revision(_, story, removed) {
     last Site.load(_, story) returned saved
-      and if saved is some(found) { found.current.revision != removed }
+      and if saved is some(found) {
+        found.current.revision != removed
+          and if found.update is some(update) { update.version.revision != removed }
+      }
   }
 
-  if site.load(name)?.current.revision != revision { site.remove_revision(name, revision) }
+  if site.load(name)?.has_revision(revision) != true { site.remove_revision(name, revision) }
 }
 
 // Returns the record that submitting this plan would leave.
-fn next_record(site: Site, lock: StoryLock, plan: Plan) -> Record {
+fn next_record(site: Site, lock: StoryLock, role: Role, plan: Plan) -> Record {
   from lock
 
   // A new revision hides any publication that a crash left unrecorded.
-  claim before Record.revise(earlier, _, _) {
+  claim before Record.revise(earlier, _, _, _) {
     every title, _ in earlier.story.current.plan.titles {
       editions.recover_publication(title: title) called
     }
   }
 
   // A title is only named for the first time if it was found to have nothing of this name.
-  claim before Record.revise(earlier, next, _) {
+  claim before Record.revise(earlier, _, next, _) {
     every title, _ in next.titles {
       stories.was_named(earlier.story, title)
         or Site.has_title_mark(_, next.story, title) returned true
@@ -88,20 +99,26 @@ fn next_record(site: Site, lock: StoryLock, plan: Plan) -> Record {
   }
 
   var record = Record.load(site, lock) else {
+    if role is :update { fail no_such_story(plan.story) }
     check_name_is_free(site, plan, earlier: none)
     return Record.create(lock, plan)
   }
 
   record.read_marks(site)
-  check_not_withdrawn(record.story)
+  check_revision(record.story, role, plan)
   check_name_is_free(site, plan, record.story)
   editions.inspect_all(site, edit record)
-  record.revise(plan, Clock.now())
+  record.revise(role, plan, Clock.now())
   record
 }
 
-fn check_not_withdrawn(story: Story) {
+fn check_revision(story: Story, role: Role, plan: Plan) {
   if story.withdrawn is not none { fail withdrawn_for_good(story.name()) }
+  if story.left_out(role, plan) is some(title) {
+    fail error.other(
+      "the update of {story.name()} has to name {title}, like every title of its current plan"
+    )
+  }
 }
 
 fn withdrawn_for_good(name: Name) -> error.Error {
@@ -133,6 +150,23 @@ fn check_name_is_free(site: Site, plan: Plan, earlier: Story?) {
       fail error.other("{title} already has something named {plan.story}")
     }
   }
+}
+
+// Discards the story's update.
+pub fn cancel(site: Site, name: Name) {
+  _ = load_existing(site, name)  // The lock would leave a folder behind.
+  lock = site.lock_story(name, forever)
+  var record = Record.load(site, lock) else fail no_such_story(name)
+  revision = revision_to_cancel(record.story)
+  record.cancel_update()
+  record.save(site)
+  _ = output.print("{name}: canceled its update")
+  site.remove_revision(name, revision)
+}
+
+fn revision_to_cancel(story: Story) -> Int {
+  update = story.update else fail error.other("{story.name()} has no update")
+  update.version.revision
 }
 
 // The withdrawal is saved first, so that if this is interrupted, the publisher finishes it.
@@ -189,7 +223,7 @@ fn check_withdrawal(site: Site, name: Name, only: Name?) {
 
   story = saved else fail no_such_story(name)
   title = only else return
-  if not story.current.plan.titles.has(title) and not is_left_behind(site, story, title) {
+  if not story.plans_for(title) and not is_left_behind(site, story, title) {
     fail error.other("the plan of {name} has no title {title}")
   }
 }

@@ -8,7 +8,7 @@ import ./output
 import ./records { Record }
 import ./report
 import ./site as sites { Site }
-import ./stories { Story, Withdrawal }
+import ./stories { Role, Story, Withdrawal }
 import ./versions
 
 // Removes whatever is public and isn't allowed. That covers titles that the plan has dropped.
@@ -438,9 +438,11 @@ fn report_absence(site: Site, edit record: Record, title: Name) {
 
 // Swaps a new revision in for the editions that are public, so that readers see no gap. Whatever is
 // left of the old one comes down even if that fails, since its terms are no longer known.
-pub fn correct(site: Site, edit record: Record) {
+pub fn correct(site: Site, edit record: Record, role: Role) {
   for_each_title(record.story.current.plan.titles.keys(), title => {
-    if site.is_public(record.name(), title) { put_up(site, edit record, title, shown: Set()) }
+    if role is :current and site.is_public(record.name(), title) {
+      put_up(site, edit record, title, shown: Set())
+    }
   }) catch e {
     take_down(site, edit record)
     fail e

@@ -47,6 +47,8 @@ data Options {
 type Command =
   | init(titles: Titles)             // make the site, or add titles to it
   | submit(folder: cli.File)         // copy in a story, from a folder with its plan.json and files
+  | schedule(folder: cli.File)       // copy in a story's next version, to replace it at its embargo
+  | cancel(story: Name)              // discard a story's update, if no title has shown it
   | withdraw(story: Name, Withdraw)  // take a story down for good
   | catch_up                         // bring the public folders up to date once
   | run                              // catch up, and then keep them up to date
@@ -72,7 +74,9 @@ fn execute(path: Path, command: Command) -> u8 {
 
   match command {
     :init(titles) => init(path, titles)
-    :submit(folder) => desk.submit(Site.open(path), folder.path())
+    :submit(folder) => desk.submit(Site.open(path), folder.path(), :current)
+    :schedule(folder) => desk.submit(Site.open(path), folder.path(), :update)
+    :cancel(story) => desk.cancel(Site.open(path), story)
     :withdraw(story, from) => desk.withdraw(Site.open(path), story, from.title)
     :catch_up => if not publisher.catch_up(Site.open(path)) { return 1 }
     :status(story) => if not desk.print_status(Site.open(path), story) { return 1 }

@@ -6,7 +6,7 @@ import server/scenarios {
   CommandResult, checkpoint, kill, move_clock, main_host, run_command, write_file,
 }
 import ./main
-import ./samples { at, budget_plan }
+import ./samples { at, budget_plan, preview_plan, update_plan }
 
 // Runs a scene on a site with two titles, and with the sample story's files in draft/.
 pub fn with_site(scene: fn()) {
@@ -57,6 +57,29 @@ pub fn submit_plan(plan: Str = budget_plan) {
   _ = succeed("submit draft")
 }
 
+// Each of the update's files starts with this word.
+pub fn write_update(plan: Str = update_plan, word: Str = "full") {
+  write_file("update/plan.json", plan)
+  for file in ["index.html", "speech.txt", "early.jpg", "late.jpg"] {
+    write_file("update/{file}", "{word} {file}")
+  }
+}
+
+pub fn schedule_plan(plan: Str = update_plan, word: Str = "full") {
+  write_update(plan, word)
+  _ = succeed("schedule update")
+}
+
+// Runs a scene in which the Sun has joined the site, and nothing is public yet.
+pub fn with_update(current: Str = preview_plan, update: Str = update_plan, scene: fn()) {
+  with_site(() => {
+    _ = succeed("init sun")
+    submit_plan(current)
+    schedule_plan(update)
+    scene()
+  })
+}
+
 pub fn set_clock(time_of_day: Str) {
   move_clock(at(time_of_day) - Moment.from_ms(checkpoint().at))
 }
@@ -75,9 +98,11 @@ pub fn catch_up_with_damaged_record() {
 }
 
 // Returns everything in a title's public folder, even what's hidden, as in "a a/index.html".
-pub fn shown_in(title: Str) -> Text {
+pub fn shown_in(title: Str) -> Text { listing("site/public/{title}") }
+
+pub fn listing(folder: Path) -> Text {
   main_host().run_function(() => {
-    entries = io.walk("site/public/{title}", _ => true) catch e { panic("{e}") }
+    entries = io.walk(folder, _ => true) catch e { panic("{e}") }
     entries.map(entry => copy entry.name).join(" ")
   })
 }

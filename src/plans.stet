@@ -33,3 +33,14 @@ pub fn parse(source: [u8]) -> Plan { json.decode_strict<Plan>(source) }
 pub fn Plan.is_whole(self, shown: Set<Name>) -> Bool { @files.all(file => shown.has(file)) }
 
 pub fn Plan.all_files(self) -> List<Name> { @files + @pictures.keys() }
+
+// Returns a title that the other plan names and this one doesn't.
+pub fn Plan.first_missing(self, other: Plan) -> Name? {
+  claim (result is none) == every title, _ in other.titles { @titles.has(title) }
+
+  for title, _ in other.titles {
+    if not @titles.has(title) { return title }
+  }
+
+  none
+}

@@ -4,7 +4,7 @@ import ./marks
 import ./names { Name }
 import ./plans { Plan }
 import ./site as sites { Site, StoryLock }
-import ./stories { Story }
+import ./stories { Role, Story }
 
 pub type Record {
   lock: read StoryLock,
@@ -78,11 +78,11 @@ pub fn Record.note_missed(edit self, title: Name) { @story.note_missed(title) }
 pub fn Record.note_unreported(edit self, line: Str) { @story.note_unreported(line) }
 pub fn Record.note_reported(edit self) { @story.note_reported() }
 
-pub fn Record.revise(edit self, take plan: Plan, now: Moment) {
-  require plan.story == @story.name()
-
-  @story.revise(plan, now)
+pub fn Record.revise(edit self, role: Role, take plan: Plan, now: Moment) {
+  @story.revise(role, plan, now)
 }
+
+pub fn Record.cancel_update(edit self) { @story.cancel_update() }
 
 pub fn Record.withdraw(edit self, only: Name?, now: Moment) { @story.withdraw(only, now) }
 

@@ -17,6 +17,31 @@ pub const budget_plan = """
   }
   """
 
+// A preview, and the full story that's to replace it.
+pub const preview_plan = """
+  \{
+    "story": "budget",
+    "files": ["index.html", "table.csv"],
+    "titles": \{
+      "herald": \{"embargo": "2027-03-01T09:30:00Z"},
+      "post": \{"embargo": "2027-03-01T09:45:00Z"}
+    }
+  }
+  """
+
+pub const update_plan = """
+  \{
+    "story": "budget",
+    "files": ["index.html", "speech.txt"],
+    "titles": \{
+      "herald": \{"embargo": "2027-03-01T12:30:00Z"},
+      "post": \{"embargo": "2027-03-01T13:00:00Z"},
+      "sun": \{"embargo": "2027-03-01T15:00:00Z"}
+    },
+    "head_start": \{"title": "herald", "length": "2h"}
+  }
+  """
+
 // Takes a time such as "10:30".
 pub fn at(time_of_day: Str) -> Moment {
   time.parse("2027-03-01T{time_of_day}:00Z") else panic("{time_of_day} isn't a time")

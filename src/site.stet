@@ -257,9 +257,8 @@ pub fn Site.remove_revision(self, name: Name, revision: Int) {
 pub fn Site.remove_other_revisions(self, story: Story) {
   folder = revisions_path(story.name())
   for revision in @top.list_names(folder) {
-    if revision != "{story.current.revision}" {
-      @top.remove_tree("{folder}/{revision}", durable: false)
-    }
+    if revision.to_int() is some(number) and story.has_revision(number) { continue }
+    @top.remove_tree("{folder}/{revision}", durable: false)
   }
 }
 

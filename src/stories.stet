@@ -10,15 +10,23 @@ import ./versions {
 
 pub type Story {
   pub readonly current: Version,
+  pub readonly update: Update? = none,
+  last_revision: Int = 1,  // the last number that was given out, even to an update that's gone
   pub readonly unreported: List<Text> = [],  // reports of delays that may not have been delivered
-  pub readonly withdrawn: Moment? = none,    // from every title, even one that a later plan adds
+  pub readonly withdrawn: Moment? = none,  // from every title, even one that a later plan adds
   withdrawn_from: Map<Name, Moment> = Map(),
-  earlier_titles: Set<Name> = Set(),  // those that the plans before this one named
+  earlier_titles: Set<Name> = Set(),  // those that its replaced or canceled plans named
 }
+  // The update names every title of the current plan.
+  claim if @update is some(update) {
+    update.version.plan.story == @current.plan.story
+      and every title, _ in @current.plan.titles { update.version.plan.titles.has(title) }
+  }
+
   // A title comes to be named only by a plan, and then stays so.
   claim every method {
     every title: Name {
-      was_named(self, title) == (was_named(old self, title) or @current.plan.titles.has(title))
+      was_named(self, title) == (was_named(old self, title) or is_planned(self, title))
     }
   }
 
@@ -46,7 +54,14 @@ pub Story is Json {
     } = take old
 
     current = Version.restore(plan, revision, publications, missed)
-    Story { current, unreported, withdrawn, withdrawn_from, earlier_titles }
+    Story {
+      current,
+      last_revision: revision,
+      unreported,
+      withdrawn,
+      withdrawn_from,
+      earlier_titles,
+    }
   }
 }
 
@@ -64,13 +79,22 @@ data StoryV1 {
 
 pub StoryV1 is Json
 
+// The story's next version.
+pub type Update { pub readonly version: Version }
+
+pub Update is Json
+
+pub type Role = current | update
+
 // It's from one title, or from all if that's none.
 pub data Withdrawal { only: Name?, at: Moment }
 
 pub fn Withdrawal.covers(self, title: Name) -> Bool { @only is none or @only == title }
 
 pub fn Story.new(take plan: Plan) -> Story {
-  claim result.current.publications.is_empty() and result.earlier_titles.is_empty()
+  claim result.current.publications.is_empty()
+    and result.update is none
+    and result.earlier_titles.is_empty()
 
   Story { current: Version.new(plan, revision: 1) }
 }
@@ -79,11 +103,42 @@ pub fn Story.name(self) -> Name { @current.plan.story }
 
 // In any other title, whatever has the story's name is the title's own.
 pub fn Story.has_named(self, title: Name) -> Bool {
-  @current.plan.titles.has(title) or @earlier_titles.has(title)
+  @plans_for(title) or @earlier_titles.has(title)
+}
+
+pub fn Story.plans_for(self, title: Name) -> Bool {
+  @current.plan.titles.has(title)
+    or (@update is some(update) and update.version.plan.titles.has(title))
+}
+
+// Returns the current plan's titles, and then those that the update adds.
+pub fn Story.planned_titles(self) -> List<Name> {
+  var titles = @current.plan.titles.keys()
+  if @update is some(update) {
+    titles.append(
+      update.version.plan.titles.keys().filter(title => not @current.plan.titles.has(title))
+    )
+  }
+
+  titles
 }
 
 pub fn Story.named_titles(self) -> List<Name> {
-  Set.of(@current.plan.titles.keys()).union(@earlier_titles).keys()
+  Set.of(@planned_titles()).union(@earlier_titles).keys()
+}
+
+pub fn Story.next_revision(self) -> Int { @last_revision + 1 }
+
+pub fn Story.has_revision(self, revision: Int) -> Bool {
+  @current.revision == revision or @update?.version.revision == revision
+}
+
+// Returns a title of the current plan that the update wouldn't name, if this plan took the role.
+pub fn Story.left_out(self, role: Role, plan: Plan) -> Name? {
+  match role {
+    :current => (try @update).version.plan.first_missing(plan)
+    :update => plan.first_missing(@current.plan)
+  }
 }
 
 pub fn Story.withdrawals(self) -> List<Withdrawal> {
@@ -169,9 +224,25 @@ pub fn Story.note_missed(edit self, title: Name) { @current.note_missed(title) }
 pub fn Story.note_unreported(edit self, line: Str) { @unreported.push(line) }
 pub fn Story.note_reported(edit self) { @unreported.clear() }
 
-pub fn Story.revise(edit self, take plan: Plan, now: Moment) {
-  @earlier_titles.extend(@current.plan.titles.keys())
-  @current.revise(plan, @current.revision + 1, now)
+// Corrects the current version, or schedules an update in place of any other.
+pub fn Story.revise(edit self, role: Role, take plan: Plan, now: Moment) {
+  require plan.story == @name() and @left_out(role, plan) is none
+
+  @last_revision = @next_revision()
+  if role is :current {
+    @earlier_titles.extend(@current.plan.titles.keys())
+    @current.revise(plan, @last_revision, now)
+  } else if edit @update is some(update) {
+    @earlier_titles.extend(update.version.plan.titles.keys())
+    update.version.revise(plan, @last_revision, now)
+  } else {
+    @update = Update { version: Version.new(plan, @last_revision) }
+  }
+}
+
+pub fn Story.cancel_update(edit self) {
+  update = @update.take() else return
+  @earlier_titles.extend(update.version.plan.titles.keys())
 }
 
 // Withdraws the story from one title, or from all if that's none.
@@ -201,7 +272,12 @@ pub spec fn is_withdrawn(story: Story, title: Name) -> Bool {
 }
 
 pub spec fn was_named(story: Story, title: Name) -> Bool {
-  story.current.plan.titles.has(title) or story.earlier_titles.has(title)
+  is_planned(story, title) or story.earlier_titles.has(title)
+}
+
+pub spec fn is_planned(story: Story, title: Name) -> Bool {
+  story.current.plan.titles.has(title)
+    or (story.update is some(update) and update.version.plan.titles.has(title))
 }
 
 spec fn has_ended(story: Story, title: Name, now: Moment) -> Bool {

@@ -1,0 +1,91 @@
+// Scheduling and canceling an update.
+import server/scenarios { main_host, read_file, write_file }
+import ./newsroom {
+  catch_up_at, contents, embargo, listing, no_picture, refusal, schedule_plan, shown_in,
+  submit_plan, succeed, with_site, with_update, write_update,
+}
+import ./samples { preview_plan, update_plan }
+
+with scenarios
+
+fn expect_refusal(arguments: Str, reason: Str) {
+  before = (listing("site"), contents("site/private/records/budget.json"))
+  outcome = embargo(arguments)
+  expect outcome.exit_code == 1 and outcome.stdout == "" and outcome.stderr.contains(reason)
+  expect (listing("site"), contents("site/private/records/budget.json")) == before
+}
+
+test "updates are numbered along with submissions, and only the two versions are kept" {
+  with_update(scene: () => {
+    expect succeed("submit draft")
+      == "budget: submitted revision 3\nbudget: its update is unchanged\n"
+    expect succeed("schedule update") == "budget: scheduled revision 4\n"
+    expect listing("site/private/stories/budget/revisions")
+      == "3 3/index.html 3/table.csv 4 4/index.html 4/speech.txt"
+    expect succeed("cancel budget") == "budget: canceled its update\n"
+    expect listing("site/private/stories/budget/revisions") == "3 3/index.html 3/table.csv"
+    expect succeed("submit draft") == "budget: submitted revision 5\n"
+  })
+}
+
+test "scheduling and canceling leave a live story as it is" {
+  with_update(scene: () => {
+    _ = catch_up_at("10:00")
+    expect succeed(each("schedule update", "cancel budget")).lines().size == 1
+    expect catch_up_at("12:29").is_empty() and shown_in("sun") == ""
+    expect shown_in("herald") == no_picture and shown_in("post") == no_picture
+  })
+}
+
+test "the update has to name every title of the current plan" {
+  with_update(scene: () => {
+    _ = succeed("init globe")
+    write_update(update_plan.replace("post", "globe"))
+    expect_refusal("schedule update", "post")
+    write_file("draft/plan.json", preview_plan.replace("post", "globe"))
+    expect_refusal("submit draft", "globe")
+    submit_plan(preview_plan.replace("post", "sun"))
+  })
+}
+
+test "an update is checked like a submission, and needs a story" {
+  with_update(scene: () => {
+    write_file("site/public/globe/budget/index.html", "the Globe's own")
+    (was, now, reason) = each(
+      ("budget", "arts", "there's no story arts"),
+      ("sun", "psot", "the site has no title psot"),
+      ("sun", "globe", "already has something named budget"),
+      ("speech.txt", "missing.txt", "missing.txt"),
+      ("2h", "0s", "longer than 0s"),
+    )
+    write_update(update_plan.replace(was, now))
+    expect_refusal("schedule update", reason)
+  })
+}
+
+test "a withdrawn story gets no update" {
+  with_update(scene: () => {
+    _ = succeed("withdraw budget")
+    expect_refusal("schedule update", "withdrawn for good")
+  })
+}
+
+test "there's nothing to cancel without an update" {
+  with_update(scene: () => {
+    _ = succeed("cancel budget")
+    expect_refusal("cancel budget", "no update")
+    expect_refusal("cancel arts", "there's no story arts")
+  })
+}
+
+test "wherever the disk fills up, an update that isn't saved takes no space and replaces nothing" {
+  with_update(scene: () => {
+    write_update(word: "other")
+    room = each(0..80) * 25
+    main_host().edit_disk(disk => { disk.free_bytes = room })
+    if embargo("schedule update").exit_code != 0 {
+      expect room < 1975 and main_host().edit_disk(disk => disk.free_bytes) == room
+      expect read_file("site/private/stories/budget/revisions/2/index.html") == "full index.html"
+    }
+  })
+}
