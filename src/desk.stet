@@ -294,6 +294,13 @@ fn print_story(site: Site, take story: Story) {
       Console.print("{title}/{name}: {report.withdrawn(at)}")
     }
   }
+
+  update = story.update else return
+  for title, _ in update.version.plan.titles {
+    Console.print(
+      report.status(story, :update, title, Clock.now(), shown: Set(), has_strays: false)
+    )
+  }
 }
 
 fn print_edition(site: Site, story: Story, title: Name) {
@@ -301,7 +308,7 @@ fn print_edition(site: Site, story: Story, title: Name) {
   is_public = site.is_public(name, title)
   shown = site.current_files(story, title)
   has_strays = is_public and (shown.is_empty() or site.public_names(name, title).size > shown.size)
-  Console.print(report.status(story, title, Clock.now(), shown, has_strays))
+  Console.print(report.status(story, :current, title, Clock.now(), shown, has_strays))
 }
 
 fn load_existing(site: Site, name: Name) -> Story { site.load(name) else fail no_such_story(name) }

@@ -425,9 +425,9 @@ fn report_absence(site: Site, edit record: Record, title: Name) {
   is_newly_missed = record.story.verdict(title, now) is :expired(_)
     and not record.story.current.publications.has(title)
     and not record.story.current.missed.has(title)
-  if not is_newly_missed and not record.story.is_stranded(title, now) { return }
+  if not is_newly_missed and not record.story.is_stranded(:current, title, now) { return }
 
-  event = "not published: {report.standing(record.story, title, now)}"
+  event = "not published: {report.standing(record.story, :current, title, now)}"
   if is_newly_missed {
     record.note_missed(title)
     report_and_save(site, edit record, title, now, event)

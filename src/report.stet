@@ -4,7 +4,7 @@ import time
 import ./names { Name }
 import ./output
 import ./plans { Plan }
-import ./stories { Story }
+import ./stories { Role, Story }
 import ./versions { Publication, Verdict }
 
 pub fn print(now: Moment, name: Name, title: Name, event: Str) {
@@ -13,6 +13,10 @@ pub fn print(now: Moment, name: Name, title: Name, event: Str) {
 
 pub fn line(now: Moment, name: Name, title: Name, event: Str) -> Text {
   "{moment(now)} {title}/{name}: {event}"
+}
+
+fn subject(name: Name, role: Role, title: Name) -> Text {
+  if role is :update { "{title}/{name} update" } else { "{title}/{name}" }
 }
 
 pub fn published(publication: Publication) -> Text {
@@ -56,14 +60,14 @@ pub fn removed(plan: Plan, file: Str, now: Moment) -> Text {
   "took down {printf.replace_control_chars(file)}, which the plan doesn't allow"
 }
 
-pub fn standing(story: Story, title: Name, now: Moment) -> Text {
-  match story.verdict(title, now) {
+pub fn standing(story: Story, role: Role, title: Name, now: Moment) -> Text {
+  match story.verdict_on(role, title, now) {
     :allowed => "released"
     :not_planned => "not in the plan"
     :withdrawn(at) => withdrawn(at)
     :expired(at) => "expired at {moment(at)}"
     :embargoed(until) => "embargoed until {moment(until)}"
-    :waiting_for(lead) if story.is_stranded(title, now) => {
+    :waiting_for(lead) if story.is_stranded(role, title, now) => {
       "needs a new plan, as {lead} can no longer use its head start"
     }
     :waiting_for(lead) => "waiting for {lead} to publish"
@@ -75,16 +79,23 @@ pub fn withdrawn(at: Moment) -> Text { "withdrawn at {moment(at)}" }
 
 // Sets what the rules say beside what's on the disk. A stray is anything under the story's name
 // that isn't a file of its latest revision.
-pub fn status(story: Story, title: Name, now: Moment, shown: Set<Name>, has_strays: Bool) -> Text {
-  var text = "{title}/{story.name()}: {standing(story, title, now)}"
-  wanted = Set.of(story.visible_files(title, now))
+pub fn status(
+  story: Story,
+  role: Role,
+  title: Name,
+  now: Moment,
+  shown: Set<Name>,
+  has_strays: Bool,
+) -> Text {
+  var text = "{subject(story.name(), role, title)}: {standing(story, role, title, now)}"
+  wanted = Set.of(story.files_of(role, title, now))
   if has_strays or not wanted.has_all(shown) {
     text += ", OVERDUE for a takedown"
   } else if shown != wanted {
     text += ", OVERDUE for publishing"
   }
 
-  if story.current.publications.get(title) is some(first) {
+  if story.version(role).publications.get(title) is some(first) {
     text += "; at {moment(first.at)} {published(first)}"
   }
 

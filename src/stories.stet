@@ -5,7 +5,7 @@ import json { Json }
 import ./names { Name }
 import ./plans { HeadStart, Plan }
 import ./versions {
-  Publication, Verdict, Version, has_begun, has_expired, keeps_head_start, may_include,
+  Publication, Verdict, Version, has_begun, has_expired, is_steady, keeps_head_start, may_include,
 }
 
 pub type Story {
@@ -34,6 +34,15 @@ pub type Story {
   claim every method {
     every title: Name {
       if is_withdrawn(old self, title) { is_withdrawn(self, title) }
+    }
+  }
+
+  // While there's an update, a title that has switched only leaves it by being dropped.
+  claim every method {
+    every title: Name {
+      if is_switched(old self, title) and @update is not none and is_planned(self, title) {
+        is_switched(self, title)
+      }
     }
   }
 
@@ -80,7 +89,12 @@ data StoryV1 {
 pub StoryV1 is Json
 
 // The story's next version.
-pub type Update { pub readonly version: Version }
+pub type Update {
+  pub readonly version: Version,
+  // These follow the update for good. The current version's publications go on tracking them, as
+  // showing either version counts toward its head start.
+  pub readonly switched: Set<Name> = Set(),
+}
 
 pub Update is Json
 
@@ -147,35 +161,152 @@ pub fn Story.withdrawals(self) -> List<Withdrawal> {
   all
 }
 
+pub fn Story.has_switched(self, title: Name) -> Bool {
+  @update is some(update) and update.switched.has(title)
+}
+
+// Returns the version that the title follows.
+pub fn Story.role_in(self, title: Name) -> Role {
+  if @has_switched(title) { :update } else { :current }
+}
+
+pub fn Story.version(self, role: Role) -> read Version {
+  if role is :current { return @current }
+  update = @update else panic("the story has no update")
+  update.version
+}
+
+pub fn Story.version_in(self, title: Name) -> read Version {
+  from self
+
+  @version(@role_in(title))
+}
+
+// For the version that the title follows.
 pub fn Story.verdict(self, title: Name, now: Moment) -> Verdict {
   claim (result is :allowed) == may_show(self, title, now)
 
-  terms = @current.plan.titles.get(title) else return :not_planned
-  if (@withdrawn_from.get(title) else @withdrawn) is some(at) { return :withdrawn(at) }
-  if @current.expiry(title, now) is some(end) { return :expired(end) }
-  if now < terms.embargo { return :embargoed(terms.embargo) }
-  lead = @current.plan.head_start else return :allowed
-  @current.head_start_verdict(title, now, @is_over(lead.title, now))
+  @verdict_on(@role_in(title), title, now)
 }
 
-// Returns true if the story has been withdrawn from the title, or has expired there.
-fn Story.is_over(self, title: Name, now: Moment) -> Bool {
-  @withdrawn is not none or @withdrawn_from.has(title) or @current.expiry(title, now) is not none
+// An update that's allowed in a title that hasn't switched is due there.
+pub fn Story.verdict_on(self, role: Role, title: Name, now: Moment) -> Verdict {
+  claim (result is :allowed) == may_show_as(self, role, title, now)
+
+  if role is :current { @current_verdict(title, now) } else { @update_verdict(title, now) }
+}
+
+fn Story.current_verdict(self, title: Name, now: Moment) -> Verdict {
+  claim (result is :allowed) == may_show_current(self, title, now)
+
+  if @has_switched(title) { return :not_planned }
+  terms = @current.plan.titles.get(title) else return :not_planned
+  if @ending(title, now) is some(ending) { return ending }
+  if now < terms.embargo { return :embargoed(terms.embargo) }
+  @current_head_start(title, now)
+}
+
+fn Story.update_verdict(self, title: Name, now: Moment) -> Verdict {
+  claim (result is :allowed) == may_show_update(self, title, now)
+
+  update = @update else return :not_planned
+  terms = update.version.plan.titles.get(title) else return :not_planned
+  if @update_ending(title, now) is some(ending) { return ending }
+
+  is_waiting = not update.switched.has(title)
+  var embargo = terms.embargo
+  if is_waiting and @current.plan.titles.get(title) is some(earlier) {
+    embargo = max(embargo, earlier.embargo)
+  }
+
+  if now < embargo { return :embargoed(embargo) }
+
+  is_lead_over =
+    update.version.plan.head_start is some(lead) and @update_ending(lead.title, now) is not none
+  own = update.version.head_start_verdict(title, now, is_lead_over)
+  if is_waiting { longer_wait(own, @current_head_start(title, now)) } else { own }
+}
+
+fn longer_wait(take one: Verdict, take other: Verdict) -> Verdict {
+  is_other_longer = match one {
+    :behind(_, until) => other is :waiting_for(_) or (other is :behind(_, later) and later > until)
+    else => one is :allowed
+  }
+
+  if is_other_longer { other } else { one }
+}
+
+fn Story.current_head_start(self, title: Name, now: Moment) -> Verdict {
+  claim (result is :allowed) == keeps_current_head_start(self, title, now)
+
+  lead = @current.plan.head_start else return :allowed
+  @current.head_start_verdict(title, now, @ending(lead.title, now) is not none)
+}
+
+// Says why the version that the title follows is over there, if it is. The update's expiry ends the
+// current version too.
+fn Story.ending(self, title: Name, now: Moment) -> Verdict? {
+  claim (result is not none) == has_ended(self, title, now) and result != :allowed
+
+  if @withdrawal_time(title) is none
+      and not @has_switched(title)
+      and @current.expiry(title, now) is some(end) {
+    return :expired(end)
+  }
+
+  @update_ending(title, now)
+}
+
+fn Story.update_ending(self, title: Name, now: Moment) -> Verdict? {
+  claim (result is not none) == has_update_ended(self, title, now) and result != :allowed
+
+  if @withdrawal_time(title) is some(at) { return :withdrawn(at) }
+  update = try @update
+  :expired(try update.version.expiry(title, now))
+}
+
+fn Story.withdrawal_time(self, title: Name) -> Moment? {
+  @withdrawn_from.get(title) else @withdrawn
 }
 
 // Returns true if the title is waiting for a lead that can no longer publish.
-pub fn Story.is_stranded(self, title: Name, now: Moment) -> Bool {
-  @verdict(title, now) is :waiting_for(lead) and @is_over(lead, now)
+pub fn Story.is_stranded(self, role: Role, title: Name, now: Moment) -> Bool {
+  @verdict_on(role, title, now) is :waiting_for(lead)
+    and @ending(lead, now) is not none
+    and not @may_yet_switch(lead, now)
 }
 
-// Returns what the story's folder in this title should hold.
+// A lead can't switch if the update's own lead has yet to, since that one is waiting for it in
+// turn.
+fn Story.may_yet_switch(self, lead: Name, now: Moment) -> Bool {
+  update = @update else return false
+  @update_ending(lead, now) is none
+    and not (update.version.plan.head_start is some(other)
+      and other.title != lead
+      and not update.switched.has(other.title))
+}
+
+// Returns what the story's folder in this title should hold, until it switches or since it has.
 pub fn Story.visible_files(self, title: Name, now: Moment) -> List<Name> {
   claim result.is_empty() == not may_show(self, title, now)
   claim every file: Name {
-    result.has(file) == (may_show(self, title, now) and may_include(@current.plan, file, now))
+    result.has(file)
+      == (may_show(self, title, now) and may_include(followed(self, title).plan, file, now))
   }
 
-  if @verdict(title, now) is :allowed { @current.files_at(now) } else { [] }
+  @files_of(@role_in(title), title, now)
+}
+
+// Returns the files of this version that the title may show.
+pub fn Story.files_of(self, role: Role, title: Name, now: Moment) -> List<Name> {
+  claim result.is_empty() == not may_show_as(self, role, title, now)
+  claim every file: Name {
+    result.has(file)
+      == (may_show_as(self, role, title, now)
+        and may_include(version_of(self, role).plan, file, now))
+  }
+
+  if @verdict_on(role, title, now) is :allowed { @version(role).files_at(now) } else { [] }
 }
 
 // Returns the next time at which any title's files may have to change.
@@ -185,38 +316,81 @@ pub fn Story.next_change(self, now: Moment) -> Moment? {
   // A publisher that sleeps until then misses nothing.
   claim every later: Moment {
     if now <= later and (if result is some(next) { later < next }) {
-      every title: Name { may_show(self, title, later) == may_show(self, title, now) }
-        and every file: Name {
-          may_include(@current.plan, file, later) == may_include(@current.plan, file, now)
-        }
+      (every title: Name {
+        may_show_current(self, title, later) == may_show_current(self, title, now)
+          and may_show_update(self, title, later) == may_show_update(self, title, now)
+      })
+        and is_steady(@current, now, later)
+        and if @update is some(update) { is_steady(update.version, now, later) }
     }
   }
 
-  @current.next_change(now)
+  next = @current.next_change(now)
+  update = @update else return next
+  versions.sooner(next, update.version.next_change(now), now)
 }
 
-// Notes that the title has begun to show the story, for the first time or after a break.
-pub fn Story.note_public(edit self, title: Name, now: Moment, is_estimate: Bool) {
-  require @current.plan.titles.has(title)
-  claim @current.publications.get(title)?.at
-    == ((old @current).publications.get(title)?.at else now)
-  claim if not (old @current).publications.has(title) {
-    @current.publications.get(title) is some(first) and not first.is_down and first.served is none
+// Notes that the title has shown the update, whether or not the time is known.
+pub fn Story.note_switched(edit self, title: Name, now: Moment) {
+  require @update is some(update) and update.version.plan.titles.has(title)
+  claim is_switched(self, title)
+
+  // If the current version expired first, its head start is running out by the clock. Beginning it
+  // again could take the others' editions down.
+  if not @has_switched(title) and @current.expiry(title, now) is not none {
+    @current.resume(title, now)
   }
+
+  if edit @update is some(update) { update.switched.add(title) }
+}
+
+// Notes that the title has begun to show the version that it follows, for the first time or after a
+// break.
+pub fn Story.note_public(edit self, title: Name, now: Moment, is_estimate: Bool) {
+  require @version_in(title).plan.titles.has(title)
+  claim is_noted(old @current, @current, title, now)
+  claim is_noted(followed(old self, title), followed(self, title), title, now)
 
   latest = Publication {
     at: now,
-    embargo: @current.plan.titles[title].embargo,
-    head_start_end: @current.head_start_end(),
+    embargo: @version_in(title).plan.titles[title].embargo,
+    head_start_end: @held_until(title, now),
     is_estimate,
   }
 
   @current.note_public(title, latest)
+  if edit @update is some(update) and update.switched.has(title) {
+    update.version.note_public(title, latest)
+  }
 }
 
-// Notes whether a title that has published the story still has all of it.
+spec fn is_noted(was: Version, version: Version, title: Name, now: Moment) -> Bool {
+  version.publications.get(title) is some(first)
+    and not first.is_down
+    and if was.publications.get(title) is some(earlier) {
+      first.at == earlier.at
+    } else {
+      first.at == now and first.served is none
+    }
+}
+
+// Returns the end of the last head start that a title had to wait out.
+fn Story.held_until(self, title: Name, now: Moment) -> Moment? {
+  own = @version_in(title).head_start_end()
+  if @has_switched(title)
+      and @current.plan.head_start?.title != title
+      and @current.head_start_end() is some(end)
+      and end <= now {
+    return max(end, own else end)
+  }
+
+  own
+}
+
+// Notes whether a title that has published the story still has all of the version that it follows.
 pub fn Story.note_seen(edit self, title: Name, is_whole: Bool, now: Moment) {
   @current.note_seen(title, is_whole, now)
+  if edit @update is some(update) { update.version.note_seen(title, is_whole, now) }
 }
 
 pub fn Story.note_missed(edit self, title: Name) { @current.note_missed(title) }
@@ -260,11 +434,60 @@ pub fn Story.withdraw(edit self, only: Name?, now: Moment) {
 
 // The rules in the spec's words, for claims. They call none of the code above.
 pub spec fn may_show(story: Story, title: Name, now: Moment) -> Bool {
-  has_begun(story.current, title, now)
+  if is_switched(story, title) {
+    may_show_update(story, title, now)
+  } else {
+    may_show_current(story, title, now)
+  }
+}
+
+pub spec fn may_show_as(story: Story, role: Role, title: Name, now: Moment) -> Bool {
+  if role is :update {
+    may_show_update(story, title, now)
+  } else {
+    may_show_current(story, title, now)
+  }
+}
+
+spec fn may_show_current(story: Story, title: Name, now: Moment) -> Bool {
+  not is_switched(story, title)
+    and has_begun(story.current, title, now)
     and not has_ended(story, title, now)
-    and if story.current.plan.head_start is some(lead) {
-      keeps_head_start(story.current, title, now, has_ended(story, lead.title, now))
+    and keeps_current_head_start(story, title, now)
+}
+
+spec fn may_show_update(story: Story, title: Name, now: Moment) -> Bool {
+  update = story.update else return false
+  has_begun(update.version, title, now)
+    and not has_update_ended(story, title, now)
+    and (if update.version.plan.head_start is some(lead) {
+      keeps_head_start(update.version, title, now, has_update_ended(story, lead.title, now))
+    })
+    and if not update.switched.has(title) {
+      (if story.current.plan.titles.has(title) { has_begun(story.current, title, now) })
+        and keeps_current_head_start(story, title, now)
     }
+}
+
+spec fn keeps_current_head_start(story: Story, title: Name, now: Moment) -> Bool {
+  lead = story.current.plan.head_start else return true
+  keeps_head_start(story.current, title, now, has_ended(story, lead.title, now))
+}
+
+pub spec fn is_switched(story: Story, title: Name) -> Bool {
+  story.update is some(update) and update.switched.has(title)
+}
+
+pub spec fn version_of(story: Story, role: Role) -> Version {
+  if role is :update and story.update is some(update) { update.version } else { story.current }
+}
+
+pub spec fn followed(story: Story, title: Name) -> Version {
+  if story.update is some(update) and update.switched.has(title) {
+    update.version
+  } else {
+    story.current
+  }
 }
 
 pub spec fn is_withdrawn(story: Story, title: Name) -> Bool {
@@ -281,12 +504,17 @@ pub spec fn is_planned(story: Story, title: Name) -> Bool {
 }
 
 spec fn has_ended(story: Story, title: Name, now: Moment) -> Bool {
-  is_withdrawn(story, title) or has_expired(story.current, title, now)
+  has_update_ended(story, title, now) or has_expired(followed(story, title), title, now)
+}
+
+spec fn has_update_ended(story: Story, title: Name, now: Moment) -> Bool {
+  is_withdrawn(story, title)
+    or (story.update is some(update) and has_expired(update.version, title, now))
 }
 
 // No picture gets around its license, as it could by being listed as an ordinary file too.
 pub proof fn no_unlicensed_picture(story: Story, title: Name, picture: Name, now: Moment) {
-  claim if story.current.plan.pictures.get(picture) is some(license) {
+  claim if followed(story, title).plan.pictures.get(picture) is some(license) {
     if story.visible_files(title, now).has(picture) { license.from <= now < license.until }
   }
 }

@@ -1,4 +1,4 @@
-import ./samples { at, budget_plan }
+import ./samples { at, budget_plan, update_plan }
 
 fn budget() -> Story { Story.new(plans.parse(budget_plan)) }
 
@@ -46,6 +46,53 @@ test "each embargo, expiry, license and head start is a time to look again" {
     expect story.next_change(now) == at(time)
     now = at(time)
   }
+}
+
+// The update is embargoed until 12:30, 13:00 and 15:00, and gives the Herald two hours.
+fn updated(take story: Story, plan: Str = update_plan) -> Story {
+  story.revise(:update, plans.parse(plan), at("09:00"))
+  story
+}
+
+fn Story.switch_at(edit self, title: Name, time_of_day: Str) {
+  @note_switched(title, at(time_of_day))
+  @note_public(title, at(time_of_day), is_estimate: false)
+}
+
+test "an update's head start counts from its lead's switch, and the others keep what they have" {
+  var story = updated(led_at("10:00"))
+  expect story.verdict_on(:update, "herald", at("12:30") - 1us) == :embargoed(at("12:30"))
+  expect story.verdict_on(:update, "herald", at("12:30")) == :allowed
+  expect story.verdict_on(:update, "post", at("14:00")) == :waiting_for("herald")
+  story.switch_at("herald", "14:00")
+  expect story.verdict_on(:update, "post", at("16:00") - 1us) == :behind("herald", at("16:00"))
+  expect story.verdict_on(:update, "post", at("16:00")) == :allowed
+  expect story.visible_files("post", at("15:00")) == ["index.html", "table.csv", "late.jpg"]
+  expect story.visible_files("herald", at("17:00")) == ["index.html", "speech.txt"]
+}
+
+test "a switch waits for the current embargo and head start too, even in an added title" {
+  var story = updated(budget(), update_plan.replace("T1", "T0").replace("2h", "1m"))
+  expect story.verdict_on(:update, "herald", at("09:00")) == :embargoed(at("10:00"))
+  story.switch_at("herald", "10:15")
+  title: Name = each("post", "sun")
+  expect story.verdict_on(:update, title, at("11:15") - 1us) == :behind("herald", at("11:15"))
+  expect story.verdict_on(:update, title, at("11:15")) == :allowed
+}
+
+test "where the update has expired, the current version has too" {
+  story = updated(
+    budget(),
+    update_plan.replace(`12:30:00Z"`, `12:30:00Z", "expires": "2027-03-01T14:00:00Z"`),
+  )
+  expect story.verdict("herald", at("14:00") - 1us) == :allowed
+  expect story.verdict("herald", at("14:00")) == :expired(at("14:00"))
+}
+
+test "a lead that can still show the update strands nobody, unless each lead waits for the other" {
+  expect not updated(budget()).is_stranded(:current, "post", at("17:30"))
+  story = updated(budget(), update_plan.replace(`"herald", "length"`, `"post", "length"`))
+  expect story.is_stranded(each(Role.all), "post", at("17:30"))
 }
 
 test "a record in its first format still opens" {

@@ -89,3 +89,44 @@ test "wherever the disk fills up, an update that isn't saved takes no space and 
     }
   })
 }
+
+fn write_draft(folder: Str, terms: Str, text: Str) {
+  plan = "\{'story': 'budget', 'files': ['index.html'], {terms}}"
+  write_file("{folder}/plan.json", plan.replace("'", `"`))
+  write_file("{folder}/index.html", text)
+}
+
+test "status has a line for each title of the update, after the current plan's" {
+  with_site(() => {
+    preview = "'titles': \{'herald': \{'embargo': '2098-03-01T06:00:00Z'}, "
+      + "'post': \{'embargo': '2098-03-01T07:00:00Z'}}"
+    full = "'titles': \{'herald': \{'embargo': '2099-03-03T12:30:00Z'}, "
+      + "'post': \{'embargo': '2099-03-03T14:00:00+01:00'}, "
+      + "'sun': \{'embargo': '2099-03-03T15:00:00Z'}}, "
+      + "'head_start': \{'title': 'herald', 'length': '2h'}"
+    write_draft("preview", preview, "What to expect\n")
+    write_draft("full", full, "The Budget in full\n")
+    write_draft(
+      "narrow",
+      "'titles': \{'herald': \{'embargo': '2099-04-01T00:00:00Z'}}",
+      "In brief\n",
+    )
+
+    expect succeed("init herald post sun") == "titles: herald, post, sun\n"
+    expect succeed("submit preview") == "budget: submitted revision 1\n"
+    expect succeed("schedule full") == "budget: scheduled revision 2\n"
+    expect_refusal("schedule narrow", "post")
+    write_file("preview/index.html", "What to expect on Wednesday\n")
+    expect succeed("submit preview")
+      == "budget: submitted revision 3\nbudget: its update is unchanged\n"
+    expect succeed("status budget").lines() == [
+      "herald/budget: embargoed until 2098-03-01T06:00:00Z",
+      "post/budget: embargoed until 2098-03-01T07:00:00Z",
+      "herald/budget update: embargoed until 2099-03-03T12:30:00Z",
+      "post/budget update: embargoed until 2099-03-03T13:00:00Z",
+      "sun/budget update: embargoed until 2099-03-03T15:00:00Z",
+    ]
+    expect succeed("cancel budget") == "budget: canceled its update\n"
+    expect_refusal("cancel budget", "no update")
+  })
+}

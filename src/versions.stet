@@ -217,6 +217,12 @@ pub fn Version.note_seen(edit self, title: Name, is_whole: Bool, now: Moment) {
   }
 }
 
+// Takes a title to have had the story all along, though it was found down.
+pub fn Version.resume(edit self, title: Name, now: Moment) {
+  if edit @publications.get(title) is some(first) { first.is_down = false }
+  @note_seen(title, is_whole: true, now)
+}
+
 pub fn Version.note_missed(edit self, title: Name) { @missed.add(title) }
 
 // Replaces the plan. A title that's dropped or embargoed again starts afresh, or else a postponed
