@@ -282,33 +282,33 @@ pub fn print_status(site: Site, only: Name?) -> Bool {
 fn print_story(site: Site, take story: Story) {
   name = story.name()
   marks.read(site, edit story, story.named_titles())
-  if story.current.unserved_lead() is some(lead) {
-    story.note_seen(lead, story.current.plan.is_whole(site.current_files(story, lead)), Clock.now())
+  for lead in story.unserved_leads() {
+    version = story.version_in(lead)
+    story.note_seen(lead, version.plan.is_whole(site.current_files(version, lead)), Clock.now())
   }
 
-  for title, _ in story.current.plan.titles { print_edition(site, story, title) }
+  for title, _ in story.current.plan.titles { print_edition(site, story, :current, title) }
   for title in site.titles().filter(title => not story.current.plan.titles.has(title)) {
     if is_left_behind(site, story, title) {
-      print_edition(site, story, title)
+      print_edition(site, story, :current, title)
     } else if not story.has_named(title) and site.find_mark(name, title) is some(at) {
       Console.print("{title}/{name}: {report.withdrawn(at)}")
     }
   }
 
   update = story.update else return
-  for title, _ in update.version.plan.titles {
-    Console.print(
-      report.status(story, :update, title, Clock.now(), shown: Set(), has_strays: false)
-    )
-  }
+  for title, _ in update.version.plan.titles { print_edition(site, story, :update, title) }
 }
 
-fn print_edition(site: Site, story: Story, title: Name) {
+// What a title's folder holds goes on the line of the version that it follows.
+fn print_edition(site: Site, story: Story, role: Role, title: Name) {
+  if role is :current and story.has_switched(title) { return }
+
   name = story.name()
-  is_public = site.is_public(name, title)
-  shown = site.current_files(story, title)
+  is_public = role == story.role_in(title) and site.is_public(name, title)
+  shown = if is_public { site.current_files(story.version(role), title) } else { Set() }
   has_strays = is_public and (shown.is_empty() or site.public_names(name, title).size > shown.size)
-  Console.print(report.status(story, :current, title, Clock.now(), shown, has_strays))
+  Console.print(report.status(story, role, title, Clock.now(), shown, has_strays))
 }
 
 fn load_existing(site: Site, name: Name) -> Story { site.load(name) else fail no_such_story(name) }

@@ -25,7 +25,7 @@ pub fn take_down(site: Site, edit record: Record) {
 }
 
 fn inspect_and_trim(site: Site, edit record: Record) {
-  served = inspect_lead(site, edit record) catch e {
+  served = inspect_leads(site, edit record) catch e {
     trim_editions(site, edit record)
     fail e
   }
@@ -33,7 +33,7 @@ fn inspect_and_trim(site: Site, edit record: Record) {
   trim_editions(site, edit record)
 
   // Saving slows the takedowns, so it's left to `publish` unless the evidence has just come down.
-  if served is some(lead) and not site.is_public(record.name(), lead) { record.save(site) }
+  if served.any(lead => not site.is_public(record.name(), lead)) { record.save(site) }
 }
 
 fn trim_editions(site: Site, edit record: Record) {
@@ -43,8 +43,8 @@ fn trim_editions(site: Site, edit record: Record) {
       if stories.was_named((old record).story, title) { trim_edition(title: title) called }
     })
 
-  claim every title, _ in (old record).story.current.plan.titles {
-    trim_edition(title: title) called
+  claim every title: Name {
+    if stories.is_planned((old record).story, title) { trim_edition(title: title) called }
   }
 
   claim if succeeds { Site.titles returned _ and trim_edition never failed }
@@ -55,7 +55,7 @@ fn trim_editions(site: Site, edit record: Record) {
     []
   }
 
-  titles = listed + record.story.current.plan.titles.keys().filter(title => not listed.has(title))
+  titles = listed + record.story.planned_titles().filter(title => not listed.has(title))
   for at, title in titles {
     invariant every done in titles[..at] { trim_edition(title: done) called }
     invariant if problems.is_empty() { trim_edition never failed }
@@ -73,27 +73,27 @@ fn trim_editions(site: Site, edit record: Record) {
 // disk can say, since a takedown may not have been saved, as when the record was damaged.
 fn inspect(site: Site, edit record: Record, title: Name) -> Set<Name> {
   now = Clock.now()
-  shown = site.current_files(record.story, title) catch e {
+  shown = site.current_files(record.story.version_in(title), title) catch e {
     record.note_seen(title, is_whole: false, now)
     fail e
   }
 
-  record.note_seen(title, record.story.current.plan.is_whole(shown), now)
+  record.note_seen(title, record.story.version_in(title).plan.is_whole(shown), now)
   shown
 }
 
-// What the other titles may show depends on this. Returns the lead if it's now found to have had
-// all of its head start.
-fn inspect_lead(site: Site, edit record: Record) -> Name? {
-  lead = try record.story.current.unserved_lead()
-  _ = inspect(site, edit record, lead)
-  if record.story.current.unserved_lead() is none { lead } else { none }
+// What the other titles may show depends on this. Returns the leads, if one is now found to have
+// had all of its head start.
+fn inspect_leads(site: Site, edit record: Record) -> List<Name> {
+  leads = record.story.unserved_leads()
+  for_each_title(leads, lead => { _ = inspect(site, edit record, lead) })
+  if record.story.unserved_leads() == leads { [] } else { leads }
 }
 
 // Call this before a new plan, since after it no edition is of the latest revision. One that can't
 // be inspected counts as down, and `correct` reports the trouble.
 pub fn inspect_all(site: Site, edit record: Record) {
-  for title in record.story.current.plan.titles.keys() {
+  for title in record.story.planned_titles() {
     recover_publication(site, edit record, title) catch _ {}
     _ = inspect(site, edit record, title) catch _ { continue }
   }
@@ -111,11 +111,11 @@ fn recover_publication(site: Site, edit record: Record, title: Name) {
       and after Site.current_files(_, _, _) returned _ { is_timed_and_synced(title) }
   }
 
-  if record.story.current.is_up(title) { return }
-  terms = record.story.current.plan.titles.get(title) else return
-  shown = site.current_files(record.story, title)
+  if record.story.is_up(title) { return }
+  terms = record.story.version_in(title).plan.titles.get(title) else return
+  shown = site.current_files(record.story.version_in(title), title)
   if shown.is_empty() { return }
-  if record.story.current.is_down(title) and not record.story.current.plan.is_whole(shown) {
+  if record.story.is_down(title) and not record.story.version_in(title).plan.is_whole(shown) {
     return
   }
 
@@ -137,22 +137,31 @@ fn record_publication(
 ) {
   // A head start mustn't count from a publication that a power cut could still undo.
   site.sync_title(title)
-  is_return = record.story.current.publications.has(title)
+  role = record.story.role_in(title)
+  is_return = record.story.version(role).publications.has(title)
   record.note_public(title, now, is_estimate)
   if is_return { return record.save(site) }
   report_and_save(
     site,
     edit record,
+    role,
     title,
     now,
-    report.published(record.story.current.publications[title]),
+    report.published(record.story.version(role).publications[title]),
   )
 }
 
 // Reports an event that the saved record will keep from being noticed again. In this order, a crash
 // or a stuck reader may repeat the report, but can't lose it.
-fn report_and_save(site: Site, edit record: Record, title: Name, now: Moment, event: Str) {
-  line = report.line(now, record.name(), title, event)
+fn report_and_save(
+  site: Site,
+  edit record: Record,
+  role: Role,
+  title: Name,
+  now: Moment,
+  event: Str,
+) {
+  line = report.line(now, record.name(), role, title, event)
   if not output.print(line) { record.note_unreported(line) }
   record.save(site)
 }
@@ -209,7 +218,7 @@ fn trim_edition(site: Site, record: Record, title: Name) {
 
   now = Clock.now()
   allowed = Set.of(record.story.visible_files(title, now))
-  current = site.current_files(record.story, title) catch e {
+  current = site.current_files(record.story.version_in(title), title) catch e {
     keep_only(site, record.story, title, allowed, now)  // What has expired comes down all the same.
     fail e
   }
@@ -220,12 +229,12 @@ fn trim_edition(site: Site, record: Record, title: Name) {
 spec fn is_allowed(story: Story, title: Name, file: Str, now: Moment) -> Bool {
   Name.of(file) is some(known)
     and stories.may_show(story, title, now)
-    and versions.may_include(story.current.plan, known, now)
+    and versions.may_include(stories.followed(story, title).plan, known, now)
 }
 
 spec fn is_due_to_stay(story: Story, title: Name, file: Name, now: Moment) -> Bool {
   stories.may_show(story, title, now)
-    and versions.may_include(story.current.plan, file, now)
+    and versions.may_include(stories.followed(story, title).plan, file, now)
     and every Site.current_files(_, _, _) returned current { current.has(file) }
 }
 
@@ -244,7 +253,8 @@ fn keep_only(site: Site, story: Story, title: Name, kept: Set<Name>, now: Moment
   name = story.name()
   if kept.is_empty() {
     site.remove_edition(name, title)
-    report.print(now, name, title, report.taken_down(story.verdict(title, now), now))
+    role = if story.is_cut_short(title, now) { Role.update } else { story.role_in(title) }
+    report.print(now, name, role, title, report.taken_down(story.verdict(title, now), now))
     return
   }
 
@@ -267,7 +277,13 @@ fn keep_only(site: Site, story: Story, title: Name, kept: Set<Name>, now: Moment
       continue
     }
 
-    report.print(now, name, title, report.removed(story.current.plan, file, now))
+    report.print(
+      now,
+      name,
+      story.role_in(title),
+      title,
+      report.removed(story.version_in(title).plan, file, now),
+    )
   }
 
   fail_for(problems)
@@ -322,7 +338,7 @@ fn remove_forbidden(site: Site, story: Story, title: Name) {
   var kept = Set.of(story.visible_files(title, now))
   if not kept.is_empty() {
     found = site.public_names(name, title).filter_map(file => Name.of(file))
-    kept.extend(found.filter(file => not story.current.plan.pictures.has(file)))
+    kept.extend(found.filter(file => not story.version_in(title).plan.pictures.has(file)))
   }
 
   keep_only(site, story, title, kept, now)
@@ -332,7 +348,7 @@ fn remove_forbidden(site: Site, story: Story, title: Name) {
 pub fn take_down_everywhere(site: Site, name: Name) {
   for_each_title(site.titles(), title => if site.is_public(name, title) {
     site.remove_edition(name, title)
-    report.print(Clock.now(), name, title, "taken down, as its record can't be read")
+    report.print(Clock.now(), name, :current, title, "taken down, as its record can't be read")
   })
 }
 
@@ -388,7 +404,7 @@ fn remove_withdrawn(site: Site, name: Name, title: Name, at: Moment) {
   if site.is_public(name, title) {
     site.remove_edition(name, title)
     now = Clock.now()
-    report.print(now, name, title, report.taken_down(:withdrawn(at), now))
+    report.print(now, name, :current, title, report.taken_down(:withdrawn(at), now))
   }
 
   site.sync_title(title)
@@ -397,42 +413,62 @@ fn remove_withdrawn(site: Site, name: Name, title: Name, at: Moment) {
 // Puts up whatever is allowed and isn't public yet.
 pub fn publish(site: Site, edit record: Record) {
   // The lock was free after the takedown step, so another command may have published and crashed.
-  claim before put_up(_, _, title, _) { recover_publication(title: title) returned _ }
+  claim before put_up(_, _, _, title, _) { recover_publication(title: title) returned _ }
 
   record.read_marks(site)
-  served = inspect_lead(site, edit record) catch e {
+  served = inspect_leads(site, edit record) catch e {
     put_up_editions(site, edit record)
     fail e
   }
 
   put_up_editions(site, edit record)
-  if served is not none and record.has_news { record.save(site) }
+  if not served.is_empty() and record.has_news { record.save(site) }
   repeat_reports(site, edit record)
 }
 
+// The switch comes first, so that a title goes straight to the version that's due.
 fn put_up_editions(site: Site, edit record: Record) {
-  for_each_title(record.story.current.plan.titles.keys(), title => {
-    recover_publication(site, edit record, title)
-    shown = inspect(site, edit record, title)
-    put_up(site, edit record, title, shown)
-    report_absence(site, edit record, title)
+  for_each_title(record.story.planned_titles(), title => {
+    switch_if_due(site, edit record, title) catch e {
+      follow_plan(site, edit record, title)
+      fail e
+    }
+
+    follow_plan(site, edit record, title)
   })
 }
 
-// An edition that will never come out is the longest delay of all, so it mustn't go unmentioned.
-fn report_absence(site: Site, edit record: Record, title: Name) {
-  now = Clock.now()
-  is_newly_missed = record.story.verdict(title, now) is :expired(_)
-    and not record.story.current.publications.has(title)
-    and not record.story.current.missed.has(title)
-  if not is_newly_missed and not record.story.is_stranded(:current, title, now) { return }
+fn switch_if_due(site: Site, edit record: Record, title: Name) {
+  if record.story.update is none { return }
+  recover_publication(site, edit record, title)
+  if not record.story.is_due_to_switch(title, Clock.now()) { return }
 
-  event = "not published: {report.standing(record.story, :current, title, now)}"
+  _ = inspect(site, edit record, title)  // The switch mustn't hide a break.
+  report_absence(site, edit record, :current, title)
+  put_up(site, edit record, :update, title, shown: Set())
+}
+
+// Puts up what the title lacks of the version that it follows.
+fn follow_plan(site: Site, edit record: Record, title: Name) {
+  recover_publication(site, edit record, title)
+  shown = inspect(site, edit record, title)
+  put_up(site, edit record, record.story.role_in(title), title, shown)
+  for role in Role.all { report_absence(site, edit record, role, title) }
+}
+
+// An edition that will never come out is the longest delay of all, so it mustn't go unmentioned.
+fn report_absence(site: Site, edit record: Record, role: Role, title: Name) {
+  now = Clock.now()
+  is_newly_missed = record.story.verdict_on(role, title, now) is :expired(_)
+    and record.story.version(role).is_newly_missed(title, now)
+  if not is_newly_missed and not record.story.is_stranded(role, title, now) { return }
+
+  event = "not published: {report.standing(record.story, role, title, now)}"
   if is_newly_missed {
-    record.note_missed(title)
-    report_and_save(site, edit record, title, now, event)
+    record.note_missed(role, title)
+    report_and_save(site, edit record, role, title, now, event)
   } else {
-    report.print(now, record.name(), title, event)
+    report.print(now, record.name(), role, title, event)
   }
 }
 
@@ -440,8 +476,10 @@ fn report_absence(site: Site, edit record: Record, title: Name) {
 // left of the old one comes down even if that fails, since its terms are no longer known.
 pub fn correct(site: Site, edit record: Record, role: Role) {
   for_each_title(record.story.current.plan.titles.keys(), title => {
-    if role is :current and site.is_public(record.name(), title) {
-      put_up(site, edit record, title, shown: Set())
+    if role is :current
+        and not record.story.has_switched(title)
+        and site.is_public(record.name(), title) {
+      put_up(site, edit record, role, title, shown: Set())
     }
   }) catch e {
     take_down(site, edit record)
@@ -451,7 +489,7 @@ pub fn correct(site: Site, edit record: Record, role: Role) {
   take_down(site, edit record)
 }
 
-fn put_up(site: Site, edit record: Record, title: Name, shown: Set<Name>) {
+fn put_up(site: Site, edit record: Record, role: Role, title: Name, shown: Set<Name>) {
   // The time that's noted is read after the move into public.
   claim before Story.note_public(_, noted, at, _) {
     noted == title
@@ -462,10 +500,10 @@ fn put_up(site: Site, edit record: Record, title: Name, shown: Set<Name>) {
   }
 
   // A title that's put up after a break is noted as back.
-  claim if succeeds and Site.expose returned _ { record.story.current.is_up(title) }
+  claim if succeeds and Site.expose returned _ { record.story.is_up(title) }
 
   name = record.name()
-  added = complete_edition(site, edit record, title, shown) catch e {
+  added = complete_edition(site, edit record, role, title, shown) catch e {
     if not site.is_marked(name, title) { fail e }
     return site.clear_staging(name)  // A withdrawal has overtaken it, so there's nothing to put up.
   }
@@ -473,11 +511,13 @@ fn put_up(site: Site, edit record: Record, title: Name, shown: Set<Name>) {
   if added.is_empty() { return }
 
   now = Clock.now()
-  if record.story.current.publications.has(title) {
-    report.print(now, name, title, report.added(record.story.current.plan, added, now))
+  if role is :update { record.note_switched(title, now) }
+  version = record.story.version(role)
+  if version.publications.has(title) {
+    report.print(now, name, role, title, report.added(version.plan, added, now))
   }
 
-  if record.story.current.is_up(title) {
+  if record.story.is_up(title) {
     site.sync_title(title)
   } else {
     record_publication(site, edit record, title, now, is_estimate: false)
@@ -487,18 +527,24 @@ fn put_up(site: Site, edit record: Record, title: Name, shown: Set<Name>) {
 }
 
 // Replaces the title's edition if it lacks anything, and returns the files that it lacked.
-fn complete_edition(site: Site, edit record: Record, title: Name, shown: Set<Name>) -> List<Name> {
+fn complete_edition(
+  site: Site,
+  edit record: Record,
+  role: Role,
+  title: Name,
+  shown: Set<Name>,
+) -> List<Name> {
   // What goes public is what was just staged, and the rules allow all of it by the latest reading
   // of the clock.
   claim before Site.expose(_, name, target) {
     name == (old record).story.name()
       and last Clock.now returned now
-      and stories.may_show((old record).story, target, now)
+      and stories.may_show_as((old record).story, role, target, now)
       and last Site.stage(_, staged, staged_for, files) returned _
       and staged_for == target
-      and identical(staged, (old record).story)
+      and identical(staged, stories.version_of((old record).story, role))
       and every file: Name {
-        files.has(file) == versions.may_include((old record).story.current.plan, file, now)
+        files.has(file) == versions.may_include(staged.plan, file, now)
       }
   }
 
@@ -512,24 +558,24 @@ fn complete_edition(site: Site, edit record: Record, title: Name, shown: Set<Nam
 
   // Once the story is back, only the saved record could show that it was down.
   claim before Site.expose(_, _, target) {
-    if (old record).has_news and (old record).story.current.is_down(target) {
+    if (old record).has_news and (old record).story.is_down(target) {
       any Site.save(_, saved) returned _ { identical(saved, (old record).story) }
     }
   }
 
   loop {
-    files = record.story.visible_files(title, Clock.now())
+    files = record.story.files_of(role, title, Clock.now())
     lacking = files.filter(file => not shown.has(file))
     if lacking.is_empty() { return lacking }
-    if record.has_news and record.story.current.is_down(title) { record.save(site) }
+    if record.has_news and record.story.is_down(title) { record.save(site) }
     site.mark_titles(record.name(), [title])  // The takedown step may have failed to.
-    site.stage(record.story, title, files)
+    site.stage(record.story.version(role), title, files)
 
     // A withdrawal doesn't wait long for the lock, so there may have been one since the load.
     if site.is_marked(record.name(), title) { fail error.other("it has just been withdrawn") }
 
     // Staging takes time, in which a license may end or the clock may be set back.
-    if record.story.visible_files(title, Clock.now()) == files {
+    if record.story.files_of(role, title, Clock.now()) == files {
       site.expose(record.name(), title)
       return lacking
     }

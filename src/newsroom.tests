@@ -100,6 +100,25 @@ pub fn catch_up_with_damaged_record() {
 // Returns everything in a title's public folder, even what's hidden, as in "a a/index.html".
 pub fn shown_in(title: Str) -> Text { listing("site/public/{title}") }
 
+// Returns the first word of the story in each title, as in "full first -", and checks that every
+// file is of that version.
+pub fn versions_shown() -> Text {
+  words = ["herald", "post", "sun"].map(title => {
+    shown = shown_in(title)
+    files = shown.words().filter_map(path => path.strip_prefix("budget/"))
+    found = files.map(file => copy contents("site/public/{title}/budget/{file}").cut(' ').0)
+    expect found.all(word => word == found[0])
+    copy (found.first() else "-")
+  })
+
+  words.join(" ")
+}
+
+pub fn versions_at(time_of_day: Str) -> Text {
+  _ = catch_up_at(time_of_day)
+  versions_shown()
+}
+
 pub fn listing(folder: Path) -> Text {
   main_host().run_function(() => {
     entries = io.walk(folder, _ => true) catch e { panic("{e}") }

@@ -59,22 +59,29 @@ pub fn Record.note_public(edit self, title: Name, now: Moment, is_estimate: Bool
   @story.note_public(title, now, is_estimate)
 }
 
+pub fn Record.note_switched(edit self, title: Name, now: Moment) {
+  @story.note_switched(title, now)
+}
+
 pub fn Record.note_seen(edit self, title: Name, is_whole: Bool, now: Moment) {
   claim if not is_whole and (old self).story.current.publications.has(title) {
     @story.current.is_down(title)
   }
 
-  claim if (old self).has_news
-      or @story.current.is_down(title) != (old self).story.current.is_down(title) {
+  claim if not is_whole and stories.followed((old self).story, title).publications.has(title) {
+    stories.followed(@story, title).is_down(title)
+  }
+
+  claim if (old self).has_news or @story.is_down(title) != (old self).story.is_down(title) {
     @has_news
   }
 
-  earlier = (@story.current.is_down(title), @story.current.unserved_lead())
+  earlier = (@story.is_down(title), @story.unserved_leads())
   @story.note_seen(title, is_whole, now)
-  if (@story.current.is_down(title), @story.current.unserved_lead()) != earlier { @has_news = true }
+  if (@story.is_down(title), @story.unserved_leads()) != earlier { @has_news = true }
 }
 
-pub fn Record.note_missed(edit self, title: Name) { @story.note_missed(title) }
+pub fn Record.note_missed(edit self, role: Role, title: Name) { @story.note_missed(role, title) }
 pub fn Record.note_unreported(edit self, line: Str) { @story.note_unreported(line) }
 pub fn Record.note_reported(edit self) { @story.note_reported() }
 

@@ -7,12 +7,12 @@ import ./plans { Plan }
 import ./stories { Role, Story }
 import ./versions { Publication, Verdict }
 
-pub fn print(now: Moment, name: Name, title: Name, event: Str) {
-  _ = output.print(line(now, name, title, event))
+pub fn print(now: Moment, name: Name, role: Role, title: Name, event: Str) {
+  _ = output.print(line(now, name, role, title, event))
 }
 
-pub fn line(now: Moment, name: Name, title: Name, event: Str) -> Text {
-  "{moment(now)} {title}/{name}: {event}"
+pub fn line(now: Moment, name: Name, role: Role, title: Name, event: Str) -> Text {
+  "{moment(now)} {subject(name, role, title)}: {event}"
 }
 
 fn subject(name: Name, role: Role, title: Name) -> Text {

@@ -42,6 +42,11 @@ pub const update_plan = """
   }
   """
 
+// Has the story expire in the title whose embargo is at this time.
+pub fn expiring(plan: Str, embargo: Str, expiry: Str) -> Text {
+  plan.replace("T{embargo}:00Z\"", "T{embargo}:00Z\", \"expires\": \"2027-03-01T{expiry}:00Z\"")
+}
+
 // Takes a time such as "10:30".
 pub fn at(time_of_day: Str) -> Moment {
   time.parse("2027-03-01T{time_of_day}:00Z") else panic("{time_of_day} isn't a time")

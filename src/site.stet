@@ -17,6 +17,7 @@ import sha256
 import system
 import ./names { Name }
 import ./stories { Story, Withdrawal }
+import ./versions { Version }
 
 pub type Site { top: io.Folder }
 
@@ -270,15 +271,15 @@ pub fn Site.is_public(self, name: Name, title: Name) -> Bool {
 
 fn public_path(name: Name, title: Name) -> Text { "public/{title}/{name}" }
 
-// Returns the files of the story's latest revision that a title is showing. A public file is a hard
-// link to the submitted one, so the disk itself says which version is out, even after a crash.
-pub fn Site.current_files(self, story: Story, title: Name) -> Set<Name> {
-  name = story.name()
+// Returns the files of this version's latest revision that a title is showing. A public file is a
+// hard link to the submitted one, so the disk itself says which version is out, even after a crash.
+pub fn Site.current_files(self, version: Version, title: Name) -> Set<Name> {
+  name = version.plan.story
   var current = Set<Name>()
   if @top.stat(public_path(name, title))?.kind != :folder { return current }
-  for file in story.current.plan.all_files() {
+  for file in version.plan.all_files() {
     shown = @top.stat("{public_path(name, title)}/{file}") else continue
-    if @top.stat(original_path(story, file)) is some(original) and original.is_same_file(shown) {
+    if @top.stat(original_path(version, file)) is some(original) and original.is_same_file(shown) {
       current.add(file)
     }
   }
@@ -286,8 +287,8 @@ pub fn Site.current_files(self, story: Story, title: Name) -> Set<Name> {
   current
 }
 
-fn original_path(story: Story, file: Name) -> Text {
-  "{revisions_path(story.name())}/{story.current.revision}/{file}"
+fn original_path(version: Version, file: Name) -> Text {
+  "{revisions_path(version.plan.story)}/{version.revision}/{file}"
 }
 
 // For a caller without the story's lock, the folder may have just been removed.
@@ -324,15 +325,16 @@ fn Site.remove_public(self, path: Str) {
 fn Site.sync_records(self) { @top.sync("private/records") }
 
 // Puts a folder with just these files together, in private.
-pub fn Site.stage(self, story: Story, title: Name, files: [Name]) {
+pub fn Site.stage(self, version: Version, title: Name, files: [Name]) {
   // It starts from nothing, and links each of the files, of the latest revision, and no other.
   claim before io.Folder.make_folders(_, path, _, _) {
-    path == staged_folder(story.name(), title) and Site.clear_staging(name: story.name()) returned _
+    path == staged_folder(version.plan.story, title)
+      and Site.clear_staging(name: version.plan.story) returned _
   }
 
   claim before file_details.make_hard_link_in(_, original, link) {
     any file in files {
-      original == original_path(story, file) and link == staged_path(story, title, file)
+      original == original_path(version, file) and link == staged_path(version, title, file)
     }
   }
 
@@ -340,18 +342,18 @@ pub fn Site.stage(self, story: Story, title: Name, files: [Name]) {
   claim before Site.clear_staging(_, _) { file_details.make_hard_link_in never called }
   claim if succeeds {
     every file in files {
-      file_details.make_hard_link_in(at: staged_path(story, title, file)) returned _
+      file_details.make_hard_link_in(at: staged_path(version, title, file)) returned _
     }
   }
 
   @sync_records()
-  staging = staged_folder(story.name(), title)
-  @clear_staging(story.name())
+  staging = staged_folder(version.plan.story, title)
+  @clear_staging(version.plan.story)
   @top.make_folders(staging, durable: false)
   for file in files {
-    original = original_path(story, file)
+    original = original_path(version, file)
     if not @top.exists(original) { fail @top.error(original, :missing) }
-    file_details.make_hard_link_in(@top, original, staged_path(story, title, file))
+    file_details.make_hard_link_in(@top, original, staged_path(version, title, file))
   }
 
   @top.sync(staging)
@@ -402,6 +404,6 @@ fn Site.discard_staged(self, name: Name, staging: Str) {
 fn staging_path(name: Name) -> Text { "private/stories/{name}/staging" }
 fn staged_folder(name: Name, title: Name) -> Text { "{staging_path(name)}/{title}" }
 
-fn staged_path(story: Story, title: Name, file: Name) -> Text {
-  "{staged_folder(story.name(), title)}/{file}"
+fn staged_path(version: Version, title: Name, file: Name) -> Text {
+  "{staged_folder(version.plan.story, title)}/{file}"
 }

@@ -182,6 +182,25 @@ pub fn Story.version_in(self, title: Name) -> read Version {
   @version(@role_in(title))
 }
 
+// Returns true if the title has published the version that it follows, and hasn't been found down
+// since.
+pub fn Story.is_up(self, title: Name) -> Bool {
+  @current.is_up(title) and @version_in(title).is_up(title)
+}
+
+pub fn Story.is_down(self, title: Name) -> Bool {
+  @current.is_down(title) or (@update is some(update) and update.version.is_down(title))
+}
+
+// Returns each version's lead that has published, but isn't known to have had all of its head
+// start.
+pub fn Story.unserved_leads(self) -> List<Name> {
+  var leads = List<Name>()
+  if @current.unserved_lead() is some(lead) { leads.push(lead) }
+  if @update is some(update) and update.version.unserved_lead() is some(lead) { leads.push(lead) }
+  leads
+}
+
 // For the version that the title follows.
 pub fn Story.verdict(self, title: Name, now: Moment) -> Verdict {
   claim (result is :allowed) == may_show(self, title, now)
@@ -189,7 +208,15 @@ pub fn Story.verdict(self, title: Name, now: Moment) -> Verdict {
   @verdict_on(@role_in(title), title, now)
 }
 
-// An update that's allowed in a title that hasn't switched is due there.
+pub fn Story.is_due_to_switch(self, title: Name, now: Moment) -> Bool {
+  not @has_switched(title) and @verdict_on(:update, title, now) is :allowed
+}
+
+// Returns true if the story is over in the title just because the update has expired there.
+pub fn Story.is_cut_short(self, title: Name, now: Moment) -> Bool {
+  @verdict(title, now) is :expired(_) and @current.expiry(title, now) is none
+}
+
 pub fn Story.verdict_on(self, role: Role, title: Name, now: Moment) -> Verdict {
   claim (result is :allowed) == may_show_as(self, role, title, now)
 
@@ -335,13 +362,21 @@ pub fn Story.note_switched(edit self, title: Name, now: Moment) {
   require @update is some(update) and update.version.plan.titles.has(title)
   claim is_switched(self, title)
 
-  // If the current version expired first, its head start is running out by the clock. Beginning it
-  // again could take the others' editions down.
+  // If the lead's current version expired first, its head start is running out by the clock. To
+  // begin that again could take the others' editions down.
   if not @has_switched(title) and @current.expiry(title, now) is not none {
-    @current.resume(title, now)
+    @settle_head_start(now)
+    if @current.unserved_lead() == title { @current.overlook_break(title) }
   }
 
   if edit @update is some(update) { update.switched.add(title) }
+}
+
+// Keeps a current head start that has run out by the clock from being given again.
+fn Story.settle_head_start(edit self, now: Moment) {
+  if @current.unserved_lead() is some(lead) and @ending(lead, now) is not none {
+    @current.note_run_out(now)
+  }
 }
 
 // Notes that the title has begun to show the version that it follows, for the first time or after a
@@ -393,7 +428,13 @@ pub fn Story.note_seen(edit self, title: Name, is_whole: Bool, now: Moment) {
   if edit @update is some(update) { update.version.note_seen(title, is_whole, now) }
 }
 
-pub fn Story.note_missed(edit self, title: Name) { @current.note_missed(title) }
+pub fn Story.note_missed(edit self, role: Role, title: Name) {
+  if role is :update and edit @update is some(update) {
+    update.version.note_missed(title)
+  } else {
+    @current.note_missed(title)
+  }
+}
 
 pub fn Story.note_unreported(edit self, line: Str) { @unreported.push(line) }
 pub fn Story.note_reported(edit self) { @unreported.clear() }

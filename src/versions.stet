@@ -67,6 +67,11 @@ pub fn Version.expiry(self, title: Name, now: Moment) -> Moment? {
   if end <= now { end } else { none }
 }
 
+// Returns true if it expired in the title unpublished, and that has yet to be reported.
+pub fn Version.is_newly_missed(self, title: Name, now: Moment) -> Bool {
+  @expiry(title, now) is not none and not @publications.has(title) and not @missed.has(title)
+}
+
 // Says whether the head start holds the title back. Once the story is over in the lead, a head
 // start that has begun runs out by the clock.
 pub fn Version.head_start_verdict(self, title: Name, now: Moment, is_lead_over: Bool) -> Verdict {
@@ -217,10 +222,18 @@ pub fn Version.note_seen(edit self, title: Name, is_whole: Bool, now: Moment) {
   }
 }
 
-// Takes a title to have had the story all along, though it was found down.
-pub fn Version.resume(edit self, title: Name, now: Moment) {
+// For a lead where the story is over, so that its head start runs out by the clock.
+pub fn Version.note_run_out(edit self, now: Moment) {
+  lead = @plan.head_start else return
+  edit first = @publications.get(lead.title) else return
+  (since, length) = (first.unbroken_since(), lead.length.duration())
+  if now - since >= length {
+    first.served = Stretch { from: since, until: since + length }
+  }
+}
+
+pub fn Version.overlook_break(edit self, title: Name) {
   if edit @publications.get(title) is some(first) { first.is_down = false }
-  @note_seen(title, is_whole: true, now)
 }
 
 pub fn Version.note_missed(edit self, title: Name) { @missed.add(title) }
