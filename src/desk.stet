@@ -158,14 +158,21 @@ pub fn cancel(site: Site, name: Name) {
   lock = site.lock_story(name, forever)
   var record = Record.load(site, lock) else fail no_such_story(name)
   revision = revision_to_cancel(record.story)
-  record.cancel_update()
+  record.cancel_update(Clock.now())
   record.save(site)
   _ = output.print("{name}: canceled its update")
   site.remove_revision(name, revision)
+  site.clear_staging(name)  // A switch that failed may have left links to those files.
 }
 
 fn revision_to_cancel(story: Story) -> Int {
   update = story.update else fail error.other("{story.name()} has no update")
+  if update.has_been_shown {
+    fail error.other(
+      "a title has already shown the update of {story.name()}, so it's too late to cancel"
+    )
+  }
+
   update.version.revision
 }
 

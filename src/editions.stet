@@ -472,13 +472,13 @@ fn report_absence(site: Site, edit record: Record, role: Role, title: Name) {
   }
 }
 
-// Swaps a new revision in for the editions that are public, so that readers see no gap. Whatever is
-// left of the old one comes down even if that fails, since its terms are no longer known.
+// Swaps a new revision in where that version is public, so that readers see no gap. A title that
+// has switched gets it even if it's down. Whatever is left of the old one comes down even if that
+// fails, since its terms are no longer known.
 pub fn correct(site: Site, edit record: Record, role: Role) {
-  for_each_title(record.story.current.plan.titles.keys(), title => {
-    if role is :current
-        and not record.story.has_switched(title)
-        and site.is_public(record.name(), title) {
+  for_each_title(record.story.planned_titles(), title => {
+    if record.story.role_in(title) != role { return }
+    if role is :update or site.is_public(record.name(), title) {
       put_up(site, edit record, role, title, shown: Set())
     }
   }) catch e {

@@ -94,6 +94,7 @@ pub type Update {
   // These follow the update for good. The current version's publications go on tracking them, as
   // showing either version counts toward its head start.
   pub readonly switched: Set<Name> = Set(),
+  pub readonly has_been_shown: Bool = false,  // even by a title that it has since dropped
 }
 
 pub Update is Json
@@ -369,7 +370,10 @@ pub fn Story.note_switched(edit self, title: Name, now: Moment) {
     if @current.unserved_lead() == title { @current.overlook_break(title) }
   }
 
-  if edit @update is some(update) { update.switched.add(title) }
+  if edit @update is some(update) {
+    update.switched.add(title)
+    update.has_been_shown = true
+  }
 }
 
 // Keeps a current head start that has run out by the clock from being given again.
@@ -446,18 +450,29 @@ pub fn Story.revise(edit self, role: Role, take plan: Plan, now: Moment) {
   @last_revision = @next_revision()
   if role is :current {
     @earlier_titles.extend(@current.plan.titles.keys())
-    @current.revise(plan, @last_revision, now)
-  } else if edit @update is some(update) {
-    @earlier_titles.extend(update.version.plan.titles.keys())
-    update.version.revise(plan, @last_revision, now)
-  } else {
-    @update = Update { version: Version.new(plan, @last_revision) }
+    @current.revise(plan, @last_revision, now, spared: @update?.switched else Set())
+    return
   }
+
+  @settle_head_start(now)
+  edit update = @update else {
+    @update = Update { version: Version.new(plan, @last_revision) }
+    return
+  }
+
+  @earlier_titles.extend(update.version.plan.titles.keys())
+  update.switched.retain(title => plan.titles.has(title))
+  @current.keep_publications_in(plan)
+  update.version.revise(plan, @last_revision, now, spared: Set())
 }
 
-pub fn Story.cancel_update(edit self) {
-  update = @update.take() else return
-  @earlier_titles.extend(update.version.plan.titles.keys())
+pub fn Story.cancel_update(edit self, now: Moment) {
+  require @update is some(update) and not update.has_been_shown
+
+  @settle_head_start(now)
+  if @update.take() is some(canceled) {
+    @earlier_titles.extend(canceled.version.plan.titles.keys())
+  }
 }
 
 // Withdraws the story from one title, or from all if that's none.

@@ -1,10 +1,11 @@
-// Scheduling and canceling an update.
+// Scheduling, replacing and canceling an update, and correcting the current version meanwhile.
 import server/scenarios { main_host, read_file, write_file }
 import ./newsroom {
   catch_up_at, contents, embargo, listing, no_picture, refusal, schedule_plan, shown_in,
-  submit_plan, succeed, with_site, with_update, write_update,
+  submit_plan, succeed, set_clock, versions_at, versions_shown, with_site, with_update,
+  write_update,
 }
-import ./samples { preview_plan, update_plan }
+import ./samples { budget_plan, expiring, preview_plan, update_plan }
 
 with scenarios
 
@@ -87,6 +88,93 @@ test "wherever the disk fills up, an update that isn't saved takes no space and 
       expect room < 1975 and main_host().edit_disk(disk => disk.free_bytes) == room
       expect read_file("site/private/stories/budget/revisions/2/index.html") == "full index.html"
     }
+  })
+}
+
+// The Herald has switched at 12:30, and the Post has the preview.
+fn with_lead_switched(scene: fn()) {
+  with_update(scene: () => {
+    expect versions_at("12:30") == "full first -"
+    for file in ["index.html", "table.csv"] { write_file("draft/{file}", "second {file}") }
+    scene()
+  })
+}
+
+test "an update that a title has shown can't be canceled, even once that title has lost it" {
+  with_lead_switched(() => {
+    if each(false, true) { schedule_plan(update_plan.replace("T12:30", "T16:00")) }
+    expect_refusal("cancel budget", "already shown")
+  })
+}
+
+test "a correction only reaches the titles that haven't switched" {
+  with_lead_switched(() => {
+    submit_plan(preview_plan)
+    expect versions_shown() == "full second -"
+    submit_plan(preview_plan.replace("T09", "T16"))
+    expect versions_shown() == "full - -"
+    expect versions_at("15:59") == "full - full"
+  })
+}
+
+test "a correction doesn't begin a switched lead's head start again" {
+  with_update(budget_plan, scene: () => {
+    expect versions_at("12:30") == "full - -"
+    submit_plan(budget_plan.replace("T10:00", "T16:00"))
+    expect versions_at("13:31") == "full first -"
+  })
+}
+
+test "only the publisher makes a switch, even one that's overdue" {
+  with_update(scene: () => {
+    _ = catch_up_at("10:00")
+    set_clock("13:00")
+    _ = succeed(each("submit draft", "schedule update"))
+    expect versions_shown() == "first first -"
+    _ = succeed("cancel budget")
+  })
+}
+
+test "a title that has switched gets a replacement at once, and keeps its head start" {
+  with_lead_switched(() => {
+    set_clock("13:30")
+    schedule_plan(word: "better")
+    expect versions_shown() == "better first -"
+    expect versions_at("14:31") == "better better -"
+  })
+}
+
+test "a replacement that isn't allowed takes a switched title down, and it never goes back" {
+  with_lead_switched(() => {
+    schedule_plan(update_plan.replace("T12:30", "T16:00"), "later")
+    expect versions_shown() == "- first -" and versions_at("15:59") == "- first -"
+    submit_plan(preview_plan)
+    schedule_plan(word: "better")
+    expect versions_shown() == "better second -"
+    expect versions_at("17:58") == "better second -"
+      and versions_at("18:00") == "better better better"
+  })
+}
+
+test "a replacement may drop a title that it added, which then loses the story" {
+  with_update(update: update_plan.replace(`"herald", "length"`, `"sun", "length"`), scene: () => {
+    expect versions_at("15:00") == "first first full"
+    _ = succeed("init globe")
+    schedule_plan(update_plan.replace("sun", "globe"))
+    expect versions_shown() == "first first -"
+    expect_refusal("cancel budget", "already shown")
+  })
+}
+
+test "renewing or canceling an expired update doesn't repeat a head start that has run out" {
+  with_update(budget_plan, expiring(update_plan, "12:30", "12:45"), () => {
+    expect versions_at("12:29") == "first - -"
+    expect versions_at("13:30") == "- first -"
+    submit_plan(budget_plan.replace("1h", "2h"))
+    expect versions_at("14:30") == "- first -"
+    write_update(update_plan.replace("T12:30", "T16:00"))
+    _ = succeed(each("schedule update", "cancel budget"))
+    expect versions_shown() == "- first -" and versions_at("14:31") == "first first -"
   })
 }
 

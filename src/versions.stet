@@ -236,14 +236,18 @@ pub fn Version.overlook_break(edit self, title: Name) {
   if edit @publications.get(title) is some(first) { first.is_down = false }
 }
 
+pub fn Version.keep_publications_in(edit self, plan: Plan) {
+  @publications.retain((title, _) => plan.titles.has(title))
+}
+
 pub fn Version.note_missed(edit self, title: Name) { @missed.add(title) }
 
 // Replaces the plan. A title that's dropped or embargoed again starts afresh, or else a postponed
-// lead would find its head start used up.
-pub fn Version.revise(edit self, take plan: Plan, revision: Int, now: Moment) {
+// lead would find its head start used up. The plan doesn't reach the spared titles.
+pub fn Version.revise(edit self, take plan: Plan, revision: Int, now: Moment, spared: Set<Name>) {
   claim identical(@plan, old plan) and @revision == revision
   claim every title: Name {
-    if @plan.titles.get(title) is some(terms) and terms.embargo <= now {
+    if spared.has(title) or (@plan.titles.get(title) is some(terms) and terms.embargo <= now) {
       @publications.get(title) == (old @publications).get(title)
     } else {
       not @publications.has(title)
@@ -255,7 +259,10 @@ pub fn Version.revise(edit self, take plan: Plan, revision: Int, now: Moment) {
     @missed.has(title) == ((old @missed).has(title) and terms.expires is some(end) and end <= now)
   }
 
-  @publications.retain((title, _) => plan.titles.get(title) is some(terms) and terms.embargo <= now)
+  @publications.retain(
+    (title, _) => spared.has(title)
+      or (plan.titles.get(title) is some(terms) and terms.embargo <= now)
+  )
   @missed.retain(title => plan.titles.get(title)?.expires is some(end) and end <= now)
   @plan = plan
   @revision = revision
