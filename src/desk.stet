@@ -107,6 +107,11 @@ fn next_record(site: Site, lock: StoryLock, role: Role, plan: Plan) -> Record {
   record.read_marks(site)
   check_revision(record.story, role, plan)
   check_name_is_free(site, plan, record.story)
+  if role is :update {
+    // Once the update is replaced, nothing could show that a title had switched to it.
+    for title in record.story.planned_titles() { editions.recover_switch(site, edit record, title) }
+  }
+
   editions.inspect_all(site, edit record)
   record.revise(role, plan, Clock.now())
   record
@@ -157,7 +162,7 @@ pub fn cancel(site: Site, name: Name) {
   _ = load_existing(site, name)  // The lock would leave a folder behind.
   lock = site.lock_story(name, forever)
   var record = Record.load(site, lock) else fail no_such_story(name)
-  revision = revision_to_cancel(record.story)
+  revision = revision_to_cancel(outlook(site, record.story))
   record.cancel_update(Clock.now())
   record.save(site)
   _ = output.print("{name}: canceled its update")
@@ -277,7 +282,7 @@ pub fn print_status(site: Site, only: Name?) -> Bool {
   chosen: List<Name> = if only is some(name) { [name] } else { site.story_names() }
   var is_complete = true
   for name in chosen {
-    print_story(site, load_existing(site, name)) catch e {
+    print_story(site, outlook(site, load_existing(site, name))) catch e {
       Log.line("embargo: {e}")
       is_complete = false
     }
@@ -286,9 +291,15 @@ pub fn print_status(site: Site, only: Name?) -> Bool {
   is_complete
 }
 
+// Returns the story with what has happened since its record was saved. This changes nothing.
+fn outlook(site: Site, take story: Story) -> Story {
+  marks.read(site, edit story, story.named_titles())
+  for title in story.planned_titles() { editions.find_switch(site, edit story, title) }
+  story
+}
+
 fn print_story(site: Site, take story: Story) {
   name = story.name()
-  marks.read(site, edit story, story.named_titles())
   for lead in story.unserved_leads() {
     version = story.version_in(lead)
     story.note_seen(lead, version.plan.is_whole(site.current_files(version, lead)), Clock.now())

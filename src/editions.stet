@@ -86,7 +86,11 @@ fn inspect(site: Site, edit record: Record, title: Name) -> Set<Name> {
 // had all of its head start.
 fn inspect_leads(site: Site, edit record: Record) -> List<Name> {
   leads = record.story.unserved_leads()
-  for_each_title(leads, lead => { _ = inspect(site, edit record, lead) })
+  for_each_title(leads, lead => {
+    recover_switch(site, edit record, lead) catch _ {}  // The title's own turn reports the trouble.
+    _ = inspect(site, edit record, lead)
+  })
+
   if record.story.unserved_leads() == leads { [] } else { leads }
 }
 
@@ -97,6 +101,19 @@ pub fn inspect_all(site: Site, edit record: Record) {
     recover_publication(site, edit record, title) catch _ {}
     _ = inspect(site, edit record, title) catch _ { continue }
   }
+}
+
+// A crash can come between a switch and its save. That's saved at once, and apart from its time, or
+// a takedown could remove the only sign of it.
+pub fn recover_switch(site: Site, edit record: Record, title: Name) {
+  if not site.has_unsaved_switch(record.story, title) { return }
+  record.note_switched(title, Clock.now())
+  record.save(site)
+}
+
+// For a command that has no lock, or has to change nothing.
+pub fn find_switch(site: Site, edit story: Story, title: Name) {
+  if site.has_unsaved_switch(story, title) { story.note_switched(title, Clock.now()) }
 }
 
 // A crash can come between putting a story up and saving the time. The present is then the earliest
@@ -111,6 +128,7 @@ fn recover_publication(site: Site, edit record: Record, title: Name) {
       and after Site.current_files(_, _, _) returned _ { is_timed_and_synced(title) }
   }
 
+  recover_switch(site, edit record, title)
   if record.story.is_up(title) { return }
   terms = record.story.version_in(title).plan.titles.get(title) else return
   shown = site.current_files(record.story.version_in(title), title)
@@ -304,6 +322,7 @@ pub fn take_down_unlocked(site: Site, name: Name) {
   var problems = List<Text>()
   marks.reconcile(site, edit story) catch e { problems.push("{e}") }
   for title in site.titles_of(story) {
+    find_switch(site, edit story, title) catch e { problems.push("{e}") }
     remove_forbidden(site, story, title) catch e { problems.push("{e}") }
   }
 
@@ -477,6 +496,7 @@ fn report_absence(site: Site, edit record: Record, role: Role, title: Name) {
 // fails, since its terms are no longer known.
 pub fn correct(site: Site, edit record: Record, role: Role) {
   for_each_title(record.story.planned_titles(), title => {
+    recover_switch(site, edit record, title)
     if record.story.role_in(title) != role { return }
     if role is :update or site.is_public(record.name(), title) {
       put_up(site, edit record, role, title, shown: Set())

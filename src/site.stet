@@ -287,6 +287,16 @@ pub fn Site.current_files(self, version: Version, title: Name) -> Set<Name> {
   current
 }
 
+// Returns true if the title is showing the update though the record doesn't say that it has
+// switched.
+pub fn Site.has_unsaved_switch(self, story: Story, title: Name) -> Bool {
+  update = story.update else return false
+  update.version.plan.titles.has(title)
+    and not update.switched.has(title)
+    and @current_files(story.current, title).is_empty()
+    and not @current_files(update.version, title).is_empty()
+}
+
 fn original_path(version: Version, file: Name) -> Text {
   "{revisions_path(version.plan.story)}/{version.revision}/{file}"
 }
