@@ -59,4 +59,4 @@
 - A lead that can still show the update hasn't lost the current head start, so the others just wait. If each plan's lead can only wait for the other's, that's reported as needing a new plan.
 - A current version that expired unpublished is reported, even if the title then gets the update.
 - An update is the current plan from the moment that its last title switches, expires or is withdrawn, even if no publisher is running. Its head start still counts from when its lead showed the update.
-- A switch whose time wasn't saved is known by the files in the title's folder. So it's forgotten if those come down while the record can't be read or saved, or if an older record is restored after they have.
+- A switch outlasts the restoring of an older record that has the same update. The update's head start then begins again, and any other title that had switched is without the story meanwhile.

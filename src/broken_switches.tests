@@ -3,8 +3,9 @@ import sim
 import tasks
 import server/scenarios { power_loss, set_disk_fault, start_command, wait, write_file }
 import ./newsroom {
-  catch_up_at, contents, delete, embargo, kill_at_each_point, refusal, schedule_plan, set_clock,
-  shown_in, submit_plan, succeed, versions_at, versions_shown, with_update, write_update,
+  catch_up_at, catch_up_with_damaged_record, contents, delete, embargo, kill_at_each_point, refusal,
+  schedule_plan, set_clock, shown_in, submit_plan, succeed, versions_at, versions_shown,
+  with_update, write_update,
 }
 import ./samples { budget_plan, expiring, preview_plan, update_plan }
 
@@ -116,6 +117,17 @@ test "nor does the title go back if the clock does" {
   with_switch_due(scene: () => {
     switch_unrecorded()
     for time in ["12:00", "12:01"] { expect versions_at(time) == "- first -" }
+  })
+}
+
+test "nor if the story comes down for a damaged record, and an older one is restored" {
+  with_update(scene: () => {
+    older = contents("site/private/records/budget.json")
+    for time in ["12:30", "14:31"] { _ = catch_up_at(time) }
+    catch_up_with_damaged_record()
+    write_file("site/private/records/budget.json", older)
+    expect refusal("cancel budget").contains("already shown")
+    expect versions_at("14:32") == "full - -" and versions_at("16:33") == "full full full"
   })
 }
 

@@ -103,12 +103,17 @@ pub fn inspect_all(site: Site, edit record: Record) {
   }
 }
 
-// A crash can come between a switch and its save. That's saved at once, and apart from its time, or
-// a takedown could remove the only sign of it.
+// A crash can come between a switch and its save. It's then saved at once, and apart from its time,
+// since a takedown may be about to remove the evidence.
 pub fn recover_switch(site: Site, edit record: Record, title: Name) {
   if not site.has_unsaved_switch(record.story, title) { return }
-  record.note_switched(title, Clock.now())
+  note_switch(site, edit record, title, Clock.now())
   record.save(site)
+}
+
+fn note_switch(site: Site, edit record: Record, title: Name, now: Moment) {
+  record.note_switched(title, now)
+  site.mark_switch(record.story.version(:update), title)
 }
 
 // For a command that has no lock, or has to change nothing.
@@ -531,7 +536,7 @@ fn put_up(site: Site, edit record: Record, role: Role, title: Name, shown: Set<N
   if added.is_empty() { return }
 
   now = Clock.now()
-  if role is :update { record.note_switched(title, now) }
+  if role != record.story.role_in(title) { note_switch(site, edit record, title, now) }
   version = record.story.version(role)
   if version.publications.has(title) {
     report.print(now, name, role, title, report.added(version.plan, added, now))

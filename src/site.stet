@@ -3,7 +3,8 @@
 //
 //     public/TITLE/STORY/FILE                what a title's web server shows
 //     private/records/STORY.json             the story's plan, and what has happened to it
-//     private/stories/STORY/revisions/N/     its files, as they were submitted
+//     private/stories/STORY/revisions/N/     its files, as they were submitted, and a mark for each
+//                                            title that switched to them
 //     private/stories/STORY/staging/TITLE/   where a public folder is put together
 //     private/withdrawn.STORY.DIGEST         the mark of a withdrawal, which is an empty file
 //     private/named.STORY.DIGEST             the mark of a title that a plan has named, likewise
@@ -287,14 +288,27 @@ pub fn Site.current_files(self, version: Version, title: Name) -> Set<Name> {
   current
 }
 
-// Returns true if the title is showing the update though the record doesn't say that it has
+// Returns true if the title has shown the update, though the record doesn't say that it has
 // switched.
 pub fn Site.has_unsaved_switch(self, story: Story, title: Name) -> Bool {
   update = story.update else return false
   update.version.plan.titles.has(title)
     and not update.switched.has(title)
     and @current_files(story.current, title).is_empty()
-    and not @current_files(update.version, title).is_empty()
+    and (not @current_files(update.version, title).is_empty()
+      or @top.exists(switch_mark_path(update.version, title)))
+}
+
+// A switch has to be known even if its record is lost, and its files have come down.
+pub fn Site.mark_switch(self, update: Version, title: Name) {
+  _ = @top.open_to_write(switch_mark_path(update, title))
+}
+
+// The mark goes with its revision, whose number may be used again after an older record is
+// restored.
+fn switch_mark_path(update: Version, title: Name) -> Text {
+  name = update.plan.story
+  "{revisions_path(name)}/{update.revision}/.shown.{digest(name, title)}"
 }
 
 fn original_path(version: Version, file: Name) -> Text {
