@@ -29,7 +29,11 @@ pub fn submit(site: Site, folder: Path, role: Role) {
 
   _turn = site.lock_revisions(name)
   earlier = site.load(name)
-  if earlier is some(story) { check_revision(story, role, plan) }
+  if earlier is some(story) {
+    // This is checked again under the lock.
+    check_revision(outlook(site, story) catch _ { story }, role, plan)
+  }
+
   check_name_is_free(site, plan, earlier)
 
   // The copy may replace a later revision, whose files are all that's known of a title.
@@ -105,14 +109,15 @@ fn next_record(site: Site, lock: StoryLock, role: Role, plan: Plan) -> Record {
   }
 
   record.read_marks(site)
-  check_revision(record.story, role, plan)
-  check_name_is_free(site, plan, record.story)
   if role is :update {
     // Once the update is replaced, nothing could show that a title had switched to it.
     for title in record.story.planned_titles() { editions.recover_switch(site, edit record, title) }
   }
 
   editions.inspect_all(site, edit record)
+  record.adopt_update(Clock.now())
+  check_revision(record.story, role, plan)
+  check_name_is_free(site, plan, record.story)
   record.revise(role, plan, Clock.now())
   record
 }
@@ -295,6 +300,7 @@ pub fn print_status(site: Site, only: Name?) -> Bool {
 fn outlook(site: Site, take story: Story) -> Story {
   marks.read(site, edit story, story.named_titles())
   for title in story.planned_titles() { editions.find_switch(site, edit story, title) }
+  story.adopt_update(Clock.now())
   story
 }
 

@@ -448,6 +448,16 @@ pub fn publish(site: Site, edit record: Record) {
   put_up_editions(site, edit record)
   if not served.is_empty() and record.has_news { record.save(site) }
   repeat_reports(site, edit record)
+  adopt_update(site, edit record)
+}
+
+fn adopt_update(site: Site, edit record: Record) {
+  replaced = record.story.current.revision
+  record.adopt_update(Clock.now())
+  if record.story.current.revision == replaced { return }
+
+  record.save(site)
+  site.remove_revision(record.name(), replaced)  // Another may be a submission that's under way.
 }
 
 // The switch comes first, so that a title goes straight to the version that's due.

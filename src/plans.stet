@@ -34,6 +34,10 @@ pub fn Plan.is_whole(self, shown: Set<Name>) -> Bool { @files.all(file => shown.
 
 pub fn Plan.all_files(self) -> List<Name> { @files + @pictures.keys() }
 
+pub fn Plan.is_past_embargo(self, title: Name, now: Moment) -> Bool {
+  @titles.get(title) is some(terms) and terms.embargo <= now
+}
+
 // Returns a title that the other plan names and this one doesn't.
 pub fn Plan.first_missing(self, other: Plan) -> Name? {
   claim (result is none) == every title, _ in other.titles { @titles.has(title) }

@@ -89,6 +89,7 @@ pub fn Record.revise(edit self, role: Role, take plan: Plan, now: Moment) {
   @story.revise(role, plan, now)
 }
 
+pub fn Record.adopt_update(edit self, now: Moment) { @story.adopt_update(now) }
 pub fn Record.cancel_update(edit self, now: Moment) { @story.cancel_update(now) }
 
 pub fn Record.withdraw(edit self, only: Name?, now: Moment) { @story.withdraw(only, now) }

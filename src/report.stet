@@ -95,9 +95,10 @@ pub fn status(
     text += ", OVERDUE for publishing"
   }
 
-  if story.version(role).publications.get(title) is some(first) {
-    text += "; at {moment(first.at)} {published(first)}"
-  }
+  original = if role is :current { story.originals.get(title) } else { none }
+  latest = story.version(role).publications.get(title)
+  if (original else latest) is some(first) { text += "; at {moment(first.at)} {published(first)}" }
+  if original is not none and latest is some(update) { text += "; updated at {moment(update.at)}" }
 
   text
 }

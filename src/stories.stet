@@ -11,6 +11,8 @@ import ./versions {
 pub type Story {
   pub readonly current: Version,
   pub readonly update: Update? = none,
+  // Each title's first publication, if that was of a version that an update has replaced.
+  pub readonly originals: Map<Name, Publication> = Map(),
   last_revision: Int = 1,  // the last number that was given out, even to an update that's gone
   pub readonly unreported: List<Text> = [],  // reports of delays that may not have been delivered
   pub readonly withdrawn: Moment? = none,  // from every title, even one that a later plan adds
@@ -450,7 +452,9 @@ pub fn Story.revise(edit self, role: Role, take plan: Plan, now: Moment) {
   @last_revision = @next_revision()
   if role is :current {
     @earlier_titles.extend(@current.plan.titles.keys())
-    @current.revise(plan, @last_revision, now, spared: @update?.switched else Set())
+    spared = copy (@update?.switched else Set())
+    @originals.retain((title, _) => spared.has(title) or plan.is_past_embargo(title, now))
+    @current.revise(plan, @last_revision, now, spared)
     return
   }
 
@@ -463,6 +467,7 @@ pub fn Story.revise(edit self, role: Role, take plan: Plan, now: Moment) {
   @earlier_titles.extend(update.version.plan.titles.keys())
   update.switched.retain(title => plan.titles.has(title))
   @current.keep_publications_in(plan)
+  @originals.retain((title, _) => plan.titles.has(title))
   update.version.revise(plan, @last_revision, now, spared: Set())
 }
 
@@ -473,6 +478,27 @@ pub fn Story.cancel_update(edit self, now: Moment) {
   if @update.take() is some(canceled) {
     @earlier_titles.extend(canceled.version.plan.titles.keys())
   }
+}
+
+// Makes the update the current plan, if no title is still waiting for it.
+pub fn Story.adopt_update(edit self, now: Moment) {
+  if not @is_update_done(now) { return }
+  update = @update.take() else return
+  for title, first in @current.publications {
+    // A title that went straight to the update has the same publication in both versions.
+    if not @originals.has(title) and update.version.publications.get(title)?.at != first.at {
+      @originals[title] = first
+    }
+  }
+
+  @current = update.version
+}
+
+fn Story.is_update_done(self, now: Moment) -> Bool {
+  update = @update else return false
+  update.version.plan.titles.all(
+    (title, _) => update.switched.has(title) or @update_ending(title, now) is not none
+  )
 }
 
 // Withdraws the story from one title, or from all if that's none.

@@ -259,10 +259,7 @@ pub fn Version.revise(edit self, take plan: Plan, revision: Int, now: Moment, sp
     @missed.has(title) == ((old @missed).has(title) and terms.expires is some(end) and end <= now)
   }
 
-  @publications.retain(
-    (title, _) => spared.has(title)
-      or (plan.titles.get(title) is some(terms) and terms.embargo <= now)
-  )
+  @publications.retain((title, _) => spared.has(title) or plan.is_past_embargo(title, now))
   @missed.retain(title => plan.titles.get(title)?.expires is some(end) and end <= now)
   @plan = plan
   @revision = revision
