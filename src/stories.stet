@@ -299,16 +299,15 @@ fn Story.withdrawal_time(self, title: Name) -> Moment? {
   @withdrawn_from.get(title) else @withdrawn
 }
 
-// Returns true if the title is waiting for a lead that can no longer publish.
+// Returns true if the title is waiting for a lead that can no longer publish either version.
 pub fn Story.is_stranded(self, role: Role, title: Name, now: Moment) -> Bool {
   @verdict_on(role, title, now) is :waiting_for(lead)
-    and @ending(lead, now) is not none
-    and not @may_yet_switch(lead, now)
+    and (@has_switched(lead) or @ending(lead, now) is not none)
+    and not @may_yet_show_update(lead, now)
 }
 
-// A lead can't switch if the update's own lead has yet to, since that one is waiting for it in
-// turn.
-fn Story.may_yet_switch(self, lead: Name, now: Moment) -> Bool {
+// It can't if the update has another lead that has yet to switch, as that's waiting for it in turn.
+fn Story.may_yet_show_update(self, lead: Name, now: Moment) -> Bool {
   update = @update else return false
   @update_ending(lead, now) is none
     and not (update.version.plan.head_start is some(other)

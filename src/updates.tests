@@ -166,6 +166,17 @@ test "a replacement may drop a title that it added, which then loses the story" 
   })
 }
 
+test "a replacement that leaves each lead waiting for the other is reported" {
+  with_update(budget_plan, scene: () => {
+    expect versions_at("12:30") == "full - -"
+    schedule_plan(update_plan.replace(`"herald", "length"`, `"post", "length"`))
+    expect catch_up_at("14:00").has(
+      "2027-03-01T14:00:00Z post/budget update: not published: "
+        + "needs a new plan, as herald can no longer use its head start"
+    )
+  })
+}
+
 test "renewing or canceling an expired update doesn't repeat a head start that has run out" {
   with_update(budget_plan, expiring(update_plan, "12:30", "12:45"), () => {
     expect versions_at("12:29") == "first - -"
