@@ -88,8 +88,10 @@ fn next_record(site: Site, lock: StoryLock, role: Role, plan: Plan) -> Record {
 
   // A new revision hides any publication that a crash left unrecorded.
   claim before Record.revise(earlier, _, _, _) {
-    every title, _ in earlier.story.current.plan.titles {
-      editions.recover_publication(title: title) called
+    every title: Name {
+      if stories.is_planned(earlier.story, title) {
+        editions.recover_publication(title: title) called
+      }
     }
   }
 
@@ -148,13 +150,26 @@ fn check_titles(site: Site, plan: Plan) {
 // The publisher removes what doesn't belong under a story's name. So a plan can't add a title that
 // has something of that name, such as its css folder, and a new story's has to be free everywhere.
 fn check_name_is_free(site: Site, plan: Plan, earlier: Story?) {
+  claim if succeeds and earlier is some(story) {
+    every title, _ in plan.titles {
+      stories.was_named(story, title)
+        or Site.has_title_mark(_, plan.story, title) returned true
+        or Site.is_public(_, plan.story, title) returned false
+    }
+  }
+
   titles = if earlier is some(story) {
     plan.titles.keys().filter(title => not story.has_named(title))
   } else {
     site.titles()
   }
 
-  for title in titles {
+  for at, title in titles {
+    invariant every done in titles[..at] {
+      Site.has_title_mark(_, plan.story, done) returned true
+        or Site.is_public(_, plan.story, done) returned false
+    }
+
     if earlier is not none and site.has_title_mark(plan.story, title) { continue }
     if site.is_public(plan.story, title) {
       fail error.other("{title} already has something named {plan.story}")

@@ -37,6 +37,8 @@ fn inspect_and_trim(site: Site, edit record: Record) {
 }
 
 fn trim_editions(site: Site, edit record: Record) {
+  claim before trim_edition(_, trimmed, title) { sites.is_known_title(trimmed.story, title) }
+
   // Trouble in one title doesn't cost another its turn.
   claim Site.titles failed
     or (last Site.titles returned listed and every title in listed {
@@ -57,6 +59,7 @@ fn trim_editions(site: Site, edit record: Record) {
 
   titles = listed + record.story.planned_titles().filter(title => not listed.has(title))
   for at, title in titles {
+    invariant stories.has_same_plans(record.story, (old record).story)
     invariant every done in titles[..at] { trim_edition(title: done) called }
     invariant if problems.is_empty() { trim_edition never failed }
 
@@ -72,6 +75,8 @@ fn trim_editions(site: Site, edit record: Record) {
 // Notes whether the title still has the whole story, and returns the files that it has. Only the
 // disk can say, since a takedown may not have been saved, as when the record was damaged.
 fn inspect(site: Site, edit record: Record, title: Name) -> Set<Name> {
+  claim stories.has_same_plans(record.story, (old record).story)
+
   now = Clock.now()
   shown = site.current_files(record.story.version_in(title), title) catch e {
     record.note_seen(title, is_whole: false, now)
@@ -97,7 +102,15 @@ fn inspect_leads(site: Site, edit record: Record) -> List<Name> {
 // Call this before a new plan, since after it no edition is of the latest revision. One that can't
 // be inspected counts as down, and `correct` reports the trouble.
 pub fn inspect_all(site: Site, edit record: Record) {
-  for title in record.story.planned_titles() {
+  claim every title: Name {
+    if stories.is_planned(record.story, title) { recover_publication(title: title) called }
+  }
+
+  titles = record.story.planned_titles()
+  for at, title in titles {
+    invariant every done in titles[..at] { recover_publication(title: done) called }
+    invariant stories.has_same_plans(record.story, (old record).story)
+
     recover_publication(site, edit record, title) catch _ {}
     _ = inspect(site, edit record, title) catch _ { continue }
   }
@@ -106,6 +119,8 @@ pub fn inspect_all(site: Site, edit record: Record) {
 // A crash can come between a switch and its save. It's then saved at once, and apart from its time,
 // since a takedown may be about to remove the evidence.
 pub fn recover_switch(site: Site, edit record: Record, title: Name) {
+  claim stories.has_same_plans(record.story, (old record).story)
+
   if not site.has_unsaved_switch(record.story, title) { return }
   note_switch(site, edit record, title, Clock.now())
   record.save(site)
@@ -124,6 +139,8 @@ pub fn find_switch(site: Site, edit story: Story, title: Name) {
 // A crash can come between putting a story up and saving the time. The present is then the earliest
 // time that's sure not to shorten a head start.
 fn recover_publication(site: Site, edit record: Record, title: Name) {
+  claim stories.has_same_plans(record.story, (old record).story)
+  claim if succeeds { recover_switch(title: title) returned _ }
   claim before Story.note_public(_, noted, at, _) {
     noted == title
       and last Site.current_files(_, _, title) returned shown
@@ -158,6 +175,8 @@ fn record_publication(
   now: Moment,
   is_estimate: Bool,
 ) {
+  claim stories.has_same_plans(record.story, (old record).story)
+
   // A head start mustn't count from a publication that a power cut could still undo.
   site.sync_title(title)
   role = record.story.role_in(title)
@@ -326,7 +345,10 @@ pub fn take_down_unlocked(site: Site, name: Name) {
   var story = saved else return
   var problems = List<Text>()
   marks.reconcile(site, edit story) catch e { problems.push("{e}") }
-  for title in site.titles_of(story) {
+  titles = site.titles_of(story)
+  for title in titles {
+    invariant every known in titles { sites.is_known_title(story, known) }
+
     find_switch(site, edit story, title) catch e { problems.push("{e}") }
     remove_forbidden(site, story, title) catch e { problems.push("{e}") }
   }
@@ -510,6 +532,12 @@ fn report_absence(site: Site, edit record: Record, role: Role, title: Name) {
 // has switched gets it even if it's down. Whatever is left of the old one comes down even if that
 // fails, since its terms are no longer known.
 pub fn correct(site: Site, edit record: Record, role: Role) {
+  // It makes no switch, and undoes none, even one that a crash left unsaved.
+  claim before put_up(_, target, version, title, _) {
+    (version is :update) == stories.is_switched(target.story, title)
+      and recover_switch(title: title) returned _
+  }
+
   for_each_title(record.story.planned_titles(), title => {
     recover_switch(site, edit record, title)
     if record.story.role_in(title) != role { return }

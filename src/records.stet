@@ -56,6 +56,8 @@ pub fn Record.save(edit self, site: Site) {
 }
 
 pub fn Record.note_public(edit self, title: Name, now: Moment, is_estimate: Bool) {
+  claim @story.is_up(title)
+
   @story.note_public(title, now, is_estimate)
 }
 
@@ -86,7 +88,8 @@ pub fn Record.note_unreported(edit self, line: Str) { @story.note_unreported(lin
 pub fn Record.note_reported(edit self) { @story.note_reported() }
 
 pub fn Record.revise(edit self, role: Role, take plan: Plan, now: Moment) {
-  @story.revise(role, plan, now)
+  // allow(slow-guard): the titles are compared once for each submission.
+  if role is :update { @story.schedule(plan, now) } else { @story.correct(plan, now) }
 }
 
 pub fn Record.adopt_update(edit self, now: Moment) { @story.adopt_update(now) }

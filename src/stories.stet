@@ -39,11 +39,13 @@ pub type Story {
     }
   }
 
-  // While there's an update, a title that has switched only leaves it by being dropped.
+  // A title that has switched never goes back. It keeps the update, or that becomes the current
+  // plan.
   claim every method {
     every title: Name {
-      if is_switched(old self, title) and @update is not none and is_planned(self, title) {
+      if is_switched(old self, title) and is_planned(self, title) {
         is_switched(self, title)
+          or (@update is none and identical(@current, followed(old self, title)))
       }
     }
   }
@@ -98,6 +100,7 @@ pub type Update {
   pub readonly switched: Set<Name> = Set(),
   pub readonly has_been_shown: Bool = false,  // even by a title that it has since dropped
 }
+  claim @switched.is_empty() or @has_been_shown
 
 pub Update is Json
 
@@ -130,6 +133,8 @@ pub fn Story.plans_for(self, title: Name) -> Bool {
 
 // Returns the current plan's titles, and then those that the update adds.
 pub fn Story.planned_titles(self) -> List<Name> {
+  claim every title: Name { result.has(title) == is_planned(self, title) }
+
   var titles = @current.plan.titles.keys()
   if @update is some(update) {
     titles.append(
@@ -141,6 +146,8 @@ pub fn Story.planned_titles(self) -> List<Name> {
 }
 
 pub fn Story.named_titles(self) -> List<Name> {
+  claim every title: Name { result.has(title) == was_named(self, title) }
+
   Set.of(@planned_titles()).union(@earlier_titles).keys()
 }
 
@@ -362,7 +369,17 @@ pub fn Story.next_change(self, now: Moment) -> Moment? {
 // Notes that the title has shown the update, whether or not the time is known.
 pub fn Story.note_switched(edit self, title: Name, now: Moment) {
   require @update is some(update) and update.version.plan.titles.has(title)
-  claim is_switched(self, title)
+  claim has_same_plans(self, old self)
+  claim every other: Name {
+    is_switched(self, other) == (other == title or is_switched(old self, other))
+  }
+
+  // One title's switch doesn't take the current version down in another.
+  claim every other: Name {
+    if other != title and may_show_current(old self, other, now) {
+      may_show_current(self, other, now)
+    }
+  }
 
   // If the lead's current version expired first, its head start is running out by the clock. To
   // begin that again could take the others' editions down.
@@ -379,6 +396,14 @@ pub fn Story.note_switched(edit self, title: Name, now: Moment) {
 
 // Keeps a current head start that has run out by the clock from being given again.
 fn Story.settle_head_start(edit self, now: Moment) {
+  claim identical(self, Story { ..old self, current: @current })
+    and identical(@current.plan, (old @current).plan)
+  claim every title: Name {
+    if keeps_current_head_start(old self, title, now) {
+      keeps_head_start(@current, title, now, false)
+    }
+  }
+
   if @current.unserved_lead() is some(lead) and @ending(lead, now) is not none {
     @current.note_run_out(now)
   }
@@ -388,8 +413,11 @@ fn Story.settle_head_start(edit self, now: Moment) {
 // break.
 pub fn Story.note_public(edit self, title: Name, now: Moment, is_estimate: Bool) {
   require @version_in(title).plan.titles.has(title)
+  claim has_same_plans(self, old self)
+  claim if not is_switched(self, title) { identical(@update, old @update) }
   claim is_noted(old @current, @current, title, now)
   claim is_noted(followed(old self, title), followed(self, title), title, now)
+  claim every other: Name { is_switched(self, other) == is_switched(old self, other) }
 
   latest = Publication {
     at: now,
@@ -405,10 +433,13 @@ pub fn Story.note_public(edit self, title: Name, now: Moment, is_estimate: Bool)
 }
 
 spec fn is_noted(was: Version, version: Version, title: Name, now: Moment) -> Bool {
-  version.publications.get(title) is some(first)
+  identical(version.plan, was.plan)
+    and version.publications.get(title) is some(first)
     and not first.is_down
     and if was.publications.get(title) is some(earlier) {
       first.at == earlier.at
+        and first.served == earlier.served
+        and if earlier.is_down { first.returned == now }
     } else {
       first.at == now and first.served is none
     }
@@ -444,20 +475,48 @@ pub fn Story.note_missed(edit self, role: Role, title: Name) {
 pub fn Story.note_unreported(edit self, line: Str) { @unreported.push(line) }
 pub fn Story.note_reported(edit self) { @unreported.clear() }
 
-// Corrects the current version, or schedules an update in place of any other.
-pub fn Story.revise(edit self, role: Role, take plan: Plan, now: Moment) {
-  require plan.story == @name() and @left_out(role, plan) is none
+// Replaces the current plan, in the titles that haven't switched.
+pub fn Story.correct(edit self, take plan: Plan, now: Moment) {
+  require plan.story == @name() and @left_out(:current, plan) is none
+  claim identical(@current.plan, old plan) and identical(@update, old @update)
+  claim every title: Name {
+    if is_switched(self, title) or has_begun(@current, title, now) {
+      @current.publications.get(title) == (old @current).publications.get(title)
+    } else {
+      not @current.publications.has(title)
+    }
+  }
 
   @last_revision = @next_revision()
-  if role is :current {
-    @earlier_titles.extend(@current.plan.titles.keys())
-    spared = copy (@update?.switched else Set())
-    @originals.retain((title, _) => spared.has(title) or plan.is_past_embargo(title, now))
-    @current.revise(plan, @last_revision, now, spared)
-    return
+  @earlier_titles.extend(@current.plan.titles.keys())
+  spared = copy (@update?.switched else Set())
+  @originals.retain((title, _) => spared.has(title) or plan.is_past_embargo(title, now))
+  @current.revise(plan, @last_revision, now, spared)
+}
+
+// Gives the story an update, in place of any other.
+pub fn Story.schedule(edit self, take plan: Plan, now: Moment) {
+  require plan.story == @name() and @left_out(:update, plan) is none
+  claim @update is some(update) and identical(update.version.plan, old plan)
+
+  // The update's head start only counts from a time when its lead showed it.
+  claim every title: Name {
+    if old @update is some(replaced) and has_begun(version_of(self, :update), title, now) {
+      version_of(self, :update).publications.get(title) == replaced.version.publications.get(title)
+    } else {
+      not version_of(self, :update).publications.has(title)
+    }
+  }
+
+  // This takes the current version down nowhere, unless the update has expired there.
+  claim every title: Name {
+    if may_show_current(old self, title, now) {
+      may_show_current(self, title, now) or has_expired(version_of(self, :update), title, now)
+    }
   }
 
   @settle_head_start(now)
+  @last_revision = @next_revision()
   edit update = @update else {
     @update = Update { version: Version.new(plan, @last_revision) }
     return
@@ -472,6 +531,9 @@ pub fn Story.revise(edit self, role: Role, take plan: Plan, now: Moment) {
 
 pub fn Story.cancel_update(edit self, now: Moment) {
   require @update is some(update) and not update.has_been_shown
+  claim every title: Name {
+    if may_show_current(old self, title, now) { may_show_current(self, title, now) }
+  }
 
   @settle_head_start(now)
   if @update.take() is some(canceled) {
@@ -481,6 +543,15 @@ pub fn Story.cancel_update(edit self, now: Moment) {
 
 // Makes the update the current plan, if no title is still waiting for it.
 pub fn Story.adopt_update(edit self, now: Moment) {
+  claim every title: Name { is_planned(self, title) == is_planned(old self, title) }
+  claim if old @update is some(update) and every title, _ in update.version.plan.titles {
+    update.switched.has(title) or has_update_ended(old self, title, now)
+  } {
+    @update is none and identical(@current, update.version)
+  } else {
+    identical(self, old self)
+  }
+
   if not @is_update_done(now) { return }
   update = @update.take() else return
   for title, first in @current.publications {
@@ -584,6 +655,13 @@ pub spec fn is_planned(story: Story, title: Name) -> Bool {
     or (story.update is some(update) and update.version.plan.titles.has(title))
 }
 
+pub spec fn has_same_plans(story: Story, other: Story) -> Bool {
+  identical(story.current.plan, other.current.plan)
+    and (story.update is none) == (other.update is none)
+    and identical(version_of(story, :update).plan, version_of(other, :update).plan)
+    and identical(story.earlier_titles, other.earlier_titles)
+}
+
 spec fn has_ended(story: Story, title: Name, now: Moment) -> Bool {
   has_update_ended(story, title, now) or has_expired(followed(story, title), title, now)
 }
@@ -594,46 +672,99 @@ spec fn has_update_ended(story: Story, title: Name, now: Moment) -> Bool {
 }
 
 // No picture gets around its license, as it could by being listed as an ordinary file too.
-pub proof fn no_unlicensed_picture(story: Story, title: Name, picture: Name, now: Moment) {
-  claim if followed(story, title).plan.pictures.get(picture) is some(license) {
-    if story.visible_files(title, now).has(picture) { license.from <= now < license.until }
+pub proof fn no_unlicensed_picture(
+  story: Story,
+  role: Role,
+  title: Name,
+  picture: Name,
+  now: Moment,
+) {
+  claim if version_of(story, role).plan.pictures.get(picture) is some(license) {
+    if story.files_of(role, title, now).has(picture) { license.from <= now < license.until }
   }
 }
 
-// However late the lead is, no other title has the story before it does, or at the same moment.
-pub proof fn lead_is_never_scooped(story: Story, title: Name, now: Moment) {
-  claim if story.current.plan.head_start is some(lead) and title != lead.title {
-    story.visible_files(title, now).is_empty()
-      or (story.current.publications.get(lead.title) is some(first)
+// Whatever the current plan allows, no file of the update is allowed before its own embargo.
+pub proof fn update_is_never_early(story: Story, title: Name, now: Moment) {
+  claim story.files_of(:update, title, now).is_empty()
+    or (story.update is some(update)
+      and update.version.plan.titles.get(title) is some(terms)
+      and terms.embargo <= now)
+}
+
+// A title that has yet to switch keeps the current version for as long as that would allow it with
+// no update, or else until the update expires there.
+pub proof fn waiting_takes_nothing_down(story: Story, title: Name, now: Moment) {
+  require story.update is some(update) and not has_expired(update.version, title, now)
+  require not is_switched(story, title) and not is_withdrawn(story, title)
+  require has_begun(story.current, title, now) and not has_expired(story.current, title, now)
+  require keeps_head_start(story.current, title, now, false)
+  claim every file in story.current.plan.files { story.visible_files(title, now).has(file) }
+}
+
+// However late a version's lead is, no other title has the story before it does, or at the same
+// moment.
+pub proof fn lead_is_never_scooped(story: Story, led: Role, shown: Role, title: Name, now: Moment) {
+  require is_bound(story, led, shown, title)
+  claim if version_of(story, led).plan.head_start is some(lead) and title != lead.title {
+    story.files_of(shown, title, now).is_empty()
+      or (version_of(story, led).publications.get(lead.title) is some(first)
         and first.at < now
         and first.at + lead.length.duration() <= now)
   }
+}
+
+// A version's head start holds that version back. The current one holds up a switch too.
+spec fn is_bound(story: Story, led: Role, shown: Role, title: Name) -> Bool {
+  led == shown or (led is :current and not is_switched(story, title))
 }
 
 // A lead that's found down before it has had its head start holds the others back, however much
 // time passes.
 pub proof fn break_holds_others(
   story: Story,
+  led: Role,
+  shown: Role,
   lead: HeadStart,
   title: Name,
   at: Moment,
   now: Moment,
 ) {
-  require is_yet_to_serve(story, lead) and title != lead.title
-  claim has_ended(story, lead.title, now)
-    or not may_show(after_break(story, lead.title, at), title, now)
+  require is_yet_to_serve(version_of(story, led), lead)
+    and title != lead.title
+    and is_bound(story, led, shown, title)
+  claim (if led is :current {
+    has_ended(story, lead.title, now)
+  } else {
+    has_update_ended(story, lead.title, now)
+  }) or not may_show_as(after_break(story, lead.title, at), shown, title, now)
 }
 
 // Once it's back, they wait for the whole length again.
-pub proof fn return_restarts(story: Story, lead: HeadStart, title: Name, at: Moment, now: Moment) {
-  require is_yet_to_serve(story, lead) and title != lead.title and story.current.is_down(lead.title)
-  claim now - at >= lead.length.duration()
-    or not may_show(after_return(story, lead.title, at), title, now)
+pub proof fn return_restarts(
+  story: Story,
+  led: Role,
+  shown: Role,
+  lead: HeadStart,
+  title: Name,
+  at: Moment,
+  now: Moment,
+) {
+  require is_yet_to_serve(version_of(story, led), lead)
+    and title != lead.title
+    and is_bound(story, led, shown, title)
+  require version_of(story, led).is_down(lead.title)
+    and (led is :current or is_switched(story, lead.title))
+  claim if after_return(story, lead.title, at) returns after {
+    is_noted(version_of(story, led), version_of(after, led), lead.title, at)
+      and is_bound(after, led, shown, title)
+      and (now - at >= lead.length.duration() or not may_show_as(after, shown, title, now))
+  }
 }
 
-spec fn is_yet_to_serve(story: Story, lead: HeadStart) -> Bool {
-  story.current.plan.head_start == lead
-    and story.current.publications.get(lead.title) is some(first)
+spec fn is_yet_to_serve(version: Version, lead: HeadStart) -> Bool {
+  version.plan.head_start == lead
+    and version.publications.get(lead.title) is some(first)
     and not (first.served is some(seen) and seen.until - seen.from >= lead.length.duration())
 }
 

@@ -50,7 +50,7 @@ test "each embargo, expiry, license and head start is a time to look again" {
 
 // The update is embargoed until 12:30, 13:00 and 15:00, and gives the Herald two hours.
 fn updated(take story: Story, plan: Str = update_plan) -> Story {
-  story.revise(:update, plans.parse(plan), at("09:00"))
+  story.schedule(plans.parse(plan), at("09:00"))
   story
 }
 

@@ -237,6 +237,8 @@ pub fn Version.overlook_break(edit self, title: Name) {
 }
 
 pub fn Version.keep_publications_in(edit self, plan: Plan) {
+  claim every title, _ in plan.titles { @publications.get(title) == (old @publications).get(title) }
+
   @publications.retain((title, _) => plan.titles.has(title))
 }
 
