@@ -415,6 +415,14 @@ pub fn Story.note_public(edit self, title: Name, now: Moment, is_estimate: Bool)
   require @version_in(title).plan.titles.has(title)
   claim has_same_plans(self, old self)
   claim if not is_switched(self, title) { identical(@update, old @update) }
+  claim every role: Role {
+    every other: Name {
+      other == title
+        or version_of(self, role).publications.get(other)
+          == version_of(old self, role).publications.get(other)
+    }
+  }
+
   claim is_noted(old @current, @current, title, now)
   claim is_noted(followed(old self, title), followed(self, title), title, now)
   claim every other: Name { is_switched(self, other) == is_switched(old self, other) }
@@ -460,6 +468,10 @@ fn Story.held_until(self, title: Name, now: Moment) -> Moment? {
 
 // Notes whether a title that has published the story still has all of the version that it follows.
 pub fn Story.note_seen(edit self, title: Name, is_whole: Bool, now: Moment) {
+  claim every role: Role {
+    versions.is_seen(version_of(old self, role), version_of(self, role), title, is_whole, now)
+  }
+
   @current.note_seen(title, is_whole, now)
   if edit @update is some(update) { update.version.note_seen(title, is_whole, now) }
 }

@@ -192,24 +192,7 @@ pub fn Version.note_public(edit self, title: Name, latest: Publication) {
 
 // Notes whether a title that has published the story still has all of it.
 pub fn Version.note_seen(edit self, title: Name, is_whole: Bool, now: Moment) {
-  claim every other: Name {
-    other == title or @publications.get(other) == (old @publications).get(other)
-  }
-
-  claim if (old @publications).get(title) is some(was) {
-    @publications.get(title) is some(first)
-      and first.at == was.at
-      and first.returned == was.returned
-      and first.is_down == (was.is_down or not is_whole)
-      and (first.served == was.served
-        or (not first.is_down
-          and first.served is some(seen)
-          and seen.until == now
-          and seen.from >= was.at
-          and if was.returned is some(back) { seen.from >= back }))
-  } else {
-    not @publications.has(title)
-  }
+  claim is_seen(old self, self, title, is_whole, now)
 
   edit first = @publications.get(title) else return
   if not is_whole { first.is_down = true }
@@ -220,6 +203,32 @@ pub fn Version.note_seen(edit self, title: Name, is_whole: Bool, now: Moment) {
   if lead.title == title and first.served_from(length) is none and now - since >= length {
     first.served = Stretch { from: since, until: now }
   }
+}
+
+pub spec fn is_seen(
+  earlier: Version,
+  version: Version,
+  title: Name,
+  is_whole: Bool,
+  now: Moment,
+) -> Bool {
+  (every other: Name {
+    other == title or version.publications.get(other) == earlier.publications.get(other)
+  })
+    and if earlier.publications.get(title) is some(was) {
+      version.publications.get(title) is some(first)
+        and first.at == was.at
+        and first.returned == was.returned
+        and first.is_down == (was.is_down or not is_whole)
+        and (first.served == was.served
+          or (not first.is_down
+            and first.served is some(seen)
+            and seen.until == now
+            and seen.from >= was.at
+            and if was.returned is some(back) { seen.from >= back }))
+    } else {
+      not version.publications.has(title)
+    }
 }
 
 // For a lead where the story is over, so that its head start runs out by the clock.
