@@ -47,7 +47,7 @@
 - While a story's lock is stuck or can't be made, nothing of it goes up. It still comes down where its saved record forbids it, as do its unlicensed pictures, within about 3 s under `run`, or after a 10 s wait in `catch-up`. The rest of a stuck correction's old version stays until that command goes on or is killed.
 - A command that's frozen between its last look at the clock and the move can put up what has expired meanwhile. The next look takes it down.
 - Expired files come down on a full disk. A publication that can't be saved is reported again at each retry, and its head start doesn't begin until it's saved.
-- A submission that fails before it's saved gives its space back. One that's killed leaves its copy until the story is next submitted.
+- A submission or an update that fails before it's saved gives its space back. One that's killed leaves its copy until the story is next submitted or scheduled, and so does a version that's discarded just before a crash.
 - A replaced edition that can't be deleted is logged, and kept as private/stories/STORY/leftover-N for you to remove.
 
 ### Updates
@@ -59,4 +59,4 @@
 - A lead that can still show the update hasn't lost the current head start, so the others just wait. If each plan's lead can only wait for the other's, that's reported as needing a new plan.
 - A current version that expired unpublished is reported, even if the title then gets the update.
 - An update is the current plan from the moment that its last title switches, expires or is withdrawn, even if no publisher is running. Its head start still counts from when its lead showed the update.
-- A switch outlasts the restoring of an older record that has the same update. The update's head start then begins again, and any other title that had switched is without the story meanwhile.
+- A switch outlasts the restoring of an older record that has the same update. The update's head start then begins again, and any other title that had switched is without the story meanwhile. A record from before the update was scheduled forgets it, switches included.
