@@ -1,14 +1,13 @@
 # Notes
 
 ## Open questions
-- **Should a title that only ever had the update say `; updated at TIME`?** It doesn't today: the update was its first publication, so its line gives just that.
-- **Should a current version that expires at its update's embargo be swapped for it?** Today it comes down first, as all that has expired does, so the title is without the story for a moment. To have no gap, let the current version expire later.
+- **What should a picture's name hold when its stand-in is a picture too, and neither is licensed?** Today the name is missing. The ticket asks for the stand-in's bytes, but rule 4 forbids them. The stand-in's own stand-in isn't used, since the plan didn't name it for this picture.
 
 ## Rules that must always hold
 1. Nothing of a story enters a title's public folder before that title's embargo, not even a temporary file.
 2. A withdrawn story never appears again, even if it was withdrawn while the publisher was down. Once `withdraw` has exited with 0, that holds whatever happens to the story's record.
 3. The title with the head start gets all of it, counted from when it really published.
-4. A picture is only put up during its license, and comes down when that ends.
+4. A picture is only put up during its license, and comes down when that ends, even where it stands in for another.
 5. After downtime, what has expired comes down before anything goes up.
 6. Whatever may be public does get published, whole, and its delay is reported.
 7. No takedown or publication depends on anyone reading the reports.
@@ -18,6 +17,8 @@
 11. The head starts of the current version and of the update are both given in full, however late the lead was.
 12. Waiting for an update never takes the current version down.
 13. A switch replaces the folder in one step, and the title never goes back, even after a crash.
+14. Once the publisher has caught up, a stand-in never hides a picture that may be shown.
+15. A stand-in never appears where its story may not.
 
 ## Other rules
 - A withdrawal is final. To run the story after all, submit it under a new name.
@@ -26,7 +27,7 @@
 - `--title` takes a title of the plan or of its update, or a dropped one that still has the story. If the record is damaged it takes any title of the site, and leaves the others alone.
 - If not even an empty file can be stored in private/, `withdraw` takes down what it can, says that the withdrawal isn't saved in place of its usual line, and exits with 1. It does so even if the record could be saved, since that alone might not last.
 - A story whose record is deleted is no longer managed: whatever is public stays, and `withdraw` doesn't know it.
-- A story runs without a picture that isn't licensed. Only the picture is held back or taken down, and the story's text isn't rewritten.
+- A story runs without a picture that isn't licensed and has no stand-in. Only the picture is held back or taken down, and the story's text isn't rewritten.
 - If the title with the head start never publishes, because the story was withdrawn there or expired first, the others keep waiting. The publisher reports it, and a new plan without the head start frees them.
 - Downtime counts toward a head start that has begun, since the story stays in its public folder meanwhile.
 - A lead that comes down during its head start, as for a damaged record, another plan, an interrupted correction or a missing file, gets the whole length again from its return, and the others wait meanwhile. If it's withdrawn or expires there instead, the head start runs out by the clock.
@@ -44,13 +45,20 @@
 - Nothing under a story's name is reported in a title that none of its plans has named. A title that a plan drops still counts as named, and so does one that only a canceled update named. A record from before this was kept starts from its present plan.
 - The titles that a story has named outlast its record. If that's replaced by an older copy, or deleted and made again, a title that it lacks counts as a dropped one.
 - A story whose record can't be read comes down everywhere until it can, even in a title that it never named.
-- While a story's lock is stuck or can't be made, nothing of it goes up. It still comes down where its saved record forbids it, as do its unlicensed pictures, within about 3 s under `run`, or after a 10 s wait in `catch-up`. The rest of a stuck correction's old version stays until that command goes on or is killed.
+- While a story's lock is stuck or can't be made, nothing of it goes up. It still comes down where its saved record forbids it, as do its unlicensed pictures, under any name, within about 3 s under `run`, or after a 10 s wait in `catch-up`. The rest of a stuck correction's old version stays until that command goes on or is killed.
 - A command that's frozen between its last look at the clock and the move can put up what has expired meanwhile. The next look takes it down.
 - Expired files come down on a full disk. A publication that can't be saved is reported again at each retry, and its head start doesn't begin until it's saved.
 - A submission or an update that fails before it's saved gives its space back. One that's killed leaves its copy until the story is next submitted or scheduled, and so does a version that's discarded just before a crash.
 - A replaced edition that can't be deleted is logged, and kept as private/stories/STORY/leftover-N for you to remove.
 
+### Stand-ins
+- A picture can't be its own stand-in.
+- When a license ends, the picture comes down with the other takedowns, and its stand-in goes up with the publications. So a full disk or a stuck lock can leave the name missing until it's over.
+- When a license begins, the stand-in stays until the picture replaces it, and no takedown is reported.
+- If the private copies can't be examined, nothing says whether a name holds a picture or its stand-in, so it comes down if either is unlicensed.
+
 ### Updates
+- A title that only ever had the update doesn't say `; updated at`, since that was its first publication.
 - A revision's number isn't used again after its update is canceled or replaced.
 - `cancel` stays refused if the only title that showed the update has since been dropped from it. If that title is added again, it waits like any added title.
 - `schedule` never switches a title, even if that's due. If a switch fails, the title gets what the current plan allows meanwhile.
