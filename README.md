@@ -62,6 +62,8 @@ An update's folder is like any other, and its plan has to name every title of th
     herald/budget update: released; at 2027-01-07T12:30:00Z published 0s after its embargo
     post/budget update: behind herald until 2027-01-07T14:30:00Z
 
+A current version that expires at its update's embargo comes down first, which leaves the title without the story until it switches. To avoid that gap, leave `expires` out of the current plan, or set it well after the switch is due, allowing for head starts and downtime. It no longer applies once the title has switched.
+
 Once no title is waiting for it, the update becomes the current plan. `status` then adds `; updated at TIME` to each title that had an earlier version.
 
 ## Running it for real

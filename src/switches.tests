@@ -197,3 +197,12 @@ test "if the update's lead is withdrawn first, that's reported, and the others k
     expect versions_shown() == "- first -"
   })
 }
+
+test "a version that expires at its update's embargo comes down first, unlike one that expires later" {
+  (expiry, has_gap) = each(("12:30", true), ("12:45", false))
+  with_update(expiring(preview_plan, "09:30", expiry), scene: () => {
+    _ = catch_up_at("10:00")
+    expect catch_up_at("12:30")[0].contains("taken down") == has_gap
+    expect versions_shown() == "full first -" and versions_at("12:45") == "full first -"
+  })
+}
