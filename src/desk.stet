@@ -50,7 +50,7 @@ pub fn submit(site: Site, folder: Path, role: Role) {
 
 fn add_revision(site: Site, source: io.Folder, role: Role, plan: Plan, revision: Int) {
   name = plan.story
-  site.store_revision(name, revision, source, plan.all_files())
+  site.store_revision(name, revision, source, plan.sources())
 
   // The story may have been published or withdrawn during the copy, so it's loaded again.
   lock = site.lock_story(name, forever)

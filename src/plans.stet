@@ -14,14 +14,19 @@ pub data Plan is Json {
     not titles.is_empty(), "a story needs at least one title",
     Set.of(files).size == files.size, "a file is listed twice",
     files.all(file => not pictures.has(file)), "a picture can't also be among the files",
+    pictures.all((picture, license) => license.stand_in != picture),
+    "a picture can't be its own stand-in",
     if head_start is some(lead) { titles.has(lead.title) }, "the head start's title isn't listed"
 
 // Here and in a License, a period includes its start and not its end.
 pub data Terms { embargo: Moment, expires: Moment? = none }
   where if expires is some(end) { embargo < end }, "a story has to expire after its embargo"
 
-pub data License { from: Moment, until: Moment }
-  where from < until, "a license has to end after it begins"
+pub data License {
+  from: Moment,
+  until: Moment,
+  stand_in: Name? = none,  // the file that's shown under the picture's name at other times
+} where from < until, "a license has to end after it begins"
 
 pub data HeadStart { title: Name, length: time.NanoDuration }
   where length.duration() > 0s, "a head start has to be longer than 0s"
@@ -33,6 +38,11 @@ pub fn parse(source: [u8]) -> Plan { json.decode_strict<Plan>(source) }
 pub fn Plan.is_whole(self, shown: Set<Name>) -> Bool { @files.all(file => shown.has(file)) }
 
 pub fn Plan.all_files(self) -> List<Name> { @files + @pictures.keys() }
+
+// Returns each file that has to be in the story's folder, once.
+pub fn Plan.sources(self) -> List<Name> {
+  Set.of(@all_files() + @pictures.filter_map((_, license) => license.stand_in)).keys()
+}
 
 pub fn Plan.is_past_embargo(self, title: Name, now: Moment) -> Bool {
   @titles.get(title) is some(terms) and terms.embargo <= now

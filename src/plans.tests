@@ -24,6 +24,9 @@ table Mistake       | right: Str                                 | wrong: Str {
   misspelled        | `expires`                                  | `expiry`
   expires_at_once   | `03-02T10`                                 | `03-01T10`
   empty_license     | `04-01T00`                                 | `03-01T00`
+  own_stand_in      | `"until"`                                  | `"stand_in": "a.jpg", "until"`
+  hidden_stand_in   | `"until"`                                  | `"stand_in": ".logo", "until"`
+  empty_stand_in    | `"until"`                                  | `"stand_in": "", "until"`
   unknown_lead      | `"title": "herald"`                        | `"title": "sun"`
   negative_length   | `1h30m`                                    | `-1h`
 }
