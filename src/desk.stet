@@ -345,7 +345,7 @@ fn print_edition(site: Site, story: Story, role: Role, title: Name) {
 
   name = story.name()
   is_public = role == story.role_in(title) and site.is_public(name, title)
-  shown = if is_public { site.current_files(story.version(role), title) } else { Set() }
+  shown = if is_public { site.current_files(story.version(role), title) } else { Map() }
   has_strays = is_public and (shown.is_empty() or site.public_names(name, title).size > shown.size)
   Console.print(report.status(story, role, title, Clock.now(), shown, has_strays))
 }

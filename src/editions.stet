@@ -5,6 +5,7 @@ import system
 import ./marks
 import ./names { Name }
 import ./output
+import ./plans { Contents }
 import ./records { Record }
 import ./report
 import ./site as sites { Site }
@@ -74,7 +75,7 @@ fn trim_editions(site: Site, edit record: Record) {
 
 // Notes whether the title still has the whole story, and returns the files that it has. Only the
 // disk can say, since a takedown may not have been saved, as when the record was damaged.
-fn inspect(site: Site, edit record: Record, title: Name) -> Set<Name> {
+fn inspect(site: Site, edit record: Record, title: Name) -> Contents {
   claim stories.has_same_plans(record.story, (old record).story)
 
   now = Clock.now()
@@ -228,7 +229,7 @@ fn trim_edition(site: Site, record: Record, title: Name) {
         and last Site.public_names(_, record.story.name(), title) returned files
         and every file in files {
           Site.remove_from_edition(_, record.story.name(), title, file) returned _
-            or is_allowed(record.story, title, file, now)
+            or is_due_to_stay(record.story, title, file, now)
         })
   }
 
@@ -238,7 +239,7 @@ fn trim_edition(site: Site, record: Record, title: Name) {
       and last Site.public_names(_, record.story.name(), title) returned files
       and every file in files {
         Site.remove_from_edition(_, record.story.name(), title, file) called
-          or is_allowed(record.story, title, file, now)
+          or is_due_to_stay(record.story, title, file, now)
       })
 
   // Nothing comes down that's allowed and current.
@@ -253,34 +254,64 @@ fn trim_edition(site: Site, record: Record, title: Name) {
     name == record.story.name()
       and target == title
       and last Clock.now returned now
-      and not (Name.of(file) is some(known) and is_due_to_stay(record.story, title, known, now))
+      and not is_due_to_stay(record.story, title, file, now)
   }
 
   if not site.is_public(record.name(), title) { return }
 
   now = Clock.now()
-  allowed = Set.of(record.story.visible_files(title, now))
   current = site.current_files(record.story.version_in(title), title) catch e {
-    keep_only(site, record.story, title, allowed, now)  // What has expired comes down all the same.
+    // What has expired comes down all the same.
+    kept = unbarred(record.story, title, record.story.visible_files(title, now), Map(), now)
+    keep_only(site, record.story, title, kept, Map(), now)
     fail e
   }
 
-  keep_only(site, record.story, title, current.intersection(allowed), now)
+  allowed = record.story.visible_files(title, now).filter(file => current.has(file))
+  keep_only(
+    site,
+    record.story,
+    title,
+    unbarred(record.story, title, allowed, current, now),
+    current,
+    now,
+  )
 }
 
-spec fn is_allowed(story: Story, title: Name, file: Str, now: Moment) -> Bool {
-  Name.of(file) is some(known)
-    and stories.may_show(story, title, now)
-    and versions.may_include(stories.followed(story, title).plan, known, now)
+// Leaves out the files that lack a license. A stand-in may stay until its picture replaces it.
+fn unbarred(story: Story, title: Name, files: [Name], shown: Contents, now: Moment) -> Set<Name> {
+  claim every file: Name {
+    result.has(file)
+      == (files.has(file)
+        and versions.is_cleared_to_show(
+          stories.followed(story, title).plan,
+          file,
+          shown.get(file),
+          now,
+        ))
+  }
+
+  plan = story.version_in(title).plan
+  Set.of(files.filter(file => not plan.bars(file, shown.get(file), now)))
 }
 
-spec fn is_due_to_stay(story: Story, title: Name, file: Name, now: Moment) -> Bool {
+spec fn is_allowed(story: Story, title: Name, file: Name, source: Name?, now: Moment) -> Bool {
+  plan = stories.followed(story, title).plan
   stories.may_show(story, title, now)
-    and versions.may_include(stories.followed(story, title).plan, file, now)
-    and every Site.current_files(_, _, _) returned current { current.has(file) }
+    and versions.due_source(plan, file, now) is not none
+    and versions.is_cleared_to_show(plan, file, source, now)
 }
 
-fn keep_only(site: Site, story: Story, title: Name, kept: Set<Name>, now: Moment) {
+spec fn is_due_to_stay(story: Story, title: Name, file: Str, now: Moment) -> Bool {
+  Name.of(file) is some(known)
+    and if last Site.current_files returned current {
+      current.has(known) and is_allowed(story, title, known, current.get(known), now)
+    } else {
+      is_allowed(story, title, known, none, now)
+    }
+}
+
+fn keep_only(site: Site, story: Story, title: Name, kept: Set<Name>, shown: Contents, now: Moment) {
   claim Site.public_names never returned _
     or (last Site.public_names(_, story.name(), title) returned files and every file in files {
       Site.remove_from_edition(_, story.name(), title, file) called or is_among(kept, file)
@@ -324,7 +355,7 @@ fn keep_only(site: Site, story: Story, title: Name, kept: Set<Name>, now: Moment
       name,
       story.role_in(title),
       title,
-      report.removed(story.version_in(title).plan, file, now),
+      report.removed(story.version_in(title).plan, shown, file, now),
     )
   }
 
@@ -374,20 +405,19 @@ fn remove_forbidden(site: Site, story: Story, title: Name) {
   claim before Site.remove_from_edition(_, name, target, file) {
     name == story.name()
       and last Clock.now returned now
-      and not is_allowed(story, target, file, now)
+      and not (Name.of(file) is some(known) and is_allowed(story, target, known, none, now))
   }
 
   name = story.name()
   if not site.is_public(name, title) { return }
 
   now = Clock.now()
-  var kept = Set.of(story.visible_files(title, now))
-  if not kept.is_empty() {
-    found = site.public_names(name, title).filter_map(file => Name.of(file))
-    kept.extend(found.filter(file => not story.version_in(title).plan.pictures.has(file)))
+  var files = story.visible_files(title, now)
+  if not files.is_empty() {
+    files.append(site.public_names(name, title).filter_map(file => Name.of(file)))
   }
 
-  keep_only(site, story, title, kept, now)
+  keep_only(site, story, title, unbarred(story, title, files, Map(), now), Map(), now)
 }
 
 // For a story whose record can't be read. Nothing then says that it's still allowed.
@@ -501,7 +531,7 @@ fn switch_if_due(site: Site, edit record: Record, title: Name) {
 
   _ = inspect(site, edit record, title)  // The switch mustn't hide a break.
   report_absence(site, edit record, :current, title)
-  put_up(site, edit record, :update, title, shown: Set())
+  put_up(site, edit record, :update, title, shown: Map())
 }
 
 // Puts up what the title lacks of the version that it follows.
@@ -542,7 +572,7 @@ pub fn correct(site: Site, edit record: Record, role: Role) {
     recover_switch(site, edit record, title)
     if record.story.role_in(title) != role { return }
     if role is :update or site.is_public(record.name(), title) {
-      put_up(site, edit record, role, title, shown: Set())
+      put_up(site, edit record, role, title, shown: Map())
     }
   }) catch e {
     take_down(site, edit record)
@@ -552,7 +582,7 @@ pub fn correct(site: Site, edit record: Record, role: Role) {
   take_down(site, edit record)
 }
 
-fn put_up(site: Site, edit record: Record, role: Role, title: Name, shown: Set<Name>) {
+fn put_up(site: Site, edit record: Record, role: Role, title: Name, shown: Contents) {
   // The time that's noted is read after the move into public.
   claim before Story.note_public(_, noted, at, _) {
     noted == title
@@ -595,8 +625,8 @@ fn complete_edition(
   edit record: Record,
   role: Role,
   title: Name,
-  shown: Set<Name>,
-) -> List<Name> {
+  shown: Contents,
+) -> Contents {
   // What goes public is what was just staged, and the rules allow all of it by the latest reading
   // of the clock.
   claim before Site.expose(_, name, target) {
@@ -607,7 +637,7 @@ fn complete_edition(
       and staged_for == target
       and identical(staged, stories.version_of((old record).story, role))
       and every file: Name {
-        files.has(file) == versions.may_include(staged.plan, file, now)
+        files.get(file) == versions.due_source(staged.plan, file, now)
       }
   }
 
@@ -628,7 +658,7 @@ fn complete_edition(
 
   loop {
     files = record.story.files_of(role, title, Clock.now())
-    lacking = files.filter(file => not shown.has(file))
+    lacking = files.filter((file, source) => shown.get(file) != source)
     if lacking.is_empty() { return lacking }
     if record.has_news and record.story.is_down(title) { record.save(site) }
     site.mark_titles(record.name(), [title])  // The takedown step may have failed to.

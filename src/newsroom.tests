@@ -80,6 +80,16 @@ pub fn with_update(current: Str = preview_plan, update: Str = update_plan, scene
   })
 }
 
+// Runs a scene in which the story has just come out in the Herald.
+pub fn with_stand_ins(plan: Str, scene: fn()) {
+  with_site(() => {
+    write_file("draft/logo.jpg", "first logo.jpg")
+    submit_plan(plan)
+    _ = catch_up_at("10:00")
+    scene()
+  })
+}
+
 pub fn set_clock(time_of_day: Str) {
   move_clock(at(time_of_day) - Moment.from_ms(checkpoint().at))
 }
@@ -117,6 +127,16 @@ pub fn versions_shown() -> Text {
 pub fn versions_at(time_of_day: Str) -> Text {
   _ = catch_up_at(time_of_day)
   versions_shown()
+}
+
+// Returns what early.jpg and late.jpg hold in the title, as in "first logo.jpg, -".
+pub fn pictures_in(title: Str) -> Text {
+  shown = shown_in(title)
+  held = ["early.jpg", "late.jpg"].map(picture => {
+    if shown.contains(picture) { contents("site/public/{title}/budget/{picture}") } else { "-" }
+  })
+
+  held.join(", ")
 }
 
 pub fn listing(folder: Path) -> Text {

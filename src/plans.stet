@@ -31,17 +31,36 @@ pub data License {
 pub data HeadStart { title: Name, length: time.NanoDuration }
   where length.duration() > 0s, "a head start has to be longer than 0s"
 
+// Each name in a story's public folder, with its source: the submitted file whose bytes it holds.
+// The two differ just for a stand-in.
+pub type Contents = Map<Name, Name>
+
 // An unknown field is refused, since a misspelled "expires" would leave a story up for good.
 pub fn parse(source: [u8]) -> Plan { json.decode_strict<Plan>(source) }
 
 // A picture may be missing from a whole story, since its license decides that.
-pub fn Plan.is_whole(self, shown: Set<Name>) -> Bool { @files.all(file => shown.has(file)) }
+pub fn Plan.is_whole(self, shown: Contents) -> Bool { @files.all(file => shown.has(file)) }
 
 pub fn Plan.all_files(self) -> List<Name> { @files + @pictures.keys() }
 
 // Returns each file that has to be in the story's folder, once.
 pub fn Plan.sources(self) -> List<Name> {
   Set.of(@all_files() + @pictures.filter_map((_, license) => license.stand_in)).keys()
+}
+
+pub fn Plan.stand_in_for(self, file: Name) -> Name? { @pictures.get(file)?.stand_in }
+
+// Returns true for a picture outside its license, which may not be shown under any name.
+pub fn Plan.is_unlicensed(self, file: Name, now: Moment) -> Bool {
+  @pictures.get(file) is some(license) and not (license.from <= now < license.until)
+}
+
+// Says whether a public file has to come down for want of a license. If its source isn't known,
+// it could be the file itself or its stand-in.
+pub fn Plan.bars(self, file: Name, source: Name?, now: Moment) -> Bool {
+  if source is some(known) { return @is_unlicensed(known, now) }
+  @is_unlicensed(file, now)
+    or (@stand_in_for(file) is some(stand_in) and @is_unlicensed(stand_in, now))
 }
 
 pub fn Plan.is_past_embargo(self, title: Name, now: Moment) -> Bool {

@@ -3,7 +3,7 @@ import printf
 import time
 import ./names { Name }
 import ./output
-import ./plans { Plan }
+import ./plans { Contents, Plan }
 import ./stories { Role, Story }
 import ./versions { Publication, Verdict }
 
@@ -30,8 +30,9 @@ pub fn published(publication: Publication) -> Text {
   text
 }
 
-pub fn added(plan: Plan, files: [Name], now: Moment) -> Text {
-  parts = files.map(file => {
+pub fn added(plan: Plan, files: Contents, now: Moment) -> Text {
+  parts = files.map((file, source) => {
+    if source != file { return "{file} (stand-in)" }
     license = plan.pictures.get(file) else return "{file}"
     "{file} ({length(now - license.from)} into its license)"
   })
@@ -50,9 +51,10 @@ pub fn taken_down(verdict: Verdict, now: Moment) -> Text {
   }
 }
 
-pub fn removed(plan: Plan, file: Str, now: Moment) -> Text {
+// A picture that was standing in comes down by its own license.
+pub fn removed(plan: Plan, shown: Contents, file: Str, now: Moment) -> Text {
   if Name.of(file) is some(picture)
-      and plan.pictures.get(picture) is some(license)
+      and plan.pictures.get(shown.get(picture) else picture) is some(license)
       and now >= license.until {
     return "took down {file} {length(now - license.until)} after its license ended"
   }
@@ -84,12 +86,14 @@ pub fn status(
   role: Role,
   title: Name,
   now: Moment,
-  shown: Set<Name>,
+  shown: Contents,
   has_strays: Bool,
 ) -> Text {
   var text = "{subject(story.name(), role, title)}: {standing(story, role, title, now)}"
-  wanted = Set.of(story.files_of(role, title, now))
-  if has_strays or not wanted.has_all(shown) {
+  wanted = story.files_of(role, title, now)
+  plan = story.version(role).plan
+  if has_strays
+      or shown.any((file, source) => not wanted.has(file) or plan.is_unlicensed(source, now)) {
     text += ", OVERDUE for a takedown"
   } else if shown != wanted {
     text += ", OVERDUE for publishing"

@@ -17,6 +17,13 @@ pub const budget_plan = """
   }
   """
 
+// The logo stands in for both pictures, or each does for the other.
+pub const logo_plan: Text =
+  standing_in(standing_in(budget_plan, "early.jpg", "logo.jpg"), "late.jpg", "logo.jpg")
+
+pub const mutual_plan: Text =
+  standing_in(standing_in(budget_plan, "early.jpg", "late.jpg"), "late.jpg", "early.jpg")
+
 // A preview, and the full story that's to replace it.
 pub const preview_plan = """
   \{
@@ -45,6 +52,10 @@ pub const update_plan = """
 // Has the story expire in the title whose embargo is at this time.
 pub fn expiring(plan: Str, embargo: Str, expiry: Str) -> Text {
   plan.replace("T{embargo}:00Z\"", "T{embargo}:00Z\", \"expires\": \"2027-03-01T{expiry}:00Z\"")
+}
+
+pub fn standing_in(plan: Str, picture: Str, stand_in: Str) -> Text {
+  plan.replace("\"{picture}\": \{", "\"{picture}\": \{\"stand_in\": \"{stand_in}\", ")
 }
 
 // Takes a time such as "10:30".

@@ -17,6 +17,7 @@ import json
 import sha256
 import system
 import ./names { Name }
+import ./plans { Contents }
 import ./stories { Story, Withdrawal }
 import ./versions { Version }
 
@@ -273,19 +274,27 @@ pub fn Site.is_public(self, name: Name, title: Name) -> Bool {
 fn public_path(name: Name, title: Name) -> Text { "public/{title}/{name}" }
 
 // Returns the files of this version's latest revision that a title is showing. A public file is a
-// hard link to the submitted one, so the disk itself says which version is out, even after a crash.
-pub fn Site.current_files(self, version: Version, title: Name) -> Set<Name> {
+// hard link to the submitted one, so the disk itself says which version is out, and whether it's a
+// picture or its stand-in, even after a crash.
+pub fn Site.current_files(self, version: Version, title: Name) -> Contents {
   name = version.plan.story
-  var current = Set<Name>()
+  var current = Map<Name, Name>()
   if @top.stat(public_path(name, title))?.kind != :folder { return current }
   for file in version.plan.all_files() {
     shown = @top.stat("{public_path(name, title)}/{file}") else continue
-    if @top.stat(original_path(version, file)) is some(original) and original.is_same_file(shown) {
-      current.add(file)
+    if @is_link_to(shown, version, file) {
+      current[file] = file
+    } else if version.plan.stand_in_for(file) is some(stand_in)
+        and @is_link_to(shown, version, stand_in) {
+      current[file] = stand_in
     }
   }
 
   current
+}
+
+fn Site.is_link_to(self, shown: io.Stat, version: Version, source: Name) -> Bool {
+  @top.stat(original_path(version, source)) is some(original) and original.is_same_file(shown)
 }
 
 // Returns true if the title has shown the update, though the record doesn't say that it has
@@ -349,7 +358,7 @@ fn Site.remove_public(self, path: Str) {
 fn Site.sync_records(self) { @top.sync("private/records") }
 
 // Puts a folder with just these files together, in private.
-pub fn Site.stage(self, version: Version, title: Name, files: [Name]) {
+pub fn Site.stage(self, version: Version, title: Name, files: Contents) {
   // It starts from nothing, and links each of the files, of the latest revision, and no other.
   claim before io.Folder.make_folders(_, path, _, _) {
     path == staged_folder(version.plan.story, title)
@@ -357,15 +366,15 @@ pub fn Site.stage(self, version: Version, title: Name, files: [Name]) {
   }
 
   claim before file_details.make_hard_link_in(_, original, link) {
-    any file in files {
-      original == original_path(version, file) and link == staged_path(version, title, file)
+    any file, source in files {
+      original == original_path(version, source) and link == staged_path(version, title, file)
     }
   }
 
   claim before file_details.make_hard_link_in(_, _, _) { Site.clear_staging returned _ }
   claim before Site.clear_staging(_, _) { file_details.make_hard_link_in never called }
   claim if succeeds {
-    every file in files {
+    every file, _ in files {
       file_details.make_hard_link_in(at: staged_path(version, title, file)) returned _
     }
   }
@@ -374,8 +383,8 @@ pub fn Site.stage(self, version: Version, title: Name, files: [Name]) {
   staging = staged_folder(version.plan.story, title)
   @clear_staging(version.plan.story)
   @top.make_folders(staging, durable: false)
-  for file in files {
-    original = original_path(version, file)
+  for file, source in files {
+    original = original_path(version, source)
     if not @top.exists(original) { fail @top.error(original, :missing) }
     file_details.make_hard_link_in(@top, original, staged_path(version, title, file))
   }

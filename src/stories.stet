@@ -3,9 +3,9 @@
 // missed event is ever replayed.
 import json { Json }
 import ./names { Name }
-import ./plans { HeadStart, Plan }
+import ./plans { Contents, HeadStart, Plan }
 import ./versions {
-  Publication, Verdict, Version, has_begun, has_expired, is_steady, keeps_head_start, may_include,
+  Publication, Verdict, Version, due_source, has_begun, has_expired, is_steady, keeps_head_start,
 }
 
 pub type Story {
@@ -322,27 +322,29 @@ fn Story.may_yet_show_update(self, lead: Name, now: Moment) -> Bool {
       and not update.switched.has(other.title))
 }
 
-// Returns what the story's folder in this title should hold, until it switches or since it has.
+// Returns the names that the story's folder in this title should have, until it switches or since
+// it has.
 pub fn Story.visible_files(self, title: Name, now: Moment) -> List<Name> {
   claim result.is_empty() == not may_show(self, title, now)
   claim every file: Name {
     result.has(file)
-      == (may_show(self, title, now) and may_include(followed(self, title).plan, file, now))
+      == (may_show(self, title, now)
+        and due_source(followed(self, title).plan, file, now) is not none)
   }
 
-  @files_of(@role_in(title), title, now)
+  @files_of(@role_in(title), title, now).keys()
 }
 
 // Returns the files of this version that the title may show.
-pub fn Story.files_of(self, role: Role, title: Name, now: Moment) -> List<Name> {
+pub fn Story.files_of(self, role: Role, title: Name, now: Moment) -> Contents {
   claim result.is_empty() == not may_show_as(self, role, title, now)
   claim every file: Name {
-    result.has(file)
-      == (may_show_as(self, role, title, now)
-        and may_include(version_of(self, role).plan, file, now))
+    if may_show_as(self, role, title, now) {
+      result.get(file) == due_source(version_of(self, role).plan, file, now)
+    }
   }
 
-  if @verdict_on(role, title, now) is :allowed { @version(role).files_at(now) } else { [] }
+  if @verdict_on(role, title, now) is :allowed { @version(role).files_at(now) } else { Map() }
 }
 
 // Returns the next time at which any title's files may have to change.
@@ -683,16 +685,18 @@ spec fn has_update_ended(story: Story, title: Name, now: Moment) -> Bool {
     or (story.update is some(update) and has_expired(update.version, title, now))
 }
 
-// No picture gets around its license, as it could by being listed as an ordinary file too.
+// No picture gets around its license, as it could by being listed as an ordinary file too, or by
+// standing in for another.
 pub proof fn no_unlicensed_picture(
   story: Story,
   role: Role,
   title: Name,
+  file: Name,
   picture: Name,
   now: Moment,
 ) {
   claim if version_of(story, role).plan.pictures.get(picture) is some(license) {
-    if story.files_of(role, title, now).has(picture) { license.from <= now < license.until }
+    if story.files_of(role, title, now).get(file) == picture { license.from <= now < license.until }
   }
 }
 

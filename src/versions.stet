@@ -1,7 +1,7 @@
 // One version of a story: its plan, and when each title showed it.
 import json { Json }
 import ./names { Name }
-import ./plans { Plan }
+import ./plans { Contents, Plan }
 
 pub type Version {
   pub readonly plan: Plan,
@@ -110,13 +110,18 @@ pub fn Version.is_up(self, title: Name) -> Bool { @publications.get(title)?.is_d
 pub fn Version.is_down(self, title: Name) -> Bool { @publications.get(title)?.is_down == true }
 
 // Returns what a title that may show it should have.
-pub fn Version.files_at(self, now: Moment) -> List<Name> {
+pub fn Version.files_at(self, now: Moment) -> Contents {
   claim not result.is_empty()
-  claim every file: Name { result.has(file) == may_include(@plan, file, now) }
+  claim every file: Name { result.get(file) == due_source(@plan, file, now) }
 
-  var files = copy @plan.files
+  var files = Map<Name, Name>()
+  for file in @plan.files { files[file] = file }
   for picture, license in @plan.pictures {
-    if license.from <= now < license.until { files.push(picture) }
+    if not @plan.is_unlicensed(picture, now) {
+      files[picture] = picture
+    } else if license.stand_in is some(stand_in) and not @plan.is_unlicensed(stand_in, now) {
+      files[picture] = stand_in
+    }
   }
 
   files
@@ -309,6 +314,26 @@ pub spec fn may_include(plan: Plan, file: Name, now: Moment) -> Bool {
     or (plan.pictures.get(file) is some(license) and license.from <= now < license.until)
 }
 
+pub spec fn lacks_license(plan: Plan, file: Name, now: Moment) -> Bool {
+  plan.pictures.get(file) is some(license) and (now < license.from or license.until <= now)
+}
+
+// The submitted file whose bytes the name should hold, if any.
+pub spec fn due_source(plan: Plan, file: Name, now: Moment) -> Name? {
+  if may_include(plan, file, now) { return file }
+  stand_in = try plan.pictures.get(file)?.stand_in
+  if lacks_license(plan, stand_in, now) { none } else { stand_in }
+}
+
+// The name holds no unlicensed picture. If its source isn't known, it couldn't hold one.
+pub spec fn is_cleared_to_show(plan: Plan, file: Name, source: Name?, now: Moment) -> Bool {
+  if source is some(known) { return not lacks_license(plan, known, now) }
+  not lacks_license(plan, file, now)
+    and if plan.pictures.get(file)?.stand_in is some(stand_in) {
+      not lacks_license(plan, stand_in, now)
+    }
+}
+
 // The version's terms say the same at both times.
 pub spec fn is_steady(version: Version, now: Moment, later: Moment) -> Bool {
   (every title: Name {
@@ -320,6 +345,7 @@ pub spec fn is_steady(version: Version, now: Moment, later: Moment) -> Bool {
         == keeps_head_start(version, title, now, false)
   })
     and every file: Name {
-      may_include(version.plan, file, later) == may_include(version.plan, file, now)
+      due_source(version.plan, file, later) == due_source(version.plan, file, now)
+        and lacks_license(version.plan, file, later) == lacks_license(version.plan, file, now)
     }
 }
