@@ -405,19 +405,28 @@ fn remove_forbidden(site: Site, story: Story, title: Name) {
   claim before Site.remove_from_edition(_, name, target, file) {
     name == story.name()
       and last Clock.now returned now
-      and not (Name.of(file) is some(known) and is_allowed(story, target, known, none, now))
+      and last known_sources returned shown
+      and not (Name.of(file) is some(known)
+        and is_allowed(story, target, known, shown.get(known), now))
   }
 
   name = story.name()
   if not site.is_public(name, title) { return }
 
   now = Clock.now()
-  var files = story.visible_files(title, now)
+  var files = story.visible_files(title, now), shown = Map<Name, Name>()
   if not files.is_empty() {
     files.append(site.public_names(name, title).filter_map(file => Name.of(file)))
+    shown = known_sources(site, name, title)
   }
 
-  keep_only(site, story, title, unbarred(story, title, files, Map(), now), Map(), now)
+  keep_only(site, story, title, unbarred(story, title, files, shown, now), shown, now)
+}
+
+// If nothing can be traced, whatever could be an unlicensed picture comes down. The step fails
+// anyway, for want of the lock.
+fn known_sources(site: Site, name: Name, title: Name) -> Contents {
+  site.trace_files(name, title) catch _ { Map() }
 }
 
 // For a story whose record can't be read. Nothing then says that it's still allowed.

@@ -2,8 +2,9 @@
 import file_details
 import io
 import sim
+import tasks
 import server/scenarios {
-  CommandResult, checkpoint, kill, move_clock, main_host, run_command, write_file,
+  CommandResult, checkpoint, kill, move_clock, main_host, run_command, wait, write_file,
 }
 import ./main
 import ./samples { at, budget_plan, preview_plan, update_plan }
@@ -50,6 +51,20 @@ pub fn kill_at_each_point(arguments: Str, most_operations: Int) {
     },
   )
   if operation == most_operations { expect seen is none }  // So no operation was left out.
+}
+
+// Holds the stories' locks for 20 s, as commands that are stuck would.
+pub fn while_locked(stories: [Text], scene: concurrent fn()) {
+  _ = tasks.all(
+    () => tasks.map(stories, story => main_host().run_function(() => {
+      _lock = io.lock("site/private/stories/{story}/") catch e { panic("{e}") }
+      tasks.sleep(20s)
+    })),
+    () => {
+      wait(1s)
+      scene()
+    },
+  )
 }
 
 pub fn submit_plan(plan: Str = budget_plan) {

@@ -8,7 +8,7 @@ import server/scenarios {
 import ./newsroom {
   catch_up_at, contents, delete, early_picture, embargo, kill_at_each_point, late_picture,
   no_picture, put_link, put_unremovable, refusal, set_clock, set_mode, shown_in, submit_plan,
-  succeed, with_site,
+  succeed, while_locked, with_site,
 }
 import ./samples { budget_plan }
 
@@ -51,20 +51,6 @@ test "an expired story comes down even if the titles can't be listed" {
     _ = refusal("catch-up")
     expect shown_in("herald") == "" and shown_in("post") == ""
   })
-}
-
-// Holds the stories' locks for 20 s, as commands that are stuck would.
-fn while_locked(stories: [Text], scene: concurrent fn()) {
-  _ = tasks.all(
-    () => tasks.map(stories, story => main_host().run_function(() => {
-      _lock = io.lock("site/private/stories/{story}/") catch e { panic("{e}") }
-      tasks.sleep(20s)
-    })),
-    () => {
-      wait(1s)
-      scene()
-    },
-  )
 }
 
 test "a picture and a story expire on time while a stuck command has their lock" {

@@ -297,6 +297,33 @@ fn Site.is_link_to(self, shown: io.Stat, version: Version, source: Name) -> Bool
   @top.stat(original_path(version, source)) is some(original) and original.is_same_file(shown)
 }
 
+// Like current_files, but for the files of any revision that's still kept.
+pub fn Site.trace_files(self, name: Name, title: Name) -> Contents {
+  var sources = Map<(Int, Int), Name>()
+  for revision in @top.list_names(revisions_path(name)) {
+    for file, identity in @identities("{revisions_path(name)}/{revision}") {
+      sources[identity] = file
+    }
+  }
+
+  var shown = Map<Name, Name>()
+  for file, identity in @identities(public_path(name, title)) {
+    if sources.get(identity) is some(source) { shown[file] = source }
+  }
+
+  shown
+}
+
+// Returns the device and inode of each file in a folder, which another command may be removing.
+fn Site.identities(self, folder: Str) -> Map<Name, (Int, Int)> {
+  entries = @top.list(folder) catch io.Error { reason: :missing, .. } { [] }
+  Map.of_pairs(
+    entries.filter_map(
+      entry => some((try Name.of(entry.name), (entry.stat.device, entry.stat.inode)))
+    )
+  )
+}
+
 // Returns true if the title has shown the update, though the record doesn't say that it has
 // switched.
 pub fn Site.has_unsaved_switch(self, story: Story, title: Name) -> Bool {
