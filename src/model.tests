@@ -6,7 +6,7 @@ import ./newsroom {
   catch_up_with_damaged_record, contents, early_picture, embargo, refusal, set_clock, shown_in,
   submit_plan, succeed, with_site,
 }
-import ./samples { at, budget_plan }
+import ./samples { at, budget_plan, standing_in }
 
 with scenarios
 
@@ -14,6 +14,9 @@ with scenarios
 type Hour = Int where 0 <= it <= 3
 type Title = herald | post | sun
 data Window { begins: Hour, extra: Hour }
+
+// What stands in for late.jpg. The picture is early.jpg, which has a license of its own.
+type StandIn = unlisted | listed | picture(Window)
 
 data Draft {
   herald: Window,
@@ -23,6 +26,7 @@ data Draft {
   lead: Title?,
   ahead: Hour,
   skips_sun: Bool = false,
+  stand_in: StandIn? = none,
 }
 
 type Step =
@@ -51,6 +55,27 @@ fn Draft.titles(self) -> List<Title> {
   Title.all.filter(title => title != :sun or not @skips_sun or @lead == :sun)
 }
 
+table stand_in_file(stand_in: StandIn) -> Str {
+  :unlisted   => "notes.txt"
+  :listed     => "index.html"
+  :picture(_) => "early.jpg"
+}
+
+// Returns each public name, in order, with the file whose bytes it holds.
+fn Draft.files(self, hour: Int) -> Map<Text, Text> {
+  var files = Map<Text, Text>()
+  if @stand_in is some(:picture(license)) and license.has(hour) { files["early.jpg"] = "early.jpg" }
+  files["index.html"] = "index.html"
+  if @license.has(hour) {
+    files["late.jpg"] = "late.jpg"
+  } else if @stand_in is some(stand_in)
+      and (stand_in is not :picture(_) or files.has("early.jpg")) {
+    files["late.jpg"] = stand_in_file(stand_in)
+  }
+
+  files
+}
+
 fn moment_of(hour: Int) -> Moment { at("10:00") + 1h * hour }
 
 fn Window.json(self, start: Str, end: Str) -> Text {
@@ -61,12 +86,22 @@ fn Window.json(self, start: Str, end: Str) -> Text {
 fn Draft.json(self) -> Text {
   titles = @titles().map(title => "'{title.name}': {@window(title).json("embargo", "expires")}")
   var plan = "\{'story': 'budget', 'files': ['index.html'], 'titles': \{{titles.join(", ")}}"
-  plan += ", 'pictures': \{'late.jpg': {@license.json("from", "until")}}"
+  plan += ", 'pictures': \{'late.jpg': {@license.json("from", "until")}"
+  if @stand_in is some(:picture(license)) {
+    plan += ", 'early.jpg': {license.json("from", "until")}"
+  }
+
+  plan += "}"
   if @lead is some(lead) {
     plan += ", 'head_start': \{'title': '{lead.name}', 'length': '{@ahead}h30m'}"
   }
 
-  (plan + "}").replace("'", `"`)
+  plan = (plan + "}").replace("'", `"`)
+  if @stand_in is some(stand_in) {
+    standing_in(plan, "late.jpg", stand_in_file(stand_in))
+  } else {
+    plan
+  }
 }
 
 // A title's latest time with the story, and the most hours that it was seen to have had as the
@@ -166,8 +201,7 @@ fn Model.may_show(self, title: Title) -> Bool {
 fn Model.folder(self, title: Title) -> Text {
   if title == :sun and @has_own_page { return "budget budget/own.html" }
   if not @may_show(title) { return "" }
-  has_picture = @edition(title).draft.license.has(@hour)
-  "budget budget/index.html{if has_picture { " budget/late.jpg" } else { "" }}"
+  "budget " + @edition(title).draft.files(@hour).map((file, _) => "budget/{file}").join(" ")
 }
 
 fn Model.look_at_leads(edit self) {
@@ -230,7 +264,7 @@ fn Model.check_takedowns(edit self) {
     expect (shown_in(title.name) != "")
       == (edition.is_up(title) or (title == :sun and @has_own_page))
     if edition.is_up(title) {
-      expect contents("site/public/{title.name}/budget/index.html") == edition.text
+      expect contents("site/public/{title.name}/budget/index.html") == "{edition.text} index.html"
     }
   }
 }
@@ -245,7 +279,12 @@ fn Model.check_catch_up(edit self) {
     }
 
     expect shown_in(title.name) == @folder(title)
-    if @may_show(title) { @put_up(title) }
+    if not @may_show(title) { continue }
+    @put_up(title)
+    edition = @edition(title)
+    for file, source in edition.draft.files(@hour) {
+      expect contents("site/public/{title.name}/budget/{file}") == "{edition.text} {source}"
+    }
   }
 
   @check_takedowns()
@@ -270,7 +309,10 @@ fn Model.hand_in(edit self, next: Draft, is_update: Bool) {
   @drafts += 1
   text = "draft {@drafts}"
   write_file("draft/plan.json", next.json())
-  write_file("draft/index.html", text)
+  for file in ["index.html", "early.jpg", "late.jpg", "notes.txt"] {
+    write_file("draft/{file}", "{text} {file}")
+  }
+
   command = if is_update { "schedule draft" } else { "submit draft" }
   has_sun = next.titles().has(:sun)
   found = @outlook()
@@ -364,10 +406,7 @@ fn Model.take_step(edit self, step: Step) {
 fn compare_with_model(draft: Draft, steps: [Step]) {
   with_site(() => {
     _ = succeed("init sun")
-    var model = Model {
-      current: Edition { draft, text: "first index.html" },
-      named: Set.of(draft.titles()),
-    }
+    var model = Model { current: Edition { draft, text: "first" }, named: Set.of(draft.titles()) }
 
     model.set_hour(0)
     submit_plan(draft.json())
