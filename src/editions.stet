@@ -260,22 +260,16 @@ fn trim_edition(site: Site, record: Record, title: Name) {
   if not site.is_public(record.name(), title) { return }
 
   now = Clock.now()
+  visible = record.story.visible_files(title, now)
   current = site.current_files(record.story.version_in(title), title) catch e {
     // What has expired comes down all the same.
-    kept = unbarred(record.story, title, record.story.visible_files(title, now), Map(), now)
-    keep_only(site, record.story, title, kept, Map(), now)
+    safe = unbarred(record.story, title, visible, shown: Map(), now)
+    keep_only(site, record.story, title, safe, shown: Map(), now)
     fail e
   }
 
-  allowed = record.story.visible_files(title, now).filter(file => current.has(file))
-  keep_only(
-    site,
-    record.story,
-    title,
-    unbarred(record.story, title, allowed, current, now),
-    current,
-    now,
-  )
+  kept = unbarred(record.story, title, visible.filter(file => current.has(file)), current, now)
+  keep_only(site, record.story, title, kept, current, now)
 }
 
 // Leaves out the files that lack a license. A stand-in may stay until its picture replaces it.
@@ -312,25 +306,36 @@ spec fn is_due_to_stay(story: Story, title: Name, file: Str, now: Moment) -> Boo
 }
 
 fn keep_only(site: Site, story: Story, title: Name, kept: Set<Name>, shown: Contents, now: Moment) {
+  if kept.is_empty() { return remove_whole(site, story, title, now) }
+  remove_others(site, story, title, kept, shown, now)
+}
+
+fn remove_whole(site: Site, story: Story, title: Name, now: Moment) {
+  site.remove_edition(story.name(), title)
+  role = if story.is_cut_short(title, now) { Role.update } else { story.role_in(title) }
+  report.print(now, story.name(), role, title, report.taken_down(story.verdict(title, now), now))
+}
+
+fn remove_others(
+  site: Site,
+  story: Story,
+  title: Name,
+  kept: Set<Name>,
+  shown: Contents,
+  now: Moment,
+) {
   claim Site.public_names never returned _
     or (last Site.public_names(_, story.name(), title) returned files and every file in files {
       Site.remove_from_edition(_, story.name(), title, file) called or is_among(kept, file)
     })
 
-  claim if succeeds and not kept.is_empty() {
+  claim if succeeds {
     last Site.public_names(_, story.name(), title) returned files and every file in files {
       Site.remove_from_edition(_, story.name(), title, file) returned _ or is_among(kept, file)
     }
   }
 
   name = story.name()
-  if kept.is_empty() {
-    site.remove_edition(name, title)
-    role = if story.is_cut_short(title, now) { Role.update } else { story.role_in(title) }
-    report.print(now, name, role, title, report.taken_down(story.verdict(title, now), now))
-    return
-  }
-
   found = site.public_names(name, title)
   var problems = List<Text>()
   for at, file in found {
@@ -414,13 +419,12 @@ fn remove_forbidden(site: Site, story: Story, title: Name) {
   if not site.is_public(name, title) { return }
 
   now = Clock.now()
-  var files = story.visible_files(title, now), shown = Map<Name, Name>()
-  if not files.is_empty() {
-    files.append(site.public_names(name, title).filter_map(file => Name.of(file)))
-    shown = known_sources(site, name, title)
-  }
+  visible = story.visible_files(title, now)
+  if visible.is_empty() { return remove_whole(site, story, title, now) }
 
-  keep_only(site, story, title, unbarred(story, title, files, shown, now), shown, now)
+  found = site.public_names(name, title).filter_map(file => Name.of(file))
+  shown = known_sources(site, name, title)
+  remove_others(site, story, title, unbarred(story, title, visible + found, shown, now), shown, now)
 }
 
 // If nothing can be traced, whatever could be an unlicensed picture comes down. The step fails

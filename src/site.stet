@@ -277,6 +277,12 @@ fn public_path(name: Name, title: Name) -> Text { "public/{title}/{name}" }
 // hard link to the submitted one, so the disk itself says which version is out, and whether it's a
 // picture or its stand-in, even after a crash.
 pub fn Site.current_files(self, version: Version, title: Name) -> Contents {
+  claim if succeeds {
+    every file, source in result {
+      source == file or version.plan.pictures.get(file)?.stand_in == source
+    }
+  }
+
   name = version.plan.story
   var current = Map<Name, Name>()
   if @top.stat(public_path(name, title))?.kind != :folder { return current }

@@ -700,6 +700,40 @@ pub proof fn no_unlicensed_picture(
   }
 }
 
+// Wherever the story may be shown, a licensed picture is due under its own name.
+pub proof fn stand_in_hides_nothing(
+  story: Story,
+  role: Role,
+  title: Name,
+  picture: Name,
+  now: Moment,
+) {
+  require may_show_as(story, role, title, now)
+  claim if version_of(story, role).plan.pictures.get(picture) is some(license) {
+    if license.from <= now < license.until {
+      story.files_of(role, title, now).get(picture) == picture
+    }
+  }
+}
+
+// There, a picture's name is never left empty if its stand-in needs no license.
+pub proof fn no_broken_image(story: Story, role: Role, title: Name, picture: Name, now: Moment) {
+  require may_show_as(story, role, title, now)
+  claim if version_of(story, role).plan.pictures.get(picture)?.stand_in is some(stand_in) {
+    version_of(story, role).plan.pictures.has(stand_in)
+      or story.files_of(role, title, now).has(picture)
+  }
+}
+
+// A stand-in goes only where its story may, and only under a name that the plan lists.
+pub proof fn stand_in_never_leaks(story: Story, role: Role, title: Name, file: Name, now: Moment) {
+  claim if story.files_of(role, title, now).has(file) {
+    may_show_as(story, role, title, now)
+      and (version_of(story, role).plan.files.has(file)
+        or version_of(story, role).plan.pictures.has(file))
+  }
+}
+
 // Whatever the current plan allows, no file of the update is allowed before its own embargo.
 pub proof fn update_is_never_early(story: Story, title: Name, now: Moment) {
   claim story.files_of(:update, title, now).is_empty()

@@ -115,8 +115,19 @@ pub fn Version.files_at(self, now: Moment) -> Contents {
   claim every file: Name { result.get(file) == due_source(@plan, file, now) }
 
   var files = Map<Name, Name>()
-  for file in @plan.files { files[file] = file }
+  for at, file in @plan.files {
+    invariant every name: Name {
+      files.get(name) == if @plan.files[..at].has(name) { some(name) } else { none }
+    }
+
+    files[file] = file
+  }
+
   for picture, license in @plan.pictures {
+    invariant every name: Name {
+      files.get(name) == if _rest.has(name) { none } else { due_source(@plan, name, now) }
+    }
+
     if not @plan.is_unlicensed(picture, now) {
       files[picture] = picture
     } else if license.stand_in is some(stand_in) and not @plan.is_unlicensed(stand_in, now) {
