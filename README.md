@@ -35,7 +35,7 @@ Both embargoes have passed, but the story is only in site/public/herald/budget. 
     herald/budget: released; at 2027-01-07T11:30:00Z published 5h30m0s after its embargo
     post/budget: behind herald until 2027-01-07T13:30:00Z
 
-In a plan, `pictures`, `expires` and `head_start` are optional. Only the files that it lists are copied.
+In a plan, `pictures`, `expires` and `head_start` are optional. Only the files that it names are copied.
 
 ## Commands
 | Command | What it does |
@@ -66,11 +66,23 @@ A current version that expires at its update's embargo comes down first, which l
 
 Once no title is waiting for it, the update becomes the current plan. `status` then adds `; updated at TIME` to each title that had an earlier version.
 
+## Stand-ins
+A picture may name another file in the story's folder as its stand-in, and pictures may share one:
+
+    "minister.jpg": {"from": "...", "until": "...", "stand_in": "logo.jpg"}
+
+Wherever the story is public, minister.jpg then holds the logo's bytes before its license begins and after it ends. `run` and `catch-up` make each change, and `status` says OVERDUE until then. The name may be missing for a moment meanwhile.
+
+    2027-04-01T00:00:00Z herald/budget: took down minister.jpg 0s after its license ended
+    2027-04-01T00:00:00Z herald/budget: put up minister.jpg (stand-in)
+
+The logo is only public under its own name if the plan lists it. If it's listed as a picture, it only stands in during its own license. Each version uses its own stand-ins, and a correction may add, change or remove them.
+
 ## Running it for real
 - Serve each title from site/public/TITLE. Nothing comes down while no publisher runs, so at boot, run `catch-up` before the web servers start, and have a service manager keep `run` going. If it can't watch site/private and its records, as when inotify's limits are used up, it catches up once and exits with 1.
 - It trusts the system's clock, so start it after that's been set (`After=time-sync.target` in systemd).
 - Run every command as one user, whose umask lets the web servers read. `init` makes site/private closed to everyone else.
-- Keep the site on one local mount. A story's folder is put together in private, from hard links, and moved into public by one rename.
+- Keep the site on one local mount. A story's folder is put together in private, from hard links, and moved into public by one rename. A stand-in has a link for each of its story's pictures that uses it, in each title. Past the file system's limit (65,000 on ext4), publishing that story fails in the remaining titles, so give some of its pictures a copy under another name.
 - Each withdrawal has a mark, which is an empty file named site/private/withdrawn.STORY.DIGEST. It holds whatever happens to the story's record. Each title that a story has named has one too, site/private/named.STORY.DIGEST. So back the marks up, and never delete one, even when you restore a backup.
 - To upgrade, stop all of the earlier release's commands, and then run `catch-up`, which marks its withdrawals and titles. Don't go back: an earlier release takes newer records for damaged ones.
 
@@ -80,7 +92,12 @@ The proofs are about which calls the program makes, and in what order. They trus
 **Publishing**
 - A story's folder is only moved into a title if, by the story's record and the last look at the clock, the title's embargo has passed, the story hasn't expired or been withdrawn there, and any other title's head start has run in full. That goes for each version by its own plan.
 - Nor is it moved unless a look for the withdrawal's marks, made after the folder was put together, found none.
-- The files that are chosen for that folder are exactly that version's own and the pictures that are licensed at that moment. The private folder is cleared, and then just those are linked into it. That it's this folder that moves, and to the right place, is only tested.
+- The files that are chosen for that folder are exactly that version's own, the pictures that are licensed at that moment, and its stand-ins for the others, unless those are unlicensed pictures too. The private folder is cleared, and then just those are linked into it. That it's this folder that moves, and to the right place, is only tested.
+
+**Stand-ins**
+- In a folder that's moved into a title, a licensed picture's name is linked to that picture and never to its stand-in. That a catch-up replaces a stand-in that's already there is only tested.
+- A stand-in is only put up where its story may be shown, and only under a name that the plan lists.
+- No unlicensed picture is put up under any name. A takedown step that succeeds has removed each name that it found to hold one. Finding what a name holds is only tested.
 
 **Updates**
 - No file of an update is moved into a title before the update's embargo there. For a switch, the current plan's embargo and head start have to be over too, and an added title waits out that head start.
@@ -108,8 +125,8 @@ The proofs are about which calls the program makes, and in what order. They trus
 - If a version's lead is noted as down before it has had its head start, no other title may show that version, or switch from it, until the lead has been back for the whole length, unless it's withdrawn or has expired there. A break that has been noted is saved before the story returns. Noticing the break is only tested.
 
 **Takedowns**
-- A story's takedown step tries every title of its plan and its update, and each of the site's that an earlier plan named, whatever fails in the others. If it succeeds, it has removed each folder and each listed file that the rules didn't allow when it looked. Once it has listed a folder, it tries to remove each such file, whatever fails. The rest of what it removes after a failure, or for a damaged record, is only tested.
-- If the step can't get the story's lock, it still reads the record, and removes nothing that this allows. That expired stories and pictures then come down is only tested.
+- A story's takedown step tries every title of its plan and its update, and each of the site's that an earlier plan named, whatever fails in the others. If it succeeds, it has removed each folder and each listed file that the rules didn't allow when it looked. They let a stand-in stay until its picture replaces it. Once it has listed a folder, it tries to remove each such file, whatever fails. The rest of what it removes after a failure, or for a damaged record, is only tested.
+- If the step can't get the story's lock, it still reads the record, and removes nothing that this allows, except a file that it can't identify and that could be an unlicensed picture. That expired stories and pictures then come down is only tested.
 - Unless the record can't be read, nothing is removed that's allowed and was found to be of the latest revision of the version that the title follows.
 - `catch-up` and `run` try that step for every story that they list at the start before they publish anything, and each later round does so for every story that's due. A step that fails, as for a locked story, doesn't hold up the publications. Once `run` is the site's publisher, it doesn't fail before those steps unless it can't list the stories.
 - What a story's record allows doesn't change before the time that's worked out for its next look. That the publisher wakes then is only tested.
@@ -117,7 +134,7 @@ The proofs are about which calls the program makes, and in what order. They trus
 ## What's only tested
 Besides what's named above: that what may be public does get published, reading what a folder holds, that a record reads back as it was saved, what the reports say, and that the rules hold when nobody reads them. Plans and records are checked as they're read.
 
-The tests run the whole program on a simulated machine, with kills, power cuts, failing disks, damaged, restored and deleted records, stuck commands and commands at the same time, and compare it with a plain model. The scripts in test/ use a real disk, clock and SIGKILL, with inotify watching what enters each title's and each story's folder, and they switch live stories under a reader, send the reports to full and closed pipes, and withdraw stories while a lock is held or no byte can be written.
+The tests run the whole program on a simulated machine, with kills, power cuts, failing disks, damaged, restored and deleted records, stuck commands and commands at the same time, and compare it with a plain model. The scripts in test/ use a real disk, clock and SIGKILL, with inotify watching what enters each title's and each story's folder, and they switch live stories and stand-ins under a reader, send the reports to full and closed pipes, and withdraw stories while a lock is held or no byte can be written.
 
 ## The code
 | In src/ | What it has |
