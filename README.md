@@ -87,52 +87,57 @@ The logo is only public under its own name if the plan lists it. If it's listed 
 - To upgrade, stop all of the earlier release's commands, and then run `catch-up`, which marks its withdrawals and titles. Don't go back: an earlier release takes newer records for damaged ones.
 
 ## What's proved
-The proofs are about which calls the program makes, and in what order. They trust the clock and the system's locks, renames and syncs.
+The proofs are about which calls the program makes, and in what order. They trust the clock and the system's locks, renames and syncs. Each rule holds by the story's record and the last look at the clock.
+
+The rules share three gaps, which are only tested. REVIEWS.md has the bugs that are known in the first two.
+- **That a version's private files are the ones that were submitted with its plan.** If a story is submitted or scheduled after its record was deleted or rolled back, restoring another backup of the record can publish the new files on the old terms, even before their embargo.
+- **Finding the site's titles, and what their folders hold.** If a title's folder is renamed or replaced by a link, `withdraw` can succeed and leave the story there.
+- **That a removal that fails is noticed.** Where a rule says that something has been removed, what's proved is that the system was asked to remove it.
 
 **Publishing**
-- A story's folder is only moved into a title if, by the story's record and the last look at the clock, the title's embargo has passed, the story hasn't expired or been withdrawn there, and any other title's head start has run in full. That goes for each version by its own plan.
-- Nor is it moved unless a look for the withdrawal's marks, made after the folder was put together, found none.
-- The files that are chosen for that folder are exactly that version's own, the pictures that are licensed at that moment, and its stand-ins for the others, unless those are unlicensed pictures too. The private folder is cleared, and then just those are linked into it. That it's this folder that moves, and to the right place, is only tested.
+- A story's folder is only moved into a title if the title's embargo has passed, the story hasn't expired or been withdrawn there, and any other title's head start has run in full. That goes for each version by its own plan.
+- Once the folder has been put together, the program looks again for a withdrawal's mark, and only moves the folder if it finds none.
+- The folder starts empty, and gets exactly that version's files, its licensed pictures, and the stand-ins for its other pictures. A stand-in that's itself an unlicensed picture is left out. That it's this folder that moves, and to the right place, is only tested.
 
 **Stand-ins**
-- In a folder that's moved into a title, a licensed picture's name is linked to that picture and never to its stand-in. That a catch-up replaces a stand-in that's already there is only tested.
+- In a folder that's moved into a title, a licensed picture's name holds that picture, and never its stand-in. That a catch-up replaces a stand-in that's already there is only tested.
 - A stand-in is only put up where its story may be shown, and only under a name that the plan lists.
-- No unlicensed picture is put up under any name. A takedown step that succeeds has removed each name that it found to hold one. Finding what a name holds is only tested.
+- No unlicensed picture is put up under any name. A takedown that succeeds has removed each name that it found to hold one.
 
 **Updates**
-- No file of an update is moved into a title before the update's embargo there. For a switch, the current plan's embargo and head start have to be over too, and an added title waits out that head start.
-- The current version is never moved into a title that the record says has switched, or where the update has expired. A record keeps a switch until the title is dropped or the update becomes the current plan. A switch that wasn't saved is looked for before anything is put in that title. Finding it is only tested.
-- The rules allow the current version in a title that hasn't switched for as long as its own terms do, unless the update has expired there. With that exception, where it's allowed just before a `schedule`, a `cancel` or another title's switch, it's allowed just after. That a failed switch leaves it in place, and that a switch has no gap, are only tested.
-- A new update has no publications, and gains one only for a title that has switched, so the current version doesn't count toward its head start.
-- In a record, the update names every title of the current plan, and a correction leaves it unchanged. It becomes the current plan just if each title has switched, expired or been withdrawn. That this is tried at each look, and what's refused, are only tested.
+- An update isn't moved into a title before its embargo there. The current plan's embargo and head start have to be over too. A title that the update adds also waits out that head start.
+- The current version is never moved into a title that has switched, or where the update has expired. The record keeps a switch until the title is dropped or the update becomes the current plan. Before anything is put in a title, the program looks for a switch that wasn't saved. Finding it is only tested.
+- Until a title switches, the current version is allowed there on its own terms. A `schedule`, a `cancel` or another title's switch doesn't take that away, unless the update has expired there. That a failed switch leaves it in place, and that a switch has no gap, are only tested.
+- An update only counts as published in a title that has switched, so showing the current version doesn't use up the update's head start.
+- The update names every title of the current plan, and a correction leaves it unchanged. It only becomes the current plan once each title has switched, or the update has expired or been withdrawn there. That this happens promptly, and which plans are refused, are only tested.
 
 **Records and withdrawals**
-- The record that's published from, trimmed by or saved was loaded under that story's lock, which is still held. A new story's is only made if none was found. If the lock can't be had, the record is only used to take down what it forbids.
-- `withdraw` only succeeds if the step that saves its mark has succeeded, and then a takedown. It tries the mark before it waits for the lock, and never waits for that without a limit. Once it has accepted the story and the title, it tries the takedown whatever fails. That it does succeed within 15 s, and that the mark lasts and is read back, are only tested.
-- Without the record or the lock, it removes the story only where it's withdrawn. If it succeeds, it has done so in each such title that it found, after canceling what was staged for that title. That a stuck command then can't put the story up is only tested.
+- A record is loaded, acted on and saved under its story's lock, and a new story's record is only made if none was found. If the lock can't be had, the record is only used to take down what it forbids.
+- `withdraw` only succeeds if saving its mark has succeeded, and then a takedown. It tries to save the mark before it waits for the lock, and that wait has a limit. Once it has accepted the story and the title, it tries the takedown whatever fails. That it does succeed within 15 s, and that the mark lasts and is read back, are only tested.
+- If `withdraw` has to go on without the record or the lock, it removes the story only from the titles that it's withdrawn from. If it succeeds, it has done so in each of those that it found, after discarding any folder that was about to move there. That a stuck command then can't put the story up is only tested.
 - No publication, correction or later withdrawal undoes a withdrawal in a record.
-- A sync of the records is tried before anything comes down, and the removal is tried even if that fails. That a takedown then survives a power cut is only tested.
-- A submission that fails only has its copy discarded if the record, read again, has that revision as neither version.
+- The program tries to sync the records before anything comes down, and tries the removal even if that fails. That a takedown then survives a power cut is only tested.
+- A submission that fails only has its private copy discarded if the saved record doesn't use it.
 
 **A title's own pages**
-- A record keeps each title that its plans have named, and gains no other. Unless a read of it has failed, nothing is removed in any other title, except one that was found to have the story's mark or to show a later revision, as after an older record is restored. That just the named titles are marked, and telling a later revision from a title's own page, are only tested.
-- A correction or an update only adds a title to a record if that has the story's mark, or nothing of the story's name was found there.
+- A record keeps each title that its plans have named, and gains no other. Nothing is removed in any other title, unless reading the record has failed, or the title was found to have the story's mark or a later revision of it, as after an older record is restored. That just the named titles are marked, and telling a later revision from a title's own page, are only tested.
+- A correction or an update only adds a title if nothing of the story's name was found there, or the title already has the story's mark.
 
 **Head starts**
-- The time that's noted for a publication, or for a return after a break, is read after the move into public, or after the folder was found there. It's only noted once the title's folder has been synced.
-- A publication that a crash left unrecorded is looked for before a new plan replaces the old, and before `catch-up` or `run` puts anything in that title. Finding it is only tested.
+- A publication, or a return after a break, is timed after the folder was moved into public or found there. That time is only noted once the title's folder has been synced.
+- The program looks for a publication that a crash left unrecorded before a new plan replaces the old, and before `catch-up` or `run` puts anything in that title. Finding it is only tested.
 - A recorded publication keeps its time through later publications and corrections, unless the new plan drops the title or embargoes it again. The same goes for an update's, when that's replaced. That `status` keeps the first one after an update is only tested.
-- If a version's lead is noted as down before it has had its head start, no other title may show that version, or switch from it, until the lead has been back for the whole length, unless it's withdrawn or has expired there. A break that has been noted is saved before the story returns. Noticing the break is only tested.
+- If the lead (the title with the head start) is noted as down before it has had all of it, the other titles wait until it has been back for the whole length. Meanwhile they can't show that version, or switch from it. The exception is a lead where the story is withdrawn or has expired. A break that has been noted is saved before the story returns. Noticing the break, and that a `schedule`, a `cancel` or a switch doesn't forget it, are only tested.
 
 **Takedowns**
-- A story's takedown step tries every title of its plan and its update, and each of the site's that an earlier plan named, whatever fails in the others. If it succeeds, it has removed each folder and each listed file that the rules didn't allow when it looked. They let a stand-in stay until its picture replaces it. Once it has listed a folder, it tries to remove each such file, whatever fails. The rest of what it removes after a failure, or for a damaged record, is only tested.
-- If the step can't get the story's lock, it still reads the record, and removes nothing that this allows, except a file that it can't identify and that could be an unlicensed picture. That expired stories and pictures then come down is only tested.
-- Unless the record can't be read, nothing is removed that's allowed and was found to be of the latest revision of the version that the title follows.
-- `catch-up` and `run` try that step for every story that they list at the start before they publish anything, and each later round does so for every story that's due. A step that fails, as for a locked story, doesn't hold up the publications. Once `run` is the site's publisher, it doesn't fail before those steps unless it can't list the stories.
+- With the story's lock, a takedown tries every title that its plans have named and that the site still has, whatever fails in the others. If it succeeds, it has removed each folder and file that it found and that wasn't allowed. A stand-in may stay until its picture replaces it. If one file can't be removed, the others are still tried. What else comes down after a failure, or for a damaged record, is only tested.
+- Without the lock, it still reads the record, and removes nothing that this allows, except a file that it can't identify and that could be an unlicensed picture. That expired stories and pictures then come down is only tested.
+- Unless the record can't be read, nothing is removed that's allowed and was found to be the latest revision of the title's version.
+- When `catch-up` or `run` starts, it tries every story's takedown before it publishes anything. Each later round does the same for the stories that are due. If a takedown fails, the publications still go ahead. Once `run` is the site's publisher, it doesn't fail before those first takedowns, unless it can't list the stories.
 - What a story's record allows doesn't change before the time that's worked out for its next look. That the publisher wakes then is only tested.
 
 ## What's only tested
-Besides what's named above: that what may be public does get published, reading what a folder holds, that a record reads back as it was saved, what the reports say, and that the rules hold when nobody reads them. Plans and records are checked as they're read.
+Besides what's named above: that what may be public does get published, that a record reads back as it was saved, what the reports say, and that the rules hold when nobody reads them. Plans and records are checked as they're read.
 
 The tests run the whole program on a simulated machine, with kills, power cuts, failing disks, damaged, restored and deleted records, stuck commands and commands at the same time, and compare it with a plain model. The scripts in test/ use a real disk, clock and SIGKILL, with inotify watching what enters each title's and each story's folder, and they switch live stories and stand-ins under a reader, send the reports to full and closed pipes, and withdraw stories while a lock is held or no byte can be written.
 
