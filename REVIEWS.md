@@ -58,3 +58,56 @@ I saw each of these. They break no rule, or are gaps that README.md or NOTES.md 
 - **A stuck lock holds up stand-ins.** An expired picture's name stays empty, and a stand-in goes on hiding a newly licensed picture. If a stuck correction drops a picture, that stays up past its license (I set this state up by hand).
 - **A picture's name is empty if its stand-in is an unlicensed picture too.** That's the open question in NOTES.md.
 - **One very large story can fail, or delay the rest.** With 500 pictures on one logo, 71 of 200 titles failed, and the error, "the path or the operation is invalid", doesn't point to the limit on links. With four logos it worked, but when those licenses ended together, another story's takedown and a third's publication were 13 s late. 100 pictures in 30 titles caused no delay.
+
+## 2027-01-08, of ba86ffa (clocks, faults and everyday use)
+I looked where the review above didn't, with the built program. Clock changes and disk errors were faked in its system calls, by a tracer.
+- About 48,000 random commands on a moving clock, some killed, or given a full disk or a failed read or write. After each I checked embargoes, head starts, withdrawals, stand-ins, and that no title went back a version.
+- 597 freezes, one before each write, sync or move of a publication, correction, switch or change of stand-in, with a `withdraw` meanwhile. Every withdrawal held, and the other title was served.
+- The clock set forward and back, under `run` and between commands.
+- Reports sent to a stopped or closed terminal, closed streams, a log at its size limit, and a pipe whose reader restarts.
+- Repeated options, odd working folders and site paths, names that aren't UTF-8, a story's folder rewritten during its submission, and an upgrade from the release before stand-ins.
+- 20,000 stories in 5 titles. A restart took 4 s, and 1,000 licenses that ended together delayed an embargo by 4 s.
+
+I didn't try a power cut, a disk that's really full, or a second user. I found three more bugs, and none needs the site to have been changed by hand. The three above are still open, since the code hasn't changed.
+
+### Bugs
+Each begins with `init herald post`, and the story is `b`, in both titles.
+
+**4. Saving the next version into a folder that's being submitted publishes it before its embargo.**
+1. Make a preview with embargoes in 2020, and `"files": ["video.mp4", "index.html"]`. The video has 500 MB.
+2. Start `submit`. The copy took 0.3 to 0.9 s here.
+3. After 0.1 s, save the next version into the same folder, as an export job would: first plan.json, with embargoes in 2090, and then index.html, with the embargoed text.
+4. When `submit` has ended, run `catch-up`.
+
+Right: `submit` stores the preview, or the next version with its own plan, or refuses, as it does if the video changes at step 3. The folder never held the new text with a plan that allowed it (SPEC.md, and rule 1 of NOTES.md).
+
+Seen: `b: submitted revision 1`, exit 0 and no warning. **Both titles then have the embargoed text.** It's the same whether the two files are overwritten or replaced by a rename. Replacing the whole folder by a rename was safe.
+
+**5. `withdraw` ignores all but the last `--title`.**
+1. Submit the story, with embargoes in 1 s.
+2. `withdraw b --title herald --title post`
+3. After the embargo, run `catch-up`.
+
+Right: the story is withdrawn from both, or the command is refused with exit 2, as `withdraw b c` is. An editor who names a title and gets exit 0 will take the story to be gone there.
+
+Seen: `b: withdrawn from post`, exit 0 and nothing about herald. Then `herald/b: published 0s after its embargo`. If the story is already public, it stays up in herald.
+
+**6. A correction takes the story down if it's submitted from the story's public folder.**
+1. Submit the story and run `catch-up`.
+2. `cd site/public/herald/b`, as to look at the live copy.
+3. Submit a correction, giving the site and the story's folder by their whole paths.
+
+Right: the correction replaces the folder in one step (NOTES.md), or is refused before it changes anything. Nothing is wrong with the site or the disk, and `withdraw` works from there.
+
+Seen: `submitted revision 2`, `herald/b: taken down, as it wasn't the latest revision`, `denied a write to "…/public/herald/b", because it contains the working folder`, and exit 1. Herald has no story until `run` or `catch-up` next looks. If it was in its head start, that begins again, and post waits longer. A `catch-up` from that folder fails in the same words, and leaves a stand-in over a picture whose license has begun.
+
+### For the owner to decide
+I saw each of these. They break no rule, or are gaps that README.md or NOTES.md names, but they could hurt.
+
+- **Extending the lead's run can take the other titles down.** Herald had a 2 h head start and expired after 1 h, so post published by the clock. A month later, a correction that only removed herald's `expires` took post's story down for a new 2 h head start.
+- **`run` doesn't notice changes in public/.** I copied a withdrawn story back from a backup of a title, and deleted a live story from another. Six seconds later both were as I'd left them, and `run` had logged nothing about either. Only `status` showed them, as OVERDUE. So run `catch-up` after any deployment or restore of a title's folder.
+- **Overwriting a public file changes it in every title.** As root, I wrote a new picture over herald's stand-in. Post then showed it too, and so did the other picture with that stand-in, in both titles. `catch-up` and `status` saw nothing wrong.
+- **A copy of a record can delete a title's own page.** After `cp b.json archive.json` in private/records, `catch-up` deleted site/public/herald/archive for good, though no story ever had that name.
+- **A clock that's behind can use up a head start.** The lead published with the clock 3 h slow. Once that was put right, post published at once, and `status` showed the head start as given. NOTES.md only mentions a clock that was ahead.
+- **A clock that's ahead for one catch-up loses the live version.** Two days ahead, it switched both titles to tomorrow's update, and deleted the current version's private copy. Once the clock was right, neither title had the story, and `cancel` said that there was no update.
+- **One submission with a strict umask leaves a story unreadable.** With umask 077, the public files had mode 0400, even though `catch-up` had the usual umask, and it reported them as published. A title folder's setgid group isn't passed on to stories either.
