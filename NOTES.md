@@ -1,7 +1,7 @@
 # Notes
 
 ## Open questions
-- **What should a picture's name hold when its stand-in is a picture too, and neither is licensed?** Today the name is missing. The ticket asks for the stand-in's bytes, but rule 4 forbids them. The stand-in's own stand-in isn't used, since the plan didn't name it for this picture.
+None.
 
 ## Rules that must always hold
 1. Nothing of a story enters a title's public folder before that title's embargo, not even a temporary file.
@@ -53,6 +53,7 @@
 
 ### Stand-ins
 - A picture can't be its own stand-in.
+- Where a stand-in is a picture too and neither is licensed, the name is missing. The stand-in's own stand-in isn't used.
 - When a license ends, the picture comes down with the other takedowns, and its stand-in goes up with the publications. So a full disk or a stuck lock can leave the name missing until it's over.
 - When a license begins, the stand-in stays until the picture replaces it, and no takedown is reported.
 - If the private copies can't be examined, nothing says whether a name holds a picture or its stand-in, so it comes down if either is unlicensed.
