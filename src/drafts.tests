@@ -1,0 +1,85 @@
+// A story's folder that changes while it's being handed in.
+import io
+import sim
+import server/scenarios { main_host, write_file }
+import ./newsroom { contents, embargo, listing, submit_plan, with_site }
+import ./samples { logo_plan }
+
+with scenarios
+
+const sources: List<Text> = ["index.html", "table.csv", "early.jpg", "late.jpg", "logo.jpg"]
+
+type Way = overwrite | replace
+
+// Each file keeps its size.
+fn save_next(file: Str, way: Way) {
+  path: Path = "draft/{file}"
+  text = contents(path).replace("first", "later").replace("T10:00", "T16:00")
+  main_host().run_function(() => {
+    match way {
+      :overwrite => io.open_to_write(path).write_at(0, text) catch e { panic("{e}") }
+      :replace => io.save(path, text) catch e { panic("{e}") }
+    }
+  })
+}
+
+// Returns the files that were stored as `save_next` left them. The plan is in the record.
+fn stored_as_next() -> List<Text> {
+  var files = List<Text>()
+  if contents("site/private/records/budget.json").contains("T16:00") { files.push("plan.json") }
+  stored = listing("site/private/stories/budget/revisions")
+  folder = stored.words().first_where(path => path.starts_with("2")) else panic("it wasn't stored")
+  files + sources.filter(file => {
+    contents("site/private/stories/budget/revisions/{folder}/{file}") == "later {file}"
+  })
+}
+
+fn site_state() -> (Text, Text) {
+  (listing("site"), contents("site/private/records/budget.json"))
+}
+
+test "whenever its folder changes, a story is stored as it was at one moment, or not at all" {
+  set_time_limit(120s)
+  with_site(() => {
+    write_file("draft/logo.jpg", "first logo.jpg")
+    submit_plan(logo_plan)
+    before = site_state()
+    (command, way) = (each("submit draft", "schedule draft"), each(Way.all))
+    changed =
+      each("plan.json table.csv", "index.html late.jpg", "early.jpg logo.jpg").words().list()
+    most_operations = 150
+    operation = each(1..=most_operations)
+    (outcome, was_saved) = sim.pause_at_file_operation(
+      operation,
+      1m,
+      () => embargo(command),
+      _ => {
+        for file in changed { save_next(file, way) }
+        site_state().1 != before.1
+      },
+    )
+    if operation == most_operations { expect was_saved == true }  // So all of the copy was tried.
+    if outcome.exit_code == 0 {
+      expect stored_as_next().is_empty() or stored_as_next().join(" ") == changed.join(" ")
+    } else {
+      expect outcome.exit_code == 1 and outcome.stdout == "" and site_state() == before
+      expect outcome.stderr.contains("changed")
+        and changed.any(file => outcome.stderr.contains(file))
+    }
+  })
+}
+
+test "a change to a file that the plan doesn't name is no reason to refuse a story" {
+  with_site(() => {
+    most_operations = 220
+    operation = each(1..=most_operations)
+    (outcome, seen) = sim.pause_at_file_operation(
+      operation,
+      1m,
+      () => embargo("submit draft"),
+      _ => save_next("notes.txt", :replace),
+    )
+    if operation == most_operations { expect seen is none }  // So no operation was left out.
+    expect outcome.exit_code == 0
+  })
+}
