@@ -19,6 +19,7 @@ None.
 13. A switch replaces the folder in one step, and the title never goes back, even after a crash.
 14. Once the publisher has caught up, a stand-in never hides a picture that may be shown.
 15. A stand-in never appears where its story may not.
+16. A version's files only go public on the terms of the plan that they came with.
 
 ## Other rules
 - A withdrawal is final. To run the story after all, submit it under a new name.
@@ -41,6 +42,7 @@ None.
 - The latest plan decides. What it no longer allows comes down at once, as when it adds a head start or moves an embargo into the future. A lead that's embargoed again gets a new head start.
 - A correction replaces a public folder in one step. If it's interrupted, catch-up takes the old version down before it puts the new one up.
 - A story's files are regular files directly in its folder. No name has a slash, an ASCII control character or a leading dot.
+- While a story is being copied, a file whose permissions, owner or hard links change counts as changed.
 - A new story can't take a name that's in use in any title. A later plan is refused in the same words, changing nothing, if it names a title for the first time and that has something of the name. A title's other files are left alone.
 - Nothing under a story's name is reported in a title that none of its plans has named. A title that a plan drops still counts as named, and so does one that only a canceled update named. A record from before this was kept starts from its present plan.
 - The titles that a story has named outlast its record. If that's replaced by an older copy, or deleted and made again, a title that it lacks counts as a dropped one.

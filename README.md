@@ -37,6 +37,8 @@ Both embargoes have passed, but the story is only in site/public/herald/budget. 
 
 In a plan, `pictures`, `expires` and `head_start` are optional. Only the files that it names are copied.
 
+If the plan or one of those files changes during the copy, `submit` and `schedule` either store the story as it was when its plan was read, or name the file that changed, store nothing and exit with 1. But they can't recognize a folder that's already half saved when they start, such as new text beside the old plan, so finish saving first.
+
 ## Commands
 | Command | What it does |
 |-|-|

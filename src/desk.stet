@@ -1,6 +1,6 @@
 // What an editor can do to a story. None of it needs the publisher to be running.
 import error
-import io
+import ./drafts { Draft }
 import ./editions
 import ./marks
 import ./names { Name }
@@ -11,17 +11,14 @@ import ./report
 import ./site as sites { Site, StoryLock }
 import ./stories { Role, Story, Withdrawal }
 
-const plan_file = "plan.json"
-
 // A withdrawal has 15 s in all, and may wait twice.
 const withdrawal_lock_wait = 3s
 
 // Takes a private copy of a story, a correction or an update. Nothing counts until its record is
 // saved.
 pub fn submit(site: Site, folder: Path, role: Role) {
-  source = io.Folder.open_to_read(folder)
-  text = source.read(plan_file)
-  plan = plans.parse(text) catch e { fail error.other("{source.name_of(plan_file)}: {e}") }
+  draft = Draft.open(folder)
+  plan = draft.plan
   name = plan.story
   if site.find_mark(name, only: none) is not none { fail withdrawn_for_good(name) }
   check_titles(site, plan)
@@ -42,19 +39,19 @@ pub fn submit(site: Site, folder: Path, role: Role) {
   }
 
   revision = earlier?.next_revision() else 1
-  add_revision(site, source, role, plan, revision) catch e {
+  add_revision(site, draft, role, revision) catch e {
     discard_if_unsaved(site, name, revision) catch _ {}  // The first problem is the one to report.
     fail e
   }
 }
 
-fn add_revision(site: Site, source: io.Folder, role: Role, plan: Plan, revision: Int) {
-  name = plan.story
-  site.store_revision(name, revision, source, plan.sources())
+fn add_revision(site: Site, draft: Draft, role: Role, revision: Int) {
+  name = draft.plan.story
+  site.store_revision(draft, revision)
 
   // The story may have been published or withdrawn during the copy, so it's loaded again.
   lock = site.lock_story(name, forever)
-  var record = next_record(site, lock, role, plan)
+  var record = next_record(site, lock, role, draft.plan)
   record.save(site)
   if role is :update {
     _ = output.print("{name}: scheduled revision {revision}")

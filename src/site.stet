@@ -16,6 +16,7 @@ import io
 import json
 import sha256
 import system
+import ./drafts { Draft }
 import ./names { Name }
 import ./plans { Contents }
 import ./stories { Story, Withdrawal }
@@ -241,16 +242,16 @@ pub fn Site.lock_revisions(self, name: Name) -> io.Lock {
 }
 
 // Copies files in, durably, in place of any that an interrupted submission left.
-pub fn Site.store_revision(self, name: Name, revision: Int, source: io.Folder, files: [Name]) {
+pub fn Site.store_revision(self, draft: Draft, revision: Int) {
+  name = draft.plan.story
   folder = "{revisions_path(name)}/{revision}"
   @remove_revision(name, revision)
   @top.make_folders(folder)
-  for file in files {
-    original = source.open(file)
-    @top.save_with("{folder}/{file}", mode: 0o444, add => {
-      original.fail_if_changed(() => original.read_with(chunk => add(chunk)))
-    })
+  for file in draft.plan.sources() {
+    @top.save_with("{folder}/{file}", mode: 0o444, add => draft.read_with(file, add))
   }
+
+  draft.check_plan()
 }
 
 pub fn Site.remove_revision(self, name: Name, revision: Int) {
