@@ -1,7 +1,9 @@
 // A record that's restored from a backup only shows the files that came with it.
+import sim
 import server/scenarios { write_file }
 import ./newsroom {
-  contents, delete, embargo, refusal, set_clock, succeed, versions_shown, with_site, write_update,
+  contents, delete, embargo, listing, refusal, set_clock, succeed, versions_shown, with_site,
+  write_update,
 }
 import ./samples { preview_plan }
 
@@ -62,5 +64,98 @@ test "nor a story that was submitted while it was deleted" {
     hand_in("submit", secret_plan, "C")
     write_file(record, backup)
     expect_down_until_submitted()
+  })
+}
+
+test "whenever a record is restored during a submission, no plan gets another's files" {
+  set_time_limit(120s)
+  with_story_out(() => {
+    backup = saved_record()
+    hand_in("submit", secret_plan, "C")
+    write_update(due_plan, "D")
+    most_operations = 200
+    operation = each(1..=most_operations)
+    (_, seen) = sim.pause_at_file_operation(
+      operation,
+      1m,
+      () => embargo("submit update"),
+      _ => write_file(record, backup),
+    )
+    if operation == most_operations { expect seen is none }  // So no operation was left out.
+    _ = embargo("catch-up")
+    expect versions_shown() is "D D -" | "- - -"
+  })
+}
+
+type Delay = Int where 0 <= it <= 3
+
+type Mishap = restore(backup: u8) | damage_and_delete | cancel | an_hour
+
+// A version is handed in, with its embargo this many hours away, between two mishaps.
+data Round { first: Mishap?, is_update: Bool, delay: Delay, second: Mishap? }
+
+data History {
+  hour: Int = 10,
+  backups: List<Text> = [],
+  embargoes: Map<Text, Int> = Map.of_pairs([("A", 9)]),  // each version's word, and its hour
+}
+
+fn History.back_up(edit self) {
+  if listing("site/private/records") != "" { @backups.push_unique(saved_record()) }
+}
+
+// The plan has a picture that's never licensed, whose name shows which version it came with.
+fn History.hand_in(edit self, is_update: Bool, delay: Delay) {
+  word = "v{@embargoes.size}"
+  @embargoes[word] = @hour + delay
+  license = `{"from": "2020-01-01T00:00:00Z", "until": "2021-01-01T00:00:00Z"}`
+  plan = due_plan.replace(`"titles"`, "\"pictures\": \{\"{word}.jpg\": {license}}, \"titles\"")
+  time = "T{@hour + delay}:00"
+  write_update(plan.replace("T09:30", time).replace("T09:45", time), word)
+  write_file("update/{word}.jpg", word)
+  _ = embargo(if is_update { "schedule update" } else { "submit update" })
+}
+
+fn History.suffer(edit self, mishap: Mishap?) {
+  @back_up()
+  match mishap {
+    some(:restore(backup)) => write_file(record, @backups[Int(backup) % @backups.size])
+    some(:damage_and_delete) => {
+      write_file(record, "")
+      _ = refusal("catch-up")
+      delete_record()
+    }
+    some(:cancel) => _ = embargo("cancel budget")
+    some(:an_hour) => {
+      @hour += 1
+      set_clock("{@hour}:00")
+    }
+    none => {}
+  }
+
+  @check_catch_up()
+}
+
+fn History.check_catch_up(self) {
+  _ = embargo("catch-up")  // It fails if the record's files are gone.
+  shown = versions_shown()
+  for word in shown.words() {
+    if word == "-" { continue }
+    expect @embargoes[word] <= @hour
+    expect saved_record().contains(if word == "A" { "T09:30" } else { "{word}.jpg" })
+  }
+}
+
+test "whatever happens to its record, a version is only public on its own plan's terms" (
+  rounds: [Round; 5],
+) {
+  set_time_limit(120s)
+  with_story_out(() => {
+    var history = History {}
+    for round in rounds {
+      history.suffer(round.first)
+      history.hand_in(round.is_update, round.delay)
+      history.suffer(round.second)
+    }
   })
 }
