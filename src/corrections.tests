@@ -3,7 +3,7 @@ import sim
 import server/scenarios { power_loss, read_file, write_file }
 import ./newsroom {
   catch_up_at, contents, early_picture, embargo, no_picture, refusal, set_mode, shown_in,
-  submit_plan, succeed, with_site,
+  stored_files, submit_plan, succeed, with_site,
 }
 import ./samples { budget_plan }
 
@@ -28,7 +28,7 @@ test "a correction replaces what's public, and doesn't restart the head start" {
   with_correction(() => {
     expect succeed("submit draft").starts_with("budget: submitted revision 2\n")
     expect herald_shows("second") and shown_in("post") == ""
-    expect read_file("site/private/stories/budget/revisions/1/late.jpg") is none
+    expect not stored_files().contains("1/late.jpg")
     _ = catch_up_at("11:01")
     expect contents("site/public/post/budget/index.html") == "second index.html"
   })

@@ -10,14 +10,15 @@ import ./records { Record }
 import ./report
 import ./site as sites { Site, StoryLock }
 import ./stories { Role, Story, Withdrawal }
+import ./versions { Submission }
 
 // A withdrawal has 15 s in all, and may wait twice.
 const withdrawal_lock_wait = 3s
 
 // Takes a private copy of a story, a correction or an update. Nothing counts until its record is
 // saved.
-pub fn submit(site: Site, folder: Path, role: Role) {
-  draft = Draft.open(folder)
+pub fn submit(site: Site, path: Path, role: Role) {
+  draft = Draft.open(path)
   plan = draft.plan
   name = plan.story
   if site.find_mark(name, only: none) is not none { fail withdrawn_for_good(name) }
@@ -39,20 +40,28 @@ pub fn submit(site: Site, folder: Path, role: Role) {
   }
 
   revision = earlier?.next_revision() else 1
-  add_revision(site, draft, role, revision) catch e {
-    discard_if_unsaved(site, name, revision) catch _ {}  // The first problem is the one to report.
+  for leftover in site.folders_numbered(name, revision) { discard_if_unsaved(site, name, leftover) }
+
+  folder = sites.new_revision_folder(revision)
+  add_revision(site, draft, role, folder) catch e {
+    discard_if_unsaved(site, name, folder) catch _ {}  // The first problem is the one to report.
     fail e
   }
 }
 
-fn add_revision(site: Site, draft: Draft, role: Role, revision: Int) {
+fn add_revision(site: Site, draft: Draft, role: Role, folder: Str) {
+  // A plan only enters a record with the folder in which its own files were just stored.
+  claim before Record.create(_, entered) { is_just_stored(entered) }
+  claim before Record.revise(_, _, entered, _) { is_just_stored(entered) }
+
   name = draft.plan.story
-  site.store_revision(draft, revision)
+  submission = site.store_revision(draft, folder)
 
   // The story may have been published or withdrawn during the copy, so it's loaded again.
   lock = site.lock_story(name, forever)
-  var record = next_record(site, lock, role, draft.plan)
+  var record = next_record(site, lock, role, submission)
   record.save(site)
+  revision = record.story.version(role).revision
   if role is :update {
     _ = output.print("{name}: scheduled revision {revision}")
   } else {
@@ -65,22 +74,28 @@ fn add_revision(site: Site, draft: Draft, role: Role, revision: Int) {
   site.remove_other_revisions(record.story)
 }
 
+spec fn is_just_stored(submission: Submission) -> Bool {
+  last Site.store_revision(_, draft, folder) returned _
+    and identical(submission.plan, draft.plan)
+    and submission.folder == folder
+}
+
 // A copy that's left behind could keep the disk too full to save a record. But a save that
 // failed may still have taken effect, so the record decides.
-fn discard_if_unsaved(site: Site, name: Name, revision: Int) {
+fn discard_if_unsaved(site: Site, name: Name, folder: Str) {
   claim before Site.remove_revision(_, story, removed) {
     last Site.load(_, story) returned saved
       and if saved is some(found) {
-        found.current.revision != removed
-          and if found.update is some(update) { update.version.revision != removed }
+        found.current.folder() != removed
+          and if found.update is some(update) { update.version.folder() != removed }
       }
   }
 
-  if site.load(name)?.has_revision(revision) != true { site.remove_revision(name, revision) }
+  if site.load(name)?.uses_folder(folder) != true { site.remove_revision(name, folder) }
 }
 
 // Returns the record that submitting this plan would leave.
-fn next_record(site: Site, lock: StoryLock, role: Role, plan: Plan) -> Record {
+fn next_record(site: Site, lock: StoryLock, role: Role, submission: Submission) -> Record {
   from lock
 
   // A new revision hides any publication that a crash left unrecorded.
@@ -94,17 +109,18 @@ fn next_record(site: Site, lock: StoryLock, role: Role, plan: Plan) -> Record {
 
   // A title is only named for the first time if it was found to have nothing of this name.
   claim before Record.revise(earlier, _, next, _) {
-    every title, _ in next.titles {
+    every title, _ in next.plan.titles {
       stories.was_named(earlier.story, title)
-        or Site.has_title_mark(_, next.story, title) returned true
-        or Site.is_public(_, next.story, title) returned false
+        or Site.has_title_mark(_, next.plan.story, title) returned true
+        or Site.is_public(_, next.plan.story, title) returned false
     }
   }
 
+  plan = submission.plan
   var record = Record.load(site, lock) else {
     if role is :update { fail no_such_story(plan.story) }
     check_name_is_free(site, plan, earlier: none)
-    return Record.create(lock, plan)
+    return Record.create(lock, submission)
   }
 
   record.read_marks(site)
@@ -117,7 +133,7 @@ fn next_record(site: Site, lock: StoryLock, role: Role, plan: Plan) -> Record {
   record.adopt_update(Clock.now())
   check_revision(record.story, role, plan)
   check_name_is_free(site, plan, record.story)
-  record.revise(role, plan, Clock.now())
+  record.revise(role, submission, Clock.now())
   record
 }
 
@@ -179,15 +195,15 @@ pub fn cancel(site: Site, name: Name) {
   _ = load_existing(site, name)  // The lock would leave a folder behind.
   lock = site.lock_story(name, forever)
   var record = Record.load(site, lock) else fail no_such_story(name)
-  revision = revision_to_cancel(outlook(site, record.story))
+  folder = folder_to_cancel(outlook(site, record.story))
   record.cancel_update(Clock.now())
   record.save(site)
   _ = output.print("{name}: canceled its update")
-  site.remove_revision(name, revision)
+  site.remove_revision(name, folder)
   site.clear_staging(name)  // A switch that failed may have left links to those files.
 }
 
-fn revision_to_cancel(story: Story) -> Int {
+fn folder_to_cancel(story: Story) -> Text {
   update = story.update else fail error.other("{story.name()} has no update")
   if update.has_been_shown {
     fail error.other(
@@ -195,7 +211,7 @@ fn revision_to_cancel(story: Story) -> Int {
     )
   }
 
-  update.version.revision
+  update.version.folder()
 }
 
 // The withdrawal is saved first, so that if this is interrupted, the publisher finishes it.

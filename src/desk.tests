@@ -1,7 +1,8 @@
 import server/scenarios { main_host, read_file, remove_file, run_command, write_file }
 import ./main
 import ./newsroom {
-  catch_up_at, early_picture, embargo, refusal, shown_in, submit_plan, succeed, with_site,
+  catch_up_at, contents, early_picture, embargo, refusal, revision_path, shown_in, stored_files,
+  submit_plan, succeed, with_site,
 }
 import ./samples { budget_plan }
 
@@ -10,8 +11,8 @@ with scenarios
 test "submit copies just the files that the plan lists" {
   with_site(() => {
     expect succeed("submit draft") == "budget: submitted revision 1\n"
-    expect read_file("site/private/stories/budget/revisions/1/late.jpg") == "first late.jpg"
-    expect read_file("site/private/stories/budget/revisions/1/notes.txt") is none
+    expect contents("{revision_path(1)}/late.jpg") == "first late.jpg"
+    expect not stored_files().contains("notes.txt")
   })
 }
 

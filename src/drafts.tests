@@ -2,7 +2,7 @@
 import io
 import sim
 import server/scenarios { main_host, write_file }
-import ./newsroom { contents, embargo, listing, submit_plan, with_site }
+import ./newsroom { contents, embargo, listing, revision_path, submit_plan, with_site }
 import ./samples { logo_plan }
 
 with scenarios
@@ -27,11 +27,8 @@ fn save_next(file: Str, way: Way) {
 fn stored_as_next() -> List<Text> {
   var files = List<Text>()
   if contents("site/private/records/budget.json").contains("T16:00") { files.push("plan.json") }
-  stored = listing("site/private/stories/budget/revisions")
-  folder = stored.words().first_where(path => path.starts_with("2")) else panic("it wasn't stored")
-  files + sources.filter(file => {
-    contents("site/private/stories/budget/revisions/{folder}/{file}") == "later {file}"
-  })
+  folder = revision_path(2)
+  files + sources.filter(file => contents("{folder}/{file}") == "later {file}")
 }
 
 fn site_state() -> (Text, Text) {

@@ -517,9 +517,9 @@ pub fn publish(site: Site, edit record: Record) {
 }
 
 fn adopt_update(site: Site, edit record: Record) {
-  replaced = record.story.current.revision
+  replaced = record.story.current.folder()
   record.adopt_update(Clock.now())
-  if record.story.current.revision == replaced { return }
+  if record.story.uses_folder(replaced) { return }
 
   record.save(site)
   site.remove_revision(record.name(), replaced)  // Another may be a submission that's under way.

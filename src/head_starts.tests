@@ -2,8 +2,8 @@
 import sim
 import server/scenarios { becomes_true, consistently, kill, start_command }
 import ./newsroom {
-  catch_up_at, catch_up_with_damaged_record, contents, delete, put_link, refusal, early_picture,
-  embargo, set_clock, shown_in, submit_plan, succeed, with_site,
+  catch_up_at, catch_up_with_damaged_record, contents, delete, early_picture, embargo, put_link,
+  refusal, revision_path, set_clock, shown_in, submit_plan, succeed, with_site,
 }
 import ./samples { budget_plan }
 
@@ -119,7 +119,7 @@ test "the others wait while the lead's folder can't be examined" {
 // Each save wakes the publisher, so one at every look would keep it busy for good.
 test "a break that can't be mended is only saved once" {
   with_lead_out(scene: () => {
-    delete("site/private/stories/budget/revisions/1/table.csv")
+    delete("{revision_path(1)}/table.csv")
     _ = refusal("catch-up")
     saved = contents("site/private/records/budget.json")
     set_clock("11:30")

@@ -161,9 +161,30 @@ pub fn listing(folder: Path) -> Text {
   })
 }
 
+// Lists the story's private copies by their revisions' numbers, as in "1 1/index.html".
+pub fn stored_files() -> Text {
+  stored = listing("site/private/stories/budget/revisions")
+  paths = stored.words().map(path => {
+    (folder, file) = path.cut('/')
+    folder.cut('-').0 + (file.map(name => "/{name}") else "")
+  })
+
+  paths.join(" ")
+}
+
+pub fn revision_path(revision: Int) -> Path {
+  stored = listing("site/private/stories/budget/revisions")
+  folder = stored.words().first_where(path => path.cut('-').0 == "{revision}")
+  "site/private/stories/budget/revisions/{folder else panic("there's no such revision")}"
+}
+
 // A scene's own read_file and remove_file see a hard-linked file under only one of its names.
 pub fn contents(path: Path) -> Text {
   main_host().run_function(() => io.read_text(path) catch e { panic("{e}") })
+}
+
+pub fn move(from: Path, to: Path) {
+  main_host().run_function(() => io.rename(from, to) catch e { panic("{e}") })
 }
 
 pub fn delete(path: Path) {

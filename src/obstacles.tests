@@ -6,7 +6,7 @@ import server/scenarios {
   becomes_true, checkpoint, main_host, power_loss, set_disk_fault, start_command, wait, write_file,
 }
 import ./newsroom {
-  catch_up_at, contents, delete, early_picture, embargo, kill_at_each_point, late_picture,
+  catch_up_at, contents, delete, early_picture, embargo, kill_at_each_point, late_picture, move,
   no_picture, put_link, put_unremovable, refusal, set_clock, set_mode, shown_in, submit_plan,
   succeed, while_locked, with_site,
 }
@@ -162,10 +162,6 @@ fn expect_to_last(scope: Scope) {
   _ = catch_up_at("12:00")
   expect shown_in("herald") == "" and shown_in("post") == scope.left_in_post
   expect succeed("status").contains("herald/budget: withdrawn at 2027-03-01T11:01")
-}
-
-fn move(from: Path, to: Path) {
-  main_host().run_function(() => io.rename(from, to) catch e { panic("{e}") })
 }
 
 test "a story is withdrawn though its record is damaged" {

@@ -2,7 +2,7 @@
 import server/scenarios { read_file, write_file }
 import ./newsroom {
   catch_up_at, contents, delete, early_picture, embargo, kill_at_each_point, put_link, refusal,
-  shown_in, submit_plan, succeed, with_site,
+  shown_in, stored_files, submit_plan, succeed, with_site,
 }
 import ./samples { budget_plan }
 
@@ -33,7 +33,7 @@ test "a correction can't add a title that has a page of the story's name" {
     write_file("draft/plan.json", budget_plan.replace("herald", "sun"))
     expect refusal("submit draft").contains(`"sun" already has something named budget`)
     expect contents("site/private/records/budget.json") == record
-    expect read_file("site/private/stories/budget/revisions/2/index.html") is none
+    expect not stored_files().contains("2/index.html")
   })
 }
 

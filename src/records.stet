@@ -2,9 +2,9 @@
 // and each borrows the lock, so none outlasts it.
 import ./marks
 import ./names { Name }
-import ./plans { Plan }
 import ./site as sites { Site, StoryLock }
 import ./stories { Role, Story }
+import ./versions { Submission }
 
 pub type Record {
   lock: read StoryLock,
@@ -39,10 +39,10 @@ pub fn Record.load(site: Site, lock: StoryLock) -> Record? {
 }
 
 // For a story that has no record yet.
-pub fn Record.create(lock: StoryLock, take plan: Plan) -> Record {
-  require plan.story == lock.name
+pub fn Record.create(lock: StoryLock, take submission: Submission) -> Record {
+  require submission.plan.story == lock.name
 
-  Record { lock, story: Story.new(plan) }
+  Record { lock, story: Story.new(submission) }
 }
 
 pub fn Record.name(self) -> Name { @story.name() }
@@ -87,9 +87,9 @@ pub fn Record.note_missed(edit self, role: Role, title: Name) { @story.note_miss
 pub fn Record.note_unreported(edit self, line: Str) { @story.note_unreported(line) }
 pub fn Record.note_reported(edit self) { @story.note_reported() }
 
-pub fn Record.revise(edit self, role: Role, take plan: Plan, now: Moment) {
+pub fn Record.revise(edit self, role: Role, take submission: Submission, now: Moment) {
   // allow(slow-guard): the titles are compared once for each submission.
-  if role is :update { @story.schedule(plan, now) } else { @story.correct(plan, now) }
+  if role is :update { @story.schedule(submission, now) } else { @story.correct(submission, now) }
 }
 
 pub fn Record.adopt_update(edit self, now: Moment) { @story.adopt_update(now) }

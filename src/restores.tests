@@ -2,8 +2,8 @@
 import sim
 import server/scenarios { write_file }
 import ./newsroom {
-  contents, delete, embargo, listing, refusal, set_clock, succeed, versions_shown, with_site,
-  write_update,
+  contents, delete, embargo, listing, move, refusal, revision_path, set_clock, succeed,
+  versions_shown, with_site, write_update,
 }
 import ./samples { preview_plan }
 
@@ -12,7 +12,12 @@ with scenarios
 const record = "site/private/records/budget.json"
 
 fn saved_record() -> Text { contents("site/private/records/budget.json") }
-fn delete_record() { delete("site/private/records/budget.json") }
+
+fn damage_and_delete_record() {
+  write_file(record, "")
+  _ = refusal("catch-up")
+  delete("site/private/records/budget.json")
+}
 
 const due_plan: Text = preview_plan.replace("table.csv", "speech.txt")
 const secret_plan: Text = due_plan.replace("2027", "2090")
@@ -58,9 +63,28 @@ test "a record doesn't publish an update that was scheduled while an older one w
 test "nor a story that was submitted while it was deleted" {
   with_story_out(() => {
     backup = saved_record()
-    write_file(record, "")
-    _ = refusal("catch-up")
-    delete_record()
+    damage_and_delete_record()
+    hand_in("submit", secret_plan, "C")
+    write_file(record, backup)
+    expect_down_until_submitted()
+  })
+}
+
+// Leaves the story as an earlier release would have, with its files under the revision's number.
+fn store_by_number() {
+  move(revision_path(1), "site/private/stories/budget/revisions/1")
+  saved = saved_record()
+  write_file(record, saved.lines().filter(line => not line.contains("stored_in")).join("\n"))
+}
+
+test "an earlier release's story stays up, and its backup publishes nothing that came later" {
+  with_story_out(() => {
+    store_by_number()
+    backup = saved_record()
+    expect succeed("catch-up") == "" and versions_shown() == "A A -"
+    hand_in("schedule", secret_plan, "B")
+    expect succeed("catch-up") == "" and versions_shown() == "A A -"
+    damage_and_delete_record()
     hand_in("submit", secret_plan, "C")
     write_file(record, backup)
     expect_down_until_submitted()
@@ -120,11 +144,7 @@ fn History.suffer(edit self, mishap: Mishap?) {
   @back_up()
   match mishap {
     some(:restore(backup)) => write_file(record, @backups[Int(backup) % @backups.size])
-    some(:damage_and_delete) => {
-      write_file(record, "")
-      _ = refusal("catch-up")
-      delete_record()
-    }
+    some(:damage_and_delete) => damage_and_delete_record()
     some(:cancel) => _ = embargo("cancel budget")
     some(:an_hour) => {
       @hour += 1

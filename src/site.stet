@@ -3,7 +3,7 @@
 //
 //     public/TITLE/STORY/FILE                what a title's web server shows
 //     private/records/STORY.json             the story's plan, and what has happened to it
-//     private/stories/STORY/revisions/N/     its files, as they were submitted, and a mark for each
+//     private/stories/STORY/revisions/N-ID/  its files, as they were submitted, and a mark for each
 //                                            title that switched to them
 //     private/stories/STORY/staging/TITLE/   where a public folder is put together
 //     private/withdrawn.STORY.DIGEST         the mark of a withdrawal, which is an empty file
@@ -20,7 +20,7 @@ import ./drafts { Draft }
 import ./names { Name }
 import ./plans { Contents }
 import ./stories { Story, Withdrawal }
-import ./versions { Version }
+import ./versions { Submission, Version }
 
 pub type Site { top: io.Folder }
 
@@ -109,7 +109,7 @@ fn Site.shows_later_revision(self, story: Story, title: Name) -> Bool {
   name = story.name()
   if not @is_public(name, title) { return false }
   for revision in @top.list_names(revisions_path(name)) {
-    if not (revision.to_int() is some(number) and number > story.current.revision) { continue }
+    if not (number_of(revision) is some(number) and number > story.current.revision) { continue }
     for original in @top.list("{revisions_path(name)}/{revision}") {
       shown = @top.stat("{public_path(name, title)}/{original.name}") else continue
       if shown.is_same_file(original.stat) { return true }
@@ -241,28 +241,35 @@ pub fn Site.lock_revisions(self, name: Name) -> io.Lock {
   @top.subfolder(revisions_path(name)).lock()
 }
 
-// Copies files in, durably, in place of any that an interrupted submission left.
-pub fn Site.store_revision(self, draft: Draft, revision: Int) {
-  name = draft.plan.story
-  folder = "{revisions_path(name)}/{revision}"
-  @remove_revision(name, revision)
-  @top.make_folders(folder)
+// A revision's number is given out again if its record is rolled back or deleted. The random part
+// keeps any backup of the record from taking the new files for its own.
+pub fn new_revision_folder(revision: Int) -> Text { "{revision}-{codec.hex(Random.bytes(8))}" }
+
+fn number_of(folder: Str) -> Int? { folder.cut('-').0.to_int() }
+
+pub fn Site.folders_numbered(self, name: Name, revision: Int) -> List<Text> {
+  @top.list_names(revisions_path(name)).filter(folder => number_of(folder) == revision)
+}
+
+// Copies the files in, durably.
+pub fn Site.store_revision(self, draft: Draft, folder: Str) -> Submission {
+  path = "{revisions_path(draft.plan.story)}/{folder}"
+  @top.make_folders(path)
   for file in draft.plan.sources() {
-    @top.save_with("{folder}/{file}", mode: 0o444, add => draft.read_with(file, add))
+    @top.save_with("{path}/{file}", mode: 0o444, add => draft.read_with(file, add))
   }
 
   draft.check_plan()
+  Submission { plan: draft.plan, folder }
 }
 
-pub fn Site.remove_revision(self, name: Name, revision: Int) {
-  @top.remove_tree("{revisions_path(name)}/{revision}", durable: false)
+pub fn Site.remove_revision(self, name: Name, folder: Str) {
+  @top.remove_tree("{revisions_path(name)}/{folder}", durable: false)
 }
 
 pub fn Site.remove_other_revisions(self, story: Story) {
-  folder = revisions_path(story.name())
-  for revision in @top.list_names(folder) {
-    if revision.to_int() is some(number) and story.has_revision(number) { continue }
-    @top.remove_tree("{folder}/{revision}", durable: false)
+  for folder in @top.list_names(revisions_path(story.name())) {
+    if not story.uses_folder(folder) { @remove_revision(story.name(), folder) }
   }
 }
 
@@ -347,15 +354,14 @@ pub fn Site.mark_switch(self, update: Version, title: Name) {
   _ = @top.open_to_write(switch_mark_path(update, title))
 }
 
-// The mark goes with its revision, whose number may be used again after an older record is
-// restored.
+// The mark is kept with the update's files, so that it can't be taken for another update's.
 fn switch_mark_path(update: Version, title: Name) -> Text {
   name = update.plan.story
-  "{revisions_path(name)}/{update.revision}/.shown.{digest(name, title)}"
+  "{revisions_path(name)}/{update.folder()}/.shown.{digest(name, title)}"
 }
 
 fn original_path(version: Version, file: Name) -> Text {
-  "{revisions_path(version.plan.story)}/{version.revision}/{file}"
+  "{revisions_path(version.plan.story)}/{version.folder()}/{file}"
 }
 
 // For a caller without the story's lock, the folder may have just been removed.

@@ -3,7 +3,7 @@ import server/scenarios { start_command, wait, write_file }
 import ./main
 import ./newsroom {
   catch_up_at, contents, embargo, listing, pictures_in, schedule_plan, set_clock, shown_in,
-  submit_plan, succeed, with_site, with_stand_ins,
+  stored_files, submit_plan, succeed, with_site, with_stand_ins,
 }
 import ./samples { budget_plan, logo_plan, mutual_plan, standing_in }
 
@@ -46,7 +46,7 @@ test "submit and schedule copy a stand-in, and refuse one that's missing or else
       "herald/budget: embargoed until 2098-03-01T06:00:00Z",
       "herald/budget update: embargoed until 2098-03-03T12:30:00Z",
     ]
-    expect listing("site/private/stories/budget/revisions")
+    expect stored_files()
       == "1 1/box.jpg 1/index.html 1/logo.jpg 1/minister.jpg "
         + "2 2/index.html 2/logo.jpg 2/minister.jpg"
   })

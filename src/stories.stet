@@ -5,7 +5,8 @@ import json { Json }
 import ./names { Name }
 import ./plans { Contents, HeadStart, Plan }
 import ./versions {
-  Publication, Verdict, Version, due_source, has_begun, has_expired, is_steady, keeps_head_start,
+  Publication, Submission, Verdict, Version, due_source, has_begun, has_expired, is_from, is_steady,
+  keeps_head_start,
 }
 
 pub type Story {
@@ -111,12 +112,13 @@ pub data Withdrawal { only: Name?, at: Moment }
 
 pub fn Withdrawal.covers(self, title: Name) -> Bool { @only is none or @only == title }
 
-pub fn Story.new(take plan: Plan) -> Story {
+pub fn Story.new(take submission: Submission) -> Story {
+  claim is_from(result.current, old submission)
   claim result.current.publications.is_empty()
     and result.update is none
     and result.earlier_titles.is_empty()
 
-  Story { current: Version.new(plan, revision: 1) }
+  Story { current: Version.new(submission, revision: 1) }
 }
 
 pub fn Story.name(self) -> Name { @current.plan.story }
@@ -153,8 +155,8 @@ pub fn Story.named_titles(self) -> List<Name> {
 
 pub fn Story.next_revision(self) -> Int { @last_revision + 1 }
 
-pub fn Story.has_revision(self, revision: Int) -> Bool {
-  @current.revision == revision or @update?.version.revision == revision
+pub fn Story.uses_folder(self, folder: Str) -> Bool {
+  @current.folder() == folder or (@update is some(update) and update.version.folder() == folder)
 }
 
 // Returns a title of the current plan that the update wouldn't name, if this plan took the role.
@@ -490,9 +492,9 @@ pub fn Story.note_unreported(edit self, line: Str) { @unreported.push(line) }
 pub fn Story.note_reported(edit self) { @unreported.clear() }
 
 // Replaces the current plan, in the titles that haven't switched.
-pub fn Story.correct(edit self, take plan: Plan, now: Moment) {
-  require plan.story == @name() and @left_out(:current, plan) is none
-  claim identical(@current.plan, old plan) and identical(@update, old @update)
+pub fn Story.correct(edit self, take submission: Submission, now: Moment) {
+  require submission.plan.story == @name() and @left_out(:current, submission.plan) is none
+  claim is_from(@current, old submission) and identical(@update, old @update)
   claim every title: Name {
     if is_switched(self, title) or has_begun(@current, title, now) {
       @current.publications.get(title) == (old @current).publications.get(title)
@@ -504,14 +506,14 @@ pub fn Story.correct(edit self, take plan: Plan, now: Moment) {
   @last_revision = @next_revision()
   @earlier_titles.extend(@current.plan.titles.keys())
   spared = copy (@update?.switched else Set())
-  @originals.retain((title, _) => spared.has(title) or plan.is_past_embargo(title, now))
-  @current.revise(plan, @last_revision, now, spared)
+  @originals.retain((title, _) => spared.has(title) or submission.plan.is_past_embargo(title, now))
+  @current.revise(submission, @last_revision, now, spared)
 }
 
 // Gives the story an update, in place of any other.
-pub fn Story.schedule(edit self, take plan: Plan, now: Moment) {
-  require plan.story == @name() and @left_out(:update, plan) is none
-  claim @update is some(update) and identical(update.version.plan, old plan)
+pub fn Story.schedule(edit self, take submission: Submission, now: Moment) {
+  require submission.plan.story == @name() and @left_out(:update, submission.plan) is none
+  claim @update is some(update) and is_from(update.version, old submission)
 
   // The update's head start only counts from a time when its lead showed it.
   claim every title: Name {
@@ -532,15 +534,16 @@ pub fn Story.schedule(edit self, take plan: Plan, now: Moment) {
   @settle_head_start(now)
   @last_revision = @next_revision()
   edit update = @update else {
-    @update = Update { version: Version.new(plan, @last_revision) }
+    @update = Update { version: Version.new(submission, @last_revision) }
     return
   }
 
+  plan = submission.plan
   @earlier_titles.extend(update.version.plan.titles.keys())
   update.switched.retain(title => plan.titles.has(title))
   @current.keep_publications_in(plan)
   @originals.retain((title, _) => plan.titles.has(title))
-  update.version.revise(plan, @last_revision, now, spared: Set())
+  update.version.revise(submission, @last_revision, now, spared: Set())
 }
 
 pub fn Story.cancel_update(edit self, now: Moment) {

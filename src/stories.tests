@@ -1,6 +1,7 @@
 import ./samples { at, budget_plan, update_plan }
 
-fn budget() -> Story { Story.new(plans.parse(budget_plan)) }
+fn submitted(plan: Str) -> Submission { Submission { plan: plans.parse(plan), folder: "files" } }
+fn budget() -> Story { Story.new(submitted(budget_plan)) }
 
 fn led_at(time_of_day: Str) -> Story {
   var story = budget()
@@ -26,7 +27,7 @@ test "a head start counts from the first publication, however late that is" {
 }
 
 test "the end of a head start doesn't lift another title's embargo" {
-  var story = Story.new(plans.parse(budget_plan.replace(`"1h"`, `"1m"`)))
+  var story = Story.new(submitted(budget_plan.replace(`"1h"`, `"1m"`)))
   story.note_public("herald", at("10:00"), is_estimate: false)
   expect story.verdict("post", at("10:29")) == :embargoed(at("10:30"))
 }
@@ -50,7 +51,7 @@ test "each embargo, expiry, license and head start is a time to look again" {
 
 // The update is embargoed until 12:30, 13:00 and 15:00, and gives the Herald two hours.
 fn updated(take story: Story, plan: Str = update_plan) -> Story {
-  story.schedule(plans.parse(plan), at("09:00"))
+  story.schedule(submitted(plan), at("09:00"))
   story
 }
 

@@ -1,8 +1,8 @@
 // Titles switch to an update.
 import server/scenarios { becomes_true, consistently, start_command, wait }
 import ./newsroom {
-  catch_up_at, delete, early_picture, no_picture, refusal, set_clock, set_mode, shown_in, succeed,
-  versions_at, versions_shown, with_update,
+  catch_up_at, delete, early_picture, no_picture, refusal, revision_path, set_clock, set_mode,
+  shown_in, succeed, versions_at, versions_shown, with_update,
 }
 import ./samples { budget_plan, expiring, preview_plan, update_plan }
 
@@ -142,7 +142,7 @@ test "a current version that expired unpublished is reported, and doesn't stop t
 test "a switch that fails leaves the current version under its own terms, and the others wait" {
   with_update(budget_plan, scene: () => {
     if each(true, false) { _ = catch_up_at("10:00") }
-    delete("site/private/stories/budget/revisions/2/speech.txt")
+    delete("{revision_path(2)}/speech.txt")
     for (time, left) in [("12:30", early_picture), ("13:00", no_picture), ("17:00", "")] {
       set_clock(time)
       expect refusal("catch-up").contains("speech.txt")

@@ -1,9 +1,9 @@
 // Scheduling, replacing and canceling an update, and correcting the current version meanwhile.
 import server/scenarios { main_host, read_file, write_file }
 import ./newsroom {
-  catch_up_at, contents, embargo, listing, no_picture, refusal, schedule_plan, shown_in,
-  submit_plan, succeed, set_clock, versions_at, versions_shown, with_site, with_update,
-  write_update,
+  catch_up_at, contents, embargo, listing, no_picture, refusal, revision_path, schedule_plan,
+  set_clock, shown_in, stored_files, submit_plan, succeed, versions_at, versions_shown, with_site,
+  with_update, write_update,
 }
 import ./samples { budget_plan, expiring, preview_plan, update_plan }
 
@@ -21,10 +21,9 @@ test "updates are numbered along with submissions, and only the two versions are
     expect succeed("submit draft")
       == "budget: submitted revision 3\nbudget: its update is unchanged\n"
     expect succeed("schedule update") == "budget: scheduled revision 4\n"
-    expect listing("site/private/stories/budget/revisions")
-      == "3 3/index.html 3/table.csv 4 4/index.html 4/speech.txt"
+    expect stored_files() == "3 3/index.html 3/table.csv 4 4/index.html 4/speech.txt"
     expect succeed("cancel budget") == "budget: canceled its update\n"
-    expect listing("site/private/stories/budget/revisions") == "3 3/index.html 3/table.csv"
+    expect stored_files() == "3 3/index.html 3/table.csv"
     expect succeed("submit draft") == "budget: submitted revision 5\n"
   })
 }
@@ -86,7 +85,7 @@ test "wherever the disk fills up, an update that isn't saved takes no space and 
     main_host().edit_disk(disk => { disk.free_bytes = room })
     if embargo("schedule update").exit_code != 0 {
       expect room < 1975 and main_host().edit_disk(disk => disk.free_bytes) == room
-      expect read_file("site/private/stories/budget/revisions/2/index.html") == "full index.html"
+      expect contents("{revision_path(2)}/index.html") == "full index.html"
     }
   })
 }

@@ -5,12 +5,16 @@ import ./plans { Contents, Plan }
 
 pub type Version {
   pub readonly plan: Plan,
-  pub readonly revision: Int = 1,  // Each submission's files are kept under its own number.
+  pub readonly revision: Int = 1,  // This may be given out again, if an older record is restored.
+  stored_in: Text? = none,         // An earlier release kept the files under the revision's number.
   pub readonly publications: Map<Name, Publication> = Map(),
   pub readonly missed: Set<Name> = Set(),  // titles reported to have expired without publishing
 }
 
 pub Version is Json
+
+// A plan, and the folder in which its files were stored. No other plan ever gets that folder.
+pub data Submission { plan: Plan, folder: Text }
 
 // A title's first publication of a story, the terms that applied then, and any break since.
 pub data Publication {
@@ -49,7 +53,10 @@ pub type Verdict =
   | waiting_for(lead: Name)  // The head start hasn't begun, or has to begin again.
   | behind(lead: Name, until: Moment)
 
-pub fn Version.new(take plan: Plan, revision: Int) -> Version { Version { plan, revision } }
+pub fn Version.new(take submission: Submission, revision: Int) -> Version {
+  Submission { plan, folder } = take submission
+  Version { plan, revision, stored_in: folder }
+}
 
 // For a record in its first format.
 pub fn Version.restore(
@@ -60,6 +67,9 @@ pub fn Version.restore(
 ) -> Version {
   Version { plan, revision, publications, missed }
 }
+
+// Returns the name of the folder that has its files, among the story's revisions.
+pub fn Version.folder(self) -> Text { @stored_in else "{@revision}" }
 
 // Returns when it expired in the title, if it has.
 pub fn Version.expiry(self, title: Name, now: Moment) -> Moment? {
@@ -271,8 +281,14 @@ pub fn Version.note_missed(edit self, title: Name) { @missed.add(title) }
 
 // Replaces the plan. A title that's dropped or embargoed again starts afresh, or else a postponed
 // lead would find its head start used up. The plan doesn't reach the spared titles.
-pub fn Version.revise(edit self, take plan: Plan, revision: Int, now: Moment, spared: Set<Name>) {
-  claim identical(@plan, old plan) and @revision == revision
+pub fn Version.revise(
+  edit self,
+  take submission: Submission,
+  revision: Int,
+  now: Moment,
+  spared: Set<Name>,
+) {
+  claim is_from(self, old submission) and @revision == revision
   claim every title: Name {
     if spared.has(title) or (@plan.titles.get(title) is some(terms) and terms.embargo <= now) {
       @publications.get(title) == (old @publications).get(title)
@@ -286,13 +302,19 @@ pub fn Version.revise(edit self, take plan: Plan, revision: Int, now: Moment, sp
     @missed.has(title) == ((old @missed).has(title) and terms.expires is some(end) and end <= now)
   }
 
+  Submission { plan, folder } = take submission
   @publications.retain((title, _) => spared.has(title) or plan.is_past_embargo(title, now))
   @missed.retain(title => plan.titles.get(title)?.expires is some(end) and end <= now)
   @plan = plan
   @revision = revision
+  @stored_in = folder
 }
 
 // The rules in the spec's words, for claims. They call none of the code above.
+pub spec fn is_from(version: Version, submission: Submission) -> Bool {
+  identical(version.plan, submission.plan) and version.stored_in == submission.folder
+}
+
 pub spec fn has_begun(version: Version, title: Name, now: Moment) -> Bool {
   version.plan.titles.get(title) is some(terms) and terms.embargo <= now
 }
