@@ -28,6 +28,7 @@ None.
 - `--title` takes a title of the plan or of its update, or a dropped one that still has the story. If the record is damaged it takes any title of the site, and leaves the others alone.
 - If not even an empty file can be stored in private/, `withdraw` takes down what it can, says that the withdrawal isn't saved in place of its usual line, and exits with 1. It does so even if the record could be saved, since that alone might not last.
 - A story whose record is deleted is no longer managed: whatever is public stays, and `withdraw` doesn't know it.
+- A version whose private copy is gone is reported at each look, even before its embargo, until no title could show it any more. If that's the update, the titles that haven't switched keep the current version.
 - A story runs without a picture that isn't licensed and has no stand-in. Only the picture is held back or taken down, and the story's text isn't rewritten.
 - If the title with the head start never publishes, because the story was withdrawn there or expired first, the others keep waiting. The publisher reports it, and a new plan without the head start frees them.
 - Downtime counts toward a head start that has begun, since the story stays in its public folder meanwhile.

@@ -86,6 +86,7 @@ The logo is only public under its own name if the plan lists it. If it's listed 
 - Run every command as one user, whose umask lets the web servers read. `init` makes site/private closed to everyone else.
 - Keep the site on one local mount. A story's folder is put together in private, from hard links, and moved into public by one rename. A stand-in has a link for each of its story's pictures that uses it, in each title. Past the file system's limit (65,000 on ext4), publishing that story fails in the remaining titles, so give some of its pictures a copy under another name.
 - Each withdrawal has a mark, which is an empty file named site/private/withdrawn.STORY.DIGEST. It holds whatever happens to the story's record. Each title that a story has named has one too, site/private/named.STORY.DIGEST. So back the marks up, and never delete one, even when you restore a backup.
+- A record that's restored from a backup only shows its own versions' files. If they're gone, as after a later correction, the story stays down, and `catch-up` names it and exits with 1 until you submit it again, or schedule it if it's the update that's gone. A backup from an earlier release, which has no `stored_in`, can't publish anything submitted since the upgrade. But it can't tell apart two submissions from before it that had the same revision number.
 - To upgrade, stop all of the earlier release's commands, and then run `catch-up`, which marks its withdrawals and titles. Don't go back: an earlier release takes newer records for damaged ones.
 
 ## What's proved

@@ -514,6 +514,19 @@ pub fn publish(site: Site, edit record: Record) {
   if not served.is_empty() and record.has_news { record.save(site) }
   repeat_reports(site, edit record)
   adopt_update(site, edit record)
+  check_stored(site, record.story)
+}
+
+// A restored record's files may be gone, and their embargo would be too late to find that out.
+fn check_stored(site: Site, story: Story) {
+  for role in Role.all {
+    if story.needs_files_of(role, Clock.now()) and not site.is_stored(story.version(role)) {
+      fail error.other(match role {
+        :current => "its files are gone, so submit it again"
+        :update => "its update's files are gone, so schedule that again"
+      })
+    }
+  }
 }
 
 fn adopt_update(site: Site, edit record: Record) {

@@ -5,7 +5,7 @@ import ./newsroom {
   contents, delete, embargo, listing, move, refusal, revision_path, set_clock, succeed,
   versions_shown, with_site, write_update,
 }
-import ./samples { preview_plan }
+import ./samples { expiring, preview_plan }
 
 with scenarios
 
@@ -67,6 +67,31 @@ test "nor a story that was submitted while it was deleted" {
     hand_in("submit", secret_plan, "C")
     write_file(record, backup)
     expect_down_until_submitted()
+  })
+}
+
+test "files that are gone are reported before their embargo, and until the story is over" {
+  with_story_out(() => {
+    plan = expiring(expiring(due_plan, "09:30", "12:00"), "09:45", "13:00")
+    hand_in("submit", plan.replace("T09", "T11"), "B")
+    backup = saved_record()
+    hand_in("submit", secret_plan, "C")
+    write_file(record, backup)
+    expect refusal("catch-up") == "embargo: budget: its files are gone, so submit it again\n"
+    if each(true, false) { set_clock("13:00") } else { _ = succeed("withdraw budget") }
+    _ = succeed("catch-up")
+  })
+}
+
+test "an update whose files are gone is reported, and the current version stays up" {
+  with_story_out(() => {
+    hand_in("schedule", secret_plan, "B")
+    backup = saved_record()
+    hand_in("schedule", secret_plan, "C")
+    write_file(record, backup)
+    expect refusal("catch-up").starts_with("embargo: budget: its update's files are gone")
+    _ = succeed(each("schedule update", "cancel budget"))
+    expect succeed("catch-up") == "" and versions_shown() == "A A -"
   })
 }
 

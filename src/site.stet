@@ -263,6 +263,10 @@ pub fn Site.store_revision(self, draft: Draft, folder: Str) -> Submission {
   Submission { plan: draft.plan, folder }
 }
 
+pub fn Site.is_stored(self, version: Version) -> Bool {
+  @top.exists("{revisions_path(version.plan.story)}/{version.folder()}")
+}
+
 pub fn Site.remove_revision(self, name: Name, folder: Str) {
   @top.remove_tree("{revisions_path(name)}/{folder}", durable: false)
 }

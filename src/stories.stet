@@ -308,6 +308,12 @@ fn Story.withdrawal_time(self, title: Name) -> Moment? {
   @withdrawn_from.get(title) else @withdrawn
 }
 
+// Returns true if any title may show this version, now or later.
+pub fn Story.needs_files_of(self, role: Role, now: Moment) -> Bool {
+  @planned_titles()
+    .any(title => @verdict_on(role, title, now) is not :not_planned | :withdrawn(_) | :expired(_))
+}
+
 // Returns true if the title is waiting for a lead that can no longer publish either version.
 pub fn Story.is_stranded(self, role: Role, title: Name, now: Moment) -> Bool {
   @verdict_on(role, title, now) is :waiting_for(lead)
