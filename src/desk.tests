@@ -2,7 +2,7 @@ import server/scenarios { main_host, read_file, remove_file, run_command, write_
 import ./main
 import ./newsroom {
   catch_up_at, contents, early_picture, embargo, refusal, revision_path, shown_in, stored_files,
-  submit_plan, succeed, with_site,
+  submit_plan, succeed, with_site, write_draft,
 }
 import ./samples { budget_plan }
 
@@ -96,13 +96,6 @@ test "wherever the disk fills up, a submission that isn't saved takes no space" 
       expect room < 1390 and main_host().edit_disk(disk => disk.free_bytes) == room
     }
   })
-}
-
-fn write_draft(folder: Str, story: Str, titles: [Str]) {
-  terms = titles.map(title => "'{title}': \{'embargo': '2099-01-01T00:00:00Z'}").join(", ")
-  plan = "\{'story': '{story}', 'files': ['index.html'], 'titles': \{{terms}}}"
-  write_file("{folder}/plan.json", plan.replace("'", `"`))
-  write_file("{folder}/index.html", story)
 }
 
 test "a story that isn't out yet can't be widened over a title's own page" {

@@ -72,6 +72,15 @@ pub fn submit_plan(plan: Str = budget_plan) {
   _ = succeed("submit draft")
 }
 
+// The story is embargoed until 2099 in some titles, and until 2020 in the others.
+pub fn write_draft(folder: Str, story: Str, embargoed: [Str], released: [Str] = []) {
+  terms = released.map(title => "'{title}': \{'embargo': '2020-01-01T00:00:00Z'}")
+    + embargoed.map(title => "'{title}': \{'embargo': '2099-01-01T00:00:00Z'}")
+  plan = "\{'story': '{story}', 'files': ['index.html'], 'titles': \{{terms.join(", ")}}}"
+  write_file("{folder}/plan.json", plan.replace("'", `"`))
+  write_file("{folder}/index.html", story)
+}
+
 // Each of the update's files starts with this word.
 pub fn write_update(plan: Str = update_plan, word: Str = "full") {
   write_file("update/plan.json", plan)
