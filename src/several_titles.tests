@@ -1,6 +1,11 @@
 // When `withdraw` exits with 0, the story is gone from every title that was asked for.
-import server/scenarios { run_command }
-import ./newsroom { embargo, succeed, with_site, write_draft }
+import server/scenarios {
+  CommandResult, checkpoint, power_loss, run_command, set_disk_fault, write_file,
+}
+import ./newsroom {
+  contents, embargo, listing, set_mode, shown_in, submit_plan, succeed, while_locked, with_site,
+  write_draft,
+}
 
 with scenarios
 
@@ -23,5 +28,128 @@ test "withdraw takes each title once, in order, and none if one is refused" {
       "herald/verdict: embargoed until 2099-01-01T00:00:00Z",
       "post/verdict: embargoed until 2099-01-01T00:00:00Z",
     ]
+  })
+}
+
+test "no command takes two sites" {
+  with_site(() => {
+    submit_plan()
+    before = listing("site")
+    command = each(
+      "init sun",
+      "submit draft",
+      "schedule draft",
+      "cancel budget",
+      "withdraw budget",
+      "catch-up",
+      "run",
+      "status",
+    )
+    outcome = embargo(each("--site site {command}", "{command} --site=other"))
+    expect outcome.exit_code == 2 and outcome.stderr.contains("--site")
+    expect listing("site") == before
+  })
+}
+
+const record = "site/private/records/budget.json"
+
+type Title = herald | post | sun | mail | globe | star
+type Trouble = damaged_record | stuck_lock | full_disk
+
+// The story is out in so many titles that a wait for the lock in each would take too long.
+fn with_story_out(scene: fn()) {
+  with_site(() => {
+    titles = Title.all.map(title => title.name)
+    _ = succeed("init {titles.join(" ")}")
+    write_draft("draft", "budget", [], released: titles)
+    for command in ["submit draft", "catch-up"] { _ = succeed(command) }
+    scene()
+  })
+}
+
+fn withdraw_in_time(asked: [Title], options: Str = "") -> CommandResult {
+  began = checkpoint().since
+  outcome =
+    embargo("withdraw budget {asked.map(title => "--title {title.name} ").join("")}{options}")
+  expect checkpoint().since - began < 15_000
+  outcome
+}
+
+// The trouble is over when this returns.
+fn despite(trouble: Trouble?, scene: concurrent fn()) {
+  match trouble {
+    none => scene()
+    some(:stuck_lock) => while_locked(["budget"], scene)
+    some(:damaged_record) => {
+      saved = contents("site/private/records/budget.json")
+      write_file(record, "")
+      scene()
+      write_file(record, saved)
+    }
+    some(:full_disk) => {
+      set_disk_fault(:full, optional: true)
+      scene()
+      set_disk_fault(:ok)
+    }
+  }
+}
+
+fn covers(asked: [Title], title: Title) -> Bool { asked.is_empty() or asked.has(title) }
+
+fn expect_confirmed(outcome: CommandResult, asked: [Title]) {
+  var scopes: List<Str> = if asked.is_empty() { ["every title"] } else { [] }
+  for title in asked { scopes.push_unique(title.name) }
+  expect outcome.stdout.lines().filter_map(line => line.strip_prefix("budget: withdrawn from "))
+    == scopes
+}
+
+fn expect_gone_from(asked: [Title]) {
+  for title in Title.all { expect (shown_in(title.name) == "") == covers(asked, title) }
+}
+
+test "whatever the trouble, the story goes for good from just the titles that are asked for" (
+  asked: List<Title>,
+  trouble: Trouble?,
+) {
+  set_time_limit(120s)
+  with_story_out(() => {
+    older = contents("site/private/records/budget.json")
+    despite(trouble, () => {
+      outcome = withdraw_in_time(asked)
+      expect outcome.exit_code == 0
+      expect_gone_from(asked)
+      expect_confirmed(outcome, asked)
+    })
+
+    power_loss()
+    write_file(record, older)
+    expect succeed("catch-up") == ""
+    expect_gone_from(asked)
+  })
+}
+
+test "whatever the trouble, a title that's refused leaves everything as it was" {
+  with_story_out(() => {
+    before = (listing("site"), succeed("status"))
+    options = each("--title psot", "--title psot --title post")
+    despite(each(none, some(:damaged_record), some(:stuck_lock)), () => {
+      outcome = withdraw_in_time([:herald], options)
+      expect outcome.exit_code == 1 and outcome.stdout == "" and outcome.stderr.contains("psot")
+    })
+
+    expect (listing("site"), succeed("status")) == before
+  })
+}
+
+test "if only some withdrawals can be saved, just those are confirmed, and all are carried out" {
+  with_story_out(() => {
+    _ = succeed("withdraw budget --title post")
+    set_mode("site/private", 0o500)
+    despite(each(none, some(:damaged_record), some(:stuck_lock)), () => {
+      outcome = withdraw_in_time(Title.all)
+      expect outcome.exit_code == 1 and outcome.stderr.contains("the withdrawal isn't saved, so")
+      expect_gone_from(Title.all)
+      expect_confirmed(outcome, [:post])
+    })
   })
 }
