@@ -46,14 +46,14 @@ If the plan or one of those files changes during the copy, `submit` and `schedul
 | `submit FOLDER` | Takes a private copy of a story. Submit it again to correct it or change its terms |
 | `schedule FOLDER` | Takes a private copy of a story's next version, its update. Schedule it again to replace that |
 | `cancel STORY` | Discards the update, unless a title has shown it |
-| `withdraw STORY [--title TITLE]` | Takes it down, with any update, at once and for good, whether or not the publisher is running, and despite a damaged record, a full disk or a stuck command |
+| `withdraw STORY [--title TITLE]...` | Takes it down in every title, or in each one that's given, with any update, at once and for good, whether or not the publisher is running, and despite a damaged record, a full disk or a stuck command |
 | `run` | The publisher. It catches up, and then follows the clock and new submissions until it's stopped |
 | `catch-up` | Catches up once, and exits |
 | `status [STORY]` | Says where each title stands, how late it published, and what's overdue |
 
 A story only touches the titles that one of its plans has named, so any other title may have its own page of that name. There's one exception: a story whose record can't be read may still come down in every title, and such a page goes with it.
 
-Reports go to standard output, and problems to standard error. A command exits with 1 after a problem, and with 2 for a wrong command line. But `withdraw` exits with 0 if it only had to go on without the story's record or lock. If it can't store even an empty file, it takes down what it can, says that the withdrawal isn't saved and exits with 1, so run it again after the repair. `run` logs a story's problem, carries on with the others, and retries every 2 s.
+Reports go to standard output, and problems to standard error. A command exits with 1 after a problem, and with 2 for a wrong command line, such as one that repeats `--site`. But `withdraw` exits with 0 if it only had to go on without the story's record or lock. If it can't store even an empty file, it takes down what it can, says that the withdrawal isn't saved and exits with 1, so run it again after the repair. `run` logs a story's problem, carries on with the others, and retries every 2 s.
 
 No takedown or publication waits for whoever reads the reports. Up to 4 MB of them are kept for a slow reader, and a command only waits for it once the work is done (`run`, when it's stopped, for 2 s). If any are lost, as to a closed pipe, the command finishes its work, says so and exits with 1.
 

@@ -214,62 +214,131 @@ fn folder_to_cancel(story: Story) -> Text {
   update.version.folder()
 }
 
-// The withdrawal is saved first, so that if this is interrupted, the publisher finishes it.
-pub fn withdraw(site: Site, name: Name, only: Name?) {
+// Withdraws the story from these titles, or from all if there are none. The withdrawals are saved
+// first, so that if this is interrupted, the publisher finishes them.
+pub fn withdraw(site: Site, name: Name, titles: [Name]) {
   claim before Site.save(_, story) {
     story.name() == name and every title: Name {
-      if only is none or only == title { stories.is_withdrawn(story, title) }
+      if is_asked(titles, title) { stories.is_withdrawn(story, title) }
     }
   }
 
-  claim before Site.lock_story(_, _, wait) { wait <= 10s and Site.save_mark called }
+  claim before Site.lock_story(_, _, wait) {
+    wait <= 10s and every title: Name {
+      if is_asked(titles, title) { has_tried_mark(name, title) }
+    }
+  }
+
   claim before editions.take_down(_, _) { Site.save returned _ }
   claim if succeeds {
-    any Site.save_mark(_, marked, saved) returned _ { marked == name and saved.only == only }
+    every title: Name {
+      if is_asked(titles, title) { has_saved_mark(name, title) }
+    }
   }
 
   claim if succeeds {
-    after save_withdrawal(_, _, _) returned _ {
+    after save_withdrawals(_, _, _) returned _ {
       editions.take_down returned _ or editions.take_down_withdrawn returned _
     }
   }
 
-  claim before editions.take_down_withdrawn(_, story, what) { story == name and what.only == only }
+  claim before editions.take_down_withdrawn(_, story, withdrawals) {
+    story == name and every title: Name {
+      stories.is_covered(withdrawals, title) == is_asked(titles, title)
+    }
+  }
 
-  // Unless the story or the title is refused, nothing keeps it from trying the takedown.
+  // Unless the story or a title is refused, nothing keeps it from trying the takedown.
   claim check_withdrawal failed or editions.take_down called or editions.take_down_withdrawn called
 
-  check_withdrawal(site, name, only)
-  withdrawal = Withdrawal { only, at: Clock.now() }
-  save_withdrawal(site, name, withdrawal)
-  _ = output.print("{name}: withdrawn from {only else "every title"}")
-  carry_out(site, name, withdrawal)
+  check_withdrawal(site, name, titles)
+  withdrawals = withdrawals_from(titles, Clock.now())
+  var problems = save_withdrawals(site, name, withdrawals)
+  if problems.size < withdrawals.size {
+    carry_out(site, name, withdrawals) catch e { problems.push("{e}") }
+  }
+
+  editions.fail_for(problems)
 }
 
-fn save_withdrawal(site: Site, name: Name, withdrawal: Withdrawal) {
-  site.save_mark(name, withdrawal) catch first {
-    Log.line("embargo: the withdrawal isn't saved yet: {first}")
+spec fn is_asked(titles: [Name], title: Name) -> Bool { titles.is_empty() or titles.has(title) }
 
-    // It comes down all the same, which may even make room for the mark's name.
-    carry_out(site, name, withdrawal) catch e { Log.line("embargo: {e}") }
-    site.save_mark(name, withdrawal) catch e {
-      fail error.other("the withdrawal isn't saved, so {name} may come back: {e}")
-    }
+spec fn has_saved_mark(name: Name, title: Name) -> Bool {
+  any Site.save_mark(_, marked, withdrawal) returned _ {
+    marked == name and withdrawal.covers(title)
   }
 }
 
+spec fn has_tried_mark(name: Name, title: Name) -> Bool {
+  has_saved_mark(name, title)
+    or any Site.save_mark(_, marked, withdrawal) failed _ {
+      marked == name and withdrawal.covers(title)
+    }
+}
+
+fn withdrawals_from(titles: [Name], at: Moment) -> List<Withdrawal> {
+  claim not result.is_empty()
+  claim every title: Name { stories.is_covered(result, title) == is_asked(titles, title) }
+
+  if titles.is_empty() { return [Withdrawal { only: none, at }] }
+  Set.of(titles).keys().map(title => Withdrawal { only: title, at })
+}
+
+// Prints a line for each withdrawal that's saved, and returns a problem for each of the others.
+fn save_withdrawals(site: Site, name: Name, withdrawals: [Withdrawal]) -> List<Text> {
+  unsaved = save_marks(site, name, withdrawals)
+  if not unsaved.is_empty() {
+    // It comes down all the same, which may even make room for the marks' names.
+    carry_out(site, name, withdrawals) catch e { Log.line("embargo: {e}") }
+  }
+
+  var problems = List<Text>()
+  for withdrawal in withdrawals {
+    scope = withdrawal.only else "every title"
+    if unsaved.has(withdrawal) {
+      site.save_mark(name, withdrawal) catch e {
+        problems.push("the withdrawal isn't saved, so {name} may come back in {scope}: {e}")
+        continue
+      }
+    }
+
+    _ = output.print("{name}: withdrawn from {scope}")
+  }
+
+  problems
+}
+
+// Returns the withdrawals whose marks couldn't be saved.
+fn save_marks(site: Site, name: Name, withdrawals: [Withdrawal]) -> List<Withdrawal> {
+  var unsaved = List<Withdrawal>()
+  for withdrawal in withdrawals {
+    site.save_mark(name, withdrawal) catch e {
+      Log.line("embargo: the withdrawal isn't saved yet: {e}")
+      unsaved.push(withdrawal)
+    }
+  }
+
+  unsaved
+}
+
 // Refuses a mistyped story or title.
-fn check_withdrawal(site: Site, name: Name, only: Name?) {
+fn check_withdrawal(site: Site, name: Name, titles: [Name]) {
   saved = site.load(name) catch e {
     if not site.story_names().has(name) { fail e }
-    if only is some(title) and not site.titles().has(title) { fail no_such_title(title) }
+    if titles.is_empty() { return }
+    known = site.titles()
+    if titles.first_where(title => not known.has(title)) is some(unknown) {
+      fail no_such_title(unknown)
+    }
+
     return
   }
 
   story = saved else fail no_such_story(name)
-  title = only else return
-  if not story.plans_for(title) and not is_left_behind(site, story, title) {
-    fail error.other("the plan of {name} has no title {title}")
+  for title in titles {
+    if not story.plans_for(title) and not is_left_behind(site, story, title) {
+      fail error.other("the plan of {name} has no title {title}")
+    }
   }
 }
 
@@ -278,34 +347,34 @@ fn is_left_behind(site: Site, story: Story, title: Name) -> Bool {
   site.may_touch(story, title) and site.is_public(story.name(), title)
 }
 
-fn carry_out(site: Site, name: Name, withdrawal: Withdrawal) {
+fn carry_out(site: Site, name: Name, withdrawals: [Withdrawal]) {
   lock = site.lock_story(name, withdrawal_lock_wait) catch e {
-    return go_on_without_record(site, name, withdrawal, "its lock can't be had: {e}")
+    return go_on_without_record(site, name, withdrawals, "its lock can't be had: {e}")
   }
 
-  var record = record_withdrawal(site, lock, withdrawal) catch e {
-    return go_on_without_record(site, name, withdrawal, "{e}")
+  var record = record_withdrawals(site, lock, withdrawals) catch e {
+    return go_on_without_record(site, name, withdrawals, "{e}")
   }
 
   editions.take_down(site, edit record) catch e {
     // A takedown may have more to save, so the trouble may just be that the disk has now filled up.
-    record.save(site) catch _ { return go_on_without_record(site, name, withdrawal, "{e}") }
+    record.save(site) catch _ { return go_on_without_record(site, name, withdrawals, "{e}") }
     fail e
   }
 
   site.sync_titles(site.titles_of(record.story))
 }
 
-fn go_on_without_record(site: Site, name: Name, withdrawal: Withdrawal, reason: LogLine) {
+fn go_on_without_record(site: Site, name: Name, withdrawals: [Withdrawal], reason: LogLine) {
   Log.line("embargo: going on without the story's record: {reason}")
-  editions.take_down_withdrawn(site, name, withdrawal)
+  editions.take_down_withdrawn(site, name, withdrawals)
 }
 
-fn record_withdrawal(site: Site, lock: StoryLock, withdrawal: Withdrawal) -> Record {
+fn record_withdrawals(site: Site, lock: StoryLock, withdrawals: [Withdrawal]) -> Record {
   from lock
 
   var record = Record.load(site, lock) else fail no_such_story(lock.name)
-  record.withdraw(withdrawal.only, withdrawal.at)
+  for withdrawal in withdrawals { record.withdraw(withdrawal.only, withdrawal.at) }
   record.save(site)
   record
 }

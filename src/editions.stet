@@ -441,12 +441,12 @@ pub fn take_down_everywhere(site: Site, name: Name) {
   })
 }
 
-// For a withdrawal that can't be saved in the story's record. This needs no lock and no space.
-pub fn take_down_withdrawn(site: Site, name: Name, withdrawal: Withdrawal) {
+// For withdrawals that can't be saved in the story's record. This needs no lock and no space.
+pub fn take_down_withdrawn(site: Site, name: Name, withdrawals: [Withdrawal]) {
   // It only removes the story where it's withdrawn, and keeps to a readable record's titles.
   claim before Site.remove_edition(_, removed, title) {
     removed == name
-      and (withdrawal.only is none or withdrawal.only == title)
+      and stories.is_covered(withdrawals, title)
       and (Site.load(name: name) failed
         or (last Site.load(_, name) returned some(story) and sites.is_known_title(story, title)))
   }
@@ -455,7 +455,7 @@ pub fn take_down_withdrawn(site: Site, name: Name, withdrawal: Withdrawal) {
   claim before remove_withdrawn(_, _, title, _) { Site.cancel_staging(_, name, title) called }
   claim if succeeds {
     last possible_titles returned titles and every title in titles {
-      if withdrawal.only is none or withdrawal.only == title { is_cleared(name, title) }
+      if stories.is_covered(withdrawals, title) { is_cleared(name, title) }
     }
   }
 
@@ -464,11 +464,11 @@ pub fn take_down_withdrawn(site: Site, name: Name, withdrawal: Withdrawal) {
   for at, title in titles {
     invariant if problems.is_empty() {
       every done in titles[..at] {
-        if withdrawal.covers(done) { is_cleared(name, done) }
+        if stories.is_covered(withdrawals, done) { is_cleared(name, done) }
       }
     }
 
-    if not withdrawal.covers(title) { continue }
+    withdrawal = withdrawals.first_where(asked => asked.covers(title)) else continue
     site.cancel_staging(name, title) catch e { problems.push("{e}") }
     remove_withdrawn(site, name, title, withdrawal.at) catch e { problems.push("{e}") }
   }
@@ -711,6 +711,6 @@ fn for_each_title(titles: [Name], work: fn(Name) fails io.Error | error.Error) {
   fail_for(problems)
 }
 
-fn fail_for(problems: [Text]) {
+pub fn fail_for(problems: [Text]) {
   if not problems.is_empty() { fail error.other(system.unquoted_line(problems.join("; "))) }
 }

@@ -55,13 +55,13 @@ type Command =
   | status(story: Name?)             // say where each story stands, and how late it was
 
 data Withdraw {
-  title: Name?,  // only from this title
+  titles: List<Name>,  // only from this title, and any others that are given
 }
 
 type Titles = List<Name> where it.size > 0
 
 Options is cli.Cli { site as "--site FOLDER", command as "COMMAND" }
-Withdraw is cli.Cli { title as "--title TITLE" }
+Withdraw is cli.Cli { titles as "--title TITLE" }
 
 fn init(path: Path, titles: Titles) {
   sites.create(path, titles)
@@ -77,7 +77,7 @@ fn execute(path: Path, command: Command) -> u8 {
     :submit(folder) => desk.submit(Site.open(path), folder.path(), :current)
     :schedule(folder) => desk.submit(Site.open(path), folder.path(), :update)
     :cancel(story) => desk.cancel(Site.open(path), story)
-    :withdraw(story, from) => desk.withdraw(Site.open(path), story, from.title)
+    :withdraw(story, from) => desk.withdraw(Site.open(path), story, from.titles)
     :catch_up => if not publisher.catch_up(Site.open(path)) { return 1 }
     :status(story) => if not desk.print_status(Site.open(path), story) { return 1 }
     :run => {
@@ -89,7 +89,7 @@ fn execute(path: Path, command: Command) -> u8 {
 }
 
 pub fn main() -> u8 {
-  options = cli.read<Options>("embargo") catch e { return cli.report(e) }
+  options = cli.read<Options>("embargo", reject_repeats: true) catch e { return cli.report(e) }
   with Outbox = output.Streams.open(), Log = output.Problems {} {
     code = execute(options.site.path(), options.command) catch e { io.report(1, "embargo: {e}") }
 

@@ -669,6 +669,10 @@ pub spec fn is_withdrawn(story: Story, title: Name) -> Bool {
   story.withdrawn is not none or story.withdrawn_from.has(title)
 }
 
+pub spec fn is_covered(withdrawals: [Withdrawal], title: Name) -> Bool {
+  any withdrawal in withdrawals { withdrawal.only is none or withdrawal.only == title }
+}
+
 pub spec fn was_named(story: Story, title: Name) -> Bool {
   is_planned(story, title) or story.earlier_titles.has(title)
 }
