@@ -206,6 +206,15 @@ pub fn put_link(path: Path) {
     .run_function(() => file_details.make_symlink("nowhere", path) catch e { panic("{e}") })
 }
 
+// Moves the title's folder out of the site, and leaves a link by which readers still reach it.
+pub fn link_title(title: Str) {
+  move("site/public/{title}", "./www-{title}")
+  main_host().run_function(() => {
+    (link, target) = ("site/public/{title}", "../../www-{title}")
+    file_details.make_symlink_below(io.Folder.open_to_edit("."), link, target) catch e { panic("{e}") }
+  })
+}
+
 pub fn set_mode(path: Path, mode: Int) {
   main_host().run_function(() => file_details.chmod(path, mode) catch e { panic("{e}") })
 }

@@ -1,0 +1,47 @@
+// A title's folder that has been moved elsewhere, with a link in its place.
+import server/scenarios { write_file }
+import ./newsroom {
+  catch_up_at, embargo, link_title, refusal, shown_in, submit_plan, succeed, while_locked,
+  with_site,
+}
+import ./samples { preview_plan }
+
+with scenarios
+
+fn with_post_linked(scene: fn()) {
+  with_site(() => {
+    submit_plan(preview_plan)
+    _ = catch_up_at("10:00")
+    link_title("post")
+    scene()
+  })
+}
+
+fn damage_record() { write_file("site/private/records/budget.json", "") }
+
+test "withdraw names a linked title, though the record is damaged" {
+  with_post_linked(() => {
+    damage_record()
+    expect refusal("withdraw budget").contains("public/post") and shown_in("herald") == ""
+    expect refusal("submit draft").contains("withdrawn for good")
+  })
+}
+
+test "withdraw names a linked title, though the lock is stuck" {
+  with_post_linked(() => {
+    while_locked(["budget"], () => {
+      expect refusal("withdraw budget").contains("public/post") and shown_in("herald") == ""
+    })
+
+    expect refusal("submit draft").contains("withdrawn for good")
+  })
+}
+
+test "catch-up names both a damaged record and a linked title" {
+  with_post_linked(() => {
+    damage_record()
+    problems = refusal("catch-up")
+    expect problems.contains("is damaged") and problems.contains("public/post")
+    expect shown_in("herald") == ""
+  })
+}
