@@ -2,7 +2,7 @@
 import server/scenarios { write_file }
 import ./newsroom {
   catch_up_at, embargo, link_title, refusal, shown_in, submit_plan, succeed, while_locked,
-  with_site,
+  with_site, write_draft,
 }
 import ./samples { preview_plan }
 
@@ -43,5 +43,15 @@ test "catch-up names both a damaged record and a linked title" {
     problems = refusal("catch-up")
     expect problems.contains("is damaged") and problems.contains("public/post")
     expect shown_in("herald") == ""
+  })
+}
+
+test "a new story can't name a linked title, and is otherwise not held up by it" {
+  with_post_linked(() => {
+    write_draft("arts", "arts", [], released: ["herald", "post"])
+    expect refusal("submit arts").contains("the site has no title post")
+    write_draft("arts", "arts", [], released: ["herald"])
+    for command in ["submit arts", "status arts", "withdraw arts"] { _ = succeed(command) }
+    expect succeed("init sun") == "titles: herald, sun\n"
   })
 }

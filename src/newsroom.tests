@@ -200,6 +200,13 @@ pub fn delete(path: Path) {
   main_host().run_function(() => io.remove_tree(path) catch e { panic("{e}") })
 }
 
+// Leaves the site as an earlier release would have, with withdrawals and titles only in the
+// records.
+pub fn delete_marks() {
+  names = main_host().run_function(() => io.list_names("site/private") catch e { panic("{e}") })
+  for name in names.filter(name => name.contains(".budget.")) { delete("site/private/{name}") }
+}
+
 // The program follows no link, so whatever is below this path can't be examined.
 pub fn put_link(path: Path) {
   main_host()
@@ -211,7 +218,9 @@ pub fn link_title(title: Str) {
   move("site/public/{title}", "./www-{title}")
   main_host().run_function(() => {
     (link, target) = ("site/public/{title}", "../../www-{title}")
-    file_details.make_symlink_below(io.Folder.open_to_edit("."), link, target) catch e { panic("{e}") }
+    file_details.make_symlink_below(io.Folder.open_to_edit("."), link, target) catch e {
+      panic("{e}")
+    }
   })
 }
 

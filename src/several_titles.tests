@@ -3,8 +3,8 @@ import server/scenarios {
   CommandResult, checkpoint, power_loss, run_command, set_disk_fault, write_file,
 }
 import ./newsroom {
-  contents, embargo, listing, set_mode, shown_in, submit_plan, succeed, while_locked, with_site,
-  write_draft,
+  contents, delete, delete_marks, embargo, link_title, listing, move, set_mode, shown_in,
+  submit_plan, succeed, while_locked, with_site, write_draft,
 }
 
 with scenarios
@@ -151,5 +151,50 @@ test "if only some withdrawals can be saved, just those are confirmed, and all a
       expect_gone_from(Title.all)
       expect_confirmed(outcome, [:post])
     })
+  })
+}
+
+// What the story has had to do with a title whose folder is now a link.
+type Past = planned | dropped | unmarked | never_named
+
+fn link_a_title(past: Past) {
+  link_title(if past is :never_named { "other" } else { "post" })
+  if past is :unmarked { delete_marks() }
+  if past is :dropped {
+    kept = Title.all.filter(title => title != :post).map(title => title.name)
+    write_draft("draft", "budget", [], released: kept)
+    expect embargo("submit draft").stdout.starts_with("budget: submitted")
+  }
+}
+
+fn is_readable(title: Title, past: Past) -> Bool {
+  if title is :post and past != :never_named { return listing("www-post") != "" }
+  shown_in(title.name) != ""
+}
+
+test "whatever the trouble, withdraw fails just if a title that's asked for keeps the story" {
+  set_time_limit(120s)
+  with_story_out(() => {
+    _ = succeed("init other")
+    past = each(Past.all)
+    link_a_title(past)
+    choices: List<List<Title>> = [[], [:herald], [:post], [:post, :herald]]
+    asked = each(choices)
+    despite(each(none, some(:damaged_record), some(:stuck_lock), some(:full_disk)), () => {
+      outcome = withdraw_in_time(asked)
+      left = Title.all.filter(title => covers(asked, title) and is_readable(title, past))
+      expect outcome.exit_code == if left.is_empty() { 0 } else { 1 }
+      if not left.is_empty() {
+        expect left == [:post] and past != :never_named and outcome.stderr.contains("public/post")
+      }
+
+      expect_confirmed(outcome, asked)
+    })
+
+    if past is :never_named { return }
+    delete("site/public/post")
+    move("www-post", "site/public/post")
+    _ = succeed("catch-up")
+    expect Title.all.all(title => not covers(asked, title) or shown_in(title.name) == "")
   })
 }

@@ -1,11 +1,10 @@
 // A withdrawal holds, whatever happens to the story's record.
-import io
 import server/scenarios {
   becomes_true, main_host, move_clock, power_loss, start_command, wait, write_file,
 }
 import ./newsroom {
-  catch_up_at, contents, delete, early_picture, embargo, kill_at_each_point, put_link, refusal,
-  shown_in, submit_plan, succeed, with_site,
+  catch_up_at, contents, delete, delete_marks, early_picture, embargo, kill_at_each_point, put_link,
+  refusal, shown_in, submit_plan, succeed, with_site,
 }
 import ./samples { at, budget_plan }
 import ./site { Site }
@@ -103,13 +102,6 @@ test "a catch-up marks the titles that only the record has" {
     _ = succeed("withdraw budget --title post")
     expect shown_in("post") == ""
   })
-}
-
-// Leaves the site as an earlier release would have, with withdrawals and titles only in the
-// records.
-fn delete_marks() {
-  names = main_host().run_function(() => io.list_names("site/private") catch e { panic("{e}") })
-  for name in names.filter(name => name.contains(".budget.")) { delete("site/private/{name}") }
 }
 
 test "a catch-up protects a withdrawal that's only in the record, even without the lock" {
