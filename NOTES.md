@@ -28,6 +28,7 @@ None.
 - With a damaged record, a disk with no room for data, or a lock that's stuck or can't be made, `withdraw` takes the story down within 15 s, prints its usual line and exits with 0. It names the trouble on standard error. A stuck command that goes on doesn't put the story up, and finishes its work in the other titles.
 - `--title` takes a title of the plan or of its update, or a dropped one that still has the story. If the record is damaged it takes any title of the site, and leaves the others alone.
 - With several `--title`s, each title gets its line once, in the order given. If any is refused, nothing changes. The rules for trouble apply to each title, and the 15 s are for the whole command.
+- A link in public/ is reported for each story that has named that title, even if it has since been dropped. If the record is damaged, the story's marks say which those are, and if it has none, every link is reported. A new plan can't name a link.
 - If not even an empty file can be stored in private/, `withdraw` takes down what it can, says that the withdrawal isn't saved in place of its usual line, and exits with 1. It does so even if the record could be saved, since that alone might not last.
 - A story whose record is deleted is no longer managed: whatever is public stays, and `withdraw` doesn't know it.
 - A version whose private copy is gone is reported at each look, even before its embargo, until no title could show it any more. If that's the update, the titles that haven't switched keep the current version.

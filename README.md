@@ -53,7 +53,7 @@ If the plan or one of those files changes during the copy, `submit` and `schedul
 
 A story only touches the titles that one of its plans has named, so any other title may have its own page of that name. There's one exception: a story whose record can't be read may still come down in every title, and such a page goes with it.
 
-Reports go to standard output, and problems to standard error. A command exits with 1 after a problem, and with 2 for a wrong command line, such as one that repeats `--site`. But `withdraw` exits with 0 if it only had to go on without the story's record or lock. If it can't store even an empty file, it takes down what it can, says that the withdrawal isn't saved and exits with 1, so run it again after the repair. `run` logs a story's problem, carries on with the others, and retries every 2 s.
+Reports go to standard output, and problems to standard error. A command exits with 1 after a problem, and with 2 for a wrong command line, such as one that repeats `--site`. But `withdraw` exits with 0 if it only had to go on without the story's record or lock, or if the problem was in a title that you didn't ask for. If it can't store even an empty file, it takes down what it can, says that the withdrawal isn't saved and exits with 1, so run it again after the repair. `run` logs a story's problem, carries on with the others, and retries every 2 s.
 
 No takedown or publication waits for whoever reads the reports. Up to 4 MB of them are kept for a slow reader, and a command only waits for it once the work is done (`run`, when it's stopped, for 2 s). If any are lost, as to a closed pipe, the command finishes its work, says so and exits with 1.
 
@@ -85,6 +85,7 @@ The logo is only public under its own name if the plan lists it. If it's listed 
 - It trusts the system's clock, so start it after that's been set (`After=time-sync.target` in systemd).
 - Run every command as one user, whose umask lets the web servers read. `init` makes site/private closed to everyone else.
 - Keep the site on one local mount. A story's folder is put together in private, from hard links, and moved into public by one rename. A stand-in has a link for each of its story's pictures that uses it, in each title. Past the file system's limit (65,000 on ext4), publishing that story fails in the remaining titles, so give some of its pictures a copy under another name.
+- No link is followed. If a title's folder is replaced by one, its stories can't come down there, so `withdraw` and `catch-up` name it and exit with 1. The withdrawal is saved all the same, and a catch-up finishes it once the folder is back.
 - Each withdrawal has a mark, which is an empty file named site/private/withdrawn.STORY.DIGEST. It holds whatever happens to the story's record. Each title that a story has named has one too, site/private/named.STORY.DIGEST. So back the marks up, and never delete one, even when you restore a backup.
 - A record that's restored from a backup only shows its own versions' files. If they're gone, as after a later correction, the story stays down, and `catch-up` names it and exits with 1 until you submit it again, or schedule it if it's the update that's gone. A backup from an earlier release, which has no `stored_in`, can't publish anything submitted since the upgrade. But it can't tell apart two submissions from before it that had the same revision number.
 - To upgrade, stop all of the earlier release's commands, and then run `catch-up`, which marks its withdrawals and titles. Don't go back: an earlier release takes newer records for damaged ones.

@@ -151,7 +151,7 @@ fn withdrawn_for_good(name: Name) -> error.Error {
 }
 
 fn check_titles(site: Site, plan: Plan) {
-  known = site.titles()
+  known = site.usable_titles()
   for title, _ in plan.titles {
     if not known.has(title) { fail no_such_title(title) }
     if not site.can_move_to(title) {
@@ -174,7 +174,7 @@ fn check_name_is_free(site: Site, plan: Plan, earlier: Story?) {
   titles = if earlier is some(story) {
     plan.titles.keys().filter(title => not story.has_named(title))
   } else {
-    site.titles()
+    site.usable_titles()
   }
 
   for at, title in titles {
@@ -326,7 +326,7 @@ fn check_withdrawal(site: Site, name: Name, titles: [Name]) {
   saved = site.load(name) catch e {
     if not site.story_names().has(name) { fail e }
     if titles.is_empty() { return }
-    known = site.titles()
+    known = site.titles_without_record(name)
     if titles.first_where(title => not known.has(title)) is some(unknown) {
       fail no_such_title(unknown)
     }
@@ -342,9 +342,10 @@ fn check_withdrawal(site: Site, name: Name, titles: [Name]) {
   }
 }
 
-// A correction that dropped the title may have been stopped before it took the story down.
+// A correction that dropped the title may have been stopped before it took the story down. If
+// the title can't be examined, that can't be ruled out.
 fn is_left_behind(site: Site, story: Story, title: Name) -> Bool {
-  site.may_touch(story, title) and site.is_public(story.name(), title)
+  site.may_touch(story, title) and (site.is_public(story.name(), title) catch _ { true })
 }
 
 fn carry_out(site: Site, name: Name, withdrawals: [Withdrawal]) {
@@ -359,7 +360,11 @@ fn carry_out(site: Site, name: Name, withdrawals: [Withdrawal]) {
   editions.take_down(site, edit record) catch e {
     // A takedown may have more to save, so the trouble may just be that the disk has now filled up.
     record.save(site) catch _ { return go_on_without_record(site, name, withdrawals, "{e}") }
-    fail e
+    if withdrawals.any(withdrawal => withdrawal.only is none) { fail e }
+
+    // Or it may be in a title that wasn't asked for.
+    editions.take_down_withdrawn(site, name, withdrawals) catch _ { fail e }
+    return Log.line("embargo: {e}")
   }
 
   site.sync_titles(site.titles_of(record.story))

@@ -374,7 +374,7 @@ spec fn is_among(names: Set<Name>, file: Str) -> Bool {
 // For a story whose lock can't be had. A record is replaced in one step, so it's safe to read.
 pub fn take_down_unlocked(site: Site, name: Name) {
   saved = site.load(name) catch e {
-    take_down_everywhere(site, name)
+    take_down_everywhere(site, name) catch other { fail_for(["{e}", "{other}"]) }
     fail e
   }
 
@@ -435,7 +435,7 @@ fn known_sources(site: Site, name: Name, title: Name) -> Contents {
 
 // For a story whose record can't be read. Nothing then says that it's still allowed.
 pub fn take_down_everywhere(site: Site, name: Name) {
-  for_each_title(site.titles(), title => if site.is_public(name, title) {
+  for_each_title(site.titles_without_record(name), title => if site.is_public(name, title) {
     site.remove_edition(name, title)
     report.print(Clock.now(), name, :current, title, "taken down, as its record can't be read")
   })
@@ -459,8 +459,8 @@ pub fn take_down_withdrawn(site: Site, name: Name, withdrawals: [Withdrawal]) {
     }
   }
 
-  titles = possible_titles(site, name)
   var problems = List<Text>()
+  titles = possible_titles(site, name, edit problems)
   for at, title in titles {
     invariant if problems.is_empty() {
       every done in titles[..at] {
@@ -482,11 +482,14 @@ spec fn is_cleared(name: Name, title: Name) -> Bool {
       or Site.remove_edition(_, name, title) returned _)
 }
 
-// Returns the titles that the story may be in.
-fn possible_titles(site: Site, name: Name) -> List<Name> {
-  saved = site.load(name) catch _ { return site.titles() }
+// Returns the titles that the story may be in, and adds a problem if there could be others.
+fn possible_titles(site: Site, name: Name, edit problems: List<Text>) -> List<Name> {
+  saved = site.load(name) catch _ { return site.titles_without_record(name) }
   story = saved else fail error.other("the record of {name} has just been deleted")
-  site.titles_of(story) catch _ { story.named_titles() }
+  site.titles_of(story) catch e {
+    problems.push("{e}")
+    story.named_titles()
+  }
 }
 
 fn remove_withdrawn(site: Site, name: Name, title: Name, at: Moment) {

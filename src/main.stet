@@ -65,7 +65,7 @@ Withdraw is cli.Cli { titles as "--title TITLE" }
 
 fn init(path: Path, titles: Titles) {
   sites.create(path, titles)
-  Console.print("titles: {Site.open(path).titles().join(", ")}")
+  Console.print("titles: {Site.open(path).usable_titles().join(", ")}")
 }
 
 fn execute(path: Path, command: Command) -> u8 {

@@ -183,7 +183,7 @@ fn Publisher.perform(edit self, name: Name, step: Step) {
   }
 
   loaded = Record.load(@site, lock) catch e {
-    editions.take_down_everywhere(@site, name)
+    editions.take_down_everywhere(@site, name) catch other { editions.fail_for(["{e}", "{other}"]) }
     fail e
   }
 

@@ -61,13 +61,28 @@ pub fn watch_private(path: Path) -> file_watch.TreeWatch {
 pub fn is_unwatched(path: [u8], is_folder: Bool) -> Bool { is_folder and path != "records" }
 
 // Each folder in public/ is a title. A name that can't be examined counts as one, so that whoever
-// uses it reports the trouble.
+// uses it reports the trouble. So does a link, which a web server may follow, though we don't.
 pub fn Site.titles(self) -> List<Name> {
   // Trouble with one of them doesn't hide the others.
   claim if fails { io.Folder.list_names failed }
 
   names = @top.list_names("public").filter_map(name => Name.of(name))
-  names.filter(name => (@top.stat("public/{name}")?.kind == :folder) catch _ { true })
+  names.filter(name => (@top.stat("public/{name}")?.kind is some(:folder | :link)) catch _ { true })
+}
+
+// Returns the titles that a new plan may name.
+pub fn Site.usable_titles(self) -> List<Name> { @titles().filter(title => not @is_linked(title)) }
+
+// For a story whose record can't be read. A link is left out if the story's marks show that it was
+// never there, but an earlier release may have left no marks.
+pub fn Site.titles_without_record(self, name: Name) -> List<Name> {
+  titles = @titles()
+  marked = titles.filter(title => @has_title_mark(name, title) catch _ { true })
+  titles.filter(title => not @is_linked(title) or marked.is_empty() or marked.has(title))
+}
+
+fn Site.is_linked(self, title: Name) -> Bool {
+  (@top.stat("public/{title}")?.kind == :link) catch _ { false }
 }
 
 // Returns the site's titles that the story may touch.

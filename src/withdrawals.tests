@@ -4,7 +4,7 @@ import server/scenarios {
 }
 import ./newsroom {
   catch_up_at, contents, delete, delete_marks, early_picture, embargo, kill_at_each_point, put_link,
-  refusal, shown_in, submit_plan, succeed, with_site,
+  refusal, set_mode, shown_in, submit_plan, succeed, while_locked, with_site,
 }
 import ./samples { at, budget_plan }
 import ./site { Site }
@@ -79,6 +79,17 @@ test "nor does submitting it again without that title, wherever that's killed" {
     kill_at_each_point("submit draft", 400)
     _ = succeed("withdraw budget")
     expect shown_in("post") == "" and shown_in("globe") == "budget budget/index.html"
+  })
+}
+
+test "if the titles can't be listed, withdraw doesn't overlook one that an older record lacks" {
+  with_site(() => {
+    restore_record_without_post(has_marks: true)
+    set_mode("site/public", 0o311)
+    command = each("withdraw budget", "withdraw budget --title herald --title post")
+    while_locked(if each(true, false) { ["budget"] } else { [] }, () => {
+      expect refusal(command).contains("site/public") and shown_in("herald") == ""
+    })
   })
 }
 
