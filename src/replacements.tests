@@ -1,0 +1,50 @@
+// The site's path comes to lead elsewhere while a command has its folder open.
+import sim
+import server/scenarios { set_disk_fault, start_command, wait }
+import ./newsroom { delete, embargo, move, set_clock, submit_plan, succeed, with_site, with_update }
+import ./samples { budget_plan }
+
+with scenarios
+
+type Fate = moved | replaced | deleted
+
+fn befall(fate: Fate) {
+  if fate is :deleted { delete("site") } else { move("site", "old") }
+  if fate is :replaced { _ = succeed("init herald post") }
+}
+
+test "a publisher exits within 5 s of losing its site, whether or not anything is due" {
+  with_site(() => {
+    if each(true, false) { submit_plan() }
+    set_clock(each("09:00", "09:59"))
+    process = start_command("--site site run")
+    wait(58s + 500ms * each(0..6))
+    befall(each(Fate.all))
+    expect process.wait_for_exit(5s) == 1 and process.stderr().contains("no longer leads to")
+  })
+}
+
+test "nor does it finish a long round first" {
+  with_site(() => {
+    for number in 0..20 { submit_plan(budget_plan.replace("budget", "arts-{number}")) }
+    set_clock("10:00")
+    _ = succeed("catch-up")
+    set_clock("18:00")
+    set_disk_fault(:slow(300ms))
+    process = start_command("--site site run")
+    wait(1s)
+    befall(:moved)
+    expect process.wait_for_exit(5s) == 1 and process.stderr().contains("no longer leads to")
+  })
+}
+
+test "no command succeeds with its work done in a folder that's no longer the site" {
+  with_update(scene: () => {
+    set_clock("10:00")
+    command =
+      each("submit draft", "schedule update", "cancel budget", "withdraw budget", "catch-up")
+    fate = each(Fate.moved, :replaced)
+    (outcome, _) = sim.pause_at_file_operation(10, 1m, () => embargo(command), _ => befall(fate))
+    expect outcome.exit_code == 1 and outcome.stderr.contains("no longer leads to")
+  })
+}
