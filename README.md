@@ -82,6 +82,7 @@ The logo is only public under its own name if the plan lists it. If it's listed 
 
 ## Running it for real
 - Serve each title from site/public/TITLE. Nothing comes down while no publisher runs, so at boot, run `catch-up` before the web servers start, and have a service manager keep `run` going. If it can't watch site/private and its records, as when inotify's limits are used up, it catches up once and exits with 1.
+- If the site's path no longer leads to the folder that `run` started with, as when a backup is put in its place, `run` says so and exits with 1 within 5 s, so that it's restarted there.
 - It trusts the system's clock, so start it after that's been set (`After=time-sync.target` in systemd).
 - Run every command as one user, whose umask lets the web servers read. `init` makes site/private closed to everyone else.
 - Keep the site on one local mount. A story's folder is put together in private, from hard links, and moved into public by one rename. A stand-in has a link for each of its story's pictures that uses it, in each title. Past the file system's limit (65,000 on ext4), publishing that story fails in the remaining titles, so give some of its pictures a copy under another name.

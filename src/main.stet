@@ -68,16 +68,23 @@ fn init(path: Path, titles: Titles) {
   Console.print("titles: {Site.open(path).usable_titles().join(", ")}")
 }
 
+// A change doesn't count if another folder has taken the site's place meanwhile.
+fn change<E>(path: Path, work: fn(Site) fails E) {
+  site = Site.open(path)
+  work(site)
+  site.check_in_place()
+}
+
 fn execute(path: Path, command: Command) -> u8 {
   // An ordinary print waits for its reader, and ends the program if there's none.
   claim never uses Stdout except [output.print, init, desk.print_status]
 
   match command {
     :init(titles) => init(path, titles)
-    :submit(folder) => desk.submit(Site.open(path), folder.path(), :current)
-    :schedule(folder) => desk.submit(Site.open(path), folder.path(), :update)
-    :cancel(story) => desk.cancel(Site.open(path), story)
-    :withdraw(story, from) => desk.withdraw(Site.open(path), story, from.titles)
+    :submit(folder) => change(path, site => desk.submit(site, folder.path(), :current))
+    :schedule(folder) => change(path, site => desk.submit(site, folder.path(), :update))
+    :cancel(story) => change(path, site => desk.cancel(site, story))
+    :withdraw(story, from) => change(path, site => desk.withdraw(site, story, from.titles))
     :catch_up => if not publisher.catch_up(Site.open(path)) { return 1 }
     :status(story) => if not desk.print_status(Site.open(path), story) { return 1 }
     :run => {

@@ -43,13 +43,17 @@ pub fn catch_up(take site: Site) -> Bool {
   }
 }
 
-// Catches up, and then follows the clock and the records until the task is canceled.
+// Catches up, and then follows the clock and the records until the task is canceled. Fails once
+// the path leads elsewhere, so that it can be started again there.
 pub fn run(path: Path) {
   claim before editions.publish(_, _) { has_looked_at_every_story() }
 
   // Once it's the site's publisher, it doesn't give up without having tried the takedowns.
   claim if fails {
-    Site.lock_publisher never returned _ or Site.story_names failed or has_looked_at_every_story()
+    Site.lock_publisher never returned _
+      or Site.story_names failed
+      or Site.check_in_place failed
+      or has_looked_at_every_story()
   }
 
   site = Site.open(path)
@@ -69,8 +73,13 @@ pub fn run(path: Path) {
 
     // A wait with no time at all wouldn't read the changes.
     idle = max(publisher.schedule.idle_time(Clock.now(), longest_sleep), 1ms)
-    changes = tasks.limit_waits(idle, () => watch.next_skipping(sites.is_unwatched)) else continue
-    publisher.notice(changes)
+    {
+      changes = tasks.limit_waits(idle, () => watch.next_skipping(sites.is_unwatched)) else continue
+      publisher.notice(changes)
+    } catch e {
+      publisher.site.check_in_place()  // That would be the cause.
+      fail e
+    }
   }
 }
 
@@ -121,7 +130,10 @@ fn Publisher.run_round(edit self) {
   // Every story that's due has had its takedown step before anything goes up.
   claim before editions.publish(_, _) { has_looked_at_due(old @schedule) }
   claim before editions.take_down(_, _) { editions.publish never called }
-  claim has_looked_at_due(old @schedule)
+  claim if succeeds { has_looked_at_due(old @schedule) } else { Site.check_in_place failed }
+
+  // Even a round with nothing to do looks at the site's path.
+  claim if succeeds { Site.check_in_place returned _ }
 
   @has_met_stuck_lock = false
   for name in @schedule.due(Clock.now()) {
@@ -136,6 +148,7 @@ fn Publisher.run_round(edit self) {
   }
 
   output.flush()
+  @site.check_in_place()
 }
 
 spec fn has_looked_at_due(schedule: Schedule) -> Bool {
@@ -149,6 +162,7 @@ spec fn has_looked_at_due(schedule: Schedule) -> Bool {
 // One story's problem doesn't stop the others. It's logged once, however often it's retried.
 fn Publisher.attempt(edit self, name: Name, step: Step) {
   @perform(name, step) catch e {
+    @site.check_in_place()  // That would be every story's problem.
     problem = "{e}"
     if @problems.get((name, step)) != problem {
       Log.line("embargo: {name}: {system.unquoted_line(problem)}")

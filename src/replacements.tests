@@ -1,8 +1,9 @@
 // The site's path comes to lead elsewhere while a command has its folder open.
 import sim
-import server/scenarios { set_disk_fault, start_command, wait }
-import ./newsroom { delete, embargo, move, set_clock, submit_plan, succeed, with_site, with_update }
-import ./samples { budget_plan }
+import server/scenarios { move_clock, set_disk_fault, start_command, wait }
+import ./newsroom {
+  delete, embargo, move, set_clock, submit_plan, succeed, with_site, with_update, write_draft,
+}
 
 with scenarios
 
@@ -19,17 +20,30 @@ test "a publisher exits within 5 s of losing its site, whether or not anything i
     set_clock(each("09:00", "09:59"))
     process = start_command("--site site run")
     wait(58s + 500ms * each(0..6))
-    befall(each(Fate.all))
-    expect process.wait_for_exit(5s) == 1 and process.stderr().contains("no longer leads to")
+    fate = each(Fate.all)
+    befall(fate)
+
+    // A deletion may be noticed by the loss of the records, before the folder itself has gone.
+    reason = if fate is :deleted { `embargo: "site` } else { "no longer leads to" }
+    expect process.wait_for_exit(5s) == 1 and process.stderr().contains(reason)
   })
 }
 
-test "nor does it finish a long round first" {
+test "nor does it finish a long round first, of many stories or of one in many titles" {
   with_site(() => {
-    for number in 0..20 { submit_plan(budget_plan.replace("budget", "arts-{number}")) }
-    set_clock("10:00")
-    _ = succeed("catch-up")
-    set_clock("18:00")
+    (story_count, title_count) = each((20, 1), (1, 20))
+    titles = List.filled_by(title_count, number => "title-{number}")
+    _ = succeed("init {titles.join(" ")}")
+    for number in 0..story_count {
+      write_draft("draft", "arts-{number}", [], released: titles)
+      _ = succeed("submit draft")
+    }
+
+    if each(true, false) {
+      _ = succeed("catch-up")
+      move_clock(24h * -3650)  // Everything is embargoed again, and has to come down.
+    }
+
     set_disk_fault(:slow(300ms))
     process = start_command("--site site run")
     wait(1s)

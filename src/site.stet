@@ -22,7 +22,7 @@ import ./plans { Contents }
 import ./stories { Story, Withdrawal }
 import ./versions { Submission, Version }
 
-pub type Site { top: io.Folder }
+pub type Site { top: io.Folder, path: Path }
 
 // Makes a site, or adds titles to one.
 pub fn create(path: Path, titles: [Name]) {
@@ -41,7 +41,18 @@ pub fn Site.open(path: Path) -> Site {
     fail error.other("{top.name} isn't a site yet, so run init first")
   }
 
-  Site { top }
+  Site { top, path }
+}
+
+// An open folder stays open if it's moved away, but readers then get whatever took its place.
+pub fn Site.check_in_place(self) {
+  found = io.stat(@path) catch e {
+    fail error.other("{@top.name} no longer leads to the folder that was opened: {e}")
+  }
+
+  if not (found is some(there) and @top.stat() is some(opened) and there.is_same_file(opened)) {
+    fail error.other("{@top.name} no longer leads to the folder that was opened")
+  }
 }
 
 // The system releases this however the process ends, so it's never stale.
@@ -294,7 +305,9 @@ pub fn Site.remove_other_revisions(self, story: Story) {
 
 fn revisions_path(name: Name) -> Text { "private/stories/{name}/revisions" }
 
+// Only the folder that's at the site's path can say. Each title's takedown begins with this.
 pub fn Site.is_public(self, name: Name, title: Name) -> Bool {
+  @check_in_place()
   @top.exists(public_path(name, title))
 }
 
@@ -438,6 +451,7 @@ pub fn Site.stage(self, version: Version, title: Name, files: Contents) {
     }
   }
 
+  @check_in_place()
   @sync_records()
   staging = staged_folder(version.plan.story, title)
   @clear_staging(version.plan.story)
