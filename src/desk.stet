@@ -224,16 +224,15 @@ pub fn withdraw(site: Site, name: Name, titles: [Name]) {
   }
 
   claim before Site.lock_story(_, _, wait) {
-    wait <= 10s and every title: Name {
-      if is_asked(titles, title) { has_tried_mark(name, title) }
-    }
+    wait <= 10s
+      and last withdrawals_from(titles) returned asked
+      and every withdrawal in asked { Site.save_mark(_, name, withdrawal) called }
   }
 
   claim before editions.take_down(_, _) { Site.save returned _ }
+  claim if succeeds and titles.is_empty() { has_saved_mark(name, none) }
   claim if succeeds {
-    every title: Name {
-      if is_asked(titles, title) { has_saved_mark(name, title) }
-    }
+    every title in titles { has_saved_mark(name, title) }
   }
 
   claim if succeeds {
@@ -263,20 +262,13 @@ pub fn withdraw(site: Site, name: Name, titles: [Name]) {
 
 spec fn is_asked(titles: [Name], title: Name) -> Bool { titles.is_empty() or titles.has(title) }
 
-spec fn has_saved_mark(name: Name, title: Name) -> Bool {
-  any Site.save_mark(_, marked, withdrawal) returned _ {
-    marked == name and withdrawal.covers(title)
-  }
-}
-
-spec fn has_tried_mark(name: Name, title: Name) -> Bool {
-  has_saved_mark(name, title)
-    or any Site.save_mark(_, marked, withdrawal) failed _ {
-      marked == name and withdrawal.covers(title)
-    }
+spec fn has_saved_mark(name: Name, only: Name?) -> Bool {
+  any Site.save_mark(_, marked, saved) returned _ { marked == name and saved.only == only }
 }
 
 fn withdrawals_from(titles: [Name], at: Moment) -> List<Withdrawal> {
+  claim if titles.is_empty() { result == [Withdrawal { only: none, at }] }
+  claim every title in titles { result.has(Withdrawal { only: title, at }) }
   claim not result.is_empty()
   claim every title: Name { stories.is_covered(result, title) == is_asked(titles, title) }
 
@@ -286,6 +278,10 @@ fn withdrawals_from(titles: [Name], at: Moment) -> List<Withdrawal> {
 
 // Prints a line for each withdrawal that's saved, and returns a problem for each of the others.
 fn save_withdrawals(site: Site, name: Name, withdrawals: [Withdrawal]) -> List<Text> {
+  claim if result.is_empty() {
+    every withdrawal in withdrawals { has_saved_mark(name, withdrawal.only) }
+  }
+
   unsaved = save_marks(site, name, withdrawals)
   if not unsaved.is_empty() {
     // It comes down all the same, which may even make room for the marks' names.
@@ -293,7 +289,11 @@ fn save_withdrawals(site: Site, name: Name, withdrawals: [Withdrawal]) -> List<T
   }
 
   var problems = List<Text>()
-  for withdrawal in withdrawals {
+  for at, withdrawal in withdrawals {
+    invariant if problems.is_empty() {
+      every done in withdrawals[..at] { has_saved_mark(name, done.only) }
+    }
+
     scope = withdrawal.only else "every title"
     if unsaved.has(withdrawal) {
       site.save_mark(name, withdrawal) catch e {
@@ -310,8 +310,18 @@ fn save_withdrawals(site: Site, name: Name, withdrawals: [Withdrawal]) -> List<T
 
 // Returns the withdrawals whose marks couldn't be saved.
 fn save_marks(site: Site, name: Name, withdrawals: [Withdrawal]) -> List<Withdrawal> {
+  claim every withdrawal in withdrawals { Site.save_mark(_, name, withdrawal) called }
+  claim every withdrawal in withdrawals {
+    result.has(withdrawal) or has_saved_mark(name, withdrawal.only)
+  }
+
   var unsaved = List<Withdrawal>()
-  for withdrawal in withdrawals {
+  for at, withdrawal in withdrawals {
+    invariant every done in withdrawals[..at] { Site.save_mark(_, name, done) called }
+    invariant every done in withdrawals[..at] {
+      unsaved.has(done) or has_saved_mark(name, done.only)
+    }
+
     site.save_mark(name, withdrawal) catch e {
       Log.line("embargo: the withdrawal isn't saved yet: {e}")
       unsaved.push(withdrawal)
@@ -379,7 +389,7 @@ fn record_withdrawals(site: Site, lock: StoryLock, withdrawals: [Withdrawal]) ->
   from lock
 
   var record = Record.load(site, lock) else fail no_such_story(lock.name)
-  for withdrawal in withdrawals { record.withdraw(withdrawal.only, withdrawal.at) }
+  record.withdraw(withdrawals)
   record.save(site)
   record
 }

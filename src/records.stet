@@ -3,7 +3,7 @@
 import ./marks
 import ./names { Name }
 import ./site as sites { Site, StoryLock }
-import ./stories { Role, Story }
+import ./stories { Role, Story, Withdrawal }
 import ./versions { Submission }
 
 pub type Record {
@@ -95,7 +95,23 @@ pub fn Record.revise(edit self, role: Role, take submission: Submission, now: Mo
 pub fn Record.adopt_update(edit self, now: Moment) { @story.adopt_update(now) }
 pub fn Record.cancel_update(edit self, now: Moment) { @story.cancel_update(now) }
 
-pub fn Record.withdraw(edit self, only: Name?, now: Moment) { @story.withdraw(only, now) }
+pub fn Record.withdraw(edit self, withdrawals: [Withdrawal]) {
+  claim every title: Name {
+    if stories.is_covered(withdrawals, title) { stories.is_withdrawn(@story, title) }
+  }
+
+  for at, withdrawal in withdrawals {
+    invariant @story.name() == @lock.name
+    invariant every title: Name {
+      if stories.is_covered(withdrawals[..at], title)
+          or stories.is_withdrawn((old self).story, title) {
+        stories.is_withdrawn(@story, title)
+      }
+    }
+
+    @story.withdraw(withdrawal.only, withdrawal.at)
+  }
+}
 
 pub fn Record.read_marks(edit self, site: Site) {
   marks.read(site, edit @story, @story.named_titles())
