@@ -1,7 +1,7 @@
 # Notes
 
 ## Open questions
-None.
+- **Should a story follow a title's folder that has been renamed?** After `mv public/post public/daily`, `withdraw` with no `--title` exits with 0 and leaves the story in daily. Rule 17 could be read to forbid that, but no plan has named daily, so rule 8 keeps it from being touched.
 
 ## Rules that must always hold
 1. Nothing of a story enters a title's public folder before that title's embargo, not even a temporary file.
@@ -53,7 +53,7 @@ None.
 - A story whose record can't be read comes down everywhere until it can, even in a title that it never named.
 - While a story's lock is stuck or can't be made, nothing of it goes up. It still comes down where its saved record forbids it, as do its unlicensed pictures, under any name, within about 3 s under `run`, or after a 10 s wait in `catch-up`. The rest of a stuck correction's old version stays until that command goes on or is killed.
 - A command that's frozen between its last look at the clock and the move can put up what has expired meanwhile. The next look takes it down.
-- If the site is moved or replaced during a `submit`, `schedule`, `cancel`, `withdraw`, `catch-up` or `status`, that says so and exits with 1, so run it again. `run` looks every second, and before each title of each story, so it only takes over 5 s to exit if one title's work does, as on a disk that hangs.
+- If the site is moved or replaced during a `submit`, `schedule`, `cancel`, `withdraw` or `catch-up`, that says so and exits with 1, so run it again. `run` looks every second, and before each title of each story, so it only takes over 5 s to exit if one title's work does, as on a disk that hangs.
 - Expired files come down on a full disk. A publication that can't be saved is reported again at each retry, and its head start doesn't begin until it's saved.
 - A submission or an update that fails before it's saved gives its space back. One that's killed leaves its copy until the story is next submitted or scheduled, and so does a version that's discarded just before a crash.
 - A replaced edition that can't be deleted is logged, and kept as private/stories/STORY/leftover-N for you to remove.

@@ -94,9 +94,9 @@ The logo is only public under its own name if the plan lists it. If it's listed 
 ## What's proved
 The proofs are about which calls the program makes, and in what order. They trust the clock and the system's locks, renames and syncs. Each rule holds by the story's record and the last look at the clock.
 
-The rules share three gaps, which are only tested. REVIEWS.md has the bugs that are known in the first two.
-- **That a version's private files are the ones that were submitted with its plan.** If a story is submitted or scheduled after its record was deleted or rolled back, restoring another backup of the record can publish the new files on the old terms, even before their embargo.
-- **Finding the site's titles, and what their folders hold.** If a title's folder is renamed or replaced by a link, `withdraw` can succeed and leave the story there.
+The rules share three gaps, which are only tested.
+- **That a version's private files are the ones that were submitted with its plan.** What's proved is that `submit` and `schedule` only give a record a plan together with the folder that they've just stored for it. Noticing a change during the copy, and that no other plan gets that folder, whose name is random, are only tested.
+- **Finding the site's titles, and what their folders hold.** That includes noticing a link, or a site that has been replaced. If a title's folder is renamed, `withdraw` can succeed and leave the story under the new name.
 - **That a removal that fails is noticed.** Where a rule says that something has been removed, what's proved is that the system was asked to remove it.
 
 **Publishing**
@@ -118,7 +118,7 @@ The rules share three gaps, which are only tested. REVIEWS.md has the bugs that 
 
 **Records and withdrawals**
 - A record is loaded, acted on and saved under its story's lock, and a new story's record is only made if none was found. If the lock can't be had, the record is only used to take down what it forbids.
-- `withdraw` only succeeds if saving its mark has succeeded, and then a takedown. It tries to save the mark before it waits for the lock, and that wait has a limit. Once it has accepted the story and the title, it tries the takedown whatever fails. That it does succeed within 15 s, and that the mark lasts and is read back, are only tested.
+- `withdraw` only succeeds if saving its mark has succeeded, for each title that it's given, and then a takedown. It tries to save every mark before it waits for the lock, and that wait has a limit. Once it has accepted the story and the titles, it tries the takedown whatever fails. That it gets every title on the command line, that it does succeed within 15 s, and that a mark lasts and is read back, are only tested.
 - If `withdraw` has to go on without the record or the lock, it removes the story only from the titles that it's withdrawn from. If it succeeds, it has done so in each of those that it found, after discarding any folder that was about to move there. That a stuck command then can't put the story up is only tested.
 - No publication, correction or later withdrawal undoes a withdrawal in a record.
 - The program tries to sync the records before anything comes down, and tries the removal even if that fails. That a takedown then survives a power cut is only tested.
@@ -144,12 +144,13 @@ The rules share three gaps, which are only tested. REVIEWS.md has the bugs that 
 ## What's only tested
 Besides what's named above: that what may be public does get published, that a record reads back as it was saved, what the reports say, and that the rules hold when nobody reads them. Plans and records are checked as they're read.
 
-The tests run the whole program on a simulated machine, with kills, power cuts, failing disks, damaged, restored and deleted records, stuck commands and commands at the same time, and compare it with a plain model. The scripts in test/ use a real disk, clock and SIGKILL, with inotify watching what enters each title's and each story's folder, and they switch live stories and stand-ins under a reader, send the reports to full and closed pipes, and withdraw stories while a lock is held or no byte can be written.
+The tests run the whole program on a simulated machine, with kills, power cuts, failing disks, damaged, restored and deleted records, drafts that change during their copy, linked titles, replaced sites, stuck commands and commands at the same time, and compare it with a plain model. The scripts in test/ use a real disk, clock and SIGKILL, with inotify watching what enters each title's and each story's folder, and they switch live stories and stand-ins under a reader, send the reports to full and closed pipes, withdraw stories while a lock is held or no byte can be written, save over a draft that's being copied, and replace the site under `run`.
 
 ## The code
 | In src/ | What it has |
 |-|-|
 | plans.stet, versions.stet, stories.stet | A story's terms, each of its versions, its record, and the rules |
+| drafts.stet | An editor's folder, as it was when its plan was read |
 | site.stet | The folders, the locks and every write |
 | records.stet | A record that was loaded under its story's lock |
 | marks.stet | Keeping a record's withdrawals and titles and their marks in step |
