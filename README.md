@@ -138,7 +138,7 @@ The rules share three gaps, which are only tested.
 - With the story's lock, a takedown tries every title that its plans have named and that the site still has, whatever fails in the others. If it succeeds, it has removed each folder and file that it found and that wasn't allowed. A stand-in may stay until its picture replaces it. If one file can't be removed, the others are still tried. What else comes down after a failure, or for a damaged record, is only tested.
 - Without the lock, it still reads the record, and removes nothing that this allows, except a file that it can't identify and that could be an unlicensed picture. That expired stories and pictures then come down is only tested.
 - Unless the record can't be read, nothing is removed that's allowed and was found to be the latest revision of the title's version.
-- When `catch-up` or `run` starts, it tries every story's takedown before it publishes anything. Each later round does the same for the stories that are due. If a takedown fails, the publications still go ahead. Once `run` is the site's publisher, it doesn't fail before those first takedowns, unless it can't list the stories.
+- When `catch-up` or `run` starts, it tries every story's takedown before it publishes anything. Each later round does the same for the stories that are due. If a takedown fails, the publications still go ahead. Once `run` is the site's publisher, it doesn't fail before those first takedowns, unless it can't list the stories, or can't confirm that the site's path still leads to its folder.
 - What a story's record allows doesn't change before the time that's worked out for its next look. That the publisher wakes then is only tested.
 
 ## What's only tested
