@@ -1,26 +1,18 @@
 # Notes
 
-## Open questions
-- **Should a story follow a title's folder that has been renamed?** After `mv public/post public/daily`, `withdraw` with no `--title` exits with 0 and leaves the story in daily. Rule 17 could be read to forbid that, but no plan has named daily, so rule 8 keeps it from being touched.
-
 ## Rules that must always hold
-1. Nothing of a story enters a title's public folder before that title's embargo, not even a temporary file.
-2. A withdrawn story never appears again, even if it was withdrawn while the publisher was down. Once `withdraw` has exited with 0, that holds whatever happens to the story's record.
-3. The title with the head start gets all of it, counted from when it really published.
-4. A picture is only put up during its license, and comes down when that ends, even where it stands in for another.
-5. After downtime, what has expired comes down before anything goes up.
-6. Whatever may be public does get published, whole, and its delay is reported.
-7. No takedown or publication depends on anyone reading the reports.
-8. While a story's record can be read, nothing is removed or replaced for it in a title that none of its plans has named.
-9. No damaged record, stuck command or full disk keeps `withdraw` from taking a story down.
-10. Nothing of an update enters a title's public folder before the update's embargo there, not even a temporary file.
-11. The head starts of the current version and of the update are both given in full, however late the lead was.
-12. Waiting for an update never takes the current version down.
-13. A switch replaces the folder in one step, and the title never goes back, even after a crash.
-14. Once the publisher has caught up, a stand-in never hides a picture that may be shown.
-15. A stand-in never appears where its story may not.
-16. A version's files only go public on the terms of the plan that they came with.
-17. When `withdraw` exits with 0, the story is gone from every title that was asked for.
+1. A version's files only go public on the terms of the plan that they came with. Nothing of it enters a title's public folder before its embargo there, not even a temporary file.
+2. Each version's lead gets all of its head start, counted from when it really published, however late that was.
+3. A withdrawn story never appears again, even if it was withdrawn while the publisher was down. Once `withdraw` has exited with 0, the story is gone from every title that was asked for, whatever then happens to its record.
+4. No damaged record, stuck command or full disk keeps `withdraw` from taking a story down.
+5. A picture is only put up during its license, and comes down when that ends, even where it stands in for another.
+6. A stand-in never appears where its story may not. Once the publisher has caught up, it never hides a picture that may be shown.
+7. After downtime, what has expired comes down before anything goes up.
+8. Whatever may be public does get published, whole, and its delay is reported.
+9. No takedown or publication depends on anyone reading the reports.
+10. While a story's record can be read, nothing is removed or replaced for it in a title that none of its plans has named.
+11. Waiting for an update never takes the current version down.
+12. A switch replaces the folder in one step, and the title never goes back, even after a crash.
 
 ## Other rules
 - A withdrawal is final. To run the story after all, submit it under a new name.
