@@ -155,6 +155,6 @@ The tests run the whole program on a simulated machine, with kills, power cuts, 
 | records.stet | A record that was loaded under its story's lock |
 | marks.stet | Keeping a record's withdrawals and titles and their marks in step |
 | editions.stet | Taking down, publishing and switching one story |
-| publisher.stet, schedule.stet | Catch-up, the event loop, and which story is next |
+| publisher.stet, agenda.stet | Catch-up, the event loop, and which story is next |
 | desk.stet, report.stet | The editors' commands, and the wording of reports |
 | output.stet, backlog.stet | Writing reports and problems without waiting |

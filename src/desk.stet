@@ -25,7 +25,7 @@ pub fn submit(site: Site, path: Path, role: Role) {
   check_titles(site, plan)
   if role is :update { _ = load_existing(site, name) }  // The lock would leave a folder behind.
 
-  _turn = site.lock_revisions(name)
+  _turn = site.lock_copies(name)
   earlier = site.load(name)
   if earlier is some(story) {
     // This is checked again under the lock.
@@ -40,9 +40,11 @@ pub fn submit(site: Site, path: Path, role: Role) {
   }
 
   revision = earlier?.next_revision() else 1
-  for leftover in site.folders_numbered(name, revision) { discard_if_unsaved(site, name, leftover) }
+  for leftover in site.copies_of_revision(name, revision) {
+    discard_if_unsaved(site, name, leftover)
+  }
 
-  folder = sites.new_revision_folder(revision)
+  folder = sites.new_copy_folder(revision)
   add_revision(site, draft, role, folder) catch e {
     discard_if_unsaved(site, name, folder) catch _ {}  // The first problem is the one to report.
     fail e
@@ -55,7 +57,7 @@ fn add_revision(site: Site, draft: Draft, role: Role, folder: Str) {
   claim before Record.revise(_, _, entered, _) { is_just_stored(entered) }
 
   name = draft.plan.story
-  submission = site.store_revision(draft, folder)
+  submission = site.store_copy(draft, folder)
 
   // The story may have been published or withdrawn during the copy, so it's loaded again.
   lock = site.lock_story(name, forever)
@@ -71,11 +73,11 @@ fn add_revision(site: Site, draft: Draft, role: Role, folder: Str) {
 
   editions.correct(site, edit record, role)
   if revision > 1 { site.sync_titles(site.titles_of(record.story)) }
-  site.remove_other_revisions(record.story)
+  site.remove_unused_copies(record.story)
 }
 
 spec fn is_just_stored(submission: Submission) -> Bool {
-  last Site.store_revision(_, draft, folder) returned _
+  last Site.store_copy(_, draft, folder) returned _
     and identical(submission.plan, draft.plan)
     and submission.folder == folder
 }
@@ -83,7 +85,7 @@ spec fn is_just_stored(submission: Submission) -> Bool {
 // A copy that's left behind could keep the disk too full to save a record. But a save that
 // failed may still have taken effect, so the record decides.
 fn discard_if_unsaved(site: Site, name: Name, folder: Str) {
-  claim before Site.remove_revision(_, story, removed) {
+  claim before Site.remove_copy(_, story, removed) {
     last Site.load(_, story) returned saved
       and if saved is some(found) {
         found.current.folder() != removed
@@ -91,7 +93,7 @@ fn discard_if_unsaved(site: Site, name: Name, folder: Str) {
       }
   }
 
-  if site.load(name)?.uses_folder(folder) != true { site.remove_revision(name, folder) }
+  if site.load(name)?.uses_folder(folder) != true { site.remove_copy(name, folder) }
 }
 
 // Returns the record that submitting this plan would leave.
@@ -199,7 +201,7 @@ pub fn cancel(site: Site, name: Name) {
   record.cancel_update(Clock.now())
   record.save(site)
   _ = output.print("{name}: canceled its update")
-  site.remove_revision(name, folder)
+  site.remove_copy(name, folder)
   site.clear_staging(name)  // A switch that failed may have left links to those files.
 }
 
@@ -420,7 +422,7 @@ fn print_story(site: Site, take story: Story) {
   name = story.name()
   for lead in story.unserved_leads() {
     version = story.version_in(lead)
-    story.note_seen(lead, version.plan.is_whole(site.current_files(version, lead)), Clock.now())
+    story.note_seen(lead, version.plan.is_whole(site.shown_files(version, lead)), Clock.now())
   }
 
   for title, _ in story.current.plan.titles { print_edition(site, story, :current, title) }
@@ -442,7 +444,7 @@ fn print_edition(site: Site, story: Story, role: Role, title: Name) {
 
   name = story.name()
   is_public = role == story.role_in(title) and site.is_public(name, title)
-  shown = if is_public { site.current_files(story.version(role), title) } else { Map() }
+  shown = if is_public { site.shown_files(story.version(role), title) } else { Map() }
   has_strays = is_public and (shown.is_empty() or site.public_names(name, title).size > shown.size)
   Console.print(report.status(story, role, title, Clock.now(), shown, has_strays))
 }

@@ -79,7 +79,7 @@ fn inspect(site: Site, edit record: Record, title: Name) -> Contents {
   claim stories.has_same_plans(record.story, (old record).story)
 
   now = Clock.now()
-  shown = site.current_files(record.story.version_in(title), title) catch e {
+  shown = site.shown_files(record.story.version_in(title), title) catch e {
     record.note_seen(title, is_whole: false, now)
     fail e
   }
@@ -144,17 +144,17 @@ fn recover_publication(site: Site, edit record: Record, title: Name) {
   claim if succeeds { recover_switch(title: title) returned _ }
   claim before Story.note_public(_, noted, at, _) {
     noted == title
-      and last Site.current_files(_, _, title) returned shown
+      and last Site.shown_files(_, _, title) returned shown
       and not shown.is_empty()
       and last Clock.now returned now
       and at == now
-      and after Site.current_files(_, _, _) returned _ { is_timed_and_synced(title) }
+      and after Site.shown_files(_, _, _) returned _ { is_timed_and_synced(title) }
   }
 
   recover_switch(site, edit record, title)
   if record.story.is_up(title) { return }
   terms = record.story.version_in(title).plan.titles.get(title) else return
-  shown = site.current_files(record.story.version_in(title), title)
+  shown = site.shown_files(record.story.version_in(title), title)
   if shown.is_empty() { return }
   if record.story.is_down(title) and not record.story.version_in(title).plan.is_whole(shown) {
     return
@@ -242,7 +242,7 @@ fn trim_edition(site: Site, record: Record, title: Name) {
           or is_due_to_stay(record.story, title, file, now)
       })
 
-  // Nothing comes down that's allowed and current.
+  // Nothing comes down that's allowed, and of the latest revision.
   claim before Site.remove_edition(_, name, target) {
     name == record.story.name()
       and target == title
@@ -261,15 +261,15 @@ fn trim_edition(site: Site, record: Record, title: Name) {
 
   now = Clock.now()
   visible = record.story.visible_files(title, now)
-  current = site.current_files(record.story.version_in(title), title) catch e {
+  shown = site.shown_files(record.story.version_in(title), title) catch e {
     // What has expired comes down all the same.
     safe = unbarred(record.story, title, visible, shown: Map(), now)
     keep_only(site, record.story, title, safe, shown: Map(), now)
     fail e
   }
 
-  kept = unbarred(record.story, title, visible.filter(file => current.has(file)), current, now)
-  keep_only(site, record.story, title, kept, current, now)
+  kept = unbarred(record.story, title, visible.filter(file => shown.has(file)), shown, now)
+  keep_only(site, record.story, title, kept, shown, now)
 }
 
 // Leaves out the files that lack a license. A stand-in may stay until its picture replaces it.
@@ -298,8 +298,8 @@ spec fn is_allowed(story: Story, title: Name, file: Name, source: Name?, now: Mo
 
 spec fn is_due_to_stay(story: Story, title: Name, file: Str, now: Moment) -> Bool {
   Name.of(file) is some(known)
-    and if last Site.current_files returned current {
-      current.has(known) and is_allowed(story, title, known, current.get(known), now)
+    and if last Site.shown_files returned shown {
+      shown.has(known) and is_allowed(story, title, known, shown.get(known), now)
     } else {
       is_allowed(story, title, known, none, now)
     }
@@ -538,7 +538,7 @@ fn adopt_update(site: Site, edit record: Record) {
   if record.story.uses_folder(replaced) { return }
 
   record.save(site)
-  site.remove_revision(record.name(), replaced)  // Another may be a submission that's under way.
+  site.remove_copy(record.name(), replaced)  // Another may be a submission that's under way.
 }
 
 // The switch comes first, so that a title goes straight to the version that's due.

@@ -6,7 +6,7 @@ import ./editions
 import ./names { Name }
 import ./output
 import ./records { Record }
-import ./schedule as schedules { Schedule }
+import ./agenda as agendas { Agenda }
 import ./site as sites { Site }
 
 // A round publishes for this long at most, so that a backlog can't hold up a takedown.
@@ -23,7 +23,7 @@ table Mode | lock_wait: Duration | retry_after: Duration? {
 type Publisher {
   site: Site,
   mode: Mode,
-  schedule: Schedule,
+  agenda: Agenda,
   problems: Map<(Name, Step), Text> = Map(),
   has_met_stuck_lock: Bool = false,  // The rest of the round then waits for no lock.
 }
@@ -36,10 +36,10 @@ pub fn catch_up(take site: Site) -> Bool {
 
   var publisher = Publisher.new(site, :once)
   loop {
-    invariant has_looked_at_every_story() or is_all_due(publisher.schedule)
+    invariant has_looked_at_every_story() or is_all_due(publisher.agenda)
 
     publisher.run_round()
-    if not publisher.schedule.has_backlog() { return publisher.problems.is_empty() }
+    if not publisher.agenda.has_backlog() { return publisher.problems.is_empty() }
   }
 }
 
@@ -67,12 +67,12 @@ pub fn run(path: Path) {
 
   var publisher = Publisher.new(site, :running)
   while not tasks.is_canceled() {
-    invariant has_looked_at_every_story() or is_all_due(publisher.schedule)
+    invariant has_looked_at_every_story() or is_all_due(publisher.agenda)
 
     tasks.uncanceled(forever, () => publisher.run_round())
 
     // A wait with no time at all wouldn't read the changes.
-    idle = max(publisher.schedule.idle_time(Clock.now(), longest_sleep), 1ms)
+    idle = max(publisher.agenda.idle_time(Clock.now(), longest_sleep), 1ms)
     {
       changes = tasks.limit_waits(idle, () => watch.next_skipping(sites.is_unwatched)) else continue
       publisher.notice(changes)
@@ -90,21 +90,20 @@ spec fn has_looked_at_every_story() -> Bool {
   }
 }
 
-spec fn is_all_due(schedule: Schedule) -> Bool {
-  last Site.story_names returned names
-    and every name in names { schedules.is_changed(schedule, name) }
+spec fn is_all_due(agenda: Agenda) -> Bool {
+  last Site.story_names returned names and every name in names { agendas.is_changed(agenda, name) }
 }
 
 fn Publisher.new(take site: Site, mode: Mode) -> Publisher {
-  var publisher = Publisher { site, mode, schedule: Schedule.new() }
+  var publisher = Publisher { site, mode, agenda: Agenda.new() }
   publisher.mark_all_changed()
   publisher
 }
 
 fn Publisher.mark_all_changed(edit self) {
-  claim if succeeds { is_all_due(@schedule) }
+  claim if succeeds { is_all_due(@agenda) }
 
-  for name in @site.story_names() { @schedule.mark_changed(name) }
+  for name in @site.story_names() { @agenda.mark_changed(name) }
 }
 
 fn Publisher.notice(edit self, changes: [unix.Change]) {
@@ -113,7 +112,7 @@ fn Publisher.notice(edit self, changes: [unix.Change]) {
     path = system.decode_file_name(change.name)
     if change.kind is :events_lost or path == "records" { return @mark_all_changed() }
     if path.strip_prefix("records/") is some(file) {
-      if sites.story_of_record(file) is some(name) { @schedule.mark_changed(name) }
+      if sites.story_of_record(file) is some(name) { @agenda.mark_changed(name) }
     } else {
       stems.add(path.cut_last('.').0)
     }
@@ -121,28 +120,28 @@ fn Publisher.notice(edit self, changes: [unix.Change]) {
 
   // A withdrawal that's interrupted may have left only its mark.
   if stems.is_empty() { return }
-  for name in @schedule.names() {
-    if stems.has(sites.mark_stem(name)) { @schedule.mark_changed(name) }
+  for name in @agenda.names() {
+    if stems.has(sites.mark_stem(name)) { @agenda.mark_changed(name) }
   }
 }
 
 fn Publisher.run_round(edit self) {
   // Every story that's due has had its takedown step before anything goes up.
-  claim before editions.publish(_, _) { has_looked_at_due(old @schedule) }
+  claim before editions.publish(_, _) { has_looked_at_due(old @agenda) }
   claim before editions.take_down(_, _) { editions.publish never called }
-  claim if succeeds { has_looked_at_due(old @schedule) } else { Site.check_in_place failed }
+  claim if succeeds { has_looked_at_due(old @agenda) } else { Site.check_in_place failed }
 
   // Even a round with nothing to do looks at the site's path.
   claim if succeeds { Site.check_in_place returned _ }
 
   @has_met_stuck_lock = false
-  for name in @schedule.due(Clock.now()) {
-    @schedule.mark_settled(name, Clock.now())
+  for name in @agenda.due(Clock.now()) {
+    @agenda.mark_settled(name, Clock.now())
     @attempt(name, :take_down)
   }
 
   deadline = Clock.monotonic() + publishing_slice
-  while @schedule.next_to_publish() is some(name) {
+  while @agenda.next_to_publish() is some(name) {
     @attempt(name, :publish)
     if Clock.monotonic() >= deadline { break }
   }
@@ -151,11 +150,11 @@ fn Publisher.run_round(edit self) {
   @site.check_in_place()
 }
 
-spec fn has_looked_at_due(schedule: Schedule) -> Bool {
-  last Schedule.due returned names
+spec fn has_looked_at_due(agenda: Agenda) -> Bool {
+  last Agenda.due returned names
     and (every name in names { Publisher.perform(name: name, step: :take_down) called })
     and every name: Name {
-      if schedules.is_changed(schedule, name) { names.has(name) }
+      if agendas.is_changed(agenda, name) { names.has(name) }
     }
 }
 
@@ -170,7 +169,7 @@ fn Publisher.attempt(edit self, name: Name, step: Step) {
     }
 
     now = Clock.now()
-    @schedule.narrow(name, now, @mode.retry_after.map(pause => now + pause))
+    @agenda.narrow(name, now, @mode.retry_after.map(pause => now + pause))
     return
   }
 
@@ -203,15 +202,15 @@ fn Publisher.perform(edit self, name: Name, step: Step) {
 
   var record = loaded else return
   began = Clock.now()
-  @schedule.narrow(name, began, record.story.next_change(began))
+  @agenda.narrow(name, began, record.story.next_change(began))
   match step {
     :take_down => {
-      @schedule.queue_to_publish(name)
+      @agenda.queue_to_publish(name)
       editions.take_down(@site, edit record)
     }
     :publish => editions.publish(@site, edit record)
   }
 
   // The step may have begun a head start, which may even be over by now.
-  @schedule.narrow(name, Clock.now(), record.story.next_change(began))
+  @agenda.narrow(name, Clock.now(), record.story.next_change(began))
 }

@@ -134,9 +134,12 @@ pub fn Site.may_touch(self, story: Story, title: Name) -> Bool {
 fn Site.shows_later_revision(self, story: Story, title: Name) -> Bool {
   name = story.name()
   if not @is_public(name, title) { return false }
-  for revision in @top.list_names(revisions_path(name)) {
-    if not (number_of(revision) is some(number) and number > story.current.revision) { continue }
-    for original in @top.list("{revisions_path(name)}/{revision}") {
+  for folder in @copies(name) {
+    if not (revision_of(folder) is some(revision) and revision > story.current.revision) {
+      continue
+    }
+
+    for original in @top.list(copy_path(name, folder)) {
       shown = @top.stat("{public_path(name, title)}/{original.name}") else continue
       if shown.is_same_file(original.stat) { return true }
     }
@@ -261,25 +264,28 @@ pub fn Site.lock_story(self, name: Name, wait: Duration) -> StoryLock {
 
 // Submissions of one story take turns by this lock, so they needn't hold the story's own while they
 // copy files.
-pub fn Site.lock_revisions(self, name: Name) -> io.Lock {
+pub fn Site.lock_copies(self, name: Name) -> io.Lock {
   @top.make_folders("private/stories/{name}")  // lock_story may have made it without a sync.
-  @top.make_folders(revisions_path(name))
-  @top.subfolder(revisions_path(name)).lock()
+  @top.make_folders(copies_path(name))
+  @top.subfolder(copies_path(name)).lock()
 }
 
 // A revision's number is given out again if its record is rolled back or deleted. The random part
 // keeps any backup of the record from taking the new files for its own.
-pub fn new_revision_folder(revision: Int) -> Text { "{revision}-{codec.hex(Random.bytes(8))}" }
+pub fn new_copy_folder(revision: Int) -> Text { "{revision}-{codec.hex(Random.bytes(8))}" }
 
-fn number_of(folder: Str) -> Int? { folder.cut('-').0.to_int() }
+fn revision_of(folder: Str) -> Int? { folder.cut('-').0.to_int() }
 
-pub fn Site.folders_numbered(self, name: Name, revision: Int) -> List<Text> {
-  @top.list_names(revisions_path(name)).filter(folder => number_of(folder) == revision)
+// Returns the names of the folders.
+fn Site.copies(self, name: Name) -> List<Text> { @top.list_names(copies_path(name)) }
+
+pub fn Site.copies_of_revision(self, name: Name, revision: Int) -> List<Text> {
+  @copies(name).filter(folder => revision_of(folder) == revision)
 }
 
 // Copies the files in, durably.
-pub fn Site.store_revision(self, draft: Draft, folder: Str) -> Submission {
-  path = "{revisions_path(draft.plan.story)}/{folder}"
+pub fn Site.store_copy(self, draft: Draft, folder: Str) -> Submission {
+  path = copy_path(draft.plan.story, folder)
   @top.make_folders(path)
   for file in draft.plan.sources() {
     @top.save_with("{path}/{file}", mode: 0o444, add => draft.read_with(file, add))
@@ -289,21 +295,21 @@ pub fn Site.store_revision(self, draft: Draft, folder: Str) -> Submission {
   Submission { plan: draft.plan, folder }
 }
 
-pub fn Site.is_stored(self, version: Version) -> Bool {
-  @top.exists("{revisions_path(version.plan.story)}/{version.folder()}")
+pub fn Site.is_stored(self, version: Version) -> Bool { @top.exists(version_path(version)) }
+
+pub fn Site.remove_copy(self, name: Name, folder: Str) {
+  @top.remove_tree(copy_path(name, folder), durable: false)
 }
 
-pub fn Site.remove_revision(self, name: Name, folder: Str) {
-  @top.remove_tree("{revisions_path(name)}/{folder}", durable: false)
-}
-
-pub fn Site.remove_other_revisions(self, story: Story) {
-  for folder in @top.list_names(revisions_path(story.name())) {
-    if not story.uses_folder(folder) { @remove_revision(story.name(), folder) }
+pub fn Site.remove_unused_copies(self, story: Story) {
+  for folder in @copies(story.name()) {
+    if not story.uses_folder(folder) { @remove_copy(story.name(), folder) }
   }
 }
 
-fn revisions_path(name: Name) -> Text { "private/stories/{name}/revisions" }
+fn copies_path(name: Name) -> Text { "private/stories/{name}/revisions" }
+fn copy_path(name: Name, folder: Str) -> Text { "{copies_path(name)}/{folder}" }
+fn version_path(version: Version) -> Text { copy_path(version.plan.story, version.folder()) }
 
 // Only the folder that's at the site's path can say. Each title's takedown begins with this.
 pub fn Site.is_public(self, name: Name, title: Name) -> Bool {
@@ -316,7 +322,7 @@ fn public_path(name: Name, title: Name) -> Text { "public/{title}/{name}" }
 // Returns the files of this version's latest revision that a title is showing. A public file is a
 // hard link to the submitted one, so the disk itself says which version is out, and whether it's a
 // picture or its stand-in, even after a crash.
-pub fn Site.current_files(self, version: Version, title: Name) -> Contents {
+pub fn Site.shown_files(self, version: Version, title: Name) -> Contents {
   claim if succeeds {
     every file, source in result {
       source == file or version.plan.pictures.get(file)?.stand_in == source
@@ -324,32 +330,30 @@ pub fn Site.current_files(self, version: Version, title: Name) -> Contents {
   }
 
   name = version.plan.story
-  var current = Map<Name, Name>()
-  if @top.stat(public_path(name, title))?.kind != :folder { return current }
+  var shown = Map<Name, Name>()
+  if @top.stat(public_path(name, title))?.kind != :folder { return shown }
   for file in version.plan.all_files() {
-    shown = @top.stat("{public_path(name, title)}/{file}") else continue
-    if @is_link_to(shown, version, file) {
-      current[file] = file
+    found = @top.stat("{public_path(name, title)}/{file}") else continue
+    if @is_link_to(found, version, file) {
+      shown[file] = file
     } else if version.plan.stand_in_for(file) is some(stand_in)
-        and @is_link_to(shown, version, stand_in) {
-      current[file] = stand_in
+        and @is_link_to(found, version, stand_in) {
+      shown[file] = stand_in
     }
   }
 
-  current
+  shown
 }
 
-fn Site.is_link_to(self, shown: io.Stat, version: Version, source: Name) -> Bool {
-  @top.stat(original_path(version, source)) is some(original) and original.is_same_file(shown)
+fn Site.is_link_to(self, found: io.Stat, version: Version, source: Name) -> Bool {
+  @top.stat(original_path(version, source)) is some(original) and original.is_same_file(found)
 }
 
-// Like current_files, but for the files of any revision that's still kept.
+// Like shown_files, but for the files of any revision that's still kept.
 pub fn Site.trace_files(self, name: Name, title: Name) -> Contents {
   var sources = Map<(Int, Int), Name>()
-  for revision in @top.list_names(revisions_path(name)) {
-    for file, identity in @identities("{revisions_path(name)}/{revision}") {
-      sources[identity] = file
-    }
+  for folder in @copies(name) {
+    for file, identity in @identities(copy_path(name, folder)) { sources[identity] = file }
   }
 
   var shown = Map<Name, Name>()
@@ -376,8 +380,8 @@ pub fn Site.has_unsaved_switch(self, story: Story, title: Name) -> Bool {
   update = story.update else return false
   update.version.plan.titles.has(title)
     and not update.switched.has(title)
-    and @current_files(story.current, title).is_empty()
-    and (not @current_files(update.version, title).is_empty()
+    and @shown_files(story.current, title).is_empty()
+    and (not @shown_files(update.version, title).is_empty()
       or @top.exists(switch_mark_path(update.version, title)))
 }
 
@@ -388,13 +392,10 @@ pub fn Site.mark_switch(self, update: Version, title: Name) {
 
 // The mark is kept with the update's files, so that it can't be taken for another update's.
 fn switch_mark_path(update: Version, title: Name) -> Text {
-  name = update.plan.story
-  "{revisions_path(name)}/{update.folder()}/.shown.{digest(name, title)}"
+  "{version_path(update)}/.shown.{digest(update.plan.story, title)}"
 }
 
-fn original_path(version: Version, file: Name) -> Text {
-  "{revisions_path(version.plan.story)}/{version.folder()}/{file}"
-}
+fn original_path(version: Version, file: Name) -> Text { "{version_path(version)}/{file}" }
 
 // For a caller without the story's lock, the folder may have just been removed.
 pub fn Site.public_names(self, name: Name, title: Name) -> List<Text> {

@@ -68,7 +68,7 @@ pub fn Version.restore(
   Version { plan, revision, publications, missed }
 }
 
-// Returns the name of the folder that has its files, among the story's revisions.
+// Returns the name of the folder that has the private copy of its files.
 pub fn Version.folder(self) -> Text { @stored_in else "{@revision}" }
 
 // Returns when it expired in the title, if it has.

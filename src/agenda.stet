@@ -1,7 +1,7 @@
 // Which stories need a look, and when. None of this is saved, since a restart looks at them all.
 import ./names { Name }
 
-pub type Schedule {
+pub type Agenda {
   settled: Map<Name, Period> = Map(),
   to_publish: Deque<Name> = Deque(),
   queued: Set<Name> = Set(),  // the names in to_publish
@@ -14,11 +14,11 @@ fn Period.has(self, now: Moment) -> Bool {
   @from <= now and not (@until is some(end) and end <= now)
 }
 
-pub fn Schedule.new() -> Schedule { Schedule {} }
+pub fn Agenda.new() -> Agenda { Agenda {} }
 
-pub fn Schedule.names(self) -> List<Name> { @settled.keys() }
+pub fn Agenda.names(self) -> List<Name> { @settled.keys() }
 
-pub fn Schedule.mark_changed(edit self, name: Name) {
+pub fn Agenda.mark_changed(edit self, name: Name) {
   claim is_changed(self, name)
   claim every other: Name {
     if is_changed(old self, other) { is_changed(self, other) }
@@ -27,12 +27,12 @@ pub fn Schedule.mark_changed(edit self, name: Name) {
   @settled[name] = Period { from: Moment.epoch(), until: Moment.epoch() }
 }
 
-pub fn Schedule.mark_settled(edit self, name: Name, now: Moment) {
+pub fn Agenda.mark_settled(edit self, name: Name, now: Moment) {
   @settled[name] = Period { from: now, until: none }
 }
 
 // Asks for another look at `until` at the latest, or if the clock goes back to before `now`.
-pub fn Schedule.narrow(edit self, name: Name, now: Moment, until: Moment?) {
+pub fn Agenda.narrow(edit self, name: Name, now: Moment, until: Moment?) {
   claim every later: Moment {
     if later < now or (until is some(end) and end <= later) { is_due(self, name, later) }
   }
@@ -48,7 +48,7 @@ pub fn Schedule.narrow(edit self, name: Name, now: Moment, until: Moment?) {
   if until is some(end) { period.until = min(end, period.until else end) }
 }
 
-pub fn Schedule.due(self, now: Moment) -> List<Name> {
+pub fn Agenda.due(self, now: Moment) -> List<Name> {
   claim every name: Name { result.has(name) == is_due(self, name, now) }
   claim every name: Name {
     if is_changed(self, name) { result.has(name) }
@@ -58,17 +58,17 @@ pub fn Schedule.due(self, now: Moment) -> List<Name> {
 }
 
 // The story is due whatever the time is.
-pub spec fn is_changed(schedule: Schedule, name: Name) -> Bool {
-  schedule.settled.get(name) is some(period) and period.until == period.from
+pub spec fn is_changed(agenda: Agenda, name: Name) -> Bool {
+  agenda.settled.get(name) is some(period) and period.until == period.from
 }
 
-spec fn is_due(schedule: Schedule, name: Name, now: Moment) -> Bool {
-  schedule.settled.get(name) is some(period)
+spec fn is_due(agenda: Agenda, name: Name, now: Moment) -> Bool {
+  agenda.settled.get(name) is some(period)
     and (now < period.from or (period.until is some(end) and end <= now))
 }
 
 // Returns how long there's nothing to do, or `longest` if that's less.
-pub fn Schedule.idle_time(self, now: Moment, longest: Duration) -> Duration {
+pub fn Agenda.idle_time(self, now: Moment, longest: Duration) -> Duration {
   if not @to_publish.is_empty() { return 0s }
   var idle = longest
   for _, period in @settled {
@@ -79,14 +79,14 @@ pub fn Schedule.idle_time(self, now: Moment, longest: Duration) -> Duration {
   idle
 }
 
-pub fn Schedule.queue_to_publish(edit self, name: Name) {
+pub fn Agenda.queue_to_publish(edit self, name: Name) {
   if @queued.add(name) { @to_publish.push_back(name) }
 }
 
-pub fn Schedule.next_to_publish(edit self) -> Name? {
+pub fn Agenda.next_to_publish(edit self) -> Name? {
   name = try @to_publish.pop_front()
   @queued.swap_remove(name)
   name
 }
 
-pub fn Schedule.has_backlog(self) -> Bool { not @to_publish.is_empty() }
+pub fn Agenda.has_backlog(self) -> Bool { not @to_publish.is_empty() }
