@@ -1,6 +1,7 @@
 // What a story's record holds: its versions, its withdrawals and the titles that it has named. The
 // rules are in the parts, beginning with stories/verdicts.
-part stories/verdicts, stories/changes, stories/formats, stories/spec, stories/harms
+part stories/verdicts, stories/head_starts, stories/changes
+part stories/formats, stories/spec, stories/harms
 
 import json { Json }
 import ./names { Name }
@@ -161,13 +162,4 @@ pub fn Story.is_up(self, title: Name) -> Bool {
 
 pub fn Story.is_down(self, title: Name) -> Bool {
   @current.is_down(title) or (@update is some(update) and update.version.is_down(title))
-}
-
-// Returns each version's lead that has published, but isn't known to have had all of its head
-// start.
-pub fn Story.unserved_leads(self) -> List<Name> {
-  var leads = List<Name>()
-  if @current.unserved_lead() is some(lead) { leads.push(lead) }
-  if @update is some(update) and update.version.unserved_lead() is some(lead) { leads.push(lead) }
-  leads
 }

@@ -257,8 +257,9 @@ pub spec fn is_seen(
     }
 }
 
-// For a lead where the story is over, so that its head start runs out by the clock.
-pub fn Version.note_run_out(edit self, now: Moment) {
+// Notes the head start as served if its length has passed, even if the lead has been down.
+// stories/head_starts.stet says when that's right.
+pub fn Version.note_served_by_clock(edit self, now: Moment) {
   lead = @plan.head_start else return
   edit first = @publications.get(lead.title) else return
   (since, length) = (first.unbroken_since(), lead.length.duration())
@@ -267,7 +268,8 @@ pub fn Version.note_run_out(edit self, now: Moment) {
   }
 }
 
-pub fn Version.overlook_break(edit self, title: Name) {
+// Notes the title as up, but not as having returned, so its head start keeps the start that it had.
+pub fn Version.forgive_break(edit self, title: Name) {
   if edit @publications.get(title) is some(first) { first.is_down = false }
 }
 

@@ -16,31 +16,10 @@ pub fn Story.note_switched(edit self, title: Name, now: Moment) {
     }
   }
 
-  // If the lead's current version expired first, its head start is running out by the clock. To
-  // begin that again could take the others' editions down.
-  if not @has_switched(title) and @current.expiry(title, now) is not none {
-    @settle_head_start(now)
-    if @current.unserved_lead() == title { @current.overlook_break(title) }
-  }
-
+  if not @has_switched(title) { @keep_clock_through_switch(title, now) }
   if edit @update is some(update) {
     update.switched.add(title)
     update.has_been_shown = true
-  }
-}
-
-// Keeps a current head start that has run out by the clock from being given again.
-fn Story.settle_head_start(edit self, now: Moment) {
-  claim identical(self, Story { ..old self, current: @current })
-    and identical(@current.plan, (old @current).plan)
-  claim every title: Name {
-    if keeps_current_head_start(old self, title, now) {
-      keeps_head_start(@current, title, now, false)
-    }
-  }
-
-  if @current.unserved_lead() is some(lead) and @ending(lead, now) is not none {
-    @current.note_run_out(now)
   }
 }
 
@@ -86,19 +65,6 @@ spec fn is_noted(was: Version, version: Version, title: Name, now: Moment) -> Bo
     } else {
       first.at == now and first.served is none
     }
-}
-
-// Returns the end of the last head start that a title had to wait out.
-fn Story.held_until(self, title: Name, now: Moment) -> Moment? {
-  own = @version_in(title).head_start_end()
-  if @has_switched(title)
-      and @current.plan.head_start?.title != title
-      and @current.head_start_end() is some(end)
-      and end <= now {
-    return max(end, own else end)
-  }
-
-  own
 }
 
 // Notes whether a title that has published the story still has all of the version that it follows.

@@ -50,9 +50,7 @@ fn Story.update_verdict(self, title: Name, now: Moment) -> Verdict {
 
   if now < embargo { return :embargoed(embargo) }
 
-  is_lead_over =
-    update.version.plan.head_start is some(lead) and @update_ending(lead.title, now) is not none
-  own = update.version.head_start_verdict(title, now, is_lead_over)
+  own = @update_head_start(title, now)
   if is_waiting { longer_wait(own, @current_head_start(title, now)) } else { own }
 }
 
@@ -63,13 +61,6 @@ fn longer_wait(take one: Verdict, take other: Verdict) -> Verdict {
   }
 
   if is_other_longer { other } else { one }
-}
-
-fn Story.current_head_start(self, title: Name, now: Moment) -> Verdict {
-  claim (result is :allowed) == keeps_current_head_start(self, title, now)
-
-  lead = @current.plan.head_start else return :allowed
-  @current.head_start_verdict(title, now, @ending(lead.title, now) is not none)
 }
 
 // Says why the version that the title follows is over there, if it is. The update's expiry ends the
@@ -102,22 +93,6 @@ fn Story.withdrawal_time(self, title: Name) -> Moment? {
 pub fn Story.needs_files_of(self, role: Role, now: Moment) -> Bool {
   @planned_titles()
     .any(title => @verdict_on(role, title, now) is not :not_planned | :withdrawn(_) | :expired(_))
-}
-
-// Returns true if the title is waiting for a lead that can no longer publish either version.
-pub fn Story.is_stranded(self, role: Role, title: Name, now: Moment) -> Bool {
-  @verdict_on(role, title, now) is :waiting_for(lead)
-    and (@has_switched(lead) or @ending(lead, now) is not none)
-    and not @may_yet_show_update(lead, now)
-}
-
-// It can't if the update has another lead that has yet to switch, as that's waiting for it in turn.
-fn Story.may_yet_show_update(self, lead: Name, now: Moment) -> Bool {
-  update = @update else return false
-  @update_ending(lead, now) is none
-    and not (update.version.plan.head_start is some(other)
-      and other.title != lead
-      and not update.switched.has(other.title))
 }
 
 // Returns the names that the story's folder in this title should have, until it switches or since
