@@ -8,6 +8,8 @@
 //     private/stories/STORY/staging/TITLE/   where a public folder is put together
 //     private/withdrawn.STORY.DIGEST         the mark of a withdrawal, which is an empty file
 //     private/named.STORY.DIGEST             the mark of a title that a plan has named, likewise
+part site/titles, site/copies, site/public, site/staging
+
 import codec
 import error
 import file_details
@@ -70,94 +72,6 @@ pub fn watch_private(path: Path) -> file_watch.TreeWatch {
 }
 
 pub fn is_unwatched(path: [u8], is_folder: Bool) -> Bool { is_folder and path != "records" }
-
-// Each folder in public/ is a title. A name that can't be examined counts as one, so that whoever
-// uses it reports the trouble. So does a link, which a web server may follow, though we don't.
-pub fn Site.titles(self) -> List<Name> {
-  // Trouble with one of them doesn't hide the others.
-  claim if fails { io.Folder.list_names failed }
-
-  names = @top.list_names("public").filter_map(name => Name.of(name))
-  names.filter(name => (@top.stat("public/{name}")?.kind is some(:folder | :link)) catch _ { true })
-}
-
-// Returns the titles that a new plan may name.
-pub fn Site.usable_titles(self) -> List<Name> { @titles().filter(title => not @is_linked(title)) }
-
-// For a story whose record can't be read. A link is left out if the story's marks show that it was
-// never there, but an earlier release may have left no marks.
-pub fn Site.titles_without_record(self, name: Name) -> List<Name> {
-  titles = @titles()
-  marked = titles.filter(title => @has_title_mark(name, title) catch _ { true })
-  titles.filter(title => not @is_linked(title) or marked.is_empty() or marked.has(title))
-}
-
-fn Site.is_linked(self, title: Name) -> Bool {
-  (@top.stat("public/{title}")?.kind == :link) catch _ { false }
-}
-
-// Returns the site's titles that the story may touch.
-pub fn Site.titles_of(self, story: Story) -> List<Name> {
-  claim if succeeds {
-    every title in result { is_known_title(story, title) }
-  }
-
-  claim if succeeds {
-    last Site.titles returned all and every title in all {
-      if stories.was_named(story, title) { result.has(title) }
-    }
-  }
-
-  listed = @titles()
-  var known = List<Name>()
-  for at, title in listed {
-    invariant every kept in known { is_known_title(story, kept) }
-    invariant every done in listed[..at] {
-      if stories.was_named(story, done) { known.has(done) }
-    }
-
-    if @may_touch(story, title) { known.push(title) }
-  }
-
-  known
-}
-
-// Returns true if one of the story's plans is known to have named the title.
-pub fn Site.may_touch(self, story: Story, title: Name) -> Bool {
-  story.has_named(title)
-    or (@has_title_mark(story.name(), title) catch _ { false })
-    or (@shows_later_revision(story, title) catch _ { false })
-}
-
-// An earlier release didn't mark the titles that it added. But only a plan that named this one
-// could have linked the story's private files into it.
-fn Site.shows_later_revision(self, story: Story, title: Name) -> Bool {
-  name = story.name()
-  if not @is_public(name, title) { return false }
-  for folder in @copies(name) {
-    if not (revision_of(folder) is some(revision) and revision > story.current.revision) {
-      continue
-    }
-
-    for original in @top.list(copy_path(name, folder)) {
-      shown = @top.stat("{public_path(name, title)}/{original.name}") else continue
-      if shown.is_same_file(original.stat) { return true }
-    }
-  }
-
-  false
-}
-
-pub spec fn is_known_title(story: Story, title: Name) -> Bool {
-  stories.was_named(story, title)
-    or Site.has_title_mark(_, story.name(), title) returned true
-    or Site.shows_later_revision(title: title) returned true
-}
-
-// A move to another file system would need a copy, with a temporary file in the public folder.
-pub fn Site.can_move_to(self, title: Name) -> Bool {
-  @top.stat("public/{title}")?.device == @top.stat("private/stories")?.device
-}
 
 pub fn Site.story_names(self) -> List<Name> {
   @top.list_names("private/records").filter_map(file => story_of_record(file))
@@ -262,129 +176,6 @@ pub fn Site.lock_story(self, name: Name, wait: Duration) -> StoryLock {
   StoryLock { name, lock: @top.subfolder(folder).lock(wait) }
 }
 
-// Submissions of one story take turns by this lock, so they needn't hold the story's own while they
-// copy files.
-pub fn Site.lock_copies(self, name: Name) -> io.Lock {
-  @top.make_folders("private/stories/{name}")  // lock_story may have made it without a sync.
-  @top.make_folders(copies_path(name))
-  @top.subfolder(copies_path(name)).lock()
-}
-
-// A revision's number is given out again if its record is rolled back or deleted. The random part
-// keeps any backup of the record from taking the new files for its own.
-pub fn new_copy_folder(revision: Int) -> Text { "{revision}-{codec.hex(Random.bytes(8))}" }
-
-fn revision_of(folder: Str) -> Int? { folder.cut('-').0.to_int() }
-
-// Returns the names of the folders.
-fn Site.copies(self, name: Name) -> List<Text> { @top.list_names(copies_path(name)) }
-
-pub fn Site.copies_of_revision(self, name: Name, revision: Int) -> List<Text> {
-  @copies(name).filter(folder => revision_of(folder) == revision)
-}
-
-// Copies the files in, durably.
-pub fn Site.store_copy(self, draft: Draft, folder: Str) -> Submission {
-  path = copy_path(draft.plan.story, folder)
-  @top.make_folders(path)
-  for file in draft.plan.sources() {
-    @top.save_with("{path}/{file}", mode: 0o444, add => draft.read_with(file, add))
-  }
-
-  draft.check_plan()
-  Submission { plan: draft.plan, folder }
-}
-
-pub fn Site.is_stored(self, version: Version) -> Bool { @top.exists(version_path(version)) }
-
-pub fn Site.remove_copy(self, name: Name, folder: Str) {
-  @top.remove_tree(copy_path(name, folder), durable: false)
-}
-
-pub fn Site.remove_unused_copies(self, story: Story) {
-  for folder in @copies(story.name()) {
-    if not story.uses_folder(folder) { @remove_copy(story.name(), folder) }
-  }
-}
-
-fn copies_path(name: Name) -> Text { "private/stories/{name}/revisions" }
-fn copy_path(name: Name, folder: Str) -> Text { "{copies_path(name)}/{folder}" }
-fn version_path(version: Version) -> Text { copy_path(version.plan.story, version.folder()) }
-
-// Only the folder that's at the site's path can say. Each title's takedown begins with this.
-pub fn Site.is_public(self, name: Name, title: Name) -> Bool {
-  @check_in_place()
-  @top.exists(public_path(name, title))
-}
-
-fn public_path(name: Name, title: Name) -> Text { "public/{title}/{name}" }
-
-// Returns the files of this version's latest revision that a title is showing. A public file is a
-// hard link to the submitted one, so the disk itself says which version is out, and whether it's a
-// picture or its stand-in, even after a crash.
-pub fn Site.shown_files(self, version: Version, title: Name) -> Contents {
-  claim if succeeds {
-    every file, source in result {
-      source == file or version.plan.pictures.get(file)?.stand_in == source
-    }
-  }
-
-  name = version.plan.story
-  var shown = Map<Name, Name>()
-  if @top.stat(public_path(name, title))?.kind != :folder { return shown }
-  for file in version.plan.all_files() {
-    found = @top.stat("{public_path(name, title)}/{file}") else continue
-    if @is_link_to(found, version, file) {
-      shown[file] = file
-    } else if version.plan.stand_in_for(file) is some(stand_in)
-        and @is_link_to(found, version, stand_in) {
-      shown[file] = stand_in
-    }
-  }
-
-  shown
-}
-
-fn Site.is_link_to(self, found: io.Stat, version: Version, source: Name) -> Bool {
-  @top.stat(original_path(version, source)) is some(original) and original.is_same_file(found)
-}
-
-// Like shown_files, but for the files of any revision that's still kept.
-pub fn Site.trace_files(self, name: Name, title: Name) -> Contents {
-  var sources = Map<(Int, Int), Name>()
-  for folder in @copies(name) {
-    for file, identity in @identities(copy_path(name, folder)) { sources[identity] = file }
-  }
-
-  var shown = Map<Name, Name>()
-  for file, identity in @identities(public_path(name, title)) {
-    if sources.get(identity) is some(source) { shown[file] = source }
-  }
-
-  shown
-}
-
-// Returns the device and inode of each file in a folder, which another command may be removing.
-fn Site.identities(self, folder: Str) -> Map<Name, (Int, Int)> {
-  entries = @top.list(folder) catch io.Error { reason: :missing, .. } { [] }
-  Map.of_pairs(
-    entries.filter_map(
-      entry => some((try Name.of(entry.name), (entry.stat.device, entry.stat.inode)))
-    )
-  )
-}
-
-// Returns true if the title has shown the update, though the record doesn't say that it has
-// switched.
-pub fn Site.has_unsaved_switch(self, story: Story, title: Name) -> Bool {
-  update = story.update else return false
-  update.version.plan.titles.has(title)
-    and not update.switched.has(title)
-    and @shown_files(story.current, title).is_empty()
-    and (not @shown_files(update.version, title).is_empty()
-      or @top.exists(switch_mark_path(update.version, title)))
-}
-
 // A switch has to be known even if its record is lost, and its files have come down.
 pub fn Site.mark_switch(self, update: Version, title: Name) {
   _ = @top.open_to_write(switch_mark_path(update, title))
@@ -395,122 +186,6 @@ fn switch_mark_path(update: Version, title: Name) -> Text {
   "{version_path(update)}/.shown.{digest(update.plan.story, title)}"
 }
 
-fn original_path(version: Version, file: Name) -> Text { "{version_path(version)}/{file}" }
-
-// For a caller without the story's lock, the folder may have just been removed.
-pub fn Site.public_names(self, name: Name, title: Name) -> List<Text> {
-  @top.list_names(public_path(name, title)) catch io.Error { reason: :missing, .. } { [] }
-}
-
-// These two need no free space, so they work on a full disk.
-pub fn Site.remove_edition(self, name: Name, title: Name) {
-  claim before io.Folder.remove_tree(_, _, _) { io.Folder.sync(path: "private/records") called }
-  claim io.Folder.remove_tree(path: public_path(name, title)) called
-
-  @remove_public(public_path(name, title))
-}
-
-pub fn Site.remove_from_edition(self, name: Name, title: Name, file: Str) {
-  claim before io.Folder.remove_tree(_, _, _) { io.Folder.sync(path: "private/records") called }
-  claim io.Folder.remove_tree(path: "{public_path(name, title)}/{file}") called
-
-  @remove_public("{public_path(name, title)}/{file}")
-}
-
-fn Site.remove_public(self, path: Str) {
-  @sync_records() catch e {
-    @top.remove_tree(path)  // It comes down all the same.
-    fail e
-  }
-
-  @top.remove_tree(path)
-}
-
 // Whoever saved a record may have been killed before syncing it. A power cut mustn't undo one that
 // has been acted on, or a story could be public with no record, or return after its withdrawal.
 fn Site.sync_records(self) { @top.sync("private/records") }
-
-// Puts a folder with just these files together, in private.
-pub fn Site.stage(self, version: Version, title: Name, files: Contents) {
-  // It starts from nothing, and links each of the files, of the latest revision, and no other.
-  claim before io.Folder.make_folders(_, path, _, _) {
-    path == staged_folder(version.plan.story, title)
-      and Site.clear_staging(name: version.plan.story) returned _
-  }
-
-  claim before file_details.make_hard_link_in(_, original, link) {
-    any file, source in files {
-      original == original_path(version, source) and link == staged_path(version, title, file)
-    }
-  }
-
-  claim before file_details.make_hard_link_in(_, _, _) { Site.clear_staging returned _ }
-  claim before Site.clear_staging(_, _) { file_details.make_hard_link_in never called }
-  claim if succeeds {
-    every file, _ in files {
-      file_details.make_hard_link_in(at: staged_path(version, title, file)) returned _
-    }
-  }
-
-  @check_in_place()
-  @sync_records()
-  staging = staged_folder(version.plan.story, title)
-  @clear_staging(version.plan.story)
-  @top.make_folders(staging, durable: false)
-  for file, source in files {
-    original = original_path(version, source)
-    if not @top.exists(original) { fail @top.error(original, :missing) }
-    file_details.make_hard_link_in(@top, original, staged_path(version, title, file))
-  }
-
-  @top.sync(staging)
-}
-
-// Makes the staged folder public in one step, in place of any that's there. It doesn't sync, so no
-// slow disk comes between the caller's look at the clock and the move. Call sync_title next.
-pub fn Site.expose(self, name: Name, title: Name) {
-  (staging, target) = (staged_folder(name, title), public_path(name, title))
-  if not @top.exists(target) {
-    @top.rename_new(staging, target, durable: false)
-  } else if not @top.swap(staging, target, durable: false) {
-    fail @top.error(target, :unsupported)
-  }
-}
-
-pub fn Site.sync_title(self, title: Name) { @top.sync("public/{title}") }
-
-// A story that's found to be gone may have been removed by a command that was killed before its
-// sync. So call this before confirming a takedown.
-pub fn Site.sync_titles(self, titles: [Name]) {
-  for title in titles { @sync_title(title) }
-}
-
-// Removes the folder that `expose` replaced, if any.
-pub fn Site.clear_staging(self, name: Name) { @discard_staged(name, staging_path(name)) }
-
-// Leaves a command that's about to put the story in this title with nothing to move.
-pub fn Site.cancel_staging(self, name: Name, title: Name) {
-  staging = staged_folder(name, title)
-
-  // That command couldn't follow a path that this one can't.
-  is_staged = @top.exists(staging) catch io.Error { reason: :link | :denied, .. } { false }
-  if is_staged { @discard_staged(name, staging) }
-}
-
-// The folder may have been public, so others may have put things in it that can't be removed. It's
-// then set aside, or it would block every later edition.
-fn Site.discard_staged(self, name: Name, staging: Str) {
-  @top.remove_tree(staging, durable: false) catch e {
-    left = @top.stat(staging) else fail e
-    aside = "private/stories/{name}/leftover-{left.inode}"
-    @top.rename_new(staging, aside, durable: false)
-    Log.line("embargo: {e}, so what's left is now {@top.name_of(aside)}")
-  }
-}
-
-fn staging_path(name: Name) -> Text { "private/stories/{name}/staging" }
-fn staged_folder(name: Name, title: Name) -> Text { "{staging_path(name)}/{title}" }
-
-fn staged_path(version: Version, title: Name, file: Name) -> Text {
-  "{staged_folder(version.plan.story, title)}/{file}"
-}
