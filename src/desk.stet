@@ -2,7 +2,6 @@
 import error
 import ./drafts { Draft }
 import ./editions
-import ./marks
 import ./names { Name }
 import ./output
 import ./plans { Plan }
@@ -21,7 +20,7 @@ pub fn submit(site: Site, path: Path, role: Role) {
   draft = Draft.open(path)
   plan = draft.plan
   name = plan.story
-  if site.find_mark(name, only: none) is not none { fail withdrawn_for_good(name) }
+  if site.find_withdrawal_mark(name, only: none) is not none { fail withdrawn_for_good(name) }
   check_titles(site, plan)
   if role is :update { _ = load_existing(site, name) }  // The lock would leave a folder behind.
 
@@ -125,7 +124,7 @@ fn next_record(site: Site, lock: StoryLock, role: Role, submission: Submission) 
     return Record.create(lock, submission)
   }
 
-  record.read_marks(site)
+  record.read_withdrawal_marks(site)
   if role is :update {
     // Once the update is replaced, nothing could show that a title had switched to it.
     for title in record.story.planned_titles() { editions.recover_switch(site, edit record, title) }
@@ -228,7 +227,7 @@ pub fn withdraw(site: Site, name: Name, titles: [Name]) {
   claim before Site.lock_story(_, _, wait) {
     wait <= 10s
       and last withdrawals_from(titles) returned asked
-      and every withdrawal in asked { Site.save_mark(_, name, withdrawal) called }
+      and every withdrawal in asked { Site.mark_withdrawal(_, name, withdrawal) called }
   }
 
   claim before editions.take_down(_, _) { Site.save returned _ }
@@ -265,7 +264,7 @@ pub fn withdraw(site: Site, name: Name, titles: [Name]) {
 spec fn is_asked(titles: [Name], title: Name) -> Bool { titles.is_empty() or titles.has(title) }
 
 spec fn has_saved_mark(name: Name, only: Name?) -> Bool {
-  any Site.save_mark(_, marked, saved) returned _ { marked == name and saved.only == only }
+  any Site.mark_withdrawal(_, marked, saved) returned _ { marked == name and saved.only == only }
 }
 
 fn withdrawals_from(titles: [Name], at: Moment) -> List<Withdrawal> {
@@ -298,7 +297,7 @@ fn save_withdrawals(site: Site, name: Name, withdrawals: [Withdrawal]) -> List<T
 
     scope = withdrawal.only else "every title"
     if unsaved.has(withdrawal) {
-      site.save_mark(name, withdrawal) catch e {
+      site.mark_withdrawal(name, withdrawal) catch e {
         problems.push("the withdrawal isn't saved, so {name} may come back in {scope}: {e}")
         continue
       }
@@ -312,19 +311,19 @@ fn save_withdrawals(site: Site, name: Name, withdrawals: [Withdrawal]) -> List<T
 
 // Returns the withdrawals whose marks couldn't be saved.
 fn save_marks(site: Site, name: Name, withdrawals: [Withdrawal]) -> List<Withdrawal> {
-  claim every withdrawal in withdrawals { Site.save_mark(_, name, withdrawal) called }
+  claim every withdrawal in withdrawals { Site.mark_withdrawal(_, name, withdrawal) called }
   claim every withdrawal in withdrawals {
     result.has(withdrawal) or has_saved_mark(name, withdrawal.only)
   }
 
   var unsaved = List<Withdrawal>()
   for at, withdrawal in withdrawals {
-    invariant every done in withdrawals[..at] { Site.save_mark(_, name, done) called }
+    invariant every done in withdrawals[..at] { Site.mark_withdrawal(_, name, done) called }
     invariant every done in withdrawals[..at] {
       unsaved.has(done) or has_saved_mark(name, done.only)
     }
 
-    site.save_mark(name, withdrawal) catch e {
+    site.mark_withdrawal(name, withdrawal) catch e {
       Log.line("embargo: the withdrawal isn't saved yet: {e}")
       unsaved.push(withdrawal)
     }
@@ -412,7 +411,7 @@ pub fn print_status(site: Site, only: Name?) -> Bool {
 
 // Returns the story with what has happened since its record was saved. This changes nothing.
 fn outlook(site: Site, take story: Story) -> Story {
-  marks.read(site, edit story, story.named_titles())
+  site.read_withdrawal_marks(edit story)
   for title in story.planned_titles() { editions.find_switch(site, edit story, title) }
   story.adopt_update(Clock.now())
   story
@@ -429,7 +428,7 @@ fn print_story(site: Site, take story: Story) {
   for title in site.titles().filter(title => not story.current.plan.titles.has(title)) {
     if is_left_behind(site, story, title) {
       print_edition(site, story, :current, title)
-    } else if not story.has_named(title) and site.find_mark(name, title) is some(at) {
+    } else if not story.has_named(title) and site.find_withdrawal_mark(name, title) is some(at) {
       Console.print("{title}/{name}: {report.withdrawn(at)}")
     }
   }

@@ -2,7 +2,6 @@
 import error
 import io
 import system
-import ./marks
 import ./names { Name }
 import ./output
 import ./plans { Contents }
@@ -380,7 +379,7 @@ pub fn take_down_unlocked(site: Site, name: Name) {
 
   var story = saved else return
   var problems = List<Text>()
-  marks.reconcile(site, edit story) catch e { problems.push("{e}") }
+  site.reconcile_marks(edit story) catch e { problems.push("{e}") }
   titles = site.titles_of(story)
   for title in titles {
     invariant every known in titles { sites.is_known_title(story, known) }
@@ -507,7 +506,7 @@ pub fn publish(site: Site, edit record: Record) {
   // The lock was free after the takedown step, so another command may have published and crashed.
   claim before put_up(_, _, _, title, _) { recover_publication(title: title) returned _ }
 
-  record.read_marks(site)
+  record.read_withdrawal_marks(site)
   served = inspect_leads(site, edit record) catch e {
     put_up_editions(site, edit record)
     fail e
@@ -626,7 +625,7 @@ fn put_up(site: Site, edit record: Record, role: Role, title: Name, shown: Conte
 
   name = record.name()
   added = complete_edition(site, edit record, role, title, shown) catch e {
-    if not site.is_marked(name, title) { fail e }
+    if not site.has_withdrawal_mark(name, title) { fail e }
     return site.clear_staging(name)  // A withdrawal has overtaken it, so there's nothing to put up.
   }
 
@@ -672,10 +671,10 @@ fn complete_edition(
 
   // No mark was found once the folder had been staged. A later withdrawal removes that folder.
   claim before Site.expose(_, name, target) {
-    last Site.is_marked(_, marked, from) returned false
+    last Site.has_withdrawal_mark(_, marked, from) returned false
       and marked == name
       and from == target
-      and after Site.stage(_, _, _, _) returned _ { Site.is_marked called }
+      and after Site.stage(_, _, _, _) returned _ { Site.has_withdrawal_mark called }
   }
 
   // Once the story is back, only the saved record could show that it was down.
@@ -694,7 +693,9 @@ fn complete_edition(
     site.stage(record.story.version(role), title, files)
 
     // A withdrawal doesn't wait long for the lock, so there may have been one since the load.
-    if site.is_marked(record.name(), title) { fail error.other("it has just been withdrawn") }
+    if site.has_withdrawal_mark(record.name(), title) {
+      fail error.other("it has just been withdrawn")
+    }
 
     // Staging takes time, in which a license may end or the clock may be set back.
     if record.story.files_of(role, title, Clock.now()) == files {

@@ -121,7 +121,7 @@ fn Publisher.notice(edit self, changes: [unix.Change]) {
   // A withdrawal that's interrupted may have left only its mark.
   if stems.is_empty() { return }
   for name in @agenda.names() {
-    if stems.has(sites.mark_stem(name)) { @agenda.mark_changed(name) }
+    if stems.has(sites.withdrawal_mark_stem(name)) { @agenda.mark_changed(name) }
   }
 }
 

@@ -1,6 +1,5 @@
 // A story's record, as it was loaded under the story's lock. Only this module can make a Record,
 // and each borrows the lock, so none outlasts it.
-import ./marks
 import ./names { Name }
 import ./site as sites { Site, StoryLock }
 import ./stories { Role, Story, Withdrawal }
@@ -113,8 +112,8 @@ pub fn Record.withdraw(edit self, withdrawals: [Withdrawal]) {
   }
 }
 
-pub fn Record.read_marks(edit self, site: Site) {
-  marks.read(site, edit @story, @story.named_titles())
+pub fn Record.read_withdrawal_marks(edit self, site: Site) {
+  site.read_withdrawal_marks(edit @story)
 }
 
-pub fn Record.reconcile_marks(edit self, site: Site) { marks.reconcile(site, edit @story) }
+pub fn Record.reconcile_marks(edit self, site: Site) { site.reconcile_marks(edit @story) }

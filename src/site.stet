@@ -3,12 +3,11 @@
 //
 //     public/TITLE/STORY/FILE                what a title's web server shows
 //     private/records/STORY.json             the story's plan, and what has happened to it
-//     private/stories/STORY/revisions/N-ID/  its files, as they were submitted, and a mark for each
-//                                            title that switched to them
+//     private/stories/STORY/revisions/N-ID/  a private copy of its files, as they were submitted
 //     private/stories/STORY/staging/TITLE/   where a public folder is put together
-//     private/withdrawn.STORY.DIGEST         the mark of a withdrawal, which is an empty file
-//     private/named.STORY.DIGEST             the mark of a title that a plan has named, likewise
-part site/titles, site/copies, site/public, site/staging
+//
+// There are also marks, which site/marks.stet lists. This file has the records and the locks.
+part site/titles, site/marks, site/copies, site/public, site/staging
 
 import codec
 import error
@@ -100,65 +99,7 @@ pub fn Site.save(self, story: Story) {
 }
 
 fn record_path(name: Name) -> Text { "private/records/{name}.json" }
-
-// Returns the time of the withdrawal from this title, or from all if that's none.
-pub fn Site.find_mark(self, name: Name, only: Name?) -> Moment? {
-  @top.stat(mark_path(name, only)).map(mark => mark.modified.moment())
-}
-
-pub fn Site.is_marked(self, name: Name, title: Name) -> Bool {
-  claim if succeeds and not result {
-    Site.find_mark(_, name, none) returned none
-      and Site.find_mark(_, name, some(title)) returned none
-  }
-
-  (@find_mark(name, only: none) else @find_mark(name, title)) is not none
-}
-
-// A mark that's there already keeps its time, and is only synced.
-pub fn Site.save_mark(self, name: Name, withdrawal: Withdrawal) {
-  path = mark_path(name, withdrawal.only)
-  if not @top.exists(path) {
-    mark = @top.open_to_write(path, durable: false)
-    file_details.set_metadata(mark, modified: system.FileTime.of(withdrawal.at))
-  }
-
-  @top.sync(path)
-  @top.sync("private")
-}
-
-pub fn Site.has_title_mark(self, name: Name, title: Name) -> Bool {
-  @top.exists(title_mark_path(name, title))
-}
-
-// A record that's replaced by an older copy doesn't know the titles that were added since, so each
-// has a mark too. Only pass titles that a saved plan has named, or a title could lose its own page.
-pub fn Site.mark_titles(self, name: Name, titles: [Name]) {
-  unmarked = titles.filter(title => not @has_title_mark(name, title))
-  if unmarked.is_empty() { return }
-
-  @sync_records()
-  for title in unmarked {
-    _ = @top.open_to_write(title_mark_path(name, title), durable: false)
-  }
-
-  @top.sync("private")
-}
-
-// Marks have no folder of their own, since a full disk has no room to make one.
-fn mark_path(name: Name, only: Name?) -> Text { "private/{mark_stem(name)}.{digest(name, only)}" }
-
-fn title_mark_path(name: Name, title: Name) -> Text {
-  "private/named.{name.first_bytes(200)}.{digest(name, title)}"
-}
-
-// Two names may not fit in a file's, so this stands for them.
-fn digest(name: Name, title: Name?) -> Text {
-  codec.hex(sha256.sha256("{name}/{title else ""}")[..16])
-}
-
-// Returns the name of the story's marks, up to the last dot. Stories with long names may share it.
-pub fn mark_stem(name: Name) -> Text { "withdrawn.{name.first_bytes(200)}" }
+fn story_path(name: Name) -> Text { "private/stories/{name}" }
 
 // A story is locked until this is dropped.
 pub type StoryLock { pub readonly name: Name, lock: io.Lock }
@@ -171,19 +112,9 @@ pub fn Site.lock_story(self, name: Name, wait: Duration) -> StoryLock {
 
   claim if succeeds { result.name == name and io.Folder.lock returned _ }
 
-  folder = "private/stories/{name}"
+  folder = story_path(name)
   @top.make_folders(folder, durable: false)
   StoryLock { name, lock: @top.subfolder(folder).lock(wait) }
-}
-
-// A switch has to be known even if its record is lost, and its files have come down.
-pub fn Site.mark_switch(self, update: Version, title: Name) {
-  _ = @top.open_to_write(switch_mark_path(update, title))
-}
-
-// The mark is kept with the update's files, so that it can't be taken for another update's.
-fn switch_mark_path(update: Version, title: Name) -> Text {
-  "{version_path(update)}/.shown.{digest(update.plan.story, title)}"
 }
 
 // Whoever saved a record may have been killed before syncing it. A power cut mustn't undo one that

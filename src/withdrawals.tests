@@ -143,7 +143,7 @@ test "a running publisher finishes a withdrawal that left only its mark" {
     expect shown_in("herald") == early_picture
     main_host().run_function(() => {
       withdrawal = Withdrawal { only: none, at: at("10:00") }
-      Site.open("site").save_mark("budget", withdrawal) catch e { panic("{e}") }
+      Site.open("site").mark_withdrawal("budget", withdrawal) catch e { panic("{e}") }
     })
 
     expect becomes_true(2s, () => shown_in("herald") == "")

@@ -2,7 +2,7 @@
 // revision, which is its number.
 part of site
 
-fn copies_path(name: Name) -> Text { "private/stories/{name}/revisions" }
+fn copies_path(name: Name) -> Text { "{story_path(name)}/revisions" }
 
 fn copy_path(name: Name, folder: Str) -> Text { "{copies_path(name)}/{folder}" }
 
@@ -19,7 +19,7 @@ fn revision_of(folder: Str) -> Int? { folder.cut('-').0.to_int() }
 // Submissions of one story take turns by this lock, so they needn't hold the story's own while they
 // copy files.
 pub fn Site.lock_copies(self, name: Name) -> io.Lock {
-  @top.make_folders("private/stories/{name}")  // lock_story may have made it without a sync.
+  @top.make_folders(story_path(name))  // lock_story may have made it without a sync.
   @top.make_folders(copies_path(name))
   @top.subfolder(copies_path(name)).lock()
 }

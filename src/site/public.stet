@@ -77,7 +77,7 @@ pub fn Site.has_unsaved_switch(self, story: Story, title: Name) -> Bool {
     and not update.switched.has(title)
     and @shown_files(story.current, title).is_empty()
     and (not @shown_files(update.version, title).is_empty()
-      or @top.exists(switch_mark_path(update.version, title)))
+      or @has_switch_mark(update.version, title))
 }
 
 // These two need no free space, so they work on a full disk.

@@ -65,13 +65,13 @@ pub fn Site.cancel_staging(self, name: Name, title: Name) {
 fn Site.discard_staged(self, name: Name, staging: Str) {
   @top.remove_tree(staging, durable: false) catch e {
     left = @top.stat(staging) else fail e
-    aside = "private/stories/{name}/leftover-{left.inode}"
+    aside = "{story_path(name)}/leftover-{left.inode}"
     @top.rename_new(staging, aside, durable: false)
     Log.line("embargo: {e}, so what's left is now {@top.name_of(aside)}")
   }
 }
 
-fn staging_path(name: Name) -> Text { "private/stories/{name}/staging" }
+fn staging_path(name: Name) -> Text { "{story_path(name)}/staging" }
 
 fn staged_folder(name: Name, title: Name) -> Text { "{staging_path(name)}/{title}" }
 
