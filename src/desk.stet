@@ -2,13 +2,16 @@
 import error
 import ./drafts { Draft }
 import ./editions
+import ./failures { fail_for }
 import ./names { Name }
 import ./output
 import ./plans { Plan }
 import ./records { Record }
+import ./recovery
 import ./report
 import ./site as sites { Site, StoryLock }
 import ./stories { Role, Story, Withdrawal }
+import ./takedowns
 import ./versions { Submission }
 
 // A withdrawal has 15 s in all, and may wait twice.
@@ -103,7 +106,7 @@ fn next_record(site: Site, lock: StoryLock, role: Role, submission: Submission) 
   claim before Record.revise(earlier, _, _, _) {
     every title: Name {
       if stories.is_planned(earlier.story, title) {
-        editions.recover_publication(title: title) called
+        recovery.recover_publication(title: title) called
       }
     }
   }
@@ -127,10 +130,10 @@ fn next_record(site: Site, lock: StoryLock, role: Role, submission: Submission) 
   record.read_withdrawal_marks(site)
   if role is :update {
     // Once the update is replaced, nothing could show that a title had switched to it.
-    for title in record.story.planned_titles() { editions.recover_switch(site, edit record, title) }
+    for title in record.story.planned_titles() { recovery.recover_switch(site, edit record, title) }
   }
 
-  editions.inspect_all(site, edit record)
+  recovery.inspect_all(site, edit record)
   record.adopt_update(Clock.now())
   check_revision(record.story, role, plan)
   check_name_is_free(site, plan, record.story)
@@ -230,7 +233,7 @@ pub fn withdraw(site: Site, name: Name, titles: [Name]) {
       and every withdrawal in asked { Site.mark_withdrawal(_, name, withdrawal) called }
   }
 
-  claim before editions.take_down(_, _) { Site.save returned _ }
+  claim before takedowns.take_down(_, _) { Site.save returned _ }
   claim if succeeds and titles.is_empty() { has_saved_mark(name, none) }
   claim if succeeds {
     every title in titles { has_saved_mark(name, title) }
@@ -238,18 +241,20 @@ pub fn withdraw(site: Site, name: Name, titles: [Name]) {
 
   claim if succeeds {
     after save_withdrawals(_, _, _) returned _ {
-      editions.take_down returned _ or editions.take_down_withdrawn returned _
+      takedowns.take_down returned _ or takedowns.take_down_withdrawn returned _
     }
   }
 
-  claim before editions.take_down_withdrawn(_, story, withdrawals) {
+  claim before takedowns.take_down_withdrawn(_, story, withdrawals) {
     story == name and every title: Name {
       stories.is_covered(withdrawals, title) == is_asked(titles, title)
     }
   }
 
   // Unless the story or a title is refused, nothing keeps it from trying the takedown.
-  claim check_withdrawal failed or editions.take_down called or editions.take_down_withdrawn called
+  claim check_withdrawal failed
+    or takedowns.take_down called
+    or takedowns.take_down_withdrawn called
 
   check_withdrawal(site, name, titles)
   withdrawals = withdrawals_from(titles, Clock.now())
@@ -258,7 +263,7 @@ pub fn withdraw(site: Site, name: Name, titles: [Name]) {
     carry_out(site, name, withdrawals) catch e { problems.push("{e}") }
   }
 
-  editions.fail_for(problems)
+  fail_for(problems)
 }
 
 spec fn is_asked(titles: [Name], title: Name) -> Bool { titles.is_empty() or titles.has(title) }
@@ -368,13 +373,13 @@ fn carry_out(site: Site, name: Name, withdrawals: [Withdrawal]) {
     return go_on_without_record(site, name, withdrawals, "{e}")
   }
 
-  editions.take_down(site, edit record) catch e {
+  takedowns.take_down(site, edit record) catch e {
     // A takedown may have more to save, so the trouble may just be that the disk has now filled up.
     record.save(site) catch _ { return go_on_without_record(site, name, withdrawals, "{e}") }
     if withdrawals.any(withdrawal => withdrawal.only is none) { fail e }
 
     // Or it may be in a title that wasn't asked for.
-    editions.take_down_withdrawn(site, name, withdrawals) catch _ { fail e }
+    takedowns.take_down_withdrawn(site, name, withdrawals) catch _ { fail e }
     return Log.line("embargo: {e}")
   }
 
@@ -383,7 +388,7 @@ fn carry_out(site: Site, name: Name, withdrawals: [Withdrawal]) {
 
 fn go_on_without_record(site: Site, name: Name, withdrawals: [Withdrawal], reason: LogLine) {
   Log.line("embargo: going on without the story's record: {reason}")
-  editions.take_down_withdrawn(site, name, withdrawals)
+  takedowns.take_down_withdrawn(site, name, withdrawals)
 }
 
 fn record_withdrawals(site: Site, lock: StoryLock, withdrawals: [Withdrawal]) -> Record {
@@ -412,7 +417,7 @@ pub fn print_status(site: Site, only: Name?) -> Bool {
 // Returns the story with what has happened since its record was saved. This changes nothing.
 fn outlook(site: Site, take story: Story) -> Story {
   site.read_withdrawal_marks(edit story)
-  for title in story.planned_titles() { editions.find_switch(site, edit story, title) }
+  for title in story.planned_titles() { recovery.find_switch(site, edit story, title) }
   story.adopt_update(Clock.now())
   story
 }

@@ -8,8 +8,10 @@ import ./names { Name }
 import ./output { Outbox }
 import ./publisher
 import ./records { Record }
+import ./recovery
 import ./site as sites { Site, is_known_title }
 import ./stories { Story }
+import ./takedowns
 
 // Only complete_edition moves a staged folder into public, and its claim says when it may.
 claim never uses Site.expose except [editions.complete_edition]
@@ -17,22 +19,25 @@ claim never uses Site.expose except [editions.complete_edition]
 // Likewise, these functions' claims say what may come down, unless the story's record can't be
 // read.
 claim never uses Site.remove_edition except [
-  editions.trim_edition,
-  editions.remove_forbidden,
-  editions.remove_withdrawn,
-  editions.take_down_everywhere,
+  takedowns.trim_edition,
+  takedowns.remove_forbidden,
+  takedowns.remove_withdrawn,
+  takedowns.take_down_everywhere,
 ]
 
-claim never uses Site.remove_from_edition except [editions.trim_edition, editions.remove_forbidden]
+claim never uses Site.remove_from_edition except [
+  takedowns.trim_edition,
+  takedowns.remove_forbidden,
+]
 
 // They keep to the titles that the story's plans have named.
-claim before editions.trim_edition(_, record, title) { is_known_title(record.story, title) }
-claim before editions.remove_forbidden(_, story, title) { is_known_title(story, title) }
-claim before editions.take_down_everywhere(_, name) { Site.load(name: name) failed }
-claim never uses editions.remove_withdrawn except [editions.take_down_withdrawn]
+claim before takedowns.trim_edition(_, record, title) { is_known_title(record.story, title) }
+claim before takedowns.remove_forbidden(_, story, title) { is_known_title(story, title) }
+claim before takedowns.take_down_everywhere(_, name) { Site.load(name: name) failed }
+claim never uses takedowns.remove_withdrawn except [takedowns.take_down_withdrawn]
 
 // These two have claims on the time that they note, which is what a head start counts from.
-claim never uses Story.note_public except [editions.put_up, editions.recover_publication]
+claim never uses Story.note_public except [editions.put_up, recovery.recover_publication]
 
 // A record is only saved under its lock, and a new one never replaces one that's there.
 claim never uses Site.save except [Record.save]

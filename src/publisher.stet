@@ -3,11 +3,13 @@ import system
 import tasks
 import unix
 import ./editions
+import ./failures { fail_for }
 import ./names { Name }
 import ./output
 import ./records { Record }
 import ./agenda as agendas { Agenda }
 import ./site as sites { Site }
+import ./takedowns
 
 // A round publishes for this long at most, so that a backlog can't hold up a takedown.
 const publishing_slice = 250ms
@@ -128,7 +130,7 @@ fn Publisher.notice(edit self, changes: [unix.Change]) {
 fn Publisher.run_round(edit self) {
   // Every story that's due has had its takedown step before anything goes up.
   claim before editions.publish(_, _) { has_looked_at_due(old @agenda) }
-  claim before editions.take_down(_, _) { editions.publish never called }
+  claim before takedowns.take_down(_, _) { editions.publish never called }
   claim if succeeds { has_looked_at_due(old @agenda) } else { Site.check_in_place failed }
 
   // Even a round with nothing to do looks at the site's path.
@@ -178,25 +180,25 @@ fn Publisher.attempt(edit self, name: Name, step: Step) {
 
 // Each step reads the record and its marks afresh, so it sees every withdrawal confirmed by then.
 fn Publisher.perform(edit self, name: Name, step: Step) {
-  claim before editions.take_down(_, record) { step is :take_down and record.story.name() == name }
+  claim before takedowns.take_down(_, record) { step is :take_down and record.story.name() == name }
 
   claim before editions.publish(_, record) { step is :publish and record.story.name() == name }
   claim if succeeds and step is :take_down {
-    editions.take_down returned _ or Site.load returned none
+    takedowns.take_down returned _ or Site.load returned none
   }
 
   // Nothing keeps a takedown step from looking at what the record allows.
   claim if step is :take_down { Site.load(name: name) called }
-  claim after Site.load(_, _) failed { editions.take_down_everywhere called }
+  claim after Site.load(_, _) failed { takedowns.take_down_everywhere called }
 
   lock = @site.lock_story(name, if @has_met_stuck_lock { 0s } else { @mode.lock_wait }) catch e {
     if e.reason is :busy { @has_met_stuck_lock = true }
-    if step is :take_down { editions.take_down_unlocked(@site, name) }
+    if step is :take_down { takedowns.take_down_unlocked(@site, name) }
     fail e
   }
 
   loaded = Record.load(@site, lock) catch e {
-    editions.take_down_everywhere(@site, name) catch other { editions.fail_for(["{e}", "{other}"]) }
+    takedowns.take_down_everywhere(@site, name) catch other { fail_for(["{e}", "{other}"]) }
     fail e
   }
 
@@ -206,7 +208,7 @@ fn Publisher.perform(edit self, name: Name, step: Step) {
   match step {
     :take_down => {
       @agenda.queue_to_publish(name)
-      editions.take_down(@site, edit record)
+      takedowns.take_down(@site, edit record)
     }
     :publish => editions.publish(@site, edit record)
   }
