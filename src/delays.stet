@@ -4,7 +4,7 @@ import ./output
 import ./records { Record }
 import ./report
 import ./site as sites { Site }
-import ./stories { Role, Story, Withdrawal }
+import ./stories { Role }
 
 // Reports an event that the saved record will keep from being noticed again. In this order, a crash
 // or a stuck reader may repeat the report, but can't lose it.

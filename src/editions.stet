@@ -1,14 +1,14 @@
 // Puts up a story's editions, which are its folders in each title, and switches them to its update.
 import error
 import ./delays
-import ./failures { fail_for, for_each_title }
+import ./failures { failure_of, for_each_title, pass_on }
 import ./names { Name }
 import ./plans { Contents }
 import ./records { Record }
 import ./recovery
 import ./report
 import ./site as sites { Site }
-import ./stories { Role, Story, Withdrawal }
+import ./stories { Role, Story }
 import ./takedowns
 import ./versions
 
@@ -18,12 +18,11 @@ pub fn publish(site: Site, edit record: Record) {
   claim before put_up(_, _, _, title, _) { recovery.recover_publication(title: title) returned _ }
 
   record.read_withdrawal_marks(site)
-  served = recovery.inspect_leads(site, edit record) catch e {
-    put_up_editions(site, edit record)
-    fail e
-  }
-
+  var served = List<Name>()
+  failure = failure_of(() => { served = recovery.inspect_leads(site, edit record) })
   put_up_editions(site, edit record)
+  pass_on(failure)
+
   if not served.is_empty() and record.has_news { record.save(site) }
   delays.repeat_reports(site, edit record)
   adopt_update(site, edit record)
@@ -54,12 +53,9 @@ fn adopt_update(site: Site, edit record: Record) {
 // The switch comes first, so that a title goes straight to the version that's due.
 fn put_up_editions(site: Site, edit record: Record) {
   for_each_title(record.story.planned_titles(), title => {
-    switch_if_due(site, edit record, title) catch e {
-      follow_plan(site, edit record, title)
-      fail e
-    }
-
+    failure = failure_of(() => switch_if_due(site, edit record, title))
     follow_plan(site, edit record, title)
+    pass_on(failure)
   })
 }
 
@@ -91,18 +87,19 @@ pub fn correct(site: Site, edit record: Record, role: Role) {
       and recovery.recover_switch(title: title) returned _
   }
 
+  failure = failure_of(() => swap_in_revision(site, edit record, role))
+  takedowns.take_down(site, edit record)
+  pass_on(failure)
+}
+
+fn swap_in_revision(site: Site, edit record: Record, role: Role) {
   for_each_title(record.story.planned_titles(), title => {
     recovery.recover_switch(site, edit record, title)
     if record.story.role_in(title) != role { return }
     if role is :update or site.is_public(record.name(), title) {
       put_up(site, edit record, role, title, shown: Map())
     }
-  }) catch e {
-    takedowns.take_down(site, edit record)
-    fail e
-  }
-
-  takedowns.take_down(site, edit record)
+  })
 }
 
 fn put_up(site: Site, edit record: Record, role: Role, title: Name, shown: Contents) {

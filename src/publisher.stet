@@ -3,7 +3,6 @@ import system
 import tasks
 import unix
 import ./editions
-import ./failures { fail_for }
 import ./names { Name }
 import ./output
 import ./records { Record }
@@ -197,12 +196,7 @@ fn Publisher.perform(edit self, name: Name, step: Step) {
     fail e
   }
 
-  loaded = Record.load(@site, lock) catch e {
-    takedowns.take_down_everywhere(@site, name) catch other { fail_for(["{e}", "{other}"]) }
-    fail e
-  }
-
-  var record = loaded else return
+  var record = takedowns.load_or_take_down(@site, name, () => Record.load(@site, lock)) else return
   began = Clock.now()
   @agenda.narrow(name, began, record.story.next_change(began))
   match step {

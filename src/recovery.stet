@@ -1,13 +1,13 @@
 // Brings a story's record up to date with what its titles have. They can differ after a crash, or
 // after a takedown that couldn't be saved.
 import ./delays
-import ./failures { fail_for, for_each_title }
+import ./failures { for_each_title }
 import ./names { Name }
 import ./plans { Contents }
 import ./records { Record }
 import ./report
 import ./site as sites { Site }
-import ./stories { Role, Story, Withdrawal }
+import ./stories { Story }
 
 // Notes whether the title still has the whole story, and returns the files that it has. Only the
 // disk can say, since a takedown may not have been saved, as when the record was damaged.

@@ -18,6 +18,7 @@ import json
 import sha256
 import system
 import ./drafts { Draft }
+import ./failures { failure_of, pass_on }
 import ./names { Name }
 import ./plans { Contents }
 import ./stories { Story, Withdrawal }

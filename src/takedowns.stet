@@ -12,7 +12,8 @@
 part takedowns/one_title
 
 import error
-import ./failures { fail_for, for_each_title }
+import io
+import ./failures { fail_for, failure_of, for_each_title, pass_on }
 import ./names { Name }
 import ./plans { Contents }
 import ./records { Record }
@@ -27,21 +28,16 @@ pub fn take_down(site: Site, edit record: Record) {
   claim never uses Site.expose
   claim trim_editions called and if succeeds { trim_editions returned _ }
 
-  record.reconcile_marks(site) catch e {
-    inspect_and_trim(site, edit record)
-    fail e
-  }
-
+  failure = failure_of(() => record.reconcile_marks(site))
   inspect_and_trim(site, edit record)
+  pass_on(failure)
 }
 
 fn inspect_and_trim(site: Site, edit record: Record) {
-  served = recovery.inspect_leads(site, edit record) catch e {
-    trim_editions(site, edit record)
-    fail e
-  }
-
+  var served = List<Name>()
+  failure = failure_of(() => { served = recovery.inspect_leads(site, edit record) })
   trim_editions(site, edit record)
+  pass_on(failure)
 
   // Saving slows the takedowns, so it's left to `publish` unless the evidence has just come down.
   if served.any(lead => not site.is_public(record.name(), lead)) { record.save(site) }
@@ -85,12 +81,7 @@ fn trim_editions(site: Site, edit record: Record) {
 
 // For a story whose lock can't be had. A record is replaced in one step, so it's safe to read.
 pub fn take_down_unlocked(site: Site, name: Name) {
-  saved = site.load(name) catch e {
-    take_down_everywhere(site, name) catch other { fail_for(["{e}", "{other}"]) }
-    fail e
-  }
-
-  var story = saved else return
+  var story = load_or_take_down(site, name, () => site.load(name)) else return
   var problems = List<Text>()
   site.reconcile_marks(edit story) catch e { problems.push("{e}") }
   titles = site.titles_of(story)
@@ -104,8 +95,20 @@ pub fn take_down_unlocked(site: Site, name: Name) {
   fail_for(problems)
 }
 
-// For a story whose record can't be read. Nothing then says that it's still allowed.
-pub fn take_down_everywhere(site: Site, name: Name) {
+// If the story's record can't be read, nothing says that it's still allowed. So it comes down
+// before this fails.
+pub fn load_or_take_down<T>(
+  site: Site,
+  name: Name,
+  load: fn() -> T fails io.Error | error.Error,
+) -> T {
+  load() catch e {
+    take_down_everywhere(site, name) catch other { fail_for(["{e}", "{other}"]) }
+    fail e
+  }
+}
+
+fn take_down_everywhere(site: Site, name: Name) {
   for_each_title(site.titles_without_record(name), title => if site.is_public(name, title) {
     site.remove_edition(name, title)
     report.print(Clock.now(), name, :current, title, "taken down, as its record can't be read")

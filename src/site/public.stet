@@ -96,12 +96,9 @@ pub fn Site.remove_from_edition(self, name: Name, title: Name, file: Str) {
 }
 
 fn Site.remove_public(self, path: Str) {
-  @sync_records() catch e {
-    @top.remove_tree(path)  // It comes down all the same.
-    fail e
-  }
-
+  failure = failure_of(() => @sync_records())
   @top.remove_tree(path)
+  pass_on(failure)
 }
 
 pub fn Site.sync_title(self, title: Name) { @top.sync("public/{title}") }
