@@ -188,6 +188,7 @@ fn check_name_is_free(site: Site, plan: Plan, earlier: Story?) {
     }
 
     if earlier is not none and site.has_title_mark(plan.story, title) { continue }
+    site.check_in_place()
     if site.is_public(plan.story, title) {
       fail error.other("{title} already has something named {plan.story}")
     }
@@ -361,7 +362,9 @@ fn check_withdrawal(site: Site, name: Name, titles: [Name]) {
 // A correction that dropped the title may have been stopped before it took the story down. If
 // the title can't be examined, that can't be ruled out.
 fn is_left_behind(site: Site, story: Story, title: Name) -> Bool {
-  site.may_touch(story, title) and (site.is_public(story.name(), title) catch _ { true })
+  if not site.may_touch(story, title) { return false }
+  site.check_in_place() catch _ { return true }
+  site.is_public(story.name(), title) catch _ { true }
 }
 
 fn carry_out(site: Site, name: Name, withdrawals: [Withdrawal]) {
@@ -447,7 +450,9 @@ fn print_edition(site: Site, story: Story, role: Role, title: Name) {
   if role is :current and story.has_switched(title) { return }
 
   name = story.name()
-  is_public = role == story.role_in(title) and site.is_public(name, title)
+  is_followed = role == story.role_in(title)
+  if is_followed { site.check_in_place() }
+  is_public = is_followed and site.is_public(name, title)
   shown = if is_public { site.shown_files(story.version(role), title) } else { Map() }
   has_strays = is_public and (shown.is_empty() or site.public_names(name, title).size > shown.size)
   Console.print(report.status(story, role, title, Clock.now(), shown, has_strays))

@@ -46,7 +46,8 @@ pub fn Site.open(path: Path) -> Site {
   Site { top, path }
 }
 
-// An open folder stays open if it's moved away, but readers then get whatever took its place.
+// An open folder stays open if it's moved away, but readers then get whatever took its place. So
+// call this before relying on `is_public`. That also stops a long takedown at its next title.
 pub fn Site.check_in_place(self) {
   found = io.stat(@path) catch e {
     fail error.other("{@top.name} no longer leads to the folder that was opened: {e}")

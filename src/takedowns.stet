@@ -40,7 +40,10 @@ fn inspect_and_trim(site: Site, edit record: Record) {
   pass_on(failure)
 
   // Saving slows the takedowns, so it's left to `publish` unless the evidence has just come down.
-  if served.any(lead => not site.is_public(record.name(), lead)) { record.save(site) }
+  for lead in served {
+    site.check_in_place()
+    if not site.is_public(record.name(), lead) { return record.save(site) }
+  }
 }
 
 fn trim_editions(site: Site, edit record: Record) {
@@ -109,7 +112,9 @@ pub fn load_or_take_down<T>(
 }
 
 fn take_down_everywhere(site: Site, name: Name) {
-  for_each_title(site.titles_without_record(name), title => if site.is_public(name, title) {
+  for_each_title(site.titles_without_record(name), title => {
+    site.check_in_place()
+    if not site.is_public(name, title) { return }
     site.remove_edition(name, title)
     report.print(Clock.now(), name, :current, title, "taken down, as its record can't be read")
   })

@@ -3,9 +3,7 @@ part of site
 
 fn public_path(name: Name, title: Name) -> Text { "public/{title}/{name}" }
 
-// Only the folder that's at the site's path can say. Each title's takedown begins with this.
 pub fn Site.is_public(self, name: Name, title: Name) -> Bool {
-  @check_in_place()
   @top.exists(public_path(name, title))
 }
 

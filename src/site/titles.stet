@@ -63,6 +63,7 @@ pub fn Site.may_touch(self, story: Story, title: Name) -> Bool {
 // could have linked the story's private files into it.
 fn Site.shows_later_revision(self, story: Story, title: Name) -> Bool {
   name = story.name()
+  @check_in_place()
   if not @is_public(name, title) { return false }
   for folder in @copies(name) {
     if not (revision_of(folder) is some(revision) and revision > story.current.revision) {

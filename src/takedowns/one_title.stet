@@ -39,6 +39,7 @@ fn trim_edition(site: Site, record: Record, title: Name) {
       and not is_due_to_stay(record.story, title, file, now)
   }
 
+  site.check_in_place()
   if not site.is_public(record.name(), title) { return }
 
   now = Clock.now()
@@ -78,6 +79,7 @@ fn remove_forbidden(site: Site, story: Story, title: Name) {
   }
 
   name = story.name()
+  site.check_in_place()
   if not site.is_public(name, title) { return }
 
   now = Clock.now()
@@ -96,6 +98,7 @@ fn known_sources(site: Site, name: Name, title: Name) -> Contents {
 }
 
 fn remove_withdrawn(site: Site, name: Name, title: Name, at: Moment) {
+  site.check_in_place()
   if site.is_public(name, title) {
     site.remove_edition(name, title)
     now = Clock.now()
