@@ -38,7 +38,10 @@ pub fn submit(site: Site, path: Path, role: Role) {
 
   // The copy may replace a later revision, whose files are all that's known of a title.
   if earlier is some(story) {
-    site.mark_titles(name, site.titles_of(story).filter(title => not story.has_named(title)))
+    site.mark_titles(
+      name,
+      site.titles_of(:record(story)).filter(title => not story.has_named(title)),
+    )
   }
 
   revision = earlier?.next_revision() else 1
@@ -74,7 +77,7 @@ fn add_revision(site: Site, draft: Draft, role: Role, folder: Str) {
   }
 
   editions.correct(site, edit record, role)
-  if revision > 1 { site.sync_titles(site.titles_of(record.story)) }
+  if revision > 1 { site.sync_titles(record.story) }
   site.remove_unused_copies(record.story)
 }
 
@@ -155,7 +158,7 @@ fn withdrawn_for_good(name: Name) -> error.Error {
 }
 
 fn check_titles(site: Site, plan: Plan) {
-  known = site.usable_titles()
+  known = site.titles_for_plans()
   for title, _ in plan.titles {
     if not known.has(title) { fail no_such_title(title) }
     if not site.can_move_to(title) {
@@ -178,7 +181,7 @@ fn check_name_is_free(site: Site, plan: Plan, earlier: Story?) {
   titles = if earlier is some(story) {
     plan.titles.keys().filter(title => not story.has_named(title))
   } else {
-    site.usable_titles()
+    site.titles_for_plans()
   }
 
   for at, title in titles {
@@ -343,7 +346,7 @@ fn check_withdrawal(site: Site, name: Name, titles: [Name]) {
   saved = site.load(name) catch e {
     if not site.story_names().has(name) { fail e }
     if titles.is_empty() { return }
-    known = site.titles_without_record(name)
+    known = site.titles_of(:name_only(name))
     if titles.first_where(title => not known.has(title)) is some(unknown) {
       fail no_such_title(unknown)
     }
@@ -386,7 +389,7 @@ fn carry_out(site: Site, name: Name, withdrawals: [Withdrawal]) {
     return Log.line("embargo: {e}")
   }
 
-  site.sync_titles(site.titles_of(record.story))
+  site.sync_titles(record.story)
 }
 
 fn go_on_without_record(site: Site, name: Name, withdrawals: [Withdrawal], reason: LogLine) {

@@ -70,7 +70,7 @@ Withdraw is cli.Cli { titles as "--title TITLE" }
 
 fn init(path: Path, titles: Titles) {
   sites.create(path, titles)
-  Console.print("titles: {Site.open(path).usable_titles().join(", ")}")
+  Console.print("titles: {Site.open(path).titles_for_plans().join(", ")}")
 }
 
 // A change doesn't count if another folder has taken the site's place meanwhile.

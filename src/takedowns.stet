@@ -62,7 +62,7 @@ fn trim_editions(site: Site, edit record: Record) {
   claim if succeeds { Site.titles returned _ and trim_edition never failed }
 
   var problems = List<Text>()
-  listed = site.titles_of(record.story) catch e {
+  listed = site.titles_of(:record(record.story)) catch e {
     problems.push("{e}")
     []
   }
@@ -87,7 +87,7 @@ pub fn take_down_unlocked(site: Site, name: Name) {
   var story = load_or_take_down(site, name, () => site.load(name)) else return
   var problems = List<Text>()
   site.reconcile_marks(edit story) catch e { problems.push("{e}") }
-  titles = site.titles_of(story)
+  titles = site.titles_of(:record(story))
   for title in titles {
     invariant every known in titles { sites.is_known_title(story, known) }
 
@@ -112,7 +112,7 @@ pub fn load_or_take_down<T>(
 }
 
 fn take_down_everywhere(site: Site, name: Name) {
-  for_each_title(site.titles_without_record(name), title => {
+  for_each_title(site.titles_of(:name_only(name)), title => {
     site.check_in_place()
     if not site.is_public(name, title) { return }
     site.remove_edition(name, title)
@@ -133,13 +133,21 @@ pub fn take_down_withdrawn(site: Site, name: Name, withdrawals: [Withdrawal]) {
   // In this order, whatever a stuck command has staged is either never moved, or is found.
   claim before remove_withdrawn(_, _, title, _) { Site.cancel_staging(_, name, title) called }
   claim if succeeds {
-    last possible_titles returned titles and every title in titles {
+    last Site.titles_of returned titles and every title in titles {
       if stories.is_covered(withdrawals, title) { is_cleared(name, title) }
     }
   }
 
+  saved = load_if_readable(site, name)
   var problems = List<Text>()
-  titles = possible_titles(site, name, edit problems)
+  titles = site.titles_of(
+    if saved is some(story) { :record(story) } else { :name_only(name) }
+  ) catch e {
+    story = saved else fail e
+    problems.push("{e}")  // There could be others.
+    story.named_titles()
+  }
+
   for at, title in titles {
     invariant if problems.is_empty() {
       every done in titles[..at] {
@@ -161,12 +169,12 @@ spec fn is_cleared(name: Name, title: Name) -> Bool {
       or Site.remove_edition(_, name, title) returned _)
 }
 
-// Returns the titles that the story may be in, and adds a problem if there could be others.
-fn possible_titles(site: Site, name: Name, edit problems: List<Text>) -> List<Name> {
-  saved = site.load(name) catch _ { return site.titles_without_record(name) }
-  story = saved else fail error.other("the record of {name} has just been deleted")
-  site.titles_of(story) catch e {
-    problems.push("{e}")
-    story.named_titles()
+// Returns none if the record can't be read.
+fn load_if_readable(site: Site, name: Name) -> Story? {
+  saved = site.load(name) catch _ { return none }
+  if saved is none {
+    fail error.other("the record of {name} has just been deleted")
   }
+
+  saved
 }

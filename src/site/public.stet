@@ -103,6 +103,6 @@ pub fn Site.sync_title(self, title: Name) { @top.sync("public/{title}") }
 
 // A story that's found to be gone may have been removed by a command that was killed before its
 // sync. So call this before confirming a takedown.
-pub fn Site.sync_titles(self, titles: [Name]) {
-  for title in titles { @sync_title(title) }
+pub fn Site.sync_titles(self, story: Story) {
+  for title in @titles_of(:record(story)) { @sync_title(title) }
 }

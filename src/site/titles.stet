@@ -1,4 +1,5 @@
-// Which titles the site has, and which of them a story may be in.
+// Which titles the site has (`titles`), which of them a new plan may name (`titles_for_plans`), and
+// which of them a story may be in (`titles_of`).
 part of site
 
 // Each folder in public/ is a title. A name that can't be examined counts as one, so that whoever
@@ -12,22 +13,34 @@ pub fn Site.titles(self) -> List<Name> {
 }
 
 // Returns the titles that a new plan may name.
-pub fn Site.usable_titles(self) -> List<Name> { @titles().filter(title => not @is_linked(title)) }
-
-// For a story whose record can't be read. A link is left out if the story's marks show that it was
-// never there, but an earlier release may have left no marks.
-pub fn Site.titles_without_record(self, name: Name) -> List<Name> {
-  titles = @titles()
-  marked = titles.filter(title => @has_title_mark(name, title) catch _ { true })
-  titles.filter(title => not @is_linked(title) or marked.is_empty() or marked.has(title))
+pub fn Site.titles_for_plans(self) -> List<Name> {
+  @titles().filter(title => not @is_linked(title))
 }
 
 fn Site.is_linked(self, title: Name) -> Bool {
   (@top.stat("public/{title}")?.kind == :link) catch _ { false }
 }
 
+// What there is to go by: a story's record, or just its name if that can't be read.
+pub type Evidence = record(read Story) | name_only(Name)
+
 // Returns the site's titles that the story may touch.
-pub fn Site.titles_of(self, story: Story) -> List<Name> {
+pub fn Site.titles_of(self, evidence: Evidence) -> List<Name> {
+  match evidence {
+    :record(story) => @titles_by_record(story)
+    :name_only(name) => @titles_by_name(name)
+  }
+}
+
+// It may be in any title. A link is left out if the story's marks show that it was never there, but
+// an earlier release may have left no marks.
+fn Site.titles_by_name(self, name: Name) -> List<Name> {
+  titles = @titles()
+  marked = titles.filter(title => @has_title_mark(name, title) catch _ { true })
+  titles.filter(title => not @is_linked(title) or marked.is_empty() or marked.has(title))
+}
+
+fn Site.titles_by_record(self, story: Story) -> List<Name> {
   claim if succeeds {
     every title in result { is_known_title(story, title) }
   }
