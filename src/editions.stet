@@ -96,6 +96,7 @@ fn swap_in_revision(site: Site, edit record: Record, role: Role) {
   for_each_title(record.story.planned_titles(), title => {
     recovery.recover_switch(site, edit record, title)
     if record.story.role_in(title) != role { return }
+    if role is :current { site.check_in_place() }
     if role is :update or site.is_public(record.name(), title) {
       put_up(site, edit record, role, title, shown: Map())
     }

@@ -43,6 +43,12 @@ claim never uses Story.note_public except [editions.put_up, recovery.recover_pub
 claim never uses Site.save except [Record.save]
 claim before Record.create(lock, _) { last Site.load(_, name) returned none and name == lock.name }
 
+// Only the folder that's at the site's path can say what's public, so each look has its own check.
+claim before Site.is_public(_, _, _) {
+  last Site.check_in_place returned _
+    and after Site.is_public(_, _, _) returned _ { Site.check_in_place called }
+}
+
 // Releases and withdraws stories that several titles share.
 data Options {
   site: cli.File,  // the folder that holds private/ and public/

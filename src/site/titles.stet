@@ -26,6 +26,16 @@ pub type Evidence = record(read Story) | name_only(Name)
 
 // Returns the site's titles that the story may touch.
 pub fn Site.titles_of(self, evidence: Evidence) -> List<Name> {
+  claim if succeeds and evidence is :record(story) {
+    every title in result { is_known_title(story, title) }
+  }
+
+  claim if succeeds and evidence is :record(story) {
+    last Site.titles returned all and every title in all {
+      if stories.was_named(story, title) { result.has(title) }
+    }
+  }
+
   match evidence {
     :record(story) => @titles_by_record(story)
     :name_only(name) => @titles_by_name(name)
@@ -41,16 +51,6 @@ fn Site.titles_by_name(self, name: Name) -> List<Name> {
 }
 
 fn Site.titles_by_record(self, story: Story) -> List<Name> {
-  claim if succeeds {
-    every title in result { is_known_title(story, title) }
-  }
-
-  claim if succeeds {
-    last Site.titles returned all and every title in all {
-      if stories.was_named(story, title) { result.has(title) }
-    }
-  }
-
   listed = @titles()
   var known = List<Name>()
   for at, title in listed {
