@@ -1,8 +1,8 @@
-// What an editor can do to a story. None of it needs the publisher to be running.
+// The `submit`, `schedule` and `cancel` commands. None of them needs the publisher to be running.
 import error
 import ./drafts { Draft }
 import ./editions
-import ./failures { fail_for }
+import ./failures { no_such_story, no_such_title }
 import ./names { Name }
 import ./output
 import ./plans { Plan }
@@ -10,12 +10,9 @@ import ./records { Record }
 import ./recovery
 import ./report
 import ./site as sites { Site, StoryLock }
-import ./stories { Role, Story, Withdrawal }
+import ./stories { Role, Story }
 import ./takedowns
 import ./versions { Submission }
-
-// A withdrawal has 15 s in all, and may wait twice.
-const withdrawal_lock_wait = 3s
 
 // Takes a private copy of a story, a correction or an update. Nothing counts until its record is
 // saved.
@@ -25,13 +22,13 @@ pub fn submit(site: Site, path: Path, role: Role) {
   name = plan.story
   if site.find_withdrawal_mark(name, only: none) is not none { fail withdrawn_for_good(name) }
   check_titles(site, plan)
-  if role is :update { _ = load_existing(site, name) }  // The lock would leave a folder behind.
+  if role is :update { _ = site.load_existing(name) }  // The lock would leave a folder behind.
 
   _turn = site.lock_copies(name)
   earlier = site.load(name)
   if earlier is some(story) {
     // This is checked again under the lock.
-    check_revision(outlook(site, story) catch _ { story }, role, plan)
+    check_revision(recovery.outlook(site, story) catch _ { story }, role, plan)
   }
 
   check_name_is_free(site, plan, earlier)
@@ -200,10 +197,10 @@ fn check_name_is_free(site: Site, plan: Plan, earlier: Story?) {
 
 // Discards the story's update.
 pub fn cancel(site: Site, name: Name) {
-  _ = load_existing(site, name)  // The lock would leave a folder behind.
+  _ = site.load_existing(name)  // The lock would leave a folder behind.
   lock = site.lock_story(name, forever)
   var record = Record.load(site, lock) else fail no_such_story(name)
-  folder = folder_to_cancel(outlook(site, record.story))
+  folder = folder_to_cancel(recovery.outlook(site, record.story))
   record.cancel_update(Clock.now())
   record.save(site)
   _ = output.print("{name}: canceled its update")
@@ -221,247 +218,3 @@ fn folder_to_cancel(story: Story) -> Text {
 
   update.version.folder()
 }
-
-// Withdraws the story from these titles, or from all if there are none. The withdrawals are saved
-// first, so that if this is interrupted, the publisher finishes them.
-pub fn withdraw(site: Site, name: Name, titles: [Name]) {
-  claim before Site.save(_, story) {
-    story.name() == name and every title: Name {
-      if is_asked(titles, title) { stories.is_withdrawn(story, title) }
-    }
-  }
-
-  claim before Site.lock_story(_, _, wait) {
-    wait <= 10s
-      and last withdrawals_from(titles) returned asked
-      and every withdrawal in asked { Site.mark_withdrawal(_, name, withdrawal) called }
-  }
-
-  claim before takedowns.take_down(_, _) { Site.save returned _ }
-  claim if succeeds and titles.is_empty() { has_saved_mark(name, none) }
-  claim if succeeds {
-    every title in titles { has_saved_mark(name, title) }
-  }
-
-  claim if succeeds {
-    after save_withdrawals(_, _, _) returned _ {
-      takedowns.take_down returned _ or takedowns.take_down_withdrawn returned _
-    }
-  }
-
-  claim before takedowns.take_down_withdrawn(_, story, withdrawals) {
-    story == name and every title: Name {
-      stories.is_covered(withdrawals, title) == is_asked(titles, title)
-    }
-  }
-
-  // Unless the story or a title is refused, nothing keeps it from trying the takedown.
-  claim check_withdrawal failed
-    or takedowns.take_down called
-    or takedowns.take_down_withdrawn called
-
-  check_withdrawal(site, name, titles)
-  withdrawals = withdrawals_from(titles, Clock.now())
-  var problems = save_withdrawals(site, name, withdrawals)
-  if problems.size < withdrawals.size {
-    carry_out(site, name, withdrawals) catch e { problems.push("{e}") }
-  }
-
-  fail_for(problems)
-}
-
-spec fn is_asked(titles: [Name], title: Name) -> Bool { titles.is_empty() or titles.has(title) }
-
-spec fn has_saved_mark(name: Name, only: Name?) -> Bool {
-  any Site.mark_withdrawal(_, marked, saved) returned _ { marked == name and saved.only == only }
-}
-
-fn withdrawals_from(titles: [Name], at: Moment) -> List<Withdrawal> {
-  claim if titles.is_empty() { result == [Withdrawal { only: none, at }] }
-  claim every title in titles { result.has(Withdrawal { only: title, at }) }
-  claim not result.is_empty()
-  claim every title: Name { stories.is_covered(result, title) == is_asked(titles, title) }
-
-  if titles.is_empty() { return [Withdrawal { only: none, at }] }
-  Set.of(titles).keys().map(title => Withdrawal { only: title, at })
-}
-
-// Prints a line for each withdrawal that's saved, and returns a problem for each of the others.
-fn save_withdrawals(site: Site, name: Name, withdrawals: [Withdrawal]) -> List<Text> {
-  claim if result.is_empty() {
-    every withdrawal in withdrawals { has_saved_mark(name, withdrawal.only) }
-  }
-
-  unsaved = save_marks(site, name, withdrawals)
-  if not unsaved.is_empty() {
-    // It comes down all the same, which may even make room for the marks' names.
-    carry_out(site, name, withdrawals) catch e { Log.line("embargo: {e}") }
-  }
-
-  var problems = List<Text>()
-  for at, withdrawal in withdrawals {
-    invariant if problems.is_empty() {
-      every done in withdrawals[..at] { has_saved_mark(name, done.only) }
-    }
-
-    scope = withdrawal.only else "every title"
-    if unsaved.has(withdrawal) {
-      site.mark_withdrawal(name, withdrawal) catch e {
-        problems.push("the withdrawal isn't saved, so {name} may come back in {scope}: {e}")
-        continue
-      }
-    }
-
-    _ = output.print("{name}: withdrawn from {scope}")
-  }
-
-  problems
-}
-
-// Returns the withdrawals whose marks couldn't be saved.
-fn save_marks(site: Site, name: Name, withdrawals: [Withdrawal]) -> List<Withdrawal> {
-  claim every withdrawal in withdrawals { Site.mark_withdrawal(_, name, withdrawal) called }
-  claim every withdrawal in withdrawals {
-    result.has(withdrawal) or has_saved_mark(name, withdrawal.only)
-  }
-
-  var unsaved = List<Withdrawal>()
-  for at, withdrawal in withdrawals {
-    invariant every done in withdrawals[..at] { Site.mark_withdrawal(_, name, done) called }
-    invariant every done in withdrawals[..at] {
-      unsaved.has(done) or has_saved_mark(name, done.only)
-    }
-
-    site.mark_withdrawal(name, withdrawal) catch e {
-      Log.line("embargo: the withdrawal isn't saved yet: {e}")
-      unsaved.push(withdrawal)
-    }
-  }
-
-  unsaved
-}
-
-// Refuses a mistyped story or title.
-fn check_withdrawal(site: Site, name: Name, titles: [Name]) {
-  saved = site.load(name) catch e {
-    if not site.story_names().has(name) { fail e }
-    if titles.is_empty() { return }
-    known = site.titles_of(:name_only(name))
-    if titles.first_where(title => not known.has(title)) is some(unknown) {
-      fail no_such_title(unknown)
-    }
-
-    return
-  }
-
-  story = saved else fail no_such_story(name)
-  for title in titles {
-    if not story.plans_for(title) and not is_left_behind(site, story, title) {
-      fail error.other("the plan of {name} has no title {title}")
-    }
-  }
-}
-
-// A correction that dropped the title may have been stopped before it took the story down. If
-// the title can't be examined, that can't be ruled out.
-fn is_left_behind(site: Site, story: Story, title: Name) -> Bool {
-  if not site.may_touch(story, title) { return false }
-  site.check_in_place() catch _ { return true }
-  site.is_public(story.name(), title) catch _ { true }
-}
-
-fn carry_out(site: Site, name: Name, withdrawals: [Withdrawal]) {
-  lock = site.lock_story(name, withdrawal_lock_wait) catch e {
-    return go_on_without_record(site, name, withdrawals, "its lock can't be had: {e}")
-  }
-
-  var record = record_withdrawals(site, lock, withdrawals) catch e {
-    return go_on_without_record(site, name, withdrawals, "{e}")
-  }
-
-  takedowns.take_down(site, edit record) catch e {
-    // A takedown may have more to save, so the trouble may just be that the disk has now filled up.
-    record.save(site) catch _ { return go_on_without_record(site, name, withdrawals, "{e}") }
-    if withdrawals.any(withdrawal => withdrawal.only is none) { fail e }
-
-    // Or it may be in a title that wasn't asked for.
-    takedowns.take_down_withdrawn(site, name, withdrawals) catch _ { fail e }
-    return Log.line("embargo: {e}")
-  }
-
-  site.sync_titles(record.story)
-}
-
-fn go_on_without_record(site: Site, name: Name, withdrawals: [Withdrawal], reason: LogLine) {
-  Log.line("embargo: going on without the story's record: {reason}")
-  takedowns.take_down_withdrawn(site, name, withdrawals)
-}
-
-fn record_withdrawals(site: Site, lock: StoryLock, withdrawals: [Withdrawal]) -> Record {
-  from lock
-
-  var record = Record.load(site, lock) else fail no_such_story(lock.name)
-  record.withdraw(withdrawals)
-  record.save(site)
-  record
-}
-
-// Prints a line for each title of each story. Returns false if any story couldn't be read.
-pub fn print_status(site: Site, only: Name?) -> Bool {
-  chosen: List<Name> = if only is some(name) { [name] } else { site.story_names() }
-  var is_complete = true
-  for name in chosen {
-    print_story(site, outlook(site, load_existing(site, name))) catch e {
-      Log.line("embargo: {e}")
-      is_complete = false
-    }
-  }
-
-  is_complete
-}
-
-// Returns the story with what has happened since its record was saved. This changes nothing.
-fn outlook(site: Site, take story: Story) -> Story {
-  site.read_withdrawal_marks(edit story)
-  for title in story.planned_titles() { recovery.find_switch(site, edit story, title) }
-  story.adopt_update(Clock.now())
-  story
-}
-
-fn print_story(site: Site, take story: Story) {
-  name = story.name()
-  for lead in story.unserved_leads() {
-    version = story.version_in(lead)
-    story.note_seen(lead, version.plan.is_whole(site.shown_files(version, lead)), Clock.now())
-  }
-
-  for title, _ in story.current.plan.titles { print_edition(site, story, :current, title) }
-  for title in site.titles().filter(title => not story.current.plan.titles.has(title)) {
-    if is_left_behind(site, story, title) {
-      print_edition(site, story, :current, title)
-    } else if not story.has_named(title) and site.find_withdrawal_mark(name, title) is some(at) {
-      Console.print("{title}/{name}: {report.withdrawn(at)}")
-    }
-  }
-
-  update = story.update else return
-  for title, _ in update.version.plan.titles { print_edition(site, story, :update, title) }
-}
-
-// What a title's folder holds goes on the line of the version that it follows.
-fn print_edition(site: Site, story: Story, role: Role, title: Name) {
-  if role is :current and story.has_switched(title) { return }
-
-  name = story.name()
-  is_followed = role == story.role_in(title)
-  if is_followed { site.check_in_place() }
-  is_public = is_followed and site.is_public(name, title)
-  shown = if is_public { site.shown_files(story.version(role), title) } else { Map() }
-  has_strays = is_public and (shown.is_empty() or site.public_names(name, title).size > shown.size)
-  Console.print(report.status(story, role, title, Clock.now(), shown, has_strays))
-}
-
-fn load_existing(site: Site, name: Name) -> Story { site.load(name) else fail no_such_story(name) }
-
-fn no_such_story(name: Name) -> error.Error { error.other("there's no story {name}") }
-fn no_such_title(title: Name) -> error.Error { error.other("the site has no title {title}") }

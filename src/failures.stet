@@ -1,4 +1,5 @@
-// Going on after a step has failed, without losing its failure.
+// Going on after a step has failed, without losing its failure, and the refusals that commands
+// share.
 import error
 import io
 import system
@@ -28,3 +29,6 @@ pub fn for_each_title(titles: [Name], work: fn(Name) fails io.Error | error.Erro
 pub fn fail_for(problems: [Text]) {
   if not problems.is_empty() { fail error.other(system.unquoted_line(problems.join("; "))) }
 }
+
+pub fn no_such_story(name: Name) -> error.Error { error.other("there's no story {name}") }
+pub fn no_such_title(title: Name) -> error.Error { error.other("the site has no title {title}") }

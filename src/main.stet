@@ -10,8 +10,10 @@ import ./publisher
 import ./records { Record }
 import ./recovery
 import ./site as sites { Site, is_known_title }
+import ./status
 import ./stories { Story }
 import ./takedowns
+import ./withdrawals
 
 // Only complete_edition moves a staged folder into public, and its claim says when it may.
 claim never uses Site.expose except [editions.complete_edition]
@@ -88,16 +90,16 @@ fn change<E>(path: Path, work: fn(Site) fails E) {
 
 fn execute(path: Path, command: Command) -> u8 {
   // An ordinary print waits for its reader, and ends the program if there's none.
-  claim never uses Stdout except [output.print, init, desk.print_status]
+  claim never uses Stdout except [output.print, init, status.print]
 
   match command {
     :init(titles) => init(path, titles)
     :submit(folder) => change(path, site => desk.submit(site, folder.path(), :current))
     :schedule(folder) => change(path, site => desk.submit(site, folder.path(), :update))
     :cancel(story) => change(path, site => desk.cancel(site, story))
-    :withdraw(story, from) => change(path, site => desk.withdraw(site, story, from.titles))
+    :withdraw(story, from) => change(path, site => withdrawals.withdraw(site, story, from.titles))
     :catch_up => if not publisher.catch_up(Site.open(path)) { return 1 }
-    :status(story) => if not desk.print_status(Site.open(path), story) { return 1 }
+    :status(story) => if not status.print(Site.open(path), story) { return 1 }
     :run => {
       _ = sockets.until_signal([:int, :term, :hup], 30s, () => publisher.run(path))
     }

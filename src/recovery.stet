@@ -129,3 +129,11 @@ pub fn record_publication(
     report.published(record.story.version(role).publications[title]),
   )
 }
+
+// Returns the story with what has happened since its record was saved. This changes nothing.
+pub fn outlook(site: Site, take story: Story) -> Story {
+  site.read_withdrawal_marks(edit story)
+  for title in story.planned_titles() { find_switch(site, edit story, title) }
+  story.adopt_update(Clock.now())
+  story
+}

@@ -18,7 +18,7 @@ import json
 import sha256
 import system
 import ./drafts { Draft }
-import ./failures { failure_of, pass_on }
+import ./failures { failure_of, no_such_story, pass_on }
 import ./names { Name }
 import ./plans { Contents }
 import ./stories { Story, Withdrawal }
@@ -95,6 +95,8 @@ pub fn Site.load(self, name: Name) -> Story? {
 
   story
 }
+
+pub fn Site.load_existing(self, name: Name) -> Story { @load(name) else fail no_such_story(name) }
 
 pub fn Site.save(self, story: Story) {
   @top.save(record_path(story.name()), json.pretty(json.encode(story)) + "\n")

@@ -7,6 +7,14 @@ pub fn Site.is_public(self, name: Name, title: Name) -> Bool {
   @top.exists(public_path(name, title))
 }
 
+// A correction that dropped the title may have been stopped before it took the story down. If
+// the title can't be examined, that can't be ruled out.
+pub fn Site.is_left_behind(self, story: Story, title: Name) -> Bool {
+  if not @may_touch(story, title) { return false }
+  @check_in_place() catch _ { return true }
+  @is_public(story.name(), title) catch _ { true }
+}
+
 // For a caller without the story's lock, the folder may have just been removed.
 pub fn Site.public_names(self, name: Name, title: Name) -> List<Text> {
   @top.list_names(public_path(name, title)) catch io.Error { reason: :missing, .. } { [] }
