@@ -20,7 +20,7 @@ pub fn submit(site: Site, path: Path, role: Role) {
   draft = Draft.open(path)
   plan = draft.plan
   name = plan.story
-  if site.find_withdrawal_mark(name, only: none) is not none { fail withdrawn_for_good(name) }
+  if site.find_withdrawal_mark(name, :every_title) is not none { fail withdrawn_for_good(name) }
   check_titles(site, plan)
   if role is :update { _ = site.load_existing(name) }  // The lock would leave a folder behind.
 

@@ -8,7 +8,6 @@ import ./newsroom {
 }
 import ./samples { at, budget_plan }
 import ./site { Site }
-import ./stories { Withdrawal }
 
 with scenarios
 
@@ -142,8 +141,9 @@ test "a running publisher finishes a withdrawal that left only its mark" {
     wait(5s)
     expect shown_in("herald") == early_picture
     main_host().run_function(() => {
-      withdrawal = Withdrawal { only: none, at: at("10:00") }
-      Site.open("site").mark_withdrawal("budget", withdrawal) catch e { panic("{e}") }
+      Site.open("site").mark_withdrawal("budget", :every_title, at("10:00")) catch e {
+        panic("{e}")
+      }
     })
 
     expect becomes_true(2s, () => shown_in("herald") == "")

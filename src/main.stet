@@ -11,7 +11,7 @@ import ./records { Record }
 import ./recovery
 import ./site as sites { Site, is_known_title }
 import ./status
-import ./stories { Story }
+import ./stories { Scope, Story }
 import ./takedowns
 import ./withdrawals
 
@@ -76,6 +76,19 @@ type Titles = List<Name> where it.size > 0
 Options is cli.Cli { site as "--site FOLDER", command as "COMMAND" }
 Withdraw is cli.Cli { titles as "--title TITLE" }
 
+// Returns each title once, in the order given.
+fn Withdraw.scopes(self) -> List<Scope> {
+  claim if @titles.is_empty() { result == [Scope.every_title] }
+  claim every title in @titles { result.has(Scope.title(title)) }
+  claim not result.is_empty()
+  claim every title: Name {
+    stories.is_covered(result, title) == (@titles.is_empty() or @titles.has(title))
+  }
+
+  if @titles.is_empty() { return [:every_title] }
+  Set.of(@titles).keys().map(title => Scope.title(title))
+}
+
 fn init(path: Path, titles: Titles) {
   sites.create(path, titles)
   Console.print("titles: {Site.open(path).titles_for_plans().join(", ")}")
@@ -97,7 +110,7 @@ fn execute(path: Path, command: Command) -> u8 {
     :submit(folder) => change(path, site => desk.submit(site, folder.path(), :current))
     :schedule(folder) => change(path, site => desk.submit(site, folder.path(), :update))
     :cancel(story) => change(path, site => desk.cancel(site, story))
-    :withdraw(story, from) => change(path, site => withdrawals.withdraw(site, story, from.titles))
+    :withdraw(story, from) => change(path, site => withdrawals.withdraw(site, story, from.scopes()))
     :catch_up => if not publisher.catch_up(Site.open(path)) { return 1 }
     :status(story) => if not status.print(Site.open(path), story) { return 1 }
     :run => {

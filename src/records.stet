@@ -2,7 +2,7 @@
 // and each borrows the lock, so none outlasts it.
 import ./names { Name }
 import ./site as sites { Site, StoryLock }
-import ./stories { Role, Story, Withdrawal }
+import ./stories { Role, Scope, Story }
 import ./versions { Submission }
 
 pub type Record {
@@ -94,21 +94,20 @@ pub fn Record.revise(edit self, role: Role, take submission: Submission, now: Mo
 pub fn Record.adopt_update(edit self, now: Moment) { @story.adopt_update(now) }
 pub fn Record.cancel_update(edit self, now: Moment) { @story.cancel_update(now) }
 
-pub fn Record.withdraw(edit self, withdrawals: [Withdrawal]) {
+pub fn Record.withdraw(edit self, scopes: [Scope], now: Moment) {
   claim every title: Name {
-    if stories.is_covered(withdrawals, title) { stories.is_withdrawn(@story, title) }
+    if stories.is_covered(scopes, title) { stories.is_withdrawn(@story, title) }
   }
 
-  for at, withdrawal in withdrawals {
+  for at, scope in scopes {
     invariant @story.name() == @lock.name
     invariant every title: Name {
-      if stories.is_covered(withdrawals[..at], title)
-          or stories.is_withdrawn((old self).story, title) {
+      if stories.is_covered(scopes[..at], title) or stories.is_withdrawn((old self).story, title) {
         stories.is_withdrawn(@story, title)
       }
     }
 
-    @story.withdraw(withdrawal.only, withdrawal.at)
+    @story.withdraw(scope, now)
   }
 }
 

@@ -21,7 +21,7 @@ import ./drafts { Draft }
 import ./failures { failure_of, no_such_story, pass_on }
 import ./names { Name }
 import ./plans { Contents }
-import ./stories { Story, Withdrawal }
+import ./stories { Scope, Story }
 import ./versions { Submission, Version }
 
 pub type Site { top: io.Folder, path: Path }

@@ -33,7 +33,8 @@ fn print_story(site: Site, take story: Story) {
   for title in site.titles().filter(title => not story.current.plan.titles.has(title)) {
     if site.is_left_behind(story, title) {
       print_edition(site, story, :current, title)
-    } else if not story.has_named(title) and site.find_withdrawal_mark(name, title) is some(at) {
+    } else if not story.has_named(title)
+        and site.find_withdrawal_mark(name, :title(title)) is some(at) {
       Console.print("{title}/{name}: {report.withdrawn(at)}")
     }
   }

@@ -67,10 +67,14 @@ pub Update is Json
 
 pub type Role = current | update
 
-// It's from one title, or from all if that's none.
-pub data Withdrawal { only: Name?, at: Moment }
+// Where a story is withdrawn from. Every title includes any that a later plan adds.
+pub type Scope = every_title | title(Name)
 
-pub fn Withdrawal.covers(self, title: Name) -> Bool { @only is none or @only == title }
+pub fn Scope.covers(self, title: Name) -> Bool {
+  self is :every_title or (self is :title(only) and only == title)
+}
+
+pub data Withdrawal { scope: Scope, at: Moment }
 
 pub fn Story.new(take submission: Submission) -> Story {
   claim is_from(result.current, old submission)
@@ -128,8 +132,8 @@ pub fn Story.left_out(self, role: Role, plan: Plan) -> Name? {
 }
 
 pub fn Story.withdrawals(self) -> List<Withdrawal> {
-  var all = @withdrawn_from.map((title, at) => Withdrawal { only: title, at })
-  if @withdrawn is some(at) { all.push(Withdrawal { only: none, at }) }
+  var all = @withdrawn_from.map((title, at) => Withdrawal { scope: :title(title), at })
+  if @withdrawn is some(at) { all.push(Withdrawal { scope: :every_title, at }) }
   all
 }
 

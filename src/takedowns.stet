@@ -20,7 +20,7 @@ import ./records { Record }
 import ./recovery
 import ./report
 import ./site as sites { Site }
-import ./stories { Role, Story, Withdrawal }
+import ./stories { Role, Scope, Story }
 import ./versions
 
 // Removes whatever is public and isn't allowed. That covers titles that the plan has dropped.
@@ -121,11 +121,11 @@ fn take_down_everywhere(site: Site, name: Name) {
 }
 
 // For withdrawals that can't be saved in the story's record. This needs no lock and no space.
-pub fn take_down_withdrawn(site: Site, name: Name, withdrawals: [Withdrawal]) {
+pub fn take_down_withdrawn(site: Site, name: Name, scopes: [Scope], withdrawn_at: Moment) {
   // It only removes the story where it's withdrawn, and keeps to a readable record's titles.
   claim before Site.remove_edition(_, removed, title) {
     removed == name
-      and stories.is_covered(withdrawals, title)
+      and stories.is_covered(scopes, title)
       and (Site.load(name: name) failed
         or (last Site.load(_, name) returned some(story) and sites.is_known_title(story, title)))
   }
@@ -134,7 +134,7 @@ pub fn take_down_withdrawn(site: Site, name: Name, withdrawals: [Withdrawal]) {
   claim before remove_withdrawn(_, _, title, _) { Site.cancel_staging(_, name, title) called }
   claim if succeeds {
     last Site.titles_of returned titles and every title in titles {
-      if stories.is_covered(withdrawals, title) { is_cleared(name, title) }
+      if stories.is_covered(scopes, title) { is_cleared(name, title) }
     }
   }
 
@@ -151,13 +151,13 @@ pub fn take_down_withdrawn(site: Site, name: Name, withdrawals: [Withdrawal]) {
   for at, title in titles {
     invariant if problems.is_empty() {
       every done in titles[..at] {
-        if stories.is_covered(withdrawals, done) { is_cleared(name, done) }
+        if stories.is_covered(scopes, done) { is_cleared(name, done) }
       }
     }
 
-    withdrawal = withdrawals.first_where(asked => asked.covers(title)) else continue
+    if not scopes.any(scope => scope.covers(title)) { continue }
     site.cancel_staging(name, title) catch e { problems.push("{e}") }
-    remove_withdrawn(site, name, title, withdrawal.at) catch e { problems.push("{e}") }
+    remove_withdrawn(site, name, title, withdrawn_at) catch e { problems.push("{e}") }
   }
 
   fail_for(problems)

@@ -14,8 +14,8 @@ pub fn Site.reconcile_marks(self, edit story: Story) {
   @read_withdrawal_marks(edit story)
   for withdrawal in story.withdrawals() {
     // If the record lacks it, whoever made its mark may have been killed before the sync.
-    if not recorded.has(withdrawal) or @find_withdrawal_mark(name, withdrawal.only) is none {
-      @mark_withdrawal(name, withdrawal)
+    if not recorded.has(withdrawal) or @find_withdrawal_mark(name, withdrawal.scope) is none {
+      @mark_withdrawal(name, withdrawal.scope, withdrawal.at)
     }
   }
 
@@ -24,34 +24,35 @@ pub fn Site.reconcile_marks(self, edit story: Story) {
 
 // Adds the withdrawals that are marked for every title, or for one that the story has named.
 pub fn Site.read_withdrawal_marks(self, edit story: Story) {
-  @read_withdrawal_mark(edit story, only: none)
-  for title in story.named_titles() { @read_withdrawal_mark(edit story, title) }
+  @read_withdrawal_mark(edit story, :every_title)
+  for title in story.named_titles() { @read_withdrawal_mark(edit story, :title(title)) }
 }
 
-fn Site.read_withdrawal_mark(self, edit story: Story, only: Name?) {
-  if @find_withdrawal_mark(story.name(), only) is some(at) { story.withdraw(only, at) }
+fn Site.read_withdrawal_mark(self, edit story: Story, scope: Scope) {
+  if @find_withdrawal_mark(story.name(), scope) is some(at) { story.withdraw(scope, at) }
 }
 
-// Returns the time of the withdrawal from this title, or from all if that's none.
-pub fn Site.find_withdrawal_mark(self, name: Name, only: Name?) -> Moment? {
-  @top.stat(withdrawal_mark_path(name, only)).map(mark => mark.modified.moment())
+// Returns the time of the withdrawal, if it has a mark.
+pub fn Site.find_withdrawal_mark(self, name: Name, scope: Scope) -> Moment? {
+  @top.stat(withdrawal_mark_path(name, scope)).map(mark => mark.modified.moment())
 }
 
 pub fn Site.has_withdrawal_mark(self, name: Name, title: Name) -> Bool {
   claim if succeeds and not result {
-    Site.find_withdrawal_mark(_, name, none) returned none
-      and Site.find_withdrawal_mark(_, name, some(title)) returned none
+    Site.find_withdrawal_mark(_, name, Scope.every_title) returned none
+      and Site.find_withdrawal_mark(_, name, Scope.title(title)) returned none
   }
 
-  (@find_withdrawal_mark(name, only: none) else @find_withdrawal_mark(name, title)) is not none
+  (@find_withdrawal_mark(name, :every_title) else @find_withdrawal_mark(name, :title(title)))
+    is not none
 }
 
 // A mark that's there already keeps its time, and is only synced.
-pub fn Site.mark_withdrawal(self, name: Name, withdrawal: Withdrawal) {
-  path = withdrawal_mark_path(name, withdrawal.only)
+pub fn Site.mark_withdrawal(self, name: Name, scope: Scope, at: Moment) {
+  path = withdrawal_mark_path(name, scope)
   if not @top.exists(path) {
     mark = @top.open_to_write(path, durable: false)
-    file_details.set_metadata(mark, modified: system.FileTime.of(withdrawal.at))
+    file_details.set_metadata(mark, modified: system.FileTime.of(at))
   }
 
   @top.sync(path)
@@ -84,7 +85,8 @@ pub fn Site.mark_switch(self, update: Version, title: Name) {
 }
 
 // These have no folder of their own, since a full disk has no room to make one.
-fn withdrawal_mark_path(name: Name, only: Name?) -> Text {
+fn withdrawal_mark_path(name: Name, scope: Scope) -> Text {
+  only = if scope is :title(title) { some(title) } else { none }
   "private/{withdrawal_mark_stem(name)}.{digest(name, only)}"
 }
 

@@ -185,15 +185,13 @@ fn Story.is_update_done(self, now: Moment) -> Bool {
   )
 }
 
-// Withdraws the story from one title, or from all if that's none.
-pub fn Story.withdraw(edit self, only: Name?, now: Moment) {
+pub fn Story.withdraw(edit self, scope: Scope, now: Moment) {
   claim every title: Name {
-    is_withdrawn(self, title) == (only is none or only == title or is_withdrawn(old self, title))
+    is_withdrawn(self, title) == (is_in_scope(scope, title) or is_withdrawn(old self, title))
   }
 
-  if only is some(title) {
-    if not @withdrawn_from.has(title) { @withdrawn_from[title] = now }
-  } else if @withdrawn is none {
-    @withdrawn = now
+  match scope {
+    :every_title => if @withdrawn is none { @withdrawn = now }
+    :title(title) => if not @withdrawn_from.has(title) { @withdrawn_from[title] = now }
   }
 }

@@ -62,8 +62,12 @@ pub spec fn is_withdrawn(story: Story, title: Name) -> Bool {
   story.withdrawn is not none or story.withdrawn_from.has(title)
 }
 
-pub spec fn is_covered(withdrawals: [Withdrawal], title: Name) -> Bool {
-  any withdrawal in withdrawals { withdrawal.only is none or withdrawal.only == title }
+spec fn is_in_scope(scope: Scope, title: Name) -> Bool {
+  scope == :every_title or scope == :title(title)
+}
+
+pub spec fn is_covered(scopes: [Scope], title: Name) -> Bool {
+  any scope in scopes { is_in_scope(scope, title) }
 }
 
 pub spec fn was_named(story: Story, title: Name) -> Bool {
