@@ -1,8 +1,8 @@
 // An update becomes the current plan.
-import server/scenarios { power_loss, write_file }
+import server/scenarios { power_loss }
 import ./newsroom {
-  catch_up_at, kill_at_each_point, listing, refusal, schedule_plan, set_clock, shown_in,
-  submit_plan, succeed, versions_at, versions_shown, with_update, write_update,
+  catch_up_at, kill_at_each_point, listing, refusal, schedule_plan, set_clock, shown_in, succeed,
+  versions_at, versions_shown, with_update, write_update,
 }
 import ./samples { expiring, update_plan }
 

@@ -3,9 +3,9 @@ import sim
 import tasks
 import server/scenarios { power_loss, set_disk_fault, start_command, wait, write_file }
 import ./newsroom {
-  catch_up_at, catch_up_with_damaged_record, contents, delete, embargo, kill_at_each_point, refusal,
-  schedule_plan, set_clock, shown_in, submit_plan, succeed, versions_at, versions_shown,
-  with_update, write_update,
+  catch_up_at, catch_up_with_damaged_record, embargo, kill_at_each_point, put_record, refusal,
+  saved_record, schedule_plan, set_clock, shown_in, submit_plan, succeed, versions_at,
+  versions_shown, with_update, write_update,
 }
 import ./samples { budget_plan, expiring, preview_plan, update_plan }
 
@@ -24,9 +24,9 @@ fn with_switch_due(current: Str = preview_plan, scene: fn()) {
 
 // Leaves what a catch-up does if it's killed between the Herald's switch and its save.
 fn switch_unrecorded() {
-  saved = contents("site/private/records/budget.json")
+  saved = saved_record()
   _ = succeed("catch-up")
-  write_file("site/private/records/budget.json", saved)
+  put_record(saved)
 }
 
 // Stops the catch-up before each of its file operations in turn, and looks at the site meanwhile.
@@ -122,10 +122,10 @@ test "nor does the title go back if the clock does" {
 
 test "nor if the story comes down for a damaged record, and an older one is restored" {
   with_update(scene: () => {
-    older = contents("site/private/records/budget.json")
+    older = saved_record()
     for time in ["12:30", "14:31"] { _ = catch_up_at(time) }
     catch_up_with_damaged_record()
-    write_file("site/private/records/budget.json", older)
+    put_record(older)
     expect refusal("cancel budget").contains("already shown")
     expect versions_at("14:32") == "full - -" and versions_at("16:33") == "full full full"
   })
@@ -172,11 +172,11 @@ test "wherever a switch is stuck, a withdrawal succeeds, and holds when the swit
 
 test "a withdrawal from an added title holds, though the record is damaged or older" {
   with_update(scene: () => {
-    older = contents("site/private/records/budget.json")
+    older = saved_record()
     for time in ["12:30", "15:00"] { _ = catch_up_at(time) }
-    write_file("site/private/records/budget.json", each("", older))
+    put_record(each("", older))
     expect embargo("withdraw budget --title sun").exit_code == 0 and shown_in("sun") == ""
-    write_file("site/private/records/budget.json", older)
+    put_record(older)
 
     // The head start begins again, since the record doesn't have its time.
     _ = catch_up_at("15:01")

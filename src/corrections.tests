@@ -1,6 +1,6 @@
 // Submitting a story again.
 import sim
-import server/scenarios { power_loss, read_file, write_file }
+import server/scenarios { power_loss, write_file }
 import ./newsroom {
   catch_up_at, contents, early_picture, embargo, no_picture, refusal, set_mode, shown_in,
   stored_files, submit_plan, succeed, with_site,

@@ -1,8 +1,8 @@
 import server/scenarios { main_host, read_file, remove_file, run_command, write_file }
 import ./main
 import ./newsroom {
-  catch_up_at, contents, early_picture, embargo, refusal, revision_path, shown_in, stored_files,
-  submit_plan, succeed, with_site, write_draft,
+  catch_up_at, contents, early_picture, embargo, put_record, record_path, refusal, revision_path,
+  shown_in, stored_files, submit_plan, succeed, with_site, write_draft,
 }
 import ./samples { budget_plan }
 
@@ -24,7 +24,7 @@ test "submit refuses a missing file, a wrong plan or an unknown title, and saves
     expect refusal("submit draft").contains("a head start has to be longer than 0s")
     write_file("draft/plan.json", budget_plan.replace("post", "psot"))
     expect refusal("submit draft").contains("the site has no title psot")
-    expect read_file("site/private/records/budget.json") is none
+    expect read_file(record_path().display()) is none
   })
 }
 
@@ -116,7 +116,7 @@ test "a story that isn't out yet is withdrawn for good, though its record is dam
   with_site(() => {
     write_draft("trial", "trial", ["herald"])
     expect succeed("submit trial") == "trial: submitted revision 1\n"
-    write_file("site/private/records/trial.json", "\{")
+    put_record("\{", "trial")
     outcome = embargo("withdraw trial")
     expect outcome.exit_code == 0 and outcome.stdout == "trial: withdrawn from every title\n"
     expect refusal("submit trial").contains("withdrawn")

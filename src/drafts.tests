@@ -2,7 +2,9 @@
 import io
 import sim
 import server/scenarios { main_host, write_file }
-import ./newsroom { contents, embargo, listing, revision_path, submit_plan, with_site }
+import ./newsroom {
+  contents, embargo, listing, revision_path, saved_record, submit_plan, with_site,
+}
 import ./samples { logo_plan }
 
 with scenarios
@@ -26,14 +28,12 @@ fn save_next(file: Str, way: Way) {
 // Returns the files that were stored as `save_next` left them. The plan is in the record.
 fn stored_as_next() -> List<Text> {
   var files = List<Text>()
-  if contents("site/private/records/budget.json").contains("T16:00") { files.push("plan.json") }
+  if saved_record().contains("T16:00") { files.push("plan.json") }
   folder = revision_path(2)
   files + sources.filter(file => contents("{folder}/{file}") == "later {file}")
 }
 
-fn site_state() -> (Text, Text) {
-  (listing("site"), contents("site/private/records/budget.json"))
-}
+fn site_state() -> (Text, Text) { (listing("site"), saved_record()) }
 
 test "whenever its folder changes, a story is stored as it was at one moment, or not at all" {
   set_time_limit(120s)

@@ -1,7 +1,7 @@
 import server/scenarios { write_file }
 import ./newsroom {
-  catch_up_at, contents, delete, early_picture, late_picture, no_picture, put_link, refusal,
-  set_clock, shown_in, submit_plan, with_site,
+  catch_up_at, contents, damage_record, delete, early_picture, late_picture, no_picture, put_link,
+  refusal, set_clock, shown_in, submit_plan, with_site,
 }
 import ./samples { budget_plan }
 
@@ -100,7 +100,7 @@ test "a story with a damaged record comes down, and doesn't hold up the others" 
   with_site(() => {
     submit_plan(budget_plan.replace("budget", "arts"))
     _ = catch_up_at("10:00")
-    write_file("site/private/records/arts.json", "")
+    damage_record("arts")
     submit_plan()
     expect refusal("catch-up").contains("is damaged")
     expect shown_in("herald") == early_picture

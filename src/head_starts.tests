@@ -2,8 +2,8 @@
 import sim
 import server/scenarios { becomes_true, consistently, kill, start_command }
 import ./newsroom {
-  catch_up_at, catch_up_with_damaged_record, contents, delete, early_picture, embargo, put_link,
-  refusal, revision_path, set_clock, shown_in, submit_plan, succeed, with_site,
+  catch_up_at, catch_up_with_damaged_record, delete, early_picture, embargo, put_link, refusal,
+  revision_path, saved_record, set_clock, shown_in, submit_plan, succeed, with_site,
 }
 import ./samples { budget_plan }
 
@@ -121,10 +121,10 @@ test "a break that can't be mended is only saved once" {
   with_lead_out(scene: () => {
     delete("{revision_path(1)}/table.csv")
     _ = refusal("catch-up")
-    saved = contents("site/private/records/budget.json")
+    saved = saved_record()
     set_clock("11:30")
     _ = refusal("catch-up")
-    expect contents("site/private/records/budget.json") == saved and shown_in("post") == ""
+    expect saved_record() == saved and shown_in("post") == ""
   })
 }
 

@@ -1,7 +1,7 @@
 // A title's folder that has been moved elsewhere, with a link in its place.
-import server/scenarios { write_file }
+import server/scenarios
 import ./newsroom {
-  catch_up_at, embargo, link_title, refusal, shown_in, submit_plan, succeed, while_locked,
+  catch_up_at, damage_record, link_title, refusal, shown_in, submit_plan, succeed, while_locked,
   with_site, write_draft,
 }
 import ./samples { preview_plan }
@@ -16,8 +16,6 @@ fn with_post_linked(scene: fn()) {
     scene()
   })
 }
-
-fn damage_record() { write_file("site/private/records/budget.json", "") }
 
 test "withdraw names a linked title, though the record is damaged" {
   with_post_linked(() => {

@@ -3,18 +3,14 @@ import server/scenarios {
   becomes_true, main_host, move_clock, power_loss, start_command, wait, write_file,
 }
 import ./newsroom {
-  catch_up_at, contents, delete, delete_marks, early_picture, embargo, kill_at_each_point, put_link,
-  refusal, set_mode, shown_in, submit_plan, succeed, while_locked, with_site,
+  catch_up_at, damage_record, delete, delete_marks, delete_record, early_picture, embargo,
+  kill_at_each_point, put_link, put_record, refusal, saved_record, set_mode, shown_in, submit_plan,
+  succeed, while_locked, with_site,
 }
 import ./samples { at, budget_plan }
 import ./site { Site }
 
 with scenarios
-
-const record = "site/private/records/budget.json"
-
-fn saved_record() -> Text { contents("site/private/records/budget.json") }
-fn delete_record() { delete("site/private/records/budget.json") }
 
 test "an older copy of its record doesn't bring a withdrawn story back" {
   with_site(() => {
@@ -22,7 +18,7 @@ test "an older copy of its record doesn't bring a withdrawn story back" {
     _ = catch_up_at("10:00")
     older = saved_record()
     _ = succeed("withdraw budget")
-    write_file(record, older)
+    put_record(older)
     expect catch_up_at("12:00").is_empty() and shown_in("herald") == ""
     expect succeed("status").contains("herald/budget: withdrawn at 2027-03-01T10:00:00Z")
   })
@@ -32,7 +28,7 @@ test "a withdrawn story can't be submitted once its record is deleted or damaged
   with_site(() => {
     submit_plan()
     _ = succeed("withdraw budget")
-    if each(true, false) { delete_record() } else { write_file(record, "") }
+    if each(true, false) { delete_record() } else { damage_record() }
     expect refusal("submit draft").contains("has been withdrawn for good")
   })
 }
@@ -51,7 +47,7 @@ test "a record from before a title was added doesn't leave the story up there" {
     submit_plan()
     for time in ["10:00", "11:01"] { _ = catch_up_at(time) }
     write_file("site/public/globe/budget/index.html", "first index.html")  // This is its own.
-    write_file(record, older)
+    put_record(older)
     expect succeed("status").ends_with("post/budget: not in the plan, OVERDUE for a takedown\n")
     _ = embargo(each("withdraw budget", "withdraw budget --title post", "catch-up"))
     expect shown_in("post") == "" and shown_in("globe") == "budget budget/index.html"
@@ -66,7 +62,7 @@ fn restore_record_without_post(has_marks: Bool) {
   for time in ["10:00", "11:01"] { _ = catch_up_at(time) }
   if not has_marks { delete_marks() }
   power_loss()
-  write_file(record, older)
+  put_record(older)
 }
 
 test "nor does submitting it again without that title, wherever that's killed" {
@@ -107,7 +103,7 @@ test "a catch-up marks the titles that only the record has" {
     submit_plan()
     delete_marks()
     _ = succeed("catch-up")
-    write_file(record, older)
+    put_record(older)
     write_file("site/public/post/budget/index.html", "")
     _ = succeed("withdraw budget --title post")
     expect shown_in("post") == ""
@@ -128,7 +124,7 @@ test "a catch-up protects a withdrawal that's only in the record, even without t
     move_clock(3h)
     _ = embargo("catch-up")
     power_loss()
-    write_file(record, older)
+    put_record(older)
     expect succeed("status").contains("herald/budget: withdrawn at 2027-03-01T09:00:00Z")
   })
 }
@@ -192,11 +188,11 @@ fn History.take_step(edit self, step: Step) {
     :submit if @confirmed.has(none) => expect refusal("submit draft").contains("withdrawn for good")
     :submit => if embargo("submit draft").exit_code == 0 { @state = :readable }
     :restore_record(version) => {
-      write_file(record, @versions[Int(version) % @versions.size])
+      put_record(@versions[Int(version) % @versions.size])
       @state = :readable
     }
     :damage_record => {
-      write_file(record, "")
+      damage_record()
       @state = :damaged
     }
     :delete_record => {

@@ -123,12 +123,22 @@ pub fn catch_up_at(time_of_day: Str) -> List<Text> {
   succeed("catch-up").lines().map(line => copy line)
 }
 
+pub fn record_path(story: Str = "budget") -> Path { "site/private/records/{story}.json" }
+pub fn saved_record() -> Text { contents(record_path()) }
+
+pub fn put_record(text: Str, story: Str = "budget") {
+  write_file(record_path(story).display(), text)
+}
+
+pub fn damage_record(story: Str = "budget") { put_record("", story) }
+pub fn delete_record() { delete(record_path()) }
+
 // The record is restored afterward.
 pub fn catch_up_with_damaged_record() {
-  saved = contents("site/private/records/budget.json")
-  write_file("site/private/records/budget.json", "")
+  saved = saved_record()
+  damage_record()
   expect refusal("catch-up").contains("is damaged")
-  write_file("site/private/records/budget.json", saved)
+  put_record(saved)
 }
 
 // Returns everything in a title's public folder, even what's hidden, as in "a a/index.html".

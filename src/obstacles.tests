@@ -1,14 +1,13 @@
 // Trouble in one place, which mustn't keep the rules from holding everywhere else.
 import io
 import sim
-import tasks
 import server/scenarios {
   becomes_true, checkpoint, main_host, power_loss, set_disk_fault, start_command, wait, write_file,
 }
 import ./newsroom {
-  catch_up_at, contents, delete, early_picture, embargo, kill_at_each_point, late_picture, move,
-  no_picture, put_link, put_unremovable, refusal, set_clock, set_mode, shown_in, submit_plan,
-  succeed, while_locked, with_site,
+  catch_up_at, contents, damage_record, delete, early_picture, embargo, kill_at_each_point,
+  late_picture, move, no_picture, put_link, put_record, put_unremovable, refusal, saved_record,
+  set_clock, set_mode, shown_in, submit_plan, succeed, while_locked, with_site,
 }
 import ./samples { budget_plan }
 
@@ -167,11 +166,11 @@ fn expect_to_last(scope: Scope) {
 test "a story is withdrawn though its record is damaged" {
   with_story_out(() => {
     scope = each(Scope.all)
-    saved = contents("site/private/records/budget.json")
-    write_file("site/private/records/budget.json", "")
+    saved = saved_record()
+    damage_record()
     withdraw_in_time(scope)
     expect shown_in("post") == scope.left_in_post
-    write_file("site/private/records/budget.json", saved)
+    put_record(saved)
     expect_to_last(scope)
   })
 }
@@ -214,11 +213,11 @@ test "a story is withdrawn though its lock can't be made" {
 test "with a damaged record, any title of the site is accepted, and no other" {
   with_story_out(() => {
     _ = succeed("init sun")
-    saved = contents("site/private/records/budget.json")
-    write_file("site/private/records/budget.json", "")
+    saved = saved_record()
+    damage_record()
     expect refusal("withdraw budget --title psot").contains("the site has no title psot")
     expect embargo("withdraw budget --title sun").exit_code == 0
-    write_file("site/private/records/budget.json", saved)
+    put_record(saved)
     expect succeed("status").ends_with("sun/budget: withdrawn at 2027-03-01T11:01:00Z\n")
     submit_plan(budget_plan.replace("post", "sun"))
     _ = catch_up_at("12:00")

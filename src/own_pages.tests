@@ -1,7 +1,7 @@
 // A title that no plan of a story has named, and that has a page of the same name.
 import server/scenarios { read_file, write_file }
 import ./newsroom {
-  catch_up_at, contents, delete, early_picture, embargo, kill_at_each_point, put_link, refusal,
+  catch_up_at, delete, early_picture, embargo, kill_at_each_point, put_link, refusal, saved_record,
   shown_in, stored_files, submit_plan, succeed, with_site,
 }
 import ./samples { budget_plan }
@@ -29,10 +29,10 @@ test "a title that joins the site keeps its page, and nothing reports it" {
 
 test "a correction can't add a title that has a page of the story's name" {
   with_own_page(() => {
-    record = contents("site/private/records/budget.json")
+    record = saved_record()
     write_file("draft/plan.json", budget_plan.replace("herald", "sun"))
     expect refusal("submit draft").contains(`"sun" already has something named budget`)
-    expect contents("site/private/records/budget.json") == record
+    expect saved_record() == record
     expect not stored_files().contains("2/index.html")
   })
 }
@@ -71,7 +71,7 @@ test "a correction that isn't saved doesn't name its titles" {
     submit_plan()
     write_file("draft/plan.json", budget_plan.replace("herald", "sun"))
     kill_at_each_point("submit draft", 300)
-    if contents("site/private/records/budget.json").contains("sun") { return }
+    if saved_record().contains("sun") { return }
     write_file(own_page, "the Sun's own")
     _ = succeed("withdraw budget")
     expect read_file(own_page) == "the Sun's own"

@@ -1,17 +1,20 @@
 import io
 import tasks
-import server/scenarios { main_host, wait, write_file }
-import ./newsroom { contents, embargo, set_clock, shown_in, submit_plan, succeed, with_site }
+import server/scenarios { main_host, wait }
+import ./newsroom {
+  embargo, put_record, record_path, saved_record, set_clock, shown_in, submit_plan, succeed,
+  with_site,
+}
 
 with scenarios
 
 test "a command that waits for a story's lock sees a withdrawal that was saved meanwhile" {
   with_site(() => {
     submit_plan()
-    submitted = contents("site/private/records/budget.json")
+    submitted = saved_record()
     _ = succeed("withdraw budget")
-    withdrawn = contents("site/private/records/budget.json")
-    write_file("site/private/records/budget.json", submitted)
+    withdrawn = saved_record()
+    put_record(submitted)
     set_clock("10:00")
 
     command = each("catch-up", "submit draft", "withdraw budget --title post")
@@ -19,7 +22,7 @@ test "a command that waits for a story's lock sees a withdrawal that was saved m
       () => main_host().run_function(() => {
         _lock = io.lock("site/private/stories/budget/") catch e { panic("{e}") }
         _ = tasks.sleep(3s)
-        io.save("site/private/records/budget.json", withdrawn) catch e { panic("{e}") }
+        io.save(record_path(), withdrawn) catch e { panic("{e}") }
       }),
       () => {
         wait(1s)

@@ -1,16 +1,17 @@
 // A story that went up just before a crash, so that its record doesn't say so.
 import sim
-import server/scenarios { main_host, write_file }
+import server/scenarios { main_host }
 import ./newsroom {
-  catch_up_at, contents, embargo, set_clock, shown_in, submit_plan, succeed, with_site,
+  catch_up_at, embargo, put_record, saved_record, set_clock, shown_in, submit_plan, succeed,
+  with_site,
 }
 
 with scenarios
 
 // Leaves what a catch-up does if it's killed between putting the story up and saving the time.
 fn publish_unrecorded() {
-  saved = contents("site/private/records/budget.json")
-  if embargo("catch-up").exit_code == 0 { write_file("site/private/records/budget.json", saved) }
+  saved = saved_record()
+  if embargo("catch-up").exit_code == 0 { put_record(saved) }
 }
 
 test "a correction doesn't lose a publication whose time wasn't saved" {

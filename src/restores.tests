@@ -2,21 +2,17 @@
 import sim
 import server/scenarios { write_file }
 import ./newsroom {
-  contents, delete, embargo, listing, move, refusal, revision_path, set_clock, succeed,
-  versions_shown, with_site, write_update,
+  damage_record, delete_record, embargo, listing, move, put_record, refusal, revision_path,
+  saved_record, set_clock, succeed, versions_shown, with_site, write_update,
 }
 import ./samples { expiring, preview_plan }
 
 with scenarios
 
-const record = "site/private/records/budget.json"
-
-fn saved_record() -> Text { contents("site/private/records/budget.json") }
-
 fn damage_and_delete_record() {
-  write_file(record, "")
+  damage_record()
   _ = refusal("catch-up")
-  delete("site/private/records/budget.json")
+  delete_record()
 }
 
 const due_plan: Text = preview_plan.replace("table.csv", "speech.txt")
@@ -52,10 +48,10 @@ test "a record doesn't publish an update that was scheduled while an older one w
     monday = saved_record()
     hand_in("submit", due_plan, "B")
     tuesday = saved_record()
-    write_file(record, monday)
+    put_record(monday)
     _ = refusal("catch-up")
     hand_in("schedule", secret_plan, "C")
-    write_file(record, tuesday)
+    put_record(tuesday)
     expect_down_until_submitted()
   })
 }
@@ -65,7 +61,7 @@ test "nor a story that was submitted while it was deleted" {
     backup = saved_record()
     damage_and_delete_record()
     hand_in("submit", secret_plan, "C")
-    write_file(record, backup)
+    put_record(backup)
     expect_down_until_submitted()
   })
 }
@@ -76,7 +72,7 @@ test "files that are gone are reported before their embargo, and until the story
     hand_in("submit", plan.replace("T09", "T11"), "B")
     backup = saved_record()
     hand_in("submit", secret_plan, "C")
-    write_file(record, backup)
+    put_record(backup)
     expect refusal("catch-up") == "embargo: budget: its files are gone, so submit it again\n"
     if each(true, false) { set_clock("13:00") } else { _ = succeed("withdraw budget") }
     _ = succeed("catch-up")
@@ -88,7 +84,7 @@ test "an update whose files are gone is reported, and the current version stays 
     hand_in("schedule", secret_plan, "B")
     backup = saved_record()
     hand_in("schedule", secret_plan, "C")
-    write_file(record, backup)
+    put_record(backup)
     expect refusal("catch-up").starts_with("embargo: budget: its update's files are gone")
     _ = succeed(each("schedule update", "cancel budget"))
     expect succeed("catch-up") == "" and versions_shown() == "A A -"
@@ -99,7 +95,7 @@ test "an update whose files are gone is reported, and the current version stays 
 fn store_by_number() {
   move(revision_path(1), "site/private/stories/budget/revisions/1")
   saved = saved_record()
-  write_file(record, saved.lines().filter(line => not line.contains("stored_in")).join("\n"))
+  put_record(saved.lines().filter(line => not line.contains("stored_in")).join("\n"))
 }
 
 test "an earlier release's story stays up, and its backup publishes nothing that came later" {
@@ -111,7 +107,7 @@ test "an earlier release's story stays up, and its backup publishes nothing that
     expect succeed("catch-up") == "" and versions_shown() == "A A -"
     damage_and_delete_record()
     hand_in("submit", secret_plan, "C")
-    write_file(record, backup)
+    put_record(backup)
     expect_down_until_submitted()
   })
 }
@@ -128,7 +124,7 @@ test "whenever a record is restored during a submission, no plan gets another's 
       operation,
       1m,
       () => embargo("submit update"),
-      _ => write_file(record, backup),
+      _ => put_record(backup),
     )
     if operation == most_operations { expect seen is none }  // So no operation was left out.
     _ = embargo("catch-up")
@@ -168,7 +164,7 @@ fn History.hand_in(edit self, is_update: Bool, delay: Delay) {
 fn History.suffer(edit self, mishap: Mishap?) {
   @back_up()
   match mishap {
-    some(:restore(backup)) => write_file(record, @backups[Int(backup) % @backups.size])
+    some(:restore(backup)) => put_record(@backups[Int(backup) % @backups.size])
     some(:damage_and_delete) => damage_and_delete_record()
     some(:cancel) => _ = embargo("cancel budget")
     some(:an_hour) => {

@@ -1,10 +1,8 @@
 // When `withdraw` exits with 0, the story is gone from every title that was asked for.
-import server/scenarios {
-  CommandResult, checkpoint, power_loss, run_command, set_disk_fault, write_file,
-}
+import server/scenarios { CommandResult, checkpoint, power_loss, run_command, set_disk_fault }
 import ./newsroom {
-  contents, delete, delete_marks, embargo, link_title, listing, move, set_mode, shown_in,
-  submit_plan, succeed, while_locked, with_site, write_draft,
+  damage_record, delete, delete_marks, embargo, link_title, listing, move, put_record, saved_record,
+  set_mode, shown_in, submit_plan, succeed, while_locked, with_site, write_draft,
 }
 
 with scenarios
@@ -51,8 +49,6 @@ test "no command takes two sites" {
   })
 }
 
-const record = "site/private/records/budget.json"
-
 type Title = herald | post | sun | mail | globe | star
 type Trouble = damaged_record | stuck_lock | full_disk
 
@@ -81,10 +77,10 @@ fn despite(trouble: Trouble?, scene: concurrent fn()) {
     none => scene()
     some(:stuck_lock) => while_locked(["budget"], scene)
     some(:damaged_record) => {
-      saved = contents("site/private/records/budget.json")
-      write_file(record, "")
+      saved = saved_record()
+      damage_record()
       scene()
-      write_file(record, saved)
+      put_record(saved)
     }
     some(:full_disk) => {
       set_disk_fault(:full, optional: true)
@@ -113,7 +109,7 @@ test "whatever the trouble, the story goes for good from just the titles that ar
 ) {
   set_time_limit(120s)
   with_story_out(() => {
-    older = contents("site/private/records/budget.json")
+    older = saved_record()
     despite(trouble, () => {
       outcome = withdraw_in_time(asked)
       expect outcome.exit_code == 0
@@ -122,7 +118,7 @@ test "whatever the trouble, the story goes for good from just the titles that ar
     })
 
     power_loss()
-    write_file(record, older)
+    put_record(older)
     expect succeed("catch-up") == ""
     expect_gone_from(asked)
   })

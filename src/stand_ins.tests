@@ -2,8 +2,8 @@
 import server/scenarios { start_command, wait, write_file }
 import ./main
 import ./newsroom {
-  catch_up_at, contents, embargo, listing, pictures_in, schedule_plan, set_clock, shown_in,
-  stored_files, submit_plan, succeed, with_site, with_stand_ins,
+  catch_up_at, contents, embargo, pictures_in, schedule_plan, set_clock, shown_in, stored_files,
+  submit_plan, succeed, with_stand_ins,
 }
 import ./samples { budget_plan, logo_plan, mutual_plan, standing_in }
 

@@ -1,7 +1,7 @@
 // Scheduling, replacing and canceling an update, and correcting the current version meanwhile.
-import server/scenarios { main_host, read_file, write_file }
+import server/scenarios { main_host, write_file }
 import ./newsroom {
-  catch_up_at, contents, embargo, listing, no_picture, refusal, revision_path, schedule_plan,
+  catch_up_at, contents, embargo, listing, no_picture, revision_path, saved_record, schedule_plan,
   set_clock, shown_in, stored_files, submit_plan, succeed, versions_at, versions_shown, with_site,
   with_update, write_update,
 }
@@ -10,10 +10,10 @@ import ./samples { budget_plan, expiring, preview_plan, update_plan }
 with scenarios
 
 fn expect_refusal(arguments: Str, reason: Str) {
-  before = (listing("site"), contents("site/private/records/budget.json"))
+  before = (listing("site"), saved_record())
   outcome = embargo(arguments)
   expect outcome.exit_code == 1 and outcome.stdout == "" and outcome.stderr.contains(reason)
-  expect (listing("site"), contents("site/private/records/budget.json")) == before
+  expect (listing("site"), saved_record()) == before
 }
 
 test "updates are numbered along with submissions, and only the two versions are kept" {
