@@ -88,7 +88,7 @@ test "wherever the last switch is killed, the update becomes the current plan" {
   with_update(scene: () => {
     for time in ["12:30", "14:31"] { _ = catch_up_at(time) }
     set_clock("15:00")
-    kill_at_each_point("catch-up", 350)
+    _ = kill_at_each_point("catch-up", 350)
     if each(false, true) { power_loss() }
     expect versions_at("15:10") == "full full full"
     expect not succeed("status").contains("update:")

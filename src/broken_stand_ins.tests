@@ -1,12 +1,11 @@
 // Stuck commands, kills and failing disks while a picture and its stand-in change places.
-import sim
 import tasks
 import server/scenarios {
   becomes_true, power_loss, set_disk_fault, start_command, wait, write_file,
 }
 import ./newsroom {
-  catch_up_at, delete, embargo, kill_at_each_point, pictures_in, put_link, refusal, set_clock,
-  shown_in, succeed, while_locked, with_stand_ins,
+  catch_up_at, delete, embargo, kill_at_each_point, pause_at_each_point, pictures_in, put_link,
+  refusal, set_clock, shown_in, succeed, while_locked, with_stand_ins,
 }
 import ./samples { budget_plan, logo_plan, mutual_plan }
 
@@ -34,18 +33,12 @@ const most_operations = 350
 // Stops the correction before each of its file operations in turn, and catches up meanwhile.
 fn pictures_during_correction(plan: Str, time_of_day: Str) -> Text? {
   write_file("draft/plan.json", plan)
-  operation = each(1..=most_operations)
-  (_, seen) = sim.pause_at_file_operation(
-    operation,
-    5m,
-    () => embargo("submit draft"),
-    _ => {
-      set_clock(time_of_day)
-      _ = embargo("catch-up")
-      pictures_in("herald")
-    },
-  )
-  if operation == most_operations { expect seen is none }  // So no operation was left out.
+  (_, seen) = pause_at_each_point("submit draft", most_operations, () => {
+    set_clock(time_of_day)
+    _ = embargo("catch-up")
+    pictures_in("herald")
+  })
+
   seen
 }
 
@@ -95,7 +88,7 @@ test "wherever the change is killed, the story stays up, and catch-up finishes i
   set_time_limit(120s)
   with_stand_ins(logo_plan, () => {
     set_clock("14:00")
-    kill_at_each_point("catch-up", most_operations)
+    _ = kill_at_each_point("catch-up", most_operations)
     expect shown_in("herald").contains("index.html")
     expect succeed("status").contains("herald/budget: released, OVERDUE")
       == (pictures_in("herald") != "first logo.jpg, first late.jpg")

@@ -1,11 +1,10 @@
 // Kills, power cuts, failing disks and other commands in the middle of a switch.
-import sim
 import tasks
 import server/scenarios { power_loss, set_disk_fault, start_command, wait, write_file }
 import ./newsroom {
-  catch_up_at, catch_up_with_damaged_record, embargo, kill_at_each_point, put_record, refusal,
-  saved_record, schedule_plan, set_clock, shown_in, submit_plan, succeed, versions_at,
-  versions_shown, with_update, write_update,
+  catch_up_at, catch_up_with_damaged_record, embargo, kill_at_each_point, pause_at_each_point,
+  put_record, refusal, saved_record, schedule_plan, set_clock, shown_in, submit_plan, succeed,
+  versions_at, versions_shown, with_update, write_update,
 }
 import ./samples { budget_plan, expiring, preview_plan, update_plan }
 
@@ -31,14 +30,12 @@ fn switch_unrecorded() {
 
 // Stops the catch-up before each of its file operations in turn, and looks at the site meanwhile.
 fn meanwhile(look: concurrent fn() -> Bool) -> Bool? {
-  operation = each(1..=most_operations)
-  (stuck, seen) = sim.pause_at_file_operation(operation, 5m, () => embargo("catch-up"), _ => look())
+  (stuck, seen) = pause_at_each_point("catch-up", most_operations, look)
 
   // A swap fails if the folder comes down just before it, and is left to the next look.
   expect stuck.exit_code == 0
     or (shown_in("herald") == ""
       and stuck.stderr.ends_with(`herald/budget": no such file or folder` + "\n"))
-  if operation == most_operations { expect seen is none }  // So no operation was left out.
   seen
 }
 
@@ -57,7 +54,7 @@ test "readers see one whole version at every point of a switch" {
 test "wherever a switch is killed, the title never goes back, and the head start is kept" {
   set_time_limit(120s)
   with_switch_due(scene: () => {
-    kill_at_each_point("catch-up", most_operations)
+    _ = kill_at_each_point("catch-up", most_operations)
     has_switched = versions_shown() == "full first -"
     expect succeed("status").contains("herald/budget: ") != has_switched
     match each(0..3) {

@@ -1,6 +1,5 @@
 // Kills, power cuts and failing disks in the middle of a command.
-import sim
-import server/scenarios { kill, power_loss, set_disk_fault, write_file }
+import server/scenarios { power_loss, set_disk_fault, write_file }
 import ./newsroom {
   catch_up_at, contents, early_picture, embargo, kill_at_each_point, no_picture, refusal, set_clock,
   shown_in, submit_plan, succeed, with_site,
@@ -15,17 +14,7 @@ test "a kill at any point shows no part of a story, and loses neither head start
   with_site(() => {
     submit_plan()
     set_clock("11:00")
-    operation = each(1..=most_operations)
-    (killed, seen) = sim.pause_at_file_operation(
-      operation,
-      1m,
-      () => embargo("catch-up"),
-      _ => {
-        kill()
-        true
-      },
-    )
-    if operation == most_operations { expect seen is none }  // So no operation was left out.
+    killed = kill_at_each_point("catch-up", most_operations)
     expect shown_in("herald") == "" or shown_in("herald") == early_picture
     expect shown_in("post") == ""
 
@@ -123,7 +112,7 @@ test "a killed withdrawal that catch-up has finished isn't undone by a power cut
   with_site(() => {
     submit_plan()
     _ = catch_up_at("10:00")
-    kill_at_each_point("withdraw budget", 120)
+    _ = kill_at_each_point("withdraw budget", 120)
     _ = catch_up_at("10:01")
     was_down = shown_in("herald") == ""
     power_loss()
@@ -136,7 +125,7 @@ test "a killed withdrawal that was run again isn't undone by a power cut" {
   with_site(() => {
     submit_plan()
     _ = catch_up_at("10:00")
-    kill_at_each_point("withdraw budget", 120)
+    _ = kill_at_each_point("withdraw budget", 120)
     _ = succeed("withdraw budget")
     power_loss()
     expect shown_in("herald") == ""
@@ -150,7 +139,7 @@ test "whatever finishes a killed change of terms, a power cut doesn't undo it" {
     _ = catch_up_at("10:00")
     write_file("draft/plan.json", budget_plan.replace("T10:00", "T12:00"))
     (command, length) = each(("withdraw budget --title herald", 120), ("submit draft", 260))
-    kill_at_each_point(command, length)
+    _ = kill_at_each_point(command, length)
     finisher = each(command, "catch-up")
     _ = succeed(finisher)
     settled = shown_in("herald")

@@ -1,9 +1,9 @@
 // A story's folder that changes while it's being handed in.
 import io
-import sim
 import server/scenarios { main_host, write_file }
 import ./newsroom {
-  contents, embargo, listing, revision_path, saved_record, submit_plan, with_site,
+  contents, listing, pause_at, pause_at_each_point, revision_path, saved_record, submit_plan,
+  with_site,
 }
 import ./samples { logo_plan }
 
@@ -46,15 +46,11 @@ test "whenever its folder changes, a story is stored as it was at one moment, or
       each("plan.json table.csv", "index.html late.jpg", "early.jpg logo.jpg").words().list()
     most_operations = 150
     operation = each(1..=most_operations)
-    (outcome, was_saved) = sim.pause_at_file_operation(
-      operation,
-      1m,
-      () => embargo(command),
-      _ => {
-        for file in changed { save_next(file, way) }
-        site_state().1 != before.1
-      },
-    )
+    (outcome, was_saved) = pause_at(operation, command, () => {
+      for file in changed { save_next(file, way) }
+      site_state().1 != before.1
+    })
+
     if operation == most_operations { expect was_saved == true }  // So all of the copy was tried.
     if outcome.exit_code == 0 {
       expect stored_as_next().is_empty() or stored_as_next().join(" ") == changed.join(" ")
@@ -68,15 +64,7 @@ test "whenever its folder changes, a story is stored as it was at one moment, or
 
 test "a change to a file that the plan doesn't name is no reason to refuse a story" {
   with_site(() => {
-    most_operations = 220
-    operation = each(1..=most_operations)
-    (outcome, seen) = sim.pause_at_file_operation(
-      operation,
-      1m,
-      () => embargo("submit draft"),
-      _ => save_next("notes.txt", :replace),
-    )
-    if operation == most_operations { expect seen is none }  // So no operation was left out.
+    (outcome, _) = pause_at_each_point("submit draft", 220, () => save_next("notes.txt", :replace))
     expect outcome.exit_code == 0
   })
 }

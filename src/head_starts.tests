@@ -1,9 +1,8 @@
 // A lead that comes down during its head start.
-import sim
-import server/scenarios { becomes_true, consistently, kill, start_command }
+import server/scenarios { becomes_true, consistently, start_command }
 import ./newsroom {
-  catch_up_at, catch_up_with_damaged_record, delete, early_picture, embargo, put_link, refusal,
-  revision_path, saved_record, set_clock, shown_in, submit_plan, succeed, with_site,
+  catch_up_at, catch_up_with_damaged_record, delete, early_picture, kill_at_each_point, put_link,
+  refusal, revision_path, saved_record, set_clock, shown_in, submit_plan, succeed, with_site,
 }
 import ./samples { budget_plan }
 
@@ -132,17 +131,7 @@ test "a kill at any point of the lead's return doesn't hide that it was down" {
   with_lead_out(scene: () => {
     damage_record_at("10:01")
     set_clock("11:00")
-    operation = each(1..=most_operations)
-    (_, seen) = sim.pause_at_file_operation(
-      operation,
-      1m,
-      () => embargo("catch-up"),
-      _ => {
-        kill()
-        true
-      },
-    )
-    if operation == most_operations { expect seen is none }  // So no operation was left out.
+    _ = kill_at_each_point("catch-up", most_operations)
     expect_post_to_wait(["11:10", "11:59", "12:11"])
   })
 }

@@ -71,7 +71,7 @@ test "nor does submitting it again without that title, wherever that's killed" {
     restore_record_without_post(has_marks: each(true, false))
     write_file("site/public/globe/budget/index.html", "first index.html")  // This is its own.
     write_file("draft/plan.json", budget_plan.replace("post", "sun"))
-    kill_at_each_point("submit draft", 400)
+    _ = kill_at_each_point("submit draft", 400)
     _ = succeed("withdraw budget")
     expect shown_in("post") == "" and shown_in("globe") == "budget budget/index.html"
   })

@@ -38,19 +38,30 @@ pub fn refusal(arguments: Str) -> Text {
   outcome.stderr
 }
 
-// Kills the command before one of its file operations. The test is run again for each of them.
-pub fn kill_at_each_point(arguments: Str, most_operations: Int) {
+// Stops the command before this file operation until `meanwhile` has run. Returns both results, but
+// none for `meanwhile` if the command ended first.
+pub fn pause_at<T>(
+  operation: Int,
+  arguments: Str,
+  meanwhile: concurrent fn() -> T,
+) -> (CommandResult, T?) {
+  sim.pause_at_file_operation(operation, 5m, () => embargo(arguments), _ => meanwhile())
+}
+
+// Like pause_at, but the test is run again for each of the command's file operations.
+pub fn pause_at_each_point<T>(
+  arguments: Str,
+  most_operations: Int,
+  meanwhile: concurrent fn() -> T,
+) -> (CommandResult, T?) {
   operation = each(1..=most_operations)
-  (_, seen) = sim.pause_at_file_operation(
-    operation,
-    1m,
-    () => embargo(arguments),
-    _ => {
-      kill()
-      true
-    },
-  )
+  (outcome, seen) = pause_at(operation, arguments, meanwhile)
   if operation == most_operations { expect seen is none }  // So no operation was left out.
+  (outcome, seen)
+}
+
+pub fn kill_at_each_point(arguments: Str, most_operations: Int) -> CommandResult {
+  pause_at_each_point(arguments, most_operations, () => kill()).0
 }
 
 // Holds the stories' locks for 20 s, as commands that are stuck would.

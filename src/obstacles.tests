@@ -1,13 +1,13 @@
 // Trouble in one place, which mustn't keep the rules from holding everywhere else.
 import io
-import sim
 import server/scenarios {
   becomes_true, checkpoint, main_host, power_loss, set_disk_fault, start_command, wait, write_file,
 }
 import ./newsroom {
   catch_up_at, contents, damage_record, delete, early_picture, embargo, kill_at_each_point,
-  late_picture, move, no_picture, put_link, put_record, put_unremovable, refusal, saved_record,
-  set_clock, set_mode, shown_in, submit_plan, succeed, while_locked, with_site,
+  late_picture, move, no_picture, pause_at_each_point, put_link, put_record, put_unremovable,
+  refusal, saved_record, set_clock, set_mode, shown_in, submit_plan, succeed, while_locked,
+  with_site,
 }
 import ./samples { budget_plan }
 
@@ -91,22 +91,15 @@ test "many stuck commands delay the other stories no longer than one does" {
 test "wherever a command is stuck, what has expired comes down and the rest stays" {
   set_time_limit(120s)
   with_story_out(() => {
-    most_operations = 400
     command = each("submit draft", "withdraw budget --title post", "catch-up")
-    operation = each(1..=most_operations)
-    (_, seen) = sim.pause_at_file_operation(
-      operation,
-      5m,
-      () => embargo(command),
-      _ => {
-        ["12:00", "13:00", "17:00"].map(time => {
-          set_clock(time)
-          _ = embargo("catch-up")
-          shown_in("herald")
-        })
-      },
-    )
-    if operation == most_operations { expect seen is none }  // So no operation was left out.
+    (_, seen) = pause_at_each_point(command, 400, () => {
+      ["12:00", "13:00", "17:00"].map(time => {
+        set_clock(time)
+        _ = embargo("catch-up")
+        shown_in("herald")
+      })
+    })
+
     if seen is some(shown) { expect shown == [early_picture, no_picture, ""] }
   })
 }
@@ -135,7 +128,7 @@ test "wherever its replacement is killed, an undeletable edition doesn't block t
   with_story_out(() => {
     put_unremovable("site/public/post/budget/.cache")
     set_clock("14:00")
-    kill_at_each_point(each("submit draft", "catch-up"), 500)
+    _ = kill_at_each_point(each("submit draft", "catch-up"), 500)
     _ = embargo("catch-up")  // It may still have the folder to complain of.
     expect shown_in("herald") == late_picture and shown_in("post") == late_picture
     expect catch_up_at("14:01").is_empty()
@@ -259,18 +252,12 @@ test "wherever a command is stuck, a withdrawal succeeds, and holds when the com
     submit_plan()
     if work.is_out { _ = catch_up_at("13:30") }
     set_clock("14:00")
-    operation = each(1..=work.most_operations)
-    (stuck, seen) = sim.pause_at_file_operation(
-      operation,
-      1m,
-      () => embargo(work.command),
-      _ => {
-        withdraw_in_time(scope)
-        wait(1s)
-        last_change_in("herald")
-      },
-    )
-    if operation == work.most_operations { expect seen is none }  // So no operation was left out.
+    (stuck, seen) = pause_at_each_point(work.command, work.most_operations, () => {
+      withdraw_in_time(scope)
+      wait(1s)
+      last_change_in("herald")
+    })
+
     expect stuck.exit_code == 0 or stuck.stderr.ends_with("has been withdrawn for good\n")
     if seen is some(time) {
       expect shown_in("herald") == "" and last_change_in("herald") == time
@@ -282,18 +269,12 @@ test "a withdrawal from one title doesn't spoil a stuck correction in another" {
   set_time_limit(120s)
   with_story_out(() => {
     write_file("draft/index.html", "second")
-    most_operations = 400
-    operation = each(1..=most_operations)
-    (_, seen) = sim.pause_at_file_operation(
-      operation,
-      1m,
-      () => succeed("submit draft"),
-      _ => {
-        withdraw_in_time(:herald)
-        shown_in("post")
-      },
-    )
-    if operation == most_operations { expect seen is none }  // So no operation was left out.
+    (stuck, seen) = pause_at_each_point("submit draft", 400, () => {
+      withdraw_in_time(:herald)
+      shown_in("post")
+    })
+
+    expect stuck.stderr == "" and stuck.exit_code == 0
     expect (seen else early_picture) == early_picture and shown_in("post") == early_picture
     expect contents("site/public/post/budget/index.html") == "second"
   })

@@ -59,7 +59,7 @@ test "wherever a correction is killed, a title that it drops doesn't keep the st
     submit_plan()
     _ = catch_up_at("10:00")
     write_file("draft/plan.json", budget_plan.replace("herald", "sun"))
-    kill_at_each_point("submit draft", 300)
+    _ = kill_at_each_point("submit draft", 300)
     _ = catch_up_at("10:01")
     expect [shown_in("herald"), shown_in("sun")].sorted() == ["", early_picture]
   })
@@ -70,7 +70,7 @@ test "a correction that isn't saved doesn't name its titles" {
     _ = succeed("init sun")
     submit_plan()
     write_file("draft/plan.json", budget_plan.replace("herald", "sun"))
-    kill_at_each_point("submit draft", 300)
+    _ = kill_at_each_point("submit draft", 300)
     if saved_record().contains("sun") { return }
     write_file(own_page, "the Sun's own")
     _ = succeed("withdraw budget")

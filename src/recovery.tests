@@ -1,9 +1,8 @@
 // A story that went up just before a crash, so that its record doesn't say so.
-import sim
 import server/scenarios { main_host }
 import ./newsroom {
-  catch_up_at, embargo, put_record, saved_record, set_clock, shown_in, submit_plan, succeed,
-  with_site,
+  catch_up_at, embargo, pause_at_each_point, put_record, saved_record, set_clock, shown_in,
+  submit_plan, succeed, with_site,
 }
 
 with scenarios
@@ -30,18 +29,7 @@ test "a catch-up notices a publication by another that was killed meanwhile" {
   with_site(() => {
     submit_plan()
     set_clock("10:00")
-    most_operations = 130
-    operation = each(1..=most_operations)
-    (_, seen) = sim.pause_at_file_operation(
-      operation,
-      1m,
-      () => embargo("catch-up"),
-      _ => {
-        publish_unrecorded()
-        true
-      },
-    )
-    if operation == most_operations { expect seen is none }  // So no operation was left out.
+    _ = pause_at_each_point("catch-up", 130, publish_unrecorded)
     _ = catch_up_at("11:01")
     expect shown_in("post") != ""
   })

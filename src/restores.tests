@@ -1,9 +1,8 @@
 // A record that's restored from a backup only shows the files that came with it.
-import sim
 import server/scenarios { write_file }
 import ./newsroom {
-  damage_record, delete_record, embargo, listing, move, put_record, refusal, revision_path,
-  saved_record, set_clock, succeed, versions_shown, with_site, write_update,
+  damage_record, delete_record, embargo, listing, move, pause_at_each_point, put_record, refusal,
+  revision_path, saved_record, set_clock, succeed, versions_shown, with_site, write_update,
 }
 import ./samples { expiring, preview_plan }
 
@@ -118,15 +117,7 @@ test "whenever a record is restored during a submission, no plan gets another's 
     backup = saved_record()
     hand_in("submit", secret_plan, "C")
     write_update(due_plan, "D")
-    most_operations = 200
-    operation = each(1..=most_operations)
-    (_, seen) = sim.pause_at_file_operation(
-      operation,
-      1m,
-      () => embargo("submit update"),
-      _ => put_record(backup),
-    )
-    if operation == most_operations { expect seen is none }  // So no operation was left out.
+    _ = pause_at_each_point("submit update", 200, () => put_record(backup))
     _ = embargo("catch-up")
     expect versions_shown() is "D D -" | "- - -"
   })
