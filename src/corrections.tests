@@ -1,9 +1,8 @@
 // Submitting a story again.
-import sim
 import server/scenarios { power_loss, write_file }
 import ./newsroom {
-  catch_up_at, contents, early_picture, embargo, no_picture, refusal, set_mode, shown_in,
-  stored_files, submit_plan, succeed, with_site,
+  catch_up_at, contents, early_picture, embargo, no_picture, pause_at_each_point, refusal, set_mode,
+  shown_in, stored_files, submit_plan, succeed, with_site,
 }
 import ./samples { budget_plan }
 
@@ -36,18 +35,11 @@ test "a correction replaces what's public, and doesn't restart the head start" {
 
 test "readers see one whole version at every point of a correction" {
   with_correction(() => {
-    most_operations = 300
-    operation = each(1..=most_operations)
-    (_, seen) = sim.pause_at_file_operation(
-      operation,
-      1m,
-      () => embargo("submit draft"),
-      _ => {
-        shown_in("herald") == early_picture and (herald_shows("first") or herald_shows("second"))
-      },
-    )
+    (_, seen) = pause_at_each_point("submit draft", 300, () => {
+      shown_in("herald") == early_picture and (herald_shows("first") or herald_shows("second"))
+    })
+
     expect seen != false
-    if operation == most_operations { expect seen is none }  // So no operation was left out.
   })
 }
 

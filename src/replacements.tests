@@ -1,8 +1,7 @@
 // The site's path comes to lead elsewhere while a command has its folder open.
-import sim
 import server/scenarios { move_clock, set_disk_fault, start_command, wait }
 import ./newsroom {
-  delete, embargo, move, set_clock, submit_plan, succeed, with_site, with_update, write_draft,
+  delete, move, pause_at, set_clock, submit_plan, succeed, with_site, with_update, write_draft,
 }
 
 with scenarios
@@ -58,7 +57,7 @@ test "no command succeeds with its work done in a folder that's no longer the si
     command =
       each("submit draft", "schedule update", "cancel budget", "withdraw budget", "catch-up")
     fate = each(Fate.moved, :replaced)
-    (outcome, _) = sim.pause_at_file_operation(10, 1m, () => embargo(command), _ => befall(fate))
+    (outcome, _) = pause_at(10, command, () => befall(fate))
     expect outcome.exit_code == 1 and outcome.stderr.contains("no longer leads to")
   })
 }
