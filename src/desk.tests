@@ -4,7 +4,7 @@ import ./newsroom {
   catch_up_at, contents, early_picture, embargo, put_record, record_path, refusal, revision_path,
   shown_in, stored_files, submit_plan, succeed, with_site, write_draft,
 }
-import ./samples { budget_plan }
+import ./samples { budget_plan, plain_plan }
 
 with scenarios
 
@@ -100,8 +100,8 @@ test "wherever the disk fills up, a submission that isn't saved takes no space" 
 
 test "a story that isn't out yet can't be widened over a title's own page" {
   scenarios.run(main.main, autostart: false, () => {
-    write_draft("about", "about", ["herald"])
-    write_draft("wider", "about", ["herald", "post"])
+    write_draft("about", plain_plan("about", ["herald"]))
+    write_draft("wider", plain_plan("about", ["herald", "post"]))
     expect succeed("init herald") == "titles: herald\n"
     expect succeed("submit about") == "about: submitted revision 1\n"
     write_file("site/public/post/about/index.html", "About the Post\n")
@@ -114,7 +114,7 @@ test "a story that isn't out yet can't be widened over a title's own page" {
 
 test "a story that isn't out yet is withdrawn for good, though its record is damaged" {
   with_site(() => {
-    write_draft("trial", "trial", ["herald"])
+    write_draft("trial", plain_plan("trial", ["herald"]))
     expect succeed("submit trial") == "trial: submitted revision 1\n"
     put_record("\{", "trial")
     outcome = embargo("withdraw trial")

@@ -4,7 +4,7 @@ import ./newsroom {
   catch_up_at, damage_record, link_title, refusal, shown_in, submit_plan, succeed, while_locked,
   with_site, write_draft,
 }
-import ./samples { preview_plan }
+import ./samples { plain_plan, preview_plan }
 
 with scenarios
 
@@ -46,9 +46,9 @@ test "catch-up names both a damaged record and a linked title" {
 
 test "a new story can't name a linked title, and is otherwise not held up by it" {
   with_post_linked(() => {
-    write_draft("arts", "arts", [], released: ["herald", "post"])
+    write_draft("arts", plain_plan("arts", [], released: ["herald", "post"]))
     expect refusal("submit arts").contains("the site has no title post")
-    write_draft("arts", "arts", [], released: ["herald"])
+    write_draft("arts", plain_plan("arts", [], released: ["herald"]))
     for command in ["submit arts", "status arts", "withdraw arts"] { _ = succeed(command) }
     expect succeed("init sun") == "titles: herald, sun\n"
   })

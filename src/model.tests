@@ -4,7 +4,7 @@ import time
 import server/scenarios { checkpoint, move_clock, power_loss, start_command, wait, write_file }
 import ./newsroom {
   catch_up_with_damaged_record, contents, early_picture, embargo, refusal, set_clock, shown_in,
-  submit_plan, succeed, with_site,
+  submit_plan, succeed, with_site, write_draft,
 }
 import ./samples { at, budget_plan, standing_in }
 
@@ -479,11 +479,7 @@ test "a withdrawal holds against a publisher and a correction at the same moment
 
 test "two submissions at once beside a publisher are never mixed" {
   with_site(() => {
-    write_file("other/plan.json", budget_plan)
-    for file in ["index.html", "table.csv", "early.jpg", "late.jpg"] {
-      write_file("other/{file}", "other {file}")
-    }
-
+    write_draft("other", budget_plan, ["index.html", "table.csv", "early.jpg", "late.jpg"], "other")
     set_clock("10:00")
     _ = start_command("--site site run")
     _ = simulate(

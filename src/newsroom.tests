@@ -13,11 +13,9 @@ import ./samples { at, budget_plan, preview_plan, update_plan }
 pub fn with_site(scene: fn()) {
   scenarios.run(main.main, autostart: false, () => {
     _ = succeed("init herald post")
-    for file in ["index.html", "table.csv", "early.jpg", "late.jpg", "notes.txt"] {
-      write_file("draft/{file}", "first {file}")
-    }
-
-    write_file("draft/plan.json", budget_plan)
+    write_draft("draft", budget_plan, [
+      "index.html", "table.csv", "early.jpg", "late.jpg", "notes.txt",
+    ])
     scene()
   })
 }
@@ -83,21 +81,14 @@ pub fn submit_plan(plan: Str = budget_plan) {
   _ = succeed("submit draft")
 }
 
-// The story is embargoed until 2099 in some titles, and until 2020 in the others.
-pub fn write_draft(folder: Str, story: Str, embargoed: [Str], released: [Str] = []) {
-  terms = released.map(title => "'{title}': \{'embargo': '2020-01-01T00:00:00Z'}")
-    + embargoed.map(title => "'{title}': \{'embargo': '2099-01-01T00:00:00Z'}")
-  plan = "\{'story': '{story}', 'files': ['index.html'], 'titles': \{{terms.join(", ")}}}"
-  write_file("{folder}/plan.json", plan.replace("'", `"`))
-  write_file("{folder}/index.html", story)
+// Each file holds the word and its own name, as in "first index.html".
+pub fn write_draft(folder: Str, plan: Str, files: [Str] = ["index.html"], word: Str = "first") {
+  write_file("{folder}/plan.json", plan)
+  for file in files { write_file("{folder}/{file}", "{word} {file}") }
 }
 
-// Each of the update's files starts with this word.
 pub fn write_update(plan: Str = update_plan, word: Str = "full") {
-  write_file("update/plan.json", plan)
-  for file in ["index.html", "speech.txt", "early.jpg", "late.jpg"] {
-    write_file("update/{file}", "{word} {file}")
-  }
+  write_draft("update", plan, ["index.html", "speech.txt", "early.jpg", "late.jpg"], word)
 }
 
 pub fn schedule_plan(plan: Str = update_plan, word: Str = "full") {

@@ -3,6 +3,7 @@ import server/scenarios { move_clock, set_disk_fault, start_command, wait }
 import ./newsroom {
   delete, move, pause_at, set_clock, submit_plan, succeed, with_site, with_update, write_draft,
 }
+import ./samples { plain_plan }
 
 with scenarios
 
@@ -34,7 +35,7 @@ test "nor does it finish a long round first, of many stories or of one in many t
     titles = List.filled_by(title_count, number => "title-{number}")
     _ = succeed("init {titles.join(" ")}")
     for number in 0..story_count {
-      write_draft("draft", "arts-{number}", [], released: titles)
+      write_draft("draft", plain_plan("arts-{number}", [], released: titles))
       _ = succeed("submit draft")
     }
 

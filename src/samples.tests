@@ -49,6 +49,18 @@ pub const update_plan = """
   }
   """
 
+// The terms are the plan's other fields, with single quotes for double ones.
+pub fn plan_of(story: Str, terms: Str, files: [Str] = ["index.html"]) -> Text {
+  "\{'story': '{story}', 'files': ['{files.join("', '")}'], {terms}}".replace("'", `"`)
+}
+
+// The story is embargoed until 2099 in some titles, and until 2020 in the others.
+pub fn plain_plan(story: Str, embargoed: [Str], released: [Str] = []) -> Text {
+  terms = released.map(title => "'{title}': \{'embargo': '2020-01-01T00:00:00Z'}")
+    + embargoed.map(title => "'{title}': \{'embargo': '2099-01-01T00:00:00Z'}")
+  plan_of(story, "'titles': \{{terms.join(", ")}}")
+}
+
 // Has the story expire in the title whose embargo is at this time.
 pub fn expiring(plan: Str, embargo: Str, expiry: Str) -> Text {
   plan.replace("T{embargo}:00Z\"", "T{embargo}:00Z\", \"expires\": \"2027-03-01T{expiry}:00Z\"")

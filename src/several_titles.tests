@@ -4,14 +4,15 @@ import ./newsroom {
   damage_record, delete, delete_marks, embargo, link_title, listing, move, put_record, saved_record,
   set_mode, shown_in, submit_plan, succeed, while_locked, with_site, write_draft,
 }
+import ./samples { plain_plan }
 
 with scenarios
 
 test "withdraw takes each title once, in order, and none if one is refused" {
   with_site(() => {
     expect succeed("init herald mail post") == "titles: herald, mail, post\n"
-    write_draft("trial", "trial", ["mail"], released: ["herald", "post"])
-    write_draft("verdict", "verdict", ["herald", "post"])
+    write_draft("trial", plain_plan("trial", ["mail"], released: ["herald", "post"]))
+    write_draft("verdict", plain_plan("verdict", ["herald", "post"]))
     expect succeed("submit trial") == "trial: submitted revision 1\n"
     expect succeed("submit verdict") == "verdict: submitted revision 1\n"
     expect succeed("withdraw trial --title post --title herald --title post")
@@ -57,7 +58,7 @@ fn with_story_out(scene: fn()) {
   with_site(() => {
     titles = Title.all.map(title => title.name)
     _ = succeed("init {titles.join(" ")}")
-    write_draft("draft", "budget", [], released: titles)
+    write_draft("draft", plain_plan("budget", [], released: titles))
     for command in ["submit draft", "catch-up"] { _ = succeed(command) }
     scene()
   })
@@ -158,7 +159,7 @@ fn link_a_title(past: Past) {
   if past is :unmarked { delete_marks() }
   if past is :dropped {
     kept = Title.all.filter(title => title != :post).map(title => title.name)
-    write_draft("draft", "budget", [], released: kept)
+    write_draft("draft", plain_plan("budget", [], released: kept))
     expect embargo("submit draft").stdout.starts_with("budget: submitted")
   }
 }

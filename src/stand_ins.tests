@@ -3,31 +3,29 @@ import server/scenarios { start_command, wait, write_file }
 import ./main
 import ./newsroom {
   catch_up_at, contents, embargo, pictures_in, schedule_plan, set_clock, shown_in, stored_files,
-  submit_plan, succeed, with_stand_ins,
+  submit_plan, succeed, with_stand_ins, write_draft,
 }
-import ./samples { budget_plan, logo_plan, mutual_plan, standing_in }
+import ./samples { budget_plan, logo_plan, mutual_plan, plan_of, standing_in }
 
 with scenarios
 
 // Each of the pictures has this stand-in.
-fn write_draft(folder: Str, files: Str, pictures: [Str], stand_in: Str, release: Str = "01T06:00") {
+fn plan_with(pictures: [Str], stand_in: Str, files: [Str] = ["index.html"]) -> Text {
   license =
     "'from': '2098-03-01T00:00:00Z', 'until': '2098-04-01T00:00:00Z', 'stand_in': '{stand_in}'"
   licenses = pictures.map(picture => "'{picture}': \{{license}}").join(", ")
-  plan = "\{'story': 'budget', 'files': [{files}], 'pictures': \{{licenses}}, "
-    + "'titles': \{'herald': \{'embargo': '2098-03-{release}:00Z'}}}"
-  write_file("{folder}/plan.json", plan.replace("'", `"`))
-  write_file("{folder}/index.html", "{folder} index.html\n")
-  for picture in pictures { write_file("{folder}/{picture}", "{folder} {picture}\n") }
+  titles = "'herald': \{'embargo': '2098-03-01T06:00:00Z'}"
+  plan_of("budget", "'pictures': \{{licenses}}, 'titles': \{{titles}}", files)
 }
 
 test "submit and schedule copy a stand-in, and refuse one that's missing or elsewhere" {
   scenarios.run(main.main, autostart: false, () => {
-    write_draft("preview", "'index.html'", ["minister.jpg", "box.jpg"], "logo.jpg")
-    write_draft("lacking", "'index.html'", ["minister.jpg"], "crest.jpg")
-    write_draft("outside", "'index.html'", ["minister.jpg"], "../preview/logo.jpg")
-    write_draft("full", "'index.html', 'logo.jpg'", ["minister.jpg"], "logo.jpg", "03T12:30")
-    for folder in ["preview", "full"] { write_file("{folder}/logo.jpg", "{folder} logo.jpg\n") }
+    files: List<Str> = ["index.html", "minister.jpg", "box.jpg", "logo.jpg"]
+    write_draft("preview", plan_with(["minister.jpg", "box.jpg"], "logo.jpg"), files)
+    write_draft("lacking", plan_with(["minister.jpg"], "crest.jpg"), files)
+    write_draft("outside", plan_with(["minister.jpg"], "../preview/logo.jpg"), files)
+    full = plan_with(["minister.jpg"], "logo.jpg", ["index.html", "logo.jpg"])
+    write_draft("full", full.replace("01T06:00", "03T12:30"), files)
 
     expect succeed("init herald") == "titles: herald\n"
     expect succeed("submit preview") == "budget: submitted revision 1\n"

@@ -3,9 +3,9 @@ import server/scenarios { main_host, write_file }
 import ./newsroom {
   catch_up_at, contents, embargo, listing, no_picture, revision_path, saved_record, schedule_plan,
   set_clock, shown_in, stored_files, submit_plan, succeed, versions_at, versions_shown, with_site,
-  with_update, write_update,
+  with_update, write_draft, write_update,
 }
-import ./samples { budget_plan, expiring, preview_plan, update_plan }
+import ./samples { budget_plan, expiring, plan_of, preview_plan, update_plan }
 
 with scenarios
 
@@ -188,12 +188,6 @@ test "renewing or canceling an expired update doesn't repeat a head start that h
   })
 }
 
-fn write_draft(folder: Str, terms: Str, text: Str) {
-  plan = "\{'story': 'budget', 'files': ['index.html'], {terms}}"
-  write_file("{folder}/plan.json", plan.replace("'", `"`))
-  write_file("{folder}/index.html", text)
-}
-
 test "status has a line for each title of the update, after the current plan's" {
   with_site(() => {
     preview = "'titles': \{'herald': \{'embargo': '2098-03-01T06:00:00Z'}, "
@@ -202,12 +196,11 @@ test "status has a line for each title of the update, after the current plan's" 
       + "'post': \{'embargo': '2099-03-03T14:00:00+01:00'}, "
       + "'sun': \{'embargo': '2099-03-03T15:00:00Z'}}, "
       + "'head_start': \{'title': 'herald', 'length': '2h'}"
-    write_draft("preview", preview, "What to expect\n")
-    write_draft("full", full, "The Budget in full\n")
+    write_draft("preview", plan_of("budget", preview))
+    write_draft("full", plan_of("budget", full))
     write_draft(
       "narrow",
-      "'titles': \{'herald': \{'embargo': '2099-04-01T00:00:00Z'}}",
-      "In brief\n",
+      plan_of("budget", "'titles': \{'herald': \{'embargo': '2099-04-01T00:00:00Z'}}"),
     )
 
     expect succeed("init herald post sun") == "titles: herald, post, sun\n"
