@@ -2,7 +2,7 @@
 import server/scenarios { power_loss, write_file }
 import ./newsroom {
   catch_up_at, contents, early_picture, embargo, no_picture, pause_at_each_point, refusal, set_mode,
-  shown_in, stored_files, submit_plan, succeed, with_site,
+  shown_in, stored_files, submit_plan, succeed, with_story_out,
 }
 import ./samples { budget_plan }
 
@@ -10,9 +10,7 @@ with scenarios
 
 // Publishes the story in the Herald, and then rewrites its draft.
 fn with_correction(scene: fn()) {
-  with_site(() => {
-    submit_plan()
-    _ = catch_up_at("10:00")
+  with_story_out(scene: () => {
     for file in ["index.html", "table.csv"] { write_file("draft/{file}", "second {file}") }
     scene()
   })

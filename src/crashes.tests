@@ -2,7 +2,7 @@
 import server/scenarios { power_loss, set_disk_fault, write_file }
 import ./newsroom {
   catch_up_at, contents, early_picture, embargo, kill_at_each_point, no_picture, refusal, set_clock,
-  shown_in, submit_plan, succeed, with_site,
+  shown_in, submit_plan, succeed, with_site, with_story_out,
 }
 import ./samples { budget_plan }
 
@@ -70,9 +70,7 @@ test "whatever fails, a submission is published whole or not at all" {
 }
 
 test "whatever fails, a withdrawal that was confirmed is carried out" {
-  with_site(() => {
-    submit_plan()
-    _ = catch_up_at("10:00")
+  with_story_out(scene: () => {
     outcome = simulate(() => embargo("withdraw budget"))
     power_loss()
     if outcome.exit_code == 0 { expect shown_in("herald") == "" }
@@ -86,9 +84,7 @@ test "whatever fails, a withdrawal that was confirmed is carried out" {
 }
 
 test "a picture comes down on a full disk" {
-  with_site(() => {
-    submit_plan()
-    _ = catch_up_at("10:00")
+  with_story_out(scene: () => {
     set_disk_fault(:full)
     set_clock("13:00")
     expect embargo("catch-up").exit_code == 1  // The Post's publication can't be saved.
@@ -97,9 +93,7 @@ test "a picture comes down on a full disk" {
 }
 
 test "what has expired comes down though every sync fails" {
-  with_site(() => {
-    submit_plan()
-    _ = catch_up_at("10:00")
+  with_story_out(scene: () => {
     set_disk_fault(:error)
     (time, left) = each(("13:00", no_picture), ("17:00", ""))
     set_clock(time)
@@ -109,9 +103,7 @@ test "what has expired comes down though every sync fails" {
 }
 
 test "a killed withdrawal that catch-up has finished isn't undone by a power cut" {
-  with_site(() => {
-    submit_plan()
-    _ = catch_up_at("10:00")
+  with_story_out(scene: () => {
     _ = kill_at_each_point("withdraw budget", 120)
     _ = catch_up_at("10:01")
     was_down = shown_in("herald") == ""
@@ -122,9 +114,7 @@ test "a killed withdrawal that catch-up has finished isn't undone by a power cut
 }
 
 test "a killed withdrawal that was run again isn't undone by a power cut" {
-  with_site(() => {
-    submit_plan()
-    _ = catch_up_at("10:00")
+  with_story_out(scene: () => {
     _ = kill_at_each_point("withdraw budget", 120)
     _ = succeed("withdraw budget")
     power_loss()
@@ -134,9 +124,7 @@ test "a killed withdrawal that was run again isn't undone by a power cut" {
 
 test "whatever finishes a killed change of terms, a power cut doesn't undo it" {
   set_time_limit(120s)
-  with_site(() => {
-    submit_plan()
-    _ = catch_up_at("10:00")
+  with_story_out(scene: () => {
     write_file("draft/plan.json", budget_plan.replace("T10:00", "T12:00"))
     (command, length) = each(("withdraw budget --title herald", 120), ("submit draft", 260))
     _ = kill_at_each_point(command, length)

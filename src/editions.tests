@@ -1,7 +1,7 @@
 import server/scenarios { write_file }
 import ./newsroom {
   catch_up_at, contents, damage_record, delete, early_picture, late_picture, no_picture, put_link,
-  refusal, set_clock, shown_in, submit_plan, with_site,
+  refusal, set_clock, shown_in, submit_plan, with_site, with_story_out,
 }
 import ./samples { budget_plan }
 
@@ -70,9 +70,7 @@ test "everything that has expired comes down before anything goes up" {
 }
 
 test "a story's folder is repaired, and a title's own files are left alone" {
-  with_site(() => {
-    submit_plan()
-    _ = catch_up_at("10:00")
+  with_story_out(scene: () => {
     delete("site/public/herald/budget/index.html")
     for path in ["budget/index.html", "budget/.draft", "style.css"] {
       write_file("site/public/herald/{path}", "by hand")

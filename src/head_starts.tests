@@ -2,21 +2,13 @@
 import server/scenarios { becomes_true, consistently, start_command }
 import ./newsroom {
   catch_up_at, catch_up_with_damaged_record, delete, early_picture, kill_at_each_point, put_link,
-  refusal, revision_path, saved_record, set_clock, shown_in, submit_plan, succeed, with_site,
+  refusal, revision_path, saved_record, set_clock, shown_in, submit_plan, succeed, with_story_out,
 }
 import ./samples { budget_plan }
 
 with scenarios
 
 const most_operations = 200
-
-fn with_lead_out(plan: Str = budget_plan, scene: fn()) {
-  with_site(() => {
-    submit_plan(plan)
-    _ = catch_up_at("10:00")
-    scene()
-  })
-}
 
 fn led_by(title: Str, length: Str = "1h") -> Text {
   budget_plan.replace(`"herald", "length": "1h"`, "\"{title}\", \"length\": \"{length}\"")
@@ -38,7 +30,7 @@ fn expect_post_to_wait(times: [Str]) {
 }
 
 test "a lead that came down for a damaged record gets its head start again" {
-  with_lead_out(scene: () => {
+  with_story_out(scene: () => {
     damage_record_at("10:01")
     set_clock("11:30")
     expect succeed("status").starts_with("post/budget: waiting for herald to publish\n")
@@ -51,7 +43,7 @@ test "a lead that came down for a damaged record gets its head start again" {
 }
 
 test "a lead that came down for another title's head start gets its own again" {
-  with_lead_out(scene: () => {
+  with_story_out(scene: () => {
     submit_plan(led_by("post"))
     expect shown_in("herald") == ""
     if each(false, true) {
@@ -66,7 +58,7 @@ test "a lead that came down for another title's head start gets its own again" {
 }
 
 test "time that a title spent down doesn't count toward a head start that it's given later" {
-  with_lead_out(scene: () => {
+  with_story_out(scene: () => {
     submit_plan(led_by("post"))
     for time in ["10:30", "11:40"] { _ = catch_up_at(time) }
     submit_plan()
@@ -75,7 +67,7 @@ test "time that a title spent down doesn't count toward a head start that it's g
 }
 
 test "a lead that came down because the clock was set back gets its head start again" {
-  with_lead_out(scene: () => {
+  with_story_out(scene: () => {
     _ = catch_up_at("09:50")
     expect shown_in("herald") == ""
     expect_post_to_wait(["11:30", "12:29", "12:31"])
@@ -83,7 +75,7 @@ test "a lead that came down because the clock was set back gets its head start a
 }
 
 test "a lead that lost one of its own files gets its head start again" {
-  with_lead_out(scene: () => {
+  with_story_out(scene: () => {
     delete("site/public/herald/budget/table.csv")
     set_clock("11:30")
     if each(false, true) { submit_plan() }  // A correction mends the folder too.
@@ -92,7 +84,7 @@ test "a lead that lost one of its own files gets its head start again" {
 }
 
 test "the others wait for as long as the lead can't be put back" {
-  with_lead_out(scene: () => {
+  with_story_out(scene: () => {
     delete("site/public/herald")
     set_clock("11:30")
     _ = start_command("--site site run")
@@ -106,7 +98,7 @@ test "the others wait for as long as the lead can't be put back" {
 }
 
 test "the others wait while the lead's folder can't be examined" {
-  with_lead_out(scene: () => {
+  with_story_out(scene: () => {
     delete("site/public/herald")
     put_link("site/public/herald")
     set_clock("11:30")
@@ -117,7 +109,7 @@ test "the others wait while the lead's folder can't be examined" {
 
 // Each save wakes the publisher, so one at every look would keep it busy for good.
 test "a break that can't be mended is only saved once" {
-  with_lead_out(scene: () => {
+  with_story_out(scene: () => {
     delete("{revision_path(1)}/table.csv")
     _ = refusal("catch-up")
     saved = saved_record()
@@ -128,7 +120,7 @@ test "a break that can't be mended is only saved once" {
 }
 
 test "a kill at any point of the lead's return doesn't hide that it was down" {
-  with_lead_out(scene: () => {
+  with_story_out(scene: () => {
     damage_record_at("10:01")
     set_clock("11:00")
     _ = kill_at_each_point("catch-up", most_operations)
@@ -138,7 +130,7 @@ test "a kill at any point of the lead's return doesn't hide that it was down" {
 
 test "a head start that was had in full isn't given again" {
   // The Post's embargo may come after the head start, so that only the Herald shows it was over.
-  with_lead_out(budget_plan.replace("T10:30", each("T10:30", "T11:30")), () => {
+  with_story_out(budget_plan.replace("T10:30", each("T10:30", "T11:30")), () => {
     _ = catch_up_at("11:01")
     damage_record_at("11:02")
     _ = catch_up_at("11:30")
@@ -147,7 +139,7 @@ test "a head start that was had in full isn't given again" {
 }
 
 test "a lead that had its head start during downtime can be renewed without holding the others" {
-  with_lead_out(scene: () => {
+  with_story_out(scene: () => {
     _ = catch_up_at("17:30")
     submit_plan(budget_plan.replace("T17:00", "T19:00"))
     _ = catch_up_at("17:31")
@@ -156,7 +148,7 @@ test "a lead that had its head start during downtime can be renewed without hold
 }
 
 test "if the lead can't return, its head start runs out by the clock" {
-  with_lead_out(scene: () => {
+  with_story_out(scene: () => {
     if each(false, true) { damage_record_at("10:01") }
     _ = succeed("withdraw budget --title herald")
     expect catch_up_at("10:59").is_empty()

@@ -1,17 +1,14 @@
 // A title's folder that has been moved elsewhere, with a link in its place.
 import server/scenarios
 import ./newsroom {
-  catch_up_at, damage_record, link_title, refusal, shown_in, submit_plan, succeed, while_locked,
-  with_site, write_draft,
+  damage_record, link_title, refusal, shown_in, succeed, while_locked, with_story_out, write_draft,
 }
 import ./samples { plain_plan, preview_plan }
 
 with scenarios
 
 fn with_post_linked(scene: fn()) {
-  with_site(() => {
-    submit_plan(preview_plan)
-    _ = catch_up_at("10:00")
+  with_story_out(preview_plan, scene: () => {
     link_title("post")
     scene()
   })

@@ -5,7 +5,7 @@ import server/scenarios {
 import ./newsroom {
   catch_up_at, damage_record, delete, delete_marks, delete_record, early_picture, embargo,
   kill_at_each_point, put_link, put_record, refusal, saved_record, set_mode, shown_in, submit_plan,
-  succeed, while_locked, with_site,
+  succeed, while_locked, with_site, with_story_out,
 }
 import ./samples { at, budget_plan }
 import ./site { Site }
@@ -13,9 +13,7 @@ import ./site { Site }
 with scenarios
 
 test "an older copy of its record doesn't bring a withdrawn story back" {
-  with_site(() => {
-    submit_plan()
-    _ = catch_up_at("10:00")
+  with_story_out(scene: () => {
     older = saved_record()
     _ = succeed("withdraw budget")
     put_record(older)

@@ -106,7 +106,28 @@ pub fn with_update(current: Str = preview_plan, update: Str = update_plan, scene
   })
 }
 
-// Runs a scene in which the story has just come out in the Herald.
+// Runs a scene at 10:00, just after the story has come out wherever its plan allows.
+pub fn with_story_out(plan: Str = budget_plan, added_titles: [Str] = [], scene: fn()) {
+  with_site(() => {
+    for title in added_titles { _ = succeed("init {title}") }
+    submit_plan(plan)
+    _ = catch_up_at("10:00")
+    scene()
+  })
+}
+
+// The story is in the Herald and the Post. Only an earlier plan named the Globe.
+pub fn with_globe_dropped(scene: fn()) {
+  with_site(() => {
+    _ = succeed("init globe")
+    submit_plan(budget_plan.replace("post", "globe"))
+    submit_plan()
+    for time in ["10:00", "11:01"] { _ = catch_up_at(time) }
+    scene()
+  })
+}
+
+// Like with_story_out, but the draft has a logo too.
 pub fn with_stand_ins(plan: Str, scene: fn()) {
   with_site(() => {
     write_file("draft/logo.jpg", "first logo.jpg")

@@ -7,27 +7,16 @@ import ./newsroom {
   catch_up_at, contents, damage_record, delete, early_picture, embargo, kill_at_each_point,
   late_picture, move, no_picture, pause_at_each_point, put_link, put_record, put_unremovable,
   refusal, saved_record, set_clock, set_mode, shown_in, submit_plan, succeed, while_locked,
-  with_site,
+  with_globe_dropped, with_site,
 }
 import ./samples { budget_plan }
 
 with scenarios
 
-// The story is in the Herald and the Post. Only an earlier plan named the Globe.
-fn with_story_out(scene: fn()) {
-  with_site(() => {
-    _ = succeed("init globe")
-    submit_plan(budget_plan.replace("post", "globe"))
-    submit_plan()
-    for time in ["10:00", "11:01"] { _ = catch_up_at(time) }
-    scene()
-  })
-}
-
 fn deny(path: Str) { main_host().edit_disk(disk => disk.denied.push(path)) }
 
 test "an expired picture comes down beside something that can't be removed" {
-  with_story_out(() => {
+  with_globe_dropped(() => {
     put_unremovable("site/public/herald/budget/.cache")
     set_clock("13:00")
     expect refusal("catch-up").contains(".cache")
@@ -36,7 +25,7 @@ test "an expired picture comes down beside something that can't be removed" {
 }
 
 test "a title that can't be examined doesn't keep a withdrawn story in the others" {
-  with_story_out(() => {
+  with_globe_dropped(() => {
     deny("site/public/globe")
     expect refusal("withdraw budget").contains("globe")
     expect shown_in("herald") == "" and shown_in("post") == ""
@@ -44,7 +33,7 @@ test "a title that can't be examined doesn't keep a withdrawn story in the other
 }
 
 test "an expired story comes down even if the titles can't be listed" {
-  with_story_out(() => {
+  with_globe_dropped(() => {
     set_mode("site/public", 0o311)
     set_clock("18:00")
     _ = refusal("catch-up")
@@ -53,7 +42,7 @@ test "an expired story comes down even if the titles can't be listed" {
 }
 
 test "a picture and a story expire on time while a stuck command has their lock" {
-  with_story_out(() => while_locked(["budget"], () => {
+  with_globe_dropped(() => while_locked(["budget"], () => {
     process = start_command("--site site run")
     set_clock("13:00")
     expect becomes_true(3s, () => shown_in("herald") == no_picture)
@@ -64,7 +53,7 @@ test "a picture and a story expire on time while a stuck command has their lock"
 }
 
 test "an expired story comes down even if its lock can't be made" {
-  with_story_out(() => {
+  with_globe_dropped(() => {
     delete("site/private/stories/budget")
     put_link("site/private/stories/budget")
     set_clock("18:00")
@@ -90,7 +79,7 @@ test "many stuck commands delay the other stories no longer than one does" {
 
 test "wherever a command is stuck, what has expired comes down and the rest stays" {
   set_time_limit(120s)
-  with_story_out(() => {
+  with_globe_dropped(() => {
     command = each("submit draft", "withdraw budget --title post", "catch-up")
     (_, seen) = pause_at_each_point(command, 400, () => {
       ["12:00", "13:00", "17:00"].map(time => {
@@ -105,7 +94,7 @@ test "wherever a command is stuck, what has expired comes down and the rest stay
 }
 
 test "a publisher that can't watch for changes catches up before it gives up" {
-  with_story_out(() => {
+  with_globe_dropped(() => {
     main_host().edit_disk(disk => { disk.max_watches = 0 })
     set_clock("18:00")
     expect refusal("run").contains("private/records")
@@ -114,7 +103,7 @@ test "a publisher that can't watch for changes catches up before it gives up" {
 }
 
 test "an old edition that can't be deleted doesn't block the story in every title" {
-  with_story_out(() => {
+  with_globe_dropped(() => {
     put_unremovable("site/public/post/budget/.cache")
     expect embargo("submit draft").stderr.contains("access is denied")
     expect shown_in("herald") == early_picture and shown_in("post") == early_picture
@@ -125,7 +114,7 @@ test "an old edition that can't be deleted doesn't block the story in every titl
 
 test "wherever its replacement is killed, an undeletable edition doesn't block the story" {
   set_time_limit(120s)
-  with_story_out(() => {
+  with_globe_dropped(() => {
     put_unremovable("site/public/post/budget/.cache")
     set_clock("14:00")
     _ = kill_at_each_point(each("submit draft", "catch-up"), 500)
@@ -157,7 +146,7 @@ fn expect_to_last(scope: Scope) {
 }
 
 test "a story is withdrawn though its record is damaged" {
-  with_story_out(() => {
+  with_globe_dropped(() => {
     scope = each(Scope.all)
     saved = saved_record()
     damage_record()
@@ -169,7 +158,7 @@ test "a story is withdrawn though its record is damaged" {
 }
 
 test "a story is withdrawn though the disk is full" {
-  with_story_out(() => {
+  with_globe_dropped(() => {
     scope = each(Scope.all)
     set_disk_fault(:full)
     withdraw_in_time(scope)
@@ -179,7 +168,7 @@ test "a story is withdrawn though the disk is full" {
 }
 
 test "a story is withdrawn though its lock is stuck" {
-  with_story_out(() => {
+  with_globe_dropped(() => {
     scope = each(Scope.all)
     while_locked(["budget"], () => withdraw_in_time(scope))
     expect_to_last(scope)
@@ -187,7 +176,7 @@ test "a story is withdrawn though its lock is stuck" {
 }
 
 test "a story is withdrawn though its lock can't be made" {
-  with_story_out(() => {
+  with_globe_dropped(() => {
     scope = each(Scope.all)
     move("site/private/stories/budget", "site/aside")
     if each(true, false) {
@@ -204,7 +193,7 @@ test "a story is withdrawn though its lock can't be made" {
 }
 
 test "with a damaged record, any title of the site is accepted, and no other" {
-  with_story_out(() => {
+  with_globe_dropped(() => {
     _ = succeed("init sun")
     saved = saved_record()
     damage_record()
@@ -219,7 +208,7 @@ test "with a damaged record, any title of the site is accepted, and no other" {
 }
 
 test "if nothing can be stored, the story comes down and withdraw says that it isn't saved" {
-  with_story_out(() => {
+  with_globe_dropped(() => {
     set_mode("site/private/records", 0o500)
     set_mode("site/private", 0o500)
     outcome = embargo("withdraw budget")
@@ -230,7 +219,7 @@ test "if nothing can be stored, the story comes down and withdraw says that it i
 }
 
 test "a story can be withdrawn from a dropped title that still has it" {
-  with_story_out(() => {
+  with_globe_dropped(() => {
     expect refusal("withdraw budget --title globe").contains("has no title")
     write_file("site/public/globe/budget/index.html", "")
     _ = succeed("withdraw budget --title globe")
@@ -267,7 +256,7 @@ test "wherever a command is stuck, a withdrawal succeeds, and holds when the com
 
 test "a withdrawal from one title doesn't spoil a stuck correction in another" {
   set_time_limit(120s)
-  with_story_out(() => {
+  with_globe_dropped(() => {
     write_file("draft/index.html", "second")
     (stuck, seen) = pause_at_each_point("submit draft", 400, () => {
       withdraw_in_time(:herald)

@@ -2,7 +2,7 @@
 import server/scenarios { read_file, write_file }
 import ./newsroom {
   catch_up_at, delete, early_picture, embargo, kill_at_each_point, put_link, refusal, saved_record,
-  shown_in, stored_files, submit_plan, succeed, with_site,
+  shown_in, stored_files, submit_plan, succeed, with_site, with_story_out,
 }
 import ./samples { budget_plan }
 
@@ -11,9 +11,7 @@ with scenarios
 const own_page = "site/public/sun/budget/index.html"
 
 fn with_own_page(scene: fn()) {
-  with_site(() => {
-    submit_plan()
-    _ = catch_up_at("10:00")
+  with_story_out(scene: () => {
     write_file(own_page, "the Sun's own")
     scene()
     expect read_file(own_page) == "the Sun's own"

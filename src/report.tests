@@ -1,6 +1,7 @@
 import server/scenarios { write_file }
 import ./newsroom {
   catch_up_at, delete, late_picture, refusal, set_clock, shown_in, submit_plan, succeed, with_site,
+  with_story_out,
 }
 import ./samples { budget_plan }
 
@@ -61,9 +62,7 @@ test "status names a title that has the story though its plan has dropped it" {
 }
 
 test "status notices an unlicensed picture that isn't the submitted copy" {
-  with_site(() => {
-    submit_plan()
-    _ = catch_up_at("10:00")
+  with_story_out(scene: () => {
     write_file("site/public/herald/budget/late.jpg", "")
     expect succeed("status").contains("herald/budget: released, OVERDUE for a takedown")
   })
@@ -84,9 +83,7 @@ test "status calls a takedown overdue just where catch-up makes one" (
   planted: (Title, File)?,
   hour: Hour,
 ) {
-  with_site(() => {
-    submit_plan()
-    _ = catch_up_at("10:00")
+  with_story_out(scene: () => {
     if planted is some((title, file)) {
       delete("site/public/{title.name}/budget/{file.file}")
       write_file("site/public/{title.name}/budget/{file.file}", "by hand")

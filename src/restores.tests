@@ -2,7 +2,7 @@
 import server/scenarios { write_file }
 import ./newsroom {
   damage_record, delete_record, embargo, listing, move, pause_at_each_point, put_record, refusal,
-  revision_path, saved_record, set_clock, succeed, versions_shown, with_site, write_update,
+  revision_path, saved_record, set_clock, succeed, versions_shown, with_story_out, write_update,
 }
 import ./samples { expiring, preview_plan }
 
@@ -22,17 +22,6 @@ fn hand_in(command: Str, plan: Str, word: Str) {
   _ = succeed("{command} update")
 }
 
-// Version A is in the Herald and the Post.
-fn with_story_out(scene: fn()) {
-  with_site(() => {
-    _ = succeed("init sun")
-    set_clock("10:00")
-    hand_in("submit", due_plan, "A")
-    _ = succeed("catch-up")
-    scene()
-  })
-}
-
 fn expect_down_until_submitted() {
   outcome = embargo("catch-up")
   expect versions_shown() == "- - -"
@@ -43,7 +32,7 @@ fn expect_down_until_submitted() {
 }
 
 test "a record doesn't publish an update that was scheduled while an older one was in its place" {
-  with_story_out(() => {
+  with_story_out(preview_plan, ["sun"], () => {
     monday = saved_record()
     hand_in("submit", due_plan, "B")
     tuesday = saved_record()
@@ -56,7 +45,7 @@ test "a record doesn't publish an update that was scheduled while an older one w
 }
 
 test "nor a story that was submitted while it was deleted" {
-  with_story_out(() => {
+  with_story_out(preview_plan, ["sun"], () => {
     backup = saved_record()
     damage_and_delete_record()
     hand_in("submit", secret_plan, "C")
@@ -66,7 +55,7 @@ test "nor a story that was submitted while it was deleted" {
 }
 
 test "files that are gone are reported before their embargo, and until the story is over" {
-  with_story_out(() => {
+  with_story_out(preview_plan, ["sun"], () => {
     plan = expiring(expiring(due_plan, "09:30", "12:00"), "09:45", "13:00")
     hand_in("submit", plan.replace("T09", "T11"), "B")
     backup = saved_record()
@@ -79,14 +68,14 @@ test "files that are gone are reported before their embargo, and until the story
 }
 
 test "an update whose files are gone is reported, and the current version stays up" {
-  with_story_out(() => {
+  with_story_out(preview_plan, ["sun"], () => {
     hand_in("schedule", secret_plan, "B")
     backup = saved_record()
     hand_in("schedule", secret_plan, "C")
     put_record(backup)
     expect refusal("catch-up").starts_with("embargo: budget: its update's files are gone")
     _ = succeed(each("schedule update", "cancel budget"))
-    expect succeed("catch-up") == "" and versions_shown() == "A A -"
+    expect succeed("catch-up") == "" and versions_shown() == "first first -"
   })
 }
 
@@ -98,12 +87,12 @@ fn store_by_number() {
 }
 
 test "an earlier release's story stays up, and its backup publishes nothing that came later" {
-  with_story_out(() => {
+  with_story_out(preview_plan, ["sun"], () => {
     store_by_number()
     backup = saved_record()
-    expect succeed("catch-up") == "" and versions_shown() == "A A -"
+    expect succeed("catch-up") == "" and versions_shown() == "first first -"
     hand_in("schedule", secret_plan, "B")
-    expect succeed("catch-up") == "" and versions_shown() == "A A -"
+    expect succeed("catch-up") == "" and versions_shown() == "first first -"
     damage_and_delete_record()
     hand_in("submit", secret_plan, "C")
     put_record(backup)
@@ -113,7 +102,7 @@ test "an earlier release's story stays up, and its backup publishes nothing that
 
 test "whenever a record is restored during a submission, no plan gets another's files" {
   set_time_limit(120s)
-  with_story_out(() => {
+  with_story_out(preview_plan, ["sun"], () => {
     backup = saved_record()
     hand_in("submit", secret_plan, "C")
     write_update(due_plan, "D")
@@ -133,7 +122,7 @@ data Round { first: Mishap?, is_update: Bool, delay: Delay, second: Mishap? }
 data History {
   hour: Int = 10,
   backups: List<Text> = [],
-  embargoes: Map<Text, Int> = Map.of_pairs([("A", 9)]),  // each version's word, and its hour
+  embargoes: Map<Text, Int> = Map.of_pairs([("first", 9)]),  // each version's word, and its hour
 }
 
 fn History.back_up(edit self) {
@@ -174,7 +163,7 @@ fn History.check_catch_up(self) {
   for word in shown.words() {
     if word == "-" { continue }
     expect @embargoes[word] <= @hour
-    expect saved_record().contains(if word == "A" { "T09:30" } else { "{word}.jpg" })
+    expect saved_record().contains(if word == "first" { "T09:30" } else { "{word}.jpg" })
   }
 }
 
@@ -182,7 +171,7 @@ test "whatever happens to its record, a version is only public on its own plan's
   rounds: [Round; 5],
 ) {
   set_time_limit(120s)
-  with_story_out(() => {
+  with_story_out(preview_plan, ["sun"], () => {
     var history = History {}
     for round in rounds {
       history.suffer(round.first)

@@ -2,7 +2,7 @@
 import server/scenarios { CommandResult, checkpoint, power_loss, run_command, set_disk_fault }
 import ./newsroom {
   damage_record, delete, delete_marks, embargo, link_title, listing, move, put_record, saved_record,
-  set_mode, shown_in, submit_plan, succeed, while_locked, with_site, write_draft,
+  set_mode, shown_in, submit_plan, succeed, while_locked, with_site, with_story_out, write_draft,
 }
 import ./samples { plain_plan }
 
@@ -54,14 +54,9 @@ type Title = herald | post | sun | mail | globe | star
 type Trouble = damaged_record | stuck_lock | full_disk
 
 // The story is out in so many titles that a wait for the lock in each would take too long.
-fn with_story_out(scene: fn()) {
-  with_site(() => {
-    titles = Title.all.map(title => title.name)
-    _ = succeed("init {titles.join(" ")}")
-    write_draft("draft", plain_plan("budget", [], released: titles))
-    for command in ["submit draft", "catch-up"] { _ = succeed(command) }
-    scene()
-  })
+fn with_six_titles(scene: fn()) {
+  titles = Title.all.map(title => title.name)
+  with_story_out(plain_plan("budget", [], released: titles), titles, scene)
 }
 
 fn withdraw_in_time(asked: [Title], options: Str = "") -> CommandResult {
@@ -109,7 +104,7 @@ test "whatever the trouble, the story goes for good from just the titles that ar
   trouble: Trouble?,
 ) {
   set_time_limit(120s)
-  with_story_out(() => {
+  with_six_titles(() => {
     older = saved_record()
     despite(trouble, () => {
       outcome = withdraw_in_time(asked)
@@ -126,7 +121,7 @@ test "whatever the trouble, the story goes for good from just the titles that ar
 }
 
 test "whatever the trouble, a title that's refused leaves everything as it was" {
-  with_story_out(() => {
+  with_six_titles(() => {
     before = (listing("site"), succeed("status"))
     options = each("--title psot", "--title psot --title post")
     despite(each(none, some(:damaged_record), some(:stuck_lock)), () => {
@@ -139,7 +134,7 @@ test "whatever the trouble, a title that's refused leaves everything as it was" 
 }
 
 test "if only some withdrawals can be saved, just those are confirmed, and all are carried out" {
-  with_story_out(() => {
+  with_six_titles(() => {
     _ = succeed("withdraw budget --title post")
     set_mode("site/private", 0o500)
     despite(each(none, some(:damaged_record), some(:stuck_lock)), () => {
@@ -171,7 +166,7 @@ fn is_readable(title: Title, past: Past) -> Bool {
 
 test "whatever the trouble, withdraw fails just if a title that's asked for keeps the story" {
   set_time_limit(120s)
-  with_story_out(() => {
+  with_six_titles(() => {
     _ = succeed("init other")
     past = each(Past.all)
     link_a_title(past)
