@@ -1,9 +1,11 @@
 // A title's folder that has been moved elsewhere, with a link in its place.
 import server/scenarios
 import ./newsroom {
-  damage_record, link_title, refusal, shown_in, succeed, while_locked, with_story_out, write_draft,
+  damage_record, delete, delete_marks, embargo, link_title, listing, move, refusal, shown_in,
+  succeed, while_locked, with_story_out, write_draft,
 }
 import ./samples { plain_plan, preview_plan }
+import ./troubles { Title, covers, despite, expect_confirmed, with_six_titles, withdraw_in_time }
 
 with scenarios
 
@@ -48,5 +50,50 @@ test "a new story can't name a linked title, and is otherwise not held up by it"
     write_draft("arts", plain_plan("arts", [], released: ["herald"]))
     for command in ["submit arts", "status arts", "withdraw arts"] { _ = succeed(command) }
     expect succeed("init sun") == "titles: herald, sun\n"
+  })
+}
+
+// What the story has had to do with a title whose folder is now a link.
+type Past = planned | dropped | unmarked | never_named
+
+fn link_a_title(past: Past) {
+  link_title(if past is :never_named { "other" } else { "post" })
+  if past is :unmarked { delete_marks() }
+  if past is :dropped {
+    kept = Title.all.filter(title => title != :post).map(title => title.name)
+    write_draft("draft", plain_plan("budget", [], released: kept))
+    expect embargo("submit draft").stdout.starts_with("budget: submitted")
+  }
+}
+
+fn is_readable(title: Title, past: Past) -> Bool {
+  if title is :post and past != :never_named { return listing("www-post") != "" }
+  shown_in(title.name) != ""
+}
+
+test "whatever the trouble, withdraw fails just if a title that's asked for keeps the story" {
+  set_time_limit(120s)
+  with_six_titles(() => {
+    _ = succeed("init other")
+    past = each(Past.all)
+    link_a_title(past)
+    choices: List<List<Title>> = [[], [:herald], [:post], [:post, :herald]]
+    asked = each(choices)
+    despite(each(none, some(:damaged_record), some(:stuck_lock), some(:full_disk)), () => {
+      outcome = withdraw_in_time(asked)
+      left = Title.all.filter(title => covers(asked, title) and is_readable(title, past))
+      expect outcome.exit_code == if left.is_empty() { 0 } else { 1 }
+      if not left.is_empty() {
+        expect left == [:post] and past != :never_named and outcome.stderr.contains("public/post")
+      }
+
+      expect_confirmed(outcome, asked)
+    })
+
+    if past is :never_named { return }
+    delete("site/public/post")
+    move("www-post", "site/public/post")
+    _ = succeed("catch-up")
+    expect Title.all.all(title => not covers(asked, title) or shown_in(title.name) == "")
   })
 }
