@@ -4,9 +4,9 @@ import server/scenarios { main_host, power_loss, set_disk_fault, wait, write_fil
 import ./newsroom {
   catch_up_at, contents, damage_record, delete, early_picture, embargo, move, pause_at_each_point,
   put_link, put_record, refusal, saved_record, set_clock, set_mode, shown_in, submit_plan, succeed,
-  while_locked, with_globe_dropped, with_site,
+  while_locked, with_globe_dropped, with_site, write_draft,
 }
-import ./samples { budget_plan }
+import ./samples { budget_plan, plain_plan }
 import ./troubles { Title, withdraw_in_time }
 
 with scenarios
@@ -39,6 +39,17 @@ test "a story is withdrawn though its record is damaged" {
     expect shown_in("post") == scope.left_in_post
     put_record(saved)
     expect_to_last(scope)
+  })
+}
+
+test "a story that isn't out yet is withdrawn for good, though its record is damaged" {
+  with_site(() => {
+    write_draft("trial", plain_plan("trial", ["herald"]))
+    expect succeed("submit trial") == "trial: submitted revision 1\n"
+    put_record("\{", "trial")
+    outcome = embargo("withdraw trial")
+    expect outcome.exit_code == 0 and outcome.stdout == "trial: withdrawn from every title\n"
+    expect refusal("submit trial").contains("withdrawn")
   })
 }
 
@@ -100,15 +111,6 @@ test "if nothing can be stored, the story comes down and withdraw says that it i
     expect outcome.exit_code == 1 and outcome.stderr.contains("the withdrawal isn't saved, so")
     expect not outcome.stdout.contains("withdrawn from")
     expect shown_in("herald") == "" and shown_in("post") == ""
-  })
-}
-
-test "a story can be withdrawn from a dropped title that still has it" {
-  with_globe_dropped(() => {
-    expect refusal("withdraw budget --title globe").contains("has no title")
-    write_file("site/public/globe/budget/index.html", "")
-    _ = succeed("withdraw budget --title globe")
-    expect shown_in("globe") == ""
   })
 }
 

@@ -1,10 +1,9 @@
 import server/scenarios { main_host, read_file, remove_file, run_command, write_file }
-import ./main
 import ./newsroom {
-  catch_up_at, contents, early_picture, embargo, put_record, record_path, refusal, revision_path,
-  shown_in, stored_files, submit_plan, succeed, with_site, write_draft,
+  contents, embargo, record_path, refusal, revision_path, stored_files, submit_plan, succeed,
+  with_site,
 }
-import ./samples { budget_plan, plain_plan }
+import ./samples { budget_plan }
 
 with scenarios
 
@@ -41,34 +40,6 @@ test "a folder that isn't a site is refused" {
   })
 }
 
-test "a story withdrawn during downtime doesn't appear in catch-up" {
-  with_site(() => {
-    submit_plan()
-    expect succeed("withdraw budget") == "budget: withdrawn from every title\n"
-    expect catch_up_at("12:00").is_empty() and shown_in("herald") == ""
-  })
-}
-
-test "withdraw takes a story down at once, from one title or from all" {
-  with_site(() => {
-    submit_plan()
-    for time in ["10:00", "11:01"] { _ = catch_up_at(time) }
-    expect succeed("withdraw budget --title post").contains("post/budget: taken down")
-    expect catch_up_at("11:02").is_empty()
-    expect shown_in("post") == "" and shown_in("herald") == early_picture
-    _ = succeed("withdraw budget")
-    expect shown_in("herald") == ""
-  })
-}
-
-test "a mistyped withdrawal is refused" {
-  with_site(() => {
-    submit_plan()
-    expect refusal("withdraw bugdet").contains("there's no story bugdet")
-    expect refusal("withdraw budget --title psot").contains("has no title psot")
-  })
-}
-
 test "a title on another file system is refused at once, and not at the embargo" {
   with_site(() => {
     main_host().edit_disk(disk => disk.mount("site/public/post"))
@@ -95,30 +66,5 @@ test "wherever the disk fills up, a submission that isn't saved takes no space" 
     if embargo("submit draft").exit_code != 0 {
       expect room < 1390 and main_host().edit_disk(disk => disk.free_bytes) == room
     }
-  })
-}
-
-test "a story that isn't out yet can't be widened over a title's own page" {
-  scenarios.run(main.main, autostart: false, () => {
-    write_draft("about", plain_plan("about", ["herald"]))
-    write_draft("wider", plain_plan("about", ["herald", "post"]))
-    expect succeed("init herald") == "titles: herald\n"
-    expect succeed("submit about") == "about: submitted revision 1\n"
-    write_file("site/public/post/about/index.html", "About the Post\n")
-    expect succeed("catch-up") == ""
-    refused = embargo("submit wider")
-    expect refused.exit_code == 1 and refused.stdout == "" and refused.stderr.contains("already")
-    expect succeed("status about") == "herald/about: embargoed until 2099-01-01T00:00:00Z\n"
-  })
-}
-
-test "a story that isn't out yet is withdrawn for good, though its record is damaged" {
-  with_site(() => {
-    write_draft("trial", plain_plan("trial", ["herald"]))
-    expect succeed("submit trial") == "trial: submitted revision 1\n"
-    put_record("\{", "trial")
-    outcome = embargo("withdraw trial")
-    expect outcome.exit_code == 0 and outcome.stdout == "trial: withdrawn from every title\n"
-    expect refusal("submit trial").contains("withdrawn")
   })
 }

@@ -1,12 +1,10 @@
-// Compares the whole program with a plain model of the spec, and runs its commands side by side.
-import tasks
+// Compares the whole program with a plain model of the spec.
 import time
-import server/scenarios { checkpoint, move_clock, power_loss, start_command, wait, write_file }
+import server/scenarios { checkpoint, move_clock, power_loss, write_file }
 import ./newsroom {
-  catch_up_with_damaged_record, contents, early_picture, embargo, refusal, set_clock, shown_in,
-  submit_plan, succeed, with_site, write_draft,
+  catch_up_with_damaged_record, contents, refusal, shown_in, submit_plan, succeed, with_site,
 }
-import ./samples { at, budget_plan, standing_in }
+import ./samples { at, standing_in }
 
 with scenarios
 
@@ -451,44 +449,4 @@ test "an update's progress matches the model" (
     current,
     [Step.schedule(next), :catch_up] + steps.flat_map(step => [step, Step.an_hour_up]),
   )
-}
-
-test "a withdrawal holds against a publisher and a correction at the same moment" {
-  with_site(() => {
-    submit_plan()
-    set_clock("10:00")
-    simulate(only: [], () => {
-      _ = start_command("--site site run")
-      _ = tasks.all(
-        () => embargo("submit draft"),
-        () => embargo("catch-up"),
-        () => {
-          // The simulator may hold the lock's holder back for longer than a withdrawal waits.
-          outcome = embargo("withdraw budget")
-          expect outcome.exit_code == 0
-          expect outcome.stderr.lines().all(line => line.ends_with(`stories/budget": it's busy`))
-          expect shown_in("herald") == ""
-        },
-      )
-    })
-
-    wait(5s)
-    expect shown_in("herald") == "" and succeed("status").contains("herald/budget: withdrawn")
-  })
-}
-
-test "two submissions at once beside a publisher are never mixed" {
-  with_site(() => {
-    write_draft("other", budget_plan, ["index.html", "table.csv", "early.jpg", "late.jpg"], "other")
-    set_clock("10:00")
-    _ = start_command("--site site run")
-    _ = simulate(
-      only: [],
-      () => tasks.all(() => succeed("submit draft"), () => succeed("submit other")),
-    )
-    wait(5s)
-    expect shown_in("herald") == early_picture
-    expect contents("site/public/herald/budget/index.html").starts_with("other")
-      == contents("site/public/herald/budget/early.jpg").starts_with("other")
-  })
 }

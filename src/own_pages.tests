@@ -1,10 +1,11 @@
 // A title that no plan of a story has named, and that has a page of the same name.
 import server/scenarios { read_file, write_file }
+import ./main
 import ./newsroom {
   catch_up_at, delete, early_picture, embargo, kill_at_each_point, put_link, refusal, saved_record,
-  shown_in, stored_files, submit_plan, succeed, with_site, with_story_out,
+  shown_in, stored_files, submit_plan, succeed, with_site, with_story_out, write_draft,
 }
-import ./samples { budget_plan }
+import ./samples { budget_plan, plain_plan }
 
 with scenarios
 
@@ -73,5 +74,19 @@ test "a correction that isn't saved doesn't name its titles" {
     write_file(own_page, "the Sun's own")
     _ = succeed("withdraw budget")
     expect read_file(own_page) == "the Sun's own"
+  })
+}
+
+test "a story that isn't out yet can't be widened over a title's own page" {
+  scenarios.run(main.main, autostart: false, () => {
+    write_draft("about", plain_plan("about", ["herald"]))
+    write_draft("wider", plain_plan("about", ["herald", "post"]))
+    expect succeed("init herald") == "titles: herald\n"
+    expect succeed("submit about") == "about: submitted revision 1\n"
+    write_file("site/public/post/about/index.html", "About the Post\n")
+    expect succeed("catch-up") == ""
+    refused = embargo("submit wider")
+    expect refused.exit_code == 1 and refused.stdout == "" and refused.stderr.contains("already")
+    expect succeed("status about") == "herald/about: embargoed until 2099-01-01T00:00:00Z\n"
   })
 }

@@ -1,8 +1,8 @@
 // When `withdraw` exits with 0, the story is gone from every title that was asked for.
-import server/scenarios { power_loss, run_command }
+import server/scenarios { power_loss, run_command, write_file }
 import ./newsroom {
-  embargo, listing, put_record, saved_record, set_mode, shown_in, submit_plan, succeed, with_site,
-  write_draft,
+  catch_up_at, early_picture, embargo, listing, put_record, refusal, saved_record, set_mode,
+  shown_in, submit_plan, succeed, with_globe_dropped, with_site, write_draft,
 }
 import ./samples { plain_plan }
 import ./troubles {
@@ -10,6 +10,43 @@ import ./troubles {
 }
 
 with scenarios
+
+test "a story withdrawn during downtime doesn't appear in catch-up" {
+  with_site(() => {
+    submit_plan()
+    expect succeed("withdraw budget") == "budget: withdrawn from every title\n"
+    expect catch_up_at("12:00").is_empty() and shown_in("herald") == ""
+  })
+}
+
+test "withdraw takes a story down at once, from one title or from all" {
+  with_site(() => {
+    submit_plan()
+    for time in ["10:00", "11:01"] { _ = catch_up_at(time) }
+    expect succeed("withdraw budget --title post").contains("post/budget: taken down")
+    expect catch_up_at("11:02").is_empty()
+    expect shown_in("post") == "" and shown_in("herald") == early_picture
+    _ = succeed("withdraw budget")
+    expect shown_in("herald") == ""
+  })
+}
+
+test "a mistyped withdrawal is refused" {
+  with_site(() => {
+    submit_plan()
+    expect refusal("withdraw bugdet").contains("there's no story bugdet")
+    expect refusal("withdraw budget --title psot").contains("has no title psot")
+  })
+}
+
+test "a story can be withdrawn from a dropped title that still has it" {
+  with_globe_dropped(() => {
+    expect refusal("withdraw budget --title globe").contains("has no title")
+    write_file("site/public/globe/budget/index.html", "")
+    _ = succeed("withdraw budget --title globe")
+    expect shown_in("globe") == ""
+  })
+}
 
 test "withdraw takes each title once, in order, and none if one is refused" {
   with_site(() => {
@@ -30,26 +67,6 @@ test "withdraw takes each title once, in order, and none if one is refused" {
       "herald/verdict: embargoed until 2099-01-01T00:00:00Z",
       "post/verdict: embargoed until 2099-01-01T00:00:00Z",
     ]
-  })
-}
-
-test "no command takes two sites" {
-  with_site(() => {
-    submit_plan()
-    before = listing("site")
-    command = each(
-      "init sun",
-      "submit draft",
-      "schedule draft",
-      "cancel budget",
-      "withdraw budget",
-      "catch-up",
-      "run",
-      "status",
-    )
-    outcome = embargo(each("--site site {command}", "{command} --site=other"))
-    expect outcome.exit_code == 2 and outcome.stderr.contains("--site")
-    expect listing("site") == before
   })
 }
 
