@@ -36,6 +36,12 @@ pub fn refusal(arguments: Str) -> Text {
   outcome.stderr
 }
 
+// It has to print no report, either.
+pub fn expect_refused(arguments: Str, reason: Str) {
+  outcome = embargo(arguments)
+  expect outcome.exit_code == 1 and outcome.stdout == "" and outcome.stderr.contains(reason)
+}
+
 // Stops the command before this file operation until `meanwhile` has run. Returns both results, but
 // none for `meanwhile` if the command ended first.
 pub fn pause_at<T>(

@@ -2,8 +2,9 @@
 import server/scenarios { read_file, write_file }
 import ./main
 import ./newsroom {
-  catch_up_at, delete, early_picture, embargo, kill_at_each_point, put_link, refusal, saved_record,
-  shown_in, stored_files, submit_plan, succeed, with_site, with_story_out, write_draft,
+  catch_up_at, delete, early_picture, embargo, expect_refused, kill_at_each_point, put_link,
+  refusal, saved_record, shown_in, stored_files, submit_plan, succeed, with_site, with_story_out,
+  write_draft,
 }
 import ./samples { budget_plan, plain_plan }
 
@@ -85,8 +86,7 @@ test "a story that isn't out yet can't be widened over a title's own page" {
     expect succeed("submit about") == "about: submitted revision 1\n"
     write_file("site/public/post/about/index.html", "About the Post\n")
     expect succeed("catch-up") == ""
-    refused = embargo("submit wider")
-    expect refused.exit_code == 1 and refused.stdout == "" and refused.stderr.contains("already")
+    expect_refused("submit wider", "already")
     expect succeed("status about") == "herald/about: embargoed until 2099-01-01T00:00:00Z\n"
   })
 }

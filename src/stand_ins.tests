@@ -2,8 +2,8 @@
 import server/scenarios { start_command, wait, write_file }
 import ./main
 import ./newsroom {
-  catch_up_at, contents, embargo, pictures_in, schedule_plan, set_clock, shown_in, stored_files,
-  submit_plan, succeed, with_stand_ins, write_draft,
+  catch_up_at, contents, expect_refused, pictures_in, schedule_plan, set_clock, shown_in,
+  stored_files, submit_plan, succeed, with_stand_ins, write_draft,
 }
 import ./samples { budget_plan, logo_plan, mutual_plan, plan_of, standing_in }
 
@@ -34,8 +34,7 @@ test "submit and schedule copy a stand-in, and refuse one that's missing or else
       ("submit outside", "slash"),
       ("schedule lacking", "crest.jpg"),
     ] {
-      refused = embargo(command)
-      expect refused.exit_code == 1 and refused.stdout == "" and refused.stderr.contains(reason)
+      expect_refused(command, reason)
     }
 
     expect succeed("schedule full") == "budget: scheduled revision 2\n"

@@ -1,18 +1,17 @@
 // Scheduling, replacing and canceling an update, and correcting the current version meanwhile.
 import server/scenarios { main_host, write_file }
 import ./newsroom {
-  catch_up_at, contents, embargo, listing, no_picture, revision_path, saved_record, schedule_plan,
-  set_clock, shown_in, stored_files, submit_plan, succeed, versions_at, versions_shown, with_site,
-  with_update, write_draft, write_update,
+  catch_up_at, contents, embargo, expect_refused, listing, no_picture, revision_path, saved_record,
+  schedule_plan, set_clock, shown_in, stored_files, submit_plan, succeed, versions_at,
+  versions_shown, with_site, with_update, write_draft, write_update,
 }
 import ./samples { budget_plan, expiring, plan_of, preview_plan, update_plan }
 
 with scenarios
 
-fn expect_refusal(arguments: Str, reason: Str) {
+fn expect_no_change(arguments: Str, reason: Str) {
   before = (listing("site"), saved_record())
-  outcome = embargo(arguments)
-  expect outcome.exit_code == 1 and outcome.stdout == "" and outcome.stderr.contains(reason)
+  expect_refused(arguments, reason)
   expect (listing("site"), saved_record()) == before
 }
 
@@ -41,9 +40,9 @@ test "the update has to name every title of the current plan" {
   with_update(scene: () => {
     _ = succeed("init globe")
     write_update(update_plan.replace("post", "globe"))
-    expect_refusal("schedule update", "post")
+    expect_no_change("schedule update", "post")
     write_file("draft/plan.json", preview_plan.replace("post", "globe"))
-    expect_refusal("submit draft", "globe")
+    expect_no_change("submit draft", "globe")
     submit_plan(preview_plan.replace("post", "sun"))
   })
 }
@@ -59,22 +58,22 @@ test "an update is checked like a submission, and needs a story" {
       ("2h", "0s", "longer than 0s"),
     )
     write_update(update_plan.replace(was, now))
-    expect_refusal("schedule update", reason)
+    expect_no_change("schedule update", reason)
   })
 }
 
 test "a withdrawn story gets no update" {
   with_update(scene: () => {
     _ = succeed("withdraw budget")
-    expect_refusal("schedule update", "withdrawn for good")
+    expect_no_change("schedule update", "withdrawn for good")
   })
 }
 
 test "there's nothing to cancel without an update" {
   with_update(scene: () => {
     _ = succeed("cancel budget")
-    expect_refusal("cancel budget", "no update")
-    expect_refusal("cancel arts", "there's no story arts")
+    expect_no_change("cancel budget", "no update")
+    expect_no_change("cancel arts", "there's no story arts")
   })
 }
 
@@ -102,7 +101,7 @@ fn with_lead_switched(scene: fn()) {
 test "an update that a title has shown can't be canceled, even once that title has lost it" {
   with_lead_switched(() => {
     if each(false, true) { schedule_plan(update_plan.replace("T12:30", "T16:00")) }
-    expect_refusal("cancel budget", "already shown")
+    expect_no_change("cancel budget", "already shown")
   })
 }
 
@@ -161,7 +160,7 @@ test "a replacement may drop a title that it added, which then loses the story" 
     _ = succeed("init globe")
     schedule_plan(update_plan.replace("sun", "globe"))
     expect versions_shown() == "first first -"
-    expect_refusal("cancel budget", "already shown")
+    expect_no_change("cancel budget", "already shown")
   })
 }
 
@@ -206,7 +205,7 @@ test "status has a line for each title of the update, after the current plan's" 
     expect succeed("init herald post sun") == "titles: herald, post, sun\n"
     expect succeed("submit preview") == "budget: submitted revision 1\n"
     expect succeed("schedule full") == "budget: scheduled revision 2\n"
-    expect_refusal("schedule narrow", "post")
+    expect_no_change("schedule narrow", "post")
     write_file("preview/index.html", "What to expect on Wednesday\n")
     expect succeed("submit preview")
       == "budget: submitted revision 3\nbudget: its update is unchanged\n"
@@ -218,6 +217,6 @@ test "status has a line for each title of the update, after the current plan's" 
       "sun/budget update: embargoed until 2099-03-03T15:00:00Z",
     ]
     expect succeed("cancel budget") == "budget: canceled its update\n"
-    expect_refusal("cancel budget", "no update")
+    expect_no_change("cancel budget", "no update")
   })
 }
