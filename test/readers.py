@@ -2,22 +2,17 @@
 # The rules hold whatever the reader of the reports does. Each case has a site of its own.
 import concurrent.futures
 import contextlib
-import datetime
-import json
 import os
 import pathlib
 import select
 import socket
-import subprocess
 import time
+
+from newsroom import embargo, running, stamp, write_draft
 
 TITLES = ["herald", "post"]
 STORIES = [f"story-{n}" for n in range(5)]
 PATIENCE = 30
-
-
-def stamp(seconds):
-    return datetime.datetime.fromtimestamp(seconds, datetime.timezone.utc).isoformat()
 
 
 def wait_until(is_done):
@@ -30,30 +25,20 @@ def wait_until(is_done):
 class Site:
     def __init__(self, name):
         self.path = pathlib.Path(name)
-        self.command = [os.environ["PROGRAM"], "--site", name]
         self.run("init", *TITLES)
 
     def run(self, *arguments):
-        return subprocess.check_output(self.command + list(arguments), text=True)
+        return embargo(*arguments, site=self.path)
 
-    @contextlib.contextmanager
     def start(self, output, *arguments):
         """Both of the command's streams go to the output."""
-        process = subprocess.Popen(self.command + list(arguments), stdout=output, stderr=output)
-        try:
-            yield process
-        finally:
-            process.kill()
-            process.wait()
+        return running(*arguments, site=self.path, stdout=output, stderr=output)
 
     def submit(self, story, expires=4e9):
         terms = {"embargo": stamp(0), "expires": stamp(expires)}
-        plan = {"story": story, "files": ["index.html"], "titles": dict.fromkeys(TITLES, terms)}
-        draft = pathlib.Path(f"{self.path}-draft")
-        draft.mkdir(exist_ok=True)
-        (draft / "plan.json").write_text(json.dumps(plan))
-        (draft / "index.html").write_text(story)
-        self.run("submit", str(draft))
+        draft = f"{self.path}-draft"
+        write_draft(story, dict.fromkeys(TITLES, terms), {"index.html": story}, draft)
+        self.run("submit", draft)
 
     def editions(self):
         return [name for title in TITLES for name in os.listdir(self.path / "public" / title)]

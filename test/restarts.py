@@ -3,30 +3,19 @@
 # that enter a title's folder or a story's. A slow machine can only make things late, which this
 # allows.
 import collections
-import datetime
-import json
 import os
 import pathlib
 import random
-import subprocess
 import time
 
+from newsroom import embargo, running, stamp, write_draft
 from witness import Witness
 
-COMMAND = [os.environ["PROGRAM"], "--site", "site"]
 TITLES = ["herald", "post"]
 GALLERIES = [f"gallery-{n}" for n in range(10)]  # These gain a picture after they're published.
 STORIES = [f"story-{n}" for n in range(40)] + GALLERIES
 HEAD_START = 2
 LATE_PICTURE = 6
-
-
-def embargo(*arguments):
-    return subprocess.check_output(COMMAND + list(arguments), text=True)
-
-
-def stamp(seconds):
-    return datetime.datetime.fromtimestamp(seconds, datetime.timezone.utc).isoformat()
 
 
 def submit(story, release):
@@ -35,29 +24,22 @@ def submit(story, release):
         "ended.jpg": (0, release),
         "late.jpg": (release + (LATE_PICTURE if story in GALLERIES else 86400), release + 99999),
     }
-    plan = {
-        "story": story,
-        "files": ["index.html"],
-        "pictures": {file: {"from": stamp(a), "until": stamp(b)} for file, (a, b) in licenses.items()},
-        "titles": {title: {"embargo": stamp(release)} for title in TITLES},
-        "head_start": {"title": "herald", "length": f"{HEAD_START}s"},
-    }
-    pathlib.Path("draft/plan.json").write_text(json.dumps(plan))
-    for file in ["index.html", "notes.txt", *licenses]:
-        pathlib.Path("draft", file).write_text(story)
+    write_draft(
+        story,
+        {title: {"embargo": stamp(release)} for title in TITLES},
+        dict.fromkeys(["index.html", "notes.txt", *licenses], story),
+        pictures={file: {"from": stamp(a), "until": stamp(b)} for file, (a, b) in licenses.items()},
+        head_start={"title": "herald", "length": f"{HEAD_START}s"},
+    )
     embargo("submit", "draft")
 
 
 def run_until(is_done):
-    publisher = subprocess.Popen(COMMAND + ["run"], stdout=subprocess.DEVNULL)
-    try:
+    with running("run") as publisher:
         deadline = time.time() + 50
         while not is_done():
             assert time.time() < deadline and publisher.poll() is None
             time.sleep(0.002)
-    finally:
-        publisher.kill()
-        publisher.wait()
 
 
 def editions():
@@ -69,7 +51,6 @@ def is_final(folder):
     return folder.exists() and set(os.listdir(folder)) == expected
 
 
-os.mkdir("draft")
 embargo("init", *TITLES)
 witness = Witness(TITLES)
 release = time.time() + 4

@@ -2,40 +2,26 @@
 # Kills the built publisher again and again as licenses begin and end, while a reader keeps fetching
 # the pictures, and then changes a large story's pictures. A slow machine can only make things late,
 # which this allows.
-import datetime
-import json
 import os
 import pathlib
 import random
-import subprocess
 import time
 
+from newsroom import embargo, running, stamp, write_draft
 from witness import Witness
 
-COMMAND = [os.environ["PROGRAM"], "--site", "site"]
 STORIES = [f"story-{n}" for n in range(20)]
 YEAR = 365 * 24 * 3600
 
 
-def embargo(*arguments):
-    return subprocess.check_output(COMMAND + list(arguments), text=True)
-
-
-def stamp(seconds):
-    return datetime.datetime.fromtimestamp(seconds, datetime.timezone.utc).isoformat()
-
-
 def submit(story, embargoes, pictures, begins, ends):
     terms = {"from": stamp(begins), "until": stamp(ends), "stand_in": "logo.jpg"}
-    plan = {
-        "story": story,
-        "files": ["index.html"],
-        "pictures": dict.fromkeys(pictures, terms),
-        "titles": {title: {"embargo": stamp(at)} for title, at in embargoes.items()},
-    }
-    pathlib.Path("draft/plan.json").write_text(json.dumps(plan))
-    for file in ["index.html", "logo.jpg"] + pictures:
-        pathlib.Path("draft", file).write_text(file)
+    write_draft(
+        story,
+        {title: {"embargo": stamp(at)} for title, at in embargoes.items()},
+        {file: file for file in ["index.html", "logo.jpg"] + pictures},
+        pictures=dict.fromkeys(pictures, terms),
+    )
     embargo("submit", "draft")
 
 
@@ -55,7 +41,6 @@ def read_pictures(begins):
         assert held == "logo.jpg" or (held == "minister.jpg" and time.time() >= begins), story
 
 
-os.mkdir("draft")
 embargo("init", "herald", "post")
 witness = Witness(["herald", "post"])
 begins = time.time() + 3
@@ -65,15 +50,11 @@ for story in STORIES:
 embargo("catch-up")
 
 while time.time() < ends + 0.5:
-    publisher = subprocess.Popen(COMMAND + ["run"], stdout=subprocess.DEVNULL)
-    try:
+    with running("run") as publisher:
         kill_at = time.time() + random.uniform(0, 0.1)
         while time.time() < kill_at:
             assert publisher.poll() is None
             read_pictures(begins)
-    finally:
-        publisher.kill()
-        publisher.wait()
 embargo("catch-up")
 witness.catch_up()
 

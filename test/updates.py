@@ -2,34 +2,24 @@
 # Kills the built publisher again and again as it switches live stories to their updates, while
 # inotify shows what enters the titles and a reader keeps fetching them. A slow machine can only
 # make things late, which this allows.
-import datetime
-import json
 import os
 import pathlib
 import random
-import subprocess
 import time
 
+from newsroom import embargo, running, stamp, write_draft
 from witness import Witness
 
-COMMAND = [os.environ["PROGRAM"], "--site", "site"]
 TITLES = ["herald", "post", "sun"]
 LIVE = TITLES[:2]  # The update adds the Sun.
 STORIES = [f"story-{n}" for n in range(30)]
 HEAD_START = 2
 
 
-def embargo(*arguments):
-    return subprocess.check_output(COMMAND + list(arguments), text=True)
-
-
 def hand_in(command, story, version, titles, release, **terms):
-    stamp = datetime.datetime.fromtimestamp(release, datetime.timezone.utc).isoformat()
     files = ["index.html", f"{version}.txt"]
-    plan = {"story": story, "files": files, "titles": dict.fromkeys(titles, {"embargo": stamp})}
-    pathlib.Path("draft/plan.json").write_text(json.dumps(plan | terms))
-    for file in files:
-        pathlib.Path("draft", file).write_text(version)
+    embargoes = dict.fromkeys(titles, {"embargo": stamp(release)})
+    write_draft(story, embargoes, dict.fromkeys(files, version), files=files, **terms)
     embargo(command, "draft")
 
 
@@ -56,18 +46,13 @@ def read_everything():
 
 
 def run_for(seconds):
-    publisher = subprocess.Popen(COMMAND + ["run"], stdout=subprocess.DEVNULL)
-    try:
+    with running("run") as publisher:
         end = time.time() + seconds
         while time.time() < end:
             assert publisher.poll() is None
             read_everything()
-    finally:
-        publisher.kill()
-        publisher.wait()
 
 
-os.mkdir("draft")
 embargo("init", *TITLES)
 witness = Witness(TITLES)
 for story in STORIES:

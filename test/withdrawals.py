@@ -1,21 +1,15 @@
 #!/usr/bin/env python3
 # Withdraws stories on a real disk while no byte can be written, or while their lock is held.
 import fcntl
-import json
 import os
 import pathlib
 import resource
-import subprocess
 
-COMMAND = [os.environ["PROGRAM"], "--site", "site"]
+from newsroom import embargo, write_draft
 
 # These are as long as names can be, and differ only at their ends.
 TITLES = ["t" * 254 + end for end in "ab"]
 ON_FULL_DISK, LOCKED, KEPT = ["s" + "é" * 124 + end for end in "abc"]
-
-
-def embargo(*arguments, **options):
-    return subprocess.check_output(COMMAND + list(arguments), encoding="utf-8", **options)
 
 
 def forbid_writes():
@@ -27,12 +21,9 @@ def shown():
 
 
 embargo("init", *TITLES)
-os.mkdir("draft")
-pathlib.Path("draft/index.html").write_text("news")
 for story in [ON_FULL_DISK, LOCKED, KEPT]:
     terms = dict.fromkeys(TITLES, {"embargo": "2020-01-01T00:00:00Z"})
-    plan = {"story": story, "files": ["index.html"], "titles": terms}
-    pathlib.Path("draft/plan.json").write_text(json.dumps(plan))
+    write_draft(story, terms, {"index.html": "news"})
     embargo("submit", "draft")
 embargo("catch-up")
 backup = {record: record.read_bytes() for record in pathlib.Path("site/private/records").iterdir()}
