@@ -8,10 +8,8 @@ import ./output
 import ./plans { Plan }
 import ./records { Record }
 import ./recovery
-import ./report
 import ./site as sites { Site, StoryLock }
 import ./stories { Role, Story }
-import ./takedowns
 import ./versions { Submission }
 
 // Takes a private copy of a story, a correction or an update. Nothing counts until its record is
@@ -35,10 +33,8 @@ pub fn submit(site: Site, path: Path, role: Role) {
 
   // The copy may replace a later revision, whose files are all that's known of a title.
   if earlier is some(story) {
-    site.mark_titles(
-      name,
-      site.titles_of(:record(story)).filter(title => not story.has_named(title)),
-    )
+    unrecorded = site.titles_of(:record(story)).filter(title => not story.has_named(title))
+    site.mark_titles(name, unrecorded)
   }
 
   revision = earlier?.next_revision() else 1

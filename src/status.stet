@@ -1,12 +1,9 @@
 // The `status` command, which changes nothing.
-import ./editions
 import ./names { Name }
-import ./records
 import ./recovery
 import ./report
 import ./site as sites { Site }
 import ./stories { Role, Story }
-import ./takedowns
 
 // Prints a line for each title of each story. Returns false if any story couldn't be read.
 pub fn print(site: Site, only: Name?) -> Bool {

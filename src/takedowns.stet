@@ -139,10 +139,9 @@ pub fn take_down_withdrawn(site: Site, name: Name, scopes: [Scope], withdrawn_at
   }
 
   saved = load_if_readable(site, name)
+  evidence: sites.Evidence = if saved is some(story) { :record(story) } else { :name_only(name) }
   var problems = List<Text>()
-  titles = site.titles_of(
-    if saved is some(story) { :record(story) } else { :name_only(name) }
-  ) catch e {
+  titles = site.titles_of(evidence) catch e {
     story = saved else fail e
     problems.push("{e}")  // There could be others.
     story.named_titles()
