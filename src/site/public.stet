@@ -30,15 +30,17 @@ pub fn Site.shown_files(self, version: Version, title: Name) -> Contents {
     }
   }
 
-  name = version.plan.story
+  edition = public_path(version.plan.story, title)
   var shown = Map<Name, Name>()
-  if @top.stat(public_path(name, title))?.kind != :folder { return shown }
+  if @top.stat(edition)?.kind != :folder { return shown }
+
+  originals = version_path(version)
   for file in version.plan.all_files() {
-    found = @top.stat("{public_path(name, title)}/{file}") else continue
-    if @is_link_to(found, version, file) {
+    found = @top.stat("{edition}/{file}") else continue
+    if @is_link_to(found, "{originals}/{file}") {
       shown[file] = file
     } else if version.plan.stand_in_for(file) is some(stand_in)
-        and @is_link_to(found, version, stand_in) {
+        and @is_link_to(found, "{originals}/{stand_in}") {
       shown[file] = stand_in
     }
   }
@@ -46,8 +48,8 @@ pub fn Site.shown_files(self, version: Version, title: Name) -> Contents {
   shown
 }
 
-fn Site.is_link_to(self, found: io.Stat, version: Version, source: Name) -> Bool {
-  @top.stat(original_path(version, source)) is some(original) and original.is_same_file(found)
+fn Site.is_link_to(self, found: io.Stat, path: Str) -> Bool {
+  @top.stat(path) is some(original) and original.is_same_file(found)
 }
 
 // Like shown_files, but for the files of any revision that's still kept.
