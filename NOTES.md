@@ -41,6 +41,7 @@
 - A title that the update adds waits out the current head start too. One that has switched is no longer held back by the current plan, even if `submit` changes that.
 - A lead that can still show the update hasn't lost the current head start, so the others just wait. If each plan's lead can only wait for the other's, that's reported as needing a new plan.
 - `cancel` stays refused if the only title that showed the update has since been dropped from it. If that title is added again, it waits like any added title.
+- A switch outlasts the restoring of an older record that has the same update. The update's head start then begins again, and any other title that had switched is without the story meanwhile.
 - A revision isn't given out again after its update is canceled or replaced.
 - An update is the current version from the moment that its last title switches, expires or is withdrawn, even if no publisher is running. Its head start still counts from when its lead showed the update. `status` then adds `; updated at TIME` for each title that had an earlier version.
 

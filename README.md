@@ -86,7 +86,9 @@ Pictures may share a stand-in. It's only public under its own name if the plan l
 - To upgrade, stop all of the earlier release's commands, and then run `catch-up`.
 
 ## Recover from trouble
-Each story has a *record*, site/private/records/STORY.json, which holds its plans and what has happened to it. Each withdrawal, and each title that a story has named, also has a *mark*. That's an empty file in site/private, named withdrawn.\* or named.\*, which holds even if the record is lost. Never delete a mark, even when you restore a backup.
+Each story has a *record*, site/private/records/STORY.json, which holds its plans and what has happened to it. Commands take turns to change that, by the story's *lock*, so one that's stuck can hold up the others.
+
+Each withdrawal, and each title that a story has named, also has a *mark*. That's an empty file in site/private, named withdrawn.\* or named.\*, which holds even if the record is lost. Never delete a mark, even when you restore a backup.
 
 - **After a crash or downtime,** start `run` or run `catch-up`. Nothing else is needed.
 - **If one story has a problem,** `run` logs it, carries on with the others, and tries again every 2 s.
@@ -144,7 +146,7 @@ The compiler proves the rules below for every input. They're about which calls t
 
 **What's left alone.** While a story's record can be read, nothing is removed that's allowed and was found to be of the latest revision. Nor is anything removed in a title that no plan has named, unless that title was found to have the story's mark or a later revision of it. That just the named titles are marked, and telling a later revision from a title's own page, are only tested.
 
-The rest is only tested too. That includes that what may be public does get published, and on time, that changes survive a power cut, what the reports say, and that the rules hold when nobody reads them. The tests run the whole program on a simulated machine, with kills, power cuts, failing disks, lost records and commands that are stuck or run at once, and compare it with a plain model. The scripts in test/ try the built program on a real disk and clock.
+`stet prove --list-claims` lists these claims, and some smaller ones. Everything else is only tested. That includes that what may be public does get published, and on time, that changes survive a power cut, what the reports say, and that the rules hold when nobody reads them. The tests run the whole program on a simulated machine, with kills, power cuts, failing disks, lost records and commands that are stuck or run at once, and compare it with a plain model. The scripts in test/ try the built program on a real disk and clock.
 
 ## Work on the code
 Check a change with `stet prove --thorough`, and then `stet test --thorough --scripts`. SPEC.md is the owner's brief, and NOTES.md has the rules that a change has to keep.
